@@ -1,0 +1,28 @@
+# Notes
+
+## Open questions
+- **May an actor correct a figure that wasn't sent back?** The brief only has them answer retakes. They may, since otherwise someone who spots a typo would send a second sheet, and that flags no garment.
+- **May cloth be cut from a figure that hasn't been accepted?** The brief doesn't say. It may not. Accepting is one press, even for a circled figure.
+- **Should actors see that their numbers disagree?** They don't, since they might adjust a number to fit and not measure again. They're only warned of a figure that's outside the usual range.
+- **Should a link expire?** It doesn't. Staff can copy any actor's link, so one who has left could still hold some, until those links are replaced.
+
+## Rules that always hold
+| Who | May |
+|-|-|
+| Anyone with the address | See the titles and due dates of the open productions, and send in a sheet |
+| Whoever has an actor's link | See that one sheet, answer its retakes, fill in its blanks and correct its figures |
+| A member, which is an account with no role yet | No more than anyone else, apart from changing their password |
+| Wardrobe staff | See every sheet, accept figures, send them back, enter their own, record garments, write notes, run productions and invite members |
+| An admin, such as the designer | All that staff may, and give roles and load the sample production |
+
+1. Only signed-in wardrobe staff can browse the sheets.
+2. An actor's link opens that actor's sheet alone. It never shows staff notes or garments.
+3. A correction never overwrites a figure. The old one and the new one are both kept.
+4. A garment always keeps the figures that it was cut from, and its sheet can't be deleted.
+5. A correction flags every garment that was cut from that measurement, and no other.
+6. Switching between inches and centimeters never alters what was entered.
+7. Only staff accept a figure or send one back, and a new figure is never accepted unseen.
+8. A garment is only cut from figures that are accepted, and are the newest of their measurement.
+
+## Other rules
+- Nobody joins by themselves. Staff invite people, and an admin gives them a role.
