@@ -1,0 +1,58 @@
+// The first screen for staff, which lists the productions.
+import icons { Icon }
+import locale
+import ../../src/productions { ListedProduction }
+import ./layout { Workroom }
+import ./production_forms { NewProductionDialog, ProductionEditor }
+
+view ProductionsScreen() at "/wardrobe" in Workroom {
+  live listed = await Server.productions.list()
+  var is_adding = false
+
+  <title>"Productions"</title>
+  <header>
+    <hgroup>
+      <h1>"Productions"</h1>
+      <p>"Actors can send a sheet for any production that's open."</p>
+    </hgroup>
+    <button class="primary" on.click={@is_adding = true}>
+      <Icon name={icons.plus}/>"New production"
+    </button>
+  </header>
+  if @listed.is_empty() {
+    <p class="empty">"There are no productions yet. Add one, and its form opens to the cast."</p>
+  }
+  <ul class="productions">
+    for entry in @listed { <ProductionCard listed={entry}/> }
+  </ul>
+  if @is_adding { <NewProductionDialog on.close={@is_adding = false}/> }
+}
+
+view ProductionCard(listed: ListedProduction) {
+  live production = listed.production
+  var is_editing = false
+
+  <li class="card stack">
+    <div class="row">
+      <h2>{@production.title}</h2>
+      <button
+        class="ghost icon end"
+        aria-label="Edit {@production.title}"
+        on.click={@is_editing = true}
+      >
+        <Icon name={icons.pencil}/>
+      </button>
+    </div>
+    <p class="row">
+      if @production.is_open {
+        <span class="status success">"Open"</span>
+      } else {
+        <span class="status">"Closed"</span>
+      }
+      if @production.due is some(due) { <span class="muted">"Sheets due {locale.date(due)}"</span> }
+    </p>
+    if @is_editing {
+      <ProductionEditor id={listed.id} production={@production} on.close={@is_editing = false}/>
+    }
+  </li>
+}
