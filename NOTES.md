@@ -26,3 +26,6 @@
 
 ## Other rules
 - Nobody joins by themselves. Staff invite people, and an admin gives them a role.
+- A sheet needs a name and one measurement. The rest may be blank.
+- A due date is only advice. A production takes sheets until it's closed, or has 300 of them. Its links go on working after that.
+- A length is kept exactly, in its own unit, but is written in one way, so 34.5 inches reads 34½ and 5'7" reads 67. In the other unit it's marked ≈, and rounded to ⅛ in or 1 mm.

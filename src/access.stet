@@ -1,6 +1,9 @@
 // Who may see what. Queries and mutations get their rows from these functions.
 import calls
 import server/backend { Staff }
+import server/private_rows
+import ./links
+import ./sheet { Sheet }
 import ./state { Production, State }
 
 pub fn production(db: State, _staff: Staff, id: Str) -> Production {
@@ -10,4 +13,23 @@ pub fn production(db: State, _staff: Staff, id: Str) -> Production {
 // Every production and its id, newest first.
 pub fn productions(db: State, _staff: Staff) -> List<(Text, Production)> {
   db.productions.all().reversed().to_list()
+}
+
+// ## Without an account
+
+pub fn open_productions(db: State) -> List<(Text, Production)> {
+  db.productions.all().to_list().filter(((_, saved)) => saved.is_open)
+}
+
+// The one sheet that a link opens, and its id.
+pub fn sheet_by_link(db: State, link: Str) -> (Text, Sheet) {
+  claim if succeeds { result.1.link == link }
+
+  if db.sheets.find(it => it.link, links.fingerprint(link)) is some((id, stored))
+      and stored.read(private_rows.read_as(id)) is some(found)
+      and found.link == link {
+    return (id, found)
+  }
+
+  fail calls.not_found("This link doesn't open a sheet. Ask the wardrobe for a new one.")
 }

@@ -2,6 +2,7 @@ import server/access_test { Customer }
 import server/scenarios { anonymous }
 import server/two_worlds
 import ./account { joined, signed_in }
+import ./actors { actor_named, add_production, in_inches }
 import ./main { play }
 import ./people { invited }
 
@@ -12,6 +13,9 @@ test "each route keeps users apart" with scenarios {
   access_test.run(play, set_up_users, [
     :shared("/_calls/account/join"),
     :shared("/_calls/reset/*"),
+    :shared("/_calls/actors/open_productions"),
+    :shared("/_calls/actors/send_sheet"),
+    :shared_input("/_calls/actors/*", "link"),
   ])
 }
 
@@ -43,6 +47,11 @@ fn set_up_users(name: Str) -> Customer {
   expect signed_out.post("/_calls/sign_out", "").status() == 204
   ((clerk, _), (leaver, leaver_id)) =
     (invited("clerk-{name}", :staff), invited("left-{name}", :staff))
+  production_id = add_production(admin)
+  link = user.send(
+    Server.actors.send_sheet(production_id, in_inches([(:waist, "30")]), actor_named(name))
+  )
+  _ = user.send(Server.actors.own_sheet(link))
   Customer {
     people: [user],
     staff: [copy admin, copy clerk],  // They may see every user's data.

@@ -2,9 +2,12 @@
 // synced to a log on disk before the reply is sent.
 import time
 import server/members
+import server/private_rows { Private }
 import server/saved_state
 import server/store
+import ./links
 import ./roles { Role }
+import ./sheet { Sheet }
 
 // A form shows the message that follows each `where`.
 pub type UserName = Text
@@ -16,13 +19,32 @@ pub type Title = Text
 // `due` is when the designer would like the sheets. New ones are taken for as long as it's open.
 pub data Production { title: Title, due: time.Date?, is_open: Bool }
 
+pub data SheetIndexes { production: store.Index<Text>, link: store.Index<Text> }
+
+pub SheetIndexes is store.Indexes<Text, Private<Sheet>> {
+  fn add_keys(edit self, _id: Text, stored: Private<Sheet>) {
+    @production.add(stored.read_for_index(@production).production_id)
+    @link.add_unique(links.fingerprint(stored.read_for_index(@link).link))
+  }
+}
+
 pub type State {
   // By user id. Show these to others, and not email addresses.
   pub names: store.Table<Text, UserName> = store.Table(),
   pub productions: store.Table<Text, Production> = store.Table(),  // by id
+
+  // By id. Each sheet is its own owner, so the right to read one opens no other.
+  pub sheets: store.Table<Text, Private<Sheet>, store.InMemory, SheetIndexes> = store.Table(),
 }
 
 pub State is store.Tables
+
+pub fn State.add_sheet(edit self, id: Str, sheet: Sheet) { @sheets.insert(id, Private(id, sheet)) }
+pub fn State.save_sheet(edit self, id: Str, sheet: Sheet) { @sheets.put(id, Private(id, sheet)) }
+
+pub fn State.title_of(self, production_id: Str) -> Text {
+  @productions.get(production_id)?.title else panic("a production that has sheets isn't removed")
+}
 
 pub const database = saved_state.Database<State>.new()
 
@@ -45,7 +67,7 @@ pub State is saved_state.Stored {
   // This runs after every change, whichever mutation or job made it. If a rule is broken, nothing
   // is saved. state.tests breaks each one on purpose.
   fn rules(before: State, after: State, edit tx: saved_state.Tx) {
-    State { names, productions } = after
+    State { names, productions, sheets } = after
     is_staff = tx.role >= Role.staff.rank()
 
     only_own_name = names.all_changes(before.names, (member_id, _, _) => member_id == tx.user_id)
@@ -54,5 +76,15 @@ pub State is saved_state.Stored {
     staff_run_productions = productions.all_changes(before.productions, (_, _, _) => is_staff)
     kept_productions = tx.keeps_rule("only staff change a production", staff_run_productions)
     proved require kept_productions
+
+    figures_are_kept = sheets.all_changes(before.sheets, (id, old_row, new_row) => {
+      reader = private_rows.read_as(id)
+      earlier = old_row?.read(reader) else return true
+      row = new_row else return true
+      row.read(reader) is some(later) and later.figures.starts_with(earlier.figures)
+    })
+
+    kept_figures = tx.keeps_rule("a figure is never overwritten", figures_are_kept)
+    proved require kept_figures
   }
 }

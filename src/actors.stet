@@ -1,0 +1,69 @@
+// All that can be done without an account: sending in a sheet, and opening it by its link.
+import calls
+import email { Email }
+import time
+import server/backend { Tx }
+import ../share/lengths { Length }
+import ../share/measures { Entry, Measure }
+import ./access
+import ./entries { write_down }
+import ./links
+import ./sheet { ActorName, Part, Remark, Sheet, Status }
+import ./state { State }
+
+// The form is public, so this limits what a stranger can make the server store.
+const max_sheets_per_production = 300
+
+pub data OpenProduction { key id: Text, title: Text, due: time.Date? }
+pub data Actor { name: ActorName, part: Part, email: Email?, remarks: Remark }
+
+// `message` is what the wardrobe said when it sent the line back.
+pub data OwnLine { key measure: Measure, length: Length?, status: Status, message: Text }
+
+pub data OwnSheet { production: Text, name: Text, part: Text, lines: List<OwnLine> }
+
+export query open_productions(db: State) -> List<OpenProduction> by anyone {
+  access.open_productions(db)
+    .map(((id, open)) => OpenProduction { id, title: open.title, due: open.due })
+}
+
+// Returns the new sheet's link.
+export mutation send_sheet(
+  edit db: State,
+  edit tx: Tx,
+  production_id: Text,
+  entries: List<Entry>,
+  actor: Actor,
+) -> Text by anyone {
+  check_takes_sheets(db, production_id)
+  Actor { name, part, email, remarks } = actor
+  var sheet = Sheet { production_id, name, part, email, remarks, link: links.new() }
+  write_down(edit sheet, entries, none, tx.now)
+  db.add_sheet(tx.new_id(), sheet)
+  sheet.link
+}
+
+fn check_takes_sheets(db: State, production_id: Str) {
+  if db.productions.get(production_id)?.is_open != true {
+    fail calls.invalid("This production is no longer taking sheets. Please contact the wardrobe.")
+  }
+
+  if db.sheets.count_by(it => it.production, production_id) >= max_sheets_per_production {
+    fail calls.invalid("This production has no room for more sheets. Please contact the wardrobe.")
+  }
+}
+
+export query own_sheet(db: State, link: Text) -> OwnSheet by anyone {
+  (_, sheet) = access.sheet_by_link(db, link)
+  OwnSheet {
+    production: db.title_of(sheet.production_id),
+    name: sheet.name,
+    part: sheet.part,
+    lines: Measure.all.map(measure => OwnLine {
+      measure,
+      length: sheet.length(measure),
+      status: sheet.status(measure),
+      message: sheet.retakes.get(measure) else "",
+    }),
+  }
+}

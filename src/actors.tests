@@ -1,0 +1,94 @@
+import server/scenarios { TestClient, anonymous, kill, start, wait }
+import ../share/lengths { centimeters, inches }
+import ./account { signed_in }
+import ./main { play }
+import ./productions { Details }
+
+pub fn add_production(staff: TestClient, title: Str = "Hamlet") -> Text {
+  staff.send(Server.productions.add(Details {
+    title,
+    due: time.Date.of(2027, 3, 2),
+    is_open: true,
+  }))
+}
+
+pub fn close_production(staff: TestClient) {
+  listed = copy staff.send(Server.productions.list())[0]
+  closed = Details { ..listed.production, is_open: false }
+  _ = staff.send(Server.productions.update(listed.id, calls.Edit.of(listed.production, closed)))
+}
+
+pub fn in_inches(figures: [(Measure, Str)]) -> List<Entry> {
+  figures.map(((measure, typed)) => Entry { measure, length: inches(typed) })
+}
+
+pub fn actor_named(name: Str) -> Actor {
+  Actor { name, part: "Ghost", email: Email.read("{name.lower_ascii()}@example.com"), remarks: "" }
+}
+
+// Sends in a sheet with these figures, in inches, and returns its link.
+pub fn send_in(production_id: Str, name: Str, figures: [(Measure, Str)]) -> Text {
+  anonymous().send(Server.actors.send_sheet(production_id, in_inches(figures), actor_named(name)))
+}
+
+pub fn own_line(link: Str, measure: Measure) -> OwnLine {
+  copy anonymous().send(Server.actors.own_sheet(link)).lines[Int(measure)]
+}
+
+test "each link opens its own sheet, even after a restart, and nothing else opens one"
+    with scenarios {
+  play(() => {
+    hamlet = add_production(signed_in("admin"))
+    (ann, bo) = (send_in(hamlet, "Ann", [(:waist, "30")]), send_in(hamlet, "Bo", [(:waist, "36")]))
+    kill()
+    start([])
+    expect own_line(ann, :waist).length == inches("30")
+    expect own_line(bo, :waist).length == inches("36")
+    for guess in ["", hamlet[..], ann.first_bytes(31), links.fingerprint(ann)[..]] {
+      expect anonymous().send(Server.actors.own_sheet(guess)) fails e and e.kind is :not_found
+    }
+  })
+}
+
+test "a sheet keeps each figure in its own unit" with scenarios {
+  play(() => {
+    hamlet = add_production(signed_in("admin"))
+    mixed =
+      in_inches([(:neck, "15 1/8")]) + [Entry { measure: :waist, length: centimeters("81.35") }]
+    link = anonymous().send(Server.actors.send_sheet(hamlet, mixed, actor_named("Ann")))
+    expect own_line(link, :neck).length?.written() == "15⅛ in"
+    expect own_line(link, :waist).length?.written() == "81.35 cm"
+  })
+}
+
+test "a sheet needs a measurement, and has each only once" with scenarios {
+  play(() => {
+    hamlet = add_production(signed_in("admin"))
+    expect send_in(hamlet, "Ann", []) fails e and e.message == "Enter at least one measurement."
+    expect send_in(hamlet, "Ann", [(:waist, "30"), (:waist, "31")]) fails e
+      and e.message == "Enter each measurement only once."
+  })
+}
+
+test "a late sheet is taken until the production is closed, and its link outlasts that"
+    with scenarios {
+  play(() => {
+    hamlet = add_production(signed_in("admin"))
+    wait(72h)
+    link = send_in(hamlet, "Ann", [(:waist, "30")])
+    close_production(signed_in("admin"))
+    expect send_in(hamlet, "Bo", [(:waist, "36")]) fails e
+      and e.message.contains("no longer taking")
+    expect anonymous().send(Server.actors.open_productions()).is_empty()
+    expect own_line(link, :waist).status is :unchecked
+  })
+}
+
+test "strangers can't send a production more than 300 sheets" with scenarios {
+  set_time_limit(120s)
+  play(() => {
+    hamlet = add_production(signed_in("admin"))
+    for _ in 0..300 { _ = send_in(hamlet, "Ann", [(:waist, "30")]) }
+    expect send_in(hamlet, "Bo", [(:waist, "36")]) fails e and e.message.contains("no room")
+  })
+}

@@ -1,0 +1,58 @@
+// One actor's sheet, as it's saved.
+import email { Email }
+import ../share/lengths { Length }
+import ../share/measures { Measure }
+
+pub type ActorName = Text
+  where not it.is_blank() and it.char_count() <= 80, "Enter your name, in up to 80 characters."
+
+pub type Part = Text where it.char_count() <= 80, "Keep this to 80 characters."
+pub type Remark = Text where it.char_count() <= 500, "Keep this to 500 characters."
+
+// `taken_by` is the id of the member of staff who measured, or none if the actor did.
+pub data Figure { measure: Measure, length: Length, taken_by: Text?, at: Moment }
+
+pub data Sheet {
+  production_id: Text,
+  name: ActorName,
+  part: Part,
+  email: Email?,
+  remarks: Remark,
+  link: Text,  // The secret part of the actor's address.
+  // Every figure that was ever given, oldest first. A figure's number is its position here.
+  figures: List<Figure> = [],
+  accepted: Set<Int> = Set(),             // by number, so a correction never inherits an acceptance
+  retakes: Map<Measure, Remark> = Map(),  // what the actor was told about each
+}
+
+pub type Status = blank | unchecked | accepted | sent_back
+
+// The number of the figure that now stands for a measurement.
+pub fn Sheet.newest(self, measure: Measure) -> Size? {
+  claim if result is some(number) {
+    number < @figures.size and @figures[number].measure == measure
+  }
+
+  claim every later in 0..@figures.size {
+    if @figures[later].measure == measure { result is some(number) and later <= number }
+  }
+
+  @figures.find_last_where(figure => figure.measure == measure)
+}
+
+pub fn Sheet.length(self, measure: Measure) -> Length? { @figures[try @newest(measure)].length }
+
+pub fn Sheet.status(self, measure: Measure) -> Status {
+  if @retakes.has(measure) { return :sent_back }
+  number = @newest(measure) else return :blank
+  if @accepted.has(number) { :accepted } else { :unchecked }
+}
+
+// A new figure answers its measurement's retake, whoever took it.
+pub fn Sheet.add_figure(edit self, figure: Figure) {
+  claim @figures == old @figures + [figure]
+  claim not @retakes.has(figure.measure)
+
+  @figures.push(figure)
+  _ = @retakes.swap_remove(figure.measure)
+}
