@@ -1,4 +1,5 @@
 @import "stet/look";
+@import "./sheet.css";
 
 @palette { color: #27467a; gray: warm }
 
@@ -19,6 +20,8 @@
 @media screen { body { background: var(--table-top) } }
 
 h1 { font-size: 2rem; overflow-wrap: anywhere }
+.tabletop { display: grid; gap: 1rem; max-width: 56rem; margin-inline: auto; padding: clamp(0.5rem, 3vw, 2rem) }
+@media print { .screen-only { display: none !important } }
 .short-form { max-width: 30rem }
 
 .sign-in { width: 100%; max-width: 24rem; margin-inline: auto }

@@ -1,3 +1,4 @@
+import test_tabs { css, open_tab }
 import server/scenarios { TestClient, anonymous, kill, start, wait }
 import ../share/lengths { centimeters, inches }
 import ./account { signed_in }
@@ -90,5 +91,43 @@ test "strangers can't send a production more than 300 sheets" with scenarios {
     hamlet = add_production(signed_in("admin"))
     for _ in 0..300 { _ = send_in(hamlet, "Ann", [(:waist, "30")]) }
     expect send_in(hamlet, "Bo", [(:waist, "36")]) fails e and e.message.contains("no room")
+  })
+}
+
+// ## Through the page
+
+// Something on one measurement's line.
+pub fn on_line(measure: Measure, selector: Str) -> Text {
+  css("[data-measure={measure.name}] {selector}")
+}
+
+test "an actor's link shows their figures in either unit, beside what they entered"
+    with scenarios, test_tabs {
+  play(() => {
+    link = send_in(add_production(signed_in("admin")), "Ann", [(:waist, "30.3")])
+    tab = open_tab("/sheet#{link}")
+    expect tab.is_visible("Ann") and tab.texts(on_line(:hips, ".figure")) == ["blank"]
+    for _ in 0..3 {
+      expect tab.texts(on_line(:waist, ".reading > *")) == ["30.3 in"]
+      tab.click("centimeters")
+      expect tab.texts(on_line(:waist, ".reading > *")) == ["≈ 77 cm", "entered as 30.3 in"]
+      tab.click("inches")
+    }
+
+    tab.click("Copy my link")
+    expect (tab.copied() else "").ends_with("/sheet#{link}")
+    tab.visit("/sheet#wrong")
+    expect tab.is_visible("This link doesn't open a sheet. Ask the wardrobe for a new one.")
+  })
+}
+
+test "the figure has a numbered tape for every line, and picks out the one in hand"
+    with scenarios, test_tabs {
+  play(() => {
+    tab = open_tab("/sheet#{send_in(add_production(signed_in("admin")), "Ann", [(:waist, "30")])}")
+    expect tab.count(css(".tape")) == 20
+    expect tab.texts(css(".tape")) == tab.texts(css(".line-number"))
+    tab.hover(on_line(:whole_arm, ".question"))
+    expect tab.texts(css(".tape.active")) == ["11"]
   })
 }

@@ -24,6 +24,9 @@ pub view Layout(children: view()) {
   if Server.session_ended { <title>"Sign in again"</title> }
 }
 
+// Goes around the actors' screens.
+pub view Tabletop(children: view()) in Layout { <main class="tabletop">children()</main> }
+
 // Goes around the short forms that lead to an account.
 pub view Doorway(children: view()) in Layout { <main class="flow narrow">children()</main> }
 

@@ -1,0 +1,47 @@
+/* A ruled workroom sheet. */
+.sheet { display: block; min-width: 0; background: var(--paper); border: 1px solid var(--border); box-shadow: 0 1px 2px #0001, 0 10px 30px #3a2a0a14 }
+
+/* A tape measure lies along its top edge. */
+.sheet::before {
+  content: ""; display: block; height: 16px;
+  background:
+    repeating-linear-gradient(90deg, #4a3800 0 1px, transparent 1px 64px) 0 0 / 100% 11px no-repeat,
+    repeating-linear-gradient(90deg, #4a3800aa 0 1px, transparent 1px 8px) 0 0 / 100% 5px no-repeat,
+    var(--tape);
+}
+
+.sheet > header { display: flex; flex-wrap: wrap; gap: 1rem; align-items: center; justify-content: space-between; padding: 1.5rem 1.5rem 1rem }
+.overline { font-size: 0.8rem; font-weight: 600; letter-spacing: 0.1em; text-transform: uppercase; color: var(--muted-foreground) }
+.preamble { padding: 0 1.5rem 1.25rem }
+
+.ruled { display: grid; grid-template-columns: 14rem minmax(0, 1fr); gap: 0; margin: 0; padding: 0; border-top: 3px double var(--rule); break-inside: avoid }
+.ruled > h2 { grid-column: 1 / -1; padding: 0.6rem 1.5rem; border-bottom: 1px solid var(--rule); font-size: 1.2rem; font-style: italic }
+.ruled > ol {
+  margin: 0; padding: 0; list-style: none; border-left: 1px solid var(--rule);
+  background: linear-gradient(var(--margin-rule) 0 0) 2.4rem 0 / 1px 100% no-repeat;
+}
+
+.line { position: relative; display: flex; flex-wrap: wrap; align-items: center; gap: 0.2rem 0.75rem; min-height: 3.25rem; padding: 0.5rem 1.25rem 0.5rem 3.25rem; border-bottom: 1px solid var(--rule) }
+.line:has(input:focus) { background: color-mix(in srgb, var(--highlight) 70%, transparent) }
+.line-number { position: absolute; left: 0; top: 1rem; width: 2.4rem; text-align: center; color: var(--muted-foreground); font-variant-numeric: tabular-nums }
+.question { flex: 1 1 7rem; display: grid }
+.question b { font-weight: 600 }
+.question small, .reading small { color: var(--muted-foreground) }
+
+.reading { display: grid; justify-items: end; min-width: 5.5rem }
+.figure { position: relative; font: italic 1.35rem var(--font-heading); color: var(--ink); white-space: nowrap; font-variant-numeric: lining-nums }
+.figure.blank { font-size: 1rem; color: var(--muted-foreground) }
+
+@media screen and (max-width: 44rem) {
+  .sheet > header, .preamble, .ruled > h2 { padding-inline: 1rem }
+  .ruled { display: block; --drawing-height: 11rem }
+  .ruled > ol { border-left: 0; border-top: 1px solid var(--rule) }
+  .line { padding-inline: 3rem 0.75rem }
+}
+
+@media print {
+  .sheet { border: 0; box-shadow: none }
+  .ruled { --drawing-height: 8.5rem }
+  .line { min-height: 0; padding-block: 0.15rem }
+  .line-number { top: 0.25rem }
+}

@@ -1,0 +1,33 @@
+// The ruled lines that the form, the actor's copy and the wardrobe's copy of a sheet all share.
+import ../../share/measures { Measure, Section }
+import ./drawing { Drawing }
+
+// `line` draws whatever follows a measurement's number.
+pub view RuledSection(section: Section, line: view(Measure)) {
+  var active: Measure? = none
+
+  <section class="ruled" aria-label={section.title}>
+    <h2>{section.title}</h2>
+    <Drawing section={section} active={@active}/>
+    <ol>
+      for measure in section.measures() {
+        <li
+          class="line"
+          data-measure={measure.name}
+          on.focusin={@active = measure}
+          on.focusout={@active = none}
+          on.pointerenter={@active = measure}
+        >
+          <span class="line-number">"{measure.number()}"</span>
+          line(measure)
+        </li>
+      }
+    </ol>
+  </section>
+}
+
+pub view Question(measure: Measure) {
+  <div class="question">
+    <b>{measure.label}</b><small id="how-{measure.name}">{measure.instructions()}</small>
+  </div>
+}
