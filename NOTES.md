@@ -29,3 +29,4 @@
 - A sheet needs a name and one measurement. The rest may be blank.
 - A due date is only advice. A production takes sheets until it's closed, or has 300 of them. Its links go on working after that.
 - A length is kept exactly, in its own unit, but is written in one way, so 34.5 inches reads 34½ and 5'7" reads 67. In the other unit it's marked ≈, and rounded to ⅛ in or 1 mm.
+- On the form, a line keeps the unit that was chosen when typing began, until it's cleared. Only the actor's own "I meant…" relabels it. The choice of unit is remembered on the device.

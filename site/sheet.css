@@ -15,9 +15,9 @@
 .preamble { padding: 0 1.5rem 1.25rem }
 
 .ruled { display: grid; grid-template-columns: 14rem minmax(0, 1fr); gap: 0; margin: 0; padding: 0; border-top: 3px double var(--rule); break-inside: avoid }
-.ruled > h2 { grid-column: 1 / -1; padding: 0.6rem 1.5rem; border-bottom: 1px solid var(--rule); font-size: 1.2rem; font-style: italic }
+.ruled > h2 { grid-column: 1 / -1; margin: 0; padding: 0.6rem 1.5rem; border-bottom: 1px solid var(--rule); font-size: 1.2rem; font-style: italic }
 .ruled > ol {
-  margin: 0; padding: 0; list-style: none; border-left: 1px solid var(--rule);
+  display: grid; margin: 0; padding: 0; list-style: none; border-left: 1px solid var(--rule);
   background: linear-gradient(var(--margin-rule) 0 0) 2.4rem 0 / 1px 100% no-repeat;
 }
 
@@ -31,6 +31,22 @@
 .reading { display: grid; justify-items: end; min-width: 5.5rem }
 .figure { position: relative; font: italic 1.35rem var(--font-heading); color: var(--ink); white-space: nowrap; font-variant-numeric: lining-nums }
 .figure.blank { font-size: 1rem; color: var(--muted-foreground) }
+
+/* Blanks are written on, as on paper. */
+.particulars { display: grid; grid-template-columns: repeat(auto-fit, minmax(13rem, 1fr)); gap: 1rem 1.5rem }
+.particulars input, .answer input { padding-inline: 0.25rem; border: 0; border-bottom: 1.5px solid var(--ink); border-radius: 0; background: none; box-shadow: none; font: italic 1.25rem var(--font-heading); color: var(--ink) }
+.answer { display: flex; align-items: baseline; gap: 0.4rem }
+.answer input { width: 5.5rem; text-align: right; font-variant-numeric: lining-nums }
+.answer .unit { width: 1.5rem; color: var(--muted-foreground) }
+.hint { flex-basis: 100%; text-align: right; color: var(--muted-foreground) }
+.hint button { margin-left: 0.5rem; font-size: inherit }
+.hint.unreadable, .hint.unusual { color: var(--pencil) }
+.autosave { padding-inline: 1.5rem }
+.closing { padding: 1.5rem; border-top: 3px double var(--rule) }
+.sheet > .form-error { display: block; margin: 0 1.5rem 1.5rem }
+
+/* A figure that's half typed isn't wrong yet. Its hint keeps its room, so nothing moves under a click. */
+.answer:focus-within + :is(.unreadable, .unusual) { opacity: 0 }
 
 @media screen and (max-width: 44rem) {
   .sheet > header, .preamble, .ruled > h2 { padding-inline: 1rem }

@@ -19,9 +19,11 @@
 
 @media screen { body { background: var(--table-top) } }
 
+h2 { font-family: var(--font-heading); font-size: 1.25rem }
 h1 { font-size: 2rem; overflow-wrap: anywhere }
 .tabletop { display: grid; gap: 1rem; max-width: 56rem; margin-inline: auto; padding: clamp(0.5rem, 3vw, 2rem) }
 @media print { .screen-only { display: none !important } }
+.staff-link { justify-self: center; padding: 0.5rem }
 .short-form { max-width: 30rem }
 
 .sign-in { width: 100%; max-width: 24rem; margin-inline: auto }

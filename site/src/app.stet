@@ -3,6 +3,7 @@ import calls { CallError }
 import site
 import ./layout { Layout }
 import ./account_screen
+import ./form_screen
 import ./own_sheet_screen
 import ./people_screen
 import ./productions_screen
@@ -24,7 +25,9 @@ view ErrorPage(error: CallError) at else in Layout {
       <p><button on.click={Server.sign_out("/wardrobe")}>"Sign out"</button></p>
     } else {
       <h1>{error.message}</h1>
-      <p class="row"><a href="/wardrobe">"Go to the wardrobe"</a></p>
+      <p class="row">
+        <a href="/">"Go to the measurement form"</a><a href="/wardrobe">"Go to the wardrobe"</a>
+      </p>
     }
   </main>
 }

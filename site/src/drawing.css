@@ -1,6 +1,7 @@
 figure { margin: 0; padding: 0.75rem; text-align: center }
 svg { display: block; width: 100%; height: var(--drawing-height, 14.5rem); overflow: hidden }
 .back svg { height: var(--drawing-height, 17rem) }
+.body svg, .arm svg { mask-image: linear-gradient(black 92%, transparent) }
 .leg svg { mask-image: linear-gradient(transparent, black 7%) }
 figcaption { font: italic 0.85rem var(--font-heading); color: var(--muted-foreground) }
 

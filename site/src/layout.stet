@@ -1,5 +1,6 @@
 // The frames that go around the screens.
 import avatar { Avatar }
+import drafts
 import icons { Icon }
 import router
 import widgets/dialog
@@ -25,7 +26,9 @@ pub view Layout(children: view()) {
 }
 
 // Goes around the actors' screens.
-pub view Tabletop(children: view()) in Layout { <main class="tabletop">children()</main> }
+pub view Tabletop(children: view()) in Layout {
+  <main class="tabletop"><drafts.UnsavedDrafts/>children()</main>
+}
 
 // Goes around the short forms that lead to an account.
 pub view Doorway(children: view()) in Layout { <main class="flow narrow">children()</main> }

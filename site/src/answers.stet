@@ -1,0 +1,72 @@
+// The blank on a line, where someone types a figure.
+import calls
+import editing { Draft }
+import ../../share/lengths { Length, Unit }
+import ../../share/measures { Entry, Measure }
+import ./units
+
+// `unit` is the one that was chosen when typing began, so that switching can't change what the text
+// means. It's none while the line is blank.
+pub data Answer { key measure: Measure, text: Text = "", unit: Unit? = none }
+
+pub fn all_blank() -> List<Answer> { Measure.all.map(measure => Answer { measure }) }
+
+// Leaves out the blanks, and fails at the first answer that can't be read.
+pub fn to_entries(answers: [Answer], chosen: Unit) -> List<Entry> {
+  var entries = List<Entry>()
+  for answer in answers {
+    if answer.text.is_blank() { continue }
+    length = lengths.parse(answer.text, answer.unit else chosen) else fail calls.invalid(
+      "{answer.measure.label} on line {answer.measure.number()} can't be read."
+    )
+    entries.push(Entry { measure: answer.measure, length })
+  }
+
+  entries
+}
+
+pub view AnswerField(measure: Measure, edit answer: Draft<Answer>, ...input) {
+  live text = @answer.text.text()
+  live unit = @answer.unit.value() else units.chosen
+  live length = lengths.parse(@text, @unit)
+  live is_unreadable = @length is none and not @text.is_blank()
+
+  <span class="answer">
+    <input
+      aria-label={measure.label}
+      aria-invalid={@is_unreadable}
+      autocomplete="off"
+      value={edit @answer.text}
+      on.input={@answer.unit.set(if value.is_blank() { none } else { some(@unit) })}
+      ...
+    />
+    <span class="unit">{@unit.symbol}</span>
+  </span>
+  if @is_unreadable {
+    <small class="hint unreadable">"Write a number, such as {example(@unit)}."</small>
+  } else if @length is some(length) and not measure.is_usual(length) {
+    <UnusualHint measure={measure} length={length} on.relabel={@answer.unit.set(value)}/>
+  } else if @length is some(length) and length.unit != units.chosen {
+    <small class="hint">"Kept as you entered it, which is {length.shown_in(units.chosen)}."</small>
+  }
+}
+
+table example(unit: Unit) -> Str {
+  :inches      => "34, 34.5 or 34 1/2"
+  :centimeters => "86 or 86.5"
+}
+
+// The commonest cause is reading one side of the tape with the switch set to the other.
+view UnusualHint(measure: Measure, length: Length, on.relabel: Unit) {
+  <small class="hint unusual">
+    "That's unusual, so please check it."
+    for unit in Unit.all {
+      relabeled = Length { ..length, unit }
+      if measure.is_usual(relabeled) {
+        <button type="button" class="link" on.click={on.relabel(unit)}>
+          "I meant {relabeled.written()}"
+        </button>
+      }
+    }
+  </small>
+}

@@ -1,0 +1,144 @@
+// The public form.
+import drafts
+import editing { Draft }
+import locale
+import router
+import widgets/toasts
+import ../../share/measures { Section }
+import ../../src/actors { Actor, OpenProduction }
+import ./answers { Answer, AnswerField }
+import ./layout { Field, Tabletop }
+import ./ruled_sheet { Question, RuledSection }
+import ./units { UnitSwitch }
+
+// If just one production is open, there's nothing to choose.
+view Home() at "/" in Tabletop {
+  live open = await Server.actors.open_productions()
+
+  if @open is [only] {
+    <SheetForm key={only.id} production={only}/>
+  } else {
+    <Notice title="Cast measurement sheets">
+      if @open.is_empty() {
+        <p>"The wardrobe isn't collecting measurements just now."</p>
+      } else {
+        <p>"Which production are you in?"</p>
+        for production in @open {
+          <a class="button" href="/measure/{production.id}">{production.title}</a>
+        }
+      }
+    </Notice>
+  }
+  <a class="staff-link screen-only" href="/wardrobe">"Wardrobe staff sign in here"</a>
+}
+
+view ProductionForm(id: Text) at "/measure/{id}" in Tabletop {
+  live open = await Server.actors.open_productions()
+
+  if @open.first_where(it => it.id == id) is some(production) {
+    <SheetForm key={id} production={production}/>
+  } else {
+    <Notice title="This production isn't taking sheets">
+      <p>
+        "If you've sent one already, your private link still works. Otherwise, please contact the wardrobe."
+      </p>
+    </Notice>
+  }
+}
+
+view Notice(title: Str, children: view()) {
+  <article class="sheet">
+    <header><h1>{title}</h1></header>
+    <div class="preamble stack">children()</div>
+  </article>
+}
+
+data FilledIn { actor: Actor, answers: List<Answer> }
+
+view SheetForm(production: OpenProduction) {
+  var draft = Draft<FilledIn>.blank().preset((edit new) => new.answers.set(answers.all_blank()))
+
+  fn send(filled: FilledIn) -> Text {
+    entries = answers.to_entries(filled.answers, units.chosen)
+    await Server.actors.send_sheet(production.id, entries, filled.actor)
+  }
+
+  <title>"Measurements for {production.title}"</title>
+  <form
+    class="sheet"
+    edits={edit @draft}
+    key={production.id}
+    on.submit={
+      link = await send(form)
+      form.reset()
+      toasts.show("Thank you. The wardrobe has your sheet.", kind: :success)
+      router.push("/sheet#{link}")
+    }
+  >
+    <Heading production={production}/>
+    <div class="preamble particulars">
+      <Field label="Your name" value={edit @draft.actor.name} autocomplete="name"/>
+      <Field label="Your part (optional)" value={edit @draft.actor.part}/>
+      <Field
+        label="Email for retakes (optional)"
+        type="email"
+        value={edit @draft.actor.email}
+        autocomplete="email"
+      />
+    </div>
+    <div class="autosave"><drafts.Autosave name="sheet {production.id}"/></div>
+    for section in Section.all {
+      <RuledSection section={section}>
+        view line(measure) {
+          <Question measure={measure}/>
+          // Enter moves down a line, so that it can't send a sheet that's half done.
+          <AnswerField
+            measure={measure}
+            answer={edit @draft.answers[Int(measure)]}
+            id="answer-{measure.number()}"
+            aria-describedby="how-{measure.name}"
+            enterkeyhint="next"
+            on.keydown.enter.prevent={Window.focus("answer-{measure.number() + 1}")}
+          />
+        }
+      </RuledSection>
+    }
+    <div class="closing stack">
+      <label>
+        "Anything else we should know? (optional)"
+        <textarea
+          value={edit @draft.actor.remarks}
+          placeholder="Shoe size, allergies, things you'd rather not wear"
+        ></textarea>
+      </label>
+      <div class="row screen-only">
+        <button class="primary">"Send to the wardrobe"</button>
+        <span class="muted">"You'll get a private link to your sheet."</span>
+      </div>
+    </div>
+  </form>
+}
+
+view Heading(production: OpenProduction) {
+  var today = locale.local_date(Clock.now())
+
+  <header>
+    <hgroup>
+      <p class="overline">"Measurement sheet"</p>
+      <h1>{production.title}</h1>
+      if production.due is some(due) {
+        if @today is some(today) and due < today {
+          <p>"This was due on {locale.date(due)}, so please send it soon."</p>
+        } else {
+          <p>"Please send this by {locale.date(due)}."</p>
+        }
+      }
+    </hgroup>
+    <UnitSwitch/>
+  </header>
+  <p class="preamble">
+    "You'll need a soft tape, a helper, and a string tied around your natural waist. Take off your shoes, and keep the tape snug but not tight. "
+    <b>"Some lines overlap on purpose, so measure each one and don't add them up."</b>
+    " Leave a line blank if you can't take it yet."
+  </p>
+}

@@ -1,0 +1,98 @@
+// Filling in the public form.
+import test_tabs { BrowserTab, css, open_tab }
+import server/scenarios { wait }
+import ../share/lengths { centimeters, inches }
+import ./account { signed_in }
+import ./actors { add_production, close_production, on_line, own_line }
+import ./main { play }
+
+fn form_with_name() -> BrowserTab {
+  _ = add_production(signed_in("admin"))
+  tab = open_tab("/")
+  tab.type("Your name", "Ann")
+  tab
+}
+
+fn link_in(tab: BrowserTab) -> Text { tab.address().strip_prefix("/sheet#") else panic("not sent") }
+
+test "switching units on the form leaves what was typed in its own unit, even after a reload"
+    with scenarios, test_tabs {
+  play(() => {
+    tab = form_with_name()
+    tab.type("Waist", "30 1/2")
+    for unit in ["centimeters", "inches", "centimeters"] { tab.click(unit) }
+    tab.type("Hips", "101,5")
+    if each(false, true) {
+      wait(2s)
+      tab.reload()
+    }
+
+    expect tab.value("Waist") == "30 1/2" and tab.texts(on_line(:waist, ".unit")) == ["in"]
+    expect tab.texts(css(".hint")) == ["Kept as you entered it, which is ≈ 77.5 cm."]
+    tab.click("Send to the wardrobe")
+    expect own_line(link_in(tab), :waist).length == inches("30.5")
+    expect own_line(link_in(tab), :hips).length == centimeters("101.5")
+  })
+}
+
+test "a figure in the wrong unit is queried, and only the actor relabels it"
+    with scenarios, test_tabs {
+  play(() => {
+    tab = form_with_name()
+    tab.type("Neck", "38")
+    tab.type("Head", "57")
+    tab.click("I meant 38 cm")
+    tab.click("Send to the wardrobe")
+    expect own_line(link_in(tab), :neck).length == centimeters("38")
+    expect own_line(link_in(tab), :head).length == inches("57")
+  })
+}
+
+test "the form explains each mistake, and Enter doesn't send it" with scenarios, test_tabs {
+  play(() => {
+    tab = form_with_name()
+    tab.click("Send to the wardrobe")
+    expect tab.is_visible("Enter at least one measurement.")
+    tab.type("Waist", "thirty")
+    wait(1s)
+    tab.click("Send to the wardrobe")
+    expect tab.is_visible("Waist on line 6 can't be read.") and tab.value("Waist") == "thirty"
+    tab.type("Waist", "30")
+    tab.press_in("Waist", "enter")
+    expect tab.is_focused("Hips") and tab.address() == "/"
+    tab.type("Your name", " ")
+    tab.click("Send to the wardrobe")
+    expect tab.is_visible("Enter your name, in up to 80 characters.")
+  })
+}
+
+test "a form that was open as its production closed says so, and keeps what was typed"
+    with scenarios, test_tabs {
+  play(() => {
+    tab = form_with_name()
+    tab.type("Waist", "30 1/4")
+    close_production(signed_in("admin"))
+    tab.click("Send to the wardrobe")
+    expect tab.is_visible(
+      "This production is no longer taking sheets. Please contact the wardrobe."
+    )
+    expect tab.has_text(css("body"), "30 1/4")
+  })
+}
+
+test "an actor chooses among the open productions, and is told if they're late"
+    with scenarios, test_tabs {
+  play(() => {
+    tab = open_tab("/")
+    expect tab.is_visible("The wardrobe isn't collecting measurements just now.")
+    for title in ["Hamlet", "Our Town"] { _ = add_production(signed_in("admin"), title: title) }
+    wait(24h)
+    tab.reload()
+    tab.click("Our Town")
+    expect tab.texts(css("h1")) == ["Our Town"]
+      and tab.is_visible("Please send this by Mar 2, 2027.")
+    wait(24h)
+    tab.reload()
+    expect tab.is_visible("This was due on Mar 2, 2027, so please send it soon.")
+  })
+}
