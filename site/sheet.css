@@ -32,6 +32,11 @@
 .figure { position: relative; font: italic 1.35rem var(--font-heading); color: var(--ink); white-space: nowrap; font-variant-numeric: lining-nums }
 .figure.blank { font-size: 1rem; color: var(--muted-foreground) }
 
+/* A doubt is ringed in red pencil, twice round and not quite true. */
+.circled { position: relative; display: inline-block }
+.circled::before, .circled::after { content: ""; position: absolute; inset: -0.2em -0.65em; border: 1.5px solid var(--pencil); border-radius: 52% 48% 55% 45% / 58% 50% 50% 42%; rotate: -5deg; pointer-events: none }
+.circled::after { inset: -0.28em -0.55em -0.12em -0.75em; border-bottom-color: transparent; rotate: 3deg; opacity: 0.65 }
+
 /* Blanks are written on, as on paper. */
 .particulars { display: grid; grid-template-columns: repeat(auto-fit, minmax(13rem, 1fr)); gap: 1rem 1.5rem }
 .particulars input, .answer input { padding-inline: 0.25rem; border: 0; border-bottom: 1.5px solid var(--ink); border-radius: 0; background: none; box-shadow: none; font: italic 1.25rem var(--font-heading); color: var(--ink) }

@@ -6,6 +6,9 @@ import ./links
 import ./sheet { Sheet }
 import ./state { Production, State }
 
+// ## For staff
+// Only the server can make a Staff, so taking one is the check.
+
 pub fn production(db: State, _staff: Staff, id: Str) -> Production {
   db.productions.get(id) else fail calls.not_found("That production can't be found.")
 }
@@ -13,6 +16,18 @@ pub fn production(db: State, _staff: Staff, id: Str) -> Production {
 // Every production and its id, newest first.
 pub fn productions(db: State, _staff: Staff) -> List<(Text, Production)> {
   db.productions.all().reversed().to_list()
+}
+
+pub fn sheet(db: State, _staff: Staff, id: Str) -> Sheet {
+  stored = db.sheets.get(id)
+    else fail calls.not_found("That sheet can't be found. It may have been deleted.")
+  stored.read(private_rows.read_as(id)) else panic("a sheet is its own owner")
+}
+
+// A production's sheets and their ids, oldest first.
+pub fn sheets_in(db: State, staff: Staff, production_id: Str) -> List<(Text, Sheet)> {
+  ids = db.sheets.all_with_key(it => it.production, production_id).keys()
+  ids.map(id => (id, sheet(db, staff, id)))
 }
 
 // ## Without an account

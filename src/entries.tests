@@ -5,6 +5,7 @@ import ../share/lengths { centimeters, inches }
 import ./account { signed_in }
 import ./actors { add_production, close_production, on_line, own_line }
 import ./main { play }
+import ./productions
 
 fn form_with_name() -> BrowserTab {
   _ = add_production(signed_in("admin"))
@@ -94,5 +95,18 @@ test "an actor chooses among the open productions, and is told if they're late"
     wait(24h)
     tab.reload()
     expect tab.is_visible("This was due on Mar 2, 2027, so please send it soon.")
+  })
+}
+
+test "a sheet is saved once, and its actor gets the link, whatever the network does"
+    with scenarios, test_tabs {
+  play(() => {
+    tab = form_with_name()
+    tab.type("Waist", "30")
+    tab.set_network(each(:lost_request(1), :lost_reply(1), :repeat(5s)))
+    tab.click("Send to the wardrobe")
+    wait(45s)
+    expect own_line(link_in(tab), :waist).length == inches("30")
+    expect signed_in("admin").send(Server.productions.list())[0].sheets == 1
   })
 }

@@ -3,10 +3,11 @@ import calls { Edit }
 import time
 import server/backend { Staff, Tx }
 import ./access
+import ./cast
 import ./state { Production, State, Title }
 
 pub data Details { title: Title, due: time.Date?, is_open: Bool }
-pub data ListedProduction { key id: Text, production: Details }
+pub data ListedProduction { key id: Text, production: Details, sheets: Int, to_check: Int }
 
 pub fn Details.new(saved: Production) -> Details {
   Details { title: saved.title, due: saved.due, is_open: saved.is_open }
@@ -17,8 +18,15 @@ fn Details.to_save(self) -> Production {
 }
 
 export query list(staff: Staff, db: State) -> List<ListedProduction> {
-  access.productions(db, staff)
-    .map(((id, saved)) => ListedProduction { id, production: Details(saved) })
+  access.productions(db, staff).map(((id, saved)) => {
+    rows = cast.rows(db, staff, id)
+    ListedProduction {
+      id,
+      production: Details(saved),
+      sheets: rows.size,
+      to_check: rows.count(row => row.stage is :to_check),
+    }
+  })
 }
 
 export mutation add(_: Staff, edit db: State, edit tx: Tx, details: Details) -> Text {

@@ -4,6 +4,7 @@ import server/http
 import ./account
 import ./account_mail
 import ./actors
+import ./cast
 import ./people
 import ./productions
 import ./reset
@@ -19,6 +20,7 @@ pub fn config() -> http.Config {
 pub fn add(edit router: backend.Router) {
   account.add_routes(edit router)
   actors.add_routes(edit router)
+  cast.add_routes(edit router)
   people.add_routes(edit router)
   productions.add_routes(edit router)
   reset.add_routes(edit router)

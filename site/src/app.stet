@@ -3,6 +3,7 @@ import calls { CallError }
 import site
 import ./layout { Layout }
 import ./account_screen
+import ./cast_screen
 import ./form_screen
 import ./own_sheet_screen
 import ./people_screen

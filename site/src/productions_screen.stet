@@ -34,7 +34,7 @@ view ProductionCard(listed: ListedProduction) {
 
   <li class="card stack">
     <div class="row">
-      <h2>{@production.title}</h2>
+      <h2><a href="/wardrobe/productions/{listed.id}">{@production.title}</a></h2>
       <button
         class="ghost icon end"
         aria-label="Edit {@production.title}"
@@ -50,6 +50,9 @@ view ProductionCard(listed: ListedProduction) {
         <span class="status">"Closed"</span>
       }
       if @production.due is some(due) { <span class="muted">"Sheets due {locale.date(due)}"</span> }
+    </p>
+    <p class="progress">
+      "{listed.sheets.with_noun("sheet", "sheets")}, {listed.to_check} to check"
     </p>
     if @is_editing {
       <ProductionEditor id={listed.id} production={@production} on.close={@is_editing = false}/>
