@@ -37,9 +37,14 @@ pub fn Measure.number(self) -> Int { Int(self) + 1 }
 
 pub fn Section.measures(self) -> List<Measure> { Measure.all.filter(it => it.section == self) }
 
+// In nanometers.
+pub fn Measure.usual_range(self) -> (Int, Int) {
+  (@usual_cm.0 * 10_000_000, @usual_cm.1 * 10_000_000)
+}
+
 pub fn Measure.is_usual(self, length: Length) -> Bool {
-  (least, most) = @usual_cm
-  least * 10_000_000 <= length.nanometers() <= most * 10_000_000
+  (least, most) = @usual_range()
+  least <= length.nanometers() <= most
 }
 
 pub table Measure.instructions(self) -> Str {

@@ -8,6 +8,7 @@ import ./cast
 import ./people
 import ./productions
 import ./reset
+import ./review
 import ./state { database }
 
 pub fn config() -> http.Config {
@@ -24,6 +25,7 @@ pub fn add(edit router: backend.Router) {
   people.add_routes(edit router)
   productions.add_routes(edit router)
   reset.add_routes(edit router)
+  review.add_routes(edit router)
   backend.add_sign_out(edit router, database)
   router.background(() => account_mail.send_codes(database))
   router.background(() => account_mail.send_links(database))

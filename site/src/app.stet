@@ -9,6 +9,7 @@ import ./own_sheet_screen
 import ./people_screen
 import ./productions_screen
 import ./reset_screens
+import ./review_screen
 import ./sign_in { SignInForm }
 
 const config = site.Config {}

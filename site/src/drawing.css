@@ -20,3 +20,5 @@ text { text-anchor: middle; dominant-baseline: central }
 .active .edge { stroke: var(--color) }
 .active circle { fill: var(--color) }
 .active text { fill: var(--paper) }
+.doubted { --color: var(--pencil) }
+.doubted .band { stroke: var(--pencil) }

@@ -57,7 +57,7 @@ table guides(section: Section) -> Str {
   :leg  => "M89 172H151M88 305H160M66 420H174"
 }
 
-pub view Drawing(section: Section, active: Measure?) {
+pub view Drawing(section: Section, active: Measure?, circled: [Measure]) {
   <figure class={section.name}>
     <svg viewBox={view_box(section)} role="img" aria-label="Where the tape goes: {section.title}">
       <g class="outline">
@@ -70,7 +70,7 @@ pub view Drawing(section: Section, active: Measure?) {
       <path class="guide" d={guides(section)}/>
       for measure in section.measures() {
         Tape { path, tag } = tape(measure)
-        <g class="tape" class.active={active == measure}>
+        <g class="tape" class.active={active == measure} class.doubted={circled.has(measure)}>
           <path class="edge" d={path}/>
           <path class="band" d={path}/>
           <circle cx={tag.0} cy={tag.1} r={if section is :back { 13 } else { 9 }}/>

@@ -3,12 +3,17 @@ import ../../share/measures { Measure, Section }
 import ./drawing { Drawing }
 
 // `line` draws whatever follows a measurement's number.
-pub view RuledSection(section: Section, line: view(Measure)) {
+pub view RuledSection(
+  section: Section,
+  circled: [Measure] = [],
+  line: view(Measure),
+  footnotes: view(),
+) {
   var active: Measure? = none
 
   <section class="ruled" aria-label={section.title}>
     <h2>{section.title}</h2>
-    <Drawing section={section} active={@active}/>
+    <Drawing section={section} active={@active} circled={circled}/>
     <ol>
       for measure in section.measures() {
         <li
@@ -23,6 +28,7 @@ pub view RuledSection(section: Section, line: view(Measure)) {
         </li>
       }
     </ol>
+    footnotes()
   </section>
 }
 

@@ -21,10 +21,11 @@ pub view UnitSwitch() {
 }
 
 // A converted figure always has what was entered beneath it.
-pub view Reading(length: Length?) {
+pub view Reading(length: Length?, is_circled: Bool = false) {
   <div class="reading">
     if length is some(entered) {
-      <span class="figure">{entered.shown_in(@chosen)}</span>
+      <span class="figure" class.circled={is_circled}>{entered.shown_in(@chosen)}</span>
+      if is_circled { <span class="sr-only">"circled"</span> }
       if entered.unit != @chosen { <small>"entered as {entered.written()}"</small> }
     } else {
       <span class="figure blank">"blank"</span>

@@ -1,0 +1,37 @@
+// The wardrobe's copy of one actor's sheet.
+import ../../share/measures { Section }
+import ../../src/review
+import ./doubt_notes { DoubtNotes }
+import ./layout { Workroom }
+import ./review_line { ReviewLine }
+import ./ruled_sheet { RuledSection }
+import ./units { UnitSwitch }
+
+view ReviewScreen(id: Text) at "/wardrobe/sheets/{id}" in Workroom {
+  live sheet = await Server.review.open(id)
+  live standings = @sheet.lines.map(line => line.standing)
+  live circled = @standings.filter(it => it.is_circled).map(it => it.measure)
+
+  <title>"{@sheet.name}'s sheet"</title>
+  <div class="workbench">
+    <article class="sheet">
+      <header>
+        <hgroup>
+          <p class="overline">
+            <a href="/wardrobe/productions/{@sheet.production_id}">{@sheet.production}</a>
+          </p>
+          <h1>{@sheet.name}</h1>
+          <p>{@sheet.part}</p>
+        </hgroup>
+        <UnitSwitch/>
+      </header>
+      if not @sheet.remarks.is_blank() { <p class="preamble remarks">"“{@sheet.remarks}”"</p> }
+      for section in Section.all {
+        <RuledSection section={section} circled={@circled}>
+          view line(measure) { <ReviewLine line={@sheet.lines[Int(measure)]}/> }
+          view footnotes() { <DoubtNotes section={section} doubts={@sheet.doubts}/> }
+        </RuledSection>
+      }
+    </article>
+  </div>
+}

@@ -1,0 +1,64 @@
+// The wardrobe's copy of a sheet, and what staff decide about its figures.
+import server/backend { Staff }
+import ../share/lengths { Length }
+import ../share/measures { Measure }
+import ./access
+import ./account
+import ./doubts { Doubt }
+import ./sheet { Sheet, Status }
+import ./state { State }
+
+// All that a decision about a line depends on. `figure` is the number of its newest.
+pub data Standing { measure: Measure, figure: Int?, status: Status, is_circled: Bool }
+
+pub data ShownFigure { key number: Int, length: Length, taken_by: Text, at: Moment }
+
+// `figures` has every one that the line has had, newest first.
+pub data Line { standing: Standing, message: Text, figures: List<ShownFigure> }
+
+pub data WardrobeCopy {
+  production_id: Text,
+  production: Text,
+  name: Text,
+  part: Text,
+  remarks: Text,
+  lines: List<Line>,
+  doubts: List<Doubt>,
+}
+
+export query open(staff: Staff, db: State, id: Text) -> WardrobeCopy {
+  sheet = access.sheet(db, staff, id)
+  WardrobeCopy {
+    production_id: sheet.production_id,
+    production: db.title_of(sheet.production_id),
+    name: sheet.name,
+    part: sheet.part,
+    remarks: sheet.remarks,
+    lines: Measure.all.map(measure => Line {
+      standing: Standing(sheet, measure),
+      message: sheet.retakes.get(measure) else "",
+      figures: history(db, sheet, measure),
+    }),
+    doubts: doubts.explain(sheet),
+  }
+}
+
+pub fn Standing.new(sheet: Sheet, measure: Measure) -> Standing {
+  Standing {
+    measure,
+    figure: sheet.newest(measure),
+    status: sheet.status(measure),
+    is_circled: doubts.is_circled(sheet, measure),
+  }
+}
+
+fn history(db: State, sheet: Sheet, measure: Measure) -> List<ShownFigure> {
+  var shown = List<ShownFigure>()
+  for number, figure in reverse sheet.figures {
+    if figure.measure != measure { continue }
+    taken_by: Text = if figure.taken_by is some(id) { account.name_of(db, id) } else { sheet.name }
+    shown.push(ShownFigure { number, length: figure.length, taken_by, at: figure.at })
+  }
+
+  shown
+}

@@ -1,0 +1,37 @@
+import test_tabs { BrowserTab, css, open_tab }
+import server/scenarios { anonymous }
+import ./account { joined }
+import ./actors { on_line }
+import ./cast { Received, receive_anns_sheet }
+import ./main { play }
+
+pub fn open_review(ann: Received) -> BrowserTab {
+  ann.designer.open_tab("/wardrobe/sheets/{ann.id}")
+}
+
+test "the designer sees a slipped tape circled, on the lines and on the figure, and is told why"
+    with scenarios, test_tabs {
+  play(() => {
+    tab = open_review(receive_anns_sheet())
+    expect tab.texts(css(".figure.circled")) == ["13 in", "10 in", "26 in"]
+    expect tab.texts(css(".tape.doubted")) == ["9", "10", "11"]
+    expect tab.texts(css(".doubt")) == [
+      "Shoulder to elbow and elbow to wrist add up to 23 in, which is 3 in off whole arm. They should be within ¾ in.",
+    ]
+    tab.click("centimeters")
+    expect tab.has_text(
+      css(".doubt"),
+      "58.4 cm, which is 7.6 cm off whole arm. They should be within 1.9 cm.",
+    )
+    expect tab.texts(on_line(:waist, ".reading > *")) == ["≈ 76.2 cm", "entered as 30 in"]
+  })
+}
+
+test "nobody but staff opens the wardrobe's copy" with scenarios, test_tabs {
+  play(() => {
+    ann = receive_anns_sheet()
+    expect anonymous().send(Server.review.open(ann.id)) fails e and e.kind is :signed_out
+    expect joined("bo").send(Server.review.open(ann.id)) fails e and e.kind is :forbidden
+    expect open_tab("/wardrobe/sheets/{ann.id}").is_visible("Sign in")
+  })
+}
