@@ -40,6 +40,9 @@
 .question .accepted { color: light-dark(#1d6b3a, #86d6a0) }
 .question .sent-back { color: var(--pencil); overflow-wrap: anywhere }
 .history { flex-basis: 100%; margin: 0; padding: 0; list-style: none; font-size: 0.8rem; color: var(--muted-foreground) }
+.line-actions { display: flex; align-items: center; justify-content: end; gap: 0.4rem; min-width: 14rem; margin-left: auto }
+.line-actions label { margin-left: 0.25rem; font-size: 0.85rem; font-weight: 400 }
+.decision-bar { position: sticky; bottom: 0; padding: 0.75rem 1.25rem; border-top: 3px double var(--rule); background: var(--paper) }
 
 /* Blanks are written on, as on paper. */
 .particulars { display: grid; grid-template-columns: repeat(auto-fit, minmax(13rem, 1fr)); gap: 1rem 1.5rem }

@@ -1,4 +1,4 @@
-// The wardrobe's copy of a sheet, and what staff decide about its figures.
+// The wardrobe's copy of a sheet.
 import server/backend { Staff }
 import ../share/lengths { Length }
 import ../share/measures { Measure }

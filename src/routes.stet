@@ -5,6 +5,7 @@ import ./account
 import ./account_mail
 import ./actors
 import ./cast
+import ./decisions
 import ./people
 import ./productions
 import ./reset
@@ -22,6 +23,7 @@ pub fn add(edit router: backend.Router) {
   account.add_routes(edit router)
   actors.add_routes(edit router)
   cast.add_routes(edit router)
+  decisions.add_routes(edit router)
   people.add_routes(edit router)
   productions.add_routes(edit router)
   reset.add_routes(edit router)

@@ -86,5 +86,21 @@ pub State is saved_state.Stored {
 
     kept_figures = tx.keeps_rule("a figure is never overwritten", figures_are_kept)
     proved require kept_figures
+
+    staff_decide = sheets.all_changes(before.sheets, (id, old_row, new_row) => {
+      reader = private_rows.read_as(id)
+      is_staff
+        or (new_row?.read(reader) is some(later) and decides_nothing(old_row?.read(reader), later))
+    })
+
+    kept_decisions = tx.keeps_rule("only staff accept, send back or delete", staff_decide)
+    proved require kept_decisions
   }
+}
+
+// `old_sheet` is none for a sheet that has just been sent in.
+fn decides_nothing(old_sheet: read Sheet?, later: Sheet) -> Bool {
+  earlier = old_sheet else return later.accepted.size == 0 and later.retakes.size == 0
+  later.accepted == earlier.accepted
+    and later.retakes.all((measure, _) => earlier.retakes.has(measure))
 }

@@ -43,3 +43,13 @@ test "a figure is never overwritten, even by staff" {
   expect not may_edit_sheet(staff, it => it.figures.truncate(1))
   expect not may_edit_sheet(staff, it => it.figures.reverse())
 }
+
+test "only staff accept, send back or delete" {
+  role = each(0, staff)
+  expect may_edit_sheet(role, it => correct(edit it, :waist, "31"))
+  expect may_edit_sheet(role, it => it.accepted.add(1)) == (role == staff)
+  expect may_edit_sheet(role, it => { it.retakes[:hips] = "" }) == (role == staff)
+  expect is_allowed("dee", role, current => current.sheets.remove("ann")) == (role == staff)
+  approved = Sheet { ..anns_sheet(), link: "another", accepted: Set.of([0]) }
+  expect is_allowed("dee", role, current => current.add_sheet("bo", approved)) == (role == staff)
+}

@@ -1,9 +1,12 @@
 // One line of the wardrobe's copy.
+import calls
 import locale
-import ../../src/review { Line }
+import ../../share/measures { Measure }
+import ../../src/decisions
+import ../../src/review { Line, Standing }
 import ./units { Reading }
 
-pub view ReviewLine(line: Line) {
+pub view ReviewLine(id: Str, line: Line, edit ticked: Set<Measure>) {
   live standing = line.standing
 
   <div class="question">
@@ -16,6 +19,7 @@ pub view ReviewLine(line: Line) {
     }
   </div>
   <Reading length={line.figures.first()?.length} is_circled={@standing.is_circled}/>
+  <LineActions id={id} standing={@standing} ticked={edit @ticked}/>
   if line.figures.size > 1 {
     <ul class="history" aria-label="Every figure for {@standing.measure.label}">
       for figure in line.figures {
@@ -23,4 +27,40 @@ pub view ReviewLine(line: Line) {
       }
     </ul>
   }
+}
+
+view LineActions(id: Str, standing: Standing, edit ticked: Set<Measure>) {
+  live measure = standing.measure
+  live lines: List<Standing> = [standing]
+  live decision = calls.deciding_on(@lines)
+
+  <div class="line-actions screen-only" tabindex="-1">
+    if standing.status is :accepted | :sent_back {
+      <button
+        class="small ghost"
+        aria-label="Undo {@measure.label}"
+        on.click={await Server.decisions.undo(id, @decision.seen)}
+      >
+        "Undo"
+      </button>
+    }
+    if standing.status is not :accepted and standing.figure is not none {
+      <button
+        class="small"
+        aria-label="Accept {@measure.label}"
+        on.click={await Server.decisions.accept(id, @decision.seen)}
+      >
+        "Accept"
+      </button>
+    }
+    <label>
+      <input
+        type="checkbox"
+        aria-label="Retake {@measure.label}"
+        checked={@ticked.has(@measure)}
+        on.change={if checked { @ticked.add(@measure) } else { _ = @ticked.swap_remove(@measure) }}
+      />
+      "Retake"
+    </label>
+  </div>
 }

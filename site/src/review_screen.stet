@@ -1,6 +1,7 @@
 // The wardrobe's copy of one actor's sheet.
-import ../../share/measures { Section }
+import ../../share/measures { Measure, Section }
 import ../../src/review
+import ./decision_bar { DecisionBar }
 import ./doubt_notes { DoubtNotes }
 import ./layout { Workroom }
 import ./review_line { ReviewLine }
@@ -11,6 +12,7 @@ view ReviewScreen(id: Text) at "/wardrobe/sheets/{id}" in Workroom {
   live sheet = await Server.review.open(id)
   live standings = @sheet.lines.map(line => line.standing)
   live circled = @standings.filter(it => it.is_circled).map(it => it.measure)
+  var ticked = Set<Measure>()
 
   <title>"{@sheet.name}'s sheet"</title>
   <div class="workbench">
@@ -28,10 +30,13 @@ view ReviewScreen(id: Text) at "/wardrobe/sheets/{id}" in Workroom {
       if not @sheet.remarks.is_blank() { <p class="preamble remarks">"“{@sheet.remarks}”"</p> }
       for section in Section.all {
         <RuledSection section={section} circled={@circled}>
-          view line(measure) { <ReviewLine line={@sheet.lines[Int(measure)]}/> }
+          view line(measure) {
+            <ReviewLine id={id} line={@sheet.lines[Int(measure)]} ticked={edit @ticked}/>
+          }
           view footnotes() { <DoubtNotes section={section} doubts={@sheet.doubts}/> }
         </RuledSection>
       }
+      <DecisionBar id={id} name={@sheet.name} standings={@standings} ticked={edit @ticked}/>
     </article>
   </div>
 }
