@@ -37,12 +37,16 @@
 .circled::before, .circled::after { content: ""; position: absolute; inset: -0.2em -0.65em; border: 1.5px solid var(--pencil); border-radius: 52% 48% 55% 45% / 58% 50% 50% 42%; rotate: -5deg; pointer-events: none }
 .circled::after { inset: -0.28em -0.55em -0.12em -0.75em; border-bottom-color: transparent; rotate: 3deg; opacity: 0.65 }
 .doubt { grid-column: 1 / -1; padding: 0.6rem 1.5rem; background: color-mix(in srgb, var(--pencil) 7%, transparent); font: italic 1.05rem var(--font-heading); color: var(--pencil) }
-.question .accepted { color: light-dark(#1d6b3a, #86d6a0) }
-.question .sent-back { color: var(--pencil); overflow-wrap: anywhere }
+small.verdict.accepted { color: light-dark(#1d6b3a, #86d6a0) }
+small.verdict.sent-back { color: var(--pencil); overflow-wrap: anywhere }
 .history { flex-basis: 100%; margin: 0; padding: 0; list-style: none; font-size: 0.8rem; color: var(--muted-foreground) }
 .line-actions { display: flex; align-items: center; justify-content: end; gap: 0.4rem; min-width: 14rem; margin-left: auto }
 .line-actions label { margin-left: 0.25rem; font-size: 0.85rem; font-weight: 400 }
 .decision-bar { position: sticky; bottom: 0; padding: 0.75rem 1.25rem; border-top: 3px double var(--rule); background: var(--paper) }
+.call-out { margin: 0; padding: 0.9rem 1.5rem; background: var(--highlight) }
+.call-out.quiet { background: var(--muted) }
+.message { flex-basis: 100%; font: italic 1.05rem var(--font-heading); color: var(--pencil); overflow-wrap: anywhere }
+.amend { min-width: 4.25rem }
 
 /* Blanks are written on, as on paper. */
 .particulars { display: grid; grid-template-columns: repeat(auto-fit, minmax(13rem, 1fr)); gap: 1rem 1.5rem }

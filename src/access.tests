@@ -51,6 +51,7 @@ fn set_up_users(name: Str) -> Customer {
   link = user.send(
     Server.actors.send_sheet(production_id, in_inches([(:waist, "30")]), actor_named(name))
   )
+  user.send(Server.actors.add_figures(link, in_inches([(:hips, "40")])))
   _ = user.send(Server.actors.own_sheet(link))
   Customer {
     people: [user],

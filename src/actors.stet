@@ -1,4 +1,5 @@
-// All that can be done without an account: sending in a sheet, and opening it by its link.
+// All that can be done without an account: sending in a sheet, and opening and correcting it by its
+// link.
 import calls
 import email { Email }
 import time
@@ -11,8 +12,9 @@ import ./links
 import ./sheet { ActorName, Part, Remark, Sheet, Status }
 import ./state { State }
 
-// The form is public, so this limits what a stranger can make the server store.
+// The form is public, so these limit what a stranger can make the server store.
 const max_sheets_per_production = 300
+const max_figures_per_line = 10
 
 pub data OpenProduction { key id: Text, title: Text, due: time.Date? }
 pub data Actor { name: ActorName, part: Part, email: Email?, remarks: Remark }
@@ -65,5 +67,29 @@ export query own_sheet(db: State, link: Text) -> OwnSheet by anyone {
       status: sheet.status(measure),
       message: sheet.retakes.get(measure) else "",
     }),
+  }
+}
+
+// Answers retakes, fills in blanks and makes corrections.
+export mutation add_figures(
+  edit db: State,
+  edit tx: Tx,
+  link: Text,
+  entries: List<Entry>,
+) by anyone {
+  (id, found) = access.sheet_by_link(db, link)
+  for entry in entries { check_has_room(found, entry.measure) }
+  var sheet = copy found
+  write_down(edit sheet, entries, none, tx.now)
+  db.save_sheet(id, sheet)
+}
+
+// A retake can always be answered, since only staff can ask for one.
+fn check_has_room(sheet: Sheet, measure: Measure) {
+  is_full = sheet.figures.count(figure => figure.measure == measure) >= max_figures_per_line
+  if is_full and sheet.status(measure) is not :sent_back {
+    fail calls.invalid(
+      "{measure.label} has been corrected too often. Ask the wardrobe to send it back to you."
+    )
   }
 }

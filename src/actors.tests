@@ -32,6 +32,10 @@ pub fn send_in(production_id: Str, name: Str, figures: [(Measure, Str)]) -> Text
   anonymous().send(Server.actors.send_sheet(production_id, in_inches(figures), actor_named(name)))
 }
 
+pub fn send_corrections(link: Str, figures: [(Measure, Str)]) {
+  anonymous().send(Server.actors.add_figures(link, in_inches(figures)))
+}
+
 pub fn own_line(link: Str, measure: Measure) -> OwnLine {
   copy anonymous().send(Server.actors.own_sheet(link)).lines[Int(measure)]
 }

@@ -1,11 +1,14 @@
-// Filling in the public form.
+// Entering figures: on the public form, by a link, and at a fitting.
 import test_tabs { BrowserTab, css, open_tab }
 import server/scenarios { wait }
 import ../share/lengths { centimeters, inches }
 import ./account { signed_in }
-import ./actors { add_production, close_production, on_line, own_line }
+import ./actors { add_production, close_production, on_line, own_line, send_corrections }
+import ./cast { receive_anns_sheet }
+import ./decisions { accept_lines, seen_lines, send_lines_back }
 import ./main { play }
 import ./productions
+import ./review { open_review }
 
 fn form_with_name() -> BrowserTab {
   _ = add_production(signed_in("admin"))
@@ -108,5 +111,88 @@ test "a sheet is saved once, and its actor gets the link, whatever the network d
     wait(45s)
     expect own_line(link_in(tab), :waist).length == inches("30")
     expect signed_in("admin").send(Server.productions.list())[0].sheets == 1
+  })
+}
+
+// ## Corrections
+
+test "an actor is asked only for the retakes, and the designer sees the answer come in"
+    with scenarios, test_tabs {
+  play(() => {
+    ann = receive_anns_sheet()
+    send_lines_back(ann, [:whole_arm])
+    (workroom, phone) = (open_review(ann), open_tab("/sheet#{ann.link}", browser: "phone"))
+    expect phone.is_visible("Please take 1 measurement again")
+      and phone.is_visible("Bend your elbow.")
+    expect phone.count(css("input")) == 1
+    phone.click("centimeters")
+    phone.type("Whole arm", "59")
+    phone.set_network(each(:ok, :lost_reply(1)))
+    phone.click("Send to the wardrobe")
+    wait(10s)
+    expect phone.is_visible("Nothing needs retaking.")
+    expect workroom.is_visible("0 circled, 0 sent back, 0 accepted")
+    expect workroom.texts(css(".history li"))
+      == ["59 cm from Ann, Mar 1, 2027", "26 in from Ann, Mar 1, 2027"]
+  })
+}
+
+test "an actor corrects an accepted figure and fills in a blank" with scenarios, test_tabs {
+  play(() => {
+    ann = receive_anns_sheet()
+    accept_lines(ann, [:waist, :hips])
+    tab = open_tab("/sheet#{ann.link}")
+    tab.click("Correct Waist")
+    tab.type("Waist", "31")
+    tab.click("Add Neck")
+    tab.type("Neck", "14")
+    if each(false, true) {
+      tab.click("centimeters")
+      wait(2s)
+      tab.reload()
+      tab.click("inches")
+    }
+
+    tab.click("Send to the wardrobe")
+    expect tab.texts(on_line(:waist, ".figure")) == ["31 in"] and tab.count(css("input")) == 0
+    expect [measures.Measure.neck, :waist, :hips].map(it => own_line(ann.link, it).status)
+      == [:unchecked, :unchecked, :accepted]
+  })
+}
+
+test "a figure from a fitting answers the retake, and says who took it" with scenarios, test_tabs {
+  play(() => {
+    ann = receive_anns_sheet()
+    send_lines_back(ann, [:whole_arm])
+    tab = open_review(ann)
+    tab.click("Enter Whole arm")
+    tab.type("Whole arm", "23 1/4")
+    tab.click("Add the figure")
+    expect tab.is_visible("23¼ in from Admin, Mar 1, 2027")
+    expect own_line(ann.link, :whole_arm).status is :unchecked
+  })
+}
+
+test "a figure isn't accepted if it has been corrected, or put in doubt, since it was seen"
+    with scenarios {
+  play(() => {
+    ann = receive_anns_sheet()
+    send_corrections(ann.link, [(:whole_arm, "23")])
+    seen = seen_lines(ann, [:whole_arm])
+    send_corrections(ann.link, [
+      each((measures.Measure.whole_arm, "23.5"), (:elbow_to_wrist, "12")),
+    ])
+    expect ann.designer.send(Server.decisions.accept(ann.id, seen)) fails e
+      and e.code == "changed_elsewhere"
+  })
+}
+
+test "a line takes ten figures from its actor, and then only retakes" with scenarios {
+  play(() => {
+    ann = receive_anns_sheet()
+    for _ in 0..9 { send_corrections(ann.link, [(:waist, "31")]) }
+    expect send_corrections(ann.link, [(:waist, "32")]) fails e and e.message.contains("too often")
+    send_lines_back(ann, [:waist])
+    send_corrections(ann.link, [(:waist, "32")])
   })
 }

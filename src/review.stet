@@ -1,10 +1,11 @@
 // The wardrobe's copy of a sheet.
-import server/backend { Staff }
+import server/backend { Now, Staff }
 import ../share/lengths { Length }
-import ../share/measures { Measure }
+import ../share/measures { Entry, Measure }
 import ./access
 import ./account
 import ./doubts { Doubt }
+import ./entries { write_down }
 import ./sheet { Sheet, Status }
 import ./state { State }
 
@@ -41,6 +42,19 @@ export query open(staff: Staff, db: State, id: Text) -> WardrobeCopy {
     }),
     doubts: doubts.explain(sheet),
   }
+}
+
+// Figures that staff took themselves are checked like any others, since anyone's tape can slip.
+export mutation add_figures(
+  staff: Staff,
+  edit db: State,
+  now: Now,
+  id: Text,
+  entries: List<Entry>,
+) {
+  var sheet = access.sheet(db, staff, id)
+  write_down(edit sheet, entries, staff.id, now)
+  db.save_sheet(id, sheet)
 }
 
 pub fn Standing.new(sheet: Sheet, measure: Measure) -> Standing {

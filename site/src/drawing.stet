@@ -57,7 +57,7 @@ table guides(section: Section) -> Str {
   :leg  => "M89 172H151M88 305H160M66 420H174"
 }
 
-pub view Drawing(section: Section, active: Measure?, circled: [Measure]) {
+pub view Drawing(section: Section, shown: [Measure], active: Measure?, circled: [Measure]) {
   <figure class={section.name}>
     <svg viewBox={view_box(section)} role="img" aria-label="Where the tape goes: {section.title}">
       <g class="outline">
@@ -68,7 +68,7 @@ pub view Drawing(section: Section, active: Measure?, circled: [Measure]) {
       </g>
       if section is :body { <text class="inset" x="221" y="32">"from above"</text> }
       <path class="guide" d={guides(section)}/>
-      for measure in section.measures() {
+      for measure in shown {
         Tape { path, tag } = tape(measure)
         <g class="tape" class.active={active == measure} class.doubted={circled.has(measure)}>
           <path class="edge" d={path}/>

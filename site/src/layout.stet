@@ -6,6 +6,7 @@ import router
 import widgets/dialog
 import widgets/menus
 import widgets/toasts
+import widgets/tooltips
 import ../../src/account
 import ./sign_in { SignInAgain }
 
@@ -19,6 +20,7 @@ pub view Layout(children: view()) {
     children()
     <dialog.ConfirmDialog/>
     <toasts.ToastList/>
+    <tooltips.Tooltips/>
   </div>
 
   // The last title wins, and the screen's may be private.

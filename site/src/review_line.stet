@@ -1,9 +1,11 @@
 // One line of the wardrobe's copy.
 import calls
+import icons { Icon }
 import locale
 import ../../share/measures { Measure }
 import ../../src/decisions
 import ../../src/review { Line, Standing }
+import ./fitting_dialog { FittingDialog }
 import ./units { Reading }
 
 pub view ReviewLine(id: Str, line: Line, edit ticked: Set<Measure>) {
@@ -33,6 +35,7 @@ view LineActions(id: Str, standing: Standing, edit ticked: Set<Measure>) {
   live measure = standing.measure
   live lines: List<Standing> = [standing]
   live decision = calls.deciding_on(@lines)
+  var is_entering = false
 
   <div class="line-actions screen-only" tabindex="-1">
     if standing.status is :accepted | :sent_back {
@@ -62,5 +65,16 @@ view LineActions(id: Str, standing: Standing, edit ticked: Set<Measure>) {
       />
       "Retake"
     </label>
+    <button
+      class="small ghost icon"
+      aria-label="Enter {@measure.label}"
+      data-tip="Enter your own figure"
+      on.click={@is_entering = true}
+    >
+      <Icon name={icons.pencil}/>
+    </button>
   </div>
+  if @is_entering {
+    <FittingDialog id={id} measure={@measure} on.close={@is_entering = false}/>
+  }
 }

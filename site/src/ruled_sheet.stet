@@ -5,17 +5,20 @@ import ./drawing { Drawing }
 // `line` draws whatever follows a measurement's number.
 pub view RuledSection(
   section: Section,
+  without: [Measure] = [],
   circled: [Measure] = [],
   line: view(Measure),
   footnotes: view(),
 ) {
   var active: Measure? = none
+  live shown = section.measures().filter(it => not without.has(it))
 
+  if @shown.is_empty() { return }
   <section class="ruled" aria-label={section.title}>
     <h2>{section.title}</h2>
-    <Drawing section={section} active={@active} circled={circled}/>
+    <Drawing section={section} shown={@shown} active={@active} circled={circled}/>
     <ol>
-      for measure in section.measures() {
+      for measure in @shown {
         <li
           class="line"
           data-measure={measure.name}

@@ -1,0 +1,128 @@
+// An actor's own sheet, with the lines to retake at the top.
+import drafts
+import editing { Draft }
+import icons { Icon }
+import widgets/toasts
+import ../../share/measures { Section }
+import ../../src/actors { OwnLine, OwnSheet }
+import ./answers { Answer, AnswerField }
+import ./ruled_sheet { Question, RuledSection }
+import ./sharing
+import ./units { Reading, UnitSwitch }
+
+pub view ActorsCopy(link: Str, sheet: OwnSheet) {
+  var draft = Draft<List<Answer>>.blank().preset((edit new) => new.set(answers.all_blank()))
+  live retakes = sheet.lines.filter(it => it.status is :sent_back).map(it => it.measure)
+  live others = sheet.lines.filter(it => it.status is not :sent_back).map(it => it.measure)
+  live typed = @draft.count(answer => not answer.text.text().is_blank())
+
+  fn send(filled: List<Answer>) {
+    await Server.actors.add_figures(link, answers.to_entries(filled, units.chosen))
+  }
+
+  <form
+    class="sheet"
+    edits={edit @draft}
+    key={link}
+    on.submit={
+      await send(form)
+      form.reset()
+      toasts.show("Thank you. The wardrobe has your new figures.", kind: :success)
+    }
+  >
+    <Heading link={link} sheet={sheet}/>
+    <div class="autosave"><drafts.Autosave name="answers {link}"/></div>
+    if not @retakes.is_empty() {
+      <h2 class="call-out">
+        "Please take {@retakes.size.with_noun("measurement", "measurements")} again"
+      </h2>
+      for section in Section.all {
+        <RuledSection section={section} without={@others}>
+          view line(measure) {
+            <RetakeLine line={sheet.lines[Int(measure)]} answer={edit @draft[Int(measure)]}/>
+          }
+        </RuledSection>
+      }
+      <h2 class="call-out quiet">"The rest of your sheet"</h2>
+    }
+    for section in Section.all {
+      <RuledSection section={section} without={@retakes}>
+        view line(measure) {
+          <SentLine line={sheet.lines[Int(measure)]} answer={edit @draft[Int(measure)]}/>
+        }
+      </RuledSection>
+    }
+    <div class="decision-bar row screen-only">
+      <p>
+        if @retakes.is_empty() and @typed == 0 {
+          "Nothing needs retaking."
+        } else {
+          "{@typed.with_noun("new figure", "new figures")}"
+        }
+      </p>
+      <button class="primary end" disabled={@typed == 0}>"Send to the wardrobe"</button>
+    </div>
+  </form>
+}
+
+view Heading(link: Str, sheet: OwnSheet) {
+  <header>
+    <hgroup>
+      <p class="overline">{sheet.production}</p>
+      <h1>{sheet.name}</h1>
+      <p>{sheet.part}</p>
+    </hgroup>
+    <UnitSwitch/>
+  </header>
+  <div class="preamble row screen-only">
+    <p>
+      "Bookmark this page. Its address is your private link, and anyone who has it can open your sheet."
+    </p>
+    <button type="button" class="small" on.click={await sharing.copy_address("/sheet#{link}")}>
+      <Icon name={icons.link}/>"Copy my link"
+    </button>
+  </div>
+}
+
+// The old figure isn't shown, so that it can't sway the new one.
+view RetakeLine(line: OwnLine, edit answer: Draft<Answer>) {
+  <Question measure={line.measure}/>
+  <AnswerField
+    measure={line.measure}
+    answer={edit @answer}
+    aria-describedby="how-{line.measure.name}"
+  />
+  if not line.message.is_blank() { <p class="message">{line.message}</p> }
+}
+
+view SentLine(line: OwnLine, edit answer: Draft<Answer>) {
+  var is_open = false
+  live verb = if line.length is none { "Add" } else { "Correct" }
+
+  task close_once_saved {
+    restart on line
+
+    @is_open = false
+  }
+
+  <Question measure={line.measure}/>
+  if line.status is :accepted { <small class="verdict accepted">"✓ Accepted"</small> }
+  <Reading length={line.length}/>
+  if @is_open or not @answer.text.text().is_empty() {
+    <AnswerField
+      measure={line.measure}
+      answer={edit @answer}
+      autofocus={@is_open}
+      on.focus={@is_open = true}
+    />
+  } else {
+    <button
+      type="button"
+      class="small ghost amend screen-only"
+      aria-label="{@verb} {line.measure.label}"
+      on.click={@is_open = true}
+    >
+      {@verb}
+    </button>
+  }
+}
