@@ -34,3 +34,4 @@
 - Two sheets with the same name in a production are both kept, and marked "Sent twice?".
 - "Accept the sound figures" takes those that are unchecked, not circled and not ticked. Any line can be sent back, even a blank or an accepted one.
 - Every new figure starts unchecked, even one that staff took, and answers its line's retake. Once a line has ten figures, its actor can only add one when it's sent back.
+- An actor is only mailed when lines are sent back, or when their link is replaced while they owe some. If that can't be done, staff are told to pass on the link.

@@ -37,14 +37,15 @@ pub fn open_productions(db: State) -> List<(Text, Production)> {
 }
 
 // The one sheet that a link opens, and its id.
+pub fn find_by_link(db: State, link: Str) -> (Text, Sheet)? {
+  claim if result is some((_, opened)) { opened.link == link }
+
+  (id, stored) = try db.sheets.find(it => it.link, links.fingerprint(link))
+  found = try stored.read(private_rows.read_as(id))
+  if found.link == link { (id, found) } else { none }
+}
+
 pub fn sheet_by_link(db: State, link: Str) -> (Text, Sheet) {
-  claim if succeeds { result.1.link == link }
-
-  if db.sheets.find(it => it.link, links.fingerprint(link)) is some((id, stored))
-      and stored.read(private_rows.read_as(id)) is some(found)
-      and found.link == link {
-    return (id, found)
-  }
-
-  fail calls.not_found("This link doesn't open a sheet. Ask the wardrobe for a new one.")
+  find_by_link(db, link)
+    else fail calls.not_found("This link doesn't open a sheet. Ask the wardrobe for a new one.")
 }

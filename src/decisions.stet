@@ -1,8 +1,10 @@
 // Accepting figures and sending them back. Each decision is about the lines as they were shown, and
 // is refused if any has changed since.
 import calls { Seen }
-import server/backend { Staff }
+import server/backend { Staff, Tx }
+import server/jobs { Queue }
 import ./access
+import ./retake_mail { RetakeMails }
 import ./review { Standing }
 import ./sheet { Remark, Sheet }
 import ./state { State }
@@ -21,6 +23,7 @@ export mutation accept(staff: Staff, edit db: State, id: Text, seen: Seen<List<S
 export mutation send_back(
   staff: Staff,
   edit db: State,
+  edit tx: Tx,
   id: Text,
   seen: Seen<List<Standing>>,
   message: Remark,
@@ -28,6 +31,7 @@ export mutation send_back(
   var sheet = access.sheet(db, staff, id)
   for line in unchanged(sheet, seen) { sheet.retakes[line.measure] = message }
   db.save_sheet(id, sheet)
+  RetakeMails {}.add(edit tx, id, sheet.link)
 }
 
 // Takes back the last decision about each line.

@@ -5,10 +5,12 @@ import ./account
 import ./account_mail
 import ./actors
 import ./cast
+import ./contact
 import ./decisions
 import ./people
 import ./productions
 import ./reset
+import ./retake_mail
 import ./review
 import ./state { database }
 
@@ -23,6 +25,7 @@ pub fn add(edit router: backend.Router) {
   account.add_routes(edit router)
   actors.add_routes(edit router)
   cast.add_routes(edit router)
+  contact.add_routes(edit router)
   decisions.add_routes(edit router)
   people.add_routes(edit router)
   productions.add_routes(edit router)
@@ -31,6 +34,7 @@ pub fn add(edit router: backend.Router) {
   backend.add_sign_out(edit router, database)
   router.background(() => account_mail.send_codes(database))
   router.background(() => account_mail.send_links(database))
+  router.background(() => retake_mail.send_queued())
 }
 
 // Says who sent each request.

@@ -5,7 +5,13 @@ import ../../share/measures { Measure }
 import ../../src/decisions
 import ../../src/review { Standing }
 
-pub view DecisionBar(id: Str, name: Str, standings: [Standing], edit ticked: Set<Measure>) {
+pub view DecisionBar(
+  id: Str,
+  name: Str,
+  will_mail: Bool,
+  standings: [Standing],
+  edit ticked: Set<Measure>,
+) {
   live to_retake = standings.filter(it => @ticked.has(it.measure))
   live sound = standings.filter(
     it => it.status is :unchecked and not it.is_circled and not @ticked.has(it.measure)
@@ -47,6 +53,13 @@ pub view DecisionBar(id: Str, name: Str, standings: [Standing], edit ticked: Set
             placeholder="Keep your elbow bent, and ask a friend to hold the tape."
           ></textarea>
         </label>
+        if will_mail {
+          <p class="muted">"They'll be emailed their private link."</p>
+        } else {
+          <p class="alert warning">
+            "No email will go out, so copy their link and send it yourself."
+          </p>
+        }
         <footer>
           <button type="button" on.click={@is_asking = false}>"Cancel"</button>
           <button class="primary">"Send back"</button>

@@ -1,6 +1,8 @@
 // The wardrobe's copy of one actor's sheet.
 import ../../share/measures { Measure, Section }
+import ../../src/contact
 import ../../src/review
+import ./contact_panel { ContactPanel }
 import ./decision_bar { DecisionBar }
 import ./doubt_notes { DoubtNotes }
 import ./layout { Workroom }
@@ -10,6 +12,8 @@ import ./units { UnitSwitch }
 
 view ReviewScreen(id: Text) at "/wardrobe/sheets/{id}" in Workroom {
   live sheet = await Server.review.open(id)
+  live actor = await Server.contact.details(id)
+  live can_mail = await Server.contact.can_mail()
   live standings = @sheet.lines.map(line => line.standing)
   live circled = @standings.filter(it => it.is_circled).map(it => it.measure)
   var ticked = Set<Measure>()
@@ -36,7 +40,21 @@ view ReviewScreen(id: Text) at "/wardrobe/sheets/{id}" in Workroom {
           view footnotes() { <DoubtNotes section={section} doubts={@sheet.doubts}/> }
         </RuledSection>
       }
-      <DecisionBar id={id} name={@sheet.name} standings={@standings} ticked={edit @ticked}/>
+      <DecisionBar
+        id={id}
+        name={@sheet.name}
+        will_mail={@can_mail and @actor.email is not none}
+        standings={@standings}
+        ticked={edit @ticked}
+      />
     </article>
+    <aside class="stack">
+      <ContactPanel
+        id={id}
+        production_id={@sheet.production_id}
+        actor={@actor}
+        can_mail={@can_mail}
+      />
+    </aside>
   </div>
 }

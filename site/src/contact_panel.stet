@@ -1,0 +1,50 @@
+// The actor's link, beside their sheet.
+import calls
+import icons { Icon }
+import router
+import widgets/dialog
+import ../../src/contact { Contact }
+import ./sharing
+
+pub view ContactPanel(id: Str, production_id: Str, actor: Contact, can_mail: Bool) {
+  live decision = calls.deciding_on(actor)
+
+  fn replace_link() {
+    detail = "The old one will stop working, so {actor.name} will need the new one."
+    if await dialog.confirm("Replace this link?", detail: detail, accept: "Replace it") {
+      await Server.contact.replace_link(id, @decision.seen)
+    }
+  }
+
+  fn delete_sheet() {
+    if await dialog.confirm(
+      "Delete {actor.name}'s sheet?",
+      detail: "This can't be undone.",
+      accept: "Delete it",
+      is_destructive: true,
+    ) {
+      await Server.contact.delete_sheet(id, @decision.seen)
+      router.replace("/wardrobe/productions/{production_id}")
+    }
+  }
+
+  <section class="card stack screen-only">
+    <h2>"The actor's link"</h2>
+    <p class="muted">
+      match actor.email {
+        some(address) if can_mail => "Retakes are emailed to {address}."
+        some(address) => "This site can't send email, so send the link to {address} yourself."
+        none => "{actor.name} gave no email, so pass on the link yourself."
+      }
+    </p>
+    <div class="row">
+      <button class="small" on.click={await sharing.copy_address("/sheet#{actor.link}")}>
+        <Icon name={icons.link}/>"Copy link"
+      </button>
+      <button class="small ghost" on.click={await replace_link()}>"Replace link"</button>
+    </div>
+  </section>
+  <button class="small ghost screen-only" on.click={await delete_sheet()}>
+    "Delete this sheet"
+  </button>
+}

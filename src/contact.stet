@@ -1,0 +1,48 @@
+// How the wardrobe reaches an actor, and how it ends that.
+import calls { Seen }
+import server/backend { Staff, Tx }
+import server/jobs { Queue }
+import ./access
+import ./links
+import ./retake_mail { RetakeMails }
+import ./sheet { Sheet }
+import ./state { State }
+
+// `figure_count` is here so that nobody deletes figures that they haven't seen.
+pub data Contact { name: Text, email: Text?, link: Text, figure_count: Int }
+
+fn Contact.new(sheet: Sheet) -> Contact {
+  Contact {
+    name: sheet.name,
+    email: sheet.email.map(address => "{address}"),
+    link: sheet.link,
+    figure_count: sheet.figures.size,
+  }
+}
+
+export query details(staff: Staff, db: State, id: Text) -> Contact {
+  Contact(access.sheet(db, staff, id))
+}
+
+export query can_mail(_: Staff) -> Bool { retake_mail.is_set_up() }
+
+// For a link that has reached the wrong hands. An actor who owes retakes is mailed the new one.
+export mutation replace_link(
+  staff: Staff,
+  edit db: State,
+  edit tx: Tx,
+  id: Text,
+  seen: Seen<Contact>,
+) {
+  var sheet = access.sheet(db, staff, id)
+  seen.check_unchanged(Contact(sheet))
+  sheet.link = links.new()
+  db.save_sheet(id, sheet)
+  RetakeMails {}.add(edit tx, id, sheet.link)
+}
+
+// For junk, or a sheet that was sent twice.
+export mutation delete_sheet(staff: Staff, edit db: State, id: Text, seen: Seen<Contact>) {
+  seen.check_unchanged(Contact(access.sheet(db, staff, id)))
+  db.sheets.remove(id)
+}
