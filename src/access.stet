@@ -2,6 +2,7 @@
 import calls
 import server/backend { Staff }
 import server/private_rows
+import ./garment { Garment }
 import ./links
 import ./sheet { Sheet }
 import ./state { Production, State }
@@ -28,6 +29,17 @@ pub fn sheet(db: State, _staff: Staff, id: Str) -> Sheet {
 pub fn sheets_in(db: State, staff: Staff, production_id: Str) -> List<(Text, Sheet)> {
   ids = db.sheets.all_with_key(it => it.production, production_id).keys()
   ids.map(id => (id, sheet(db, staff, id)))
+}
+
+pub fn garment(db: State, _staff: Staff, sheet_id: Str, id: Str) -> Garment {
+  stored =
+    db.garments.get((sheet_id, id)) else fail calls.not_found("That garment has been removed.")
+  stored.read(private_rows.read_as(sheet_id)) else panic("a garment's owner is its sheet")
+}
+
+// A sheet's garments and their ids, oldest first.
+pub fn garments_of(db: State, staff: Staff, sheet_id: Str) -> List<(Text, Garment)> {
+  db.garments.all().under(sheet_id).keys().map(((_, id)) => (id, garment(db, staff, sheet_id, id)))
 }
 
 // ## Without an account

@@ -44,5 +44,9 @@ export mutation replace_link(
 // For junk, or a sheet that was sent twice.
 export mutation delete_sheet(staff: Staff, edit db: State, id: Text, seen: Seen<Contact>) {
   seen.check_unchanged(Contact(access.sheet(db, staff, id)))
+  if db.garments.count_under(id) > 0 {
+    fail calls.invalid("Garments were cut from this sheet, so it has to be kept.")
+  }
+
   db.sheets.remove(id)
 }

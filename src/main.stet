@@ -19,7 +19,12 @@ import ./state { database }
 
 // Only these can look inside a private row. Each needs a member of staff or the sheet's own link,
 // apart from the rules, which show nothing to anyone.
-claim never uses private_rows.read_as except [access.sheet, access.find_by_link, state.State.rules]
+claim never uses private_rows.read_as except [
+  access.sheet,
+  access.garment,
+  access.find_by_link,
+  state.State.rules,
+]
 
 fn main() {
   system.private_file_modes()  // so that this machine's other users can't read what it saves

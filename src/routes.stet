@@ -6,6 +6,7 @@ import ./account_mail
 import ./actors
 import ./cast
 import ./contact
+import ./cutting
 import ./decisions
 import ./people
 import ./productions
@@ -26,6 +27,7 @@ pub fn add(edit router: backend.Router) {
   actors.add_routes(edit router)
   cast.add_routes(edit router)
   contact.add_routes(edit router)
+  cutting.add_routes(edit router)
   decisions.add_routes(edit router)
   people.add_routes(edit router)
   productions.add_routes(edit router)

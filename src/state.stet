@@ -5,6 +5,7 @@ import server/members
 import server/private_rows { Private }
 import server/saved_state
 import server/store
+import ./garment { Garment, UsedFigure }
 import ./links
 import ./roles { Role }
 import ./sheet { Sheet }
@@ -35,12 +36,23 @@ pub type State {
 
   // By id. Each sheet is its own owner, so the right to read one opens no other.
   pub sheets: store.Table<Text, Private<Sheet>, store.InMemory, SheetIndexes> = store.Table(),
+
+  // By sheet and id, and owned by that sheet.
+  pub garments: store.Table<(Text, Text), Private<Garment>> = store.Table(),
 }
 
 pub State is store.Tables
 
 pub fn State.add_sheet(edit self, id: Str, sheet: Sheet) { @sheets.insert(id, Private(id, sheet)) }
 pub fn State.save_sheet(edit self, id: Str, sheet: Sheet) { @sheets.put(id, Private(id, sheet)) }
+
+pub fn State.add_garment(edit self, sheet_id: Str, id: Str, garment: Garment) {
+  @garments.insert((sheet_id, id), Private(sheet_id, garment))
+}
+
+pub fn State.save_garment(edit self, sheet_id: Str, id: Str, garment: Garment) {
+  @garments.put((sheet_id, id), Private(sheet_id, garment))
+}
 
 pub fn State.title_of(self, production_id: Str) -> Text {
   @productions.get(production_id)?.title else panic("a production that has sheets isn't removed")
@@ -67,7 +79,7 @@ pub State is saved_state.Stored {
   // This runs after every change, whichever mutation or job made it. If a rule is broken, nothing
   // is saved. state.tests breaks each one on purpose.
   fn rules(before: State, after: State, edit tx: saved_state.Tx) {
-    State { names, productions, sheets } = after
+    State { names, productions, sheets, garments } = after
     is_staff = tx.role >= Role.staff.rank()
 
     only_own_name = names.all_changes(before.names, (member_id, _, _) => member_id == tx.user_id)
@@ -95,6 +107,30 @@ pub State is saved_state.Stored {
 
     kept_decisions = tx.keeps_rule("only staff accept, send back or delete", staff_decide)
     proved require kept_decisions
+
+    staff_cut = garments.all_changes(before.garments, (_, _, _) => is_staff)
+    kept_cutters = tx.keeps_rule("only staff change a garment", staff_cut)
+    proved require kept_cutters
+
+    cuts_are_true = garments.all_changes(before.garments, (key, old_row, new_row) => {
+      reader = private_rows.read_as(key.0)
+      row = new_row else return true
+      later = row.read(reader) else return false
+      if old_row?.read(reader) is some(earlier) { return later.cut_from == earlier.cut_from }
+      stored = sheets.get(key.0) else return false
+      stored.read(reader) is some(source) and later.cut_from.all(used => may_cut_from(source, used))
+    })
+
+    kept_cuts =
+      tx.keeps_rule("a garment is cut from accepted figures, and keeps them", cuts_are_true)
+    proved require kept_cuts
+
+    cut_sheets_stay = sheets.all_changes(before.sheets, (id, _, new_row) => {
+      new_row is not none or garments.count_under(id) == 0
+    })
+
+    kept_cut_sheets = tx.keeps_rule("a sheet that has garments isn't deleted", cut_sheets_stay)
+    proved require kept_cut_sheets
   }
 }
 
@@ -103,4 +139,11 @@ fn decides_nothing(old_sheet: read Sheet?, later: Sheet) -> Bool {
   earlier = old_sheet else return later.accepted.size == 0 and later.retakes.size == 0
   later.accepted == earlier.accepted
     and later.retakes.all((measure, _) => earlier.retakes.has(measure))
+}
+
+fn may_cut_from(source: Sheet, used: UsedFigure) -> Bool {
+  source.newest(used.measure) == used.number
+    and source.length(used.measure) == used.length
+    and source.accepted.has(used.number)
+    and not source.retakes.has(used.measure)
 }

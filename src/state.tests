@@ -1,17 +1,29 @@
 // These tests break each rule in `State.rules` on purpose. The mutations never do, so nothing else
 // would notice if a rule were weakened or removed.
 import ../share/lengths { inches }
+import ../share/measures { Measure }
 import ./sheet { correct, sheet_with }
 
 const staff = Role.staff.rank()
 
-fn anns_sheet() -> Sheet { sheet_with([(:waist, "30"), (:hips, "40")]) }
+// Her waist has been accepted, and her hips haven't.
+fn anns_sheet() -> Sheet {
+  Sheet { ..sheet_with([(:waist, "30"), (:hips, "40")]), accepted: Set.of([0]) }
+}
 
-// Returns whether the rules let `user_id` make this edit to a State that has Ann's sheet.
+fn belt(number: Int = 0, measure: Measure = :waist, typed: Str = "30") -> Garment {
+  used = UsedFigure { number, measure, length: inches(typed) }
+  Garment { name: "Belt", cut_from: [used], cut_by: "dee", cut_at: Moment.epoch() }
+}
+
+// Returns whether the rules let `user_id` make this edit to a State that has Ann's sheet, and one
+// of Cy's that a belt was cut from.
 fn is_allowed(user_id: Str, role: Int = 0, make_edit: fn(edit State)) -> Bool {
   var before = State {}
   before.productions.insert("hamlet", Production { title: "Hamlet", due: none, is_open: true })
   before.save_sheet("ann", anns_sheet())
+  before.save_sheet("cy", Sheet { ..anns_sheet(), link: "cy's" })
+  before.save_garment("cy", "belt", belt())
   var after = copy before, tx = saved_state.fake_tx(user_id, Moment.epoch(), role)
   make_edit(edit after)
   saved_state.run_rules(before, after, edit tx)
@@ -52,4 +64,23 @@ test "only staff accept, send back or delete" {
   expect is_allowed("dee", role, current => current.sheets.remove("ann")) == (role == staff)
   approved = Sheet { ..anns_sheet(), link: "another", accepted: Set.of([0]) }
   expect is_allowed("dee", role, current => current.add_sheet("bo", approved)) == (role == staff)
+}
+
+test "only staff change a garment" {
+  role = each(0, staff)
+  expect is_allowed("dee", role, current => current.add_garment("ann", "new", belt()))
+    == (role == staff)
+  expect is_allowed("dee", role, current => current.garments.remove(("cy", "belt")))
+    == (role == staff)
+}
+
+test "a garment is cut from accepted figures, and keeps them" {
+  wrong = each(belt(number: 1, measure: :hips, typed: "40"), belt(typed: "31"), belt(number: 7))
+  id = each("new", "belt")
+  expect not is_allowed("dee", staff, current => current.save_garment("cy", id, wrong))
+  expect not is_allowed("dee", staff, current => current.add_garment("nobody", "new", belt()))
+}
+
+test "a sheet that has garments isn't deleted" {
+  expect not is_allowed("dee", staff, current => current.sheets.remove("cy"))
 }

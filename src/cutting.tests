@@ -1,0 +1,147 @@
+import tasks
+import server/scenarios { anonymous, kill, start }
+import ../share/lengths { centimeters, inches }
+import ./account { joined }
+import ./actors { in_inches, send_corrections, send_in }
+import ./cast { Received, receive_anns_sheet }
+import ./contact
+import ./decisions { accept_lines, seen_lines, send_lines_back }
+import ./main { play }
+
+pub fn cut(ann: Received, name: Str, measures: [Measure]) {
+  ann.designer.send(Server.cutting.record(ann.id, seen_lines(ann, measures), name))
+}
+
+fn garments(ann: Received) -> List<ShownGarment> {
+  ann.designer.send(Server.cutting.for_sheet(ann.id))
+}
+
+fn flagged(ann: Received) -> List<Text> {
+  garments(ann).filter(it => not it.flags.is_empty()).map(it => it.name)
+}
+
+// Ann's waist is 30 inches, and her hips are 40.
+fn with_three_garments() -> Received {
+  ann = receive_anns_sheet()
+  accept_lines(ann, [:waist, :hips])
+  cut(ann, "Skirt", [:waist, :hips])
+  cut(ann, "Belt", [:waist])
+  cut(ann, "Bustle", [:hips])
+  ann
+}
+
+fn settle_as_seen(ann: Received, garment: ShownGarment) {
+  ann.designer.send(Server.cutting.settle(ann.id, garment.id, Seen.of(garment.flags), :altered))
+}
+
+test "a correction keeps both figures and flags just the garments that it affects, through a restart"
+    with scenarios {
+  play(() => {
+    ann = with_three_garments()
+    send_corrections(send_in(ann.production_id, "Bo", [(:hips, "44")]), [(:hips, "45")])
+    if each(true, false) {
+      send_corrections(ann.link, [(:waist, "32")])
+    } else {
+      ann.designer.send(Server.review.add_figures(ann.id, in_inches([(:waist, "32")])))
+    }
+
+    accept_lines(ann, [:waist])
+    kill()
+    start([])
+    expect flagged(ann) == ["Skirt", "Belt"]
+    expect garments(ann)[0].cut_from == in_inches([(:waist, "30"), (:hips, "40")])
+    expect garments(ann)[0].flags
+      == [Flag { measure: :waist, made_to: inches("30"), now: inches("32") }]
+  })
+}
+
+test "a retake that gives the same length, in either unit, flags nothing" with scenarios {
+  play(() => {
+    ann = with_three_garments()
+    same = Entry { measure: :waist, length: each(inches("30"), centimeters("76.2")) }
+    anonymous().send(Server.actors.add_figures(ann.link, [same]))
+    expect flagged(ann).is_empty()
+  })
+}
+
+test "a settled garment is flagged again by the next correction, even back to what it was cut from"
+    with scenarios {
+  play(() => {
+    ann = with_three_garments()
+    for typed in ["32", "30", "32"] {
+      send_corrections(ann.link, [(:waist, typed)])
+      expect flagged(ann).has("Skirt")
+      settle_as_seen(ann, garments(ann)[0])
+      expect not flagged(ann).has("Skirt")
+    }
+
+    expect flagged(ann) == ["Belt"]
+    expect settle_as_seen(ann, garments(ann)[0]) fails e
+      and e.message == "This garment isn't flagged."
+  })
+}
+
+test "settling from an old screen doesn't hide a newer correction" with scenarios {
+  play(() => {
+    ann = with_three_garments()
+    send_corrections(ann.link, [(:waist, "32")])
+    as_seen = copy garments(ann)[0]
+    send_corrections(ann.link, [(:hips, "43")])
+    expect settle_as_seen(ann, as_seen) fails e and e.code == "changed_elsewhere"
+    expect garments(ann)[0].flags.size == 2
+  })
+}
+
+test "a garment that's recorded just as its figure is corrected is either refused or flagged"
+    with scenarios {
+  play(() => {
+    ann = receive_anns_sheet()
+    accept_lines(ann, [:waist])
+    (seen, cutter_goes) = (seen_lines(ann, [:waist]), each(0, 1))
+    replies = tasks.map_index(2, i => if i == cutter_goes {
+      ann.designer.post_call(Server.cutting.record(ann.id, seen, "Belt"))
+    } else {
+      anonymous().post_call(Server.actors.add_figures(ann.link, in_inches([(:waist, "32")])))
+    })
+
+    expect replies[1 - cutter_goes].status() == 200
+    recorded = if replies[cutter_goes].status() == 200 { 1 } else { 0 }
+    expect garments(ann).size == recorded and flagged(ann).size == recorded
+  })
+}
+
+test "a correction is saved once, and flags its garments, even if the server crashes"
+    with scenarios {
+  play(() => {
+    ann = with_three_garments()
+    actor = anonymous().with_header("idempotency-key", "7c1f0b6e5a9d4e23b8f1c0d2a6e49b57")
+    correcting = Server.actors.add_figures(ann.link, in_inches([(:hips, "42")]))
+    _ = simulate(() => actor.post_call(correcting))
+    actor.send(correcting)
+    expect flagged(ann) == ["Skirt", "Bustle"]
+    expect ann.designer.send(Server.review.open(ann.id)).lines[Int(Measure.hips)].figures.size == 2
+  })
+}
+
+test "only staff cut, and only from accepted figures" with scenarios {
+  play(() => {
+    ann = with_three_garments()
+    send_lines_back(ann, [:hips])
+    for measure in [Measure.neck, :hips, :whole_arm] {
+      expect cut(ann, "Coat", [:waist, measure]) fails e
+        and e.message.contains("has to be accepted")
+    }
+
+    recording = Server.cutting.record(ann.id, seen_lines(ann, [:waist]), "Coat")
+    expect joined("bo").send(recording) fails e and e.kind is :forbidden
+  })
+}
+
+test "a sheet that cloth was cut from can't be deleted" with scenarios {
+  play(() => {
+    ann = with_three_garments()
+    seen = Seen.of(ann.designer.send(Server.contact.details(ann.id)))
+    expect ann.designer.send(Server.contact.delete_sheet(ann.id, seen)) fails e
+      and e.message == "Garments were cut from this sheet, so it has to be kept."
+  })
+}

@@ -1,0 +1,70 @@
+// A garment that has been cut. Its flags are worked out from the sheet each time and never saved,
+// so no way of correcting a figure can forget to raise one.
+import ../share/lengths { Length }
+import ../share/measures { Measure }
+import ./sheet { Figure, Sheet }
+
+pub type GarmentName = Text
+  where not it.is_blank() and it.char_count() <= 80, "Name the garment, in up to 80 characters."
+
+// A figure that cloth was cut from. `number` is its number on the sheet.
+pub data UsedFigure { number: Int, measure: Measure, length: Length }
+
+pub type Remedy = recut | altered | left_as_cut
+
+// What was done about one flag. `length` is the corrected figure that it was done for.
+pub data Settlement {
+  measure: Measure,
+  length: Length,
+  remedy: Remedy,
+  settled_by: Text,
+  at: Moment,
+}
+
+pub data Garment {
+  name: GarmentName,
+  cut_from: List<UsedFigure>,
+  cut_by: Text,
+  cut_at: Moment,
+  settlements: List<Settlement> = [],
+}
+
+pub data Flag { measure: Measure, made_to: Length, now: Length }
+
+// The figure that it was cut from, or the last correction that has been dealt with since.
+fn Garment.made_to(self, used: UsedFigure) -> Length {
+  claim if every it in @settlements { it.measure != used.measure } { result == used.length }
+
+  @settlements.last_where(it => it.measure == used.measure)?.length else used.length
+}
+
+fn Garment.flag(self, sheet: Sheet, used: UsedFigure) -> Flag? {
+  (made_to, now) = (@made_to(used), try sheet.length(used.measure))
+  if now.nanometers() == made_to.nanometers() { return none }
+  Flag { measure: used.measure, made_to, now }
+}
+
+pub fn Garment.flags(self, sheet: Sheet) -> List<Flag> {
+  claim result.is_empty() == (every used in @cut_from {
+    if sheet.length(used.measure) is some(now) { now.nanometers() == @made_to(used).nanometers() }
+  })
+
+  @cut_from.filter_map(used => @flag(sheet, used))
+}
+
+// The harm to rule out is a garment that goes on being sewn to a figure that has just been
+// corrected. Nothing calls this, since it's only here to be proved.
+pub fn a_correction_flags(
+  take sheet: Sheet,
+  garment: Garment,
+  used: UsedFigure,
+  correction: Figure,
+) -> Bool {
+  claim result
+
+  is_affected = garment.cut_from.has(used)
+    and correction.measure == used.measure
+    and correction.length.nanometers() != garment.made_to(used).nanometers()
+  sheet.add_figure(correction)
+  not is_affected or not garment.flags(sheet).is_empty()
+}
