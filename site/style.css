@@ -24,6 +24,7 @@ h1 { font-size: 2rem; overflow-wrap: anywhere }
 .tabletop { display: grid; gap: 1rem; max-width: 56rem; margin-inline: auto; padding: clamp(0.5rem, 3vw, 2rem) }
 @media print { .screen-only { display: none !important } }
 .staff-link { justify-self: center; padding: 0.5rem }
+.garments { display: grid; grid-template-columns: repeat(auto-fill, minmax(min(17rem, 100%), 1fr)); gap: 0.75rem; align-items: start; margin: 0; padding: 0; list-style: none }
 .short-form { max-width: 30rem }
 
 .sign-in { width: 100%; max-width: 24rem; margin-inline: auto }

@@ -20,6 +20,7 @@ pub data CastRow {
   circled: Int,
   sent_back: Int,
   accepted: Int,
+  flagged: Int,
   last_figure_at: Moment?,
   has_namesake: Bool,
 }
@@ -50,6 +51,7 @@ pub fn rows(db: State, staff: Staff, production_id: Str) -> List<CastRow> {
     circled: Measure.all.count(measure => doubts.is_circled(sheet, measure)),
     sent_back: count(sheet, :sent_back),
     accepted: count(sheet, :accepted),
+    flagged: access.garments_of(db, staff, id).count(((_, it)) => not it.flags(sheet).is_empty()),
     last_figure_at: sheet.figures.last()?.at,
     has_namesake: name_counts.get(unicode.name_key(sheet.name)) != 1,
   })

@@ -1,5 +1,6 @@
 import tasks
-import server/scenarios { anonymous, kill, start }
+import test_tabs { css }
+import server/scenarios { anonymous, kill, start, wait }
 import ../share/lengths { centimeters, inches }
 import ./account { joined }
 import ./actors { in_inches, send_corrections, send_in }
@@ -7,6 +8,7 @@ import ./cast { Received, receive_anns_sheet }
 import ./contact
 import ./decisions { accept_lines, seen_lines, send_lines_back }
 import ./main { play }
+import ./review { open_review }
 
 pub fn cut(ann: Received, name: Str, measures: [Measure]) {
   ann.designer.send(Server.cutting.record(ann.id, seen_lines(ann, measures), name))
@@ -143,5 +145,50 @@ test "a sheet that cloth was cut from can't be deleted" with scenarios {
     seen = Seen.of(ann.designer.send(Server.contact.details(ann.id)))
     expect ann.designer.send(Server.contact.delete_sheet(ann.id, seen)) fails e
       and e.message == "Garments were cut from this sheet, so it has to be kept."
+  })
+}
+
+// ## Through the page
+
+test "the designer records a cut, sees it flagged as a correction comes in, and settles it"
+    with scenarios, test_tabs {
+  play(() => {
+    ann = receive_anns_sheet()
+    accept_lines(ann, [:waist, :hips])
+    tab = open_review(ann)
+    tab.click("Record a cut")
+    expect tab.is_disabled("Cut from Whole arm")
+    tab.type("Garment", "Skirt")
+    tab.click("Cut from Hips")
+    tab.click("Cut from Waist")
+    tab.click("Record it")
+    expect not tab.is_visible("Flagged") and not tab.is_visible("Delete this sheet")
+
+    send_corrections(ann.link, [(:waist, "31 1/2")])
+    wait(3s)
+    expect tab.texts(css(".cut-from > *")) == ["Waist", "30 in", "Hips", "40 in"]
+    expect tab.texts(css(".flag")) == ["Waist was 30 in, and is now 31½ in."]
+    expect tab.texts(css(".history li"))
+      == ["31½ in from Ann, Mar 1, 2027", "30 in from Ann, Mar 1, 2027 · used for Skirt"]
+
+    tab.click("Recut: Skirt")
+    expect not tab.is_visible("Flagged")
+    expect tab.texts(css(".settlement")) == ["Recut for waist 31½ in (Admin, Mar 1, 2027)"]
+  })
+}
+
+test "a production counts its flagged garments, and lists them first" with scenarios, test_tabs {
+  play(() => {
+    ann = with_three_garments()
+    send_corrections(ann.link, [(:hips, "42")])
+    tab = ann.designer.open_tab("/wardrobe")
+    expect tab.is_visible("2 garments flagged")
+    tab.click("Hamlet")
+    expect tab.texts(css(".stats dd"))[3] == "2" and tab.is_visible("2 flagged")
+    tab.click("Garments")
+    expect tab.texts(css(".garment h3")) == ["Skirt", "Bustle", "Belt"]
+    tab.click("Remove Bustle")
+    tab.click("Remove it")
+    expect tab.texts(css(".flagged h3")) == ["Skirt"]
   })
 }

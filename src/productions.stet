@@ -7,7 +7,14 @@ import ./cast
 import ./state { Production, State, Title }
 
 pub data Details { title: Title, due: time.Date?, is_open: Bool }
-pub data ListedProduction { key id: Text, production: Details, sheets: Int, to_check: Int }
+
+pub data ListedProduction {
+  key id: Text,
+  production: Details,
+  sheets: Int,
+  to_check: Int,
+  flagged: Int,
+}
 
 pub fn Details.new(saved: Production) -> Details {
   Details { title: saved.title, due: saved.due, is_open: saved.is_open }
@@ -25,6 +32,7 @@ export query list(staff: Staff, db: State) -> List<ListedProduction> {
       production: Details(saved),
       sheets: rows.size,
       to_check: rows.count(row => row.stage is :to_check),
+      flagged: rows.sum(row => row.flagged),
     }
   })
 }

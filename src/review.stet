@@ -6,13 +6,21 @@ import ./access
 import ./account
 import ./doubts { Doubt }
 import ./entries { write_down }
+import ./garment { Garment }
 import ./sheet { Sheet, Status }
 import ./state { State }
 
 // All that a decision about a line depends on. `figure` is the number of its newest.
 pub data Standing { measure: Measure, figure: Int?, status: Status, is_circled: Bool }
 
-pub data ShownFigure { key number: Int, length: Length, taken_by: Text, at: Moment }
+// `used_for` names the garments that were cut from it.
+pub data ShownFigure {
+  key number: Int,
+  length: Length,
+  taken_by: Text,
+  at: Moment,
+  used_for: List<Text>,
+}
 
 // `figures` has every one that the line has had, newest first.
 pub data Line { standing: Standing, message: Text, figures: List<ShownFigure> }
@@ -29,6 +37,7 @@ pub data WardrobeCopy {
 
 export query open(staff: Staff, db: State, id: Text) -> WardrobeCopy {
   sheet = access.sheet(db, staff, id)
+  garments = access.garments_of(db, staff, id).map(((_, garment)) => garment)
   WardrobeCopy {
     production_id: sheet.production_id,
     production: db.title_of(sheet.production_id),
@@ -38,7 +47,7 @@ export query open(staff: Staff, db: State, id: Text) -> WardrobeCopy {
     lines: Measure.all.map(measure => Line {
       standing: Standing(sheet, measure),
       message: sheet.retakes.get(measure) else "",
-      figures: history(db, sheet, measure),
+      figures: history(db, sheet, garments, measure),
     }),
     doubts: doubts.explain(sheet),
   }
@@ -66,12 +75,14 @@ pub fn Standing.new(sheet: Sheet, measure: Measure) -> Standing {
   }
 }
 
-fn history(db: State, sheet: Sheet, measure: Measure) -> List<ShownFigure> {
+fn history(db: State, sheet: Sheet, garments: [Garment], measure: Measure) -> List<ShownFigure> {
   var shown = List<ShownFigure>()
   for number, figure in reverse sheet.figures {
     if figure.measure != measure { continue }
     taken_by: Text = if figure.taken_by is some(id) { account.name_of(db, id) } else { sheet.name }
-    shown.push(ShownFigure { number, length: figure.length, taken_by, at: figure.at })
+    used_for =
+      garments.filter(it => it.cut_from.any(used => used.number == number)).map(it => it.name)
+    shown.push(ShownFigure { number, length: figure.length, taken_by, at: figure.at, used_for })
   }
 
   shown

@@ -1,13 +1,23 @@
 // One production, as the wardrobe sees it.
 import icons { Icon }
 import locale
+import widgets/tabs
 import ../../src/cast
+import ../../src/cutting { ShownGarment }
 import ./cast_table { CastTable }
+import ./garment_card { GarmentCard }
 import ./layout { Workroom }
 import ./sharing
+import ./units { UnitSwitch }
 
-view CastScreen(id: Text) at "/wardrobe/productions/{id}" in Workroom {
+table Tab  | label: Str {
+  sheets   | "Actors"
+  garments | "Garments"
+}
+
+view CastScreen(id: Text, edit show: Tab = :sheets) at "/wardrobe/productions/{id}" in Workroom {
   live shown = await Server.cast.list(id)
+  live garments = await Server.cutting.for_production(id)
   live production = @shown.production
   live rows = @shown.rows
 
@@ -32,6 +42,38 @@ view CastScreen(id: Text) at "/wardrobe/productions/{id}" in Workroom {
     <div><dt>"Sheets to check"</dt><dd>"{@rows.count(it => it.stage is :to_check)}"</dd></div>
     <div><dt>"Figures circled"</dt><dd>"{@rows.sum(it => it.circled)}"</dd></div>
     <div><dt>"Retakes awaited"</dt><dd>"{@rows.sum(it => it.sent_back)}"</dd></div>
+    <div><dt>"Garments flagged"</dt><dd>"{@rows.sum(it => it.flagged)}"</dd></div>
   </dl>
-  <div class="card"><CastTable rows={@rows}/></div>
+  <div class="card stack">
+    <tabs.Tabs
+      id="production"
+      aria-label="Lists"
+      items={Tab.all}
+      selected={@show}
+      on.select={@show = value}
+    >
+      view label(item) { {item.label} }
+    </tabs.Tabs>
+    <tabs.Panel id="production">
+      match @show {
+        :sheets => <CastTable rows={@rows}/>
+        :garments => <CuttingList garments={@garments}/>
+      }
+    </tabs.Panel>
+  </div>
+}
+
+view CuttingList(garments: [ShownGarment]) {
+  live flagged_first = garments.sorted_by(it => it.flags.is_empty())
+
+  if garments.is_empty() {
+    <p class="empty">"Nothing has been cut yet. Record each garment on its actor's sheet."</p>
+  } else {
+    <div class="stack">
+      <div class="row"><UnitSwitch/></div>
+      <ul class="garments">
+        for shown in @flagged_first { <GarmentCard shown={shown} names_actor={true}/> }
+      </ul>
+    </div>
+  }
 }

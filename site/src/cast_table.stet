@@ -27,6 +27,7 @@ pub view CastTable(rows: List<CastRow>) {
     data_table.column("circled", "Circled", searchable: false),
     data_table.column("sent_back", "Sent back", searchable: false),
     data_table.column("accepted", "Accepted", searchable: false),
+    data_table.column("flagged", "Garments flagged", searchable: false),
     data_table.column("last_figure_at", "Last figure", cell_class: "wide-only", searchable: false),
   ]
   live table = data_table.table(rows, row => row.id, @columns, default_sort: "name")
@@ -44,6 +45,7 @@ pub view CastTable(rows: List<CastRow>) {
         }
         "stage" => <span class="status {tone(row.stage)}">{label(row.stage)}</span>
         "circled" => <span class.circled={row.circled > 0}>"{row.circled}"</span>
+        "flagged" if row.flagged > 0 => <span class="badge danger">"{row.flagged} flagged"</span>
         "accepted" => "{row.accepted} of {Measure.all.size}"
         "last_figure_at" => if row.last_figure_at is some(at) { {locale.moment_date(at)} }
         else => "{@table.cell_text(row, field)}"

@@ -6,7 +6,13 @@ import widgets/dialog
 import ../../src/contact { Contact }
 import ./sharing
 
-pub view ContactPanel(id: Str, production_id: Str, actor: Contact, can_mail: Bool) {
+pub view ContactPanel(
+  id: Str,
+  production_id: Str,
+  actor: Contact,
+  can_mail: Bool,
+  may_delete: Bool,
+) {
   live decision = calls.deciding_on(actor)
 
   fn replace_link() {
@@ -44,7 +50,9 @@ pub view ContactPanel(id: Str, production_id: Str, actor: Contact, can_mail: Boo
       <button class="small ghost" on.click={await replace_link()}>"Replace link"</button>
     </div>
   </section>
-  <button class="small ghost screen-only" on.click={await delete_sheet()}>
-    "Delete this sheet"
-  </button>
+  if may_delete {
+    <button class="small ghost screen-only" on.click={await delete_sheet()}>
+      "Delete this sheet"
+    </button>
+  }
 }

@@ -54,6 +54,13 @@ view ProductionCard(listed: ListedProduction) {
     <p class="progress">
       "{listed.sheets.with_noun("sheet", "sheets")}, {listed.to_check} to check"
     </p>
+    if listed.flagged > 0 {
+      <p>
+        <span class="badge danger">
+          "{listed.flagged.with_noun("garment", "garments")} flagged"
+        </span>
+      </p>
+    }
     if @is_editing {
       <ProductionEditor id={listed.id} production={@production} on.close={@is_editing = false}/>
     }

@@ -25,7 +25,10 @@ pub view ReviewLine(id: Str, line: Line, edit ticked: Set<Measure>) {
   if line.figures.size > 1 {
     <ul class="history" aria-label="Every figure for {@standing.measure.label}">
       for figure in line.figures {
-        <li>"{figure.length.written()} from {figure.taken_by}, {locale.moment_date(figure.at)}"</li>
+        <li>
+          "{figure.length.written()} from {figure.taken_by}, {locale.moment_date(figure.at)}"
+          if not figure.used_for.is_empty() { <b>" · used for {figure.used_for.join(", ")}"</b> }
+        </li>
       }
     </ul>
   }

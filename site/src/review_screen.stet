@@ -1,10 +1,12 @@
 // The wardrobe's copy of one actor's sheet.
 import ../../share/measures { Measure, Section }
 import ../../src/contact
+import ../../src/cutting
 import ../../src/review
 import ./contact_panel { ContactPanel }
 import ./decision_bar { DecisionBar }
 import ./doubt_notes { DoubtNotes }
+import ./garments_panel { GarmentsPanel }
 import ./layout { Workroom }
 import ./review_line { ReviewLine }
 import ./ruled_sheet { RuledSection }
@@ -12,6 +14,7 @@ import ./units { UnitSwitch }
 
 view ReviewScreen(id: Text) at "/wardrobe/sheets/{id}" in Workroom {
   live sheet = await Server.review.open(id)
+  live garments = await Server.cutting.for_sheet(id)
   live actor = await Server.contact.details(id)
   live can_mail = await Server.contact.can_mail()
   live standings = @sheet.lines.map(line => line.standing)
@@ -49,11 +52,13 @@ view ReviewScreen(id: Text) at "/wardrobe/sheets/{id}" in Workroom {
       />
     </article>
     <aside class="stack">
+      <GarmentsPanel id={id} lines={@sheet.lines} garments={@garments}/>
       <ContactPanel
         id={id}
         production_id={@sheet.production_id}
         actor={@actor}
         can_mail={@can_mail}
+        may_delete={@garments.is_empty()}
       />
     </aside>
   </div>
