@@ -5,7 +5,7 @@ import server/private_rows
 import ./garment { Garment }
 import ./links
 import ./sheet { Sheet }
-import ./state { Production, State }
+import ./state { Note, Production, State }
 
 // ## For staff
 // Only the server can make a Staff, so taking one is the check.
@@ -40,6 +40,15 @@ pub fn garment(db: State, _staff: Staff, sheet_id: Str, id: Str) -> Garment {
 // A sheet's garments and their ids, oldest first.
 pub fn garments_of(db: State, staff: Staff, sheet_id: Str) -> List<(Text, Garment)> {
   db.garments.all().under(sheet_id).keys().map(((_, id)) => (id, garment(db, staff, sheet_id, id)))
+}
+
+// A sheet's notes and their ids, oldest first.
+pub fn notes_on(db: State, _staff: Staff, sheet_id: Str) -> List<(Text, Note)> {
+  reader = private_rows.read_as(sheet_id)
+  db.notes.all()
+    .under(sheet_id)
+    .to_list()
+    .filter_map(((key, stored)) => some((key.1, copy try stored.read(reader))))
 }
 
 // ## Without an account

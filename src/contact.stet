@@ -48,5 +48,6 @@ export mutation delete_sheet(staff: Staff, edit db: State, id: Text, seen: Seen<
     fail calls.invalid("Garments were cut from this sheet, so it has to be kept.")
   }
 
+  for key in db.notes.all().under(id).keys() { db.notes.remove(key) }
   db.sheets.remove(id)
 }

@@ -22,6 +22,7 @@ import ./state { database }
 claim never uses private_rows.read_as except [
   access.sheet,
   access.garment,
+  access.notes_on,
   access.find_by_link,
   state.State.rules,
 ]

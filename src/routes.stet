@@ -8,6 +8,7 @@ import ./cast
 import ./contact
 import ./cutting
 import ./decisions
+import ./notes
 import ./people
 import ./productions
 import ./reset
@@ -29,6 +30,7 @@ pub fn add(edit router: backend.Router) {
   contact.add_routes(edit router)
   cutting.add_routes(edit router)
   decisions.add_routes(edit router)
+  notes.add_routes(edit router)
   people.add_routes(edit router)
   productions.add_routes(edit router)
   reset.add_routes(edit router)

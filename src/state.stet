@@ -20,6 +20,11 @@ pub type Title = Text
 // `due` is when the designer would like the sheets. New ones are taken for as long as it's open.
 pub data Production { title: Title, due: time.Date?, is_open: Bool }
 
+pub type NoteText = Text
+  where not it.is_blank() and it.char_count() <= 1_000, "Write a note of up to 1,000 characters."
+
+pub data Note { text: NoteText, author_id: Text, at: Moment }
+
 pub data SheetIndexes { production: store.Index<Text>, link: store.Index<Text> }
 
 pub SheetIndexes is store.Indexes<Text, Private<Sheet>> {
@@ -37,8 +42,9 @@ pub type State {
   // By id. Each sheet is its own owner, so the right to read one opens no other.
   pub sheets: store.Table<Text, Private<Sheet>, store.InMemory, SheetIndexes> = store.Table(),
 
-  // By sheet and id, and owned by that sheet.
+  // These are by sheet and id, and are owned by that sheet.
   pub garments: store.Table<(Text, Text), Private<Garment>> = store.Table(),
+  pub notes: store.Table<(Text, Text), Private<Note>> = store.Table(),
 }
 
 pub State is store.Tables
@@ -52,6 +58,10 @@ pub fn State.add_garment(edit self, sheet_id: Str, id: Str, garment: Garment) {
 
 pub fn State.save_garment(edit self, sheet_id: Str, id: Str, garment: Garment) {
   @garments.put((sheet_id, id), Private(sheet_id, garment))
+}
+
+pub fn State.add_note(edit self, sheet_id: Str, id: Str, note: Note) {
+  @notes.insert((sheet_id, id), Private(sheet_id, note))
 }
 
 pub fn State.title_of(self, production_id: Str) -> Text {
@@ -79,7 +89,7 @@ pub State is saved_state.Stored {
   // This runs after every change, whichever mutation or job made it. If a rule is broken, nothing
   // is saved. state.tests breaks each one on purpose.
   fn rules(before: State, after: State, edit tx: saved_state.Tx) {
-    State { names, productions, sheets, garments } = after
+    State { names, productions, sheets, garments, notes } = after
     is_staff = tx.role >= Role.staff.rank()
 
     only_own_name = names.all_changes(before.names, (member_id, _, _) => member_id == tx.user_id)
@@ -131,6 +141,10 @@ pub State is saved_state.Stored {
 
     kept_cut_sheets = tx.keeps_rule("a sheet that has garments isn't deleted", cut_sheets_stay)
     proved require kept_cut_sheets
+
+    staff_write_notes = notes.all_changes(before.notes, (_, _, _) => is_staff)
+    kept_notes = tx.keeps_rule("only staff change a note", staff_write_notes)
+    proved require kept_notes
   }
 }
 

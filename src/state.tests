@@ -84,3 +84,8 @@ test "a garment is cut from accepted figures, and keeps them" {
 test "a sheet that has garments isn't deleted" {
   expect not is_allowed("dee", staff, current => current.sheets.remove("cy"))
 }
+
+test "only staff change a note" {
+  (role, note) = (each(0, staff), Note { text: "Hello", author_id: "dee", at: Moment.epoch() })
+  expect is_allowed("dee", role, current => current.add_note("ann", "1", note)) == (role == staff)
+}

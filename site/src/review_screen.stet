@@ -2,12 +2,14 @@
 import ../../share/measures { Measure, Section }
 import ../../src/contact
 import ../../src/cutting
+import ../../src/notes
 import ../../src/review
 import ./contact_panel { ContactPanel }
 import ./decision_bar { DecisionBar }
 import ./doubt_notes { DoubtNotes }
 import ./garments_panel { GarmentsPanel }
 import ./layout { Workroom }
+import ./notes_panel { NotesPanel }
 import ./review_line { ReviewLine }
 import ./ruled_sheet { RuledSection }
 import ./units { UnitSwitch }
@@ -15,6 +17,7 @@ import ./units { UnitSwitch }
 view ReviewScreen(id: Text) at "/wardrobe/sheets/{id}" in Workroom {
   live sheet = await Server.review.open(id)
   live garments = await Server.cutting.for_sheet(id)
+  live written = await Server.notes.list(id)
   live actor = await Server.contact.details(id)
   live can_mail = await Server.contact.can_mail()
   live standings = @sheet.lines.map(line => line.standing)
@@ -53,6 +56,7 @@ view ReviewScreen(id: Text) at "/wardrobe/sheets/{id}" in Workroom {
     </article>
     <aside class="stack">
       <GarmentsPanel id={id} lines={@sheet.lines} garments={@garments}/>
+      <NotesPanel id={id} written={@written}/>
       <ContactPanel
         id={id}
         production_id={@sheet.production_id}

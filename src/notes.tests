@@ -1,0 +1,46 @@
+import test_tabs { css, open_tab }
+import server/scenarios { anonymous, wait }
+import server/two_worlds
+import ./actors { in_inches }
+import ./cast { receive_anns_sheet }
+import ./cutting
+import ./decisions { accept_lines, seen_lines }
+import ./main { play }
+import ./people { invited }
+import ./review { open_review }
+
+test "staff read each other's notes, and the actor's browser is never sent one"
+    with scenarios, test_tabs {
+  play(() => {
+    ann = receive_anns_sheet()
+    designer = open_review(ann)
+    cutter = invited("cutter", :staff).0.open_tab("/wardrobe/sheets/{ann.id}")
+    cutter.type("New note", "Rounds down")
+    cutter.click("Add note")
+    wait(3s)
+    expect designer.texts(css(".note p, .note small")) == ["Rounds down", "cutter, Mar 1, 2027"]
+    received = open_tab("/sheet#{ann.link}", browser: "phone").received_text()
+    expect received.contains("Ghost") and not received.contains("Rounds down")
+    designer.click("Remove the note Rounds down")
+    designer.click("Remove it")
+    expect designer.count(css(".note")) == 0
+  })
+}
+
+test "an actor can't tell by any call that their sheet has a note or a garment" with scenarios {
+  set_time_limit(5m)
+  is_note = each(true, false)
+  two_worlds.run(play, worlds => {
+    (ann, actor) = (receive_anns_sheet(), anonymous())
+    accept_lines(ann, [:waist])
+    seen = seen_lines(ann, [:waist])
+    _ = worlds.secretly(owner: ann.designer, outsiders: [actor], () => if is_note {
+      ann.designer.post_call(Server.notes.add(ann.id, "Rounds down"))
+    } else {
+      ann.designer.post_call(Server.cutting.record(ann.id, seen, "Belt"))
+    })
+
+    actor.send(Server.actors.add_figures(ann.link, in_inches([(:waist, "31")])))
+    _ = actor.send(Server.actors.own_sheet(ann.link))
+  })
+}
