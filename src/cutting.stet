@@ -67,12 +67,20 @@ export mutation record(
   seen: Seen<List<Standing>>,
   name: GarmentName,
 ) {
-  sheet = access.sheet(db, staff, sheet_id)
-  var cut_from = List<UsedFigure>()
-  for line in decisions.unchanged(sheet, seen) {
-    cut_from.push(figure_to_cut_from(sheet, line.measure))
-  }
+  lines = decisions.unchanged(access.sheet(db, staff, sheet_id), seen)
+  cut_garment(staff, edit db, edit tx, sheet_id, name, lines.map(line => line.measure))
+}
 
+pub fn cut_garment(
+  staff: Staff,
+  edit db: State,
+  edit tx: Tx,
+  sheet_id: Str,
+  name: GarmentName,
+  measures: [Measure],
+) {
+  sheet = access.sheet(db, staff, sheet_id)
+  cut_from = measures.map(measure => figure_to_cut_from(sheet, measure))
   db.add_garment(sheet_id, tx.new_id(), Garment {
     name,
     cut_from,

@@ -1,12 +1,16 @@
 // The first screen for staff, which lists the productions.
 import icons { Icon }
 import locale
+import router
+import ../../src/actors
 import ../../src/productions { ListedProduction }
+import ../../src/sample
 import ./layout { Workroom }
 import ./production_forms { NewProductionDialog, ProductionEditor }
 
 view ProductionsScreen() at "/wardrobe" in Workroom {
   live listed = await Server.productions.list()
+  live may_load_sample = await Server.sample.may_load()
   var is_adding = false
 
   <title>"Productions"</title>
@@ -15,6 +19,9 @@ view ProductionsScreen() at "/wardrobe" in Workroom {
       <h1>"Productions"</h1>
       <p>"Actors can send a sheet for any production that's open."</p>
     </hgroup>
+    if @may_load_sample {
+      <button on.click={await load_sample()}>"Load the sample"</button>
+    }
     <button class="primary" on.click={@is_adding = true}>
       <Icon name={icons.plus}/>"New production"
     </button>
@@ -26,6 +33,12 @@ view ProductionsScreen() at "/wardrobe" in Workroom {
     for entry in @listed { <ProductionCard listed={entry}/> }
   </ul>
   if @is_adding { <NewProductionDialog on.close={@is_adding = false}/> }
+}
+
+fn load_sample() {
+  loaded = await Server.sample.load()
+  await Server.actors.add_figures(loaded.link, [loaded.correction])
+  router.push("/wardrobe/productions/{loaded.production_id}")
 }
 
 view ProductionCard(listed: ListedProduction) {

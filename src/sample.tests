@@ -1,0 +1,34 @@
+import test_tabs { css }
+import server/scenarios
+import ./account { signed_in }
+import ./main { play }
+import ./people { invited }
+
+test "an admin loads the sample, which has a sheet at each stage" with scenarios, test_tabs {
+  play(() => {
+    tab = signed_in("admin").open_tab("/wardrobe")
+    tab.click("Load the sample")
+    expect tab.texts(css("tbody a"))
+      == ["Gus Lindqvist", "Hélène Duval", "June Park", "Marcus Bell", "Priya Raman", "Tom Okafor"]
+    expect tab.texts(css("tbody .status"))
+      == ["To check", "Ready to cut", "Has blanks", "To check", "To check", "With the actor"]
+    expect tab.texts(css(".stats dd")) == ["3", "9", "3", "2"]
+    tab.click("Tom Okafor")
+    expect tab.texts(css(".doubt")) == [
+      "Neck is usually between 9½ in and 22 in.",
+      "Rise and inside leg add up to 39 in, which is 4 in off waist to floor. They should be within 1½ in.",
+    ]
+    expect tab.is_visible("Tom Okafor gave no email, so pass on the link yourself.")
+  })
+}
+
+test "only an admin loads the sample, and only once" with scenarios {
+  play(() => {
+    (admin, (cutter, _)) = (signed_in("admin"), invited("cutter", :staff))
+    expect not cutter.send(Server.sample.may_load())
+    expect cutter.send(Server.sample.load()) fails e and e.kind is :forbidden
+    _ = admin.send(Server.sample.load())
+    expect not admin.send(Server.sample.may_load())
+    expect admin.send(Server.sample.load()) fails e and e.message.contains("already been loaded")
+  })
+}
