@@ -22,7 +22,7 @@
 5. A correction flags every garment that was cut from that measurement, and no other.
 6. Switching between inches and centimeters never alters what was entered.
 7. Only staff accept a figure or send one back, and a new figure is never accepted unseen.
-8. A garment is only cut from figures that are accepted, and are the newest of their measurement.
+8. A garment is only cut from figures that have been accepted.
 
 ## Other rules
 - Nobody joins by themselves. Staff invite people, and an admin gives them a role.
@@ -36,4 +36,5 @@
 - Every new figure starts unchecked, even one that staff took, and answers its line's retake. Once a line has ten figures, its actor can only add one when it's sent back.
 - An actor is only mailed when lines are sent back, or when their link is replaced while they owe some. If that can't be done, staff are told to pass on the link.
 - A garment is flagged as soon as a correction arrives, by however little it differs. Accepting the correction doesn't clear the flag. It lasts until staff say what they did about it, or the figure goes back to the length that the garment was made to.
+- A cut can be recorded late, from an accepted figure that has since been corrected. The garment is then flagged at once.
 - Staff can remove a garment that was recorded by mistake, and delete a sheet that has no garments.

@@ -5,10 +5,8 @@ import ../share/lengths { Length }
 import ../share/measures { Entry, Measure }
 import ./access
 import ./account
-import ./decisions
 import ./garment { Flag, Garment, GarmentName, Remedy, Settlement, UsedFigure }
-import ./review { Standing }
-import ./sheet { Sheet }
+import ./sheet { Figure, Sheet }
 import ./state { State }
 
 pub data ShownSettlement {
@@ -59,28 +57,17 @@ fn shown_settlement(db: State, settlement: Settlement) -> ShownSettlement {
   ShownSettlement { measure, length, remedy, settled_by: account.name_of(db, settled_by), at }
 }
 
+// `numbers` says which figures were used. A cut may be recorded after one of them has been
+// corrected, and the garment is then flagged from the start.
 export mutation record(
   staff: Staff,
   edit db: State,
   edit tx: Tx,
   sheet_id: Text,
-  seen: Seen<List<Standing>>,
+  numbers: List<Int>,
   name: GarmentName,
 ) {
-  lines = decisions.unchanged(access.sheet(db, staff, sheet_id), seen)
-  cut_garment(staff, edit db, edit tx, sheet_id, name, lines.map(line => line.measure))
-}
-
-pub fn cut_garment(
-  staff: Staff,
-  edit db: State,
-  edit tx: Tx,
-  sheet_id: Str,
-  name: GarmentName,
-  measures: [Measure],
-) {
-  sheet = access.sheet(db, staff, sheet_id)
-  cut_from = measures.map(measure => figure_to_cut_from(sheet, measure))
+  cut_from = figures_to_cut_from(access.sheet(db, staff, sheet_id), numbers)
   db.add_garment(sheet_id, tx.new_id(), Garment {
     name,
     cut_from,
@@ -89,12 +76,24 @@ pub fn cut_garment(
   })
 }
 
-fn figure_to_cut_from(sheet: Sheet, measure: Measure) -> UsedFigure {
-  if sheet.status(measure) is :accepted and sheet.newest(measure) is some(number) {
-    return UsedFigure { number, measure, length: sheet.figures[number].length }
+fn figures_to_cut_from(sheet: Sheet, numbers: [Int]) -> List<UsedFigure> {
+  if numbers.is_empty() { fail calls.invalid("Tick at least one figure.") }
+  var cut_from = List<UsedFigure>()
+  for number in numbers {
+    Figure { measure, length, .. } =
+      sheet.figures.get(number) else fail calls.invalid("That figure isn't on this sheet.")
+    if not sheet.accepted.has(number) {
+      fail calls.invalid("{measure.label} has to be accepted before anything is cut from it.")
+    }
+
+    if cut_from.any(used => used.measure == measure) {
+      fail calls.invalid("Tick only one figure for {measure.label.lower_ascii()}.")
+    }
+
+    cut_from.push(UsedFigure { number, measure, length })
   }
 
-  fail calls.invalid("{measure.label} has to be accepted before anything is cut from it.")
+  cut_from
 }
 
 // This settles only the flags that were seen, so it can't hide a correction that has come in since.

@@ -6,12 +6,13 @@ import ./account { joined }
 import ./actors { in_inches, send_corrections, send_in }
 import ./cast { Received, receive_anns_sheet }
 import ./contact
-import ./decisions { accept_lines, seen_lines, send_lines_back }
+import ./decisions { accept_lines, seen_lines }
 import ./main { play }
 import ./review { open_review }
 
-pub fn cut(ann: Received, name: Str, measures: [Measure]) {
-  ann.designer.send(Server.cutting.record(ann.id, seen_lines(ann, measures), name))
+fn cut(ann: Received, name: Str, measures: [Measure]) {
+  numbers = seen_lines(ann, measures).value.filter_map(line => line.figure)
+  ann.designer.send(Server.cutting.record(ann.id, numbers, name))
 }
 
 fn garments(ann: Received) -> List<ShownGarment> {
@@ -94,21 +95,18 @@ test "settling from an old screen doesn't hide a newer correction" with scenario
   })
 }
 
-test "a garment that's recorded just as its figure is corrected is either refused or flagged"
-    with scenarios {
+test "a garment that's recorded just as its figure is corrected is flagged" with scenarios {
   play(() => {
     ann = receive_anns_sheet()
     accept_lines(ann, [:waist])
-    (seen, cutter_goes) = (seen_lines(ann, [:waist]), each(0, 1))
+    cutter_goes = each(0, 1)
     replies = tasks.map_index(2, i => if i == cutter_goes {
-      ann.designer.post_call(Server.cutting.record(ann.id, seen, "Belt"))
+      ann.designer.post_call(Server.cutting.record(ann.id, [0], "Belt"))
     } else {
       anonymous().post_call(Server.actors.add_figures(ann.link, in_inches([(:waist, "32")])))
     })
 
-    expect replies[1 - cutter_goes].status() == 200
-    recorded = if replies[cutter_goes].status() == 200 { 1 } else { 0 }
-    expect garments(ann).size == recorded and flagged(ann).size == recorded
+    expect replies.all(reply => reply.status() == 200) and flagged(ann) == ["Belt"]
   })
 }
 
@@ -128,13 +126,17 @@ test "a correction is saved once, and flags its garments, even if the server cra
 test "only staff cut, and only from accepted figures" with scenarios {
   play(() => {
     ann = with_three_garments()
-    send_lines_back(ann, [:hips])
-    for measure in [Measure.neck, :hips, :whole_arm] {
+    send_corrections(ann.link, [(:hips, "41")])
+    for measure in [Measure.hips, :whole_arm] {
       expect cut(ann, "Coat", [:waist, measure]) fails e
         and e.message.contains("has to be accepted")
     }
 
-    recording = Server.cutting.record(ann.id, seen_lines(ann, [:waist]), "Coat")
+    expect cut(ann, "Coat", []) fails e and e.message == "Tick at least one figure."
+    expect cut(ann, "Coat", [:waist, :waist]) fails e and e.message.contains("only one figure")
+    expect ann.designer.send(Server.cutting.record(ann.id, [each(-1, 6)], "Coat")) fails e
+      and e.message == "That figure isn't on this sheet."
+    recording = Server.cutting.record(ann.id, [0], "Coat")
     expect joined("bo").send(recording) fails e and e.kind is :forbidden
   })
 }
@@ -157,10 +159,10 @@ test "the designer records a cut, sees it flagged as a correction comes in, and 
     accept_lines(ann, [:waist, :hips])
     tab = open_review(ann)
     tab.click("Record a cut")
-    expect tab.is_disabled("Cut from Whole arm")
+    expect tab.is_disabled("Whole arm 26 in")
     tab.type("Garment", "Skirt")
-    tab.click("Cut from Hips")
-    tab.click("Cut from Waist")
+    tab.click("Hips 40 in")
+    tab.click("Waist 30 in")
     tab.click("Record it")
     expect not tab.is_visible("Flagged") and not tab.is_visible("Delete this sheet")
 
@@ -190,5 +192,21 @@ test "a production counts its flagged garments, and lists them first" with scena
     tab.click("Remove Bustle")
     tab.click("Remove it")
     expect tab.texts(css(".flagged h3")) == ["Skirt"]
+  })
+}
+
+test "a cut that's recorded late can name the earlier figure, and is flagged at once"
+    with scenarios, test_tabs {
+  play(() => {
+    ann = receive_anns_sheet()
+    accept_lines(ann, [:waist])
+    send_corrections(ann.link, [(:waist, "32")])
+    tab = open_review(ann)
+    tab.click("Record a cut")
+    expect tab.is_disabled("Waist 32 in")
+    tab.type("Garment", "Belt")
+    tab.click("Waist (earlier) 30 in")
+    tab.click("Record it")
+    expect tab.texts(css(".flag")) == ["Waist was 30 in, and is now 32 in."]
   })
 }

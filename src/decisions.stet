@@ -49,7 +49,7 @@ export mutation undo(staff: Staff, edit db: State, id: Text, seen: Seen<List<Sta
 }
 
 // Returns the lines that were decided on, if they still stand as they did.
-pub fn unchanged(sheet: Sheet, seen: Seen<List<Standing>>) -> List<Standing> {
+fn unchanged(sheet: Sheet, seen: Seen<List<Standing>>) -> List<Standing> {
   if seen.value.is_empty() { fail calls.invalid("Choose at least one measurement.") }
   if Set.of(seen.value.map(line => line.measure)).size < seen.value.size {
     fail calls.invalid("Choose each measurement only once.")

@@ -4,7 +4,7 @@ import server/two_worlds
 import ./actors { in_inches }
 import ./cast { receive_anns_sheet }
 import ./cutting
-import ./decisions { accept_lines, seen_lines }
+import ./decisions { accept_lines }
 import ./main { play }
 import ./people { invited }
 import ./review { open_review }
@@ -33,11 +33,10 @@ test "an actor can't tell by any call that their sheet has a note or a garment" 
   two_worlds.run(play, worlds => {
     (ann, actor) = (receive_anns_sheet(), anonymous())
     accept_lines(ann, [:waist])
-    seen = seen_lines(ann, [:waist])
     _ = worlds.secretly(owner: ann.designer, outsiders: [actor], () => if is_note {
       ann.designer.post_call(Server.notes.add(ann.id, "Rounds down"))
     } else {
-      ann.designer.post_call(Server.cutting.record(ann.id, seen, "Belt"))
+      ann.designer.post_call(Server.cutting.record(ann.id, [0], "Belt"))
     })
 
     actor.send(Server.actors.add_figures(ann.link, in_inches([(:waist, "31")])))

@@ -19,6 +19,7 @@ pub data ShownFigure {
   length: Length,
   taken_by: Text,
   at: Moment,
+  is_accepted: Bool,
   used_for: List<Text>,
 }
 
@@ -82,7 +83,14 @@ fn history(db: State, sheet: Sheet, garments: [Garment], measure: Measure) -> Li
     taken_by: Text = if figure.taken_by is some(id) { account.name_of(db, id) } else { sheet.name }
     used_for =
       garments.filter(it => it.cut_from.any(used => used.number == number)).map(it => it.name)
-    shown.push(ShownFigure { number, length: figure.length, taken_by, at: figure.at, used_for })
+    shown.push(ShownFigure {
+      number,
+      length: figure.length,
+      taken_by,
+      at: figure.at,
+      is_accepted: sheet.accepted.has(number),
+      used_for,
+    })
   }
 
   shown

@@ -19,11 +19,8 @@ export query may_load(staff: Staff, db: State) -> Bool {
   roles.with_rank(staff.role) is :admin and not is_loaded(db, staff)
 }
 
-// The rules don't let one change both cut from a figure and correct it. So the page goes on to send
-// `correction` by `link`, as Viola would, and that flags two of her three garments.
-pub data Loaded { production_id: Text, link: Text, correction: Entry }
-
-export mutation load(staff: Staff, edit db: State, edit tx: Tx) -> Loaded {
+// Returns the production's id.
+export mutation load(staff: Staff, edit db: State, edit tx: Tx) -> Text {
   roles.check_at_least(staff.role, :admin)
   if is_loaded(db, staff) {
     fail calls.invalid("The sample production has already been loaded.")
@@ -44,11 +41,8 @@ export mutation load(staff: Staff, edit db: State, edit tx: Tx) -> Loaded {
     checked(sent_in(malvolio, id, tx.now - 75h), [:neck, :rise, :inside_leg]),
   )
   add_olivia(staff, edit db, edit tx, id)
-  Loaded {
-    production_id: id,
-    link: add_viola(staff, edit db, edit tx, id),
-    correction: Entry { measure: :waist, length: Length { thousandths: 29_000, unit: :inches } },
-  }
+  add_viola(staff, edit db, edit tx, id)
+  id
 }
 
 fn is_loaded(db: State, staff: Staff) -> Bool {
@@ -80,22 +74,25 @@ fn checked(take sheet: Sheet, to_retake: [Measure]) -> Sheet {
 fn add_olivia(staff: Staff, edit db: State, edit tx: Tx, production_id: Str) {
   id = tx.new_id()
   db.add_sheet(id, checked(sent_in(olivia, production_id, tx.now - 120h), []))
-  cutting.cut_garment(staff, edit db, edit tx, id, "Mourning gown", [
-    :chest, :waist, :nape_to_waist, :waist_to_floor,
-  ])
+  gown = first_figures([:chest, :waist, :nape_to_waist, :waist_to_floor])
+  cutting.record(staff, edit db, edit tx, id, gown, "Mourning gown")
 }
 
-// Returns her link.
-fn add_viola(staff: Staff, edit db: State, edit tx: Tx, production_id: Str) -> Text {
+// Her waist has been corrected, which flags two of her three garments.
+fn add_viola(staff: Staff, edit db: State, edit tx: Tx, production_id: Str) {
   id = tx.new_id()
-  sheet = checked(sent_in(viola, production_id, tx.now - 144h), [])
+  var sheet = checked(sent_in(viola, production_id, tx.now - 144h), [])
+  waist = Entry { measure: :waist, length: Length { thousandths: 29_000, unit: :inches } }
+  write_down(edit sheet, [waist], none, tx.now)
   db.add_sheet(id, sheet)
-  cutting.cut_garment(staff, edit db, edit tx, id, "Cesario's doublet", [
-    :chest, :waist, :whole_arm,
-  ])
-  cutting.cut_garment(staff, edit db, edit tx, id, "Breeches", [:waist, :hips, :waist_to_knee])
-  cutting.cut_garment(staff, edit db, edit tx, id, "Page's cap", [:head])
+
+  doublet = first_figures([:chest, :waist, :whole_arm])
+  cutting.record(staff, edit db, edit tx, id, doublet, "Doublet")
+  cutting.record(staff, edit db, edit tx, id, first_figures([:waist, :hips, :rise]), "Breeches")
+  cutting.record(staff, edit db, edit tx, id, first_figures([:head]), "Page's cap")
   text = "Has to pass for Sebastian. There's an inch to let out in the doublet's side seams."
   db.add_note(id, tx.new_id(), Note { text, author_id: staff.id, at: tx.now })
-  sheet.link
 }
+
+// On a sheet that came in with no blanks, the first figures are numbered in the order of the lines.
+fn first_figures(measures: [Measure]) -> List<Int> { measures.map(measure => Int(measure)) }

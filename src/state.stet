@@ -156,8 +156,8 @@ fn decides_nothing(old_sheet: read Sheet?, later: Sheet) -> Bool {
 }
 
 fn may_cut_from(source: Sheet, used: UsedFigure) -> Bool {
-  source.newest(used.measure) == used.number
-    and source.length(used.measure) == used.length
-    and source.accepted.has(used.number)
-    and not source.retakes.has(used.measure)
+  source.accepted.has(used.number)
+    and source.figures.get(used.number) is some(figure)
+    and figure.measure == used.measure
+    and figure.length == used.length
 }

@@ -1,10 +1,9 @@
 // The garments that were cut from a sheet, and the dialog that records another.
-import calls
 import icons { Icon }
 import widgets/dialog
 import ../../share/measures { Measure }
 import ../../src/cutting { ShownGarment }
-import ../../src/review { Line }
+import ../../src/review { Line, ShownFigure }
 import ./garment_card { GarmentCard }
 import ./layout { Field }
 import ./units
@@ -31,14 +30,13 @@ pub view GarmentsPanel(id: Str, lines: [Line], garments: [ShownGarment]) {
 }
 
 view CutDialog(id: Str, lines: [Line], on.close) {
-  var ticked = Set<Measure>()
-  live chosen = lines.map(line => line.standing).filter(it => @ticked.has(it.measure))
-  live decision = calls.deciding_on(@chosen)
+  var ticked = Map<Measure, Int>()
+  live numbers = Measure.all.filter_map(measure => @ticked.get(measure))
 
   <dialog.Dialog aria-label="A garment that has been cut" class="cut-dialog" on.close={on.close()}>
     <form
       on.submit={
-        await Server.cutting.record(id, @decision.seen, form)
+        await Server.cutting.record(id, @numbers, form)
         await on.close()
       }
     >
@@ -48,7 +46,14 @@ view CutDialog(id: Str, lines: [Line], on.close) {
         <legend>"Tick the figures that it was cut from. They have to be accepted first."</legend>
         <div class="choices">
           for line in lines key line.standing.measure {
-            <Choice line={line} ticked={edit @ticked}/>
+            for age, figure in line.figures if age == 0 or figure.is_accepted {
+              <Choice
+                measure={line.standing.measure}
+                figure={figure}
+                is_earlier={age > 0}
+                ticked={edit @ticked}
+              />
+            }
           }
         </div>
       </fieldset>
@@ -60,19 +65,27 @@ view CutDialog(id: Str, lines: [Line], on.close) {
   </dialog.Dialog>
 }
 
-// A ticked box stays enabled, so that it can be cleared if its figure is corrected meanwhile.
-view Choice(line: Line, edit ticked: Set<Measure>) {
-  live measure = line.standing.measure
+// A ticked box stays enabled, so that it can be cleared if its acceptance is undone meanwhile.
+view Choice(
+  measure: Measure,
+  figure: ShownFigure,
+  is_earlier: Bool,
+  edit ticked: Map<Measure, Int>,
+) {
+  live is_ticked = @ticked.get(measure) == figure.number
 
   <label>
     <input
       type="checkbox"
-      aria-label="Cut from {@measure.label}"
-      disabled={line.standing.status is not :accepted and not @ticked.has(@measure)}
-      checked={@ticked.has(@measure)}
-      on.change={if checked { @ticked.add(@measure) } else { _ = @ticked.swap_remove(@measure) }}
+      disabled={not figure.is_accepted and not @is_ticked}
+      checked={@is_ticked}
+      on.change={
+        if checked { @ticked[measure] = figure.number } else { _ = @ticked.swap_remove(measure) }
+      }
     />
-    <span>{@measure.label}</span>
-    <i>{line.figures.first()?.length.shown_in(units.chosen) else "blank"}</i>
+    <span>
+      "{measure.label} " if is_earlier { "(earlier) " }
+    </span>
+    <i>{figure.length.shown_in(units.chosen)}</i>
   </label>
 }

@@ -2,7 +2,6 @@
 import icons { Icon }
 import locale
 import router
-import ../../src/actors
 import ../../src/productions { ListedProduction }
 import ../../src/sample
 import ./layout { Workroom }
@@ -36,9 +35,8 @@ view ProductionsScreen() at "/wardrobe" in Workroom {
 }
 
 fn load_sample() {
-  loaded = await Server.sample.load()
-  await Server.actors.add_figures(loaded.link, [loaded.correction])
-  router.push("/wardrobe/productions/{loaded.production_id}")
+  id = await Server.sample.load()
+  router.push("/wardrobe/productions/{id}")
 }
 
 view ProductionCard(listed: ListedProduction) {
