@@ -10,9 +10,9 @@
     var(--tape);
 }
 
-.sheet > header { display: flex; flex-wrap: wrap; gap: 1rem; align-items: center; justify-content: space-between; padding: 1.5rem 1.5rem 1rem }
+.sheet > header { margin: 0; display: flex; flex-wrap: wrap; gap: 1rem; align-items: center; justify-content: space-between; padding: 1.5rem 1.5rem 1rem }
 .overline { font-size: 0.8rem; font-weight: 600; letter-spacing: 0.1em; text-transform: uppercase; color: var(--muted-foreground) }
-.preamble { padding: 0 1.5rem 1.25rem }
+.preamble { margin: 0; padding: 0 1.5rem 1.25rem }
 
 .ruled { display: grid; grid-template-columns: 14rem minmax(0, 1fr); gap: 0; margin: 0; padding: 0; border-top: 3px double var(--rule); break-inside: avoid }
 .ruled > h2 { grid-column: 1 / -1; margin: 0; padding: 0.6rem 1.5rem; border-bottom: 1px solid var(--rule); font-size: 1.2rem; font-style: italic }
@@ -21,9 +21,9 @@
   background: linear-gradient(var(--margin-rule) 0 0) 2.4rem 0 / 1px 100% no-repeat;
 }
 
-.line { position: relative; display: flex; flex-wrap: wrap; align-items: center; gap: 0.2rem 0.75rem; min-height: 3.25rem; padding: 0.5rem 1.25rem 0.5rem 3.25rem; border-bottom: 1px solid var(--rule) }
+.line { display: flex; flex-wrap: wrap; align-content: center; align-items: center; gap: 0.2rem 0.75rem; min-height: 3.25rem; padding: 0.5rem 1.25rem 0.5rem 3.25rem; border-bottom: 1px solid var(--rule) }
 .line:has(input:focus) { background: color-mix(in srgb, var(--highlight) 70%, transparent) }
-.line-number { position: absolute; left: 0; top: 1rem; width: 2.4rem; text-align: center; color: var(--muted-foreground); font-variant-numeric: tabular-nums }
+.line-number { width: 2.5rem; margin-left: -3.25rem; text-align: center; color: var(--muted-foreground); font-variant-numeric: tabular-nums }
 .question { flex: 1 1 7rem; display: grid }
 .question b { font-weight: 600 }
 .question small, .reading small { color: var(--muted-foreground) }
@@ -36,16 +36,21 @@
 .circled { position: relative; display: inline-block }
 .circled::before, .circled::after { content: ""; position: absolute; inset: -0.2em -0.65em; border: 1.5px solid var(--pencil); border-radius: 52% 48% 55% 45% / 58% 50% 50% 42%; rotate: -5deg; pointer-events: none }
 .circled::after { inset: -0.28em -0.55em -0.12em -0.75em; border-bottom-color: transparent; rotate: 3deg; opacity: 0.65 }
-.doubt { grid-column: 1 / -1; padding: 0.6rem 1.5rem; background: color-mix(in srgb, var(--pencil) 7%, transparent); font: italic 1.05rem var(--font-heading); color: var(--pencil) }
+.doubt { max-width: none; grid-column: 1 / -1; padding: 0.6rem 1.5rem; background: color-mix(in srgb, var(--pencil) 7%, transparent); font: italic 1.05rem var(--font-heading); color: var(--pencil) }
 small.verdict.accepted { color: light-dark(#1d6b3a, #86d6a0) }
 small.verdict.sent-back { color: var(--pencil); overflow-wrap: anywhere }
 .history { flex-basis: 100%; margin: 0; padding: 0; list-style: none; font-size: 0.8rem; color: var(--muted-foreground) }
 .line-actions { display: flex; align-items: center; justify-content: end; gap: 0.4rem; min-width: 14rem; margin-left: auto }
 .line-actions label { margin-left: 0.25rem; font-size: 0.85rem; font-weight: 400 }
 .decision-bar { position: sticky; bottom: 0; padding: 0.75rem 1.25rem; border-top: 3px double var(--rule); background: var(--paper) }
+
+/* On a phone, the bar sits above the wardrobe's navigation. Nothing gets the focus behind either. */
+.shell .decision-bar { bottom: max(0px, var(--look-bars) - 3.25rem) }
+:root:has(.decision-bar) { scroll-padding-bottom: 9rem }
+
 .call-out { margin: 0; padding: 0.9rem 1.5rem; background: var(--highlight) }
 .call-out.quiet { background: var(--muted) }
-.message { flex-basis: 100%; font: italic 1.05rem var(--font-heading); color: var(--pencil); overflow-wrap: anywhere }
+.message { max-width: none; margin: 0; padding: 0 1.5rem 0.9rem; background: var(--highlight); white-space: pre-line; font: italic 1.15rem var(--font-heading); color: var(--pencil); overflow-wrap: anywhere }
 .amend { min-width: 4.25rem }
 
 /* Blanks are written on, as on paper. */
@@ -65,15 +70,14 @@ small.verdict.sent-back { color: var(--pencil); overflow-wrap: anywhere }
 .answer:focus-within + :is(.unreadable, .unusual) { opacity: 0 }
 
 @media screen and (max-width: 44rem) {
-  .sheet > header, .preamble, .ruled > h2 { padding-inline: 1rem }
-  .ruled { display: block; --drawing-height: 11rem }
+  .sheet > header, .preamble, .ruled > h2, .call-out, .message, .doubt { padding-inline: 1rem }
+  .ruled { display: block; --drawing-height: 13rem }
   .ruled > ol { border-left: 0; border-top: 1px solid var(--rule) }
-  .line { padding-inline: 3rem 0.75rem }
+  .line { padding-right: 1rem }
 }
 
 @media print {
   .sheet { border: 0; box-shadow: none }
   .ruled { --drawing-height: 8.5rem }
   .line { min-height: 0; padding-block: 0.15rem }
-  .line-number { top: 0.25rem }
 }

@@ -169,10 +169,11 @@ test "the designer records a cut, sees it flagged as a correction comes in, and 
     send_corrections(ann.link, [(:waist, "31 1/2")])
     wait(3s)
     expect tab.texts(css(".cut-from > *")) == ["Waist", "30 in", "Hips", "40 in"]
-    expect tab.texts(css(".flag")) == ["Waist was 30 in, and is now 31½ in."]
+    expect tab.texts(css(".flag")) == ["Waist has gone from 30 in to 31½ in."]
     expect tab.texts(css(".history li"))
       == ["31½ in from Ann, Mar 1, 2027", "30 in from Ann, Mar 1, 2027 · used for Skirt"]
 
+    expect tab.is_visible("Cut from a figure that has since been corrected: Skirt")
     tab.click("Recut: Skirt")
     expect not tab.is_visible("Flagged")
     expect tab.texts(css(".settlement")) == ["Recut for waist 31½ in (Admin, Mar 1, 2027)"]
@@ -207,6 +208,18 @@ test "a cut that's recorded late can name the earlier figure, and is flagged at 
     tab.type("Garment", "Belt")
     tab.click("Waist (earlier) 30 in")
     tab.click("Record it")
-    expect tab.texts(css(".flag")) == ["Waist was 30 in, and is now 32 in."]
+    expect tab.texts(css(".flag")) == ["Waist has gone from 30 in to 32 in."]
+  })
+}
+
+test "a flag is shown in the chosen unit, unless that would hide the difference"
+    with scenarios, test_tabs {
+  play(() => {
+    ann = with_three_garments()
+    send_corrections(ann.link, [(:waist, "30.01"), (:hips, "41")])
+    tab = open_review(ann)
+    tab.click("centimeters")
+    expect tab.is_visible("Waist has gone from 30 in to 30.01 in.")
+    expect tab.is_visible("Hips has gone from ≈ 101.6 cm to ≈ 104.1 cm.")
   })
 }

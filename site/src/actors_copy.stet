@@ -14,6 +14,7 @@ pub view ActorsCopy(link: Str, sheet: OwnSheet) {
   var draft = Draft<List<Answer>>.blank().preset((edit new) => new.set(answers.all_blank()))
   live retakes = sheet.lines.filter(it => it.status is :sent_back).map(it => it.measure)
   live others = sheet.lines.filter(it => it.status is not :sent_back).map(it => it.measure)
+  live messages = Set.of(sheet.lines.map(it => it.message).filter(it => not it.is_blank()))
   live typed = @draft.count(answer => not answer.text.text().is_blank())
 
   fn send(filled: List<Answer>) {
@@ -36,6 +37,7 @@ pub view ActorsCopy(link: Str, sheet: OwnSheet) {
       <h2 class="call-out">
         "Please take {@retakes.size.with_noun("measurement", "measurements")} again"
       </h2>
+      for message in @messages { <p class="message">{message}</p> }
       for section in Section.all {
         <RuledSection section={section} without={@others}>
           view line(measure) {
@@ -92,7 +94,6 @@ view RetakeLine(line: OwnLine, edit answer: Draft<Answer>) {
     answer={edit @answer}
     aria-describedby="how-{line.measure.name}"
   />
-  if not line.message.is_blank() { <p class="message">{line.message}</p> }
 }
 
 view SentLine(line: OwnLine, edit answer: Draft<Answer>) {

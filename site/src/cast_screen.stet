@@ -32,7 +32,7 @@ view CastScreen(id: Text, edit show: Tab = :sheets) at "/wardrobe/productions/{i
       }
     </hgroup>
     if @production.is_open {
-      <a class="button ghost" href="/measure/{id}">"Open the form"</a>
+      <a class="button" href="/measure/{id}">"Open the form"</a>
       <button on.click={await sharing.copy_address("/measure/{id}")}>
         <Icon name={icons.link}/>"Copy the form's link"
       </button>

@@ -21,10 +21,12 @@ view Unusual(measure: Measure) {
 }
 
 view Disagrees(found: Disagreement) {
+  (gap, tolerance) = (distance(found.gap), distance(found.tolerance))
+
   <p class="doubt">
     "{found.first.label} and {found.second.label.lower_ascii()} add up to {distance(found.sum)}, "
-    "which is {distance(found.gap)} off {found.whole.label.lower_ascii()}. "
-    "They should be within {distance(found.tolerance)}."
+    "which is {if gap == tolerance { "just over " } else { "" }}{gap} off {found.whole.label.lower_ascii()}. "
+    "They should be within {tolerance}."
   </p>
 }
 

@@ -58,15 +58,17 @@ table guides(section: Section) -> Str {
 }
 
 pub view Drawing(section: Section, shown: [Measure], active: Measure?, circled: [Measure]) {
+  has_inset = shown.has(:chest_front) or shown.has(:chest_back)
+
   <figure class={section.name}>
     <svg viewBox={view_box(section)} role="img" aria-label="Where the tape goes: {section.title}">
       <g class="outline">
         <ellipse cx="120" cy="45" rx="18" ry="25"/>
         <path d={half_outline}/>
         <path d={half_outline} transform="translate(240 0) scale(-1 1)"/>
-        if section is :body { <ellipse cx="221" cy="73" rx="22" ry="15"/> }
+        if has_inset { <ellipse cx="221" cy="73" rx="22" ry="15"/> }
       </g>
-      if section is :body { <text class="inset" x="221" y="32">"from above"</text> }
+      if has_inset { <text class="inset" x="221" y="32">"from above"</text> }
       <path class="guide" d={guides(section)}/>
       for measure in shown {
         Tape { path, tag } = tape(measure)

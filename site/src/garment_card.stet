@@ -4,7 +4,7 @@ import icons { Icon }
 import locale
 import widgets/dialog
 import ../../src/cutting { ShownGarment }
-import ../../src/garment { Remedy }
+import ../../src/garment { Flag, Remedy }
 import ./units
 
 table label(remedy: Remedy) -> Str {
@@ -59,9 +59,7 @@ pub view GarmentCard(shown: ShownGarment, names_actor: Bool = false) {
       </small>
     }
     for flag in shown.flags key flag.measure {
-      <p class="flag">
-        "{flag.measure.label} was {flag.made_to.shown_in(units.chosen)}, and is now {flag.now.shown_in(units.chosen)}."
-      </p>
+      <FlagNote flag={flag}/>
     }
     if not shown.flags.is_empty() {
       <div class="row screen-only">
@@ -78,4 +76,16 @@ pub view GarmentCard(shown: ShownGarment, names_actor: Bool = false) {
       </div>
     }
   </li>
+}
+
+// If converting would round the difference away, the figures are given as they were entered.
+view FlagNote(flag: Flag) {
+  converted = (flag.made_to.shown_in(units.chosen), flag.now.shown_in(units.chosen))
+  (was, now) = if converted.0 == converted.1 {
+    (flag.made_to.written(), flag.now.written())
+  } else {
+    converted
+  }
+
+  <p class="flag">"{flag.measure.label} has gone from {was} to {now}."</p>
 }

@@ -22,6 +22,7 @@ view ReviewScreen(id: Text) at "/wardrobe/sheets/{id}" in Workroom {
   live can_mail = await Server.contact.can_mail()
   live standings = @sheet.lines.map(line => line.standing)
   live circled = @standings.filter(it => it.is_circled).map(it => it.measure)
+  live flagged = @garments.filter(it => not it.flags.is_empty()).map(it => it.name)
   var ticked = Set<Measure>()
 
   <title>"{@sheet.name}'s sheet"</title>
@@ -38,6 +39,13 @@ view ReviewScreen(id: Text) at "/wardrobe/sheets/{id}" in Workroom {
         <UnitSwitch/>
       </header>
       if not @sheet.remarks.is_blank() { <p class="preamble remarks">"“{@sheet.remarks}”"</p> }
+      if not @flagged.is_empty() {
+        <div class="preamble">
+          <p class="alert danger">
+            "Cut from a figure that has since been corrected: {@flagged.join(", ")}"
+          </p>
+        </div>
+      }
       for section in Section.all {
         <RuledSection section={section} circled={@circled}>
           view line(measure) {
