@@ -57,8 +57,12 @@ fn check_takes_sheets(db: State, production_id: Str) {
 
 export query own_sheet(db: State, link: Text) -> OwnSheet by anyone {
   (_, sheet) = access.sheet_by_link(db, link)
+  OwnSheet(sheet, db.title_of(sheet.production_id))
+}
+
+fn OwnSheet.new(sheet: Sheet, production: Str) -> OwnSheet {
   OwnSheet {
-    production: db.title_of(sheet.production_id),
+    production,
     name: sheet.name,
     part: sheet.part,
     lines: Measure.all.map(measure => OwnLine {

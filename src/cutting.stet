@@ -77,6 +77,8 @@ export mutation record(
 }
 
 fn figures_to_cut_from(sheet: Sheet, numbers: [Int]) -> List<UsedFigure> {
+  claim if succeeds { state.may_cut_from(sheet, result) }
+
   if numbers.is_empty() { fail calls.invalid("Tick at least one figure.") }
   var cut_from = List<UsedFigure>()
   for number in numbers {

@@ -33,16 +33,37 @@ export mutation load(staff: Staff, edit db: State, edit tx: Tx) -> Text {
     is_open: true,
   })
 
-  db.add_sheet(tx.new_id(), sent_in(orsino, id, tx.now - 3h))
-  db.add_sheet(tx.new_id(), sent_in(toby, id, tx.now - 26h))
-  db.add_sheet(tx.new_id(), checked(sent_in(feste, id, tx.now - 50h), []))
-  db.add_sheet(
-    tx.new_id(),
-    checked(sent_in(malvolio, id, tx.now - 75h), [:neck, :rise, :inside_leg]),
-  )
-  add_olivia(staff, edit db, edit tx, id)
-  add_viola(staff, edit db, edit tx, id)
+  (olivia_id, viola_id) = add_cast(edit db, edit tx, id)
+  add_garments(staff, edit db, edit tx, olivia_id, viola_id)
+  text = "Has to pass for Sebastian. There's an inch to let out in the doublet's side seams."
+  db.add_note(viola_id, tx.new_id(), Note { text, author_id: staff.id, at: tx.now })
   id
+}
+
+// Returns the ids of Olivia's sheet and Viola's.
+fn add_cast(edit db: State, edit tx: Tx, production_id: Str) -> (Text, Text) {
+  (olivia_id, viola_id) = (tx.new_id(), tx.new_id())
+  db.add_sheet(olivia_id, checked(sent_in(olivia, production_id, tx.now - 120h), []))
+  db.add_sheet(viola_id, violas_sheet(production_id, tx.now))
+  others = [
+    checked(sent_in(malvolio, production_id, tx.now - 75h), [:neck, :rise, :inside_leg]),
+    checked(sent_in(feste, production_id, tx.now - 50h), []),
+    sent_in(toby, production_id, tx.now - 26h),
+    sent_in(orsino, production_id, tx.now - 3h),
+  ]
+  for sheet in others { db.add_sheet(tx.new_id(), sheet) }
+  (olivia_id, viola_id)
+}
+
+fn add_garments(staff: Staff, edit db: State, edit tx: Tx, olivia_id: Text, viola_id: Text) {
+  claim if succeeds { db.only_adds_true_cuts(old db) }
+
+  for cut in sample_cast.cuts {
+    invariant db.only_adds_true_cuts(old db)
+
+    sheet_id = if cut.part == viola.part { viola_id } else { olivia_id }
+    cutting.record(staff, edit db, edit tx, sheet_id, first_figures(cut.measures), cut.garment)
+  }
 }
 
 fn is_loaded(db: State, staff: Staff) -> Bool {
@@ -71,27 +92,12 @@ fn checked(take sheet: Sheet, to_retake: [Measure]) -> Sheet {
   sheet
 }
 
-fn add_olivia(staff: Staff, edit db: State, edit tx: Tx, production_id: Str) {
-  id = tx.new_id()
-  db.add_sheet(id, checked(sent_in(olivia, production_id, tx.now - 120h), []))
-  gown = first_figures([:chest, :waist, :nape_to_waist, :waist_to_floor])
-  cutting.record(staff, edit db, edit tx, id, gown, "Mourning gown")
-}
-
 // Her waist has been corrected, which flags two of her three garments.
-fn add_viola(staff: Staff, edit db: State, edit tx: Tx, production_id: Str) {
-  id = tx.new_id()
-  var sheet = checked(sent_in(viola, production_id, tx.now - 144h), [])
+fn violas_sheet(production_id: Str, now: Moment) -> Sheet {
+  var sheet = checked(sent_in(viola, production_id, now - 144h), [])
   waist = Entry { measure: :waist, length: Length { thousandths: 29_000, unit: :inches } }
-  write_down(edit sheet, [waist], none, tx.now)
-  db.add_sheet(id, sheet)
-
-  doublet = first_figures([:chest, :waist, :whole_arm])
-  cutting.record(staff, edit db, edit tx, id, doublet, "Doublet")
-  cutting.record(staff, edit db, edit tx, id, first_figures([:waist, :hips, :rise]), "Breeches")
-  cutting.record(staff, edit db, edit tx, id, first_figures([:head]), "Page's cap")
-  text = "Has to pass for Sebastian. There's an inch to let out in the doublet's side seams."
-  db.add_note(id, tx.new_id(), Note { text, author_id: staff.id, at: tx.now })
+  write_down(edit sheet, [waist], none, now)
+  sheet
 }
 
 // On a sheet that came in with no blanks, the first figures are numbered in the order of the lines.

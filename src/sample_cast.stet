@@ -56,3 +56,12 @@ pub const feste = Player {
   unit: :centimeters,
   figures: "54 32 84 44 - 67 91  - 31 23.5 54.5 25  159 - 98 -  55 43 25 73",
 }
+
+pub data Cut { part: Str, garment: Str, measures: List<Measure> }
+
+pub const cuts: List<Cut> = [
+  Cut { part: "Olivia", garment: "Mourning gown", measures: [:chest, :waist, :nape_to_floor] },
+  Cut { part: "Viola", garment: "Doublet", measures: [:chest, :waist, :whole_arm] },
+  Cut { part: "Viola", garment: "Breeches", measures: [:waist, :hips, :rise] },
+  Cut { part: "Viola", garment: "Page's cap", measures: [:head] },
+]

@@ -128,7 +128,7 @@ pub State is saved_state.Stored {
       later = row.read(reader) else return false
       if old_row?.read(reader) is some(earlier) { return later.cut_from == earlier.cut_from }
       stored = sheets.get(key.0) else return false
-      stored.read(reader) is some(source) and later.cut_from.all(used => may_cut_from(source, used))
+      stored.read(reader) is some(source) and may_cut_from(source, later.cut_from)
     })
 
     kept_cuts =
@@ -155,9 +155,22 @@ fn decides_nothing(old_sheet: read Sheet?, later: Sheet) -> Bool {
     and later.retakes.all((measure, _) => earlier.retakes.has(measure))
 }
 
-fn may_cut_from(source: Sheet, used: UsedFigure) -> Bool {
-  source.accepted.has(used.number)
-    and source.figures.get(used.number) is some(figure)
-    and figure.measure == used.measure
-    and figure.length == used.length
+pub fn may_cut_from(source: Sheet, cut_from: [UsedFigure]) -> Bool {
+  cut_from.all(used => {
+    source.accepted.has(used.number)
+      and source.figures.get(used.number) is some(figure)
+      and figure.measure == used.measure
+      and figure.length == used.length
+  })
+}
+
+// A change that records several garments claims this, to prove the rule on cuts.
+pub spec fn State.only_adds_true_cuts(self, before: State) -> Bool {
+  every key: (Text, Text) {
+    identical(@garments.row(key), before.garments.row(key))
+      or (before.garments.row(key) is none
+        and @garments.row(key)?.read(private_rows.read_as(key.0)) is some(added)
+        and @sheets.row(key.0)?.read(private_rows.read_as(key.0)) is some(source)
+        and may_cut_from(source, added.cut_from))
+  }
 }
