@@ -5,6 +5,8 @@ import ./account { joined, signed_in }
 import ./actors { actor_named, add_production, in_inches }
 import ./main { play }
 import ./people { invited }
+import ./cast
+import ./review
 
 // This fails if a user can see or change what's another's, or use what's only for staff. It finds
 // each export by itself. What the app means to share is listed here.
@@ -53,6 +55,8 @@ fn set_up_users(name: Str) -> Customer {
   )
   user.send(Server.actors.add_figures(link, in_inches([(:hips, "40")])))
   _ = user.send(Server.actors.own_sheet(link))
+  sheet_id = copy admin.send(Server.cast.list(production_id)).rows[0].id
+  admin.send(Server.review.add_figures(sheet_id, in_inches([(:head, "22"), (:neck, "14")])))
   Customer {
     people: [user],
     staff: [copy admin, copy clerk],  // They may see every user's data.

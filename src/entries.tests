@@ -2,6 +2,7 @@
 import test_tabs { BrowserTab, css, open_tab }
 import server/scenarios { wait }
 import ../share/lengths { centimeters, inches }
+import ../share/measures { Measure }
 import ./account { signed_in }
 import ./actors { add_production, close_production, on_line, own_line, send_corrections }
 import ./cast { receive_anns_sheet }
@@ -155,7 +156,7 @@ test "an actor corrects an accepted figure and fills in a blank" with scenarios,
 
     tab.click("Send to the wardrobe")
     expect tab.texts(on_line(:waist, ".figure")) == ["31 in"] and tab.count(css("input")) == 0
-    expect [measures.Measure.neck, :waist, :hips].map(it => own_line(ann.link, it).status)
+    expect [Measure.neck, :waist, :hips].map(it => own_line(ann.link, it).status)
       == [:unchecked, :unchecked, :accepted]
   })
 }
@@ -179,9 +180,7 @@ test "a figure isn't accepted if it has been corrected, or put in doubt, since i
     ann = receive_anns_sheet()
     send_corrections(ann.link, [(:whole_arm, "23")])
     seen = seen_lines(ann, [:whole_arm])
-    send_corrections(ann.link, [
-      each((measures.Measure.whole_arm, "23.5"), (:elbow_to_wrist, "12")),
-    ])
+    send_corrections(ann.link, [each((Measure.whole_arm, "23.5"), (:elbow_to_wrist, "12"))])
     expect ann.designer.send(Server.decisions.accept(ann.id, seen)) fails e
       and e.code == "changed_elsewhere"
   })

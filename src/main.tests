@@ -14,3 +14,11 @@ pub fn play(scene: fn()) {
 
   scenarios.run(main, settings: settings, scene)
 }
+
+// The same on a server whose mail is only half set up.
+pub fn play_without_mail(scene: fn()) {
+  settings: [Str] = [
+    "ADMIN_EMAIL=admin@example.com", "ADMIN_PASSWORD=a-password", "MAIL_FROM=app@example.com",
+  ]
+  scenarios.run(main, settings: settings, scene)
+}

@@ -1,7 +1,9 @@
+import test_tabs
 import server/scenarios { checkpoint, last_as_reply, wait }
 import ./cast { receive_anns_sheet }
 import ./decisions { send_lines_back }
-import ./main { play }
+import ./main { play, play_without_mail }
+import ./review { open_review }
 
 test "an actor is mailed once, with their link and just the lines to retake" with scenarios {
   play(() => {
@@ -16,5 +18,17 @@ test "an actor is mailed once, with their link and just the lines to retake" wit
     expect lines.filter(it => it.starts_with("- "))
       == ["- Neck: Bend your elbow.", "- Whole arm: Bend your elbow."]
     expect lines.has("https://app.example/sheet#{ann.link}")
+  })
+}
+
+test "with no mail, a line is still sent back, and staff are told to pass on the link"
+    with scenarios, test_tabs {
+  play_without_mail(() => {
+    tab = open_review(receive_anns_sheet())
+    tab.click("Retake Whole arm")
+    tab.click("Send back 1 ticked")
+    expect tab.is_visible("No email will go out, so copy their link and send it yourself.")
+    tab.click("Send back")
+    expect tab.is_visible("3 circled, 1 sent back, 0 accepted")
   })
 }
