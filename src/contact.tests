@@ -1,7 +1,8 @@
 import test_tabs { css }
-import server/scenarios
+import server/scenarios { checkpoint, last_as_reply, wait }
 import ./actors { own_line, send_corrections }
 import ./cast { receive_anns_sheet }
+import ./decisions { send_lines_back }
 import ./main { play }
 import ./review { open_review }
 import ./notes
@@ -32,5 +33,28 @@ test "deleting a sheet ends its link, and takes its notes with it" with scenario
     expect tab.has_text(css("main"), "No sheets have come in yet.")
     expect ann.designer.send(Server.notes.list(ann.id)).is_empty()
     expect own_line(ann.link, :waist) fails e and e.kind is :not_found
+  })
+}
+
+test "an actor who owes a retake is mailed their new link" with scenarios {
+  play(() => {
+    ann = receive_anns_sheet()
+    send_lines_back(ann, [:whole_arm])
+    wait(1m)
+    (since, asking) = (checkpoint(), Server.contact.details(ann.id))
+    ann.designer.send(Server.contact.replace_link(ann.id, Seen.of(ann.designer.send(asking))))
+    wait(1m)
+    mail = last_as_reply(since.outgoing_calls("MAIL ann@example.com"))
+    expect mail.contains(ann.designer.send(asking).link) and not mail.contains(ann.link)
+  })
+}
+
+test "a sheet isn't deleted if it has gained a figure since it was seen" with scenarios {
+  play(() => {
+    ann = receive_anns_sheet()
+    seen = Seen.of(ann.designer.send(Server.contact.details(ann.id)))
+    send_corrections(ann.link, [(:neck, "14")])
+    expect ann.designer.send(Server.contact.delete_sheet(ann.id, seen)) fails e
+      and e.code == "changed_elsewhere"
   })
 }

@@ -115,6 +115,23 @@ test "a sheet is saved once, and its actor gets the link, whatever the network d
   })
 }
 
+test "all that an actor writes about themselves reaches the designer" with scenarios, test_tabs {
+  play(() => {
+    form = form_with_name()
+    form.type("Your part (optional)", "Ophelia")
+    form.type("Email for retakes (optional)", "ann@example.com")
+    form.type("Anything else we should know? (optional)", "No wool")
+    form.type("Height", "5'6")
+    form.click("Send to the wardrobe")
+    tab = signed_in("admin").open_tab("/wardrobe")
+    tab.click("Hamlet")
+    tab.click("Ann")
+    expect tab.is_visible("Ophelia") and tab.is_visible("“No wool”")
+    expect tab.is_visible("Retakes are emailed to ann@example.com.")
+    expect tab.texts(on_line(:height, ".figure")) == ["66 in"]
+  })
+}
+
 // ## Corrections
 
 test "an actor is asked only for the retakes, and the designer sees the answer come in"
@@ -133,6 +150,7 @@ test "an actor is asked only for the retakes, and the designer sees the answer c
     wait(10s)
     expect phone.is_visible("Nothing needs retaking.")
     expect workroom.is_visible("0 circled, 0 sent back, 0 accepted")
+    expect workroom.texts(on_line(:whole_arm, ".reading > *")) == ["≈ 23¼ in", "entered as 59 cm"]
     expect workroom.texts(css(".history li"))
       == ["59 cm from Ann, Mar 1, 2027", "26 in from Ann, Mar 1, 2027"]
   })

@@ -18,6 +18,7 @@ test "an admin loads the sample, which has a sheet at each stage" with scenarios
       "Neck is usually between 9½ in and 22 in.",
       "Rise and inside leg add up to 39 in, which is 4 in off waist to floor. They should be within 1½ in.",
     ]
+    expect tab.count(css("[aria-label=Legs] .doubt")) == 1
     expect tab.is_visible("Tom Okafor gave no email, so pass on the link yourself.")
   })
 }
