@@ -17,7 +17,7 @@
   --highlight: light-dark(#fdf3cf, #38311b);
 }
 
-@media screen { body { background: var(--table-top) } }
+@media screen { html, body { background: var(--table-top) } }
 
 h2 { font-family: var(--font-heading); font-size: 1.25rem }
 h1 { font-size: 2rem; overflow-wrap: anywhere }

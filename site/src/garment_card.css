@@ -5,3 +5,4 @@ h3 { flex: 1; margin: 0; font-size: 1rem; overflow-wrap: anywhere }
 dd { margin: 0; text-align: right; font: italic 1rem var(--font-heading); color: var(--ink) }
 .flag { font: italic 1.05rem var(--font-heading); color: var(--pencil) }
 .prompt { flex-basis: 100% }
+.flag span { white-space: nowrap }

@@ -87,5 +87,7 @@ view FlagNote(flag: Flag) {
     converted
   }
 
-  <p class="flag">"{flag.measure.label} has gone from {was} to {now}."</p>
+  <p class="flag">
+    "{flag.measure.label} has gone from " <span>{was}</span> " to " <span>{now}</span> "."
+  </p>
 }

@@ -15,9 +15,11 @@ view PeopleScreen() at "/people" in Workroom {
       "Staff and admins see every sheet. A member sees none until an admin makes them staff. Actors need no account."
     </p>
   </hgroup>
-  <ul class="list">
-    for person in @everyone { <PersonRow person={person} is_admin={@is_admin}/> }
-  </ul>
+  <div class="card">
+    <ul class="list">
+      for person in @everyone { <PersonRow person={person} is_admin={@is_admin}/> }
+    </ul>
+  </div>
   <h2>"Invite someone"</h2>
   <form
     class="card short-form"
