@@ -1,0 +1,69 @@
+// Sends 300 sheets, each with ten figures on all twenty lines.
+import assert from "node:assert/strict";
+import { spawn } from "node:child_process";
+import { once } from "node:events";
+import { mkdtempSync, rmSync } from "node:fs";
+import { tmpdir } from "node:os";
+import { join } from "node:path";
+
+const [email, password] = ["admin@example.com", "a-long-password"];
+const data = mkdtempSync(join(tmpdir(), "full-house-"));
+const server = spawn(process.env.PROGRAM, {
+  env: { ...process.env, DATA: data, PORT: "0", ADMIN_EMAIL: email, ADMIN_PASSWORD: password },
+  timeout: 120_000,
+});
+const exited = once(server, "exit");
+
+const port = await new Promise((resolve, reject) => {
+  const listen = (output) => {
+    const ready = /^ready (\d+)$/m.exec(output);
+    if (ready) resolve(ready[1]);
+  };
+  server.stdout.on("data", listen);
+  server.stderr.on("data", listen);
+  exited.then(() => reject(new Error("the server didn't start")));
+});
+
+async function post(name, args, cookie = "") {
+  const reply = await fetch(`http://127.0.0.1:${port}/_calls/${name}`, {
+    method: "POST",
+    headers: { "content-type": "application/json", "idempotency-key": crypto.randomUUID(), cookie },
+    body: JSON.stringify(args),
+  });
+  if (!reply.ok) throw new Error(`${name}: ${reply.status} ${await reply.text()}`);
+  return reply;
+}
+
+const call = async (...request) => (await post(...request)).json();
+
+// No line is usually ten centimeters or less, so every figure ends up circled.
+const entry = (measure, cm) => ({ measure, length: { thousandths: cm * 1000, unit: "centimeters" } });
+
+async function sendFullSheet(production_id, name) {
+  const actor = { name, part: "", remarks: "" };
+  const link = await call("actors/send_sheet", { production_id, entries: [entry("head", 1)], actor });
+  const measures = (await call("actors/own_sheet", { link })).lines.map((line) => line.measure);
+  for (let round = 1; round <= 10; round++) {
+    const wanted = measures.filter((measure) => round > 1 || measure !== "head");
+    await call("actors/add_figures", { link, entries: wanted.map((it) => entry(it, round)) });
+  }
+}
+
+try {
+  const signedIn = await post("account/sign_in", { email, password });
+  const cookie = signedIn.headers.getSetCookie().map((line) => line.split(";")[0]).join("; ");
+  const production_id = await call("productions/add", { details: { title: "Aida", is_open: true } }, cookie);
+  await Promise.all(Array.from({ length: 10 }, async (_, row) => {
+    for (let seat = 0; seat < 30; seat++) await sendFullSheet(production_id, `Chorus ${row}-${seat}`);
+  }));
+
+  const started = performance.now();
+  const { rows } = await call("cast/list", { production_id }, cookie);
+  console.log(`Listed ${rows.length} sheets in ${Math.round(performance.now() - started)} ms.`);
+  assert.equal(rows.length, 300);
+  assert.ok(rows.every((row) => row.circled === 20));
+} finally {
+  server.kill();
+  await exited;
+  rmSync(data, { recursive: true });
+}
