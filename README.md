@@ -18,7 +18,7 @@ These hold for every change that the server can make, assuming that Stet's store
 These hold for the functions that decide them. Passing their answers to the screen is only tested.
 - A link opens no sheet but one whose link it is (src/access.stet), and what it shows doesn't depend on any note or garment (src/privacy.stet).
 - A garment is flagged exactly when one of its measurements now differs from the length that it was made to (src/garment.stet). That's the length it was cut from until a flag is settled. What it is after that, and what each flag says, are only tested.
-- A figure is circled exactly when it isn't accepted, and is either unusual or one of three that miss adding up by more than their tolerance (src/doubts.stet). The tolerances, and what counts as unusual, are only tested.
+- A figure is circled exactly when it isn't accepted, and is either unusual or one of three that miss adding up by more than their tolerance (src/doubts.stet). The tolerances, and what counts as unusual or accepted, are only tested.
 - A converted length is rounded by at most 1/16 in or half a millimeter (share/lengths.stet). Reading and writing lengths as text is only tested.
 
 The compiler also checks that only four functions in src/access.stet, and the store's rules, look inside a saved sheet, garment or note, apart from the indexes of sheets.
