@@ -10,12 +10,12 @@ import ./decisions { accept_lines, seen_lines }
 import ./main { play }
 import ./review { open_review }
 
-fn cut(ann: Received, name: Str, measures: [Measure]) {
+pub fn cut(ann: Received, name: Str, measures: [Measure]) {
   numbers = seen_lines(ann, measures).value.filter_map(line => line.figure)
   ann.designer.send(Server.cutting.record(ann.id, numbers, name))
 }
 
-fn garments(ann: Received) -> List<ShownGarment> {
+pub fn garments(ann: Received) -> List<ShownGarment> {
   ann.designer.send(Server.cutting.for_sheet(ann.id))
 }
 

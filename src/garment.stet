@@ -45,11 +45,61 @@ fn Garment.flag(self, sheet: Sheet, used: UsedFigure) -> Flag? {
 }
 
 pub fn Garment.flags(self, sheet: Sheet) -> List<Flag> {
-  claim result.is_empty() == (every used in @cut_from {
-    if sheet.length(used.measure) is some(now) { now.nanometers() == @made_to(used).nanometers() }
-  })
+  claim every used in @cut_from {
+    if @needs_flag(sheet, used) {
+      any flag in result { flag.measure == used.measure }
+    }
+  }
+
+  claim every flag in result {
+    any used in @cut_from {
+      @needs_flag(sheet, used)
+        and flag.measure == used.measure
+        and flag.made_to == @made_to(used)
+        and sheet.length(used.measure) == flag.now
+    }
+  }
+
+  // Nobody is sent to alter a garment from a length that its cloth never had.
+  claim every flag in result {
+    (any used in @cut_from { used.measure == flag.measure and used.length == flag.made_to })
+      or (any done in @settlements {
+        done.remedy is :recut | :altered
+          and done.measure == flag.measure
+          and done.length == flag.made_to
+      })
+  }
 
   @cut_from.filter_map(used => @flag(sheet, used))
+}
+
+spec fn Garment.needs_flag(self, sheet: Sheet, used: UsedFigure) -> Bool {
+  sheet.length(used.measure) is some(now)
+    and now.nanometers() != @made_to(used).nanometers()
+    and not @was_last_left_for(used.measure, now)
+}
+
+// Whether the last word on this measurement was to leave the garment as cut, for this very length.
+spec fn Garment.was_last_left_for(self, measure: Measure, length: Length) -> Bool {
+  any i in 0..@settlements.size {
+    @settlements[i].measure == measure
+      and @settlements[i].remedy is :left_as_cut
+      and @settlements[i].length.nanometers() == length.nanometers()
+      and (every later in i + 1..@settlements.size { @settlements[later].measure != measure })
+  }
+}
+
+// With the claim in `made_to`, this says what a garment is made to after any history.
+pub proof fn only_sewing_changes_the_cloth(
+  before: Garment,
+  done: Settlement,
+  after: Garment,
+  used: UsedFigure,
+) {
+  require after.settlements == before.settlements + [done]
+
+  spec is_sewn = done.measure == used.measure and done.remedy is :recut | :altered
+  claim after.made_to(used) == if is_sewn { done.length } else { before.made_to(used) }
 }
 
 // The harm to rule out is a garment that goes on being sewn to a figure that has just been

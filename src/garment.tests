@@ -1,15 +1,107 @@
 // What a garment is made to, and when it's flagged, once staff have cleared a flag.
+import calls { Seen }
 import test_tabs { BrowserTab, css }
 import server/scenarios { anonymous, kill, start, wait }
-import ../share/lengths { centimeters, inches }
+import ../share/lengths { Unit, centimeters, inches }
 import ../share/measures { Entry }
 import ./account { signed_in }
-import ./cast { Received }
+import ./cast { Received, receive_anns_sheet }
+import ./cutting { cut, garments }
+import ./decisions { accept_lines }
+import ./productions
 import ./main { play }
 import ./review { open_review }
 import ./sample
 import ./contact
 import ./actors
+
+// ## Against a plain model of the cloth
+
+type Line = waist | hips
+
+// There are few lengths, so that a figure often goes back to an earlier one.
+type Growth = none_at_all | a_hair | an_inch
+
+// A new figure comes in, and then staff may say what they did about each garment.
+data Round { line: Line, growth: Growth, unit: Unit, skirt: Remedy?, belt: Remedy? }
+
+// A scene is only run a few times, so each history has to be long.
+type Rounds = List<Round> where it.size == 40
+
+// One measurement of one garment. Where the server reads a history, this just keeps what's so now.
+data Seam { measure: Measure, cloth: Length, actor: Length, left_for: Length? = none }
+
+fn Seam.is_flagged(self) -> Bool {
+  @actor.nanometers() != @cloth.nanometers() and @left_for?.nanometers() != @actor.nanometers()
+}
+
+fn Seam.settle(edit self, remedy: Remedy) {
+  match remedy {
+    :left_as_cut => @left_for = @actor
+    :recut | :altered => {
+      @cloth = @actor
+      @left_for = none
+    }
+  }
+}
+
+fn Round.entry(self) -> Entry {
+  (measure, first) = if @line is :waist { (Measure.waist, 30) } else { (Measure.hips, 40) }
+  whole_inches = if @growth is :an_inch { first + 1 } else { first }
+  exact = whole_inches * (if @unit is :inches { 1000 } else { 2540 })
+  thousandths = if @growth is :a_hair { exact + 1 } else { exact }
+  Entry { measure, length: Length { thousandths, unit: @unit } }
+}
+
+fn expect_flags(ann: Received, model: [List<Seam>]) {
+  expected = model.map(seams => {
+    seams
+      .filter(it => it.is_flagged())
+      .map(it => Flag { measure: it.measure, made_to: it.cloth, now: it.actor })
+  })
+
+  expect garments(ann).map(it => it.flags) == expected
+  expect ann.designer.send(Server.cutting.for_production(ann.production_id)).map(it => it.flags)
+    == expected
+  flagged = expected.count(flags => not flags.is_empty())
+  expect ann.designer.send(Server.cast.list(ann.production_id)).rows[0].flagged == flagged
+  expect ann.designer.send(Server.productions.list())[0].flagged == flagged
+}
+
+test "every list and count of flags follows the cloth, whatever is measured and done" (
+  rounds: Rounds,
+) with scenarios {
+  play(() => {
+    ann = receive_anns_sheet()
+    accept_lines(ann, [:waist, :hips])
+    cut(ann, "Skirt", [:waist, :hips])
+    cut(ann, "Belt", [:waist])
+    waist = Seam { measure: :waist, cloth: inches("30"), actor: inches("30") }
+    hips = Seam { measure: :hips, cloth: inches("40"), actor: inches("40") }
+    var model: List<List<Seam>> = [[waist, hips], [waist]]
+    for round in rounds {
+      entry = round.entry()
+      ann.designer.send(Server.review.add_figures(ann.id, [entry]))
+      for edit seams in model {
+        for edit seam in seams {
+          if seam.measure == entry.measure { seam.actor = entry.length }
+        }
+      }
+
+      expect_flags(ann, model)
+      for i, shown in garments(ann) {
+        remedy = [round.skirt, round.belt][i] else continue
+        if shown.flags.is_empty() { continue }
+        ann.designer.send(Server.cutting.settle(ann.id, shown.id, Seen.of(shown.flags), remedy))
+        for edit seam in model[i] {
+          if seam.is_flagged() { seam.settle(remedy) }
+        }
+      }
+
+      expect_flags(ann, model)
+    }
+  })
+}
 
 // ## On the sample, through the page
 
