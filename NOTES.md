@@ -19,10 +19,11 @@
 2. An actor's link opens that actor's sheet alone. It never shows staff notes or garments.
 3. A correction never overwrites a figure. The old one and the new one are both kept.
 4. A garment always keeps the figures that it was cut from, and its sheet can't be deleted.
-5. A correction flags every garment that was cut from that measurement, and no other.
+5. A garment is flagged when the newest figure for a measurement that it was cut from differs from the length that it's made to, unless the last flag cleared for that measurement was "Left as cut" for that very length. No other garment is.
 6. Switching between inches and centimeters never alters what was entered.
 7. Only staff accept a figure or send one back, and a new figure is never accepted unseen.
 8. A garment is only cut from figures that have been accepted.
+9. A flag starts from the length that the garment is made to, and then gives the newest figure. It's made to the figure that it was cut from, or the one that it was last recut or altered for. "Left as cut" never changes that.
 
 ## Other rules
 - Nobody joins by themselves. Staff invite people, and an admin gives them a role.
@@ -35,6 +36,6 @@
 - "Accept the sound figures" takes those that are unchecked, not circled and not ticked. Any line can be sent back, even a blank or an accepted one.
 - Every new figure starts unchecked, even one that staff took, and answers its line's retake. Once a line has ten figures, its actor can only add one when it's sent back.
 - An actor is only mailed when lines are sent back, or when their link is replaced while they owe some. If that can't be done, staff are told to pass on the link.
-- A garment is flagged as soon as a correction arrives, by however little it differs. Accepting the correction doesn't clear the flag. It lasts until staff say what they did about it, or the figure goes back to the length that the garment was made to.
+- A garment is flagged as soon as a correction arrives, by however little it differs, in either unit. Accepting the correction doesn't clear the flag. It lasts until staff say what they did about it, or the figure goes back to a length that rule 5 doesn't flag. What they say covers just the measurements that are flagged then.
 - A cut can be recorded late, from an accepted figure that has since been corrected. The garment is then flagged at once.
 - Staff can remove a garment that was recorded by mistake, and delete a sheet that has no garments.

@@ -17,7 +17,7 @@ These hold for every change that the server can make, assuming that Stet's store
 
 These hold for the functions that decide them. Passing their answers to the screen is only tested.
 - A link opens no sheet but one whose link it is (src/access.stet), and what it shows doesn't depend on any note or garment (src/privacy.stet).
-- A garment is flagged exactly when one of its measurements now differs from the length that it was made to (src/garment.stet). That's the length it was cut from until a flag is settled. What it is after that, and what each flag says, are only tested.
+- For each measurement, a garment is made to the figure that it was cut from, or the one that it was last recut or altered for. It's flagged exactly when the newest figure differs from that length, unless the last word on that measurement was "Left as cut" for the newest figure's length. Each flag gives the length that it's made to, and the newest figure (src/garment.stet). Recording what staff did, looking up the newest figure's length, and counting the flagged garments are only tested.
 - A figure is circled exactly when it isn't accepted, and is either unusual or one of three that miss adding up by more than their tolerance (src/doubts.stet). The tolerances, and what counts as unusual or accepted, are only tested.
 - A converted length is rounded by at most 1/16 in or half a millimeter (share/lengths.stet). Reading and writing lengths as text is only tested.
 

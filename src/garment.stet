@@ -31,16 +31,22 @@ pub data Garment {
 
 pub data Flag { measure: Measure, made_to: Length, now: Length }
 
-// The figure that it was cut from, or the last correction that has been dealt with since.
+// The figure that it was cut from, or the one that it was last recut or altered for.
 fn Garment.made_to(self, used: UsedFigure) -> Length {
   claim if every it in @settlements { it.measure != used.measure } { result == used.length }
 
-  @settlements.last_where(it => it.measure == used.measure)?.length else used.length
+  sewn =
+    @settlements.last_where(it => it.measure == used.measure and it.remedy is :recut | :altered)
+  sewn?.length else used.length
 }
 
 fn Garment.flag(self, sheet: Sheet, used: UsedFigure) -> Flag? {
   (made_to, now) = (@made_to(used), try sheet.length(used.measure))
   if now.nanometers() == made_to.nanometers() { return none }
+  is_left = @settlements.last_where(it => it.measure == used.measure) is some(last)
+    and last.remedy is :left_as_cut
+    and last.length.nanometers() == now.nanometers()
+  if is_left { return none }
   Flag { measure: used.measure, made_to, now }
 }
 
@@ -103,14 +109,14 @@ pub proof fn only_sewing_changes_the_cloth(
 }
 
 // The harm to rule out is a garment that goes on being sewn to a figure that has just been
-// corrected. Nothing calls this, since it's only here to be proved.
+// corrected, when nobody chose that. Nothing calls this, since it's only here to be proved.
 pub fn a_correction_flags(
   take sheet: Sheet,
   garment: Garment,
   used: UsedFigure,
   correction: Figure,
 ) -> Bool {
-  claim result
+  claim result or garment.was_last_left_for(used.measure, correction.length)
 
   is_affected = garment.cut_from.has(used)
     and correction.measure == used.measure
