@@ -1,10 +1,7 @@
 # Notes
 
 ## Open questions
-- **May an actor correct a figure that wasn't sent back?** The brief only has them answer retakes. They may, since otherwise someone who spots a typo would send a second sheet, and that flags no garment.
-- **May cloth be cut from a figure that hasn't been accepted?** The brief doesn't say. It may not. Accepting is one press, even for a circled figure.
-- **Should actors see that their numbers disagree?** They don't, since they might adjust a number to fit and not measure again. They're only warned of a figure that's outside the usual range.
-- **Should a link expire?** It doesn't. Staff can copy any actor's link, so one who has left could still hold some, until those links are replaced.
+None.
 
 ## Rules that always hold
 | Who | May |
@@ -24,6 +21,9 @@
 7. Only staff accept a figure or send one back, and a new figure is never accepted unseen.
 8. A garment is only cut from figures that have been accepted.
 9. A flag starts from the length that the garment is made to, and then gives the newest figure. It's made to the figure that it was cut from, or the one that it was last recut or altered for. "Left as cut" never changes that.
+10. An actor may correct any of their figures, and not only those that were sent back.
+11. Actors aren't shown that their numbers disagree, since they might adjust one to fit. They're only warned of a figure that's outside the usual range.
+12. An actor's link doesn't expire. It works until staff replace it or delete the sheet.
 
 ## Other rules
 - Nobody joins by themselves. Staff invite people, and an admin gives them a role.

@@ -25,6 +25,7 @@ The compiler also checks that only four functions in src/access.stet, and the st
 
 ## What's only tested
 - Visitors and members can't browse the sheets, and a right link does open its sheet.
+- An actor may correct any figure, isn't shown that numbers disagree, and has a link that doesn't expire.
 - Switching units leaves what's typed on a form as it was.
 - Out-of-date screens, two people acting at once, lost replies, crashes and restarts.
 - Mail, accounts, the limits on the public form, and all that the page shows.

@@ -89,6 +89,17 @@ test "a late sheet is taken until the production is closed, and its link outlast
   })
 }
 
+test "a link still works over a year later" with scenarios {
+  play(() => {
+    link = send_in(add_production(signed_in("admin")), "Ann", [(:waist, "30")])
+    kill()
+    wait(24h * 400)
+    start([])
+    send_corrections(link, [(:waist, "31")])
+    expect own_line(link, :waist).length == inches("31")
+  })
+}
+
 test "strangers can't send a production more than 300 sheets" with scenarios {
   set_time_limit(120s)
   play(() => {
@@ -133,5 +144,24 @@ test "the figure has a numbered tape for every line, and picks out the one in ha
     expect tab.texts(css(".tape")) == tab.texts(css(".line-number"))
     tab.hover(on_line(:whole_arm, ".question"))
     expect tab.texts(css(".tape.active")) == ["11"]
+  })
+}
+
+test "an actor's sheet reads the same whether or not their numbers agree"
+    with scenarios, test_tabs {
+  play(() => {
+    hamlet = add_production(signed_in("admin"))
+    screens = ["23", "26"].map(arm => {
+      link = send_in(hamlet, "Ann", [
+        (:shoulder_to_elbow, "13"),
+        (:elbow_to_wrist, "10"),
+        (:whole_arm, arm),
+      ])
+      tab = open_tab("/sheet#{link}")
+      expect tab.is_visible("{arm} in") and tab.count(css(".circled, .doubted")) == 0
+      tab.screen().replace("{arm} in", "the arm").replace(link, "the link")
+    })
+
+    expect screens[0] == screens[1]
   })
 }
