@@ -1,7 +1,7 @@
 // Entering figures: on the public form, by a link, and at a fitting.
 import test_tabs { BrowserTab, css, open_tab }
 import server/scenarios { wait }
-import ../share/lengths { centimeters, inches }
+import ../share/lengths { Length, Unit, centimeters, inches }
 import ../share/measures { Measure }
 import ./account { signed_in }
 import ./actors { add_production, close_production, on_line, own_line, send_corrections }
@@ -37,6 +37,22 @@ test "switching units on the form leaves what was typed in its own unit, even af
     tab.click("Send to the wardrobe")
     expect own_line(link_in(tab), :waist).length == inches("30.5")
     expect own_line(link_in(tab), :hips).length == centimeters("101.5")
+  })
+}
+
+test "a line keeps its unit while it's edited, and takes the chosen one once it's cleared"
+    with scenarios, test_tabs {
+  play(() => {
+    tab = form_with_name()
+    tab.type("Waist", "30")
+    tab.type("Hips", "40")
+    tab.click("centimeters")
+    tab.type("Waist", "30.5")
+    tab.type("Hips", "")
+    tab.type("Hips", "102")
+    tab.click("Send to the wardrobe")
+    expect own_line(link_in(tab), :waist).length == inches("30.5")
+    expect own_line(link_in(tab), :hips).length == centimeters("102")
   })
 }
 
@@ -176,6 +192,74 @@ test "an actor corrects an accepted figure and fills in a blank" with scenarios,
     expect tab.texts(on_line(:waist, ".figure")) == ["31 in"] and tab.count(css("input")) == 0
     expect [Measure.neck, :waist, :hips].map(it => own_line(ann.link, it).status)
       == [:unchecked, :unchecked, :accepted]
+  })
+}
+
+test "an actor's link sends each figure in the unit it was typed in, whichever is showing"
+    with scenarios, test_tabs {
+  play(() => {
+    ann = receive_anns_sheet()
+    send_lines_back(ann, [:whole_arm])
+    tab = open_tab("/sheet#{ann.link}")
+
+    // A retake, a correction and a blank. Each would be a valid length in the other unit too.
+    (typed_in, showing) = each((Unit.inches, Unit.centimeters), (:centimeters, :inches))
+    tab.click(typed_in.name)
+    tab.type("Whole arm", "23")
+    tab.click("Correct Waist")
+    tab.type("Waist", "31")
+    tab.click("Add Neck")
+    tab.type("Neck", "14")
+    tab.click(showing.name)
+    tab.click("Correct Hips")
+    tab.type("Hips", "60")
+    if each(false, true) {
+      wait(2s)
+      tab.reload()
+    }
+
+    expect tab.attribute(showing.name, "aria-pressed") == "true"
+    tab.click("Send to the wardrobe")
+    for (measure, typed) in [(Measure.whole_arm, "23"), (:waist, "31"), (:neck, "14")] {
+      expect own_line(ann.link, measure).length?.written() == "{typed} {typed_in.symbol}"
+    }
+
+    expect own_line(ann.link, :hips).length?.written() == "60 {showing.symbol}"
+  })
+}
+
+test "staff who work in centimeters enter a figure in centimeters" with scenarios, test_tabs {
+  play(() => {
+    ann = receive_anns_sheet()
+    tab = open_review(ann)
+    tab.click("centimeters")
+    tab.click("Enter Waist")
+    tab.type("Waist", "78,55")
+    expect tab.texts(css(".answer .unit")) == ["cm"]
+    tab.click("Add the figure")
+    expect own_line(ann.link, :waist).length == Length { thousandths: 78_550, unit: :centimeters }
+    expect tab.texts(on_line(:waist, ".reading > *")) == ["78.55 cm"]
+    tab.click("inches")
+    expect tab.texts(on_line(:waist, ".reading > *")) == ["≈ 30⅞ in", "entered as 78.55 cm"]
+    expect tab.texts(css(".history li"))
+      == ["78.55 cm from Admin, Mar 1, 2027", "30 in from Ann, Mar 1, 2027"]
+  })
+}
+
+// The dialog covers its own page's switch, but the choice is shared by every tab on the device.
+test "a figure from a fitting keeps its unit if another tab switches before it's added"
+    with scenarios, test_tabs {
+  play(() => {
+    ann = receive_anns_sheet()
+    (tab, other_tab) = (open_review(ann), open_review(ann))
+    tab.click("centimeters")
+    tab.click("Enter Waist")
+    tab.type("Waist", "78")
+    other_tab.click("inches")
+    wait(1s)
+    expect tab.texts(css(".hint")) == ["Kept as you entered it, which is ≈ 30¾ in."]
+    tab.click("Add the figure")
+    expect own_line(ann.link, :waist).length == centimeters("78")
   })
 }
 
