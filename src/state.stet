@@ -135,6 +135,18 @@ pub State is saved_state.Stored {
       tx.keeps_rule("a garment is cut from accepted figures, and keeps them", cuts_are_true)
     proved require kept_cuts
 
+    records_only_grow = garments.all_changes(before.garments, (key, old_row, new_row) => {
+      reader = private_rows.read_as(key.0)
+      row = new_row else return true
+      later = row.read(reader) else return false
+      earlier = old_row?.read(reader) else return later.settlements.is_empty()
+      later.settlements.starts_with(earlier.settlements)
+    })
+
+    kept_records =
+      tx.keeps_rule("a garment's record starts empty, and is only added to", records_only_grow)
+    proved require kept_records
+
     cut_sheets_stay = sheets.all_changes(before.sheets, (id, _, new_row) => {
       new_row is not none or garments.count_under(id) == 0
     })
@@ -164,13 +176,14 @@ pub fn may_cut_from(source: Sheet, cut_from: [UsedFigure]) -> Bool {
   })
 }
 
-// A change that records several garments claims this, to prove the rule on cuts.
+// A change that records several garments claims this, to prove the rules on garments.
 pub spec fn State.only_adds_true_cuts(self, before: State) -> Bool {
   every key: (Text, Text) {
     identical(@garments.row(key), before.garments.row(key))
       or (before.garments.row(key) is none
         and @garments.row(key)?.read(private_rows.read_as(key.0)) is some(added)
         and @sheets.row(key.0)?.read(private_rows.read_as(key.0)) is some(source)
-        and may_cut_from(source, added.cut_from))
+        and may_cut_from(source, added.cut_from)
+        and added.settlements.is_empty())
   }
 }

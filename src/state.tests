@@ -2,6 +2,7 @@
 // would notice if a rule were weakened or removed.
 import ../share/lengths { inches }
 import ../share/measures { Measure }
+import ./garment { Remedy, Settlement }
 import ./sheet { correct, sheet_with }
 
 const staff = Role.staff.rank()
@@ -16,14 +17,27 @@ fn belt(number: Int = 0, measure: Measure = :waist, typed: Str = "30") -> Garmen
   Garment { name: "Belt", cut_from: [used], cut_by: "dee", cut_at: Moment.epoch() }
 }
 
+fn belt_after(done: [(Remedy, Str)]) -> Garment {
+  settlements = done.map(((remedy, typed)) => Settlement {
+    measure: :waist,
+    length: inches(typed),
+    remedy,
+    settled_by: "dee",
+    at: Moment.epoch(),
+  })
+
+  Garment { ..belt(), settlements }
+}
+
 // Returns whether the rules let `user_id` make this edit to a State that has Ann's sheet, and one
-// of Cy's that a belt was cut from.
+// of Cy's that two belts were cut from. One of those has been altered.
 fn is_allowed(user_id: Str, role: Int = 0, make_edit: fn(edit State)) -> Bool {
   var before = State {}
   before.productions.insert("hamlet", Production { title: "Hamlet", due: none, is_open: true })
   before.save_sheet("ann", anns_sheet())
   before.save_sheet("cy", Sheet { ..anns_sheet(), link: "cy's" })
   before.save_garment("cy", "belt", belt())
+  before.save_garment("cy", "altered", belt_after([(:altered, "31")]))
   var after = copy before, tx = saved_state.fake_tx(user_id, Moment.epoch(), role)
   make_edit(edit after)
   saved_state.run_rules(before, after, edit tx)
@@ -79,6 +93,19 @@ test "a garment is cut from accepted figures, and keeps them" {
   id = each("new", "belt")
   expect not is_allowed("dee", staff, current => current.save_garment("cy", id, wrong))
   expect not is_allowed("dee", staff, current => current.add_garment("nobody", "new", belt()))
+}
+
+fn may_save_record(id: Str, done: [(Remedy, Str)]) -> Bool {
+  is_allowed("dee", staff, current => current.save_garment("cy", id, belt_after(done)))
+}
+
+test "a garment's record starts empty, and is only added to" {
+  expect may_save_record("new", []) and not may_save_record("new", [(:altered, "31")])
+  expect may_save_record("altered", [(:altered, "31"), (:recut, "30")])
+  expect not may_save_record("altered", [])
+  expect not may_save_record("altered", [(:left_as_cut, "31")])
+  expect not may_save_record("altered", [(:altered, "30")])
+  expect not may_save_record("altered", [(:recut, "30"), (:altered, "31")])
 }
 
 test "a sheet that has garments isn't deleted" {
