@@ -59,7 +59,9 @@ pub fn open_productions(db: State) -> List<(Text, Production)> {
 
 // The one sheet that a link opens, and its id.
 pub fn find_by_link(db: State, link: Str) -> (Text, Sheet)? {
-  claim if result is some((_, opened)) { opened.link == link }
+  claim if result is some((opened_id, opened)) {
+    opened.link == link and identical(db.saved_sheet(opened_id), some(opened))
+  }
 
   (id, stored) = try db.sheets.find(it => it.link, links.fingerprint(link))
   found = try stored.read(private_rows.read_as(id))

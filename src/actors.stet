@@ -7,7 +7,7 @@ import server/backend { Tx }
 import ../share/lengths { Length }
 import ../share/measures { Entry, Measure }
 import ./access
-import ./entries { write_down }
+import ./entries { as_figures, write_down }
 import ./links
 import ./sheet { ActorName, Part, Remark, Sheet, Status }
 import ./state { State }
@@ -37,6 +37,19 @@ export mutation send_sheet(
   entries: List<Entry>,
   actor: Actor,
 ) -> Text by anyone {
+  claim if succeeds {
+    any id: Text {
+      (old db).sheets.row(id) is none
+        and db.sheets.differs_only_at(old db.sheets, id)
+        and db.saved_sheet(id) is some(saved)
+        and saved.link == result
+        and saved.production_id == production_id
+        and saved.figures == as_figures(entries, none, tx.now)
+        and saved.accepted.size == 0
+        and saved.retakes.size == 0
+    }
+  }
+
   check_takes_sheets(db, production_id)
   Actor { name, part, email, remarks } = actor
   var sheet = Sheet { production_id, name, part, email, remarks, link: links.new() }
@@ -56,6 +69,13 @@ fn check_takes_sheets(db: State, production_id: Str) {
 }
 
 export query own_sheet(db: State, link: Text) -> OwnSheet by anyone {
+  claim succeeds == (access.find_by_link(db, link) is not none)
+  claim if succeeds {
+    access.find_by_link(db, link) is some((_, own))
+      and result.lines.size == Measure.all.size
+      and every line in result.lines { line.length == own.length(line.measure) }
+  }
+
   (_, sheet) = access.sheet_by_link(db, link)
   OwnSheet(sheet, db.title_of(sheet.production_id))
 }
@@ -81,6 +101,12 @@ export mutation add_figures(
   link: Text,
   entries: List<Entry>,
 ) by anyone {
+  claim if succeeds {
+    access.find_by_link(old db, link) is some((own_id, earlier))
+      and db.saved_sheet(own_id) is some(later)
+      and later.figures == earlier.figures + as_figures(entries, none, tx.now)
+  }
+
   (id, found) = access.sheet_by_link(db, link)
   for entry in entries { check_has_room(found, entry.measure) }
   var sheet = copy found

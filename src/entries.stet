@@ -5,7 +5,12 @@ import ./sheet { Figure, Sheet }
 
 pub fn write_down(edit sheet: Sheet, entries: [Entry], taken_by: Text?, at: Moment) {
   claim sheet.figures.starts_with(old sheet.figures)
-  claim identical(sheet.accepted, old sheet.accepted)
+  claim succeeds == is_fit_to_send(entries)
+  claim if succeeds {
+    sheet.figures == old sheet.figures + as_figures(entries, taken_by, at)
+  }
+
+  claim identical(sheet, Sheet { ..old sheet, figures: sheet.figures, retakes: sheet.retakes })
   claim every measure, _ in sheet.retakes { (old sheet.retakes).has(measure) }
 
   if entries.is_empty() { fail calls.invalid("Enter at least one measurement.") }
@@ -16,4 +21,14 @@ pub fn write_down(edit sheet: Sheet, entries: [Entry], taken_by: Text?, at: Mome
   for entry in entries {
     sheet.add_figure(Figure { measure: entry.measure, length: entry.length, taken_by, at })
   }
+}
+
+// There's at least one entry, and no measurement comes twice.
+pub spec fn is_fit_to_send(entries: [Entry]) -> Bool {
+  entries.size > 0 and Set.of(entries.map(entry => entry.measure)).size >= entries.size
+}
+
+// Each entry under its own measurement, with the very number and unit that were sent.
+pub spec fn as_figures(entries: [Entry], taken_by: Text?, at: Moment) -> [Figure] {
+  entries.map(entry => Figure { measure: entry.measure, length: entry.length, taken_by, at })
 }

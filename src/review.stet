@@ -5,7 +5,7 @@ import ../share/measures { Entry, Measure }
 import ./access
 import ./account
 import ./doubts { Doubt }
-import ./entries { write_down }
+import ./entries { as_figures, write_down }
 import ./garment { Garment }
 import ./sheet { Sheet, Status }
 import ./state { State }
@@ -62,6 +62,13 @@ export mutation add_figures(
   id: Text,
   entries: List<Entry>,
 ) {
+  claim if succeeds {
+    (old db).saved_sheet(id) is some(earlier)
+      and db.saved_sheet(id) is some(later)
+      and later.figures == earlier.figures + as_figures(entries, staff.id, now)
+      and identical(later.accepted, earlier.accepted)
+  }
+
   var sheet = access.sheet(db, staff, id)
   write_down(edit sheet, entries, staff.id, now)
   db.save_sheet(id, sheet)

@@ -40,7 +40,15 @@ pub fn Sheet.newest(self, measure: Measure) -> Size? {
   @figures.find_last_where(figure => figure.measure == measure)
 }
 
-pub fn Sheet.length(self, measure: Measure) -> Length? { @figures[try @newest(measure)].length }
+pub fn Sheet.length(self, measure: Measure) -> Length? {
+  claim if @newest(measure) is some(newest) {
+    result == @figures[newest].length
+  } else {
+    result is none
+  }
+
+  @figures[try @newest(measure)].length
+}
 
 pub fn Sheet.status(self, measure: Measure) -> Status {
   if @retakes.has(measure) { return :sent_back }

@@ -68,6 +68,11 @@ pub fn State.title_of(self, production_id: Str) -> Text {
   @productions.get(production_id)?.title else panic("a production that has sheets isn't removed")
 }
 
+// For claims, which may look inside any row since they never run.
+pub spec fn State.saved_sheet(self, id: Text) -> Sheet? {
+  @sheets.row(id)?.read(private_rows.read_as(id))
+}
+
 pub const database = saved_state.Database<State>.new()
 
 // Users sign in with an email address that they've shown is theirs. Their session is in a cookie.
