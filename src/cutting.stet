@@ -108,6 +108,23 @@ export mutation settle(
   seen: Seen<List<Flag>>,
   remedy: Remedy,
 ) {
+  // It records the remedy that was pressed, once for each flag that was seen, and for that length.
+  claim if succeeds {
+    (old db).saved_garment(sheet_id, id) is some(earlier)
+      and db.saved_garment(sheet_id, id) is some(later)
+      and later.cut_from == earlier.cut_from
+      and later.settlements == earlier.settlements + as_settled(seen.value, remedy, staff.id, now)
+  }
+
+  // It goes through exactly when there are flags, and they're the ones that were seen.
+  claim succeeds
+    == ((old db).saved_garment(sheet_id, id) is some(flagged)
+      and (old db).saved_sheet(sheet_id) is some(source)
+      and seen.value == flagged.flags(source)
+      and not seen.value.is_empty())
+
+  claim if succeeds { db.garments.differs_only_at(old db.garments, (sheet_id, id)) }
+
   var garment = access.garment(db, staff, sheet_id, id)
   flags = garment.flags(access.sheet(db, staff, sheet_id))
   seen.check_unchanged(
@@ -126,6 +143,10 @@ export mutation settle(
   }
 
   db.save_garment(sheet_id, id, garment)
+}
+
+spec fn as_settled(flags: [Flag], remedy: Remedy, settled_by: Text, at: Moment) -> [Settlement] {
+  flags.map(flag => Settlement { measure: flag.measure, length: flag.now, remedy, settled_by, at })
 }
 
 // For a garment that was recorded by mistake. The figures stay on the sheet.

@@ -8,6 +8,7 @@ import ./cast { Received, receive_anns_sheet }
 import ./contact
 import ./decisions { accept_lines, seen_lines }
 import ./main { play }
+import ./people { invited }
 import ./review { open_review }
 
 pub fn cut(ann: Received, name: Str, measures: [Measure]) {
@@ -92,6 +93,30 @@ test "settling from an old screen doesn't hide a newer correction" with scenario
     send_corrections(ann.link, [(:hips, "43")])
     expect settle_as_seen(ann, as_seen) fails e and e.code == "changed_elsewhere"
     expect garments(ann)[0].flags.size == 2
+  })
+}
+
+test "of two people who clear a flag at once, just one has their remedy recorded" with scenarios {
+  play(() => {
+    (ann, (cutter, _)) = (with_three_garments(), invited("cutter", :staff))
+    send_corrections(ann.link, [(:waist, "32")])
+    skirt = copy garments(ann)[0]
+    (seen, designer_goes) = (Seen.of(skirt.flags), each(0, 1))
+    replies = tasks.map_index(2, i => if i == designer_goes {
+      ann.designer.post_call(Server.cutting.settle(ann.id, skirt.id, seen, :recut))
+    } else {
+      cutter.post_call(Server.cutting.settle(ann.id, skirt.id, seen, :left_as_cut))
+    })
+
+    expect replies.count(reply => reply.contains("flags have just changed")) == 1
+    winner: Text = if replies[designer_goes].status() == 200 {
+      "Admin: recut"
+    } else {
+      "cutter: left_as_cut"
+    }
+
+    expect garments(ann)[0].settlements.map(it => "{it.settled_by}: {it.remedy.name}") == [winner]
+    expect flagged(ann) == ["Belt"]
   })
 }
 

@@ -73,6 +73,10 @@ pub spec fn State.saved_sheet(self, id: Text) -> Sheet? {
   @sheets.row(id)?.read(private_rows.read_as(id))
 }
 
+pub spec fn State.saved_garment(self, sheet_id: Text, id: Text) -> Garment? {
+  @garments.row((sheet_id, id))?.read(private_rows.read_as(sheet_id))
+}
+
 pub const database = saved_state.Database<State>.new()
 
 // Users sign in with an email address that they've shown is theirs. Their session is in a cookie.
