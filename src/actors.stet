@@ -105,7 +105,18 @@ export mutation add_figures(
     access.find_by_link(old db, link) is some((own_id, earlier))
       and db.saved_sheet(own_id) is some(later)
       and later.figures == earlier.figures + as_figures(entries, none, tx.now)
+      and identical(later, Sheet { ..earlier, figures: later.figures, retakes: later.retakes })
+      and every measure, _ in later.retakes { earlier.retakes.has(measure) }
   }
+
+  // Whether or not it's refused, a link changes no sheet but its own, and nothing else that's
+  // saved.
+  claim every other: Text {
+    identical(db.sheets.row(other), (old db).sheets.row(other))
+      or (old db).saved_sheet(other)?.link == link
+  }
+
+  claim identical(db, State { ..old db, sheets: db.sheets })
 
   (id, found) = access.sheet_by_link(db, link)
   for entry in entries { check_has_room(found, entry.measure) }

@@ -127,6 +127,16 @@ pub State is saved_state.Stored {
     kept_decisions = tx.keeps_rule("only staff accept, send back or delete", staff_decide)
     proved require kept_decisions
 
+    links_stay = sheets.all_changes(before.sheets, (id, old_row, new_row) => {
+      reader = private_rows.read_as(id)
+      earlier = old_row?.read(reader) else return true
+      later = new_row?.read(reader) else return true
+      is_staff or (later.link == earlier.link and later.email == earlier.email)
+    })
+
+    kept_links = tx.keeps_rule("only staff change a link, or where it's mailed", links_stay)
+    proved require kept_links
+
     staff_cut = garments.all_changes(before.garments, (_, _, _) => is_staff)
     kept_cutters = tx.keeps_rule("only staff change a garment", staff_cut)
     proved require kept_cutters

@@ -1,5 +1,6 @@
 // These tests break each rule in `State.rules` on purpose. The mutations never do, so nothing else
 // would notice if a rule were weakened or removed.
+import email { Email }
 import ../share/lengths { inches }
 import ../share/measures { Measure }
 import ./garment { Remedy, Settlement }
@@ -78,6 +79,12 @@ test "only staff accept, send back or delete" {
   expect is_allowed("dee", role, current => current.sheets.remove("ann")) == (role == staff)
   approved = Sheet { ..anns_sheet(), link: "another", accepted: Set.of([0]) }
   expect is_allowed("dee", role, current => current.add_sheet("bo", approved)) == (role == staff)
+}
+
+test "only staff change a link, or where it's mailed" {
+  role = each(0, staff)
+  expect may_edit_sheet(role, it => { it.link = "another" }) == (role == staff)
+  expect may_edit_sheet(role, it => { it.email = Email.read("bo@example.com") }) == (role == staff)
 }
 
 test "only staff change a garment" {
