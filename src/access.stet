@@ -4,11 +4,22 @@ import server/backend { Staff }
 import server/private_rows
 import ./garment { Garment }
 import ./links
+import ./roles { Role }
 import ./sheet { Sheet }
 import ./state { Note, Production, State }
 
 // ## For staff
-// Only the server can make a Staff, so taking one is the check.
+// Only the server can make a Staff, and only for someone who's signed in.
+
+// Without its link, this is the only way to look inside a sheet, or at its garments and notes. The
+// server has already tested the rank, but a proof can't see that.
+fn reader_for(staff: Staff, sheet_id: Str) -> private_rows.Reader {
+  claim succeeds == (staff.role >= Role.staff.rank())
+  claim if succeeds { staff.role > Role.member.rank() and result.owner == sheet_id }
+
+  roles.check_at_least(staff.role, :staff)
+  private_rows.read_as(sheet_id)
+}
 
 pub fn production(db: State, _staff: Staff, id: Str) -> Production {
   db.productions.get(id) else fail calls.not_found("That production can't be found.")
@@ -19,10 +30,10 @@ pub fn productions(db: State, _staff: Staff) -> List<(Text, Production)> {
   db.productions.all().reversed().to_list()
 }
 
-pub fn sheet(db: State, _staff: Staff, id: Str) -> Sheet {
+pub fn sheet(db: State, staff: Staff, id: Str) -> Sheet {
   stored = db.sheets.get(id)
     else fail calls.not_found("That sheet can't be found. It may have been deleted.")
-  stored.read(private_rows.read_as(id)) else panic("a sheet is its own owner")
+  stored.read(reader_for(staff, id)) else panic("a sheet is its own owner")
 }
 
 // A production's sheets and their ids, oldest first.
@@ -31,10 +42,10 @@ pub fn sheets_in(db: State, staff: Staff, production_id: Str) -> List<(Text, She
   ids.map(id => (id, sheet(db, staff, id)))
 }
 
-pub fn garment(db: State, _staff: Staff, sheet_id: Str, id: Str) -> Garment {
+pub fn garment(db: State, staff: Staff, sheet_id: Str, id: Str) -> Garment {
   stored =
     db.garments.get((sheet_id, id)) else fail calls.not_found("That garment has been removed.")
-  stored.read(private_rows.read_as(sheet_id)) else panic("a garment's owner is its sheet")
+  stored.read(reader_for(staff, sheet_id)) else panic("a garment's owner is its sheet")
 }
 
 // A sheet's garments and their ids, oldest first.
@@ -43,8 +54,8 @@ pub fn garments_of(db: State, staff: Staff, sheet_id: Str) -> List<(Text, Garmen
 }
 
 // A sheet's notes and their ids, oldest first.
-pub fn notes_on(db: State, _staff: Staff, sheet_id: Str) -> List<(Text, Note)> {
-  reader = private_rows.read_as(sheet_id)
+pub fn notes_on(db: State, staff: Staff, sheet_id: Str) -> List<(Text, Note)> {
+  reader = reader_for(staff, sheet_id)
   db.notes.all()
     .under(sheet_id)
     .to_list()

@@ -6,6 +6,7 @@ import ../share/measures { Entry, Measure }
 import ./access
 import ./account
 import ./garment { Flag, Garment, GarmentName, Remedy, Settlement, UsedFigure }
+import ./roles { Role }
 import ./sheet { Figure, Sheet }
 import ./state { State }
 
@@ -116,12 +117,13 @@ export mutation settle(
       and later.settlements == earlier.settlements + as_settled(seen.value, remedy, staff.id, now)
   }
 
-  // It goes through exactly when there are flags, and they're the ones that were seen.
+  // For staff, it goes through exactly when there are flags, and they're the ones that were seen.
   claim succeeds
     == ((old db).saved_garment(sheet_id, id) is some(flagged)
       and (old db).saved_sheet(sheet_id) is some(source)
       and seen.value == flagged.flags(source)
-      and not seen.value.is_empty())
+      and not seen.value.is_empty()
+      and staff.role >= Role.staff.rank())
 
   claim if succeeds { db.garments.differs_only_at(old db.garments, (sheet_id, id)) }
 

@@ -18,12 +18,10 @@ import ./privacy  // so that it's proved
 import ./routes
 import ./state { database }
 
-// Only these can look inside a private row. Each needs a member of staff or the sheet's own link,
-// apart from the rules, which show nothing to anyone.
+// Only these can look inside a private row. The first is proved to need a member of staff, and the
+// second the sheet's own link. The rules show nothing to anyone.
 claim never uses private_rows.read_as except [
-  access.sheet,
-  access.garment,
-  access.notes_on,
+  access.reader_for,
   access.find_by_link,
   state.State.rules,
 ]

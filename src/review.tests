@@ -4,6 +4,7 @@ import ./account { joined }
 import ./actors { on_line }
 import ./cast { Received, receive_anns_sheet }
 import ./main { play }
+import ./people { invited }
 
 pub fn open_review(ann: Received) -> BrowserTab {
   ann.designer.open_tab("/wardrobe/sheets/{ann.id}")
@@ -33,5 +34,16 @@ test "nobody but staff opens the wardrobe's copy" with scenarios, test_tabs {
     expect anonymous().send(Server.review.open(ann.id)) fails e and e.kind is :signed_out
     expect joined("bo").send(Server.review.open(ann.id)) fails e and e.kind is :forbidden
     expect open_tab("/wardrobe/sheets/{ann.id}").is_visible("Sign in")
+  })
+}
+
+test "someone who is no longer staff can't go on browsing in the session that they had"
+    with scenarios {
+  play(() => {
+    (ann, (cutter, cutter_id)) = (receive_anns_sheet(), invited("cutter", :staff))
+    expect cutter.send(Server.review.open(ann.id)).name == "Ann"
+    ann.designer.send(Server.people.set_role(cutter_id, :member))
+    expect cutter.send(Server.review.open(ann.id)) fails e and e.kind is :forbidden
+    expect cutter.send(Server.cast.list(ann.production_id)) fails e and e.kind is :forbidden
   })
 }
