@@ -10,8 +10,24 @@ import ./sheet { Remark, Sheet }
 import ./state { State }
 
 export mutation accept(staff: Staff, edit db: State, id: Text, seen: Seen<List<Standing>>) {
+  // It accepts just the figures that were seen, and so never one that has come in since.
+  claim if succeeds {
+    (old db).saved_sheet(id) is some(earlier)
+      and db.saved_sheet(id) is some(later)
+      and (every shown in seen.value { shown.figure == earlier.newest(shown.measure) })
+      and every at: Int {
+        later.accepted.has(at)
+          == (earlier.accepted.has(at) or any shown in seen.value { shown.figure == at })
+      }
+  }
+
   var sheet = access.sheet(db, staff, id)
-  for line in unchanged(sheet, seen) {
+  spec already = sheet.accepted
+  for done, line in unchanged(sheet, seen) {
+    invariant every at: Int {
+      sheet.accepted.has(at) == (already.has(at) or any i in 0..done { seen.value[i].figure == at })
+    }
+
     number = line.figure else fail calls.invalid("A blank line can't be accepted.")
     sheet.accepted.add(number)
     _ = sheet.retakes.swap_remove(line.measure)
@@ -37,7 +53,10 @@ export mutation send_back(
 // Takes back the last decision about each line.
 export mutation undo(staff: Staff, edit db: State, id: Text, seen: Seen<List<Standing>>) {
   var sheet = access.sheet(db, staff, id)
+  spec already = sheet.accepted
   for line in unchanged(sheet, seen) {
+    invariant every at in sheet.accepted { already.has(at) }
+
     if line.status is :sent_back {
       _ = sheet.retakes.swap_remove(line.measure)
     } else if line.figure is some(number) {
@@ -50,6 +69,11 @@ export mutation undo(staff: Staff, edit db: State, id: Text, seen: Seen<List<Sta
 
 // Returns the lines that were decided on, if they still stand as they did.
 fn unchanged(sheet: Sheet, seen: Seen<List<Standing>>) -> List<Standing> {
+  claim if succeeds {
+    result == seen.value
+      and every shown in seen.value { shown.figure == sheet.newest(shown.measure) }
+  }
+
   if seen.value.is_empty() { fail calls.invalid("Choose at least one measurement.") }
   if Set.of(seen.value.map(line => line.measure)).size < seen.value.size {
     fail calls.invalid("Choose each measurement only once.")

@@ -51,6 +51,10 @@ pub fn Sheet.length(self, measure: Measure) -> Length? {
 }
 
 pub fn Sheet.status(self, measure: Measure) -> Status {
+  // An earlier figure's acceptance never counts for a correction.
+  claim (result is :accepted)
+    == (not @retakes.has(measure) and @newest(measure) is some(newest) and @accepted.has(newest))
+
   if @retakes.has(measure) { return :sent_back }
   number = @newest(measure) else return :blank
   if @accepted.has(number) { :accepted } else { :unchecked }

@@ -127,6 +127,16 @@ pub State is saved_state.Stored {
     kept_decisions = tx.keeps_rule("only staff accept, send back or delete", staff_decide)
     proved require kept_decisions
 
+    new_figures_wait = sheets.all_changes(before.sheets, (id, old_row, new_row) => {
+      reader = private_rows.read_as(id)
+      earlier = old_row?.read(reader) else return true
+      later = new_row?.read(reader) else return true
+      later.accepted.all(number => earlier.accepted.has(number) or number < earlier.figures.size)
+    })
+
+    kept_unseen = tx.keeps_rule("a correction isn't accepted before it's saved", new_figures_wait)
+    proved require kept_unseen
+
     links_stay = sheets.all_changes(before.sheets, (id, old_row, new_row) => {
       reader = private_rows.read_as(id)
       earlier = old_row?.read(reader) else return true

@@ -81,6 +81,15 @@ test "only staff accept, send back or delete" {
   expect is_allowed("dee", role, current => current.add_sheet("bo", approved)) == (role == staff)
 }
 
+test "a correction isn't accepted before it's saved" {
+  expect may_edit_sheet(staff, it => it.accepted.add(1))
+  expect not may_edit_sheet(staff, it => it.accepted.add(2))
+  expect not may_edit_sheet(staff, it => {
+    correct(edit it, :waist, "31")
+    it.accepted.add(2)
+  })
+}
+
 test "only staff change a link, or where it's mailed" {
   role = each(0, staff)
   expect may_edit_sheet(role, it => { it.link = "another" }) == (role == staff)
