@@ -74,12 +74,21 @@ pub fn find_by_link(db: State, link: Str) -> (Text, Sheet)? {
     opened.link == link and identical(db.saved_sheet(opened_id), some(opened))
   }
 
+  claim every own_id: Text {
+    if db.saved_sheet(own_id)?.link == link {
+      result is some((opened_id, _)) and opened_id == own_id
+    }
+  }
+
   (id, stored) = try db.sheets.find(it => it.link, links.fingerprint(link))
   found = try stored.read(private_rows.read_as(id))
   if found.link == link { (id, found) } else { none }
 }
 
 pub fn sheet_by_link(db: State, link: Str) -> (Text, Sheet) {
-  find_by_link(db, link)
-    else fail calls.not_found("This link doesn't open a sheet. Ask the wardrobe for a new one.")
+  find_by_link(db, link) else fail unknown_link()
+}
+
+pub fn unknown_link() -> calls.CallError {
+  calls.not_found("This link doesn't open a sheet. Ask the wardrobe for a new one.")
 }

@@ -1,6 +1,6 @@
 // All that can be done without an account: sending in a sheet, and opening and correcting it by its
 // link.
-import calls
+import calls { CallError }
 import email { Email }
 import time
 import server/backend { Tx }
@@ -109,20 +109,36 @@ export mutation add_figures(
       and every measure, _ in later.retakes { earlier.retakes.has(measure) }
   }
 
-  // Whether or not it's refused, a link changes no sheet but its own, and nothing else that's
-  // saved.
+  // Whether or not it's refused, a link changes no sheet but its own, and nothing else.
   claim every other: Text {
     identical(db.sheets.row(other), (old db).sheets.row(other))
       or (old db).saved_sheet(other)?.link == link
   }
 
-  claim identical(db, State { ..old db, sheets: db.sheets })
+  claim identical(db, State { ..old db, sheets: db.sheets }) and identical(tx, old tx)
+  claim if fails { identical(db, old db) }
+
+  // What's saved, and any refusal, comes from that sheet alone.
+  claim if access.find_by_link(old db, link) is some((own_id, own)) {
+    if succeeds {
+      identical(db.saved_sheet(own_id), some(with_figures(own, entries, tx.now)))
+    } else {
+      fails CallError(refusal)
+        and with_figures(own, entries, tx.now) fails same
+        and identical(refusal, same)
+    }
+  } else {
+    fails CallError(refusal) and identical(refusal, access.unknown_link())
+  }
 
   (id, found) = access.sheet_by_link(db, link)
-  for entry in entries { check_has_room(found, entry.measure) }
-  var sheet = copy found
-  write_down(edit sheet, entries, none, tx.now)
-  db.save_sheet(id, sheet)
+  db.save_sheet(id, with_figures(found, entries, tx.now))
+}
+
+fn with_figures(take sheet: Sheet, entries: [Entry], now: Moment) -> Sheet {
+  for entry in entries { check_has_room(sheet, entry.measure) }
+  write_down(edit sheet, entries, none, now)
+  sheet
 }
 
 // A retake can always be answered, since only staff can ask for one.

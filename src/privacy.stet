@@ -1,5 +1,9 @@
 // Nothing calls these functions. They're here to be proved.
-import ./actors
+import calls { CallError }
+import error
+import server/backend { Tx }
+import ../share/measures { Entry }
+import ./actors { Actor }
 import ./state { State }
 
 // Whatever the notes and garments are replaced by, a link gets the same answer.
@@ -14,9 +18,58 @@ pub fn link_hides_staff_records(edit db: State, other: State, link: Text) -> Pro
   proof_only(identical(before, after))
 }
 
+// Two stores have the same productions, and the same sheet for this link, if it has one. Every
+// other sheet, and all the notes, garments and names, may differ or be missing.
+spec fn look_alike_to(link: Text, one: State, other: State) -> Bool {
+  identical(one.productions, other.productions) and every id: Text {
+    if one.saved_sheet(id)?.link == link or other.saved_sheet(id)?.link == link {
+      identical(one.saved_sheet(id), other.saved_sheet(id))
+    }
+  }
+}
+
+pub fn opening_a_link_hides_the_rest(one: State, other: State, link: Text) -> ProofOnly<Bool>
+    fails nothing {
+  claim result
+
+  first = outcome(() => actors.own_sheet(one, link))
+  second = outcome(() => actors.own_sheet(other, link))
+  proof_only(not look_alike_to(link, one, other) or identical(first, second))
+}
+
+// The stores still look alike afterward, so no series of calls tells them apart either.
+pub fn sending_figures_hides_the_rest(
+  edit one: State,
+  edit other: State,
+  edit tx: Tx,
+  link: Text,
+  entries: List<Entry>,
+) -> ProofOnly<Bool> fails nothing {
+  claim result
+
+  spec were_alike = look_alike_to(link, one, other)
+  first = outcome_of_sending(edit one, edit tx, link, entries)
+  second = outcome_of_sending(edit other, edit tx, link, entries)
+  proof_only(not were_alike or (identical(first, second) and look_alike_to(link, one, other)))
+}
+
 // A refusal could give something away too, so it's compared as a reply is.
 type Outcome<T, E> = replied(T) | refused(E)
 
 fn outcome<T, E>(call: fn() -> T fails E) -> Outcome<T, E> {
   :replied(call() catch refusal { return :refused(refusal) })
+}
+
+type Sending = taken | refused(CallError) | failed(error.Error)
+
+// A proof can't follow an edit through the closure that `outcome` takes.
+fn outcome_of_sending(edit db: State, edit tx: Tx, link: Text, entries: List<Entry>) -> Sending {
+  actors.add_figures(edit db, edit tx, link, entries) catch failure {
+    return match failure {
+      CallError(refusal) => :refused(refusal)
+      error.Error(fault) => :failed(fault)
+    }
+  }
+
+  :taken
 }
