@@ -7,7 +7,7 @@ import server/backend { Tx }
 import ../share/lengths { Length }
 import ../share/measures { Entry, Measure }
 import ./access
-import ./entries { as_figures, write_down }
+import ./entries { as_figures, is_fit_to_send, write_down }
 import ./links
 import ./sheet { ActorName, Part, Remark, Sheet, Status }
 import ./state { State }
@@ -49,6 +49,11 @@ export mutation send_sheet(
         and saved.retakes.size == 0
     }
   }
+
+  claim succeeds
+    == ((old db).productions.row(production_id)?.is_open == true
+      and (old db).sheets.count_by(it => it.production, production_id) < 300
+      and is_fit_to_send(entries))
 
   check_takes_sheets(db, production_id)
   Actor { name, part, email, remarks } = actor
@@ -108,6 +113,14 @@ export mutation add_figures(
       and identical(later, Sheet { ..earlier, figures: later.figures, retakes: later.retakes })
       and every measure, _ in later.retakes { earlier.retakes.has(measure) }
   }
+
+  // Any line can be corrected until it has ten figures, and a retake can always be answered.
+  claim succeeds
+    == (access.find_by_link(old db, link) is some((_, own))
+      and is_fit_to_send(entries)
+      and every entry in entries {
+        own.retakes.has(entry.measure) or own.figures.count(it => it.measure == entry.measure) < 10
+      })
 
   // Whether or not it's refused, a link changes no sheet but its own, and nothing else.
   claim every other: Text {

@@ -5,8 +5,9 @@ import ../share/measures { Entry, Measure }
 import ./access
 import ./account
 import ./doubts { Doubt }
-import ./entries { as_figures, write_down }
+import ./entries { as_figures, is_fit_to_send, write_down }
 import ./garment { Garment }
+import ./roles { Role }
 import ./sheet { Sheet, Status }
 import ./state { State }
 
@@ -68,6 +69,11 @@ export mutation add_figures(
       and later.figures == earlier.figures + as_figures(entries, staff.id, now)
       and identical(later.accepted, earlier.accepted)
   }
+
+  claim succeeds
+    == (staff.role >= Role.staff.rank()
+      and (old db).saved_sheet(id) is not none
+      and is_fit_to_send(entries))
 
   var sheet = access.sheet(db, staff, id)
   write_down(edit sheet, entries, staff.id, now)
