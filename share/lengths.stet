@@ -59,6 +59,8 @@ fn write(thousandths: Int, unit: Unit) -> Text {
 
 // Reads what people type, such as 86.5, 86,5, 34 1/2, 34½ or 5'7". It never rounds.
 pub fn parse(typed: Str, unit: Unit) -> Length? {
+  claim if result is some(length) { length.unit == unit }
+
   text = respell(typed, unit)
   thousandths = match text.cut('\'') {
     (_, none) => try parse_number(text)

@@ -13,6 +13,19 @@ pub fn all_blank() -> List<Answer> { Measure.all.map(measure => Answer { measure
 
 // Leaves out the blanks, and fails at the first answer that can't be read.
 pub fn to_entries(answers: [Answer], chosen: Unit) -> List<Entry> {
+  // Each line is sent under its own measurement. If it has a unit, the switch makes no difference.
+  claim if succeeds {
+    every answer in answers {
+      answer.text.is_blank() or any entry in result { is_read_from(entry, answer, chosen) }
+    }
+  }
+
+  claim if succeeds {
+    every entry in result {
+      any answer in answers { is_read_from(entry, answer, chosen) }
+    }
+  }
+
   var entries = List<Entry>()
   for answer in answers {
     if answer.text.is_blank() { continue }
@@ -23,6 +36,12 @@ pub fn to_entries(answers: [Answer], chosen: Unit) -> List<Entry> {
   }
 
   entries
+}
+
+spec fn is_read_from(entry: Entry, answer: Answer, chosen: Unit) -> Bool {
+  entry.measure == answer.measure
+    and entry.length.unit == (answer.unit else chosen)
+    and lengths.parse(answer.text, entry.length.unit) == entry.length
 }
 
 pub view AnswerField(measure: Measure, edit answer: Draft<Answer>, ...input) {
