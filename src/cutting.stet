@@ -68,6 +68,11 @@ export mutation record(
   numbers: List<Int>,
   name: GarmentName,
 ) {
+  // It keeps every figure that was ticked, since one that's left out would never flag it.
+  claim before State.add_garment(_, owner, _, added) {
+    owner == sheet_id and added.cut_from.map(used => used.number) == numbers
+  }
+
   cut_from = figures_to_cut_from(access.sheet(db, staff, sheet_id), numbers)
   db.add_garment(sheet_id, tx.new_id(), Garment {
     name,
@@ -79,6 +84,7 @@ export mutation record(
 
 fn figures_to_cut_from(sheet: Sheet, numbers: [Int]) -> List<UsedFigure> {
   claim if succeeds { state.may_cut_from(sheet, result) }
+  claim if succeeds { result.map(used => used.number) == numbers }
 
   if numbers.is_empty() { fail calls.invalid("Tick at least one figure.") }
   var cut_from = List<UsedFigure>()

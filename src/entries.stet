@@ -25,7 +25,9 @@ pub fn write_down(edit sheet: Sheet, entries: [Entry], taken_by: Text?, at: Mome
 
 // There's at least one entry, and no measurement comes twice.
 pub spec fn is_fit_to_send(entries: [Entry]) -> Bool {
-  entries.size > 0 and Set.of(entries.map(entry => entry.measure)).size >= entries.size
+  entries.size > 0 and every i in 0..entries.size {
+    every j in 0..i { entries[i].measure != entries[j].measure }
+  }
 }
 
 // Each entry under its own measurement, with the very number and unit that were sent.
