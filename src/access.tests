@@ -1,3 +1,4 @@
+import calls { Seen }
 import server/access_test { Customer }
 import server/scenarios { anonymous }
 import server/two_worlds
@@ -6,6 +7,7 @@ import ./actors { actor_named, add_production, in_inches }
 import ./main { play }
 import ./people { invited }
 import ./cast
+import ./contact
 import ./review
 
 // This fails if a user can see or change what's another's, or use what's only for staff. It finds
@@ -33,6 +35,34 @@ test "only staff can tell what a member's email address is" with scenarios {
       () => admin.post_call(Server.people.invite("Ann", "ann@example.com", :member)),
       () => admin.post_call(Server.people.invite("Ann", "amy@example.com", :member)),
     )
+  })
+}
+
+test "no visitor, member or other actor can tell what's on an actor's sheet" with scenarios {
+  set_time_limit(5m)
+  two_worlds.run(play, worlds => {
+    (admin, actor, member) = (signed_in("admin"), anonymous(), joined("cy"))
+    (sender, hamlet) = (joined("di"), add_production(admin))
+    as_ann = Server.actors.send_sheet(hamlet, in_inches([(:waist, "30")]), actor_named("Ann"))
+    as_amy = Server.actors.send_sheet(hamlet, in_inches([(:hips, "41")]), actor_named("Amy"))
+    _ = worlds.secretly_either(
+      owner: sender,
+      outsiders: [actor, member],
+      () => sender.post_call(as_ann),
+      () => sender.post_call(as_amy),
+    )
+
+    // Outsiders try every word of the scene, which includes that sheet's link, so it's replaced.
+    // They'd be handed the new one too if the secret's owner could read it, as staff can.
+    id = copy admin.send(Server.cast.list(hamlet)).rows[0].id
+    details = admin.send(Server.contact.details(id))
+    _ = sender.send(Server.actors.own_sheet(details.link))
+    admin.send(Server.contact.replace_link(id, Seen.of(details)))
+
+    // A sheet with the same name, address and figure would find any check for duplicates.
+    link = actor.send(as_ann)
+    actor.send(Server.actors.add_figures(link, in_inches([(:hips, "41")])))
+    _ = actor.send(Server.actors.own_sheet(link))
   })
 }
 

@@ -1,3 +1,4 @@
+import tasks
 import test_tabs { css, open_tab }
 import server/scenarios { TestClient, anonymous, kill, start, wait }
 import ../share/lengths { centimeters, inches }
@@ -52,6 +53,24 @@ test "each link opens its own sheet, even after a restart, and nothing else open
     for guess in ["", hamlet[..], ann.first_bytes(31), links.fingerprint(ann)[..]] {
       expect anonymous().send(Server.actors.own_sheet(guess)) fails e and e.kind is :not_found
     }
+  })
+}
+
+test "actors who send corrections at once each change just their own sheet" with scenarios {
+  play(() => {
+    hamlet = add_production(signed_in("admin"))
+    (ann, bo) = (send_in(hamlet, "Ann", [(:waist, "30")]), send_in(hamlet, "Bo", [(:waist, "36")]))
+    sent = [(ann, Measure.waist, "31"), (bo, Measure.hips, "44"), (ann, Measure.hips, "40")]
+    replies = tasks.map_index(3, i => {
+      (link, measure, typed) = sent[i]
+      anonymous().post_call(Server.actors.add_figures(link, in_inches([(measure, typed)])))
+    })
+
+    expect replies.all(reply => reply.status() == 200)
+    expect own_line(ann, :waist).length == inches("31")
+    expect own_line(ann, :hips).length == inches("40")
+    expect own_line(bo, :waist).length == inches("36")
+    expect own_line(bo, :hips).length == inches("44")
   })
 }
 

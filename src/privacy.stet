@@ -53,6 +53,14 @@ pub fn sending_figures_hides_the_rest(
   proof_only(not were_alike or (identical(first, second) and look_alike_to(link, one, other)))
 }
 
+pub fn the_public_list_hides_sheets(one: State, other: State) -> ProofOnly<Bool> fails nothing {
+  claim result
+
+  first = outcome(() => actors.open_productions(one))
+  second = outcome(() => actors.open_productions(other))
+  proof_only(not identical(one.productions, other.productions) or identical(first, second))
+}
+
 // A refusal could give something away too, so it's compared as a reply is.
 type Outcome<T, E> = replied(T) | refused(E)
 
