@@ -172,6 +172,17 @@ test "an actor is asked only for the retakes, and the designer sees the answer c
   })
 }
 
+test "answering one retake leaves the others owed" with scenarios {
+  play(() => {
+    ann = receive_anns_sheet()
+    send_lines_back(ann, [:waist, :hips, :whole_arm])
+    send_corrections(ann.link, [(:waist, "31"), (:neck, "14")])
+    expect [Measure.neck, :waist, :hips, :whole_arm].map(it => own_line(ann.link, it).status)
+      == [:unchecked, :unchecked, :sent_back, :sent_back]
+    expect own_line(ann.link, :whole_arm).message == "Bend your elbow."
+  })
+}
+
 test "an actor corrects an accepted figure and fills in a blank" with scenarios, test_tabs {
   play(() => {
     ann = receive_anns_sheet()
