@@ -24,6 +24,9 @@ None.
 10. An actor may correct any of their figures, and not only those that were sent back.
 11. Actors aren't shown that their numbers disagree, since they might adjust one to fit. They're only warned of a figure that's outside the usual range.
 12. An actor's link doesn't expire. It works until staff replace it or delete the sheet.
+13. A link changes only its own sheet, and no reply or refusal that it gets depends on another.
+14. Each figure is saved under its own measurement, with the length and unit that were sent.
+15. Clearing a flag records the remedy that was pressed and the length that was seen. That record is never rewritten, and goes only if its garment is removed.
 
 ## Other rules
 - Nobody joins by themselves. Staff invite people, and an admin gives them a role.

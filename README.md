@@ -10,25 +10,45 @@ Sign in at http://127.0.0.1:8081/wardrobe, and press "Load the sample" or add a 
 That and the tests need Node 22.15 or later. To check everything, run `stet prove --thorough` and `stet test --thorough --scripts`.
 
 ## What's proved
-These hold for every change that the server can make, assuming that Stet's store works as it says (src/state.stet).
+The proofs assume that Stet's store and sign-in work as they say. They say nothing of a call that panics, which saves nothing, or of how long a reply takes.
+
+**Who sees a sheet** (src/access.stet, src/privacy.stet)
+- Looking inside a saved sheet takes its link, or someone signed in as staff or an admin. Looking inside a garment or a note takes staff or an admin. The compiler checks that there's no other way in, apart from the store's rules and indexes in src/state.stet. This doesn't cover rows' ids and counts, or what's done with a copy once it has been read.
+- A link always opens the sheet whose link it is, and never another.
+- When a link is opened, or figures are sent by it, neither the reply nor a refusal depends on any other sheet, or on any note or garment. Nor does the public list of productions depend on any of those.
+
+**Every change that the server can make** (src/state.stet). These are also checked as each change is saved. They don't vouch for what an earlier release did.
 - No figure on a sheet is ever changed or dropped, and that includes its unit. Only a whole sheet can be deleted, and not while it has a garment.
+- A correction isn't accepted in advance, or by the change that saves it.
 - A garment is recorded only from figures that are on its sheet and have been accepted. For as long as it's recorded, it keeps just those.
-- Only staff accept a figure, send a line back, delete a sheet, or change a garment, a note or a production.
+- A garment's record of what was done starts empty, and is only ever added to. It goes only if the whole garment is removed.
+- Only staff accept a figure, send a line back, change a sheet's link or email address, delete a sheet, or change a garment, a note or a production.
 
-These hold for the functions that decide them. Passing their answers to the screen is only tested.
-- A link opens no sheet but one whose link it is (src/access.stet), and what it shows doesn't depend on any note or garment (src/privacy.stet).
-- For each measurement, a garment is made to the figure that it was cut from, or the one that it was last recut or altered for. It's flagged exactly when the newest figure differs from that length, unless the last word on that measurement was "Left as cut" for the newest figure's length. Each flag gives the length that it's made to, and the newest figure (src/garment.stet). Recording what staff did, looking up the newest figure's length, and counting the flagged garments are only tested.
-- A figure is circled exactly when it isn't accepted, and is either unusual or one of three that miss adding up by more than their tolerance (src/doubts.stet). The tolerances, and what counts as unusual or accepted, are only tested.
-- A converted length is rounded by at most 1/16 in or half a millimeter (share/lengths.stet). Reading and writing lengths as text is only tested.
+**What each request saves** (src/actors.stet, review.stet, decisions.stet and cutting.stet)
+- On the public form, by a link or at a fitting, each figure is saved under its own measurement, with the number and unit that were sent, and no other figure is added.
+- Figures aren't refused if there's at least one and no measurement comes twice, unless the production is closed or has 300 sheets (for a new sheet), or a line has ten figures and wasn't sent back (for a link).
+- A link changes only its own sheet, and there only adds figures and clears retakes. Sending in a new sheet changes no other.
+- Accepting takes just the figures that were seen, and only while each is still the newest for its line.
+- A garment is recorded with just the figures that were ticked.
+- Clearing a garment's flags records the remedy that was sent, who sent it and when, once for each flag that was seen, with that flag's measurement and new length. For staff, it goes through exactly when there are flags and they're still as they were seen.
 
-The compiler also checks that only four functions in src/access.stet, and the store's rules, look inside a saved sheet, garment or note, apart from the indexes of sheets.
+**What's worked out.** Passing these answers to the screen is only tested.
+- A line's length is that of its newest figure, and that's what a link is sent. The line counts as accepted exactly when that very figure has been, and the line isn't sent back (src/sheet.stet).
+- For each measurement, a garment is made to the figure that it was cut from, or the one that it was last recut or altered for. It's flagged exactly when the newest figure differs from that length, unless the last word on that measurement was "Left as cut" for the newest figure's length. Each flag gives the length that it's made to, and the newest figure (src/garment.stet). Listing and counting the flagged garments are only tested.
+- A figure is circled exactly when it isn't accepted, and is either unusual or one of three that miss adding up by more than their tolerance (src/doubts.stet). The tolerances, and what counts as unusual, are only tested.
+- A converted length is rounded by at most 1/16 in or half a millimeter (share/lengths.stet). Reading and writing numbers as text is only tested.
+- A form's lines become figures under their own measurements, and a line that has a unit keeps it whichever is showing (site/src/answers.stet). That a line gets its unit when typing begins, and keeps it through a switch or a reload, is only tested.
+
+## What's only checked at run time
+- Only staff can set someone else's name.
 
 ## What's only tested
-- Visitors and members can't browse the sheets, and a right link does open its sheet.
-- An actor may correct any figure, isn't shown that numbers disagree, and has a link that doesn't expire.
-- Switching units leaves what's typed on a form as it was.
-- Out-of-date screens, two people acting at once, lost replies, crashes and restarts.
-- Mail, accounts, the limits on the public form, and all that the page shows.
+- Visitors and members are refused by every staff route, so they can't list sheets' ids or counts either.
+- The reply to a new sheet doesn't depend on what's on other sheets. It does tell when a production has 300.
+- Each button and field sends what it shows, such as the remedy that was pressed.
+- Answering a retake leaves the others owed, an actor isn't shown that numbers disagree, and a link still works after a year.
+- Out-of-date screens, several people acting at once, lost replies, crashes and restarts.
+- Mail, accounts, and all that the page shows.
 
 The public form limits how much it stores, but not how fast. If it draws junk, close the production and delete those sheets. Links are saved as they are, so that staff can copy them again, and so a backup holds working links.
 
