@@ -9,6 +9,7 @@ import ./people { invited }
 import ./cast
 import ./contact
 import ./review
+import ./decisions
 
 // This fails if a user can see or change what's another's, or use what's only for staff. It finds
 // each export by itself. What the app means to share is listed here.
@@ -35,6 +36,12 @@ test "only staff can tell what a member's email address is" with scenarios {
       () => admin.post_call(Server.people.invite("Ann", "ann@example.com", :member)),
       () => admin.post_call(Server.people.invite("Ann", "amy@example.com", :member)),
     )
+
+    // The test can't make up these arguments by itself.
+    waist = review.Standing { measure: :waist, figure: none, status: :blank, is_circled: false }
+    for outsider in [bo, anonymous()] {
+      _ = outsider.post_call(Server.decisions.send_back("a sheet", Seen.of([waist]), ""))
+    }
   })
 }
 

@@ -7,6 +7,7 @@ import ./cutting
 import ./decisions { accept_lines }
 import ./main { play }
 import ./people { invited }
+import ./reset
 import ./review { open_review }
 
 test "staff read each other's notes, and the actor's browser is never sent one"
@@ -41,5 +42,8 @@ test "an actor can't tell by any call that their sheet has a note or a garment" 
 
     actor.send(Server.actors.add_figures(ann.link, in_inches([(:waist, "31")])))
     _ = actor.send(Server.actors.own_sheet(ann.link))
+
+    // The test can't make up these arguments by itself.
+    _ = actor.post_call(Server.reset.set_password(ann.link, "a-password"))
   })
 }
