@@ -45,7 +45,7 @@ The proofs assume that Stet's store and sign-in work as they say. They say nothi
 ## What's only tested
 - Visitors and members are refused by every staff route, so they can't list sheets' ids or counts either.
 - The reply to a new sheet doesn't depend on what's on other sheets. It does tell when a production has 300.
-- Each button and field sends what it shows, such as the remedy that was pressed.
+- Each button and field sends what it shows, such as the remedy that was pressed. A flag is gone once it has been cleared.
 - Answering a retake leaves the others owed, an actor isn't shown that numbers disagree, and a link still works after a year.
 - Out-of-date screens, several people acting at once, lost replies, crashes and restarts.
 - Mail, accounts, and all that the page shows.

@@ -3,7 +3,7 @@ import calls { CallError }
 import error
 import server/backend { Tx }
 import ../share/measures { Entry }
-import ./actors { Actor }
+import ./actors
 import ./state { State }
 
 // Whatever the notes and garments are replaced by, a link gets the same answer.
