@@ -1,8 +1,10 @@
 // What a link shows in a browser that someone else has used. The proofs stop at the server.
+import calls { Seen }
 import test_tabs { open_tab }
 import server/scenarios { wait }
 import ./actors { send_in }
 import ./cast { receive_anns_sheet }
+import ./contact
 import ./main { play }
 
 test "a link doesn't show what another actor left unsent in that tab" with scenarios, test_tabs {
@@ -18,5 +20,32 @@ test "a link doesn't show what another actor left unsent in that tab" with scena
     expect tab.is_visible("Bo") and not tab.screen().contains("31.77")
     tab.visit("/sheet#{ann.link}")
     expect tab.value("Waist") == "31.77"
+  })
+}
+
+test "an unsent figure is shown by the link that it was typed under, and at no other address"
+    with scenarios, test_tabs {
+  set_time_limit(120s)
+  play(() => {
+    ann = receive_anns_sheet()
+    bo = send_in(ann.production_id, "Bo", [(:waist, "36")])
+    own = "/sheet#{ann.link}"
+    tab = if each(false, true) { ann.designer.open_tab(own) } else { open_tab(own) }
+    tab.click("Correct Waist")
+    tab.type("Waist", "31.77")
+    wait(3s)
+    if each(false, true) {
+      seen = Seen.of(ann.designer.send(Server.contact.details(ann.id)))
+      ann.designer.send(Server.contact.replace_link(ann.id, seen))
+      tab.click("Send to the wardrobe")
+    }
+
+    is_reloaded = each(false, true)
+    for address in [own[..], "/sheet#{bo}", "/sheet#wrong", "/sheet", "/", own[..]] {
+      tab.visit(address)
+      if is_reloaded { tab.reload() }
+      wait(3s)
+      expect tab.screen().contains("31.77") == (address == own)
+    }
   })
 }
