@@ -13,7 +13,7 @@ None.
 | An admin, such as the designer | All that staff may, and give roles and load the sample production |
 
 1. Only signed-in wardrobe staff can browse the sheets.
-2. An actor's link opens that actor's sheet alone. It never shows staff notes or garments.
+2. An actor's link opens that actor's sheet alone. It never shows staff notes or garments, or what was typed under another link.
 3. A correction never overwrites a figure. The old one and the new one are both kept.
 4. A garment always keeps the figures that it was cut from, and its sheet can't be deleted.
 5. A garment is flagged when the newest figure for a measurement that it was cut from differs from the length that it's made to, unless the last flag cleared for that measurement was "Left as cut" for that very length. No other garment is.

@@ -3,7 +3,7 @@ import drafts
 import editing { Draft }
 import icons { Icon }
 import widgets/toasts
-import ../../share/measures { Section }
+import ../../share/measures { Measure, Section }
 import ../../src/actors { OwnLine, OwnSheet }
 import ./answers { Answer, AnswerField }
 import ./ruled_sheet { Question, RuledSection }
@@ -32,7 +32,7 @@ pub view ActorsCopy(link: Str, sheet: OwnSheet) {
     }
   >
     <Heading link={link} sheet={sheet}/>
-    <div class="autosave"><drafts.Autosave name="answers {link}"/></div>
+    <div class="autosave"><drafts.Autosave name={draft_name(link)}/></div>
     if not @retakes.is_empty() {
       <h2 class="call-out">
         "Please take {@retakes.size.with_noun("measurement", "measurements")} again"
@@ -64,6 +64,23 @@ pub view ActorsCopy(link: Str, sheet: OwnSheet) {
       </p>
       <button class="primary end" disabled={@typed == 0}>"Send to the wardrobe"</button>
     </div>
+  </form>
+}
+
+fn draft_name(link: Str) -> Text { "answers {link}" }
+
+// What was typed under a link that no longer works. `drafts.UnsavedDrafts` would show what was
+// typed under other actors' links too, since they all have the same path.
+pub view UnsentAnswers(link: Str) {
+  var draft = Draft<List<Answer>>.blank().preset((edit new) => new.set(answers.all_blank()))
+
+  <form edits={edit @draft} key={link}>
+    <drafts.Autosave name={draft_name(link)}/>
+    for measure in Measure.all {
+      answer = @draft[Int(measure)]
+      unit = answer.unit.value() else continue
+      <p>"{measure.label}: {answer.text.text()} {unit.symbol}"</p>
+    }
   </form>
 }
 

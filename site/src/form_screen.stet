@@ -15,6 +15,7 @@ import ./units { UnitSwitch }
 view Home() at "/" in Tabletop {
   live open = await Server.actors.open_productions()
 
+  <drafts.UnsavedDrafts/>
   if @open is [only] {
     <SheetForm key={only.id} production={only}/>
   } else {
@@ -35,6 +36,7 @@ view Home() at "/" in Tabletop {
 view ProductionForm(id: Text) at "/measure/{id}" in Tabletop {
   live open = await Server.actors.open_productions()
 
+  <drafts.UnsavedDrafts/>
   if @open.first_where(it => it.id == id) is some(production) {
     <SheetForm key={id} production={production}/>
   } else {

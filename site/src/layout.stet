@@ -1,6 +1,5 @@
 // The frames that go around the screens.
 import avatar { Avatar }
-import drafts
 import icons { Icon }
 import router
 import widgets/dialog
@@ -29,7 +28,7 @@ pub view Layout(children: view()) {
 
 // Goes around the actors' screens.
 pub view Tabletop(children: view()) in Layout {
-  <main class="tabletop"><drafts.UnsavedDrafts/>children()</main>
+  <main class="tabletop">children()</main>
 }
 
 // Goes around the short forms that lead to an account.

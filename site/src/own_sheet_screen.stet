@@ -2,18 +2,26 @@
 // the # with a request for a page, and so the secret stays out of access logs.
 import router
 import ../../src/actors
-import ./actors_copy { ActorsCopy }
+import ./actors_copy { ActorsCopy, UnsentAnswers }
 import ./layout { Tabletop }
 
 view OwnSheetScreen() at "/sheet" in Tabletop {
-  live link = router.fragment()
+  var link = router.fragment()
   live found = Server.actors.own_sheet(@link)
+
+  // Another link gets a fresh page, or else Stet would quote this one's unsent typing over it.
+  task start_afresh {
+    run while router.fragment() != @link
+
+    Nav.reload()
+  }
 
   <title>"Your measurement sheet"</title>
   if @found.failure is some(error) and error.kind is :not_found {
     <h1>{error.message}</h1>
+    <UnsentAnswers link={@link}/>
   } else if @found is some(sheet) {
-    <ActorsCopy key={@link} link={@link} sheet={sheet}/>
+    <ActorsCopy link={@link} sheet={sheet}/>
   } else {
     <p role="status">{@found.failure?.message else "Finding your sheet…"}</p>
   }
