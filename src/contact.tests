@@ -49,6 +49,27 @@ test "an actor who owes a retake is mailed their new link" with scenarios {
   })
 }
 
+test "staff can shut out a stranger who is mailed a link because of a mistyped address"
+    with scenarios, test_tabs {
+  play(() => {
+    (since, ann) = (checkpoint(), receive_anns_sheet())
+    send_lines_back(ann, [:whole_arm])
+    wait(1m)
+    expect last_as_reply(since.outgoing_calls("MAIL ann@example.com")).contains(ann.link)
+
+    tab = open_review(ann)
+    tab.click("Wrong email")
+    tab.click("Remove the address")
+    send_lines_back(ann, [:waist])
+    wait(1m)
+    expect since.outgoing_calls("MAIL").size == 1
+    expect own_line(ann.link, :waist) fails e and e.kind is :not_found
+    tab.click("Copy link")
+    copied = tab.copied() else ""
+    expect own_line(copied.cut('#').1 else "", :whole_arm).status is :sent_back
+  })
+}
+
 test "a sheet isn't deleted if it has gained a figure since it was seen" with scenarios {
   play(() => {
     ann = receive_anns_sheet()
