@@ -147,6 +147,15 @@ pub State is saved_state.Stored {
     kept_links = tx.keeps_rule("only staff change a link, or where it's mailed", links_stay)
     proved require kept_links
 
+    links_follow_emails = sheets.all_changes(before.sheets, (id, old_row, new_row) => {
+      reader = private_rows.read_as(id)
+      earlier = old_row?.read(reader) else return true
+      later = new_row?.read(reader) else return true
+      later.email == earlier.email or later.link != earlier.link
+    })
+
+    tx.guard_rule("a link doesn't outlast the address that it was mailed to", links_follow_emails)
+
     staff_cut = garments.all_changes(before.garments, (_, _, _) => is_staff)
     kept_cutters = tx.keeps_rule("only staff change a garment", staff_cut)
     proved require kept_cutters

@@ -93,7 +93,13 @@ test "a correction isn't accepted before it's saved" {
 test "only staff change a link, or where it's mailed" {
   role = each(0, staff)
   expect may_edit_sheet(role, it => { it.link = "another" }) == (role == staff)
-  expect may_edit_sheet(role, it => { it.email = Email.read("bo@example.com") }) == (role == staff)
+  readdressed = Sheet { ..anns_sheet(), link: "another", email: Email.read("bo@example.com") }
+  expect is_allowed("dee", role, current => current.save_sheet("ann", readdressed))
+    == (role == staff)
+}
+
+test "a link doesn't outlast the address that it was mailed to" {
+  expect not may_edit_sheet(each(0, staff), it => { it.email = Email.read("bo@example.com") })
 }
 
 test "only staff change a garment" {
