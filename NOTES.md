@@ -39,6 +39,7 @@ None.
 - "Accept the sound figures" takes those that are unchecked, not circled and not ticked. Any line can be sent back, even a blank or an accepted one.
 - Every new figure starts unchecked, even one that staff took, and answers its line's retake. Once a line has ten figures, its actor can only add one when it's sent back.
 - An actor is only mailed when lines are sent back, or when their link is replaced while they owe some. If that can't be done, staff are told to pass on the link.
+- "Wrong email" removes a sheet's address and replaces its link, which staff then pass on by hand.
 - A garment is flagged as soon as a correction arrives, by however little it differs, in either unit. Accepting the correction doesn't clear the flag. It lasts until staff say what they did about it, or the figure goes back to a length that rule 5 doesn't flag. What they say covers just the measurements that are flagged then.
 - A cut can be recorded late, from an accepted figure that has since been corrected. The garment is then flagged at once.
 - Staff can remove a garment that was recorded by mistake, and delete a sheet that has no garments.

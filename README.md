@@ -41,6 +41,7 @@ The proofs assume that Stet's store and sign-in work as they say. They say nothi
 
 ## What's only checked at run time
 - Only staff can set someone else's name.
+- A sheet's link is replaced whenever its email address changes.
 
 ## What's only tested
 - Visitors and members are refused by every staff route, so they can't list sheets' ids or counts either.

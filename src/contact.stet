@@ -41,6 +41,15 @@ export mutation replace_link(
   RetakeMails {}.add(edit tx, id, sheet.link)
 }
 
+// For an address that isn't the actor's. It may have been mailed the link, so that's replaced too.
+export mutation remove_email(staff: Staff, edit db: State, id: Text, seen: Seen<Contact>) {
+  var sheet = access.sheet(db, staff, id)
+  seen.check_unchanged(Contact(sheet))
+  sheet.email = none
+  sheet.link = links.new()
+  db.save_sheet(id, sheet)
+}
+
 // For junk, or a sheet that was sent twice.
 export mutation delete_sheet(staff: Staff, edit db: State, id: Text, seen: Seen<Contact>) {
   seen.check_unchanged(Contact(access.sheet(db, staff, id)))

@@ -16,9 +16,25 @@ pub view ContactPanel(
   live decision = calls.deciding_on(actor)
 
   fn replace_link() {
-    detail = "The old one will stop working, so {actor.name} will need the new one."
+    var detail = "The old one will stop working, so {actor.name} will need the new one."
+    if can_mail and actor.email is some(address) {
+      detail.add(" It's emailed to {address} with any retakes.")
+    }
+
     if await dialog.confirm("Replace this link?", detail: detail, accept: "Replace it") {
       await Server.contact.replace_link(id, @decision.seen)
+    }
+  }
+
+  fn remove_email(address: Str) {
+    detail = "That address may have the link, so it's replaced. Give {actor.name} the new one."
+    if await dialog.confirm(
+      "Stop emailing {address}?",
+      detail: detail,
+      accept: "Remove the address",
+      is_destructive: true,
+    ) {
+      await Server.contact.remove_email(id, @decision.seen)
     }
   }
 
@@ -48,6 +64,9 @@ pub view ContactPanel(
         <Icon name={icons.link}/>"Copy link"
       </button>
       <button class="small ghost" on.click={await replace_link()}>"Replace link"</button>
+      if actor.email is some(address) {
+        <button class="small ghost" on.click={await remove_email(address)}>"Wrong email"</button>
+      }
     </div>
   </section>
   if may_delete {
