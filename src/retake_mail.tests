@@ -1,5 +1,5 @@
 import test_tabs
-import server/scenarios { checkpoint, last_as_reply, wait }
+import server/scenarios { checkpoint, last_as_reply, set_peer, wait }
 import ./cast { receive_anns_sheet }
 import ./decisions { send_lines_back }
 import ./main { play, play_without_mail }
@@ -30,5 +30,20 @@ test "with no mail, a line is still sent back, and staff are told to pass on the
     expect tab.is_visible("No email will go out, so copy their link and send it yourself.")
     tab.click("Send back")
     expect tab.is_visible("3 circled, 1 sent back, 0 accepted")
+  })
+}
+
+const warning = "The email about these retakes hasn't gone out, so pass on the link yourself."
+
+test "staff are told when a retake's mail is refused" with scenarios, test_tabs {
+  play(() => {
+    ann = receive_anns_sheet()
+    tab = open_review(ann)
+    set_peer("smtp", :status(550))
+    send_lines_back(ann, [:whole_arm])
+    wait(1m)
+    expect tab.is_visible(warning)
+    tab.click("Undo Whole arm")
+    expect not tab.is_visible(warning)
   })
 }
