@@ -1,6 +1,8 @@
+import calls { Seen }
 import test_tabs
-import server/scenarios { checkpoint, last_as_reply, set_peer, wait }
-import ./cast { receive_anns_sheet }
+import server/scenarios { Checkpoint, checkpoint, last_as_reply, set_peer, wait }
+import ./cast { Received, receive_anns_sheet }
+import ./contact
 import ./decisions { send_lines_back }
 import ./main { play, play_without_mail }
 import ./review { open_review }
@@ -46,4 +48,37 @@ test "staff are told when a retake's mail is refused" with scenarios, test_tabs 
     tab.click("Undo Whole arm")
     expect not tab.is_visible(warning)
   })
+}
+
+test "whatever the relay does, each actor is mailed or else their sheet has a warning"
+    with scenarios, test_tabs {
+  set_time_limit(120s)
+  play(() => {
+    (since, first, second) = (checkpoint(), receive_anns_sheet(), receive_anns_sheet())
+    send_lines_back(first, [:whole_arm])
+    wait(1m)
+    set_peer("smtp", each(:status(550), :status(451), :down, :drop, :stall))
+    send_lines_back(second, [:whole_arm])
+    expect_mail_or_warning(since, [first, second])
+
+    seen = Seen.of(first.designer.send(Server.contact.details(first.id)))
+    first.designer.send(Server.contact.replace_link(first.id, seen))
+    expect_mail_or_warning(since, [first, second])
+
+    set_peer("smtp", :ok)
+    send_lines_back(second, [:waist])
+    expect_mail_or_warning(since, [first, second])
+    expect not open_review(second).is_visible(warning)
+  })
+}
+
+fn expect_mail_or_warning(since: Checkpoint, sheets: [Received]) {
+  wait(15m)
+  for sent in sheets {
+    link = sent.designer.send(Server.contact.details(sent.id)).link
+    is_mailed = since.outgoing_calls("MAIL").any(it => it.body.contains(link))
+    tab = open_review(sent)
+    expect tab.is_visible(warning) != is_mailed
+    tab.close()
+  }
 }
