@@ -38,7 +38,7 @@ None.
 - Two sheets with the same name in a production are both kept, and marked "Sent twice?".
 - "Accept the sound figures" takes those that are unchecked, not circled and not ticked. Any line can be sent back, even a blank or an accepted one.
 - Every new figure starts unchecked, even one that staff took, and answers its line's retake. Once a line has ten figures, its actor can only add one when it's sent back.
-- An actor is only mailed when lines are sent back, or when their link is replaced while they owe some. If that can't be done, staff are told to pass on the link.
+- An actor is only mailed when lines are sent back, or when their link is replaced while they owe some. If that can't be done, staff are told to pass on the link. A mail that fails puts a warning on that sheet, until one gets through, nothing is owed, or 30 days after it was given up. One that bounces after the relay took it isn't noticed.
 - "Wrong email" removes a sheet's address and replaces its link, which staff then pass on by hand.
 - A garment is flagged as soon as a correction arrives, by however little it differs, in either unit. Accepting the correction doesn't clear the flag. It lasts until staff say what they did about it, or the figure goes back to a length that rule 5 doesn't flag. What they say covers just the measurements that are flagged then.
 - A cut can be recorded late, from an accepted figure that has since been corrected. The garment is then flagged at once.

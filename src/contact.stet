@@ -1,12 +1,11 @@
 // How the wardrobe reaches an actor, and how it ends that.
 import calls { Seen }
-import server/backend { Staff, Tx }
-import server/jobs { Queue }
+import server/backend { Request, Staff, Tx }
 import ./access
 import ./links
-import ./retake_mail { RetakeMails }
+import ./retake_mail
 import ./sheet { Sheet }
-import ./state { State }
+import ./state { State, database }
 
 // `figure_count` is here so that nobody deletes figures that they haven't seen.
 pub data Contact { name: Text, email: Text?, link: Text, figure_count: Int }
@@ -26,6 +25,11 @@ export query details(staff: Staff, db: State, id: Text) -> Contact {
 
 export query can_mail(_: Staff) -> Bool { retake_mail.is_set_up() }
 
+export query is_mail_stuck(request: Request, staff: Staff, id: Text) -> Bool {
+  queued = database.jobs()
+  database.read(request, db => retake_mail.is_stuck(queued, access.sheet(db, staff, id)))
+}
+
 // For a link that has reached the wrong hands. An actor who owes retakes is mailed the new one.
 export mutation replace_link(
   staff: Staff,
@@ -38,7 +42,7 @@ export mutation replace_link(
   seen.check_unchanged(Contact(sheet))
   sheet.link = links.new()
   db.save_sheet(id, sheet)
-  RetakeMails {}.add(edit tx, id, sheet.link)
+  retake_mail.queue(edit tx, id, sheet.link)
 }
 
 // For an address that isn't the actor's. It may have been mailed the link, so that's replaced too.

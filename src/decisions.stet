@@ -2,9 +2,8 @@
 // is refused if any has changed since.
 import calls { Seen }
 import server/backend { Staff, Tx }
-import server/jobs { Queue }
 import ./access
-import ./retake_mail { RetakeMails }
+import ./retake_mail
 import ./review { Standing }
 import ./sheet { Remark, Sheet }
 import ./state { State }
@@ -47,7 +46,7 @@ export mutation send_back(
   var sheet = access.sheet(db, staff, id)
   for line in unchanged(sheet, seen) { sheet.retakes[line.measure] = message }
   db.save_sheet(id, sheet)
-  RetakeMails {}.add(edit tx, id, sheet.link)
+  retake_mail.queue(edit tx, id, sheet.link)
 }
 
 // Takes back the last decision about each line.

@@ -2,7 +2,9 @@
 // public form can't be used to mail strangers.
 import error
 import smtp
-import server/jobs
+import system
+import server/backend { Tx }
+import server/jobs { Queue }
 import server/mail
 import ../share/measures { Measure }
 import ./access
@@ -14,6 +16,18 @@ import ./state { database }
 pub data RetakeMails {}
 
 pub RetakeMails is jobs.Queue { name = "retake_mails" }
+
+// A mail lists all of a sheet's retakes, so it takes the place of any that hasn't gone.
+pub fn queue(edit tx: Tx, sheet_id: Str, link: Str) {
+  RetakeMails {}.remove_for(edit tx, sheet_id)
+  RetakeMails {}.add(edit tx, sheet_id, link)
+}
+
+// Whether the mail about a sheet's retakes has failed, for now or for good.
+pub fn is_stuck(queued: jobs.Snapshot, sheet: Sheet) -> Bool {
+  sheet.retakes.size > 0
+    and queued.stuck(RetakeMails {}, most: system.no_limit).any(job => job.value == sheet.link)
+}
 
 pub fn is_set_up() -> Bool {
   _ = (mail_settings.mailer(), mail_settings.site_url()) catch _ { return false }

@@ -1,6 +1,6 @@
 import calls { Seen }
 import test_tabs
-import server/scenarios { Checkpoint, checkpoint, last_as_reply, set_peer, wait }
+import server/scenarios { PeerResponse, checkpoint, last_as_reply, set_peer, wait }
 import ./cast { Received, receive_anns_sheet }
 import ./contact
 import ./decisions { send_lines_back }
@@ -35,7 +35,7 @@ test "with no mail, a line is still sent back, and staff are told to pass on the
   })
 }
 
-const warning = "The email about these retakes hasn't gone out, so pass on the link yourself."
+const warning = "The email about these retakes may not have gone out, so pass on the link yourself."
 
 test "staff are told when a retake's mail is refused" with scenarios, test_tabs {
   play(() => {
@@ -50,35 +50,37 @@ test "staff are told when a retake's mail is refused" with scenarios, test_tabs 
   })
 }
 
-test "whatever the relay does, each actor is mailed or else their sheet has a warning"
+test "whatever the relay does, a sheet has a warning until its mail is confirmed"
     with scenarios, test_tabs {
   set_time_limit(120s)
   play(() => {
-    (since, first, second) = (checkpoint(), receive_anns_sheet(), receive_anns_sheet())
+    (first, second) = (receive_anns_sheet(), receive_anns_sheet())
     send_lines_back(first, [:whole_arm])
     wait(1m)
-    set_peer("smtp", each(:status(550), :status(451), :down, :drop, :stall))
+    fault = each(PeerResponse.status(550), :status(451), :down, :drop, :stall)
+    set_peer("smtp", fault)
     send_lines_back(second, [:whole_arm])
-    expect_mail_or_warning(since, [first, second])
+    expect later_warnings([first, second]) == [false, true]
 
-    seen = Seen.of(first.designer.send(Server.contact.details(first.id)))
-    first.designer.send(Server.contact.replace_link(first.id, seen))
-    expect_mail_or_warning(since, [first, second])
+    asking = Server.contact.details(first.id)
+    first.designer.send(Server.contact.replace_link(first.id, Seen.of(first.designer.send(asking))))
+    expect later_warnings([first, second]) == [true, true]
 
+    // Only a mail that was refused outright isn't tried again.
+    (since, is_given_up) = (checkpoint(), fault is :status(550))
     set_peer("smtp", :ok)
     send_lines_back(second, [:waist])
-    expect_mail_or_warning(since, [first, second])
-    expect not open_review(second).is_visible(warning)
+    expect later_warnings([first, second]) == [is_given_up, false]
+    expect since.outgoing_calls("MAIL").size == (if is_given_up { 1 } else { 2 })
   })
 }
 
-fn expect_mail_or_warning(since: Checkpoint, sheets: [Received]) {
+fn later_warnings(sheets: [Received]) -> List<Bool> {
   wait(15m)
-  for sent in sheets {
-    link = sent.designer.send(Server.contact.details(sent.id)).link
-    is_mailed = since.outgoing_calls("MAIL").any(it => it.body.contains(link))
+  sheets.map(sent => {
     tab = open_review(sent)
-    expect tab.is_visible(warning) != is_mailed
+    is_shown = tab.is_visible(warning)
     tab.close()
-  }
+    is_shown
+  })
 }

@@ -20,6 +20,7 @@ view ReviewScreen(id: Text) at "/wardrobe/sheets/{id}" in Workroom {
   live written = await Server.notes.list(id)
   live actor = await Server.contact.details(id)
   live can_mail = await Server.contact.can_mail()
+  live is_mail_stuck = await Server.contact.is_mail_stuck(id)
   live standings = @sheet.lines.map(line => line.standing)
   live circled = @standings.filter(it => it.is_circled).map(it => it.measure)
   live flagged = @garments.filter(it => not it.flags.is_empty()).map(it => it.name)
@@ -43,6 +44,13 @@ view ReviewScreen(id: Text) at "/wardrobe/sheets/{id}" in Workroom {
         <div class="preamble">
           <p class="alert danger">
             "Cut from a figure that has since been corrected: {@flagged.join(", ")}"
+          </p>
+        </div>
+      }
+      if @is_mail_stuck {
+        <div class="preamble screen-only">
+          <p class="alert warning">
+            "The email about these retakes may not have gone out, so pass on the link yourself."
           </p>
         </div>
       }
