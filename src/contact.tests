@@ -79,3 +79,16 @@ test "a sheet isn't deleted if it has gained a figure since it was seen" with sc
       and e.code == "changed_elsewhere"
   })
 }
+
+test "a sheet isn't deleted along with a note that was written after the question was asked"
+    with scenarios, test_tabs {
+  play(() => {
+    ann = receive_anns_sheet()
+    tab = open_review(ann)
+    tab.click("Delete this sheet")
+    ann.designer.send(Server.notes.add(ann.id, "Keep this one. The other is the mistake."))
+    wait(3s)
+    tab.click("Delete it")
+    expect ann.designer.send(Server.notes.list(ann.id)).size == 1
+  })
+}

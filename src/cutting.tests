@@ -248,3 +248,18 @@ test "a flag is shown in the chosen unit, unless that would hide the difference"
     expect tab.is_visible("Hips has gone from ≈ 101.6 cm to ≈ 104.1 cm.")
   })
 }
+
+test "a slow Remove doesn't erase an alteration that was recorded meanwhile"
+    with scenarios, test_tabs {
+  play(() => {
+    ann = with_three_garments()
+    tab = open_review(ann)
+    tab.click("Remove Skirt")
+    tab.set_network(:late_request(5s))
+    tab.click("Remove it")
+    send_corrections(ann.link, [(:waist, "32")])
+    settle_as_seen(ann, garments(ann)[0])
+    wait(20s)
+    expect garments(ann).map(it => it.settlements.size) == [1, 0, 0]
+  })
+}
