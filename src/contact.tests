@@ -1,6 +1,6 @@
 import test_tabs { css }
 import server/scenarios { checkpoint, last_as_reply, wait }
-import ./actors { own_line, send_corrections }
+import ./actors { in_inches, own_line, send_corrections }
 import ./cast { receive_anns_sheet }
 import ./decisions { send_lines_back }
 import ./main { play }
@@ -90,5 +90,37 @@ test "a sheet isn't deleted along with a note that was written after the questio
     wait(3s)
     tab.click("Delete it")
     expect ann.designer.send(Server.notes.list(ann.id)).size == 1
+  })
+}
+
+type Addition = correction | fitting | note | note_in_place_of_another
+
+test "whatever is added while Delete is on its way stops it, until that has been seen"
+    with scenarios, test_tabs {
+  play(() => {
+    ann = receive_anns_sheet()
+    ann.designer.send(Server.notes.add(ann.id, "Sent twice?"))
+    tab = open_review(ann)
+    tab.click("Delete this sheet")
+    tab.set_network(:late_request(5s))
+    tab.click("Delete it")
+    match each(Addition.all) {
+      :correction => send_corrections(ann.link, [(:waist, "30")])
+      :fitting => ann.designer.send(Server.review.add_figures(ann.id, in_inches([(:neck, "14")])))
+      :note => ann.designer.send(Server.notes.add(ann.id, "No"))
+      :note_in_place_of_another => {
+        first = copy ann.designer.send(Server.notes.list(ann.id))[0]
+        ann.designer.send(Server.notes.remove(ann.id, first.id))
+        ann.designer.send(Server.notes.add(ann.id, "No"))
+      }
+    }
+
+    tab.set_network(:ok)
+    wait(20s)
+    listing = Server.cast.list(ann.production_id)
+    expect ann.designer.send(listing).rows.size == 1
+    tab.click("Delete this sheet")
+    tab.click("Delete it")
+    expect ann.designer.send(listing).rows.is_empty()
   })
 }

@@ -263,3 +263,27 @@ test "a slow Remove doesn't erase an alteration that was recorded meanwhile"
     expect garments(ann).map(it => it.settlements.size) == [1, 0, 0]
   })
 }
+
+test "whatever happens to a garment while Remove is on its way stops it, until that has been seen"
+    with scenarios, test_tabs {
+  play(() => {
+    ann = with_three_garments()
+    tab = open_review(ann)
+    tab.click("Remove Skirt")
+    tab.set_network(:late_request(5s))
+    tab.click("Remove it")
+    send_corrections(ann.link, [(:waist, "32")])
+    if each(false, true) {
+      skirt = copy garments(ann)[0]
+      remedy = each(Remedy.all)
+      ann.designer.send(Server.cutting.settle(ann.id, skirt.id, Seen.of(skirt.flags), remedy))
+    }
+
+    tab.set_network(:ok)
+    wait(20s)
+    expect garments(ann).size == 3
+    tab.click("Remove Skirt")
+    tab.click("Remove it")
+    expect garments(ann).map(it => it.name) == ["Belt", "Bustle"]
+  })
+}
