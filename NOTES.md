@@ -42,4 +42,4 @@ None.
 - "Wrong email" removes a sheet's address and replaces its link, which staff then pass on by hand.
 - A garment is flagged as soon as a correction arrives, by however little it differs, in either unit. Accepting the correction doesn't clear the flag. It lasts until staff say what they did about it, or the figure goes back to a length that rule 5 doesn't flag. What they say covers just the measurements that are flagged then.
 - A cut can be recorded late, from an accepted figure that has since been corrected. The garment is then flagged at once.
-- Staff can remove a garment that was recorded by mistake, and delete a sheet that has no garments.
+- Staff can remove a garment that was recorded by mistake, and delete a sheet that has no garments. Either is stopped if it would erase a figure, a note or a remedy that they haven't seen.

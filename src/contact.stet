@@ -7,20 +7,21 @@ import ./retake_mail
 import ./sheet { Sheet }
 import ./state { State, database }
 
-// `figure_count` is here so that nobody deletes figures that they haven't seen.
-pub data Contact { name: Text, email: Text?, link: Text, figure_count: Int }
+// The last two are here so that nobody deletes a figure or a note that they haven't seen.
+pub data Contact { name: Text, email: Text?, link: Text, figure_count: Int, note_ids: List<Text> }
 
-fn Contact.new(sheet: Sheet) -> Contact {
+fn Contact.new(db: State, id: Str, sheet: Sheet) -> Contact {
   Contact {
     name: sheet.name,
     email: sheet.email.map(address => "{address}"),
     link: sheet.link,
     figure_count: sheet.figures.size,
+    note_ids: db.notes.all().under(id).keys().map(key => key.1),
   }
 }
 
 export query details(staff: Staff, db: State, id: Text) -> Contact {
-  Contact(access.sheet(db, staff, id))
+  Contact(db, id, access.sheet(db, staff, id))
 }
 
 export query can_mail(_: Staff) -> Bool { retake_mail.is_set_up() }
@@ -39,7 +40,7 @@ export mutation replace_link(
   seen: Seen<Contact>,
 ) {
   var sheet = access.sheet(db, staff, id)
-  seen.check_unchanged(Contact(sheet))
+  seen.check_unchanged(Contact(db, id, sheet))
   sheet.link = links.new()
   db.save_sheet(id, sheet)
   retake_mail.queue(edit tx, id, sheet.link)
@@ -48,7 +49,7 @@ export mutation replace_link(
 // For an address that isn't the actor's. It may have been mailed the link, so that's replaced too.
 export mutation remove_email(staff: Staff, edit db: State, id: Text, seen: Seen<Contact>) {
   var sheet = access.sheet(db, staff, id)
-  seen.check_unchanged(Contact(sheet))
+  seen.check_unchanged(Contact(db, id, sheet))
   sheet.email = none
   sheet.link = links.new()
   db.save_sheet(id, sheet)
@@ -56,7 +57,7 @@ export mutation remove_email(staff: Staff, edit db: State, id: Text, seen: Seen<
 
 // For junk, or a sheet that was sent twice.
 export mutation delete_sheet(staff: Staff, edit db: State, id: Text, seen: Seen<Contact>) {
-  seen.check_unchanged(Contact(access.sheet(db, staff, id)))
+  seen.check_unchanged(Contact(db, id, access.sheet(db, staff, id)))
   if db.garments.count_under(id) > 0 {
     fail calls.invalid("Garments were cut from this sheet, so it has to be kept.")
   }

@@ -40,7 +40,18 @@ export query for_production(staff: Staff, db: State, id: Text) -> List<ShownGarm
 }
 
 fn shown_garments(db: State, staff: Staff, sheet_id: Str, sheet: Sheet) -> List<ShownGarment> {
-  access.garments_of(db, staff, sheet_id).map(((id, garment)) => ShownGarment {
+  access.garments_of(db, staff, sheet_id)
+    .map(((id, garment)) => shown_garment(db, sheet_id, sheet, id, garment))
+}
+
+fn shown_garment(
+  db: State,
+  sheet_id: Str,
+  sheet: Sheet,
+  id: Str,
+  garment: Garment,
+) -> ShownGarment {
+  ShownGarment {
     id,
     sheet_id,
     actor: sheet.name,
@@ -50,7 +61,7 @@ fn shown_garments(db: State, staff: Staff, sheet_id: Str, sheet: Sheet) -> List<
     cut_at: garment.cut_at,
     flags: garment.flags(sheet),
     settlements: garment.settlements.map(settlement => shown_settlement(db, settlement)),
-  })
+  }
 }
 
 fn shown_settlement(db: State, settlement: Settlement) -> ShownSettlement {
@@ -163,9 +174,9 @@ export mutation remove(
   edit db: State,
   sheet_id: Text,
   id: Text,
-  seen: Seen<List<Flag>>,
+  seen: Seen<ShownGarment>,
 ) {
   garment = access.garment(db, staff, sheet_id, id)
-  seen.check_unchanged(garment.flags(access.sheet(db, staff, sheet_id)))
+  seen.check_unchanged(shown_garment(db, sheet_id, access.sheet(db, staff, sheet_id), id, garment))
   db.garments.remove((sheet_id, id))
 }

@@ -15,6 +15,7 @@ table label(remedy: Remedy) -> Str {
 
 pub view GarmentCard(shown: ShownGarment, names_actor: Bool = false) {
   live decision = calls.deciding_on(shown.flags)
+  live removal = calls.deciding_on(shown)
 
   fn remove() {
     detail = "Only do this if it was recorded by mistake. Corrections will no longer flag it."
@@ -24,7 +25,7 @@ pub view GarmentCard(shown: ShownGarment, names_actor: Bool = false) {
       accept: "Remove it",
       is_destructive: true,
     ) {
-      await Server.cutting.remove(shown.sheet_id, shown.id, @decision.seen)
+      await Server.cutting.remove(shown.sheet_id, shown.id, @removal.seen)
     }
   }
 
