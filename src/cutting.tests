@@ -249,6 +249,16 @@ test "a flag is shown in the chosen unit, unless that would hide the difference"
   })
 }
 
+test "a flag shows the difference when just one of its figures would be converted"
+    with scenarios, test_tabs {
+  play(() => {
+    ann = with_three_garments()
+    correction = Entry { measure: :waist, length: centimeters("76.3") }
+    anonymous().send(Server.actors.add_figures(ann.link, [correction]))
+    expect open_review(ann).is_visible("Waist has gone from 30 in to 76.3 cm.")
+  })
+}
+
 test "a slow Remove doesn't erase an alteration that was recorded meanwhile"
     with scenarios, test_tabs {
   play(() => {

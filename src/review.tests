@@ -1,7 +1,7 @@
 import test_tabs { BrowserTab, css, open_tab }
 import server/scenarios { anonymous }
 import ./account { joined }
-import ./actors { on_line }
+import ./actors { on_line, send_corrections }
 import ./cast { Received, receive_anns_sheet }
 import ./main { play }
 import ./people { invited }
@@ -25,6 +25,14 @@ test "the designer sees a slipped tape circled, on the lines and on the figure, 
       "58.4 cm, which is 7.6 cm off whole arm. They should be within 1.9 cm.",
     )
     expect tab.texts(on_line(:waist, ".reading > *")) == ["≈ 76.2 cm", "entered as 30 in"]
+  })
+}
+
+test "a figure isn't circled for being outside a range that includes it" with scenarios, test_tabs {
+  play(() => {
+    ann = receive_anns_sheet()
+    send_corrections(ann.link, [(:head, each("18 7/8", "26"))])
+    expect open_review(ann).texts(css(".doubt"))[0] == "Head is usually between 19 in and 25⅞ in."
   })
 }
 
