@@ -28,9 +28,19 @@ pub fn Length.shown_in(self, unit: Unit) -> Text {
   if unit == @unit { @written() } else { "≈ {write_rounded(@nanometers(), unit)}" }
 }
 
+// If converting would round the difference away, the two are given as they were entered.
+pub fn show_change(was: Length, now: Length, unit: Unit) -> (Text, Text) {
+  converted = (was.shown_in(unit), now.shown_in(unit))
+  if converted.0 == converted.1 { (was.written(), now.written()) } else { converted }
+}
+
 // Writes a distance to the nearest mark on a tape.
 pub fn write_rounded(nanometers: Size, unit: Unit) -> Text {
   write(nearest_mark(nanometers, unit), unit)
+}
+
+pub fn write_range(least: Size, most: Size, unit: Unit) -> (Text, Text) {
+  (write_rounded(least, unit), write_rounded(most, unit))
 }
 
 // Gives thousandths of `unit`.

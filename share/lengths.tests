@@ -1,3 +1,5 @@
+import ./measures { Measure }
+
 pub fn inches(typed: Str) -> Length { parse(typed, :inches) else panic("that isn't a length") }
 
 pub fn centimeters(typed: Str) -> Length {
@@ -41,3 +43,33 @@ test "a length is converted only for someone who works in the other unit" {
 }
 
 expect inches("10").nanometers() == centimeters("25.4").nanometers()
+
+// The length that someone would take a shown figure for, in nanometers.
+fn as_read(shown: Str) -> Int {
+  figure = shown.strip_prefix("≈ ") else shown
+  (if figure.ends_with("cm") { centimeters(figure) } else { inches(figure) }).nanometers()
+}
+
+// The two are kept within a mark or so of each other, since that's where rounding matters.
+test "a change is shown as growing just when it grew, and as shrinking just when it shrank" (
+  size: u16,
+  growth: i8,
+) {
+  (was_in, now_in, unit) = (each(Unit.all), each(Unit.all), each(Unit.all))
+  was = Length { thousandths: 5000 + Int(size), unit: was_in }
+  now = Length { thousandths: was.nanometers() * 1000 / now_in.nanometers + growth, unit: now_in }
+  (first, second) = show_change(was, now, unit)
+  expect (as_read(first) < as_read(second)) == (was.nanometers() < now.nanometers())
+  expect (as_read(first) > as_read(second)) == (was.nanometers() > now.nanometers())
+}
+
+test "a mark on the tape is usual just when it's in the range that's shown" {
+  (measure, unit) = (each(Measure.all), each(Unit.all))
+  (least, most) = measure.usual_range()
+  shown = write_range(least, most, unit)
+  (from, to) = (as_read(shown.0), as_read(shown.1))
+  for thousandths in unit.step..300_000 by unit.step {
+    mark = Length { thousandths, unit }
+    expect measure.is_usual(mark) == (from <= mark.nanometers() <= to)
+  }
+}

@@ -16,8 +16,9 @@ pub view DoubtNotes(section: Section, doubts: [Doubt]) {
 
 view Unusual(measure: Measure) {
   (least, most) = measure.usual_range()
+  (from, to) = lengths.write_range(least, most, units.chosen)
 
-  <p class="doubt">"{measure.label} is usually between {distance(least)} and {distance(most)}."</p>
+  <p class="doubt">"{measure.label} is usually between {from} and {to}."</p>
 }
 
 view Disagrees(found: Disagreement) {

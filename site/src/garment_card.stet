@@ -3,6 +3,7 @@ import calls
 import icons { Icon }
 import locale
 import widgets/dialog
+import ../../share/lengths
 import ../../src/cutting { ShownGarment }
 import ../../src/garment { Flag, Remedy }
 import ./units
@@ -79,14 +80,8 @@ pub view GarmentCard(shown: ShownGarment, names_actor: Bool = false) {
   </li>
 }
 
-// If converting would round the difference away, the figures are given as they were entered.
 view FlagNote(flag: Flag) {
-  converted = (flag.made_to.shown_in(units.chosen), flag.now.shown_in(units.chosen))
-  (was, now) = if converted.0 == converted.1 {
-    (flag.made_to.written(), flag.now.written())
-  } else {
-    converted
-  }
+  (was, now) = lengths.show_change(flag.made_to, flag.now, units.chosen)
 
   <p class="flag">
     "{flag.measure.label} has gone from " <span>{was}</span> " to " <span>{now}</span> "."
