@@ -28,10 +28,20 @@ pub fn Length.shown_in(self, unit: Unit) -> Text {
   if unit == @unit { @written() } else { "≈ {write_rounded(@nanometers(), unit)}" }
 }
 
-// If converting would round the difference away, the two are given as they were entered.
+// If rounding would hide the change or reverse it, the two are given as they were entered.
 pub fn show_change(was: Length, now: Length, unit: Unit) -> (Text, Text) {
-  converted = (was.shown_in(unit), now.shown_in(unit))
-  if converted.0 == converted.1 { (was.written(), now.written()) } else { converted }
+  growth = now.nanometers() - was.nanometers()
+  shown_growth = now.nanometers_shown_in(unit) - was.nanometers_shown_in(unit)
+  if (growth > 0 and shown_growth > 0) or (growth < 0 and shown_growth < 0) {
+    (was.shown_in(unit), now.shown_in(unit))
+  } else {
+    (was.written(), now.written())
+  }
+}
+
+fn Length.nanometers_shown_in(self, unit: Unit) -> Int {
+  thousandths = if unit == @unit { @thousandths } else { nearest_mark(@nanometers(), unit) }
+  thousandths * (unit.nanometers / 1000)
 }
 
 // Writes a distance to the nearest mark on a tape.
@@ -39,8 +49,10 @@ pub fn write_rounded(nanometers: Size, unit: Unit) -> Text {
   write(nearest_mark(nanometers, unit), unit)
 }
 
+// Writes the first and last marks on a tape that are inside a range.
 pub fn write_range(least: Size, most: Size, unit: Unit) -> (Text, Text) {
-  (write_rounded(least, unit), write_rounded(most, unit))
+  mark = unit.step * (unit.nanometers / 1000)
+  (write(least.ceil_div(mark) * unit.step, unit), write(most / mark * unit.step, unit))
 }
 
 // Gives thousandths of `unit`.
