@@ -172,6 +172,18 @@ test "an actor is asked only for the retakes, and the designer sees the answer c
   })
 }
 
+test "an actor can tell which line each message is about" with scenarios, test_tabs {
+  play(() => {
+    ann = receive_anns_sheet()
+    for (measure, message) in [(Measure.waist, "Pull it tighter."), (:neck, "Leave it looser.")] {
+      ann.designer.send(Server.decisions.send_back(ann.id, seen_lines(ann, [measure]), message))
+    }
+
+    expect open_tab("/sheet#{ann.link}").texts(css(".message"))
+      == ["Neck: Leave it looser.", "Waist: Pull it tighter."]
+  })
+}
+
 test "answering one retake leaves the others owed" with scenarios {
   play(() => {
     ann = receive_anns_sheet()
