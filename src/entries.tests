@@ -184,6 +184,29 @@ test "an actor can tell which line each message is about" with scenarios, test_t
   })
 }
 
+test "a line is named by the message that it was sent back with, and by no other"
+    with scenarios, test_tabs {
+  set_time_limit(120s)
+  play(() => {
+    ann = receive_anns_sheet()
+    sent = [
+      (Measure.waist, "Tighter."),
+      (:neck, each("", "Tighter.", "Looser.")),
+      (:rise, each("", "Tighter.", "Looser.")),
+    ]
+    for (measure, message) in sent {
+      ann.designer.send(Server.decisions.send_back(ann.id, seen_lines(ann, [measure]), message))
+    }
+
+    shown = open_tab("/sheet#{ann.link}").texts(css(".message"))
+    for (measure, message) in sent {
+      about_it = shown.filter(it => it.contains(measure.label))
+      expect about_it.size == (if message.is_empty() { 0 } else { 1 })
+      expect about_it.all(it => it.ends_with(message))
+    }
+  })
+}
+
 test "answering one retake leaves the others owed" with scenarios {
   play(() => {
     ann = receive_anns_sheet()
