@@ -37,7 +37,10 @@ pub view ActorsCopy(link: Str, sheet: OwnSheet) {
       <h2 class="call-out">
         "Please take {@retakes.size.with_noun("measurement", "measurements")} again"
       </h2>
-      for message in @messages { <p class="message">{message}</p> }
+      for message in @messages {
+        about = sheet.lines.filter(it => it.message == message).map(it => it.measure.label)
+        <p class="message"><b>"{about.join(", ")}: "</b><span>{message}</span></p>
+      }
       for section in Section.all {
         <RuledSection section={section} without={@others}>
           view line(measure) {
