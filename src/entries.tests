@@ -101,6 +101,20 @@ test "a form that was open as its production closed says so, and keeps what was 
   })
 }
 
+test "a half-filled form is still there after a second production opens" with scenarios, test_tabs {
+  play(() => {
+    tab = form_with_name()
+    tab.type("Waist", "30")
+    tab.hide()
+    _ = add_production(signed_in("admin"), title: "Our Town")
+    wait(5m)
+    tab.show()
+    wait(3s)
+    tab.click("Hamlet")
+    expect tab.value("Your name") == "Ann" and tab.value("Waist") == "30"
+  })
+}
+
 test "an actor chooses among the open productions, and is told if they're late"
     with scenarios, test_tabs {
   play(() => {
