@@ -110,8 +110,14 @@ test "a half-filled form is still there after a second production opens" with sc
     wait(5m)
     tab.show()
     wait(3s)
+    tab.click("Our Town")
+    expect tab.value("Waist") == ""
+    tab.click("centimeters")
+    tab.back()
     tab.click("Hamlet")
     expect tab.value("Your name") == "Ann" and tab.value("Waist") == "30"
+    tab.click("Send to the wardrobe")
+    expect own_line(link_in(tab), :waist).length == inches("30")
   })
 }
 

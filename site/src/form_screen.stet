@@ -88,7 +88,8 @@ view SheetForm(production: OpenProduction) {
         autocomplete="email"
       />
     </div>
-    <div class="autosave"><drafts.Autosave name="sheet {production.id}"/></div>
+    // The slash gives the form the same draft at both of its addresses.
+    <div class="autosave"><drafts.Autosave name="/sheet {production.id}"/></div>
     for section in Section.all {
       <RuledSection section={section}>
         view line(measure) {
