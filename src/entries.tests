@@ -69,6 +69,17 @@ test "a figure in the wrong unit is queried, and only the actor relabels it"
   })
 }
 
+test "a figure whose unit was spelled out isn't offered a relabeling that can't be read"
+    with scenarios, test_tabs {
+  play(() => {
+    tab = form_with_name()
+    for typed in ["38\"", "38 in", "3'2"] {
+      tab.type("Neck", typed)
+      expect tab.texts(css(".hint")) == ["That's unusual, so please check it."]
+    }
+  })
+}
+
 test "the form explains each mistake, and Enter doesn't send it" with scenarios, test_tabs {
   play(() => {
     tab = form_with_name()
