@@ -1,7 +1,7 @@
 // The blank on a line, where someone types a figure.
 import calls
 import editing { Draft }
-import ../../share/lengths { Length, Unit }
+import ../../share/lengths { Unit }
 import ../../share/measures { Entry, Measure }
 import ./units
 
@@ -64,7 +64,7 @@ pub view AnswerField(measure: Measure, edit answer: Draft<Answer>, ...input) {
   if @is_unreadable {
     <small class="hint unreadable">"Write a number, such as {example(@unit)}."</small>
   } else if @length is some(length) and not measure.is_usual(length) {
-    <UnusualHint measure={measure} length={length} on.relabel={@answer.unit.set(value)}/>
+    <UnusualHint measure={measure} text={@text} on.relabel={@answer.unit.set(value)}/>
   } else if @length is some(length) and length.unit != units.chosen {
     <small class="hint">"Kept as you entered it, which is {length.shown_in(units.chosen)}."</small>
   }
@@ -76,11 +76,11 @@ table example(unit: Unit) -> Str {
 }
 
 // The commonest cause is reading one side of the tape with the switch set to the other.
-view UnusualHint(measure: Measure, length: Length, on.relabel: Unit) {
+view UnusualHint(measure: Measure, text: Str, on.relabel: Unit) {
   <small class="hint unusual">
     "That's unusual, so please check it."
     for unit in Unit.all {
-      relabeled = Length { ..length, unit }
+      relabeled = lengths.parse(text, unit) else continue
       if measure.is_usual(relabeled) {
         <button type="button" class="link" on.click={on.relabel(unit)}>
           "I meant {relabeled.written()}"
