@@ -27,8 +27,9 @@ The proofs assume that Stet's store and sign-in work as they say. They say nothi
 **What each request saves** (src/actors.stet, review.stet, decisions.stet and cutting.stet)
 - On the public form, by a link or at a fitting, each figure is saved under its own measurement, with the number and unit that were sent, and no other figure is added.
 - Figures aren't refused if there's at least one and no measurement comes twice, unless the production is closed or has 300 sheets (for a new sheet), or a line has ten figures and wasn't sent back (for a link).
-- A link changes only its own sheet, and there only adds figures and clears retakes. Sending in a new sheet changes no other.
+- A link changes only its own sheet, and there only adds figures and clears the retakes that they answer, leaving the others owed. Sending in a new sheet changes no other.
 - Accepting takes just the figures that were seen, and only while each is still the newest for its line.
+- Sending back marks just the lines that were ticked, with the message that was written, and changes nothing else on the sheet.
 - A garment is recorded with just the figures that were ticked.
 - Clearing a garment's flags records the remedy that was sent, who sent it and when, once for each flag that was seen, with that flag's measurement and new length. For staff, it goes through exactly when there are flags and they're still as they were seen.
 
@@ -47,7 +48,7 @@ The proofs assume that Stet's store and sign-in work as they say. They say nothi
 - Visitors and members are refused by every staff route, so they can't list sheets' ids or counts either.
 - The reply to a new sheet doesn't depend on what's on other sheets. It does tell when a production has 300.
 - Each button and field sends what it shows, such as the remedy that was pressed. A flag is gone once it has been cleared.
-- Answering a retake leaves the others owed, an actor isn't shown that numbers disagree, and a link still works after a year.
+- What Undo takes back. An actor isn't shown that numbers disagree, and a link still works after a year.
 - Out-of-date screens, several people acting at once, lost replies, crashes and restarts.
 - Mail, accounts, and all that the page shows.
 

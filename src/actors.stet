@@ -7,7 +7,7 @@ import server/backend { Tx }
 import ../share/lengths { Length }
 import ../share/measures { Entry, Measure }
 import ./access
-import ./entries { as_figures, is_fit_to_send, write_down }
+import ./entries { as_figures, is_fit_to_send, owes_the_rest, write_down }
 import ./links
 import ./sheet { ActorName, Part, Remark, Sheet, Status }
 import ./state { State }
@@ -111,7 +111,7 @@ export mutation add_figures(
       and db.saved_sheet(own_id) is some(later)
       and later.figures == earlier.figures + as_figures(entries, none, tx.now)
       and identical(later, Sheet { ..earlier, figures: later.figures, retakes: later.retakes })
-      and every measure, _ in later.retakes { earlier.retakes.has(measure) }
+      and owes_the_rest(earlier, entries, later)
   }
 
   // Any line can be corrected until it has ten figures, and a retake can always be answered.

@@ -2,6 +2,7 @@
 // is refused if any has changed since.
 import calls { Seen }
 import server/backend { Staff, Tx }
+import ../share/measures { Measure }
 import ./access
 import ./retake_mail
 import ./review { Standing }
@@ -43,8 +44,34 @@ export mutation send_back(
   seen: Seen<List<Standing>>,
   message: Remark,
 ) {
+  // It sends back just the lines that were ticked, with that message, and leaves the others alone.
+  claim if succeeds {
+    (old db).saved_sheet(id) is some(earlier)
+      and db.saved_sheet(id) is some(later)
+      and identical(later, Sheet { ..earlier, retakes: later.retakes })
+      and every measure: Measure {
+        if any shown in seen.value { shown.measure == measure } {
+          later.retakes.get(measure) == message
+        } else {
+          later.retakes.get(measure) == earlier.retakes.get(measure)
+        }
+      }
+  }
+
   var sheet = access.sheet(db, staff, id)
-  for line in unchanged(sheet, seen) { sheet.retakes[line.measure] = message }
+  spec already = sheet.retakes
+  for done, line in unchanged(sheet, seen) {
+    invariant every measure: Measure {
+      if any i in 0..done { seen.value[i].measure == measure } {
+        sheet.retakes.get(measure) == message
+      } else {
+        sheet.retakes.get(measure) == already.get(measure)
+      }
+    }
+
+    sheet.retakes[line.measure] = message
+  }
+
   db.save_sheet(id, sheet)
   retake_mail.queue(edit tx, id, sheet.link)
 }
