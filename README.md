@@ -15,6 +15,7 @@ The proofs assume that Stet's store and sign-in work as they say. They say nothi
 **Who sees a sheet** (src/access.stet, src/privacy.stet)
 - Looking inside a saved sheet takes its link, or someone signed in as staff or an admin. Looking inside a garment or a note takes staff or an admin. The compiler checks that there's no other way in, apart from the store's rules and indexes in src/state.stet. This doesn't cover rows' ids and counts, or what's done with a copy once it has been read.
 - A link always opens the sheet whose link it is, and never another.
+- The reply to a new sheet is just a newly made link. That links are random isn't proved.
 - When a link is opened, or figures are sent by it, neither the reply nor a refusal depends on any other sheet, or on any note or garment. Nor does the public list of productions depend on any of those.
 
 **Every change that the server can make** (src/state.stet). These are also checked as each change is saved. They don't vouch for what an earlier release did.
@@ -34,9 +35,9 @@ The proofs assume that Stet's store and sign-in work as they say. They say nothi
 - Clearing a garment's flags records the remedy that was sent, who sent it and when, once for each flag that was seen, with that flag's measurement and new length. For staff, it goes through exactly when there are flags and they're still as they were seen.
 
 **What's worked out.** Passing these answers to the screen is only tested.
-- A line's length is that of its newest figure, and that's what a link is sent. The line counts as accepted exactly when that very figure has been, and the line isn't sent back (src/sheet.stet).
+- A line's length is that of its newest figure, and a link is sent that for every line, in order. The line counts as accepted exactly when that very figure has been, and the line isn't sent back (src/sheet.stet).
 - For each measurement, a garment is made to the figure that it was cut from, or the one that it was last recut or altered for. It's flagged exactly when the newest figure differs from that length, unless the last word on that measurement was "Left as cut" for the newest figure's length. Each flag gives the length that it's made to, and the newest figure (src/garment.stet). Listing and counting the flagged garments are only tested.
-- A figure is circled exactly when it isn't accepted, and is either unusual or one of three that miss adding up by more than their tolerance (src/doubts.stet). The tolerances, and what counts as unusual, are only tested.
+- A figure is circled exactly when it isn't accepted, and is either unusual or one of three that miss adding up by more than their tolerance (src/doubts.stet). Which lines are added up, their tolerances and what counts as unusual are only tested.
 - A converted length is rounded by at most 1/16 in or half a millimeter (share/lengths.stet). Reading and writing numbers as text is only tested.
 - A form's lines become figures under their own measurements, and a line that has a unit keeps it whichever is showing (site/src/answers.stet). That a line gets its unit when typing begins, and keeps it through a switch or a reload, is only tested.
 
@@ -46,7 +47,7 @@ The proofs assume that Stet's store and sign-in work as they say. They say nothi
 
 ## What's only tested
 - Visitors and members are refused by every staff route, so they can't list sheets' ids or counts either.
-- The reply to a new sheet doesn't depend on what's on other sheets. It does tell when a production has 300.
+- The wording of a new sheet's refusal doesn't depend on what's on other sheets. It does tell when a production has 300.
 - Each button and field sends what it shows, such as the remedy that was pressed. A flag is gone once it has been cleared.
 - What Undo takes back. An actor isn't shown that numbers disagree, and a link still works after a year.
 - Out-of-date screens, several people acting at once, lost replies, crashes and restarts.

@@ -55,6 +55,9 @@ export mutation send_sheet(
       and (old db).sheets.count_by(it => it.production, production_id) < 300
       and is_fit_to_send(entries))
 
+  // The reply is a fresh link, and so can't be made from anyone's sheet.
+  claim if succeeds { links.new() returned result }
+
   check_takes_sheets(db, production_id)
   Actor { name, part, email, remarks } = actor
   var sheet = Sheet { production_id, name, part, email, remarks, link: links.new() }
@@ -77,7 +80,7 @@ export query own_sheet(db: State, link: Text) -> OwnSheet by anyone {
   claim succeeds == (access.find_by_link(db, link) is not none)
   claim if succeeds {
     access.find_by_link(db, link) is some((_, own))
-      and result.lines.size == Measure.all.size
+      and result.lines.map(line => line.measure) == Measure.all
       and every line in result.lines { line.length == own.length(line.measure) }
   }
 

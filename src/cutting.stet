@@ -84,6 +84,15 @@ export mutation record(
     owner == sheet_id and added.cut_from.map(used => used.number) == numbers
   }
 
+  claim if succeeds {
+    any id: Text {
+      (old db).garments.row((sheet_id, id)) is none
+        and db.garments.differs_only_at(old db.garments, (sheet_id, id))
+        and db.saved_garment(sheet_id, id) is some(saved)
+        and saved.cut_from.map(used => used.number) == numbers
+    }
+  }
+
   cut_from = figures_to_cut_from(access.sheet(db, staff, sheet_id), numbers)
   db.add_garment(sheet_id, tx.new_id(), Garment {
     name,
