@@ -32,7 +32,7 @@ The proofs assume that Stet's store and sign-in work as they say. They say nothi
 - Accepting takes just the figures that were seen, and only while each is still the newest for its line.
 - Sending back marks just the lines that were ticked, with the message that was written, and changes nothing else on the sheet.
 - A garment is recorded with just the figures that were ticked.
-- Clearing a garment's flags records the remedy that was sent, who sent it and when, once for each flag that was seen, with that flag's measurement and new length. For staff, it goes through exactly when there are flags and they're still as they were seen.
+- Clearing a garment's flags records the remedy that was sent, who sent it and when, once for each flag that was seen, with that flag's measurement and new length. For staff, it goes through exactly when there are flags and they're still as they were seen. The garment then has none.
 
 **What's worked out.** Passing these answers to the screen is only tested.
 - A line's length is that of its newest figure, and a link is sent that for every line, in order. The line counts as accepted exactly when that very figure has been, and the line isn't sent back (src/sheet.stet).
@@ -48,7 +48,7 @@ The proofs assume that Stet's store and sign-in work as they say. They say nothi
 ## What's only tested
 - Visitors and members are refused by every staff route, so they can't list sheets' ids or counts either.
 - The wording of a new sheet's refusal doesn't depend on what's on other sheets. It does tell when a production has 300.
-- Each button and field sends what it shows, such as the remedy that was pressed. A flag is gone once it has been cleared.
+- Each button and field sends what it shows, such as the remedy that was pressed.
 - What Undo takes back. An actor isn't shown that numbers disagree, and a link still works after a year.
 - Out-of-date screens, several people acting at once, lost replies, crashes and restarts.
 - Mail, accounts, and all that the page shows.

@@ -5,7 +5,9 @@ import ../share/lengths { Length }
 import ../share/measures { Entry, Measure }
 import ./access
 import ./account
-import ./garment { Flag, Garment, GarmentName, Remedy, Settlement, UsedFigure }
+import ./garment {
+  Flag, Garment, GarmentName, Remedy, Settlement, UsedFigure, settling_clears_flags,
+}
 import ./roles { Role }
 import ./sheet { Figure, Sheet }
 import ./state { State }
@@ -143,6 +145,13 @@ export mutation settle(
       and later.settlements == earlier.settlements + as_settled(seen.value, remedy, staff.id, now)
   }
 
+  // The garment is then no longer flagged.
+  claim if succeeds {
+    db.saved_garment(sheet_id, id) is some(settled)
+      and db.saved_sheet(sheet_id) is some(source)
+      and settled.flags(source).is_empty()
+  }
+
   // For staff, it goes through exactly when there are flags, and they're the ones that were seen.
   claim succeeds
     == ((old db).saved_garment(sheet_id, id) is some(flagged)
@@ -154,7 +163,9 @@ export mutation settle(
   claim if succeeds { db.garments.differs_only_at(old db.garments, (sheet_id, id)) }
 
   var garment = access.garment(db, staff, sheet_id, id)
-  flags = garment.flags(access.sheet(db, staff, sheet_id))
+  spec unsettled = garment
+  sheet = access.sheet(db, staff, sheet_id)
+  flags = garment.flags(sheet)
   seen.check_unchanged(
     flags,
     message: "This garment's flags have just changed. Look them over, and try again.",
@@ -170,6 +181,7 @@ export mutation settle(
     })
   }
 
+  proof settling_clears_flags(unsettled, as_settled(flags, remedy, staff.id, now), garment, sheet)
   db.save_garment(sheet_id, id, garment)
 }
 

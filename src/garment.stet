@@ -108,6 +108,43 @@ pub proof fn only_sewing_changes_the_cloth(
   claim after.made_to(used) == if is_sewn { done.length } else { before.made_to(used) }
 }
 
+// Recording any remedies for just a garment's flags leaves it with none.
+pub proof fn settling_clears_flags(
+  before: Garment,
+  done: [Settlement],
+  after: Garment,
+  sheet: Sheet,
+) {
+  spec flags = before.flags(sheet)
+
+  require after.cut_from == before.cut_from and after.settlements == before.settlements + done
+  require done.size == flags.size and every i in 0..done.size {
+    done[i].measure == flags[i].measure and done[i].length == flags[i].now
+  }
+
+  claim after.flags(sheet).is_empty()
+
+  prove every used in after.cut_from { not after.needs_flag(sheet, used) } by {
+    settling_clears_a_flag(before, done, after, sheet, used)
+  }
+}
+
+proof fn settling_clears_a_flag(
+  before: Garment,
+  done: [Settlement],
+  after: Garment,
+  sheet: Sheet,
+  used: UsedFigure,
+) {
+  require after.settlements == before.settlements + done
+  require every it in done { sheet.length(it.measure) == it.length }
+  require if before.needs_flag(sheet, used) {
+    any it in done { it.measure == used.measure }
+  }
+
+  claim not after.needs_flag(sheet, used)
+}
+
 // The harm to rule out is a garment that goes on being sewn to a figure that has just been
 // corrected, when nobody chose that. Nothing calls this, since it's only here to be proved.
 pub fn a_correction_flags(
