@@ -1,7 +1,13 @@
 # Notes
 
 ## Open questions
-None.
+Each is a harm that the rules below allow, and that SPEC.md doesn't settle. Decide the first three before a release.
+
+1. **Should a stranger be able to fill a production?** One script sends its 300 sheets in a second. The cast is then refused until staff delete the junk, one sheet at a time. A limit for each network address would only slow that, and could refuse a cast on the theater's Wi-Fi. The surer way is to stop listing productions on the front page, so that only those who are given a form's link can use it.
+2. **Should removing a garment erase it?** Any member of staff can remove one, even if it's flagged or has been altered, and can then delete the sheet with the figures that it was cut from. Instead it could be kept and struck out, or only an admin could remove it.
+3. **May cloth be cut from a figure that's in doubt?** One that was accepted and then sent back is still offered in "Record a cut", with no warning. "Recut" and "Altered" take the newest figure even if it's unchecked or circled, such as a 3 in waist. Sending back a figure that was used, or undoing its acceptance, flags nothing. Each could warn, or be refused, though a cut that can't be recorded is never flagged.
+4. **Should a backup hold working links?** They're saved as they are, so that staff can copy them again, and whoever has a backup can change figures on the live site. If only fingerprints were saved, staff would have to replace a link to pass it on.
+5. **Should a half-filled form outlast its tab?** It survives a reload, but closing the tab loses it. Keeping it would show it to the next person on a shared device.
 
 ## Rules that always hold
 | Who | May |
