@@ -49,7 +49,8 @@ The proofs assume that Stet's store and sign-in work as they say. They say nothi
 - Visitors and members are refused by every staff route, so they can't list sheets' ids or counts either.
 - The wording of a new sheet's refusal doesn't depend on what's on other sheets. It does tell when a production has 300.
 - Each button and field sends what it shows, such as the remedy that was pressed.
-- What Undo takes back. An actor isn't shown that numbers disagree, and a link still works after a year.
+- That accepting, sending back and recording a cut aren't wrongly refused, and what Undo takes back.
+- An actor isn't shown that numbers disagree, and a link still works after a year.
 - Out-of-date screens, several people acting at once, lost replies, crashes and restarts.
 - A link doesn't show what was typed under another link in the same browser (src/privacy.tests).
 - Mail, accounts, and all that the page shows.
