@@ -4,15 +4,13 @@ import test_tabs { BrowserTab, css }
 import server/scenarios { anonymous, kill, start, wait }
 import ../share/lengths { Unit, centimeters, inches }
 import ../share/measures { Entry }
-import ./account { signed_in }
 import ./cast { Received, receive_anns_sheet }
 import ./cutting { cut, garments }
 import ./decisions { accept_lines }
 import ./productions
 import ./main { play }
 import ./review { open_review }
-import ./sample
-import ./contact
+import ./sample { sample_sheet }
 import ./actors
 
 // ## Against a plain model of the cloth
@@ -107,17 +105,7 @@ test "every list and count of flags follows the cloth, whatever is measured and 
 
 // Priya's doublet and breeches were cut to a waist of 27½ in, which is now 29 in.
 fn leave_doublet_and_alter_breeches() -> (Received, BrowserTab) {
-  designer = signed_in("admin")
-  production_id = designer.send(Server.sample.load())
-  rows = designer.send(Server.cast.list(production_id)).rows
-  id = rows.first_where(row => row.name == "Priya Raman")?.id else panic("she's in the sample")
-  priya = Received {
-    designer,
-    production_id,
-    id,
-    link: designer.send(Server.contact.details(id)).link,
-  }
-
+  priya = sample_sheet("Priya Raman")
   tab = open_review(priya)
   tab.click("Left as cut: Doublet")
   tab.click("Altered: Breeches")

@@ -1,11 +1,13 @@
 // What a link shows in a browser that someone else has used. The proofs stop at the server.
 import calls { Seen }
+import test_server { every_time }
 import test_tabs { open_tab }
 import server/scenarios { wait }
-import ./actors { send_in }
+import ./actors { on_line, send_in }
 import ./cast { receive_anns_sheet }
 import ./contact
 import ./main { play }
+import ./sample { sample_sheet }
 
 test "a link doesn't show what another actor left unsent in that tab" with scenarios, test_tabs {
   play(() => {
@@ -47,5 +49,28 @@ test "an unsent figure is shown by the link that it was typed under, and at no o
       wait(3s)
       expect tab.screen().contains("31.77") == (address == own)
     }
+  })
+}
+
+test "the public pages don't mention a figure whose reply was lost under a link"
+    with scenarios, test_tabs {
+  play(() => {
+    priya = sample_sheet("Priya Raman")
+    tab = open_tab("/sheet#{priya.link}")
+    tab.click("Correct Waist")
+    tab.type("Waist", "31")
+    tab.set_network(:lost_reply(every_time))
+    tab.click("Send to the wardrobe")
+    wait(90s)
+    tab.set_network(:ok)
+    for address in ["/", "/measure/{priya.production_id}"] {
+      tab.visit(address)
+      tab.reload()
+      wait(3s)
+      expect not tab.screen().contains("sent earlier") and not tab.is_visible("See it")
+    }
+
+    tab.visit("/sheet#{priya.link}")
+    expect tab.texts(on_line(:waist, ".figure")) == ["31 in"]
   })
 }
