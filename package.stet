@@ -14,6 +14,8 @@ limits src/main.stet
 // The sites that the page may load from or send to. It checks each address against this as it runs (stet doc NEEDS, Pages).
 limits site
   may connect to self
+  // These tell of drafts on other screens, and so of what was typed under an actor's link.
+  nobody may use drafts.UnsavedDrafts, drafts.on_other_screens
 
 ui site/
 shared share/  // Both the server and the page may import these files, so anyone can read them.
