@@ -33,6 +33,7 @@ Each is a harm that the rules below allow, and that SPEC.md doesn't settle. Deci
 13. A link changes only its own sheet, and no reply or refusal that it gets depends on another.
 14. Each figure is saved under its own measurement, with the length and unit that were sent.
 15. Clearing a flag records the remedy that was pressed and the length that was seen. That record is never rewritten, and goes only if its garment is removed.
+16. A public page says nothing of what was typed or sent under a link, and never leads to one. Only sending in a sheet does, to that sheet's own.
 
 ## Other rules
 - Nobody joins by themselves. Staff invite people, and an admin gives them a role.

@@ -52,7 +52,7 @@ The proofs assume that Stet's store and sign-in work as they say. They say nothi
 - That accepting, sending back and recording a cut aren't wrongly refused, and what Undo takes back.
 - An actor isn't shown that numbers disagree, and a link still works after a year.
 - Out-of-date screens, several people acting at once, lost replies, crashes and restarts.
-- A link doesn't show what was typed under another link in the same browser (src/privacy.tests).
+- What was typed or sent under a link isn't shown by another link in the same browser, or mentioned on a public page (src/privacy.tests).
 - Mail, accounts, and all that the page shows.
 
 The public form limits how much it stores, but not how fast. If it draws junk, close the production and delete those sheets. Links are saved as they are, so that staff can copy them again, and so a backup holds working links.

@@ -109,6 +109,10 @@ test "a form that was open as its production closed says so, and keeps what was 
       "This production is no longer taking sheets. Please contact the wardrobe."
     )
     expect tab.has_text(css("body"), "30 1/4")
+    tab.reload()
+    expect tab.is_visible("Your name: Ann") and tab.is_visible("Waist: 30 1/4")
+    tab.click("Discard")
+    expect not tab.has_text(css("body"), "30 1/4")
   })
 }
 

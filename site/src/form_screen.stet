@@ -15,7 +15,7 @@ import ./units { UnitSwitch }
 view Home() at "/" in Tabletop {
   live open = await Server.actors.open_productions()
 
-  <drafts.UnsavedDrafts/>
+  <UnsentSheets path="/"/>
   if @open is [only] {
     <SheetForm key={only.id} production={only}/>
   } else {
@@ -36,7 +36,7 @@ view Home() at "/" in Tabletop {
 view ProductionForm(id: Text) at "/measure/{id}" in Tabletop {
   live open = await Server.actors.open_productions()
 
-  <drafts.UnsavedDrafts/>
+  <UnsentSheets path="/measure/{id}"/>
   if @open.first_where(it => it.id == id) is some(production) {
     <SheetForm key={id} production={production}/>
   } else {
@@ -53,6 +53,18 @@ view Notice(title: Str, children: view()) {
     <header><h1>{title}</h1></header>
     <div class="preamble stack">children()</div>
   </article>
+}
+
+// What was typed at this address, if its form has gone. `drafts.UnsavedDrafts` would also tell of
+// what was sent under an actor's link.
+view UnsentSheets(path: Str) {
+  for unsent in drafts.all if unsent.path == path and not unsent.has_form key unsent.id {
+    <section class="card stack">
+      <p>"You typed this earlier, and it may not have been saved."</p>
+      for i, field in unsent.unshown key i { <p>"{field.label}: {field.text}"</p> }
+      <div><button on.click={drafts.discard(unsent)}>"Discard"</button></div>
+    </section>
+  }
 }
 
 data FilledIn { actor: Actor, answers: List<Answer> }

@@ -5,16 +5,22 @@ import ../../src/actors
 import ./actors_copy { ActorsCopy, UnsentAnswers }
 import ./layout { Tabletop }
 
+// The address of the link that this page has opened, if any.
+var opened_at: Text? = none
+
+// Any other address gets a fresh page, or else this link's toasts, errors and unsent typing would
+// be shown over it.
+task start_afresh {
+  run while @opened_at is some(address) and address != router.url
+
+  Nav.reload()
+}
+
 view OwnSheetScreen() at "/sheet" in Tabletop {
   var link = router.fragment()
   live found = Server.actors.own_sheet(@link)
 
-  // Another link gets a fresh page, or else Stet would quote this one's unsent typing over it.
-  task start_afresh {
-    run while router.fragment() != @link
-
-    Nav.reload()
-  }
+  task note_address { @opened_at = router.url }
 
   <title>"Your measurement sheet"</title>
   if @found.failure is some(error) and error.kind is :not_found {
