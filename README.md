@@ -1,11 +1,11 @@
 # Cast Measurement Sheets
 
-Actors send their measurements on a public form. The costume designer sees the doubtful numbers circled, accepts the sound ones, and sends the rest back to each actor's private link. She records what each garment was cut from, and a later correction flags it. NOTES.md has the rules and the open questions.
+Actors send their measurements on a form that needs only its address. The costume designer sees the doubtful numbers circled, accepts the sound ones, and sends the rest back to each actor's private link. She records what each garment was cut from, and a later correction flags it. NOTES.md has the rules and the open questions.
 
 ## Trying it
     ADMIN_EMAIL=you@example.com ADMIN_PASSWORD=a-long-password stet run --watch
 
-Sign in at http://127.0.0.1:8081/wardrobe, and press "Load the sample" or add a production. The actors' form is then at http://127.0.0.1:8081. Invite your crew as staff, under People. `stet run` prints the mail that it would send. Close the sample when you're done with it, so that actors aren't offered it.
+Sign in at http://127.0.0.1:8081/wardrobe, and press "Load the sample" or add a production. Its "Copy the form's link" gives the address to send to the cast, since the front page names no production. Invite your crew as staff, under People. `stet run` prints the mail that it would send.
 
 That and the tests need Node 22.15 or later. To check everything, run `stet prove --thorough` and `stet test --thorough --scripts`.
 
@@ -16,7 +16,8 @@ The proofs assume that Stet's store and sign-in work as they say. They say nothi
 - Looking inside a saved sheet takes its link, or someone signed in as staff or an admin. Looking inside a garment or a note takes staff or an admin. The compiler checks that there's no other way in, apart from the store's rules and indexes in src/state.stet. This doesn't cover rows' ids and counts, or what's done with a copy once it has been read.
 - A link always opens the sheet whose link it is, and never another.
 - The reply to a new sheet is just a newly made link. That links are random isn't proved.
-- When a link is opened, or figures are sent by it, neither the reply nor a refusal depends on any other sheet, or on any note or garment. Nor does the public list of productions depend on any of those.
+- When a link is opened, or figures are sent by it, neither the reply nor a refusal depends on any other sheet or production, or on any note or garment.
+- A form's address gets the title and due date of its own production, if that's open, and the reply depends on nothing else. A closed one and an unknown one get the same reply.
 
 **Every change that the server can make** (src/state.stet). These are also checked as each change is saved. They don't vouch for what an earlier release did.
 - No figure on a sheet is ever changed or dropped, and that includes its unit. Only a whole sheet can be deleted, and not while it has a garment.
@@ -47,7 +48,8 @@ The proofs assume that Stet's store and sign-in work as they say. They say nothi
 
 ## What's only tested
 - Visitors and members are refused by every staff route, so they can't list sheets' ids or counts either.
-- The wording of a new sheet's refusal doesn't depend on what's on other sheets. It does tell when a production has 300.
+- The wording of a new sheet's refusal doesn't depend on what's on other sheets, and is the same for a closed production as for an unknown one. It does tell when a production has 300.
+- The front page is sent no production.
 - Each button and field sends what it shows, such as the remedy that was pressed.
 - That accepting, sending back and recording a cut aren't wrongly refused, and what Undo takes back.
 - An actor isn't shown that numbers disagree, and a link still works after a year.
@@ -55,7 +57,7 @@ The proofs assume that Stet's store and sign-in work as they say. They say nothi
 - What was typed or sent under a link isn't shown by another link in the same browser, or mentioned on a public page (src/privacy.tests).
 - Mail, accounts, and all that the page shows.
 
-The public form limits how much it stores, but not how fast. If it draws junk, close the production and delete those sheets. Links are saved as they are, so that staff can copy them again, and so a backup holds working links.
+Nothing public lists productions, and a form's address has 72 random bits. But whoever has the address can still fill that production's 300 sheets in a second, so give it only to the cast. It can't be replaced, and it shows in request logs. If a form draws junk, close the production and delete those sheets. Links are saved as they are, so that staff can copy them again, and so a backup holds working links.
 
 ## Finding your way
 - share/ has lengths and the list of measurements, which both sides use.

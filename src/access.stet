@@ -64,8 +64,10 @@ pub fn notes_on(db: State, staff: Staff, sheet_id: Str) -> List<(Text, Note)> {
 
 // ## Without an account
 
-pub fn open_productions(db: State) -> List<(Text, Production)> {
-  db.productions.all().to_list().filter(((_, saved)) => saved.is_open)
+// The production that a form's address is for. Its id can't be guessed, and only staff are told it.
+pub fn open_production(db: State, id: Str) -> Production? {
+  found = try db.productions.get(id)
+  if found.is_open { found } else { none }
 }
 
 // The one sheet that a link opens, and its id.

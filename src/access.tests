@@ -8,6 +8,7 @@ import ./main { play }
 import ./people { invited }
 import ./cast
 import ./contact
+import ./productions
 import ./review
 import ./decisions
 
@@ -18,8 +19,8 @@ test "each route keeps users apart" with scenarios {
   access_test.run(play, set_up_users, [
     :shared("/_calls/account/join"),
     :shared("/_calls/reset/*"),
-    :shared("/_calls/actors/open_productions"),
     :shared("/_calls/actors/send_sheet"),
+    :shared_input("/_calls/actors/open_production", "production_id"),
     :shared_input("/_calls/actors/*", "link"),
   ])
 }
@@ -73,6 +74,28 @@ test "no visitor, member or other actor can tell what's on an actor's sheet" wit
   })
 }
 
+// Outsiders are handed the secret production's id, which is its form's address. So this one is
+// closed, and privacy.stet proves that a form or a link gives away no other open one.
+test "no visitor, member or actor can tell a closed production from none at all" with scenarios {
+  set_time_limit(5m)
+  two_worlds.run(play, worlds => {
+    (admin, actor, member) = (signed_in("admin"), anonymous(), joined("cy"))
+    hamlet = add_production(admin)
+    our_town = productions.Details { title: "Our Town", due: none, is_open: false }
+    _ = worlds.secretly(
+      owner: admin,
+      outsiders: [actor, member],
+      () => admin.post_call(Server.productions.add(our_town)),
+    )
+
+    _ = actor.send(Server.actors.open_production(hamlet))
+    link =
+      actor.send(Server.actors.send_sheet(hamlet, in_inches([(:waist, "30")]), actor_named("Ann")))
+    actor.send(Server.actors.add_figures(link, in_inches([(:hips, "41")])))
+    _ = actor.send(Server.actors.own_sheet(link))
+  })
+}
+
 // List what a lower role may use after `except`, so that a route that's added later is refused too.
 const only_for_admins = """
   /_calls/people/* except /_calls/people/list /_calls/people/invite /_calls/people/withdraw
@@ -87,6 +110,7 @@ fn set_up_users(name: Str) -> Customer {
   ((clerk, _), (leaver, leaver_id)) =
     (invited("clerk-{name}", :staff), invited("left-{name}", :staff))
   production_id = add_production(admin)
+  _ = user.send(Server.actors.open_production(production_id))
   link = user.send(
     Server.actors.send_sheet(production_id, in_inches([(:waist, "30")]), actor_named(name))
   )

@@ -16,7 +16,7 @@ import ./state { State }
 const max_sheets_per_production = 300
 const max_figures_per_line = 10
 
-pub data OpenProduction { key id: Text, title: Text, due: time.Date? }
+pub data OpenProduction { id: Text, title: Text, due: time.Date? }
 pub data Actor { name: ActorName, part: Part, email: Email?, remarks: Remark }
 
 // `message` is what the wardrobe said when it sent the line back.
@@ -24,9 +24,17 @@ pub data OwnLine { key measure: Measure, length: Length?, status: Status, messag
 
 pub data OwnSheet { production: Text, name: Text, part: Text, lines: List<OwnLine> }
 
-export query open_productions(db: State) -> List<OpenProduction> by anyone {
-  access.open_productions(db)
-    .map(((id, open)) => OpenProduction { id, title: open.title, due: open.due })
+// Returns none for a closed production and an unknown one alike.
+export query open_production(db: State, production_id: Text) -> OpenProduction? by anyone {
+  claim succeeds
+    and if db.productions.row(production_id) is some(saved) and saved.is_open {
+      result == OpenProduction { id: production_id, title: saved.title, due: saved.due }
+    } else {
+      result is none
+    }
+
+  open = try access.open_production(db, production_id)
+  OpenProduction { id: production_id, title: open.title, due: open.due }
 }
 
 // Returns the new sheet's link.

@@ -103,7 +103,7 @@ test "a late sheet is taken until the production is closed, and its link outlast
     close_production(signed_in("admin"))
     expect send_in(hamlet, "Bo", [(:waist, "36")]) fails e
       and e.message.contains("no longer taking")
-    expect anonymous().send(Server.actors.open_productions()).is_empty()
+    expect anonymous().send(Server.actors.open_production(hamlet)) is none
     expect own_line(link, :waist).status is :unchecked
   })
 }

@@ -12,8 +12,7 @@ import ./productions
 import ./review { open_review }
 
 fn form_with_name() -> BrowserTab {
-  _ = add_production(signed_in("admin"))
-  tab = open_tab("/")
+  tab = open_tab("/measure/{add_production(signed_in("admin"))}")
   tab.type("Your name", "Ann")
   tab
 }
@@ -90,8 +89,9 @@ test "the form explains each mistake, and Enter doesn't send it" with scenarios,
     tab.click("Send to the wardrobe")
     expect tab.is_visible("Waist on line 6 can't be read.") and tab.value("Waist") == "thirty"
     tab.type("Waist", "30")
+    form_address = tab.address()
     tab.press_in("Waist", "enter")
-    expect tab.is_focused("Hips") and tab.address() == "/"
+    expect tab.is_focused("Hips") and tab.address() == form_address
     tab.type("Your name", " ")
     tab.click("Send to the wardrobe")
     expect tab.is_visible("Enter your name, in up to 80 characters.")
@@ -120,31 +120,28 @@ test "a half-filled form is still there after a second production opens" with sc
   play(() => {
     tab = form_with_name()
     tab.type("Waist", "30")
+    hamlets_form = tab.address()
     tab.hide()
-    _ = add_production(signed_in("admin"), title: "Our Town")
+    our_town = add_production(signed_in("admin"), title: "Our Town")
     wait(5m)
     tab.show()
     wait(3s)
-    tab.click("Our Town")
-    expect tab.value("Waist") == ""
+    tab.visit("/measure/{our_town}")
+    expect tab.value("Waist") == "" and not tab.screen().contains("Ann")
     tab.click("centimeters")
-    tab.back()
-    tab.click("Hamlet")
+    tab.visit(hamlets_form)
     expect tab.value("Your name") == "Ann" and tab.value("Waist") == "30"
     tab.click("Send to the wardrobe")
     expect own_line(link_in(tab), :waist).length == inches("30")
   })
 }
 
-test "an actor chooses among the open productions, and is told if they're late"
+test "an actor sees their own production's due date, and is told if they're late"
     with scenarios, test_tabs {
   play(() => {
-    tab = open_tab("/")
-    expect tab.is_visible("The wardrobe isn't collecting measurements just now.")
-    for title in ["Hamlet", "Our Town"] { _ = add_production(signed_in("admin"), title: title) }
+    ids = ["Hamlet", "Our Town"].map(title => add_production(signed_in("admin"), title: title))
     wait(24h)
-    tab.reload()
-    tab.click("Our Town")
+    tab = open_tab("/measure/{ids[1]}")
     expect tab.texts(css("h1")) == ["Our Town"]
       and tab.is_visible("Please send this by Mar 2, 2027.")
     wait(24h)

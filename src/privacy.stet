@@ -18,12 +18,18 @@ pub fn link_hides_staff_records(edit db: State, other: State, link: Text) -> Pro
   proof_only(identical(before, after))
 }
 
-// Two stores have the same productions, and the same sheet for this link, if it has one. Every
-// other sheet, and all the notes, garments and names, may differ or be missing.
+// Two stores have the same sheet for this link, if it has one, and the same production for that.
+// Every other sheet and production, and all the notes, garments and names, may differ or be
+// missing.
 spec fn look_alike_to(link: Text, one: State, other: State) -> Bool {
-  identical(one.productions, other.productions) and every id: Text {
+  every id: Text {
     if one.saved_sheet(id)?.link == link or other.saved_sheet(id)?.link == link {
       identical(one.saved_sheet(id), other.saved_sheet(id))
+        and one.saved_sheet(id) is some(own)
+        and identical(
+          one.productions.row(own.production_id),
+          other.productions.row(own.production_id),
+        )
     }
   }
 }
@@ -53,12 +59,17 @@ pub fn sending_figures_hides_the_rest(
   proof_only(not were_alike or (identical(first, second) and look_alike_to(link, one, other)))
 }
 
-pub fn the_public_list_hides_sheets(one: State, other: State) -> ProofOnly<Bool> fails nothing {
+// Two stores have the same production at this address, or neither has an open one there. All else
+// may differ.
+pub fn opening_a_form_hides_the_rest(one: State, other: State, id: Text) -> ProofOnly<Bool>
+    fails nothing {
   claim result
 
-  first = outcome(() => actors.open_productions(one))
-  second = outcome(() => actors.open_productions(other))
-  proof_only(not identical(one.productions, other.productions) or identical(first, second))
+  spec look_alike = identical(one.productions.row(id), other.productions.row(id))
+    or (one.productions.row(id)?.is_open != true and other.productions.row(id)?.is_open != true)
+  first = outcome(() => actors.open_production(one, id))
+  second = outcome(() => actors.open_production(other, id))
+  proof_only(not look_alike or identical(first, second))
 }
 
 // A refusal could give something away too, so it's compared as a reply is.

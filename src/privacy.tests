@@ -43,7 +43,8 @@ test "an unsent figure is shown by the link that it was typed under, and at no o
     }
 
     is_reloaded = each(false, true)
-    for address in [own[..], "/sheet#{bo}", "/sheet#wrong", "/sheet", "/", own[..]] {
+    form = "/measure/{ann.production_id}"
+    for address in [own[..], "/sheet#{bo}", "/sheet#wrong", "/sheet", "/", form[..], own[..]] {
       tab.visit(address)
       if is_reloaded { tab.reload() }
       wait(3s)

@@ -28,7 +28,7 @@ view ErrorPage(error: CallError) at else in Layout {
     } else {
       <h1>{error.message}</h1>
       <p class="row">
-        <a href="/">"Go to the measurement form"</a><a href="/wardrobe">"Go to the wardrobe"</a>
+        <a href="/">"Go to the front page"</a><a href="/wardrobe">"Go to the wardrobe"</a>
       </p>
     }
   </main>

@@ -11,33 +11,18 @@ import ./layout { Field, Tabletop }
 import ./ruled_sheet { Question, RuledSection }
 import ./units { UnitSwitch }
 
-// If just one production is open, there's nothing to choose.
 view Home() at "/" in Tabletop {
-  live open = await Server.actors.open_productions()
-
-  <UnsentSheets path="/"/>
-  if @open is [only] {
-    <SheetForm key={only.id} production={only}/>
-  } else {
-    <Notice title="Cast measurement sheets">
-      if @open.is_empty() {
-        <p>"The wardrobe isn't collecting measurements just now."</p>
-      } else {
-        <p>"Which production are you in?"</p>
-        for production in @open {
-          <a class="button" href="/measure/{production.id}">{production.title}</a>
-        }
-      }
-    </Notice>
-  }
+  <Notice title="Cast measurement sheets">
+    <p>"To send your measurements, ask the wardrobe for the form's link."</p>
+  </Notice>
   <a class="staff-link screen-only" href="/wardrobe">"Wardrobe staff sign in here"</a>
 }
 
 view ProductionForm(id: Text) at "/measure/{id}" in Tabletop {
-  live open = await Server.actors.open_productions()
+  live open = await Server.actors.open_production(id)
 
   <UnsentSheets path="/measure/{id}"/>
-  if @open.first_where(it => it.id == id) is some(production) {
+  if @open is some(production) {
     <SheetForm key={id} production={production}/>
   } else {
     <Notice title="This production isn't taking sheets">
@@ -100,7 +85,7 @@ view SheetForm(production: OpenProduction) {
         autocomplete="email"
       />
     </div>
-    // The slash gives the form the same draft at both of its addresses.
+    // The slash also finds a draft that was begun when the front page had this form.
     <div class="autosave"><drafts.Autosave name="/sheet {production.id}"/></div>
     for section in Section.all {
       <RuledSection section={section}>

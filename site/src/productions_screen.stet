@@ -16,7 +16,7 @@ view ProductionsScreen() at "/wardrobe" in Workroom {
   <header>
     <hgroup>
       <h1>"Productions"</h1>
-      <p>"Actors can send a sheet for any production that's open."</p>
+      <p>"Actors need the link to an open production's form."</p>
     </hgroup>
     if @may_load_sample {
       <button on.click={await load_sample()}>"Load the sample"</button>
@@ -26,7 +26,7 @@ view ProductionsScreen() at "/wardrobe" in Workroom {
     </button>
   </header>
   if @listed.is_empty() {
-    <p class="empty">"There are no productions yet. Add one, and its form opens to the cast."</p>
+    <p class="empty">"There are no productions yet. Add one, and send the cast its form's link."</p>
   }
   <ul class="productions">
     for entry in @listed { <ProductionCard listed={entry}/> }

@@ -9,7 +9,7 @@ pub view SignInForm() {
 
   <div class="card stack sign-in">
     <h1>"Wardrobe staff"</h1>
-    <p class="muted">"Actors need no account. " <a href="/" rel="external">"Go to the form"</a></p>
+    <p class="muted">"Actors need no account. Ask the wardrobe for the form's link."</p>
     if @is_joining {
       <JoinForm/>
     } else {
