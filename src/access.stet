@@ -44,11 +44,11 @@ pub fn sheets_in(db: State, staff: Staff, production_id: Str) -> List<(Text, She
 
 pub fn garment(db: State, staff: Staff, sheet_id: Str, id: Str) -> Garment {
   stored =
-    db.garments.get((sheet_id, id)) else fail calls.not_found("That garment has been removed.")
+    db.garments.get((sheet_id, id)) else fail calls.not_found("That garment can't be found.")
   stored.read(reader_for(staff, sheet_id)) else panic("a garment's owner is its sheet")
 }
 
-// A sheet's garments and their ids, oldest first.
+// A sheet's garments and their ids, oldest first, including those that are struck out.
 pub fn garments_of(db: State, staff: Staff, sheet_id: Str) -> List<(Text, Garment)> {
   db.garments.all().under(sheet_id).keys().map(((_, id)) => (id, garment(db, staff, sheet_id, id)))
 }

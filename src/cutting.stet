@@ -6,7 +6,8 @@ import ../share/measures { Entry, Measure }
 import ./access
 import ./account
 import ./garment {
-  Flag, Garment, GarmentName, Remedy, Settlement, UsedFigure, settling_clears_flags,
+  Flag, Garment, GarmentName, Remedy, Settlement, Striking, Stroke, UsedFigure,
+  settling_clears_flags,
 }
 import ./roles { Role }
 import ./sheet { Figure, Sheet }
@@ -20,6 +21,8 @@ pub data ShownSettlement {
   at: Moment,
 }
 
+pub data ShownStriking { stroke: Stroke, made_by: Text, at: Moment }
+
 pub data ShownGarment {
   key id: Text,
   sheet_id: Text,
@@ -30,15 +33,18 @@ pub data ShownGarment {
   cut_at: Moment,
   flags: List<Flag>,
   settlements: List<ShownSettlement>,
+  strikings: List<ShownStriking>,
+  is_struck_out: Bool,
 }
 
 export query for_sheet(staff: Staff, db: State, id: Text) -> List<ShownGarment> {
-  shown_garments(db, staff, id, access.sheet(db, staff, id))
+  shown_garments(db, staff, id, access.sheet(db, staff, id)).sorted_by(it => it.is_struck_out)
 }
 
 export query for_production(staff: Staff, db: State, id: Text) -> List<ShownGarment> {
   access.sheets_in(db, staff, id)
     .flat_map(((sheet_id, sheet)) => shown_garments(db, staff, sheet_id, sheet))
+    .filter(it => not it.is_struck_out)
 }
 
 fn shown_garments(db: State, staff: Staff, sheet_id: Str, sheet: Sheet) -> List<ShownGarment> {
@@ -63,12 +69,19 @@ fn shown_garment(
     cut_at: garment.cut_at,
     flags: garment.flags(sheet),
     settlements: garment.settlements.map(settlement => shown_settlement(db, settlement)),
+    strikings: garment.strikings.map(striking => shown_striking(db, striking)),
+    is_struck_out: garment.is_struck_out(),
   }
 }
 
 fn shown_settlement(db: State, settlement: Settlement) -> ShownSettlement {
   Settlement { measure, length, remedy, settled_by, at } = settlement
   ShownSettlement { measure, length, remedy, settled_by: account.name_of(db, settled_by), at }
+}
+
+fn shown_striking(db: State, striking: Striking) -> ShownStriking {
+  Striking { stroke, made_by, at } = striking
+  ShownStriking { stroke, made_by: account.name_of(db, made_by), at }
 }
 
 // `numbers` says which figures were used. A cut may be recorded after one of them has been
@@ -142,6 +155,7 @@ export mutation settle(
     (old db).saved_garment(sheet_id, id) is some(earlier)
       and db.saved_garment(sheet_id, id) is some(later)
       and later.cut_from == earlier.cut_from
+      and later.strikings == earlier.strikings
       and later.settlements == earlier.settlements + as_settled(seen.value, remedy, staff.id, now)
   }
 
@@ -189,15 +203,33 @@ spec fn as_settled(flags: [Flag], remedy: Remedy, settled_by: Text, at: Moment) 
   flags.map(flag => Settlement { measure: flag.measure, length: flag.now, remedy, settled_by, at })
 }
 
-// For a garment that was recorded by mistake. The figures stay on the sheet.
-export mutation remove(
+// Strikes out a garment that was recorded by mistake, or puts it back. What was seen has its whole
+// record, so a late request can't undo a newer one.
+export mutation strike(
   staff: Staff,
   edit db: State,
+  now: Now,
   sheet_id: Text,
   id: Text,
   seen: Seen<ShownGarment>,
+  stroke: Stroke,
 ) {
-  garment = access.garment(db, staff, sheet_id, id)
+  // It adds one line to the record, and changes nothing else about any garment.
+  claim if succeeds {
+    (old db).saved_garment(sheet_id, id) is some(earlier)
+      and db.saved_garment(sheet_id, id) is some(later)
+      and later.strikings == earlier.strikings + [Striking { stroke, made_by: staff.id, at: now }]
+      and later.is_struck_out() == (stroke is :struck_out)
+      and identical(later, Garment { ..earlier, strikings: later.strikings })
+      and db.garments.differs_only_at(old db.garments, (sheet_id, id))
+  }
+
+  var garment = access.garment(db, staff, sheet_id, id)
   seen.check_unchanged(shown_garment(db, sheet_id, access.sheet(db, staff, sheet_id), id, garment))
-  db.garments.remove((sheet_id, id))
+  if garment.is_struck_out() == (stroke is :struck_out) {
+    fail calls.invalid("That has already been done.")
+  }
+
+  garment.strikings.push(Striking { stroke, made_by: staff.id, at: now })
+  db.save_garment(sheet_id, id, garment)
 }

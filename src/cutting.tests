@@ -10,6 +10,7 @@ import ./decisions { accept_lines, seen_lines }
 import ./main { play }
 import ./people { invited }
 import ./review { open_review }
+import ./sample { sample_sheet }
 
 pub fn cut(ann: Received, name: Str, measures: [Measure]) {
   numbers = seen_lines(ann, measures).value.filter_map(line => line.figure)
@@ -22,6 +23,18 @@ pub fn garments(ann: Received) -> List<ShownGarment> {
 
 fn flagged(ann: Received) -> List<Text> {
   garments(ann).filter(it => not it.flags.is_empty()).map(it => it.name)
+}
+
+fn struck_out(ann: Received) -> List<Text> {
+  garments(ann).filter(it => it.is_struck_out).map(it => it.name)
+}
+
+pub fn garment_named(ann: Received, name: Str) -> ShownGarment {
+  garments(ann).first_where(it => it.name == name) else panic("it has been cut")
+}
+
+pub fn strike_as_seen(ann: Received, garment: ShownGarment, stroke: Stroke) {
+  ann.designer.send(Server.cutting.strike(ann.id, garment.id, Seen.of(garment), stroke))
 }
 
 // Ann's waist is 30 inches, and her hips are 40.
@@ -271,6 +284,7 @@ test "a slow Remove doesn't erase an alteration that was recorded meanwhile"
     settle_as_seen(ann, garments(ann)[0])
     wait(20s)
     expect garments(ann).map(it => it.settlements.size) == [1, 0, 0]
+    expect struck_out(ann).is_empty()
   })
 }
 
@@ -291,9 +305,118 @@ test "whatever happens to a garment while Remove is on its way stops it, until t
 
     tab.set_network(:ok)
     wait(20s)
-    expect garments(ann).size == 3
+    expect garments(ann).size == 3 and struck_out(ann).is_empty()
     tab.click("Remove Skirt")
     tab.click("Remove it")
-    expect garments(ann).map(it => it.name) == ["Belt", "Bustle"]
+    expect struck_out(ann) == ["Skirt"]
+  })
+}
+
+// ## Striking out
+
+test "a removed garment stays on its sheet and counts for nothing, even after a restart"
+    with scenarios, test_tabs {
+  play(() => {
+    tab = open_review(sample_sheet("Priya Raman"))
+    tab.click("Remove Doublet")
+    tab.click("Remove it")
+    if each(false, true) {
+      kill()
+      start([])
+      tab.reload()
+    }
+
+    expect tab.texts(css(".garment h3")) == ["Breeches", "Page's cap", "Doublet"]
+    expect tab.texts(css(".struck-out .cut-from dd")) == ["34 in", "27½ in", "22 in"]
+    expect tab.texts(css(".struck-out .badge, .struck-out .flag, .struck-out button"))
+      == ["Struck out", "Put back"]
+    expect tab.is_visible("Cut from a figure that has since been corrected: Breeches")
+    expect tab.texts(css(".history li"))[1]
+      == "27½ in from Priya Raman, Feb 23, 2027 · used for Breeches"
+    tab.click("Twelfth Night (sample)")
+    expect tab.texts(css(".stats dd"))[3] == "1" and tab.is_visible("1 flagged")
+    tab.click("Garments")
+    expect tab.texts(css(".garment h3")) == ["Breeches", "Mourning gown", "Page's cap"]
+    tab.click("Productions")
+    expect tab.is_visible("1 garment flagged")
+  })
+}
+
+test "a garment that's put back is flagged by what came in meanwhile, and its card has the story"
+    with scenarios, test_tabs {
+  play(() => {
+    (priya, (cutter, _)) = (sample_sheet("Priya Raman"), invited("cutter", :staff))
+    strike_as_seen(priya, garment_named(priya, "Doublet"), :struck_out)
+    priya.designer.send(Server.review.add_figures(priya.id, in_inches([(:waist, "30")])))
+    wait(24h)
+    tab = cutter.open_tab("/wardrobe/sheets/{priya.id}")
+    tab.click("Put back Doublet")
+    expect tab.texts(css(".garment:first-child :is(h3, .settlement, .flag)")) == [
+      "Doublet",
+      "Struck out (Admin, Mar 1, 2027)",
+      "Put back (cutter, Mar 2, 2027)",
+      "Waist has gone from 27½ in to 30 in.",
+    ]
+
+    tab.click("Twelfth Night (sample)")
+    expect tab.texts(css(".stats dd"))[3] == "2"
+    tab.click("Priya Raman")
+    tab.click("Left as cut: Doublet")
+    tab.click("Remove Doublet")
+    tab.click("Remove it")
+    expect tab.texts(css(".struck-out .settlement"))[1..] == [
+      "Put back (cutter, Mar 2, 2027)",
+      "Left as cut for waist 30 in (cutter, Mar 2, 2027)",
+      "Struck out (cutter, Mar 2, 2027)",
+    ]
+  })
+}
+
+test "a garment that's struck out takes no remedy" with scenarios {
+  play(() => {
+    ann = with_three_garments()
+    send_corrections(ann.link, [(:waist, "32")])
+    as_flagged = garment_named(ann, "Skirt")
+    strike_as_seen(ann, as_flagged, :struck_out)
+    expect settle_as_seen(ann, as_flagged) fails e and e.code == "changed_elsewhere"
+    expect settle_as_seen(ann, garment_named(ann, "Skirt")) fails e
+      and e.message == "This garment isn't flagged."
+  })
+}
+
+test "an old screen can't strike out or put back, even if the garment is again as it was"
+    with scenarios {
+  play(() => {
+    ann = with_three_garments()
+    as_cut = garment_named(ann, "Belt")
+    expect strike_as_seen(ann, as_cut, :put_back) fails e and e.kind is :invalid
+    strike_as_seen(ann, as_cut, :struck_out)
+    as_struck = garment_named(ann, "Belt")
+    expect strike_as_seen(ann, as_struck, :struck_out) fails e and e.kind is :invalid
+    strike_as_seen(ann, as_struck, :put_back)
+    expect strike_as_seen(ann, as_cut, :struck_out) fails e and e.code == "changed_elsewhere"
+    strike_as_seen(ann, garment_named(ann, "Belt"), :struck_out)
+    expect strike_as_seen(ann, as_struck, :put_back) fails e and e.code == "changed_elsewhere"
+    expect garment_named(ann, "Belt").strikings.map(it => it.stroke)
+      == [:struck_out, :put_back, :struck_out]
+  })
+}
+
+test "of two people who strike out or put back at once, just one is recorded" with scenarios {
+  play(() => {
+    (ann, (cutter, _)) = (with_three_garments(), invited("cutter", :staff))
+    for stroke in Stroke.all {
+      belt = garment_named(ann, "Belt")
+      call = Server.cutting.strike(ann.id, belt.id, Seen.of(belt), stroke)
+      replies = tasks.map_index(2, i => if i == 0 {
+        ann.designer.post_call(call)
+      } else {
+        cutter.post_call(call)
+      })
+
+      expect replies.count(reply => reply.status() == 200) == 1
+    }
+
+    expect garment_named(ann, "Belt").strikings.map(it => it.stroke) == [:struck_out, :put_back]
   })
 }

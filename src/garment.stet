@@ -21,13 +21,21 @@ pub data Settlement {
   at: Moment,
 }
 
+pub type Stroke = struck_out | put_back
+
+// One striking out, or one putting back.
+pub data Striking { stroke: Stroke, made_by: Text, at: Moment }
+
 pub data Garment {
   name: GarmentName,
   cut_from: List<UsedFigure>,
   cut_by: Text,
   cut_at: Moment,
   settlements: List<Settlement> = [],
+  strikings: List<Striking> = [],
 }
+
+pub fn Garment.is_struck_out(self) -> Bool { @strikings.last()?.stroke == :struck_out }
 
 pub data Flag { measure: Measure, made_to: Length, now: Length }
 
@@ -41,6 +49,7 @@ fn Garment.made_to(self, used: UsedFigure) -> Length {
 }
 
 fn Garment.flag(self, sheet: Sheet, used: UsedFigure) -> Flag? {
+  if @is_struck_out() { return none }
   (made_to, now) = (@made_to(used), try sheet.length(used.measure))
   if now.nanometers() == made_to.nanometers() { return none }
   is_left = @settlements.last_where(it => it.measure == used.measure) is some(last)
@@ -80,7 +89,8 @@ pub fn Garment.flags(self, sheet: Sheet) -> List<Flag> {
 }
 
 spec fn Garment.needs_flag(self, sheet: Sheet, used: UsedFigure) -> Bool {
-  sheet.length(used.measure) is some(now)
+  not @is_struck_out()
+    and sheet.length(used.measure) is some(now)
     and now.nanometers() != @made_to(used).nanometers()
     and not @was_last_left_for(used.measure, now)
 }
@@ -117,7 +127,8 @@ pub proof fn settling_clears_flags(
 ) {
   spec flags = before.flags(sheet)
 
-  require after.cut_from == before.cut_from and after.settlements == before.settlements + done
+  require after.cut_from == before.cut_from and after.strikings == before.strikings
+  require after.settlements == before.settlements + done
   require done.size == flags.size and every i in 0..done.size {
     done[i].measure == flags[i].measure and done[i].length == flags[i].now
   }
@@ -136,13 +147,22 @@ proof fn settling_clears_a_flag(
   sheet: Sheet,
   used: UsedFigure,
 ) {
-  require after.settlements == before.settlements + done
+  require after.settlements == before.settlements + done and after.strikings == before.strikings
   require every it in done { sheet.length(it.measure) == it.length }
   require if before.needs_flag(sheet, used) {
     any it in done { it.measure == used.measure }
   }
 
   claim not after.needs_flag(sheet, used)
+}
+
+// However often it was struck out, and whatever was corrected meanwhile.
+pub proof fn putting_back_misses_no_flag(put_back: Garment, never_struck: Garment, sheet: Sheet) {
+  require put_back.strikings.last()?.stroke == :put_back and never_struck.strikings.is_empty()
+  require put_back.cut_from == never_struck.cut_from
+  require put_back.settlements == never_struck.settlements
+
+  claim put_back.flags(sheet) == never_struck.flags(sheet)
 }
 
 // The harm to rule out is a garment that goes on being sewn to a figure that has just been
@@ -155,7 +175,8 @@ pub fn a_correction_flags(
 ) -> Bool {
   claim result or garment.was_last_left_for(used.measure, correction.length)
 
-  is_affected = garment.cut_from.has(used)
+  is_affected = not garment.is_struck_out()
+    and garment.cut_from.has(used)
     and correction.measure == used.measure
     and correction.length.nanometers() != garment.made_to(used).nanometers()
   sheet.add_figure(correction)

@@ -5,7 +5,7 @@ import server/scenarios { anonymous, kill, start, wait }
 import ../share/lengths { Unit, centimeters, inches }
 import ../share/measures { Entry }
 import ./cast { Received, receive_anns_sheet }
-import ./cutting { cut, garments }
+import ./cutting { cut, garment_named, garments, strike_as_seen }
 import ./decisions { accept_lines }
 import ./productions
 import ./main { play }
@@ -20,8 +20,16 @@ type Line = waist | hips
 // There are few lengths, so that a figure often goes back to an earlier one.
 type Growth = none_at_all | a_hair | an_inch
 
-// A new figure comes in, and then staff may say what they did about each garment.
-data Round { line: Line, growth: Growth, unit: Unit, skirt: Remedy?, belt: Remedy? }
+// A new figure comes in, and then staff may say what they did about each garment. The belt may
+// spend the round struck out.
+data Round {
+  line: Line,
+  growth: Growth,
+  unit: Unit,
+  skirt: Remedy?,
+  belt: Remedy?,
+  is_belt_out: Bool,
+}
 
 // A scene is only run a few times, so each history has to be long.
 type Rounds = List<Round> where it.size == 40
@@ -51,14 +59,17 @@ fn Round.entry(self) -> Entry {
   Entry { measure, length: Length { thousandths, unit: @unit } }
 }
 
-fn expect_flags(ann: Received, model: [List<Seam>]) {
-  expected = model.map(seams => {
+// The model's cloth knows nothing of striking out, which only hides the belt for a while.
+fn expect_flags(ann: Received, model: [List<Seam>], is_belt_out: Bool) {
+  var expected = model.map(seams => {
     seams
       .filter(it => it.is_flagged())
       .map(it => Flag { measure: it.measure, made_to: it.cloth, now: it.actor })
   })
 
+  if is_belt_out { expected[1].clear() }
   expect garments(ann).map(it => it.flags) == expected
+  if is_belt_out { expected.truncate(1) }
   expect ann.designer.send(Server.cutting.for_production(ann.production_id)).map(it => it.flags)
     == expected
   flagged = expected.count(flags => not flags.is_empty())
@@ -78,6 +89,11 @@ test "every list and count of flags follows the cloth, whatever is measured and 
     hips = Seam { measure: :hips, cloth: inches("40"), actor: inches("40") }
     var model: List<List<Seam>> = [[waist, hips], [waist]]
     for round in rounds {
+      belt = garment_named(ann, "Belt")
+      if belt.is_struck_out != round.is_belt_out {
+        strike_as_seen(ann, belt, if round.is_belt_out { :struck_out } else { :put_back })
+      }
+
       entry = round.entry()
       ann.designer.send(Server.review.add_figures(ann.id, [entry]))
       for edit seams in model {
@@ -86,7 +102,7 @@ test "every list and count of flags follows the cloth, whatever is measured and 
         }
       }
 
-      expect_flags(ann, model)
+      expect_flags(ann, model, round.is_belt_out)
       for i, shown in garments(ann) {
         remedy = [round.skirt, round.belt][i] else continue
         if shown.flags.is_empty() { continue }
@@ -96,7 +112,7 @@ test "every list and count of flags follows the cloth, whatever is measured and 
         }
       }
 
-      expect_flags(ann, model)
+      expect_flags(ann, model, round.is_belt_out)
     }
   })
 }

@@ -14,7 +14,7 @@ import ./state { State }
 // All that a decision about a line depends on. `figure` is the number of its newest.
 pub data Standing { measure: Measure, figure: Int?, status: Status, is_circled: Bool }
 
-// `used_for` names the garments that were cut from it.
+// `used_for` names the garments that were cut from it, and aren't struck out.
 pub data ShownFigure {
   key number: Int,
   length: Length,
@@ -39,7 +39,7 @@ pub data WardrobeCopy {
 
 export query open(staff: Staff, db: State, id: Text) -> WardrobeCopy {
   sheet = access.sheet(db, staff, id)
-  garments = access.garments_of(db, staff, id).map(((_, garment)) => garment)
+  garments = access.garments_of(db, staff, id).map(((_, garment)) => garment).filter(it => not it.is_struck_out())
   WardrobeCopy {
     production_id: sheet.production_id,
     production: db.title_of(sheet.production_id),

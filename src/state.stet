@@ -177,8 +177,10 @@ pub State is saved_state.Stored {
       reader = private_rows.read_as(key.0)
       row = new_row else return true
       later = row.read(reader) else return false
-      earlier = old_row?.read(reader) else return later.settlements.is_empty()
+      earlier = old_row?.read(reader)
+        else return later.settlements.is_empty() and later.strikings.is_empty()
       later.settlements.starts_with(earlier.settlements)
+        and later.strikings.starts_with(earlier.strikings)
     })
 
     kept_records =
@@ -222,6 +224,7 @@ pub spec fn State.only_adds_true_cuts(self, before: State) -> Bool {
         and @garments.row(key)?.read(private_rows.read_as(key.0)) is some(added)
         and @sheets.row(key.0)?.read(private_rows.read_as(key.0)) is some(source)
         and may_cut_from(source, added.cut_from)
-        and added.settlements.is_empty())
+        and added.settlements.is_empty()
+        and added.strikings.is_empty())
   }
 }

@@ -3,7 +3,7 @@
 import email { Email }
 import ../share/lengths { inches }
 import ../share/measures { Measure }
-import ./garment { Remedy, Settlement }
+import ./garment { Remedy, Settlement, Striking, Stroke }
 import ./sheet { correct, sheet_with }
 
 const staff = Role.staff.rank()
@@ -30,8 +30,13 @@ fn belt_after(done: [(Remedy, Str)]) -> Garment {
   Garment { ..belt(), settlements }
 }
 
+fn belt_with(strokes: [Stroke], made_by: Str = "dee") -> Garment {
+  strikings = strokes.map(stroke => Striking { stroke, made_by, at: Moment.epoch() })
+  Garment { ..belt(), strikings }
+}
+
 // Returns whether the rules let `user_id` make this edit to a State that has Ann's sheet, and one
-// of Cy's that two belts were cut from. One of those has been altered.
+// of Cy's that two belts were cut from. One of those has been altered. Di's one belt is struck out.
 fn is_allowed(user_id: Str, role: Int = 0, make_edit: fn(edit State)) -> Bool {
   var before = State {}
   before.productions.insert("hamlet", Production { title: "Hamlet", due: none, is_open: true })
@@ -39,6 +44,8 @@ fn is_allowed(user_id: Str, role: Int = 0, make_edit: fn(edit State)) -> Bool {
   before.save_sheet("cy", Sheet { ..anns_sheet(), link: "cy's" })
   before.save_garment("cy", "belt", belt())
   before.save_garment("cy", "altered", belt_after([(:altered, "31")]))
+  before.save_sheet("di", Sheet { ..anns_sheet(), link: "di's" })
+  before.save_garment("di", "belt", belt_with([:struck_out]))
   var after = copy before, tx = saved_state.fake_tx(user_id, Moment.epoch(), role)
   make_edit(edit after)
   saved_state.run_rules(before, after, edit tx)
@@ -128,6 +135,17 @@ test "a garment's record starts empty, and is only added to" {
   expect not may_save_record("altered", [(:left_as_cut, "31")])
   expect not may_save_record("altered", [(:altered, "30")])
   expect not may_save_record("altered", [(:recut, "30"), (:altered, "31")])
+}
+
+fn may_save_for_di(id: Str, garment: Garment) -> Bool {
+  is_allowed("dee", staff, current => current.save_garment("di", id, garment))
+}
+
+test "a striking out is never taken off the record" {
+  expect may_save_for_di("belt", belt_with([:struck_out, :put_back]))
+  expect not may_save_for_di("belt", belt_with([]))
+  expect not may_save_for_di("belt", belt_with([:struck_out], made_by: "bo"))
+  expect not may_save_for_di("new", belt_with([:struck_out]))
 }
 
 test "a sheet that has garments isn't deleted" {

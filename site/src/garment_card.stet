@@ -5,7 +5,7 @@ import locale
 import widgets/dialog
 import ../../share/lengths
 import ../../src/cutting { ShownGarment }
-import ../../src/garment { Flag, Remedy }
+import ../../src/garment { Flag, Remedy, Stroke }
 import ./units
 
 table label(remedy: Remedy) -> Str {
@@ -14,35 +14,48 @@ table label(remedy: Remedy) -> Str {
   :left_as_cut => "Left as cut"
 }
 
+table stroke_label(stroke: Stroke) -> Str {
+  :struck_out => "Struck out"
+  :put_back   => "Put back"
+}
+
 pub view GarmentCard(shown: ShownGarment, names_actor: Bool = false) {
   live decision = calls.deciding_on(shown.flags)
-  live removal = calls.deciding_on(shown)
+  live striking = calls.deciding_on(shown)
 
   fn remove() {
-    detail = "Only do this if it was recorded by mistake. Corrections will no longer flag it."
+    detail = "It stays on the sheet, struck out. Corrections won't flag it unless it's put back."
     if await dialog.confirm(
       "Remove {shown.name}?",
       detail: detail,
       accept: "Remove it",
       is_destructive: true,
     ) {
-      await Server.cutting.remove(shown.sheet_id, shown.id, @removal.seen)
+      await Server.cutting.strike(shown.sheet_id, shown.id, @striking.seen, :struck_out)
     }
   }
 
-  <li class="garment stack" class.flagged={not shown.flags.is_empty()} tabindex="-1">
+  fn put_back() {
+    await Server.cutting.strike(shown.sheet_id, shown.id, @striking.seen, :put_back)
+  }
+
+  <li class="garment stack" class.flagged={not shown.flags.is_empty()} class.struck-out={shown.is_struck_out} tabindex="-1">
     <div class="row">
       <h3>{shown.name}</h3>
       if not shown.flags.is_empty() {
         <span class="badge danger"><Icon name={icons.flag}/>"Flagged"</span>
       }
-      <button
-        class="small ghost icon screen-only"
-        aria-label="Remove {shown.name}"
-        on.click={await remove()}
-      >
-        <Icon name={icons.x}/>
-      </button>
+      if shown.is_struck_out {
+        <span class="badge">"Struck out"</span>
+      } else {
+        <button
+          class="small ghost icon screen-only"
+          aria-label="Remove {shown.name}"
+          on.click={await remove()}
+        >
+          <Icon name={icons.x}/>
+        </button>
+      }
     </div>
     if names_actor {
       <a href="/wardrobe/sheets/{shown.sheet_id}">{shown.actor}</a>
@@ -54,11 +67,13 @@ pub view GarmentCard(shown: ShownGarment, names_actor: Bool = false) {
         <dd>{used.length.shown_in(units.chosen)}</dd>
       }
     </dl>
-    for i, done in shown.settlements key i {
-      <small class="settlement muted">
-        "{label(done.remedy)} for {done.measure.label.lower_ascii()} {done.length.shown_in(units.chosen)} "
-        "({done.settled_by}, {locale.moment_date(done.at)})"
-      </small>
+    <Record shown={shown}/>
+    if shown.is_struck_out {
+      <div class="row screen-only">
+        <button class="small" aria-label="Put back {shown.name}" on.click={await put_back()}>
+          "Put back"
+        </button>
+      </div>
     }
     for flag in shown.flags key flag.measure {
       <FlagNote flag={flag}/>
@@ -78,6 +93,19 @@ pub view GarmentCard(shown: ShownGarment, names_actor: Bool = false) {
       </div>
     }
   </li>
+}
+
+// All that has been done since it was cut, oldest first.
+view Record(shown: ShownGarment) {
+  remedies = shown.settlements.map(it => {
+    figure = "{it.measure.label.lower_ascii()} {it.length.shown_in(units.chosen)}"
+    (it.at, it.settled_by, "{label(it.remedy)} for {figure}")
+  })
+  strokes = shown.strikings.map(it => (it.at, it.made_by, "{stroke_label(it.stroke)}"))
+
+  for i, (at, who, what) in (remedies + strokes).sorted_by(it => it.0) key i {
+    <small class="settlement muted">"{what} ({who}, {locale.moment_date(at)})"</small>
+  }
 }
 
 view FlagNote(flag: Flag) {
