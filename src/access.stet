@@ -43,14 +43,24 @@ pub fn sheets_in(db: State, staff: Staff, production_id: Str) -> List<(Text, She
 }
 
 pub fn garment(db: State, staff: Staff, sheet_id: Str, id: Str) -> Garment {
-  stored =
-    db.garments.get((sheet_id, id)) else fail calls.not_found("That garment can't be found.")
+  stored = db.garments.get((sheet_id, id)) else fail calls.not_found("That garment can't be found.")
   stored.read(reader_for(staff, sheet_id)) else panic("a garment's owner is its sheet")
 }
 
 // A sheet's garments and their ids, oldest first, including those that are struck out.
 pub fn garments_of(db: State, staff: Staff, sheet_id: Str) -> List<(Text, Garment)> {
   db.garments.all().under(sheet_id).keys().map(((_, id)) => (id, garment(db, staff, sheet_id, id)))
+}
+
+// Why this member of staff can't delete a sheet, or none if they can.
+pub fn refusal_to_delete(db: State, staff: Staff, sheet_id: Str) -> calls.CallError? {
+  garments = garments_of(db, staff, sheet_id)
+  if garments.any(((_, it)) => not it.is_struck_out()) {
+    return calls.invalid("Garments were cut from this sheet, so it has to be kept.")
+  }
+
+  if garments.is_empty() or staff.role >= Role.admin.rank() { return none }
+  calls.forbidden("Only an admin can delete a sheet that has struck-out garments.")
 }
 
 // A sheet's notes and their ids, oldest first.

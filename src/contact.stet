@@ -7,21 +7,34 @@ import ./retake_mail
 import ./sheet { Sheet }
 import ./state { State, database }
 
-// The last two are here so that nobody deletes a figure or a note that they haven't seen.
-pub data Contact { name: Text, email: Text?, link: Text, figure_count: Int, note_ids: List<Text> }
+// `strikings` counts its strikings out and puttings back. Nothing else can change without those.
+pub data StruckGarment { name: Text, strikings: Int }
 
-fn Contact.new(db: State, id: Str, sheet: Sheet) -> Contact {
+// The last three are here so that nobody deletes a figure, a note or a garment unseen.
+pub data Contact {
+  name: Text,
+  email: Text?,
+  link: Text,
+  figure_count: Int,
+  note_ids: List<Text>,
+  struck_out: List<StruckGarment>,
+}
+
+fn Contact.new(db: State, staff: Staff, id: Str, sheet: Sheet) -> Contact {
   Contact {
     name: sheet.name,
     email: sheet.email.map(address => "{address}"),
     link: sheet.link,
     figure_count: sheet.figures.size,
     note_ids: db.notes.all().under(id).keys().map(key => key.1),
+    struck_out: access.garments_of(db, staff, id)
+      .filter(((_, it)) => it.is_struck_out())
+      .map(((_, it)) => StruckGarment { name: it.name, strikings: it.strikings.size }),
   }
 }
 
 export query details(staff: Staff, db: State, id: Text) -> Contact {
-  Contact(db, id, access.sheet(db, staff, id))
+  Contact(db, staff, id, access.sheet(db, staff, id))
 }
 
 export query can_mail(_: Staff) -> Bool { retake_mail.is_set_up() }
@@ -40,7 +53,7 @@ export mutation replace_link(
   seen: Seen<Contact>,
 ) {
   var sheet = access.sheet(db, staff, id)
-  seen.check_unchanged(Contact(db, id, sheet))
+  seen.check_unchanged(Contact(db, staff, id, sheet))
   sheet.link = links.new()
   db.save_sheet(id, sheet)
   retake_mail.queue(edit tx, id, sheet.link)
@@ -49,19 +62,21 @@ export mutation replace_link(
 // For an address that isn't the actor's. It may have been mailed the link, so that's replaced too.
 export mutation remove_email(staff: Staff, edit db: State, id: Text, seen: Seen<Contact>) {
   var sheet = access.sheet(db, staff, id)
-  seen.check_unchanged(Contact(db, id, sheet))
+  seen.check_unchanged(Contact(db, staff, id, sheet))
   sheet.email = none
   sheet.link = links.new()
   db.save_sheet(id, sheet)
 }
 
+export query may_delete(staff: Staff, db: State, id: Text) -> Bool {
+  access.refusal_to_delete(db, staff, id) is none
+}
+
 // For junk, or a sheet that was sent twice.
 export mutation delete_sheet(staff: Staff, edit db: State, id: Text, seen: Seen<Contact>) {
-  seen.check_unchanged(Contact(db, id, access.sheet(db, staff, id)))
-  if db.garments.count_under(id) > 0 {
-    fail calls.invalid("Garments were cut from this sheet, so it has to be kept.")
-  }
-
+  seen.check_unchanged(Contact(db, staff, id, access.sheet(db, staff, id)))
+  if access.refusal_to_delete(db, staff, id) is some(refusal) { fail refusal }
+  for key in db.garments.all().under(id).keys() { db.garments.remove(key) }
   for key in db.notes.all().under(id).keys() { db.notes.remove(key) }
   db.sheets.remove(id)
 }

@@ -1,11 +1,14 @@
 import test_tabs { css }
-import server/scenarios { checkpoint, last_as_reply, wait }
+import server/scenarios { TestClient, checkpoint, last_as_reply, wait }
 import ./actors { in_inches, own_line, send_corrections }
-import ./cast { receive_anns_sheet }
+import ./cast { Received, receive_anns_sheet }
+import ./cutting { cut, garment_named, garments, strike_as_seen }
 import ./decisions { send_lines_back }
 import ./main { play }
 import ./review { open_review }
 import ./notes
+import ./people { invited }
+import ./sample { sample_sheet }
 
 test "a replaced link stops working, and the new one opens the same sheet"
     with scenarios, test_tabs {
@@ -122,5 +125,88 @@ test "whatever is added while Delete is on its way stops it, until that has been
     tab.click("Delete this sheet")
     tab.click("Delete it")
     expect ann.designer.send(listing).rows.is_empty()
+  })
+}
+
+// ## A sheet whose garments are struck out
+
+fn delete_as(caller: TestClient, sheet: Received) {
+  seen = Seen.of(caller.send(Server.contact.details(sheet.id)))
+  caller.send(Server.contact.delete_sheet(sheet.id, seen))
+}
+
+fn strike(sheet: Received, name: Str) {
+  strike_as_seen(sheet, garment_named(sheet, name), :struck_out)
+}
+
+test "only an admin deletes a sheet whose garments are all struck out, and is warned of them"
+    with scenarios, test_tabs {
+  play(() => {
+    (helene, (cutter, _)) = (sample_sheet("Hélène Duval"), invited("cutter", :staff))
+    tab = open_review(helene)
+    expect not tab.is_visible("Delete this sheet")
+    expect delete_as(helene.designer, helene) fails e and e.message.contains("has to be kept")
+
+    cutters_tab = cutter.open_tab("/wardrobe/sheets/{helene.id}")
+    cutters_tab.click("Remove Mourning gown")
+    cutters_tab.click("Remove it")
+    expect not cutters_tab.is_visible("Delete this sheet")
+    expect delete_as(cutter, helene) fails e and e.kind is :forbidden
+
+    tab.reload()
+    tab.click("Delete this sheet")
+    expect tab.is_visible(
+      "This can't be undone. Its struck-out garments will go too, with their records: Mourning gown."
+    )
+    tab.click("Delete it")
+    expect tab.texts(css("tbody a"))
+      == ["Gus Lindqvist", "June Park", "Marcus Bell", "Priya Raman", "Tom Okafor"]
+    tab.click("Garments")
+    expect tab.texts(css(".garment h3")) == ["Doublet", "Breeches", "Page's cap"]
+  })
+}
+
+test "one garment that isn't struck out keeps its sheet, even from an admin" with scenarios {
+  play(() => {
+    priya = sample_sheet("Priya Raman")
+    for garment in garments(priya) { strike(priya, garment.name) }
+    strike_as_seen(priya, garments(priya)[each(0..3)], :put_back)
+    expect delete_as(priya.designer, priya) fails e and e.message.contains("has to be kept")
+  })
+}
+
+test "staff who aren't admins can delete a sheet that has no garments" with scenarios, test_tabs {
+  play(() => {
+    ann = receive_anns_sheet()
+    tab = invited("cutter", :staff).0.open_tab("/wardrobe/sheets/{ann.id}")
+    tab.click("Delete this sheet")
+    expect tab.is_visible("This can't be undone.")
+    tab.click("Delete it")
+    expect own_line(ann.link, :waist) fails e and e.kind is :not_found
+  })
+}
+
+type Meanwhile = put_back | put_back_and_struck_again | another_cut_and_struck
+
+test "an admin's Delete doesn't erase a garment or a record that they weren't warned of"
+    with scenarios, test_tabs {
+  play(() => {
+    helene = sample_sheet("Hélène Duval")
+    strike(helene, "Mourning gown")
+    tab = open_review(helene)
+    tab.click("Delete this sheet")
+    tab.set_network(:late_request(5s))
+    tab.click("Delete it")
+    meanwhile = each(Meanwhile.all)
+    if meanwhile is :another_cut_and_struck {
+      cut(helene, "Veil", [:head])
+      strike(helene, "Veil")
+    } else {
+      strike_as_seen(helene, garments(helene)[0], :put_back)
+      if meanwhile is :put_back_and_struck_again { strike(helene, "Mourning gown") }
+    }
+
+    wait(20s)
+    expect garments(helene)[0].name == "Mourning gown"
   })
 }

@@ -187,6 +187,18 @@ pub State is saved_state.Stored {
       tx.keeps_rule("a garment's record starts empty, and is only added to", records_only_grow)
     proved require kept_records
 
+    garments_stay = garments.all_changes(before.garments, (key, old_row, new_row) => {
+      if new_row is not none { return true }
+      earlier = old_row?.read(private_rows.read_as(key.0)) else return true
+      earlier.is_struck_out() and tx.role >= Role.admin.rank() and not sheets.has(key.0)
+    })
+
+    kept_garments = tx.keeps_rule(
+      "only an admin erases a garment, once it's struck out, with its sheet",
+      garments_stay,
+    )
+    proved require kept_garments
+
     cut_sheets_stay = sheets.all_changes(before.sheets, (id, _, new_row) => {
       new_row is not none or garments.count_under(id) == 0
     })

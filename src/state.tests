@@ -7,6 +7,7 @@ import ./garment { Remedy, Settlement, Striking, Stroke }
 import ./sheet { correct, sheet_with }
 
 const staff = Role.staff.rank()
+const admin = Role.admin.rank()
 
 // Her waist has been accepted, and her hips haven't.
 fn anns_sheet() -> Sheet {
@@ -113,7 +114,8 @@ test "only staff change a garment" {
   role = each(0, staff)
   expect is_allowed("dee", role, current => current.add_garment("ann", "new", belt()))
     == (role == staff)
-  expect is_allowed("dee", role, current => current.garments.remove(("cy", "belt")))
+  struck = belt_with([:struck_out])
+  expect is_allowed("dee", role, current => current.save_garment("cy", "belt", struck))
     == (role == staff)
 }
 
@@ -148,8 +150,23 @@ test "a striking out is never taken off the record" {
   expect not may_save_for_di("new", belt_with([:struck_out]))
 }
 
+fn may_erase(role: Int, sheet_id: Str, with_sheet: Bool) -> Bool {
+  is_allowed("dee", role, current => {
+    for key in current.garments.all().under(sheet_id).keys() { current.garments.remove(key) }
+    if with_sheet { current.sheets.remove(sheet_id) }
+  })
+}
+
+test "only an admin erases a garment, once it's struck out, with its sheet" {
+  role = each(0, staff, admin)
+  expect may_erase(role, "di", true) == (role == admin)
+  expect not may_erase(role, "di", false)
+  expect not may_erase(role, "cy", each(false, true))
+}
+
 test "a sheet that has garments isn't deleted" {
-  expect not is_allowed("dee", staff, current => current.sheets.remove("cy"))
+  id = each("cy", "di")
+  expect not is_allowed("dee", each(staff, admin), current => current.sheets.remove(id))
 }
 
 test "only staff change a note" {

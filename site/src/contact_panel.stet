@@ -39,9 +39,15 @@ pub view ContactPanel(
   }
 
   fn delete_sheet() {
+    var detail = "This can't be undone."
+    if not actor.struck_out.is_empty() {
+      names = actor.struck_out.map(it => it.name).join(", ")
+      detail.add(" Its struck-out garments will go too, with their records: {names}.")
+    }
+
     if await dialog.confirm(
       "Delete {actor.name}'s sheet?",
-      detail: "This can't be undone.",
+      detail: detail,
       accept: "Delete it",
       is_destructive: true,
     ) {

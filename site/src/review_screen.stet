@@ -19,6 +19,7 @@ view ReviewScreen(id: Text) at "/wardrobe/sheets/{id}" in Workroom {
   live garments = await Server.cutting.for_sheet(id)
   live written = await Server.notes.list(id)
   live actor = await Server.contact.details(id)
+  live may_delete = await Server.contact.may_delete(id)
   live can_mail = await Server.contact.can_mail()
   live is_mail_stuck = await Server.contact.is_mail_stuck(id)
   live standings = @sheet.lines.map(line => line.standing)
@@ -78,7 +79,7 @@ view ReviewScreen(id: Text) at "/wardrobe/sheets/{id}" in Workroom {
         production_id={@sheet.production_id}
         actor={@actor}
         can_mail={@can_mail}
-        may_delete={@garments.is_empty()}
+        may_delete={@may_delete}
       />
     </aside>
   </div>
