@@ -32,6 +32,7 @@ pub data ShownGarment {
   cut_by: Text,
   cut_at: Moment,
   flags: List<Flag>,
+  out_for_retake: List<Measure>,
   settlements: List<ShownSettlement>,
   strikings: List<ShownStriking>,
   is_struck_out: Bool,
@@ -68,6 +69,7 @@ fn shown_garment(
     cut_by: account.name_of(db, garment.cut_by),
     cut_at: garment.cut_at,
     flags: garment.flags(sheet),
+    out_for_retake: garment.out_for_retake(sheet),
     settlements: garment.settlements.map(settlement => shown_settlement(db, settlement)),
     strikings: garment.strikings.map(striking => shown_striking(db, striking)),
     is_struck_out: garment.is_struck_out(),

@@ -6,7 +6,7 @@ import ./account { joined }
 import ./actors { in_inches, send_corrections, send_in }
 import ./cast { Received, receive_anns_sheet }
 import ./contact
-import ./decisions { accept_lines, seen_lines }
+import ./decisions { accept_lines, seen_lines, send_lines_back }
 import ./main { play }
 import ./people { invited }
 import ./review { open_review }
@@ -418,5 +418,51 @@ test "of two people who strike out or put back at once, just one is recorded" wi
     }
 
     expect garment_named(ann, "Belt").strikings.map(it => it.stroke) == [:struck_out, :put_back]
+  })
+}
+
+// ## Figures that are in doubt
+
+test "a garment warns of a retake without being flagged, and another can still be cut"
+    with scenarios, test_tabs {
+  play(() => {
+    (helene, warning) = (sample_sheet("Hélène Duval"), "Waist is out for a retake.")
+    send_lines_back(helene, [:waist, :head])
+    tab = open_review(helene)
+    expect tab.texts(css(".garment :is(h3, .alert, .flag)")) == ["Mourning gown", warning]
+    tab.click("Twelfth Night (sample)")
+    expect tab.texts(css(".stats dd"))[3] == "2"
+    tab.click("Garments")
+    expect tab.texts(css(".garment :is(h3, .alert)"))
+      == ["Doublet", "Breeches", "Mourning gown", warning, "Page's cap"]
+
+    tab.click("Hélène Duval")
+    tab.click("Record a cut")
+    expect tab.texts(css(".choices .badge")) == ["sent back", "sent back"]
+    tab.type("Garment", "Skirt")
+    tab.click("Waist sent back ≈ 29⅛ in")
+    tab.click("Record it")
+    expect tab.texts(css(".garment :is(h3, .alert, .flag)"))
+      == ["Mourning gown", warning, "Skirt", warning]
+
+    as_before = Entry { measure: :waist, length: centimeters("74") }
+    anonymous().send(Server.actors.add_figures(helene.link, [as_before]))
+    wait(3s)
+    expect tab.texts(css(".garment :is(h3, .alert, .flag)")) == ["Mourning gown", "Skirt"]
+  })
+}
+
+test "a sent-back line's earlier figures are marked too, but a struck-out garment isn't"
+    with scenarios, test_tabs {
+  play(() => {
+    priya = sample_sheet("Priya Raman")
+    send_lines_back(priya, [:waist])
+    strike_as_seen(priya, garment_named(priya, "Doublet"), :struck_out)
+    tab = open_review(priya)
+    expect tab.texts(css(".garment :is(h3, .alert)"))
+      == ["Breeches", "Waist is out for a retake.", "Page's cap", "Doublet"]
+    tab.click("Record a cut")
+    expect tab.is_disabled("Waist sent back 29 in")
+    expect tab.is_enabled("Waist (earlier) sent back 27½ in")
   })
 }

@@ -88,6 +88,19 @@ pub fn Garment.flags(self, sheet: Sheet) -> List<Flag> {
   @cut_from.filter_map(used => @flag(sheet, used))
 }
 
+// The measurements that it was cut from, and that have been sent back. These aren't flags.
+pub fn Garment.out_for_retake(self, sheet: Sheet) -> List<Measure> {
+  claim every measure: Measure {
+    result.has(measure)
+      == (not @is_struck_out()
+        and sheet.retakes.has(measure)
+        and any used in @cut_from { used.measure == measure })
+  }
+
+  if @is_struck_out() { return [] }
+  @cut_from.map(used => used.measure).filter(measure => sheet.status(measure) is :sent_back)
+}
+
 spec fn Garment.needs_flag(self, sheet: Sheet, used: UsedFigure) -> Bool {
   not @is_struck_out()
     and sheet.length(used.measure) is some(now)

@@ -78,6 +78,9 @@ pub view GarmentCard(shown: ShownGarment, names_actor: Bool = false) {
     for flag in shown.flags key flag.measure {
       <FlagNote flag={flag}/>
     }
+    for measure in shown.out_for_retake {
+      <p class="alert warning">"{measure.label} is out for a retake."</p>
+    }
     if not shown.flags.is_empty() {
       <div class="row screen-only">
         <small class="prompt muted">"Clear the flag by saying what was done:"</small>

@@ -51,6 +51,7 @@ view CutDialog(id: Str, lines: [Line], on.close) {
                 measure={line.standing.measure}
                 figure={figure}
                 is_earlier={age > 0}
+                is_sent_back={line.standing.status is :sent_back}
                 ticked={edit @ticked}
               />
             }
@@ -70,6 +71,7 @@ view Choice(
   measure: Measure,
   figure: ShownFigure,
   is_earlier: Bool,
+  is_sent_back: Bool,
   edit ticked: Map<Measure, Int>,
 ) {
   live is_ticked = @ticked.get(measure) == figure.number
@@ -85,6 +87,7 @@ view Choice(
     />
     <span>
       "{measure.label} " if is_earlier { "(earlier) " }
+      if is_sent_back { <span class="badge warning">"sent back"</span> " " }
     </span>
     <i>{figure.length.shown_in(units.chosen)}</i>
   </label>
