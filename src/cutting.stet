@@ -5,6 +5,7 @@ import ../share/lengths { Length }
 import ../share/measures { Entry, Measure }
 import ./access
 import ./account
+import ./doubts
 import ./garment {
   Flag, Garment, GarmentName, Remedy, Settlement, Striking, Stroke, UsedFigure,
   settling_clears_flags,
@@ -140,6 +141,41 @@ fn figures_to_cut_from(sheet: Sheet, numbers: [Int]) -> List<UsedFigure> {
   }
 
   cut_from
+}
+
+// A flag whose line isn't accepted.
+pub data DoubtfulFlag { flag: Flag, is_circled: Bool, is_sent_back: Bool }
+
+// The page asks as a remedy is pressed, since a line can fall into doubt while its flag stays the
+// same.
+export query doubtful_flags(
+  staff: Staff,
+  db: State,
+  sheet_id: Text,
+  id: Text,
+) -> List<DoubtfulFlag> {
+  sheet = access.sheet(db, staff, sheet_id)
+  in_doubt(sheet, access.garment(db, staff, sheet_id, id).flags(sheet))
+}
+
+fn in_doubt(sheet: Sheet, flags: [Flag]) -> List<DoubtfulFlag> {
+  // Cloth never follows a figure that isn't accepted without a question.
+  claim every flag in flags {
+    sheet.status(flag.measure) is :accepted or any asked in result { asked.flag == flag }
+  }
+
+  claim every asked in result {
+    flags.has(asked.flag)
+      and sheet.status(asked.flag.measure) is not :accepted
+      and asked.is_circled == doubts.is_circled(sheet, asked.flag.measure)
+      and asked.is_sent_back == sheet.retakes.has(asked.flag.measure)
+  }
+
+  flags.filter(flag => sheet.status(flag.measure) is not :accepted).map(flag => DoubtfulFlag {
+    flag,
+    is_circled: doubts.is_circled(sheet, flag.measure),
+    is_sent_back: sheet.status(flag.measure) is :sent_back,
+  })
 }
 
 // This settles only the flags that were seen, so it can't hide a correction that has come in since.

@@ -213,6 +213,7 @@ test "the designer records a cut, sees it flagged as a correction comes in, and 
 
     expect tab.is_visible("Cut from a figure that has since been corrected: Skirt")
     tab.click("Recut: Skirt")
+    tab.click("Record it anyway")
     expect not tab.is_visible("Flagged")
     expect tab.texts(css(".settlement")) == ["Recut for waist 31½ in (Admin, Mar 1, 2027)"]
   })
@@ -464,5 +465,108 @@ test "a sent-back line's earlier figures are marked too, but a struck-out garmen
     tab.click("Record a cut")
     expect tab.is_disabled("Waist sent back 29 in")
     expect tab.is_enabled("Waist (earlier) sent back 27½ in")
+  })
+}
+
+test "Recut asks about a circled figure, canceling saves nothing, and Left as cut doesn't ask"
+    with scenarios, test_tabs {
+  play(() => {
+    priya = sample_sheet("Priya Raman")
+    priya.designer.send(Server.review.add_figures(priya.id, in_inches([(:waist, "3")])))
+    (tab, before) = (open_review(priya), garments(priya))
+    tab.click("Recut: Doublet")
+    expect tab.is_visible("Was Doublet recut to a figure that isn't accepted?")
+    expect tab.is_visible("Waist is now 3 in, which is circled.")
+    tab.click("Cancel")
+    expect garments(priya) == before
+    tab.click("Left as cut: Breeches")
+    expect tab.texts(css(".flagged h3, .flag"))
+      == ["Doublet", "Waist has gone from 27½ in to 3 in."]
+  })
+}
+
+test "going ahead clears the flag and accepts nothing, and an accepted figure isn't asked about"
+    with scenarios, test_tabs {
+  play(() => {
+    priya = sample_sheet("Priya Raman")
+    tab = open_review(priya)
+    tab.click("Altered: Breeches")
+    expect tab.is_visible("Waist is now 29 in, which is unchecked.")
+    tab.click("Record it anyway")
+    expect flagged(priya) == ["Doublet"]
+    expect seen_lines(priya, [:waist]).value[0].status is :unchecked
+    tab.click("Accept Waist")
+    tab.click("Altered: Doublet")
+    expect flagged(priya).is_empty()
+  })
+}
+
+test "the question names just the flagged lines that aren't accepted" with scenarios, test_tabs {
+  play(() => {
+    priya = sample_sheet("Priya Raman")
+    cut(priya, "Cloak", [:head, :neck, :hips, :height, :upper_arm])
+    send_corrections(priya.link, [(:head, "22"), (:neck, "34"), (:hips, "38")])
+    accept_lines(priya, [:head])
+    send_lines_back(priya, [:neck, :hips, :height])
+    tab = priya.designer.open_tab("/wardrobe/productions/{priya.production_id}")
+    tab.click("Garments")
+    tab.click("Recut: Cloak")
+    expect tab.is_visible(
+      "Neck is now 34 in, which is circled and sent back. Hips is now 38 in, which is sent back."
+    )
+  })
+}
+
+test "a screen that hasn't heard that a line was sent back still asks" with scenarios, test_tabs {
+  play(() => {
+    priya = sample_sheet("Priya Raman")
+    accept_lines(priya, [:waist])
+    tab = open_review(priya)
+    send_lines_back(priya, [:waist])
+    expect not tab.is_visible("Waist is out for a retake.")
+    tab.click("Recut: Doublet")
+    expect tab.is_visible("Waist is now 29 in, which is sent back.")
+  })
+}
+
+test "going ahead is refused if the flags have changed since the question, and then asks afresh"
+    with scenarios, test_tabs {
+  play(() => {
+    priya = sample_sheet("Priya Raman")
+    tab = open_review(priya)
+    tab.click("Recut: Doublet")
+    send_corrections(priya.link, [(:waist, "3")])
+    has_heard = each(false, true)
+    if has_heard { wait(3s) }
+    expect tab.received_text().contains(`"thousandths":3000,`) == has_heard
+    tab.click("Record it anyway")
+    expect garment_named(priya, "Doublet").settlements.is_empty()
+    expect tab.screen().contains("changed")
+    tab.click("Recut: Doublet")
+    expect tab.is_visible("Waist is now 3 in, which is circled.")
+    tab.click("Record it anyway")
+    expect tab.texts(css(".settlement")) == ["Recut for waist 3 in (Admin, Mar 1, 2027)"]
+  })
+}
+
+test "the question is withdrawn if someone else deals with the garment" with scenarios, test_tabs {
+  play(() => {
+    priya = sample_sheet("Priya Raman")
+    tab = open_review(priya)
+    if each(false, true) {
+      tab.visit("/wardrobe/productions/{priya.production_id}?show=garments")
+    }
+
+    tab.click("Recut: Doublet")
+    doublet = garment_named(priya, "Doublet")
+    if each(false, true) {
+      strike_as_seen(priya, doublet, :struck_out)
+    } else {
+      settle_as_seen(priya, doublet)
+    }
+
+    dealt_with = garments(priya)
+    wait(3s)
+    expect not tab.is_visible("Record it anyway") and garments(priya) == dealt_with
   })
 }

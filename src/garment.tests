@@ -125,6 +125,7 @@ fn leave_doublet_and_alter_breeches() -> (Received, BrowserTab) {
   tab = open_review(priya)
   tab.click("Left as cut: Doublet")
   tab.click("Altered: Breeches")
+  tab.click("Record it anyway")
   expect flags_on(tab).is_empty()
   (priya, tab)
 }
@@ -231,6 +232,7 @@ test "altering a garment for one measurement leaves another as it was cut"
     enter(tab, "Chest", "35")
     expect flags_on(tab) == ["Doublet", "Chest has gone from 34 in to 35 in."]
     tab.click("Altered: Doublet")
+    tab.click("Record it anyway")
     enter(tab, "Waist", "30")
     expect flags_on(tab) == [
       "Doublet", "Waist has gone from 27½ in to 30 in.",

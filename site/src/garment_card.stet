@@ -3,8 +3,8 @@ import calls
 import icons { Icon }
 import locale
 import widgets/dialog
-import ../../share/lengths
-import ../../src/cutting { ShownGarment }
+import ../../share/lengths { Unit }
+import ../../src/cutting { DoubtfulFlag, ShownGarment }
 import ../../src/garment { Flag, Remedy, Stroke }
 import ./units
 
@@ -19,9 +19,39 @@ table stroke_label(stroke: Stroke) -> Str {
   :put_back   => "Put back"
 }
 
+table doubt_label(is_circled: Bool, is_sent_back: Bool) -> Str {
+  true  | true  => "circled and sent back"
+  true  | false => "circled"
+  false | true  => "sent back"
+  false | false => "unchecked"
+}
+
+// The figure reads as it does in the flag.
+fn describe(doubtful: DoubtfulFlag, unit: Unit) -> Text {
+  DoubtfulFlag { flag, is_circled, is_sent_back } = doubtful
+  (_, now) = lengths.show_change(flag.made_to, flag.now, unit)
+  "{flag.measure.label} is now {now}, which is {doubt_label(is_circled, is_sent_back)}."
+}
+
 pub view GarmentCard(shown: ShownGarment, names_actor: Bool = false) {
   live decision = calls.deciding_on(shown.flags)
   live striking = calls.deciding_on(shown)
+
+  fn settle(remedy: Remedy) {
+    // This is taken before asking, so that an answer can't cover a flag that came after the question.
+    seen = copy @decision.seen
+    if remedy is :recut | :altered {
+      doubtful = await Server.cutting.doubtful_flags(shown.sheet_id, shown.id)
+      goes_ahead = doubtful.is_empty() or await dialog.confirm(
+        "Was {shown.name} {label(remedy).lower_ascii()} to a figure that isn't accepted?",
+        detail: doubtful.map(it => describe(it, units.chosen)).join(" "),
+        accept: "Record it anyway",
+      )
+      if not goes_ahead { return }
+    }
+
+    await Server.cutting.settle(shown.sheet_id, shown.id, seen, remedy)
+  }
 
   fn remove() {
     detail = "It stays on the sheet, struck out. Corrections won't flag it unless it's put back."
@@ -88,7 +118,7 @@ pub view GarmentCard(shown: ShownGarment, names_actor: Bool = false) {
           <button
             class="small"
             aria-label="{label(remedy)}: {shown.name}"
-            on.click={await Server.cutting.settle(shown.sheet_id, shown.id, @decision.seen, remedy)}
+            on.click={await settle(remedy)}
           >
             {label(remedy)}
           </button>
