@@ -475,7 +475,7 @@ test "Recut asks about a circled figure, canceling saves nothing, and Left as cu
     priya.designer.send(Server.review.add_figures(priya.id, in_inches([(:waist, "3")])))
     (tab, before) = (open_review(priya), garments(priya))
     tab.click("Recut: Doublet")
-    expect tab.is_visible("Was Doublet recut to a figure that isn't accepted?")
+    expect tab.is_visible("Doublet: recut to a figure that isn't accepted?")
     expect tab.is_visible("Waist is now 3 in, which is circled.")
     tab.click("Cancel")
     expect garments(priya) == before

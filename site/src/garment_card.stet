@@ -43,7 +43,7 @@ pub view GarmentCard(shown: ShownGarment, names_actor: Bool = false) {
     if remedy is :recut | :altered {
       doubtful = await Server.cutting.doubtful_flags(shown.sheet_id, shown.id)
       goes_ahead = doubtful.is_empty() or await dialog.confirm(
-        "Was {shown.name} {label(remedy).lower_ascii()} to a figure that isn't accepted?",
+        "{shown.name}: {label(remedy).lower_ascii()} to a figure that isn't accepted?",
         detail: doubtful.map(it => describe(it, units.chosen)).join(" "),
         accept: "Record it anyway",
       )
