@@ -76,7 +76,7 @@ export query may_delete(staff: Staff, db: State, id: Text) -> Bool {
 export mutation delete_sheet(staff: Staff, edit db: State, id: Text, seen: Seen<Contact>) {
   seen.check_unchanged(Contact(db, staff, id, access.sheet(db, staff, id)))
   if access.refusal_to_delete(db, staff, id) is some(refusal) { fail refusal }
-  for key in db.garments.all().under(id).keys() { db.garments.remove(key) }
+  _ = db.garments.remove_range(:under(id))
   for key in db.notes.all().under(id).keys() { db.notes.remove(key) }
   db.sheets.remove(id)
 }

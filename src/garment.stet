@@ -49,7 +49,6 @@ fn Garment.made_to(self, used: UsedFigure) -> Length {
 }
 
 fn Garment.flag(self, sheet: Sheet, used: UsedFigure) -> Flag? {
-  if @is_struck_out() { return none }
   (made_to, now) = (@made_to(used), try sheet.length(used.measure))
   if now.nanometers() == made_to.nanometers() { return none }
   is_left = @settlements.last_where(it => it.measure == used.measure) is some(last)
@@ -85,6 +84,7 @@ pub fn Garment.flags(self, sheet: Sheet) -> List<Flag> {
       })
   }
 
+  if @is_struck_out() { return [] }
   @cut_from.filter_map(used => @flag(sheet, used))
 }
 
@@ -176,6 +176,17 @@ pub proof fn putting_back_misses_no_flag(put_back: Garment, never_struck: Garmen
   require put_back.settlements == never_struck.settlements
 
   claim put_back.flags(sheet) == never_struck.flags(sheet)
+
+  same_flags_for(put_back.cut_from, put_back, never_struck, sheet)
+}
+
+proof fn same_flags_for(figures: [UsedFigure], one: Garment, other: Garment, sheet: Sheet) {
+  require one.settlements == other.settlements
+
+  claim figures.filter_map(used => one.flag(sheet, used))
+    == figures.filter_map(used => other.flag(sheet, used))
+
+  if figures.size > 0 { same_flags_for(figures[..figures.size - 1], one, other, sheet) }
 }
 
 // The harm to rule out is a garment that goes on being sewn to a figure that has just been
