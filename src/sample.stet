@@ -59,8 +59,6 @@ fn add_garments(staff: Staff, edit db: State, edit tx: Tx, olivia_id: Text, viol
   claim if succeeds { db.only_adds_true_cuts(old db) }
 
   for cut in sample_cast.cuts {
-    invariant db.only_adds_true_cuts(old db)
-
     sheet_id = if cut.part == viola.part { viola_id } else { olivia_id }
     cutting.record(staff, edit db, edit tx, sheet_id, first_figures(cut.measures), cut.garment)
   }
