@@ -1,3 +1,3 @@
 #!/bin/sh
-# Fills a production to its limits on the built server, and checks that staff can still list it.
+# Fills a production to its limits on the built server, and checks that staff can still work on it.
 exec node "$(dirname "$0")/support/full_house.mjs"

@@ -1,4 +1,4 @@
-// Sends 300 sheets, each with ten figures on all twenty lines.
+// Sends 300 sheets, each with ten figures on all twenty lines, and cuts a garment from each.
 import assert from "node:assert/strict";
 import { spawn } from "node:child_process";
 import { once } from "node:events";
@@ -49,6 +49,20 @@ async function sendFullSheet(production_id, name) {
   }
 }
 
+// Cuts from all twenty lines, corrects each, and strikes the garment out and puts it back.
+async function cutAndCorrect(id, cookie) {
+  const standings = (await call("review/open", { id }, cookie)).lines.map((line) => line.standing);
+  await call("decisions/accept", { id, seen: standings }, cookie);
+  await call("cutting/record", { sheet_id: id, numbers: standings.map((it) => it.figure), name: "Robe" }, cookie);
+  await call("review/add_figures", { id, entries: standings.map((it) => entry(it.measure, 1)) }, cookie);
+  for (const stroke of ["struck_out", "put_back"]) await strike(id, stroke, cookie);
+}
+
+async function strike(sheet_id, stroke, cookie) {
+  const [seen] = await call("cutting/for_sheet", { id: sheet_id }, cookie);
+  await call("cutting/strike", { sheet_id, id: seen.id, seen, stroke }, cookie);
+}
+
 try {
   const signedIn = await post("account/sign_in", { email, password });
   const cookie = signedIn.headers.getSetCookie().map((line) => line.split(";")[0]).join("; ");
@@ -62,6 +76,19 @@ try {
   console.log(`Listed ${rows.length} sheets in ${Math.round(performance.now() - started)} ms.`);
   assert.equal(rows.length, 300);
   assert.ok(rows.every((row) => row.circled === 20));
+
+  for (const row of rows) await cutAndCorrect(row.id, cookie);
+  const listing = performance.now();
+  const garments = await call("cutting/for_production", { id: production_id }, cookie);
+  console.log(`Listed ${garments.length} garments in ${Math.round(performance.now() - listing)} ms.`);
+  assert.equal(garments.filter((garment) => garment.flags.length === 20).length, 300);
+
+  const { sheet_id, id } = garments[0];
+  assert.equal((await call("cutting/doubtful_flags", { sheet_id, id }, cookie)).length, 20);
+  await strike(sheet_id, "struck_out", cookie);
+  const seen = await call("contact/details", { id: sheet_id }, cookie);
+  await call("contact/delete_sheet", { id: sheet_id, seen }, cookie);
+  assert.equal((await call("cast/list", { production_id }, cookie)).rows.length, 299);
 } finally {
   server.kill();
   await exited;
