@@ -51,7 +51,7 @@
 - A cut can be recorded late, from an accepted figure that has since been corrected. The garment is then flagged at once.
 - "Record a cut" marks every figure on a line that's sent back, including its earlier ones. An accepted one can still be ticked.
 - While a measurement that a garment was cut from is sent back, its card says that it's out for a retake. That isn't a flag, and changes no count. Undoing an acceptance gives no warning.
-- "Recut" and "Altered" ask first if any of the garment's flagged lines isn't accepted when they're pressed. The question gives each such line's newest figure, and says if it's circled or sent back. Going ahead accepts nothing, and is refused if the flags have changed since it asked. "Left as cut" never asks.
+- "Recut" and "Altered" ask first if any of the garment's flagged lines isn't accepted when they're pressed. The question gives each such line's newest figure, and says if it's circled or sent back. Going ahead accepts nothing, and is refused if the flags have changed since it asked. If they've all gone, the question closes. "Left as cut" never asks.
 - Removing a garment strikes it out. It stays on its sheet, after the others, with no flags, warnings or remedies. It's left out of every count, the production's Garments list and "used for".
 - Striking out and putting back are refused if anything on the garment's card has changed unseen.
 - Staff can delete a sheet that has no garments. If it has only struck-out ones, just an admin is offered that, and is told which will go too. Deleting is stopped if it would erase a figure, a note, a garment or a part of its record that they haven't seen.

@@ -20,10 +20,11 @@ The proofs assume that Stet's store and sign-in work as they say. They say nothi
 - A form's address gets the title and due date of its own production, if that's open, and the reply depends on nothing else. A closed one and an unknown one get the same reply.
 
 **Every change that the server can make** (src/state.stet). These are also checked as each change is saved. They don't vouch for what an earlier release did.
-- No figure on a sheet is ever changed or dropped, and that includes its unit. Only a whole sheet can be deleted, and not while it has a garment.
+- No figure on a sheet is ever changed or dropped, and that includes its unit. Only a whole sheet can be deleted.
+- A garment is only erased once it's struck out, by an admin, along with its sheet. No sheet is deleted without its garments, so one that isn't struck out keeps it.
 - A correction isn't accepted in advance, or by the change that saves it.
-- A garment is recorded only from figures that are on its sheet and have been accepted. For as long as it's recorded, it keeps just those.
-- A garment's record of what was done starts empty, and is only ever added to. It goes only if the whole garment is removed.
+- A garment is recorded only from figures that are on its sheet and have been accepted. It keeps just those, even while it's struck out.
+- A garment's record of remedies, strikings out and puttings back starts empty, and is only ever added to.
 - Only staff accept a figure, send a line back, change a sheet's link or email address, delete a sheet, or change a garment, a note or a production.
 
 **What each request saves** (src/actors.stet, review.stet, decisions.stet and cutting.stet)
@@ -34,10 +35,14 @@ The proofs assume that Stet's store and sign-in work as they say. They say nothi
 - Sending back marks just the lines that were ticked, with the message that was written, and changes nothing else on the sheet.
 - A garment is recorded with just the figures that were ticked.
 - Clearing a garment's flags records the remedy that was sent, who sent it and when, once for each flag that was seen, with that flag's measurement and new length. For staff, it goes through exactly when there are flags and they're still as they were seen. The garment then has none.
+- Striking out or putting back records that, with who sent it and when, and changes nothing else about any garment.
 
 **What's worked out.** Passing these answers to the screen is only tested.
 - A line's length is that of its newest figure, and a link is sent that for every line, in order. The line counts as accepted exactly when that very figure has been, and the line isn't sent back (src/sheet.stet).
-- For each measurement, a garment is made to the figure that it was cut from, or the one that it was last recut or altered for. It's flagged exactly when the newest figure differs from that length, unless the last word on that measurement was "Left as cut" for the newest figure's length. Each flag gives the length that it's made to, and the newest figure (src/garment.stet). Listing and counting the flagged garments are only tested.
+- For each measurement, a garment is made to the figure that it was cut from, or the one that it was last recut or altered for. It has no flags while it's struck out. Otherwise it's flagged exactly when the newest figure differs from that length, unless the last word on that measurement was "Left as cut" for the newest figure's length. Each flag gives the length that it's made to, and the newest figure (src/garment.stet). Listing and counting the flagged garments are only tested.
+- A garment that has been put back has just the flags that it would have if it had never been struck out.
+- A garment that isn't struck out warns of just the sent-back measurements that it was cut from. One that's struck out warns of none.
+- Of a garment's flags, those that are picked out for a question are just the ones whose lines aren't accepted, and each says truly if it's circled or sent back (src/cutting.stet). That "Recut" and "Altered" then ask is only tested.
 - A figure is circled exactly when it isn't accepted, and is either unusual or one of three that miss adding up by more than their tolerance (src/doubts.stet). Which lines are added up, their tolerances and what counts as unusual are only tested.
 - A converted length is rounded by at most 1/16 in or half a millimeter (share/lengths.stet). Reading and writing numbers as text is only tested.
 - A form's lines become figures under their own measurements, and a line that has a unit keeps it whichever is showing (site/src/answers.stet). That a line gets its unit when typing begins, and keeps it through a switch or a reload, is only tested.
@@ -51,7 +56,8 @@ The proofs assume that Stet's store and sign-in work as they say. They say nothi
 - The wording of a new sheet's refusal doesn't depend on what's on other sheets, and is the same for a closed production as for an unknown one. It does tell when a production has 300.
 - The front page is sent no production.
 - Each button and field sends what it shows, such as the remedy that was pressed.
-- That accepting, sending back and recording a cut aren't wrongly refused, and what Undo takes back.
+- That accepting, sending back, recording a cut, striking out, putting back and deleting aren't wrongly refused, and what Undo takes back.
+- A struck-out garment comes last on its sheet, and is left out of the Garments list and "used for".
 - An actor isn't shown that numbers disagree, and a link still works after a year.
 - Out-of-date screens, several people acting at once, lost replies, crashes and restarts.
 - What was typed or sent under a link isn't shown by another link in the same browser, or mentioned on a public page (src/privacy.tests).
@@ -64,7 +70,7 @@ Nothing public lists productions, and a form's address has 72 random bits. But w
 - src/ is the server. Start with sheet.stet, doubts.stet, garment.stet and state.stet. actors.stet has all that an actor can call.
 - site/ is the page. form_screen.stet is the public form, actors_copy.stet is what a link opens, and review_screen.stet is the designer's copy.
 
-The page uses Stet's look, data_table, dialog, toasts, tabs, menus, tooltips, avatar and icons. The sheet's ruled lines aren't a data_table, since they're a form whose fixed order follows the drawing. A garment's figures are checkboxes and not a MultiSelect, so that the cutter sees every figure at once, along with those that can't be used yet.
+The page uses Stet's look, data_table, dialog, toasts, tabs, menus, tooltips, avatar and icons. The sheet's ruled lines aren't a data_table, since they're a form whose fixed order follows the drawing. The form lists its own unsent typing, since `drafts.UnsavedDrafts` would mention a link's too. A garment's figures are checkboxes and not a MultiSelect, so that the cutter sees every figure at once, along with those that can't be used yet.
 
 ## Putting it online
 Stet's pages are experimental, and `stet doc KNOWN.pages` lists their known bugs.
