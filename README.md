@@ -21,7 +21,7 @@ The proofs assume that Stet's store and sign-in work as they say. They say nothi
 
 **Every change that the server can make** (src/state.stet). These are also checked as each change is saved. They don't vouch for what an earlier release did.
 - No figure on a sheet is ever changed or dropped, and that includes its unit. Only a whole sheet can be deleted.
-- A garment is only erased once it's struck out, by an admin, along with its sheet. No sheet is deleted without its garments, so one that isn't struck out keeps it.
+- A garment is only erased once it's struck out, by an admin, along with its sheet. A sheet can't be deleted while it has a garment that isn't struck out.
 - A correction isn't accepted in advance, or by the change that saves it.
 - A garment is recorded only from figures that are on its sheet and have been accepted. It keeps just those, even while it's struck out.
 - A garment's record of remedies, strikings out and puttings back starts empty, and is only ever added to.

@@ -186,7 +186,9 @@ proof fn same_flags_for(figures: [UsedFigure], one: Garment, other: Garment, she
   claim figures.filter_map(used => one.flag(sheet, used))
     == figures.filter_map(used => other.flag(sheet, used))
 
-  if figures.size > 0 { same_flags_for(figures[..figures.size - 1], one, other, sheet) }
+  if figures.size > 0 {
+    same_flags_for(figures[..figures.size - 1], one, other, sheet)
+  }
 }
 
 // The harm to rule out is a garment that goes on being sewn to a figure that has just been

@@ -39,7 +39,9 @@ pub data WardrobeCopy {
 
 export query open(staff: Staff, db: State, id: Text) -> WardrobeCopy {
   sheet = access.sheet(db, staff, id)
-  garments = access.garments_of(db, staff, id).map(((_, garment)) => garment).filter(it => not it.is_struck_out())
+  garments = access.garments_of(db, staff, id)
+    .map(((_, garment)) => garment)
+    .filter(it => not it.is_struck_out())
   WardrobeCopy {
     production_id: sheet.production_id,
     production: db.title_of(sheet.production_id),

@@ -38,15 +38,17 @@ pub view GarmentCard(shown: ShownGarment, names_actor: Bool = false) {
   live striking = calls.deciding_on(shown)
 
   fn settle(remedy: Remedy) {
-    // This is taken before asking, so that an answer can't cover a flag that came after the question.
+    // This is taken before asking, so that an answer can't cover a flag that came after the
+    // question.
     seen = copy @decision.seen
     if remedy is :recut | :altered {
       doubtful = await Server.cutting.doubtful_flags(shown.sheet_id, shown.id)
-      goes_ahead = doubtful.is_empty() or await dialog.confirm(
-        "{shown.name}: {label(remedy).lower_ascii()} to a figure that isn't accepted?",
-        detail: doubtful.map(it => describe(it, units.chosen)).join(" "),
-        accept: "Record it anyway",
-      )
+      goes_ahead = doubtful.is_empty()
+        or await dialog.confirm(
+          "{shown.name}: {label(remedy).lower_ascii()} to a figure that isn't accepted?",
+          detail: doubtful.map(it => describe(it, units.chosen)).join(" "),
+          accept: "Record it anyway",
+        )
       if not goes_ahead { return }
     }
 
@@ -69,7 +71,12 @@ pub view GarmentCard(shown: ShownGarment, names_actor: Bool = false) {
     await Server.cutting.strike(shown.sheet_id, shown.id, @striking.seen, :put_back)
   }
 
-  <li class="garment stack" class.flagged={not shown.flags.is_empty()} class.struck-out={shown.is_struck_out} tabindex="-1">
+  <li
+    class="garment stack"
+    class.flagged={not shown.flags.is_empty()}
+    class.struck-out={shown.is_struck_out}
+    tabindex="-1"
+  >
     <div class="row">
       <h3>{shown.name}</h3>
       if not shown.flags.is_empty() {
@@ -134,6 +141,7 @@ view Record(shown: ShownGarment) {
     figure = "{it.measure.label.lower_ascii()} {it.length.shown_in(units.chosen)}"
     (it.at, it.settled_by, "{label(it.remedy)} for {figure}")
   })
+
   strokes = shown.strikings.map(it => (it.at, it.made_by, "{stroke_label(it.stroke)}"))
 
   for i, (at, who, what) in (remedies + strokes).sorted_by(it => it.0) key i {
