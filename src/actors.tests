@@ -166,6 +166,19 @@ test "the figure has a numbered tape for every line, and picks out the one in ha
   })
 }
 
+test "the elbow is bent under the arm's tapes, and in no other drawing" with scenarios, test_tabs {
+  play(() => {
+    tab = open_tab("/measure/{add_production(signed_in("admin"))}")
+    is_lopsided = ["body", "arm", "back", "leg"].map(section => {
+      side = "figure.{section} .outline path"
+      tab.attribute(css("{side}[transform]"), "d")
+        != tab.attribute(css("{side}:not([transform])"), "d")
+    })
+
+    expect is_lopsided == [false, true, false, false]
+  })
+}
+
 test "an actor's sheet reads the same whether or not their numbers agree"
     with scenarios, test_tabs {
   play(() => {
