@@ -13,7 +13,7 @@ import ./sheet { ActorName, Part, Remark, Sheet, Status }
 import ./state { State }
 
 // The form is public, so these limit what a stranger can make the server store.
-const max_sheets_per_production = 300
+pub const max_sheets_per_production = 300
 const max_figures_per_line = 10
 
 pub data OpenProduction { id: Text, title: Text, due: time.Date? }

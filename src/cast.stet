@@ -10,7 +10,7 @@ import ./sheet { Sheet, Status }
 import ./state { State }
 
 // Whose move it is. The wardrobe's own work comes first.
-pub type Stage = to_check | with_actor | has_blanks | ready
+pub type Stage = to_check | not_sent | with_actor | has_blanks | ready
 
 pub data CastRow {
   key id: Text,
@@ -62,6 +62,7 @@ fn count(sheet: Sheet, status: Status) -> Int {
 }
 
 fn stage(sheet: Sheet) -> Stage {
+  if sheet.is_unsent() { return :not_sent }
   if count(sheet, :unchecked) > 0 { return :to_check }
   if count(sheet, :sent_back) > 0 { return :with_actor }
   if count(sheet, :blank) > 0 { :has_blanks } else { :ready }

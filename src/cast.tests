@@ -29,7 +29,7 @@ test "a production lists its own sheets, and counts their circles" with scenario
     tab = designer.open_tab("/wardrobe")
     expect tab.texts(css(".progress")) == ["1 sheet, 1 to check", "2 sheets, 2 to check"]
     tab.click("Hamlet")
-    expect tab.texts(css(".stats dd")) == ["2", "4", "0", "0"]
+    expect tab.texts(css(".stats dd")) == ["2", "4", "0", "0", "0"]
     expect tab.texts(css("tbody a")) == ["Ann", "Bo"]
     expect tab.texts(css("tbody .circled")) == ["3", "1"]
     tab.click("Copy the form's link")

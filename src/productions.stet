@@ -13,6 +13,7 @@ pub data ListedProduction {
   production: Details,
   sheets: Int,
   to_check: Int,
+  not_sent: Int,
   flagged: Int,
 }
 
@@ -32,6 +33,7 @@ export query list(staff: Staff, db: State) -> List<ListedProduction> {
       production: Details(saved),
       sheets: rows.size,
       to_check: rows.count(row => row.stage is :to_check),
+      not_sent: rows.count(row => row.stage is :not_sent),
       flagged: rows.sum(row => row.flagged),
     }
   })

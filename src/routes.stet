@@ -5,6 +5,7 @@ import ./account
 import ./account_mail
 import ./actors
 import ./cast
+import ./cast_list
 import ./contact
 import ./cutting
 import ./decisions
@@ -28,6 +29,7 @@ pub fn add(edit router: backend.Router) {
   account.add_routes(edit router)
   actors.add_routes(edit router)
   cast.add_routes(edit router)
+  cast_list.add_routes(edit router)
   contact.add_routes(edit router)
   cutting.add_routes(edit router)
   decisions.add_routes(edit router)

@@ -1,5 +1,5 @@
 import test_tabs { css }
-import server/scenarios
+import server/scenarios { TestClient }
 import ./account { signed_in }
 import ./cast { Received }
 import ./contact
@@ -9,9 +9,13 @@ import ./people { invited }
 // Loads the sample, and finds one actor's sheet in it.
 pub fn sample_sheet(name: Str) -> Received {
   designer = signed_in("admin")
-  production_id = designer.send(Server.sample.load())
+  sheet_named(designer, designer.send(Server.sample.load()), name)
+}
+
+// The newest sheet that has this name.
+pub fn sheet_named(designer: TestClient, production_id: Str, name: Str) -> Received {
   rows = designer.send(Server.cast.list(production_id)).rows
-  id = rows.first_where(row => row.name == name)?.id else panic("they're in the sample")
+  id = rows.last_where(row => row.name == name)?.id else panic("they're in the production")
   Received { designer, production_id, id, link: designer.send(Server.contact.details(id)).link }
 }
 
@@ -23,7 +27,7 @@ test "an admin loads the sample, which has a sheet at each stage" with scenarios
       == ["Gus Lindqvist", "Hélène Duval", "June Park", "Marcus Bell", "Priya Raman", "Tom Okafor"]
     expect tab.texts(css("tbody .status"))
       == ["To check", "Ready to cut", "Has blanks", "To check", "To check", "With the actor"]
-    expect tab.texts(css(".stats dd")) == ["3", "9", "3", "2"]
+    expect tab.texts(css(".stats dd")) == ["3", "9", "3", "2", "0"]
     tab.click("Tom Okafor")
     expect tab.texts(css(".doubt")) == [
       "Neck is usually between 9½ in and 22 in.",

@@ -27,6 +27,9 @@ pub data Sheet {
 
 pub type Status = blank | unchecked | accepted | sent_back
 
+// Only a sheet from the cast list can be without a figure.
+pub fn Sheet.is_unsent(self) -> Bool { @figures.is_empty() }
+
 // The number of the figure that now stands for a measurement.
 pub fn Sheet.newest(self, measure: Measure) -> Size? {
   claim if result is some(number) {

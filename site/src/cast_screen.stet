@@ -4,6 +4,7 @@ import locale
 import widgets/tabs
 import ../../src/cast
 import ../../src/cutting { ShownGarment }
+import ./cast_list_dialog { CastListDialog }
 import ./cast_table { CastTable }
 import ./garment_card { GarmentCard }
 import ./layout { Workroom }
@@ -20,6 +21,7 @@ view CastScreen(id: Text, edit show: Tab = :sheets) at "/wardrobe/productions/{i
   live garments = await Server.cutting.for_production(id)
   live production = @shown.production
   live rows = @shown.rows
+  var is_pasting = false
 
   <title>{@production.title}</title>
   <header>
@@ -37,12 +39,19 @@ view CastScreen(id: Text, edit show: Tab = :sheets) at "/wardrobe/productions/{i
         <Icon name={icons.link}/>"Copy the form's link"
       </button>
     }
+    <button on.click={@is_pasting = true}>
+      <Icon name={icons.clipboard_list}/>"Paste the cast"
+    </button>
   </header>
+  if @is_pasting {
+    <CastListDialog production_id={id} on.close={@is_pasting = false}/>
+  }
   <dl class="stats">
     <div><dt>"Sheets to check"</dt><dd>"{@rows.count(it => it.stage is :to_check)}"</dd></div>
     <div><dt>"Figures circled"</dt><dd>"{@rows.sum(it => it.circled)}"</dd></div>
     <div><dt>"Retakes awaited"</dt><dd>"{@rows.sum(it => it.sent_back)}"</dd></div>
     <div><dt>"Garments flagged"</dt><dd>"{@rows.sum(it => it.flagged)}"</dd></div>
+    <div><dt>"Not sent yet"</dt><dd>"{@rows.count(it => it.stage is :not_sent)}"</dd></div>
   </dl>
   <div class="card stack">
     <tabs.Tabs

@@ -6,6 +6,7 @@ import ../../src/cast { CastRow, Stage }
 
 table label(stage: Stage) -> Str {
   :to_check   => "To check"
+  :not_sent   => "Not sent yet"
   :with_actor => "With the actor"
   :has_blanks => "Has blanks"
   :ready      => "Ready to cut"
@@ -13,6 +14,7 @@ table label(stage: Stage) -> Str {
 
 table tone(stage: Stage) -> Literal {
   :to_check   => "primary"
+  :not_sent   => "danger"
   :with_actor => "warning"
   :has_blanks => "muted"
   :ready      => "success"
@@ -35,7 +37,7 @@ pub view CastTable(rows: List<CastRow>) {
   <DataTable
     table={@table}
     label="Sheets"
-    empty="No sheets have come in yet. Send the cast the form's link."
+    empty="No sheets have come in yet. Paste the cast, or send them the form's link."
   >
     view cell(row, field) {
       match field {

@@ -18,7 +18,9 @@ const flank = "C152 140 147 156 146 172C147 186 157 200 157 220"
   + "C127 280 123 255 122 234L120 232"
 
 // The arm's length is taken over a bent elbow. The other arm hangs, for the tape around it.
-fn right_arm(section: Section) -> Str { if section is :arm { hand_on_hip } else { hanging_arm } }
+fn right_arm(section: Section) -> Str {
+  if section is :arm { hand_on_hip } else { hanging_arm }
+}
 
 // `tag` is where the tape's number goes.
 data Tape { path: Text, tag: (Int, Int) }

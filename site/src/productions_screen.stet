@@ -64,6 +64,7 @@ view ProductionCard(listed: ListedProduction) {
     </p>
     <p class="progress">
       "{listed.sheets.with_noun("sheet", "sheets")}, {listed.to_check} to check"
+      if listed.not_sent > 0 { ", {listed.not_sent} not sent yet" }
     </p>
     if listed.flagged > 0 {
       <p>

@@ -1,0 +1,147 @@
+import tasks
+import test_tabs { css }
+import server/scenarios { TestClient, anonymous, checkpoint, wait }
+import ./account { joined, signed_in }
+import ./actors { add_production, close_production, own_line, send_corrections, send_in }
+import ./cast { Received }
+import ./main { play }
+import ./sample { sample_sheet, sheet_named }
+
+const four_lines =
+  "Ana Silva, Maria, ana@example.com\nBen Cho\tSebastian, her twin\npriya raman, Viola\nDee Ford"
+
+// Loads the sample, lists Ana, Ben and Dee in it, and finds one actor's sheet.
+pub fn listed_sheet(name: Str) -> Received {
+  priya = sample_sheet("Priya Raman")
+  _ = priya.designer.send(Server.cast_list.paste(priya.production_id, four_lines))
+  sheet_named(priya.designer, priya.production_id, name)
+}
+
+fn names_in(designer: TestClient, production_id: Str) -> List<Text> {
+  designer.send(Server.cast.list(production_id)).rows.map(it => it.name)
+}
+
+fn described(text: Str) -> List<Text> {
+  read_list(text).map(it => "{it.line}|{it.name}|{it.part}|{it.email.map(to => "{to}") else ""}")
+}
+
+test "a line is split at its tabs, or else at its commas" {
+  expect described(four_lines) == [
+    "1|Ana Silva|Maria|ana@example.com",
+    "2|Ben Cho|Sebastian, her twin|",
+    "3|priya raman|Viola|",
+    "4|Dee Ford||",
+  ]
+  expect described("Cho, Ben, Jr.\t\t") == ["1|Cho, Ben, Jr.||"]
+  expect described("\r\n \t \n\u{a0}Ana ,, Ana@Example.com \r\n\n") == ["3|Ana||ana@example.com"]
+  expect described("{"é".repeat(80)},{"é".repeat(80)}").size == 1
+}
+
+test "a bad name, part or email, or a fourth field, is refused by its line's number" {
+  long = "é".repeat(81)
+  for bad in [
+    ", Maria", "\tMaria", "\u{a0},Maria", long, "Ana, {long}", "Ana, Maria, ana",
+    "Ana, Maria, ana@example.com, 28", "Ana\tMaria\tana@example.com\t",
+  ] {
+    expect read_list("Eve\n\n{bad}\nFlo") fails e and e.message.starts_with("Line 3 ")
+  }
+
+  expect read_list(" \n\n") fails e and e.message.contains("at least one name")
+}
+
+test "a name is skipped if it's taken or came earlier, whatever its case or its accents' spelling" {
+  (newcomers, skipped) =
+    sift(read_list("HE\u{301}LE\u{300}NE\nBo\nHelene\nbo, Ghost"), ["Ann", " Hélène"])
+  expect newcomers.map(it => it.name) == ["Bo", "Helene"]
+  expect skipped.map(it => it.line) == [1, 4]
+}
+
+test "staff paste a cast, and see who hasn't sent a sheet" with scenarios, test_tabs {
+  play(() => {
+    (since, tab) = (checkpoint(), signed_in("admin").open_tab("/wardrobe"))
+    tab.click("Load the sample")
+    for (added, skipped) in [
+      ("3 actors added", "priya raman (line 3)"),
+      (
+        "0 actors added",
+        "Ana Silva (line 1), Ben Cho (line 2), priya raman (line 3), Dee Ford (line 4)",
+      ),
+    ] {
+      tab.click("Paste the cast")
+      expect tab.value("Actors") == ""
+      tab.type(css("textarea"), four_lines)
+      tab.click("Add them")
+      expect tab.is_visible(added) and tab.texts(css(".skipped li")).join(", ") == skipped
+      tab.click("Done")
+      wait(1m)
+    }
+
+    expect tab.texts(css("tbody a"))[..3] == ["Ana Silva", "Ben Cho", "Dee Ford"]
+    expect tab.texts(css("tbody .status"))[..4]
+      == ["Not sent yet", "Not sent yet", "Not sent yet", "To check"]
+    expect tab.has_text(css("tbody tr", showing: "Ben Cho"), "Sebastian, her twin")
+    expect tab.texts(css(".stats dd")) == ["3", "9", "3", "2", "3"]
+    tab.click("Productions")
+    expect tab.texts(css(".progress")) == ["9 sheets, 3 to check, 3 not sent yet"]
+    expect since.outgoing_calls("MAIL").is_empty()
+  })
+}
+
+test "one bad line refuses the paste, which is still there to mend" with scenarios, test_tabs {
+  play(() => {
+    Received { designer, production_id, .. } = sample_sheet("Priya Raman")
+    tab = designer.open_tab("/wardrobe/productions/{production_id}")
+    typed = "Eve Hart, Curio\nFlo King, Valentine, not-an-email"
+    tab.click("Paste the cast")
+    tab.type(css("textarea"), typed)
+    tab.click("Add them")
+    expect tab.is_visible(
+      "Line 2 has something other than an email address after the part. Nobody was added."
+    )
+    expect tab.value(css("textarea")) == typed and names_in(designer, production_id).size == 6
+  })
+}
+
+test "a closed production can be listed up to 300 sheets, and the links work" with scenarios {
+  set_time_limit(120s)
+  play(() => {
+    Received { designer, production_id, .. } = sample_sheet("Priya Raman")
+    close_production(designer)
+    chorus = List.filled_by(293, i => "Chorus {i}").join("\n")
+    _ = designer.send(Server.cast_list.paste(production_id, chorus))
+    expect designer.send(Server.cast_list.paste(production_id, "Eve\nFlo")) fails e
+      and e.message.contains("301 sheets")
+    expect names_in(designer, production_id).size == 299
+    expect designer.send(Server.cast_list.paste(production_id, "Eve\nTom Okafor"))
+      == Pasted { added: 1, skipped: [Skipped { line: 2, name: "Tom Okafor" }] }
+    expect names_in(designer, production_id).size == 300
+
+    eve = sheet_named(designer, production_id, "Eve")
+    send_corrections(eve.link, [(:waist, "28")])
+    expect own_line(eve.link, :waist).status is :unchecked
+  })
+}
+
+test "staff who paste at once list each actor once, and another production doesn't count"
+    with scenarios {
+  play(() => {
+    designer = signed_in("admin")
+    hamlet = add_production(designer)
+    _ = send_in(add_production(designer, title: "Our Town"), "Ann", [(:waist, "30")])
+    pastes = ["Ann\nBo", "Bo\nCy", "Cy\nAnn"]
+    replies = tasks.map_index(3, i => designer.post_call(Server.cast_list.paste(hamlet, pastes[i])))
+    expect replies.all(reply => reply.status() == 200)
+    expect names_in(designer, hamlet).sorted() == ["Ann", "Bo", "Cy"]
+  })
+}
+
+test "nobody but staff pastes a cast, and only into a production" with scenarios {
+  play(() => {
+    Received { designer, production_id, .. } = sample_sheet("Priya Raman")
+    pasting = Server.cast_list.paste(production_id, "Eve")
+    expect anonymous().send(pasting) fails e and e.kind is :signed_out
+    expect joined("bo").send(pasting) fails e and e.kind is :forbidden
+    expect designer.send(Server.cast_list.paste("nowhere", "Eve")) fails e and e.kind is :not_found
+    expect names_in(designer, production_id).size == 6
+  })
+}
