@@ -7,6 +7,7 @@ import ./actors { actor_named, add_production, in_inches }
 import ./main { play }
 import ./people { invited }
 import ./cast
+import ./cast_list
 import ./contact
 import ./productions
 import ./review
@@ -69,6 +70,32 @@ test "no visitor, member or other actor can tell what's on an actor's sheet" wit
 
     // A sheet with the same name, address and figure would find any check for duplicates.
     link = actor.send(as_ann)
+    actor.send(Server.actors.add_figures(link, in_inches([(:hips, "41")])))
+    _ = actor.send(Server.actors.own_sheet(link))
+  })
+}
+
+test "no visitor or member can tell who's listed, even by sending the form in that name"
+    with scenarios {
+  set_time_limit(5m)
+  two_worlds.run(play, worlds => {
+    (admin, actor, member) = (signed_in("admin"), anonymous(), joined("cy"))
+    (hamlet, (cutter, cutter_id)) = (add_production(admin), invited("cutter", :staff))
+    _ = worlds.secretly_either(
+      owner: cutter,
+      outsiders: [actor, member],
+      () => cutter.post_call(Server.cast_list.paste(hamlet, "Ann, Ghost, ann@example.com")),
+      () => cutter.post_call(Server.cast_list.paste(hamlet, "Amy")),
+    )
+
+    // As above, outsiders would be handed any link that the secret's owner could read.
+    id = copy cutter.send(Server.cast.list(hamlet)).rows[0].id
+    admin.send(Server.people.set_role(cutter_id, :member))
+    admin.send(Server.contact.replace_link(id, Seen.of(admin.send(Server.contact.details(id)))))
+
+    _ = actor.send(Server.actors.open_production(hamlet))
+    link =
+      actor.send(Server.actors.send_sheet(hamlet, in_inches([(:waist, "30")]), actor_named("Ann")))
     actor.send(Server.actors.add_figures(link, in_inches([(:hips, "41")])))
     _ = actor.send(Server.actors.own_sheet(link))
   })

@@ -10,7 +10,7 @@ import ./access
 import ./entries { as_figures, is_fit_to_send, owes_the_rest, write_down }
 import ./links
 import ./sheet { ActorName, Part, Remark, Sheet, Status }
-import ./state { State }
+import ./state { Production, State }
 
 // The form is public, so these limit what a stranger can make the server store.
 pub const max_sheets_per_production = 300
@@ -22,7 +22,14 @@ pub data Actor { name: ActorName, part: Part, email: Email?, remarks: Remark }
 // `message` is what the wardrobe said when it sent the line back.
 pub data OwnLine { key measure: Measure, length: Length?, status: Status, message: Text }
 
-pub data OwnSheet { production: Text, name: Text, part: Text, lines: List<OwnLine> }
+pub data OwnSheet {
+  production: Text,
+  due: time.Date?,
+  name: Text,
+  part: Text,
+  is_unsent: Bool,
+  lines: List<OwnLine>,
+}
 
 // Returns none for a closed production and an unknown one alike.
 export query open_production(db: State, production_id: Text) -> OpenProduction? by anyone {
@@ -93,14 +100,16 @@ export query own_sheet(db: State, link: Text) -> OwnSheet by anyone {
   }
 
   (_, sheet) = access.sheet_by_link(db, link)
-  OwnSheet(sheet, db.title_of(sheet.production_id))
+  OwnSheet(sheet, db.production_of(sheet))
 }
 
-fn OwnSheet.new(sheet: Sheet, production: Str) -> OwnSheet {
+fn OwnSheet.new(sheet: Sheet, production: Production) -> OwnSheet {
   OwnSheet {
-    production,
+    production: production.title,
+    due: production.due,
     name: sheet.name,
     part: sheet.part,
+    is_unsent: sheet.is_unsent(),
     lines: Measure.all.map(measure => OwnLine {
       measure,
       length: sheet.length(measure),

@@ -1,9 +1,10 @@
 import tasks
-import test_tabs { css }
+import test_tabs { css, open_tab }
 import server/scenarios { TestClient, anonymous, checkpoint, wait }
 import ./account { joined, signed_in }
 import ./actors { add_production, close_production, own_line, send_corrections, send_in }
 import ./cast { Received }
+import ./decisions { send_lines_back }
 import ./main { play }
 import ./sample { sample_sheet, sheet_named }
 
@@ -143,5 +144,39 @@ test "nobody but staff pastes a cast, and only into a production" with scenarios
     expect joined("bo").send(pasting) fails e and e.kind is :forbidden
     expect designer.send(Server.cast_list.paste("nowhere", "Eve")) fails e and e.kind is :not_found
     expect names_in(designer, production_id).size == 6
+  })
+}
+
+test "a listed actor's link opens ready to fill in, with the form's instructions and due date"
+    with scenarios, test_tabs {
+  play(() => {
+    ana = listed_sheet("Ana Silva")
+    if each(false, true) { send_lines_back(ana, [:hips]) }
+    tab = open_tab("/sheet#{ana.link}", browser: "phone")
+    expect tab.count(css(".answer input")) == 20 and not tab.is_visible("Nothing needs retaking.")
+    expect tab.is_visible("Please send this by Mar 11, 2027.")
+    expect tab.has_text(css("form"), "You'll need a soft tape")
+    expect not tab.received_text().contains(ana.production_id)
+
+    tab.type("Waist", "28")
+    tab.press_in("Waist", "enter")
+    expect tab.is_focused("Hips") and own_line(ana.link, :waist).length is none
+    tab.click("Send to the wardrobe")
+    expect tab.is_visible("28 in") and tab.is_visible("Add Head")
+    expect not tab.has_text(css("form"), "You'll need a soft tape")
+    expect ana.designer.open_tab("/wardrobe").texts(css(".progress"))
+      == ["9 sheets, 4 to check, 2 not sent yet"]
+  })
+}
+
+test "the form answers a listed name as it does any other, and leaves the listed sheet blank"
+    with scenarios, test_tabs {
+  play(() => {
+    ana = listed_sheet("Ana Silva")
+    link = send_in(ana.production_id, "Ana Silva", [(:waist, "28")])
+    expect link != ana.link and own_line(ana.link, :waist).length is none
+    tab = ana.designer.open_tab("/wardrobe/productions/{ana.production_id}")
+    expect tab.texts(css("tbody tr:has(.badge.warning) .status")) == ["Not sent yet", "To check"]
+    expect tab.texts(css("tbody .badge.warning")) == ["Sent twice?", "Sent twice?"]
   })
 }

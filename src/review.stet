@@ -44,7 +44,7 @@ export query open(staff: Staff, db: State, id: Text) -> WardrobeCopy {
     .filter(it => not it.is_struck_out())
   WardrobeCopy {
     production_id: sheet.production_id,
-    production: db.title_of(sheet.production_id),
+    production: db.production_of(sheet).title,
     name: sheet.name,
     part: sheet.part,
     remarks: sheet.remarks,

@@ -64,8 +64,8 @@ pub fn State.add_note(edit self, sheet_id: Str, id: Str, note: Note) {
   @notes.insert((sheet_id, id), Private(sheet_id, note))
 }
 
-pub fn State.title_of(self, production_id: Str) -> Text {
-  @productions.get(production_id)?.title else panic("a production that has sheets isn't removed")
+pub fn State.production_of(self, sheet: Sheet) -> Production {
+  @productions.get(sheet.production_id) else panic("a production that has sheets isn't removed")
 }
 
 // For claims, which may look inside any row since they never run.

@@ -6,6 +6,7 @@ import widgets/toasts
 import ../../share/measures { Measure, Section }
 import ../../src/actors { OwnLine, OwnSheet }
 import ./answers { Answer, AnswerField }
+import ./blank_sheet { BlankLine, DueDate, Instructions }
 import ./ruled_sheet { Question, RuledSection }
 import ./sharing
 import ./units { Reading, UnitSwitch }
@@ -44,7 +45,11 @@ pub view ActorsCopy(link: Str, sheet: OwnSheet) {
       for section in Section.all {
         <RuledSection section={section} without={@others}>
           view line(measure) {
-            <RetakeLine line={sheet.lines[Int(measure)]} answer={edit @draft[Int(measure)]}/>
+            if sheet.is_unsent {
+              <BlankLine measure={measure} answer={edit @draft[Int(measure)]}/>
+            } else {
+              <RetakeLine line={sheet.lines[Int(measure)]} answer={edit @draft[Int(measure)]}/>
+            }
           }
         </RuledSection>
       }
@@ -53,13 +58,17 @@ pub view ActorsCopy(link: Str, sheet: OwnSheet) {
     for section in Section.all {
       <RuledSection section={section} without={@retakes}>
         view line(measure) {
-          <SentLine line={sheet.lines[Int(measure)]} answer={edit @draft[Int(measure)]}/>
+          if sheet.is_unsent {
+            <BlankLine measure={measure} answer={edit @draft[Int(measure)]}/>
+          } else {
+            <SentLine line={sheet.lines[Int(measure)]} answer={edit @draft[Int(measure)]}/>
+          }
         }
       </RuledSection>
     }
     <div class="decision-bar row screen-only">
       <p>
-        if @retakes.is_empty() and @typed == 0 {
+        if @retakes.is_empty() and @typed == 0 and not sheet.is_unsent {
           "Nothing needs retaking."
         } else {
           "{@typed.with_noun("new figure", "new figures")}"
@@ -93,9 +102,11 @@ view Heading(link: Str, sheet: OwnSheet) {
       <p class="overline">{sheet.production}</p>
       <h1>{sheet.name}</h1>
       <p>{sheet.part}</p>
+      if sheet.is_unsent { <DueDate due={sheet.due}/> }
     </hgroup>
     <UnitSwitch/>
   </header>
+  if sheet.is_unsent { <Instructions/> }
   <div class="preamble row screen-only">
     <p>
       "Bookmark this page. Its address is your private link, and anyone who has it can open your sheet."

@@ -1,14 +1,14 @@
 // The public form.
 import drafts
 import editing { Draft }
-import locale
 import router
 import widgets/toasts
 import ../../share/measures { Section }
 import ../../src/actors { Actor, OpenProduction }
-import ./answers { Answer, AnswerField }
+import ./answers { Answer }
+import ./blank_sheet { BlankLine, DueDate, Instructions }
 import ./layout { Field, Tabletop }
-import ./ruled_sheet { Question, RuledSection }
+import ./ruled_sheet { RuledSection }
 import ./units { UnitSwitch }
 
 view Home() at "/" in Tabletop {
@@ -90,16 +90,7 @@ view SheetForm(production: OpenProduction) {
     for section in Section.all {
       <RuledSection section={section}>
         view line(measure) {
-          <Question measure={measure}/>
-          // Enter moves down a line, so that it can't send a sheet that's half done.
-          <AnswerField
-            measure={measure}
-            answer={edit @draft.answers[Int(measure)]}
-            id="answer-{measure.number()}"
-            aria-describedby="how-{measure.name}"
-            enterkeyhint="next"
-            on.keydown.enter.prevent={Window.focus("answer-{measure.number() + 1}")}
-          />
+          <BlankLine measure={measure} answer={edit @draft.answers[Int(measure)]}/>
         }
       </RuledSection>
     }
@@ -120,25 +111,13 @@ view SheetForm(production: OpenProduction) {
 }
 
 view Heading(production: OpenProduction) {
-  var today = locale.local_date(Clock.now())
-
   <header>
     <hgroup>
       <p class="overline">"Measurement sheet"</p>
       <h1>{production.title}</h1>
-      if production.due is some(due) {
-        if @today is some(today) and due < today {
-          <p>"This was due on {locale.date(due)}, so please send it soon."</p>
-        } else {
-          <p>"Please send this by {locale.date(due)}."</p>
-        }
-      }
+      <DueDate due={production.due}/>
     </hgroup>
     <UnitSwitch/>
   </header>
-  <p class="preamble">
-    "You'll need a soft tape, a helper, and a string tied around your natural waist. Take off your shoes, and keep the tape snug but not tight. "
-    <b>"Some lines overlap on purpose, so measure each one and don't add them up."</b>
-    " Leave a line blank if you can't take it yet."
-  </p>
+  <Instructions/>
 }
