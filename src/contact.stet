@@ -1,10 +1,11 @@
 // How the wardrobe reaches an actor, and how it ends that.
-import calls { Seen }
+import calls { Edit, Seen }
+import email { Email }
 import server/backend { Request, Staff, Tx }
 import ./access
 import ./links
 import ./retake_mail
-import ./sheet { Sheet }
+import ./sheet { ActorName, Part, Sheet }
 import ./state { State, database }
 
 // `strikings` counts its strikings out and puttings back. Nothing else can change without those.
@@ -35,6 +36,37 @@ fn Contact.new(db: State, staff: Staff, id: Str, sheet: Sheet) -> Contact {
 
 export query details(staff: Staff, db: State, id: Text) -> Contact {
   Contact(db, staff, id, access.sheet(db, staff, id))
+}
+
+pub data Particulars { name: ActorName, part: Part, email: Email? }
+
+fn Particulars.new(sheet: Sheet) -> Particulars {
+  Particulars { name: sheet.name, part: sheet.part, email: sheet.email }
+}
+
+export query particulars(staff: Staff, db: State, id: Text) -> Particulars {
+  Particulars(access.sheet(db, staff, id))
+}
+
+// A link doesn't outlast its address. An actor who owes retakes is mailed the new one.
+export mutation correct(
+  staff: Staff,
+  edit db: State,
+  edit tx: Tx,
+  id: Text,
+  change: Edit<Particulars>,
+) -> Particulars {
+  earlier = access.sheet(db, staff, id)
+  corrected = change.over(Particulars(earlier))
+  Particulars { name, part, email } = corrected
+  var sheet = Sheet { ..earlier, name, part, email }
+  if email != earlier.email {
+    sheet.link = links.new()
+    retake_mail.queue(edit tx, id, sheet.link)
+  }
+
+  db.save_sheet(id, sheet)
+  corrected
 }
 
 export query can_mail(_: Staff) -> Bool { retake_mail.is_set_up() }

@@ -1,7 +1,9 @@
 import test_tabs { css }
-import server/scenarios { TestClient, checkpoint, last_as_reply, wait }
+import server/scenarios { TestClient, anonymous, checkpoint, last_as_reply, wait }
+import ./account { joined }
 import ./actors { in_inches, own_line, send_corrections }
 import ./cast { Received, receive_anns_sheet }
+import ./cast_list { listed_sheet }
 import ./cutting { cut, garment_named, garments, strike_as_seen }
 import ./decisions { send_lines_back }
 import ./main { play }
@@ -125,6 +127,92 @@ test "whatever is added while Delete is on its way stops it, until that has been
     tab.click("Delete this sheet")
     tab.click("Delete it")
     expect ann.designer.send(listing).rows.is_empty()
+  })
+}
+
+// ## Correcting a name, a part or an email
+
+pub fn link_now(sheet: Received) -> Text {
+  sheet.designer.send(Server.contact.details(sheet.id)).link
+}
+
+pub fn edit_particulars(sheet: Received, make_edit: fn(edit Particulars)) {
+  saved = sheet.designer.send(Server.contact.particulars(sheet.id))
+  var typed = copy saved
+  make_edit(edit typed)
+  _ = sheet.designer.send(Server.contact.correct(sheet.id, Edit.of(saved, typed)))
+}
+
+test "a name and a part are corrected with no warning, and the link stays"
+    with scenarios, test_tabs {
+  play(() => {
+    ann = receive_anns_sheet()
+    send_lines_back(ann, [:waist])
+    wait(1m)
+    (since, tab) = (checkpoint(), open_review(ann))
+    tab.click("Edit name, part or email")
+    tab.type("Name", "Anne")
+    tab.type("Part (optional)", "Gertrude")
+    tab.type("Email (optional)", "ANN@example.com")
+    tab.click("Save")
+    wait(1m)
+    expect tab.texts(css(".sheet hgroup > *")) == ["Hamlet", "Anne", "Gertrude"]
+    expect link_now(ann) == ann.link and since.outgoing_calls("MAIL").is_empty()
+  })
+}
+
+test "an address replaces the link after a warning, and an actor who owes retakes is mailed it"
+    with scenarios, test_tabs {
+  play(() => {
+    (since, tom) = (checkpoint(), listed_sheet("Tom Okafor"))
+    tab = open_review(tom)
+    tab.click("Edit name, part or email")
+    tab.type("Email (optional)", "tom@example.com")
+    tab.click("Save")
+    expect tab.is_visible(
+      "The old one will stop working, so Tom Okafor will need the new one. It's emailed to tom@example.com with their retakes."
+    )
+    tab.press("escape")
+    expect link_now(tom) == tom.link
+
+    tab.click("Save")
+    tab.click("Save and replace it")
+    wait(1m)
+    expect tab.is_visible("Retakes are emailed to tom@example.com.")
+    expect own_line(tom.link, :neck) fails e and e.kind is :not_found
+    expect since.outgoing_calls("MAIL").size == 1
+    expect last_as_reply(since.outgoing_calls("MAIL tom@example.com")).contains(link_now(tom))
+  })
+}
+
+test "changing or removing an address replaces the link, and mails nobody who owes no retake"
+    with scenarios, test_tabs {
+  play(() => {
+    (since, ana) = (checkpoint(), listed_sheet("Ana Silva"))
+    tab = open_review(ana)
+    tab.click("Edit name, part or email")
+    tab.type("Email (optional)", each("silva@example.com", ""))
+    tab.click("Save")
+    expect tab.has_text(css("dialog.confirm"), "No email will go out, so pass it on yourself.")
+    tab.click("Save and replace it")
+    wait(1m)
+    expect own_line(ana.link, :neck) fails e and e.kind is :not_found
+    expect own_line(link_now(ana), :neck).status is :blank
+    expect since.outgoing_calls("MAIL").is_empty()
+  })
+}
+
+test "a correction is refused if it's not from staff, or would undo another's" with scenarios {
+  play(() => {
+    ann = receive_anns_sheet()
+    asking = Server.contact.particulars(ann.id)
+    saved = ann.designer.send(asking)
+    renaming = Server.contact.correct(ann.id, Edit.of(saved, Particulars { ..saved, name: "Amy" }))
+    expect anonymous().send(renaming) fails e and e.kind is :signed_out
+    expect joined("bo").send(renaming) fails e and e.kind is :forbidden
+    edit_particulars(ann, it => { it.email = none })
+    expect ann.designer.send(renaming) fails e and e.code == "changed_elsewhere"
+    expect ann.designer.send(asking) == Particulars { ..saved, email: none }
   })
 }
 

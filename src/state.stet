@@ -147,6 +147,17 @@ pub State is saved_state.Stored {
     kept_links = tx.keeps_rule("only staff change a link, or where it's mailed", links_stay)
     proved require kept_links
 
+    staff_list_the_cast = sheets.all_changes(before.sheets, (id, old_row, new_row) => {
+      reader = private_rows.read_as(id)
+      later = new_row?.read(reader) else return true
+      earlier = old_row?.read(reader) else return is_staff or not later.is_unsent()
+      is_staff or (later.name == earlier.name and later.part == earlier.part)
+    })
+
+    kept_cast =
+      tx.keeps_rule("only staff list an actor, or change a name or a part", staff_list_the_cast)
+    proved require kept_cast
+
     links_follow_emails = sheets.all_changes(before.sheets, (id, old_row, new_row) => {
       reader = private_rows.read_as(id)
       earlier = old_row?.read(reader) else return true

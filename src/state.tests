@@ -106,6 +106,14 @@ test "only staff change a link, or where it's mailed" {
     == (role == staff)
 }
 
+test "only staff list an actor, or change a name or a part" {
+  role = each(0, staff)
+  expect may_edit_sheet(role, it => { it.name = "Amy" }) == (role == staff)
+  expect may_edit_sheet(role, it => { it.part = "Ghost" }) == (role == staff)
+  listed = Sheet { ..sheet_with([]), link: "another" }
+  expect is_allowed("dee", role, current => current.add_sheet("bo", listed)) == (role == staff)
+}
+
 test "a link doesn't outlast the address that it was mailed to" {
   expect not may_edit_sheet(each(0, staff), it => { it.email = Email.read("bo@example.com") })
 }

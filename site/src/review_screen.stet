@@ -1,4 +1,5 @@
 // The wardrobe's copy of one actor's sheet.
+import icons { Icon }
 import ../../share/measures { Measure, Section }
 import ../../src/contact
 import ../../src/cutting
@@ -10,6 +11,7 @@ import ./doubt_notes { DoubtNotes }
 import ./garments_panel { GarmentsPanel }
 import ./layout { Workroom }
 import ./notes_panel { NotesPanel }
+import ./particulars_dialog { ParticularsDialog }
 import ./review_line { ReviewLine }
 import ./ruled_sheet { RuledSection }
 import ./units { UnitSwitch }
@@ -19,13 +21,16 @@ view ReviewScreen(id: Text) at "/wardrobe/sheets/{id}" in Workroom {
   live garments = await Server.cutting.for_sheet(id)
   live written = await Server.notes.list(id)
   live actor = await Server.contact.details(id)
+  live particulars = await Server.contact.particulars(id)
   live may_delete = await Server.contact.may_delete(id)
   live can_mail = await Server.contact.can_mail()
   live is_mail_stuck = await Server.contact.is_mail_stuck(id)
   live standings = @sheet.lines.map(line => line.standing)
   live circled = @standings.filter(it => it.is_circled).map(it => it.measure)
   live flagged = @garments.filter(it => not it.flags.is_empty()).map(it => it.name)
+  live owes_retakes = @standings.any(it => it.status is :sent_back)
   var ticked = Set<Measure>()
+  var is_editing = false
 
   <title>"{@sheet.name}'s sheet"</title>
   <div class="workbench">
@@ -38,7 +43,12 @@ view ReviewScreen(id: Text) at "/wardrobe/sheets/{id}" in Workroom {
           <h1>{@sheet.name}</h1>
           <p>{@sheet.part}</p>
         </hgroup>
-        <UnitSwitch/>
+        <div class="row screen-only">
+          <button class="small ghost" on.click={@is_editing = true}>
+            <Icon name={icons.pencil}/>"Edit name, part or email"
+          </button>
+          <UnitSwitch/>
+        </div>
       </header>
       if not @sheet.remarks.is_blank() { <p class="preamble remarks">"“{@sheet.remarks}”"</p> }
       if not @flagged.is_empty() {
@@ -83,4 +93,12 @@ view ReviewScreen(id: Text) at "/wardrobe/sheets/{id}" in Workroom {
       />
     </aside>
   </div>
+  if @is_editing {
+    <ParticularsDialog
+      id={id}
+      saved={@particulars}
+      will_mail={@can_mail and @owes_retakes}
+      on.close={@is_editing = false}
+    />
+  }
 }
