@@ -1,6 +1,7 @@
-// Tells an actor by email which lines to take again. Only staff can cause one to be sent, so the
-// public form can't be used to mail strangers.
+// Mails an actor their link, and tells them what they owe. Only staff can cause one to be sent, so
+// the public form can't be used to mail strangers.
 import error
+import json { Json }
 import smtp
 import system
 import server/backend { Tx }
@@ -12,21 +13,51 @@ import ./mail_settings
 import ./sheet { Sheet }
 import ./state { database }
 
-// Each job is a sheet's link, which opens it as it would for the actor.
-pub data RetakeMails {}
+// Each occasion calls for a mail whenever an earlier one would.
+pub type Occasion = retakes | reminder
 
-pub RetakeMails is jobs.Queue { name = "retake_mails" }
-
-// A mail lists all of a sheet's retakes, so it takes the place of any that hasn't gone.
-pub fn queue(edit tx: Tx, sheet_id: Str, link: Str) {
-  RetakeMails {}.remove_for(edit tx, sheet_id)
-  RetakeMails {}.add(edit tx, sheet_id, link)
+fn Occasion.calls_for_mail(self, sheet: Sheet) -> Bool {
+  match self {
+    :retakes => sheet.retakes.size > 0
+    :reminder => sheet.owes_figures()
+  }
 }
 
-// Whether the mail about a sheet's retakes has failed, for now or for good.
+// The link opens the sheet as it would for the actor.
+pub data Errand { link: Text, occasion: Occasion }
+
+pub Errand is Json { is_saved = true }
+
+pub data RetakeMails {}
+
+pub RetakeMails is jobs.Queue {
+  name = "retake_mails"
+  Value = Errand
+
+  // Earlier releases saved just the link.
+  fn read(saved: jobs.SavedJson) -> Errand {
+    if saved.text().starts_with("\{") { return saved.read<Errand>() }
+    Errand { link: saved.text(), occasion: :retakes }
+  }
+}
+
+// A mail lists all that a sheet owes, so it takes the place of any that hasn't gone.
+pub fn queue(edit tx: Tx, sheet_id: Str, link: Str, occasion: Occasion = :retakes) {
+  var errand = Errand { link, occasion }
+  if RetakeMails {}.first_for(tx, sheet_id) is some(waiting)
+      and waiting.value.link == link
+      and Int(waiting.value.occasion) > Int(occasion) {
+    errand.occasion = waiting.value.occasion
+  }
+
+  RetakeMails {}.remove_for(edit tx, sheet_id)
+  RetakeMails {}.add(edit tx, sheet_id, errand)
+}
+
+// Whether a mail that's still called for has failed, for now or for good.
 pub fn is_stuck(queued: jobs.Snapshot, sheet: Sheet) -> Bool {
-  sheet.retakes.size > 0
-    and queued.stuck(RetakeMails {}, most: system.no_limit).any(job => job.value == sheet.link)
+  queued.stuck(RetakeMails {}, most: system.no_limit)
+    .any(job => job.value.link == sheet.link and job.value.occasion.calls_for_mail(sheet))
 }
 
 pub fn is_set_up() -> Bool {
@@ -38,11 +69,12 @@ pub fn send_queued() {
   RetakeMails {}.run_calls(database, :one_peer, job => send(job.value))
 }
 
-// If this fails, it's called again later. By then the sheet or its retakes may have gone.
-fn send(link: Str) {
-  (_, sheet) = access.find_by_link(database.state(), link) else return
+// If this fails, it's called again later. By then the sheet or what it owed may have gone.
+fn send(errand: Errand) {
+  db = database.state()
+  (_, sheet) = access.find_by_link(db, errand.link) else return
   recipient = sheet.email else return
-  if sheet.retakes.size == 0 or not is_set_up() { return }
+  if not errand.occasion.calls_for_mail(sheet) or not is_set_up() { return }
 
   address = smtp.Address.parse_international("{recipient}")
     else fail jobs.give_up(error.other("bad address"))
@@ -50,14 +82,34 @@ fn send(link: Str) {
   message = smtp.Mail {
     sender: smtp.Mailbox { name: "Wardrobe", address: mailer.sender },
     to: [smtp.Mailbox { name: "", address }],
-    subject: "Please take some measurements again",
-    text: letter(sheet, mail_settings.site_url()),
+    subject: subject(sheet),
+    text: letter(sheet, db.production_of(sheet).title, mail_settings.site_url()),
   }
 
   with mail.Transport = mailer.relay { jobs.require_sent(mail.try_send("", message)) }
 }
 
-fn letter(sheet: Sheet, site_url: Href) -> Text {
+fn subject(sheet: Sheet) -> Str {
+  if sheet.is_unsent() {
+    "Please send your measurements"
+  } else {
+    "Please take some measurements again"
+  }
+}
+
+// This is given one sheet and no store, so it can't tell of any other.
+fn letter(sheet: Sheet, title: Str, site_url: Href) -> Text {
+  var text = ""
+  if sheet.is_unsent() {
+    text.add("The wardrobe doesn't have your measurements for {title} yet.\n\n")
+  }
+
+  if sheet.retakes.size > 0 { text.add("{retake_list(sheet)}\n") }
+  link: Href = "{site_url}/sheet#{sheet.link}"
+  "{text}Answer by your private link:\n{link}\n"
+}
+
+fn retake_list(sheet: Sheet) -> Text {
   var text = "The wardrobe would like you to take these again:\n\n"
   for measure in Measure.all {
     message = sheet.retakes.get(measure) else continue
@@ -66,6 +118,5 @@ fn letter(sheet: Sheet, site_url: Href) -> Text {
     )
   }
 
-  link: Href = "{site_url}/sheet#{sheet.link}"
-  "{text}\nAnswer by your private link:\n{link}\n"
+  text
 }

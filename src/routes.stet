@@ -12,6 +12,7 @@ import ./decisions
 import ./notes
 import ./people
 import ./productions
+import ./reminders
 import ./reset
 import ./retake_mail
 import ./review
@@ -36,6 +37,7 @@ pub fn add(edit router: backend.Router) {
   notes.add_routes(edit router)
   people.add_routes(edit router)
   productions.add_routes(edit router)
+  reminders.add_routes(edit router)
   reset.add_routes(edit router)
   review.add_routes(edit router)
   sample.add_routes(edit router)

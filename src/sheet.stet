@@ -30,6 +30,8 @@ pub type Status = blank | unchecked | accepted | sent_back
 // Only a sheet from the cast list can be without a figure.
 pub fn Sheet.is_unsent(self) -> Bool { @figures.is_empty() }
 
+pub fn Sheet.owes_figures(self) -> Bool { @is_unsent() or @retakes.size > 0 }
+
 // The number of the figure that now stands for a measurement.
 pub fn Sheet.newest(self, measure: Measure) -> Size? {
   claim if result is some(number) {

@@ -8,6 +8,7 @@ import ./cast_list_dialog { CastListDialog }
 import ./cast_table { CastTable }
 import ./garment_card { GarmentCard }
 import ./layout { Workroom }
+import ./reminders_dialog { RemindersDialog }
 import ./sharing
 import ./units { UnitSwitch }
 
@@ -22,6 +23,7 @@ view CastScreen(id: Text, edit show: Tab = :sheets) at "/wardrobe/productions/{i
   live production = @shown.production
   live rows = @shown.rows
   var is_pasting = false
+  var is_reminding = false
 
   <title>{@production.title}</title>
   <header>
@@ -42,10 +44,12 @@ view CastScreen(id: Text, edit show: Tab = :sheets) at "/wardrobe/productions/{i
     <button on.click={@is_pasting = true}>
       <Icon name={icons.clipboard_list}/>"Paste the cast"
     </button>
+    <button on.click={@is_reminding = true}><Icon name={icons.mail}/>"Send reminders"</button>
   </header>
   if @is_pasting {
     <CastListDialog production_id={id} on.close={@is_pasting = false}/>
   }
+  if @is_reminding { <RemindersDialog production_id={id} on.close={@is_reminding = false}/> }
   <dl class="stats">
     <div><dt>"Sheets to check"</dt><dd>"{@rows.count(it => it.stage is :to_check)}"</dd></div>
     <div><dt>"Figures circled"</dt><dd>"{@rows.sum(it => it.circled)}"</dd></div>

@@ -61,7 +61,11 @@ view ReviewScreen(id: Text) at "/wardrobe/sheets/{id}" in Workroom {
       if @is_mail_stuck {
         <div class="preamble screen-only">
           <p class="alert warning">
-            "The email about these retakes may not have gone out, so pass on the link yourself."
+            if @owes_retakes {
+              "The email about these retakes may not have gone out, so pass on the link yourself."
+            } else {
+              "The email with this sheet's link may not have gone out, so pass it on yourself."
+            }
           </p>
         </div>
       }

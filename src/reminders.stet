@@ -1,0 +1,50 @@
+// Chasing the actors who owe the wardrobe something.
+import calls { Seen }
+import server/backend { Staff, Tx }
+import ../share/measures { Measure }
+import ./access
+import ./retake_mail
+import ./state { State }
+
+pub data Reminder {
+  key id: Text,
+  name: Text,
+  email: Text?,
+  link: Text,
+  is_unsent: Bool,
+  retakes: List<Measure>,
+}
+
+export query preview(staff: Staff, db: State, production_id: Text) -> List<Reminder> {
+  _ = access.production(db, staff, production_id)
+  access.sheets_in(db, staff, production_id)
+    .filter(((_, sheet)) => sheet.owes_figures())
+    .map(((id, sheet)) => Reminder {
+      id,
+      name: sheet.name,
+      email: sheet.email.map(address => "{address}"),
+      link: sheet.link,
+      is_unsent: sheet.is_unsent(),
+      retakes: Measure.all.filter(measure => sheet.retakes.has(measure)),
+    })
+}
+
+// Nobody is mailed who wasn't shown, or at an address that wasn't.
+export mutation send(
+  staff: Staff,
+  edit db: State,
+  edit tx: Tx,
+  production_id: Text,
+  seen: Seen<List<Reminder>>,
+) {
+  reminders = preview(staff, db, production_id)
+  seen.check_unchanged(
+    reminders,
+    message: "This list has just changed. Look it over, and try again.",
+  )
+  for reminder in reminders {
+    if reminder.email is not none {
+      retake_mail.queue(edit tx, reminder.id, reminder.link, :reminder)
+    }
+  }
+}
