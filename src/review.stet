@@ -93,8 +93,8 @@ pub fn Standing.new(sheet: Sheet, measure: Measure) -> Standing {
 
 fn history(db: State, sheet: Sheet, garments: [Garment], measure: Measure) -> List<ShownFigure> {
   var shown = List<ShownFigure>()
-  for number, figure in reverse sheet.figures {
-    if figure.measure != measure { continue }
+  for number in sheet.history(measure) {
+    figure = sheet.figures[number]
     taken_by: Text = if figure.taken_by is some(id) { account.name_of(db, id) } else { sheet.name }
     used_for =
       garments.filter(it => it.cut_from.any(used => used.number == number)).map(it => it.name)

@@ -9,8 +9,18 @@ pub type ActorName = Text
 pub type Part = Text where it.char_count() <= 80, "Keep this to 80 characters."
 pub type Remark = Text where it.char_count() <= 500, "Keep this to 500 characters."
 
-// `taken_by` is the id of the member of staff who measured, or none if the actor did.
-pub data Figure { measure: Measure, length: Length, taken_by: Text?, at: Moment }
+pub data Figure {
+  measure: Measure,
+  length: Length,
+  taken_by: Text?,  // The id of the member of staff who measured, or none if the actor did.
+  at: Moment,
+  // A merge brought it to a line that had a later figure, so it's on record but never stands.
+  came_outdated: Bool = false,
+}
+
+pub fn Figure.may_stand_for(self, measure: Measure) -> Bool {
+  @measure == measure and not @came_outdated
+}
 
 pub data Sheet {
   production_id: Text,
@@ -19,7 +29,7 @@ pub data Sheet {
   email: Email?,
   remarks: Remark,
   link: Text,  // The secret part of the actor's address.
-  // Every figure that was ever given, oldest first. A figure's number is its position here.
+  // Every figure that was ever given, as it arrived. A figure's number is its position here.
   figures: List<Figure> = [],
   accepted: Set<Int> = Set(),             // by number, so a correction never inherits an acceptance
   retakes: Map<Measure, Remark> = Map(),  // what the actor was told about each
@@ -35,14 +45,26 @@ pub fn Sheet.owes_figures(self) -> Bool { @is_unsent() or @retakes.size > 0 }
 // The number of the figure that now stands for a measurement.
 pub fn Sheet.newest(self, measure: Measure) -> Size? {
   claim if result is some(number) {
-    number < @figures.size and @figures[number].measure == measure
+    number < @figures.size and @figures[number].may_stand_for(measure)
   }
 
   claim every later in 0..@figures.size {
-    if @figures[later].measure == measure { result is some(number) and later <= number }
+    if @figures[later].may_stand_for(measure) { result is some(number) and later <= number }
   }
 
-  @figures.find_last_where(figure => figure.measure == measure)
+  @figures.find_last_where(figure => figure.may_stand_for(measure))
+}
+
+// The numbers of all of a line's figures: the one that stands, and then the rest, latest first.
+pub fn Sheet.history(self, measure: Measure) -> List<Size> {
+  standing = @newest(measure)
+  var numbers = List<Size>()
+  for number, figure in @figures {
+    if figure.measure == measure { numbers.push(number) }
+  }
+
+  numbers.sort_by(it => (standing == it, @figures[it].at, not @figures[it].came_outdated))
+  numbers.reversed()
 }
 
 pub fn Sheet.length(self, measure: Measure) -> Length? {
@@ -67,6 +89,7 @@ pub fn Sheet.status(self, measure: Measure) -> Status {
 
 // A new figure answers its measurement's retake, whoever took it.
 pub fn Sheet.add_figure(edit self, figure: Figure) {
+  proved require not figure.came_outdated
   claim @figures == old @figures + [figure]
   claim not @retakes.has(figure.measure)
 

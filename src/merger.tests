@@ -1,0 +1,114 @@
+import ../share/lengths { Length, inches }
+import ./sheet { Status, sheet_with }
+
+fn give(edit sheet: Sheet, measure: Measure, length: Length, minute: Int) {
+  sheet.add_figure(Figure { measure, length, taken_by: none, at: Moment.epoch() + 1m * minute })
+}
+
+// A sheet whose waist was given at each of these minutes.
+fn with_waists(waists: [(Str, Int)]) -> Sheet {
+  var sheet = sheet_with([])
+  for (typed, minute) in waists { give(edit sheet, :waist, inches(typed), minute) }
+  sheet
+}
+
+fn waists(sheet: Sheet) -> List<Text> {
+  sheet.history(:waist).map(number => sheet.figures[number].length.written())
+}
+
+test "the figure given latest stands, and a tie goes to the kept sheet" {
+  kept = with_waists([("27", 1), ("28", 5)])
+  expect waists(combine(kept, with_waists([("30", 3)]))) == ["28 in", "30 in", "27 in"]
+  expect waists(combine(kept, with_waists([("30", 5)]))) == ["28 in", "30 in", "27 in"]
+  expect waists(combine(kept, with_waists([("29", 0), ("30", 6)])))
+    == ["30 in", "28 in", "27 in", "29 in"]
+  expect waists(combine(with_waists([]), kept)) == ["28 in", "27 in"]
+}
+
+test "a correction stands even if the clock was set back, and a merge doesn't bring back the old figure" {
+  corrected = with_waists([("27", 900), ("28", 5)])
+  expect waists(corrected) == ["28 in", "27 in"]
+  older = with_waists([("30", 1)])
+  expect combine(corrected, older).length(:waist) == inches("28")
+  expect combine(older, corrected).length(:waist) == inches("28")
+}
+
+test "a line that's blank and sent back on both sheets has the kept sheet's message" {
+  var kept = sheet_with([]), other = sheet_with([])
+  kept.retakes[:waist] = "Ours"
+  other.retakes[:waist] = "Theirs"
+  other.retakes[:hips] = "Theirs"
+  merged = combine(kept, other)
+  expect merged.retakes.get(:waist) == "Ours" and merged.retakes.get(:hips) == "Theirs"
+}
+
+// ## Against a model of one line, written from the ticket
+
+type Which = Int where 0 <= it <= 2
+type Step = tick | give(Which) | accept(Which) | send_back(Which) | merge(Which, Which)
+
+data ModelFigure { length: Length, minute: Int, is_accepted: Bool = false }
+
+// Its figures are newest first.
+data ModelLine { figures: List<ModelFigure> = [], retake: Text? = none }
+
+fn ModelLine.status(self) -> Status {
+  if @retake is not none { return :sent_back }
+  newest = @figures.first() else return :blank
+  if newest.is_accepted { :accepted } else { :unchecked }
+}
+
+fn model_merge(kept: ModelLine, other: ModelLine) -> ModelLine {
+  incoming = other.figures.map(it => ModelFigure { ..it, is_accepted: false })
+  figures = (kept.figures + incoming).sorted_by(it => -it.minute)
+  is_ours = figures.first() is some(newest) and kept.figures.has(newest)
+  is_theirs = not figures.is_empty() and not is_ours
+  var retake: Text? = none
+  if not is_ours { retake = other.retake }
+  if not is_theirs and kept.retake is not none { retake = kept.retake }
+  ModelLine { figures, retake }
+}
+
+test "sheets that are merged again and again agree with the model" (steps: List<Step>) {
+  var sheets = List.filled(3, sheet_with([])), models = List.filled(3, ModelLine {}), minute = 0
+  for i, step in steps {
+    match step {
+      :tick => minute += 1
+      :give(on) => {
+        length = Length { thousandths: i + 1, unit: :inches }
+        give(edit sheets[on], :waist, length, minute)
+        models[on].figures.insert(0, ModelFigure { length, minute })
+        models[on].retake = none
+      }
+      :accept(on) => if sheets[on].newest(:waist) is some(number) {
+        sheets[on].accepted.add(number)
+        models[on].figures[0].is_accepted = true
+      }
+      :send_back(on) => {
+        sheets[on].retakes[:waist] = "Step {i}"
+        models[on].retake = "Step {i}"
+      }
+      :merge(kept, other) => if kept != other {
+        sheets[kept] = combine(sheets[kept], sheets[other])
+        models[kept] = model_merge(models[kept], models[other])
+        sheets[other] = sheet_with([])
+        models[other] = ModelLine {}
+      }
+    }
+
+    for on, sheet in sheets {
+      model = models[on]
+      shown = sheet.history(:waist).map(number => ModelFigure {
+        length: sheet.figures[number].length,
+        minute: (sheet.figures[number].at - Moment.epoch()).ms() / 60_000,
+        is_accepted: sheet.accepted.has(number),
+      })
+
+      expect sheet.length(:waist) == model.figures.first()?.length
+      expect shown.first() == model.figures.first()
+      expect shown.map(it => it.minute) == model.figures.map(it => it.minute)
+      expect model.figures.all(it => shown.has(it))
+      expect sheet.status(:waist) == model.status() and sheet.retakes.get(:waist) == model.retake
+    }
+  }
+}
