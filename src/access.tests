@@ -1,6 +1,6 @@
 import calls { Seen }
 import server/access_test { Customer }
-import server/scenarios { anonymous }
+import server/scenarios { TestClient, anonymous }
 import server/two_worlds
 import ./account { joined, signed_in }
 import ./actors { actor_named, add_production, in_inches }
@@ -9,6 +9,7 @@ import ./people { invited }
 import ./cast
 import ./cast_list
 import ./contact
+import ./merging
 import ./productions
 import ./review
 import ./decisions
@@ -43,6 +44,7 @@ test "only staff can tell what a member's email address is" with scenarios {
     waist = review.Standing { measure: :waist, figure: none, status: :blank, is_circled: false }
     for outsider in [bo, anonymous()] {
       _ = outsider.post_call(Server.decisions.send_back("a sheet", Seen.of([waist]), ""))
+      try_renaming(outsider, "a sheet")
     }
   })
 }
@@ -92,6 +94,7 @@ test "no visitor or member can tell who's listed, even by sending the form in th
     id = copy cutter.send(Server.cast.list(hamlet)).rows[0].id
     admin.send(Server.people.set_role(cutter_id, :member))
     admin.send(Server.contact.replace_link(id, Seen.of(admin.send(Server.contact.details(id)))))
+    for outsider in [actor, member] { _ = outsider.post_call(Server.merging.preview(id, id)) }
 
     _ = actor.send(Server.actors.open_production(hamlet))
     link =
@@ -120,7 +123,14 @@ test "no visitor, member or actor can tell a closed production from none at all"
       actor.send(Server.actors.send_sheet(hamlet, in_inches([(:waist, "30")]), actor_named("Ann")))
     actor.send(Server.actors.add_figures(link, in_inches([(:hips, "41")])))
     _ = actor.send(Server.actors.own_sheet(link))
+    for outsider in [actor, member] { try_renaming(outsider, "a sheet") }
   })
+}
+
+// The tests above can't make up these arguments by themselves.
+fn try_renaming(outsider: TestClient, id: Str) {
+  ann = contact.Particulars { name: "Ann", part: "", email: none }
+  _ = outsider.post_call(Server.contact.correct(id, calls.Edit.of(ann, ann)))
 }
 
 // List what a lower role may use after `except`, so that a route that's added later is refused too.
@@ -150,8 +160,8 @@ fn set_up_users(name: Str) -> Customer {
     staff: [copy admin, copy clerk],  // They may see every user's data.
     staff_only: [
       "/_calls/cast/*", "/_calls/cast_list/*", "/_calls/contact/*", "/_calls/cutting/*",
-      "/_calls/decisions/*", "/_calls/notes/*", "/_calls/people/*", "/_calls/productions/*",
-      "/_calls/reminders/*", "/_calls/review/*", "/_calls/sample/*",
+      "/_calls/decisions/*", "/_calls/merging/*", "/_calls/notes/*", "/_calls/people/*",
+      "/_calls/productions/*", "/_calls/reminders/*", "/_calls/review/*", "/_calls/sample/*",
     ],
     refused: [(signed_out, "/_calls/account/my_name"), (clerk, only_for_admins)],
     leavers: [(leaver, admin.new_call(Server.people.set_disabled(leaver_id, true)))],

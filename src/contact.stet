@@ -21,7 +21,7 @@ pub data Contact {
   struck_out: List<StruckGarment>,
 }
 
-fn Contact.new(db: State, staff: Staff, id: Str, sheet: Sheet) -> Contact {
+pub fn Contact.new(db: State, staff: Staff, id: Str, sheet: Sheet) -> Contact {
   Contact {
     name: sheet.name,
     email: sheet.email.map(address => "{address}"),

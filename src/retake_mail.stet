@@ -14,12 +14,13 @@ import ./sheet { Sheet }
 import ./state { database }
 
 // Each occasion calls for a mail whenever an earlier one would.
-pub type Occasion = retakes | reminder
+pub type Occasion = retakes | reminder | merge
 
 fn Occasion.calls_for_mail(self, sheet: Sheet) -> Bool {
   match self {
     :retakes => sheet.retakes.size > 0
     :reminder => sheet.owes_figures()
+    :merge => true
   }
 }
 
@@ -83,30 +84,32 @@ fn send(errand: Errand) {
     sender: smtp.Mailbox { name: "Wardrobe", address: mailer.sender },
     to: [smtp.Mailbox { name: "", address }],
     subject: subject(sheet),
-    text: letter(sheet, db.production_of(sheet).title, mail_settings.site_url()),
+    text: letter(errand.occasion, sheet, db.production_of(sheet).title, mail_settings.site_url()),
   }
 
   with mail.Transport = mailer.relay { jobs.require_sent(mail.try_send("", message)) }
 }
 
 fn subject(sheet: Sheet) -> Str {
-  if sheet.is_unsent() {
-    "Please send your measurements"
-  } else {
-    "Please take some measurements again"
-  }
+  if sheet.is_unsent() { return "Please send your measurements" }
+  if sheet.retakes.size > 0 { "Please take some measurements again" } else { "Your measurements" }
 }
 
 // This is given one sheet and no store, so it can't tell of any other.
-fn letter(sheet: Sheet, title: Str, site_url: Href) -> Text {
+fn letter(occasion: Occasion, sheet: Sheet, title: Str, site_url: Href) -> Text {
   var text = ""
+  if occasion is :merge {
+    text.add("The wardrobe has made one sheet of your two for {title}. Only this link opens it.\n\n")
+  }
+
   if sheet.is_unsent() {
     text.add("The wardrobe doesn't have your measurements for {title} yet.\n\n")
   }
 
   if sheet.retakes.size > 0 { text.add("{retake_list(sheet)}\n") }
   link: Href = "{site_url}/sheet#{sheet.link}"
-  "{text}Answer by your private link:\n{link}\n"
+  lead = if sheet.owes_figures() { "Answer by your private link" } else { "Your private link" }
+  "{text}{lead}:\n{link}\n"
 }
 
 fn retake_list(sheet: Sheet) -> Text {

@@ -9,6 +9,7 @@ import ./cast_list
 import ./contact
 import ./cutting
 import ./decisions
+import ./merging
 import ./notes
 import ./people
 import ./productions
@@ -34,6 +35,7 @@ pub fn add(edit router: backend.Router) {
   contact.add_routes(edit router)
   cutting.add_routes(edit router)
   decisions.add_routes(edit router)
+  merging.add_routes(edit router)
   notes.add_routes(edit router)
   people.add_routes(edit router)
   productions.add_routes(edit router)

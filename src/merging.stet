@@ -1,0 +1,131 @@
+// Merging a sheet into another, once staff have seen what that will do.
+import calls { Seen }
+import server/backend { Staff, Tx }
+import ../share/lengths { Length }
+import ../share/measures { Measure }
+import ./access
+import ./contact { Contact }
+import ./garment { Flag, Garment }
+import ./merger { combine }
+import ./retake_mail
+import ./sheet { Sheet }
+import ./state { Note, State }
+
+// All that can change about a sheet, its notes and its garments. A garment's record only grows, so
+// `record_sizes` has just the number of entries in each.
+pub data Version {
+  contact: Contact,
+  part: Text,
+  accepted: List<Int>,
+  retakes: List<Text?>,
+  record_sizes: List<Int>,
+}
+
+fn Version.new(db: State, staff: Staff, id: Str, sheet: Sheet) -> Version {
+  Version {
+    contact: Contact(db, staff, id, sheet),
+    part: sheet.part,
+    accepted: sheet.accepted.keys().sorted(),
+    retakes: Measure.all.map(measure => sheet.retakes.get(measure)),
+    record_sizes: access.garments_of(db, staff, id)
+      .map(((_, it)) => it.settlements.size + it.strikings.size),
+  }
+}
+
+pub data LineChange { key measure: Measure, was: Length?, now: Length }
+pub data GarmentFlag { garment: Text, flag: Flag }
+
+pub data Preview {
+  kept: Version,
+  other: Version,
+  changes: List<LineChange>,
+  raised: List<GarmentFlag>,
+  cleared: List<GarmentFlag>,
+}
+
+export query preview(staff: Staff, db: State, kept_id: Text, other_id: Text) -> Preview {
+  (kept, other) = mergeable(db, staff, kept_id, other_id)
+  merged = combine(kept, other)
+  garments = access.garments_of(db, staff, kept_id).map(((_, garment)) => garment)
+  Preview {
+    kept: Version(db, staff, kept_id, kept),
+    other: Version(db, staff, other_id, other),
+    changes: Measure.all.filter_map(measure => line_change(kept, merged, measure)),
+    raised: garments.flat_map(garment => named(garment, raised(garment, kept, merged))),
+    cleared: garments.flat_map(garment => named(garment, cleared(garment, kept, merged))),
+  }
+}
+
+// Returns the kept sheet and the other.
+fn mergeable(db: State, staff: Staff, kept_id: Str, other_id: Str) -> (Sheet, Sheet) {
+  (kept, other) = (access.sheet(db, staff, kept_id), access.sheet(db, staff, other_id))
+  if kept_id == other_id { fail calls.invalid("A sheet can't be merged into itself.") }
+  if kept.production_id != other.production_id {
+    fail calls.invalid("Only sheets of the same production can be merged.")
+  }
+
+  if db.garments.count_under(other_id) > 0 {
+    fail calls.invalid(
+      "Garments were cut from {other.name}'s sheet, so it can only be the one that's kept."
+    )
+  }
+
+  (kept, other)
+}
+
+fn line_change(before: Sheet, after: Sheet, measure: Measure) -> LineChange? {
+  (was, now) = (before.length(measure), try after.length(measure))
+  if was?.nanometers() == now.nanometers() { return none }
+  LineChange { measure, was, now }
+}
+
+// This includes a flag that was already up, if it will give another length.
+fn raised(garment: Garment, before: Sheet, after: Sheet) -> List<Flag> {
+  garment.flags(after).filter(flag => line_change(before, after, flag.measure) is not none)
+}
+
+fn cleared(garment: Garment, before: Sheet, after: Sheet) -> List<Flag> {
+  left = garment.flags(after)
+  garment.flags(before).filter(flag => left.all(it => it.measure != flag.measure))
+}
+
+fn named(garment: Garment, flags: [Flag]) -> List<GarmentFlag> {
+  flags.map(flag => GarmentFlag { garment: garment.name, flag })
+}
+
+// The other sheet's link goes with it, since anyone could have sent that sheet.
+export mutation merge(
+  staff: Staff,
+  edit db: State,
+  edit tx: Tx,
+  kept_id: Text,
+  other_id: Text,
+  seen: Seen<Preview>,
+) {
+  seen.check_unchanged(
+    preview(staff, db, kept_id, other_id),
+    message: "One of these sheets has just changed. Look this over, and try again.",
+  )
+  (kept, other) = mergeable(db, staff, kept_id, other_id)
+  db.sheets.remove(other_id)
+  db.save_sheet(kept_id, combine(kept, other))
+  for (id, note) in access.notes_on(db, staff, other_id) {
+    db.notes.remove((other_id, id))
+    db.add_note(kept_id, id, note)
+  }
+
+  db.add_note(kept_id, tx.new_id(), Note {
+    text: record_of(other),
+    author_id: staff.id,
+    at: tx.now,
+  })
+
+  retake_mail.queue(edit tx, kept_id, kept.link, :merge)
+}
+
+// The longest name, address and remarks still fit in a note.
+fn record_of(other: Sheet) -> Text {
+  address = other.email.map(it => "{it}") else "no email"
+  remarks = if other.remarks.is_blank() { "" } else { " Its remarks were “{other.remarks}”" }
+  "Merged in the sheet of {other.name} ({address}).{remarks}"
+}

@@ -1,0 +1,273 @@
+import email { Email }
+import tasks
+import server/scenarios { anonymous, checkpoint, last_as_reply, wait }
+import ../share/lengths { centimeters, inches }
+import ../share/measures { Entry }
+import ./account { joined }
+import ./actors { Actor, add_production, in_inches, own_line, send_corrections, send_in }
+import ./cast { Received }
+import ./cast_list { listed_sheet }
+import ./contact { edit_particulars }
+import ./cutting { cut, garments, strike_as_seen }
+import ./decisions { accept_lines, seen_lines, send_lines_back }
+import ./main { play }
+import ./notes
+import ./people { invited }
+import ./review
+import ./sample { sample_sheet, sheet_named }
+
+fn beside(sheet: Received, name: Str) -> Received {
+  sheet_named(sheet.designer, sheet.production_id, name)
+}
+
+// A minute later, a visitor sends the form of this sheet's production.
+fn sent_again(first: Received, actor: Actor, entries: List<Entry>) -> Received {
+  wait(1m)
+  _ = anonymous().send(Server.actors.send_sheet(first.production_id, entries, actor))
+  beside(first, actor.name)
+}
+
+fn just_named(name: Str) -> Actor { Actor { name, part: "", email: none, remarks: "" } }
+
+fn previewed(kept: Received, other: Received) -> Preview {
+  kept.designer.send(Server.merging.preview(kept.id, other.id))
+}
+
+fn merge_as_seen(kept: Received, other: Received, seen: Preview) {
+  kept.designer.send(Server.merging.merge(kept.id, other.id, Seen.of(seen)))
+}
+
+fn merge_into(kept: Received, other: Received) {
+  merge_as_seen(kept, other, previewed(kept, other))
+  wait(1m)
+}
+
+fn rows(sheet: Received) -> List<cast.CastRow> {
+  sheet.designer.send(Server.cast.list(sheet.production_id)).rows
+}
+
+test "a form is merged into a listed sheet, whose link is mailed, and the form's link opens nothing"
+    with scenarios {
+  play(() => {
+    (since, listed) = (checkpoint(), listed_sheet("Ana Silva"))
+    visitor = Actor { ..just_named("Ana Silva"), email: Email.read("other@example.com") }
+    sent = sent_again(listed, visitor, in_inches([(:waist, "28")]))
+    merge_into(listed, sent)
+    expect rows(listed).filter(it => it.name == "Ana Silva").map(it => (it.part, it.has_namesake))
+      == [("Maria", false)]
+    waist = own_line(listed.link, :waist)
+    expect waist.length == inches("28") and waist.status is :unchecked
+
+    expect since.outgoing_calls("MAIL").size == 1
+    mail = last_as_reply(since.outgoing_calls("MAIL ana@example.com"))
+    expect mail.body.lines().has("https://app.example/sheet#{listed.link}")
+    expect not mail.contains(sent.link)
+    refusals = [sent.link[..], "0".repeat(32)[..]].map(
+      link => anonymous().post_call(Server.actors.own_sheet(link))
+    )
+    expect refusals[0].status() == 404 and refusals[0].body == refusals[1].body
+    expect send_corrections(sent.link, [(:waist, "30")]) fails e and e.kind is :not_found
+  })
+}
+
+test "a retake stays owed unless the other sheet's figure stands, and notes come across"
+    with scenarios {
+  play(() => {
+    (tom, (cutter, _)) = (sample_sheet("Tom Okafor"), invited("cutter", :staff))
+    entries = in_inches([(:neck, "15½")]) + [Entry { measure: :head, length: centimeters("57") }]
+    again = sent_again(tom, just_named("Tom Okafor"), entries)
+    cutter.send(Server.decisions.send_back(again.id, seen_lines(again, [:head]), "Again, please"))
+    cutter.send(Server.notes.add(again.id, "Has had a haircut"))
+    written = copy cutter.send(Server.notes.list(again.id))[0]
+    wait(1m)
+    merge_into(tom, again)
+
+    (neck, head) = (own_line(tom.link, :neck), own_line(tom.link, :head))
+    expect neck.length == inches("15½") and neck.status is :unchecked
+    expect head.length == centimeters("57") and head.status is :sent_back
+    expect head.message == "Again, please"
+    expect own_line(tom.link, :rise).message.starts_with("Please use the inch side")
+    expect own_line(tom.link, :inside_leg).status is :sent_back
+    expect rows(tom).sum(it => it.sent_back) == 3
+    kept_notes = cutter.send(Server.notes.list(tom.id))
+    expect kept_notes[0] == written and written.author == "cutter"
+    expect kept_notes[1..].map(it => "{it.author}: {it.text}")
+      == ["Admin: Merged in the sheet of Tom Okafor (no email)."]
+    expect cutter.send(Server.notes.list(again.id)).is_empty()
+  })
+}
+
+test "a merge brings every figure, with who took it and when, however many a line then has"
+    with scenarios {
+  play(() => {
+    gus = sample_sheet("Gus Lindqvist")
+    again = sent_again(gus, just_named("Gus"), in_inches([(:waist, "31")]))
+    for i in 32..=39 { send_corrections(again.link, [(:waist, "{i}")]) }
+    gus.designer.send(Server.review.add_figures(again.id, in_inches([(:waist, "40")])))
+    last_figure_at = rows(gus).last()?.last_figure_at
+    merge_into(gus, again)
+    merge_into(gus, beside(gus, "June Park"))
+
+    waists = copy gus.designer.send(Server.review.open(gus.id)).lines[Int(Measure.waist)].figures
+    expect waists.map(it => it.length.written()).join(", ")
+      == "40 in, 39 in, 38 in, 37 in, 36 in, 35 in, 34 in, 33 in, 32 in, 31 in, 45 in, 67 cm"
+    expect waists[0].taken_by == "Admin" and waists[1].taken_by == "Gus Lindqvist"
+    expect waists[0].at == last_figure_at and waists.all(it => not it.is_accepted)
+    expect rows(gus).first_where(it => it.id == gus.id)?.last_figure_at == last_figure_at
+  })
+}
+
+test "the longest name, address and remarks fit in a merge's note" with scenarios {
+  play(() => {
+    gus = sample_sheet("Gus Lindqvist")
+    addresses = List.filled_by(400, size => {
+      domain = "{"d".repeat(size % 60 + 1)}{".{"e".repeat(59)}".repeat(size / 60)}.com"
+      Email.read("{"a".repeat(64)}@{domain}")
+    })
+
+    email = addresses.last_where(it => it is not none) else none
+    actor = Actor { name: "é".repeat(80), part: "", email, remarks: "é".repeat(500) }
+    merge_into(gus, sent_again(gus, actor, in_inches([(:waist, "31")])))
+    expect gus.designer.send(Server.notes.list(gus.id))[0].text.char_count() > 80 + 250 + 500
+  })
+}
+
+fn described(flags: [GarmentFlag]) -> List<Text> {
+  flags.map(it => "{it.garment} {it.flag.measure.name} {it.flag.now.written()}")
+}
+
+test "a preview gives the lengths that will change, and the flags that will be raised or cleared"
+    with scenarios {
+  play(() => {
+    priya = sample_sheet("Priya Raman")
+    same_chest = Entry { measure: :chest, length: centimeters("86.36") }
+    back =
+      sent_again(priya, just_named("A"), in_inches([(:waist, "27½"), (:head, "22")]) + [same_chest])
+    clearing = previewed(priya, back)
+    expect clearing.changes.map(it => it.measure) == [Measure.head, :waist]
+    expect described(clearing.raised) == ["Page's cap head 22 in"]
+    expect described(clearing.cleared) == ["Doublet waist 29 in", "Breeches waist 29 in"]
+
+    strike_as_seen(priya, garments(priya)[1], :struck_out)
+    moving = previewed(priya, sent_again(priya, just_named("B"), in_inches([(:waist, "30")])))
+    expect described(moving.raised) == ["Doublet waist 30 in"] and moving.cleared.is_empty()
+  })
+}
+
+// ## Refusals
+
+test "no merge takes away a sheet that has garments, crosses productions or has just one sheet"
+    with scenarios {
+  play(() => {
+    priya = sample_sheet("Priya Raman")
+    (marcus, helene) = (beside(priya, "Marcus Bell"), beside(priya, "Hélène Duval"))
+    hamlet = add_production(priya.designer)
+    _ = send_in(hamlet, "Marcus Bell", [(:waist, "30")])
+    abroad = sheet_named(priya.designer, hamlet, "Marcus Bell")
+    if each(false, true) {
+      for garment in garments(priya) { strike_as_seen(priya, garment, :struck_out) }
+    }
+
+    (before, seen) = (rows(priya) + rows(abroad), previewed(priya, marcus))
+    for (kept, other, reason) in [
+      (marcus, priya, "Garments were cut"), (helene, priya, "Garments were cut"),
+      (priya, helene, "Garments were cut"), (marcus, marcus, "itself"),
+      (abroad, marcus, "same production"), (marcus, abroad, "same production"),
+    ] {
+      expect previewed(kept, other) fails e and e.message.contains(reason)
+      expect merge_as_seen(kept, other, seen) fails e and e.message.contains(reason)
+    }
+
+    expect rows(priya) + rows(abroad) == before
+  })
+}
+
+test "nobody but staff previews or merges" with scenarios {
+  play(() => {
+    (marcus, member) = (sample_sheet("Marcus Bell"), joined("bo"))
+    gus = beside(marcus, "Gus Lindqvist")
+    asking = Server.merging.preview(marcus.id, gus.id)
+    merging = Server.merging.merge(marcus.id, gus.id, Seen.of(previewed(marcus, gus)))
+    expect anonymous().send(asking) fails e and e.kind is :signed_out
+    expect anonymous().send(merging) fails e and e.kind is :signed_out
+    expect member.send(asking) fails e and e.kind is :forbidden
+    expect member.send(merging) fails e and e.kind is :forbidden
+    expect rows(marcus).size == 6
+  })
+}
+
+type Change = same_figure | acceptance | retake | name | part | email | link | note | cut
+
+fn make_change(sheet: Received, change: Change) {
+  match change {
+    :same_figure => send_corrections(sheet.link, [(:neck, "16")])
+    :acceptance => accept_lines(sheet, [:hips])
+    :retake => send_lines_back(sheet, [:hips])
+    :name => edit_particulars(sheet, it => { it.name = "Al" })
+    :part => edit_particulars(sheet, it => { it.part = "Curio" })
+    :email => edit_particulars(sheet, it => { it.email = Email.read("al@example.com") })
+    :link => {
+      seen = Seen.of(sheet.designer.send(Server.contact.details(sheet.id)))
+      sheet.designer.send(Server.contact.replace_link(sheet.id, seen))
+    }
+    :note => sheet.designer.send(Server.notes.add(sheet.id, "These are two people"))
+    :cut => cut(sheet, "Hat", [:head])
+  }
+}
+
+test "a merge is refused if anything on either sheet has changed since its preview" with scenarios {
+  set_time_limit(120s)
+  play(() => {
+    marcus = sample_sheet("Marcus Bell")
+    gus = beside(marcus, "Gus Lindqvist")
+    changed = each(marcus, gus)
+    accept_lines(changed, [:head])
+    for change in Change.all {
+      seen = previewed(marcus, gus)
+      make_change(changed, change)
+      before = rows(marcus)
+      expect merge_as_seen(marcus, gus, seen) fails e
+        and (e.code == "changed_elsewhere" or (change is :cut and changed.id == gus.id))
+      expect rows(marcus) == before
+    }
+  })
+}
+
+test "a merge is refused if a garment's record has changed since its preview" with scenarios {
+  play(() => {
+    priya = sample_sheet("Priya Raman")
+    (gus, doublet) = (beside(priya, "Gus Lindqvist"), copy garments(priya)[0])
+    seen = previewed(priya, gus)
+    if each(false, true) {
+      priya.designer.send(
+        Server.cutting.settle(priya.id, doublet.id, Seen.of(doublet.flags), :left_as_cut)
+      )
+    } else {
+      strike_as_seen(priya, doublet, :struck_out)
+      strike_as_seen(priya, garments(priya)[2], :put_back)
+    }
+
+    expect merge_as_seen(priya, gus, seen) fails e and e.code == "changed_elsewhere"
+  })
+}
+
+test "two merges that cross, and a figure that's sent meanwhile, lose nothing" with scenarios {
+  play(() => {
+    marcus = sample_sheet("Marcus Bell")
+    gus = beside(marcus, "Gus Lindqvist")
+    (one_way, other_way) = (Seen.of(previewed(marcus, gus)), Seen.of(previewed(gus, marcus)))
+    first = each(0..3)
+    statuses = tasks.map_index(3, i => match (i + first) % 3 {
+      0 => marcus.designer.post_call(Server.merging.merge(marcus.id, gus.id, one_way)).status()
+      1 => marcus.designer.post_call(Server.merging.merge(gus.id, marcus.id, other_way)).status()
+      else => anonymous()
+        .post_call(Server.actors.add_figures(gus.link, in_inches([(:waist, "44")])))
+        .status()
+    })
+
+    is_figure_taken = statuses[(5 - first) % 3] == 200
+    left = rows(marcus).filter(it => it.id == marcus.id or it.id == gus.id)
+    figure_count = left.sum(it => marcus.designer.send(Server.contact.details(it.id)).figure_count)
+    expect statuses.has(200) and figure_count == (if is_figure_taken { 41 } else { 40 })
+  })
+}
