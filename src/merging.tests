@@ -1,19 +1,20 @@
 import email { Email }
 import tasks
-import server/scenarios { anonymous, checkpoint, last_as_reply, wait }
+import test_tabs { BrowserTab, css, open_tab }
+import server/scenarios { anonymous, checkpoint, kill, last_as_reply, set_peer, start, wait }
 import ../share/lengths { centimeters, inches }
 import ../share/measures { Entry }
 import ./account { joined }
-import ./actors { Actor, add_production, in_inches, own_line, send_corrections, send_in }
+import ./actors { Actor, add_production, in_inches, on_line, own_line, send_corrections, send_in }
 import ./cast { Received }
 import ./cast_list { listed_sheet }
 import ./contact { edit_particulars }
 import ./cutting { cut, garments, strike_as_seen }
 import ./decisions { accept_lines, seen_lines, send_lines_back }
-import ./main { play }
+import ./main { play, play_without_mail }
 import ./notes
 import ./people { invited }
-import ./review
+import ./review { open_review }
 import ./sample { sample_sheet, sheet_named }
 
 fn beside(sheet: Received, name: Str) -> Received {
@@ -269,5 +270,157 @@ test "two merges that cross, and a figure that's sent meanwhile, lose nothing" w
     left = rows(marcus).filter(it => it.id == marcus.id or it.id == gus.id)
     figure_count = left.sum(it => marcus.designer.send(Server.contact.details(it.id)).figure_count)
     expect statuses.has(200) and figure_count == (if is_figure_taken { 41 } else { 40 })
+  })
+}
+
+// ## Through the page
+
+fn open_preview(other: Received, kept_name: Str) -> BrowserTab {
+  tab = open_review(other)
+  tab.click("Merge into another sheet")
+  tab.type("The sheet to keep", kept_name)
+  tab.press("enter")
+  tab
+}
+
+// Priya has used the form again, and her waist has since been taken at a fitting.
+fn priyas_two_sheets() -> (Received, Received) {
+  priya = sample_sheet("Priya Raman")
+  visitor = Actor {
+    name: "P. Raman",
+    part: "",
+    email: Email.read("other@example.com"),
+    remarks: "New shoes",
+  }
+
+  again = sent_again(priya, visitor, in_inches([(:chest, "36"), (:waist, "30")]))
+  wait(1m)
+  accept_lines(again, [:chest])
+  wait(1m)
+  priya.designer.send(Server.review.add_figures(priya.id, in_inches([(:waist, "28")])))
+  wait(1m)
+  accept_lines(priya, [:waist])
+  (priya, again)
+}
+
+fn flags_shown(tab: BrowserTab) -> List<Text> { tab.texts(css(".garment h3, .garment .flag")) }
+
+test "merging Priya's second sheet flags her doublet, as the preview said"
+    with scenarios, test_tabs {
+  play(() => {
+    (priya, again) = priyas_two_sheets()
+    tab = open_preview(again, "priya")
+    expect tab.texts(css(".sides > *")) == [
+      "Kept, with its link",
+      "Priya Raman · Viola · no email · 22 figures",
+      "Goes, with its link",
+      "P. Raman · other@example.com · 2 figures",
+    ]
+    expect tab.texts(css(".change")) == ["Chest, from 34 in to 36 in"]
+    expect tab.texts(css("dialog h3, .garment-flag > *")) == [
+      "Lengths that will change", "Flags that will be raised",
+      "Doublet:", "Chest has gone from 34 in to 36 in.",
+    ]
+    tab.set_network(each(:ok, :lost_reply(1)))
+    tab.click("Merge them")
+    wait(1m)
+    expect tab.address().ends_with("/wardrobe/sheets/{priya.id}")
+
+    waist_flag = "Waist has gone from 27½ in to 28 in."
+    for _ in 0..2 {
+      expect tab.texts(on_line(:chest, ":is(.figure.circled, .verdict)")) == ["36 in"]
+      expect tab.texts(on_line(:waist, ":is(.figure, .verdict)")) == ["✓ Accepted", "28 in"]
+      expect tab.texts(on_line(:waist, ".history li")).map(it => it.cut(',').0.lower_ascii()) == [
+        "28 in from admin",
+        "30 in from priya raman",
+        "29 in from priya raman",
+        "27½ in from priya raman",
+      ]
+      expect flags_shown(tab) == [
+        "Doublet",
+        "Chest has gone from 34 in to 36 in.",
+        waist_flag,
+        "Breeches",
+        waist_flag,
+        "Page's cap",
+      ]
+      expect tab.count(css(".note")) == 2 and not tab.is_visible("Merge into another sheet")
+      kill()
+      start([])
+      tab.reload()
+    }
+  })
+}
+
+test "Priya keeps her own link and no email, and isn't shown the merge's note"
+    with scenarios, test_tabs {
+  play(() => {
+    (since, (priya, again)) = (checkpoint(), priyas_two_sheets())
+    tab = open_preview(again, "priya")
+    expect tab.is_visible("No email will go out, so pass on the kept link yourself.")
+    tab.click("Merge them")
+    wait(1m)
+    expect tab.is_visible("Merged. No email went out, so pass on the kept link.")
+    expect tab.is_visible("Priya Raman gave no email, so pass on the link yourself.")
+    expect tab.is_visible(
+      "Merged in the sheet of P. Raman (other@example.com). Its remarks were “New shoes”"
+    )
+    expect rows(priya).size == 6 and since.outgoing_calls("MAIL").is_empty()
+
+    own = open_tab("/sheet#{priya.link}", browser: "phone")
+    expect own.texts(on_line(:chest, ".figure")) + own.texts(on_line(:waist, ".figure"))
+      == ["36 in", "28 in"]
+    for secret in ["P. Raman", "other@example.com", "New shoes", again.link] {
+      expect not own.received_text().contains(secret)
+    }
+
+    send_corrections(priya.link, [(:chest, "34")])
+    wait(3s)
+    waist_flag = "Waist has gone from 27½ in to 28 in."
+    expect flags_shown(tab) == ["Doublet", waist_flag, "Breeches", waist_flag, "Page's cap"]
+  })
+}
+
+test "a namesake is offered first, and a merge's mail that fails warns though nothing is owed"
+    with scenarios, test_tabs {
+  play(() => {
+    dee = listed_sheet("Dee Ford")
+    edit_particulars(dee, it => { it.email = Email.read("dee@example.com") })
+    tab = open_review(sent_again(dee, just_named("dee ford"), in_inches([(:waist, "28")])))
+    tab.click("Merge into another sheet")
+    expect tab.texts(css("[role=option]"))[..2]
+      == ["Dee Ford Not sent yet", "Ana Silva Maria · Not sent yet"]
+    expect tab.count(css("[role=option]")) == 9
+    tab.press_in("The sheet to keep", "enter")
+    expect tab.texts(css(".change")) == ["Waist, from blank to 28 in"]
+    expect tab.is_visible("The kept link will be emailed to dee@example.com.")
+    set_peer("smtp", :status(550))
+    tab.click("Merge them")
+    wait(1m)
+    expect tab.is_visible(
+      "The email with this sheet's link may not have gone out, so pass it on yourself."
+    )
+  })
+}
+
+test "with no mail, staff are told to pass on the kept link" with scenarios, test_tabs {
+  play_without_mail(() => {
+    tab = open_preview(listed_sheet("Ben Cho"), "Ana")
+    expect tab.is_visible("No email will go out, so pass on the kept link yourself.")
+  })
+}
+
+test "a figure that comes in under a preview stops the merge, until it has been seen"
+    with scenarios, test_tabs {
+  play(() => {
+    gus = sample_sheet("Gus Lindqvist")
+    tab = open_preview(gus, "Marcus")
+    send_corrections(each(gus, beside(gus, "Marcus Bell")).link, [(:neck, "17")])
+    wait(each(0s, 5s))
+    tab.click("Merge them")
+    wait(5s)
+    expect rows(gus).size == 6
+    tab.click("Merge them")
+    expect rows(gus).size == 5
   })
 }

@@ -99,7 +99,9 @@ fn subject(sheet: Sheet) -> Str {
 fn letter(occasion: Occasion, sheet: Sheet, title: Str, site_url: Href) -> Text {
   var text = ""
   if occasion is :merge {
-    text.add("The wardrobe has made one sheet of your two for {title}. Only this link opens it.\n\n")
+    text.add(
+      "The wardrobe has made one sheet of your two for {title}. Only this link opens it.\n\n"
+    )
   }
 
   if sheet.is_unsent() {

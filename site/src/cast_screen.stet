@@ -49,7 +49,9 @@ view CastScreen(id: Text, edit show: Tab = :sheets) at "/wardrobe/productions/{i
   if @is_pasting {
     <CastListDialog production_id={id} on.close={@is_pasting = false}/>
   }
-  if @is_reminding { <RemindersDialog production_id={id} on.close={@is_reminding = false}/> }
+  if @is_reminding {
+    <RemindersDialog production_id={id} on.close={@is_reminding = false}/>
+  }
   <dl class="stats">
     <div><dt>"Sheets to check"</dt><dd>"{@rows.count(it => it.stage is :to_check)}"</dd></div>
     <div><dt>"Figures circled"</dt><dd>"{@rows.sum(it => it.circled)}"</dd></div>

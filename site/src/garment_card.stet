@@ -149,7 +149,7 @@ view Record(shown: ShownGarment) {
   }
 }
 
-view FlagNote(flag: Flag) {
+pub view FlagNote(flag: Flag) {
   (was, now) = lengths.show_change(flag.made_to, flag.now, units.chosen)
 
   <p class="flag">

@@ -15,7 +15,12 @@ pub view RemindersDialog(production_id: Str, on.close) {
     <div class="stack">
       <h2>"Who owes measurements"</h2>
       if @previewed is some(owing) and @is_set_up is some(can_mail) {
-        <Preview production_id={production_id} owing={owing} can_mail={can_mail} on.close={on.close()}/>
+        <Preview
+          production_id={production_id}
+          owing={owing}
+          can_mail={can_mail}
+          on.close={on.close()}
+        />
       } else {
         <p role="status">{@previewed.failure?.message else "Looking…"}</p>
       }

@@ -10,6 +10,7 @@ import ./decision_bar { DecisionBar }
 import ./doubt_notes { DoubtNotes }
 import ./garments_panel { GarmentsPanel }
 import ./layout { Workroom }
+import ./merge_panel { MergePanel }
 import ./notes_panel { NotesPanel }
 import ./particulars_dialog { ParticularsDialog }
 import ./review_line { ReviewLine }
@@ -88,6 +89,13 @@ view ReviewScreen(id: Text) at "/wardrobe/sheets/{id}" in Workroom {
     <aside class="stack">
       <GarmentsPanel id={id} lines={@sheet.lines} garments={@garments}/>
       <NotesPanel id={id} written={@written}/>
+      <MergePanel
+        id={id}
+        name={@sheet.name}
+        production_id={@sheet.production_id}
+        has_garments={not @garments.is_empty()}
+        can_mail={@can_mail}
+      />
       <ContactPanel
         id={id}
         production_id={@sheet.production_id}
