@@ -38,8 +38,16 @@ pub fn sheet(db: State, staff: Staff, id: Str) -> Sheet {
 
 // A production's sheets and their ids, oldest first.
 pub fn sheets_in(db: State, staff: Staff, production_id: Str) -> List<(Text, Sheet)> {
-  ids = db.sheets.all_with_key(it => it.production, production_id).keys()
-  ids.map(id => (id, sheet(db, staff, id)))
+  claim if succeeds {
+    every (id, found) in result { identical(db.saved_sheet(id), some(found)) }
+  }
+
+  var sheets = List<(Text, Sheet)>()
+  for id in db.sheets.all_with_key(it => it.production, production_id).keys() {
+    sheets.push((id, sheet(db, staff, id)))
+  }
+
+  sheets
 }
 
 pub fn garment(db: State, staff: Staff, sheet_id: Str, id: Str) -> Garment {
@@ -65,6 +73,14 @@ pub fn refusal_to_delete(db: State, staff: Staff, sheet_id: Str) -> calls.CallEr
 
 // A sheet's notes and their ids, oldest first.
 pub fn notes_on(db: State, staff: Staff, sheet_id: Str) -> List<(Text, Note)> {
+  claim if succeeds {
+    (every (id, note) in result { db.saved_note(sheet_id, id) == note }) and every id: Text {
+      if db.saved_note(sheet_id, id) is not none {
+        any found in result { found.0 == id }
+      }
+    }
+  }
+
   reader = reader_for(staff, sheet_id)
   db.notes.all()
     .under(sheet_id)

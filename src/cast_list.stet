@@ -22,6 +22,9 @@ export mutation paste(
   production_id: Text,
   text: Text,
 ) -> Pasted {
+  // It changes no sheet that's there, and adds only blank ones, to this production.
+  claim only_lists_actors(old db, db, production_id)
+
   _ = access.production(db, staff, production_id)
   sheets = access.sheets_in(db, staff, production_id)
   (newcomers, skipped) = sift(read_list(text), sheets.map(((_, sheet)) => sheet.name))
@@ -33,6 +36,16 @@ export mutation paste(
   }
 
   Pasted { added: newcomers.size, skipped }
+}
+
+spec fn only_lists_actors(before: State, after: State, production_id: Text) -> Bool {
+  every id: Text {
+    identical(after.sheets.row(id), before.sheets.row(id))
+      or (before.sheets.row(id) is none
+        and after.saved_sheet(id) is some(added)
+        and added.production_id == production_id
+        and added.figures.is_empty())
+  }
 }
 
 fn check_has_room(present: Size, added: Size) {

@@ -56,6 +56,24 @@ export mutation correct(
   id: Text,
   change: Edit<Particulars>,
 ) -> Particulars {
+  // Nothing else on the sheet changes, apart from its link, which is new just when its email is.
+  claim if succeeds {
+    (old db).saved_sheet(id) is some(was)
+      and db.saved_sheet(id) is some(now)
+      and identical(now, Sheet {
+        ..was,
+        name: result.name,
+        part: result.part,
+        email: result.email,
+        link: now.link,
+      })
+      and (now.email != was.email or now.link == was.link)
+  }
+
+  claim if succeeds and result.email != (old db).saved_sheet(id)?.email {
+    db.saved_sheet(id) is some(now) and links.new() returned now.link
+  }
+
   earlier = access.sheet(db, staff, id)
   corrected = change.over(Particulars(earlier))
   Particulars { name, part, email } = corrected

@@ -74,6 +74,12 @@ fn mergeable(db: State, staff: Staff, kept_id: Str, other_id: Str) -> (Sheet, Sh
 }
 
 fn line_change(before: Sheet, after: Sheet, measure: Measure) -> LineChange? {
+  claim (result is not none)
+    == (after.length(measure) is some(later)
+      and (if before.length(measure) is some(earlier) {
+        earlier.nanometers() != later.nanometers()
+      }))
+
   (was, now) = (before.length(measure), try after.length(measure))
   if was?.nanometers() == now.nanometers() { return none }
   LineChange { measure, was, now }
@@ -81,6 +87,11 @@ fn line_change(before: Sheet, after: Sheet, measure: Measure) -> LineChange? {
 
 // This includes a flag that was already up, if it will give another length.
 fn raised(garment: Garment, before: Sheet, after: Sheet) -> List<Flag> {
+  // No garment gains a flag that the preview didn't give.
+  claim every flag in garment.flags(after) {
+    result.has(flag) or any earlier in garment.flags(before) { earlier.measure == flag.measure }
+  }
+
   garment.flags(after).filter(flag => line_change(before, after, flag.measure) is not none)
 }
 
@@ -102,6 +113,32 @@ export mutation merge(
   other_id: Text,
   seen: Seen<Preview>,
 ) {
+  claim if succeeds {
+    (old db).saved_sheet(kept_id) is some(ours)
+      and (old db).saved_sheet(other_id) is some(theirs)
+      and ours.production_id == theirs.production_id
+      and identical(db.saved_sheet(kept_id), some(combine(ours, theirs)))
+      and db.sheets.row(other_id) is none
+  }
+
+  // No sheet takes on the other link. The store refuses two sheets with one link, so it's dead.
+  claim every id: Text {
+    if succeeds and db.saved_sheet(id) is some(left) { (old db).saved_sheet(id)?.link == left.link }
+  }
+
+  // No other sheet changes, and nor does any garment. None is left without its sheet.
+  claim every id: Text {
+    id == kept_id or id == other_id or identical(db.sheets.row(id), (old db).sheets.row(id))
+  }
+
+  claim identical(db.garments, old db.garments)
+  claim if succeeds { db.garments.count_under(other_id) == 0 }
+
+  // Every note is still there, and the other sheet's are on the kept one.
+  claim if succeeds { has_moved_notes(old db, db, other_id, kept_id) }
+
+  claim if succeeds { seen.value == preview(staff, old db, kept_id, other_id) }
+
   seen.check_unchanged(
     preview(staff, db, kept_id, other_id),
     message: "One of these sheets has just changed. Look this over, and try again.",
@@ -109,11 +146,7 @@ export mutation merge(
   (kept, other) = mergeable(db, staff, kept_id, other_id)
   db.sheets.remove(other_id)
   db.save_sheet(kept_id, combine(kept, other))
-  for (id, note) in access.notes_on(db, staff, other_id) {
-    db.notes.remove((other_id, id))
-    db.add_note(kept_id, id, note)
-  }
-
+  move_notes(edit db, staff, other_id, kept_id)
   db.add_note(kept_id, tx.new_id(), Note {
     text: record_of(other),
     author_id: staff.id,
@@ -121,6 +154,36 @@ export mutation merge(
   })
 
   retake_mail.queue(edit tx, kept_id, kept.link, :merge)
+}
+
+// A note keeps its id, and so its place among the others.
+fn move_notes(edit db: State, staff: Staff, from: Text, to: Text) {
+  proved require from != to
+  claim identical(db, State { ..old db, notes: db.notes })
+  claim if succeeds { has_moved_notes(old db, db, from, to) }
+
+  spec before = db
+  moving = access.notes_on(db, staff, from)
+  for done, (id, note) in moving {
+    invariant identical(db, State { ..before, notes: db.notes })
+    invariant every i in 0..done { db.saved_note(to, moving[i].0) == moving[i].1 }
+    invariant every key: (Text, Text) {
+      key.0 == from
+        or before.notes.row(key) is none
+        or identical(db.notes.row(key), before.notes.row(key))
+    }
+
+    db.notes.remove((from, id))
+    db.add_note(to, id, note)
+  }
+}
+
+spec fn has_moved_notes(before: State, after: State, from: Text, to: Text) -> Bool {
+  every key: (Text, Text) {
+    if before.saved_note(key.0, key.1) is some(written) {
+      after.saved_note(if key.0 == from { to } else { key.0 }, key.1) == written
+    }
+  }
 }
 
 // The longest name, address and remarks still fit in a note.

@@ -16,6 +16,12 @@ pub data Reminder {
 }
 
 export query preview(staff: Staff, db: State, production_id: Text) -> List<Reminder> {
+  claim if succeeds {
+    every shown in result {
+      db.saved_sheet(shown.id) is some(own) and own.link == shown.link and own.owes_figures()
+    }
+  }
+
   _ = access.production(db, staff, production_id)
   access.sheets_in(db, staff, production_id)
     .filter(((_, sheet)) => sheet.owes_figures())
@@ -37,6 +43,13 @@ export mutation send(
   production_id: Text,
   seen: Seen<List<Reminder>>,
 ) {
+  claim before retake_mail.queue(_, id, link, _) {
+    (any shown in seen.value { shown.id == id and shown.link == link })
+      and (old db).saved_sheet(id) is some(own)
+      and own.link == link
+      and (own.figures.is_empty() or own.retakes.size > 0)
+  }
+
   reminders = preview(staff, db, production_id)
   seen.check_unchanged(
     reminders,

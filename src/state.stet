@@ -77,6 +77,10 @@ pub spec fn State.saved_garment(self, sheet_id: Text, id: Text) -> Garment? {
   @garments.row((sheet_id, id))?.read(private_rows.read_as(sheet_id))
 }
 
+pub spec fn State.saved_note(self, sheet_id: Text, id: Text) -> Note? {
+  @notes.row((sheet_id, id))?.read(private_rows.read_as(sheet_id))
+}
+
 pub const database = saved_state.Database<State>.new()
 
 // Users sign in with an email address that they've shown is theirs. Their session is in a cookie.
