@@ -1,4 +1,5 @@
-// Sends 300 sheets, each with ten figures on all twenty lines, and cuts a garment from each.
+// Sends 300 sheets, each with ten figures on all twenty lines, and cuts a garment from each. Then
+// it lists and reminds a cast of 300, and merges full sheets.
 import assert from "node:assert/strict";
 import { spawn } from "node:child_process";
 import { once } from "node:events";
@@ -49,6 +50,14 @@ async function sendFullSheet(production_id, name) {
   }
 }
 
+async function fillProduction(title, cookie) {
+  const production_id = await call("productions/add", { details: { title, is_open: true } }, cookie);
+  await Promise.all(Array.from({ length: 10 }, async (_, row) => {
+    for (let seat = 0; seat < 30; seat++) await sendFullSheet(production_id, `Chorus ${row}-${seat}`);
+  }));
+  return production_id;
+}
+
 // Cuts from all twenty lines, corrects each, and strikes the garment out and puts it back.
 async function cutAndCorrect(id, cookie) {
   const standings = (await call("review/open", { id }, cookie)).lines.map((line) => line.standing);
@@ -63,13 +72,48 @@ async function strike(sheet_id, stroke, cookie) {
   await call("cutting/strike", { sheet_id, id: seen.id, seen, stroke }, cookie);
 }
 
+// Lists 300 actors with the longest names and parts, sends back all their lines, and reminds them.
+async function listAndRemind(cookie) {
+  const production_id = await call("productions/add", { details: { title: "Ben-Hur", is_open: false } }, cookie);
+  const line = (i) => `${"𝒜".repeat(77)}${100 + i}\t${"𝒜".repeat(80)}\t${"a".repeat(60)}${i}@example.com`;
+  const text = Array.from({ length: 600 }, (_, i) => line(i % 300)).join("\n");
+  const { added, skipped } = await call("cast_list/paste", { production_id, text }, cookie);
+  assert.deepEqual([added, skipped.length], [300, 300]);
+  for (const { id } of await call("reminders/preview", { production_id }, cookie)) {
+    const seen = (await call("review/open", { id }, cookie)).lines.map((line) => line.standing);
+    await call("decisions/send_back", { id, seen, message: "" }, cookie);
+  }
+
+  const started = performance.now();
+  const seen = await call("reminders/preview", { production_id }, cookie);
+  await call("reminders/send", { production_id, seen }, cookie);
+  console.log(`Reminded ${seen.length} actors in ${Math.round(performance.now() - started)} ms.`);
+  assert.equal(seen.filter((it) => it.is_unsent && it.retakes.length === 20).length, 300);
+}
+
+// Merges a full production's sheets in pairs, until one has all 60,000 figures.
+async function mergeAll(cookie) {
+  const production_id = await fillProduction("Nabucco", cookie);
+  const ids = (await call("cast/list", { production_id }, cookie)).rows.map((row) => row.id);
+  let started;
+  while (ids.length > 1) {
+    const [kept_id, other_id] = ids.splice(0, 2);
+    started = performance.now();
+    const seen = await call("merging/preview", { kept_id, other_id }, cookie);
+    await call("merging/merge", { kept_id, other_id, seen }, cookie);
+    ids.push(kept_id);
+  }
+
+  const { lines } = await call("review/open", { id: ids[0] }, cookie);
+  console.log(`Made the last merge, and opened it, in ${Math.round(performance.now() - started)} ms.`);
+  assert.ok(lines.every(({ figures }) => figures.length === 3000 && figures[0].length.thousandths === 10_000));
+  assert.equal((await call("notes/list", { sheet_id: ids[0] }, cookie)).length, 299);
+}
+
 try {
   const signedIn = await post("account/sign_in", { email, password });
   const cookie = signedIn.headers.getSetCookie().map((line) => line.split(";")[0]).join("; ");
-  const production_id = await call("productions/add", { details: { title: "Aida", is_open: true } }, cookie);
-  await Promise.all(Array.from({ length: 10 }, async (_, row) => {
-    for (let seat = 0; seat < 30; seat++) await sendFullSheet(production_id, `Chorus ${row}-${seat}`);
-  }));
+  const production_id = await fillProduction("Aida", cookie);
 
   const started = performance.now();
   const { rows } = await call("cast/list", { production_id }, cookie);
@@ -89,6 +133,9 @@ try {
   const seen = await call("contact/details", { id: sheet_id }, cookie);
   await call("contact/delete_sheet", { id: sheet_id, seen }, cookie);
   assert.equal((await call("cast/list", { production_id }, cookie)).rows.length, 299);
+
+  await listAndRemind(cookie);
+  await mergeAll(cookie);
 } finally {
   server.kill();
   await exited;
