@@ -9,6 +9,7 @@ import ./people { invited }
 import ./cast
 import ./cast_list
 import ./contact
+import ./cutting
 import ./merging
 import ./productions
 import ./review
@@ -94,7 +95,7 @@ test "no visitor or member can tell who's listed, even by sending the form in th
     id = copy cutter.send(Server.cast.list(hamlet)).rows[0].id
     admin.send(Server.people.set_role(cutter_id, :member))
     admin.send(Server.contact.replace_link(id, Seen.of(admin.send(Server.contact.details(id)))))
-    for outsider in [actor, member] { _ = outsider.post_call(Server.merging.preview(id, id)) }
+    for outsider in [actor, member] { try_pairs_of_ids(outsider, id) }
 
     _ = actor.send(Server.actors.open_production(hamlet))
     link =
@@ -131,6 +132,12 @@ test "no visitor, member or actor can tell a closed production from none at all"
 fn try_renaming(outsider: TestClient, id: Str) {
   ann = contact.Particulars { name: "Ann", part: "", email: none }
   _ = outsider.post_call(Server.contact.correct(id, calls.Edit.of(ann, ann)))
+}
+
+// A test can't try every pair of the scene's words by itself.
+pub fn try_pairs_of_ids(outsider: TestClient, sheet_id: Str) {
+  _ = outsider.post_call(Server.merging.preview(sheet_id, sheet_id))
+  _ = outsider.post_call(Server.cutting.doubtful_flags(sheet_id, sheet_id))
 }
 
 // List what a lower role may use after `except`, so that a route that's added later is refused too.

@@ -1,6 +1,7 @@
 import test_tabs { css, open_tab }
 import server/scenarios { anonymous, checkpoint, wait }
 import server/two_worlds
+import ./access { try_pairs_of_ids }
 import ./account { mailed_code }
 import ./actors { in_inches }
 import ./cast { receive_anns_sheet }
@@ -45,6 +46,7 @@ test "an actor can't tell by any call that their sheet has a note or a garment" 
     _ = actor.send(Server.actors.own_sheet(ann.link))
 
     // The test can't make up these arguments by itself.
+    try_pairs_of_ids(actor, ann.id)
     since = checkpoint()
     ann.designer.send(Server.people.invite("Ann", "ann@example.com", :member))
     actor.send(Server.reset.set_password(mailed_code("ann", since), "a-password"))
