@@ -1,11 +1,13 @@
 # Cast Measurement Sheets
 
-Actors send their measurements on a form that needs only its address. The costume designer sees the doubtful numbers circled, accepts the sound ones, and sends the rest back to each actor's private link. She records what each garment was cut from, and a later correction flags it. NOTES.md has the rules and the open questions.
+Actors send their measurements on a form that needs only its address, or by a link of their own from the cast list. The costume designer sees the doubtful numbers circled, accepts the sound ones, and sends the rest back to each actor's private link. She records what each garment was cut from, and a later correction flags it. NOTES.md has the rules and the open questions.
 
 ## Trying it
     ADMIN_EMAIL=you@example.com ADMIN_PASSWORD=a-long-password stet run --watch
 
-Sign in at http://127.0.0.1:8081/wardrobe, and press "Load the sample" or add a production. Its "Copy the form's link" gives the address to send to the cast, since the front page names no production. Invite your crew as staff, under People. `stet run` prints the mail that it would send.
+Sign in at http://127.0.0.1:8081/wardrobe, and press "Load the sample" or add a production. Its "Copy the form's link" gives the address to send to the cast, since the front page names no production. Or press "Paste the cast", which gives each actor a blank sheet, and then "Send reminders", which mails them their links. Invite your crew as staff, under People. `stet run` prints the mail that it would send.
+
+If an actor has two sheets, open the one that should go, and press "Merge into another sheet". A sheet that has garments, even struck-out ones, can only be the kept one, so **two sheets that both have garments can't be merged.**
 
 That and the tests need Node 22.15 or later. To check everything, run `stet prove --thorough` and `stet test --thorough --scripts`.
 
@@ -20,25 +22,36 @@ The proofs assume that Stet's store and sign-in work as they say. They say nothi
 - A form's address gets the title and due date of its own production, if that's open, and the reply depends on nothing else. A closed one and an unknown one get the same reply.
 
 **Every change that the server can make** (src/state.stet). These are also checked as each change is saved. They don't vouch for what an earlier release did.
-- No figure on a sheet is ever changed or dropped, and that includes its unit. Only a whole sheet can be deleted.
+- No figure on a sheet is ever changed or dropped, and that includes its unit. Only a whole sheet can be deleted, or merged away.
 - A garment is only erased once it's struck out, by an admin, along with its sheet. A sheet can't be deleted while it has a garment that isn't struck out.
 - A correction isn't accepted in advance, or by the change that saves it.
 - A garment is recorded only from figures that are on its sheet and have been accepted. It keeps just those, even while it's struck out.
 - A garment's record of remedies, strikings out and puttings back starts empty, and is only ever added to.
-- Only staff accept a figure, send a line back, change a sheet's link or email address, delete a sheet, or change a garment, a note or a production.
+- Only staff accept a figure, send a line back, add a sheet that has no figure, change a sheet's name, part, link or email address, delete a sheet, or change a garment, a note or a production.
 
-**What each request saves** (src/actors.stet, review.stet, decisions.stet and cutting.stet)
+**What each request saves** (src/actors.stet, review.stet, decisions.stet, cutting.stet, cast_list.stet, contact.stet and reminders.stet)
 - On the public form, by a link or at a fitting, each figure is saved under its own measurement, with the number and unit that were sent, and no other figure is added.
 - Figures aren't refused if there's at least one and no measurement comes twice, unless the production is closed or has 300 sheets (for a new sheet), or a line has ten figures and wasn't sent back (for a link).
-- A link changes only its own sheet, and there only adds figures and clears the retakes that they answer, leaving the others owed. Sending in a new sheet changes no other.
+- A link changes only its own sheet, and there only adds figures and clears the retakes that they answer, leaving the others owed. Sending in a new sheet changes no other, so it never fills in a listed one.
 - Accepting takes just the figures that were seen, and only while each is still the newest for its line.
 - Sending back marks just the lines that were ticked, with the message that was written, and changes nothing else on the sheet.
 - A garment is recorded with just the figures that were ticked.
 - Clearing a garment's flags records the remedy that was sent, who sent it and when, once for each flag that was seen, with that flag's measurement and new length. For staff, it goes through exactly when there are flags and they're still as they were seen. The garment then has none.
 - Striking out or putting back records that, with who sent it and when, and changes nothing else about any garment.
+- Pasting a cast changes no sheet that's there, and adds only blank ones, to that production. Who's added, skipped or refused, and the limit of 300, are only tested.
+- Correcting a name, part or email changes nothing else on the sheet, but for its link, which is made afresh just when the email changes.
+- A reminder is only queued for a sheet that was in the list that was seen and that has no figure or owes retakes, and with that sheet's own link. That nobody is missed, and what the mail says, are only tested.
+
+**A merge that goes through** (src/merger.stet, merging.stet)
+- The kept sheet has every figure from both, with its length, its unit, who took it and when, and no other. Its name, part, email, remarks, link and acceptances are unchanged.
+- On each line, the later of the two sheets' figures stands, or the kept sheet's in a tie. If each sheet had its latest figure standing, as it does unless the server's clock was set back, then so does the merged one.
+- No line reads as accepted unless it did before, for that same figure. This takes it that the kept sheet had accepted only figures that it had.
+- A retake stays owed, with its message, unless the other sheet's figure now stands. If both stay, the kept sheet's message is used.
+- The other sheet was in the same production and had no garments. It's gone, and no sheet takes on its link. No third sheet and no garment changes, and no note is lost or altered. The other sheet's notes are on the kept one.
+- The preview that was confirmed is the one that the server would have given just then. That a preview shows the right lines and flags, and differs after any change to either sheet, is only tested.
 
 **What's worked out.** Passing these answers to the screen is only tested.
-- A line's length is that of its newest figure, and a link is sent that for every line, in order. The line counts as accepted exactly when that very figure has been, and the line isn't sent back (src/sheet.stet).
+- A line's length is that of its newest figure, which is the last to arrive, leaving out any that a merge brought in behind a later one. A link is sent that for every line, in order. The line counts as accepted exactly when that very figure has been, and the line isn't sent back (src/sheet.stet).
 - For each measurement, a garment is made to the figure that it was cut from, or the one that it was last recut or altered for. It has no flags while it's struck out. Otherwise it's flagged exactly when the newest figure differs from that length, unless the last word on that measurement was "Left as cut" for the newest figure's length. Each flag gives the length that it's made to, and the newest figure (src/garment.stet). Listing and counting the flagged garments are only tested.
 - A garment that has been put back has just the flags that it would have if it had never been struck out.
 - A garment that isn't struck out warns of just the sent-back measurements that it was cut from. One that's struck out warns of none.
@@ -56,21 +69,23 @@ The proofs assume that Stet's store and sign-in work as they say. They say nothi
 - The wording of a new sheet's refusal doesn't depend on what's on other sheets, and is the same for a closed production as for an unknown one. It does tell when a production has 300.
 - The front page is sent no production.
 - Each button and field sends what it shows, such as the remedy that was pressed.
-- That accepting, sending back, recording a cut, striking out, putting back and deleting aren't wrongly refused, and what Undo takes back.
+- The form answers alike whoever is listed, though listed sheets count toward the 300.
+- The note that a merge writes, the order of a line's earlier figures, and which sheets are "Not sent yet".
+- That accepting, sending back, recording a cut, striking out, putting back, correcting, reminding, merging and deleting aren't wrongly refused, and what Undo takes back.
 - A struck-out garment comes last on its sheet, and is left out of the Garments list and "used for".
 - An actor isn't shown that numbers disagree, and a link still works after a year.
 - Out-of-date screens, several people acting at once, lost replies, crashes and restarts.
 - What was typed or sent under a link isn't shown by another link in the same browser, or mentioned on a public page (src/privacy.tests).
 - Mail, accounts, and all that the page shows.
 
-Nothing public lists productions, and a form's address has 72 random bits. But whoever has the address can still fill that production's 300 sheets in a second, so give it only to the cast. It can't be replaced, and it shows in request logs. If a form draws junk, close the production and delete those sheets. Links are saved as they are, so that staff can copy them again, and so a backup holds working links.
+Nothing public lists productions, and a form's address has 72 random bits. But whoever has the address can still fill that production's 300 sheets in a second, so give it only to the cast. It can't be replaced, and it shows in request logs. If a form draws junk, close the production, delete those sheets and use the cast list, whose links work in a closed production. Links are saved as they are, so that staff can copy them again, and so a backup holds working links.
 
 ## Finding your way
 - share/ has lengths and the list of measurements, which both sides use.
-- src/ is the server. Start with sheet.stet, doubts.stet, garment.stet and state.stet. actors.stet has all that an actor can call.
+- src/ is the server. Start with sheet.stet, doubts.stet, garment.stet and state.stet. actors.stet has all that an actor can call. merger.stet says what two sheets become, and merging.stet previews and saves that. retake_mail.stet sends every mail to an actor.
 - site/ is the page. form_screen.stet is the public form, actors_copy.stet is what a link opens, and review_screen.stet is the designer's copy.
 
-The page uses Stet's look, data_table, dialog, toasts, tabs, menus, tooltips, avatar and icons. The sheet's ruled lines aren't a data_table, since they're a form whose fixed order follows the drawing. The form lists its own unsent typing, since `drafts.UnsavedDrafts` would mention a link's too. A garment's figures are checkboxes and not a MultiSelect, so that the cutter sees every figure at once, along with those that can't be used yet.
+The page uses Stet's look, data_table, dialog, combobox, toasts, tabs, menus, tooltips, avatar and icons. The sheet's ruled lines aren't a data_table, since they're a form whose fixed order follows the drawing. The form lists its own unsent typing, since `drafts.UnsavedDrafts` would mention a link's too. A garment's figures are checkboxes and not a MultiSelect, so that the cutter sees every figure at once, along with those that can't be used yet. The reminders are two plain lists and not a data_table, since all of them have to be seen before they're sent, with no pages or filter.
 
 ## Putting it online
 Stet's pages are experimental, and `stet doc KNOWN.pages` lists their known bugs.
