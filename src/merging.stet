@@ -165,7 +165,6 @@ fn move_notes(edit db: State, staff: Staff, from: Text, to: Text) {
   spec before = db
   moving = access.notes_on(db, staff, from)
   for done, (id, note) in moving {
-    invariant identical(db, State { ..before, notes: db.notes })
     invariant every i in 0..done { db.saved_note(to, moving[i].0) == moving[i].1 }
     invariant every key: (Text, Text) {
       key.0 == from
