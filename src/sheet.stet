@@ -18,10 +18,6 @@ pub data Figure {
   came_outdated: Bool = false,
 }
 
-pub fn Figure.may_stand_for(self, measure: Measure) -> Bool {
-  @measure == measure and not @came_outdated
-}
-
 pub data Sheet {
   production_id: Text,
   name: ActorName,
@@ -45,14 +41,18 @@ pub fn Sheet.owes_figures(self) -> Bool { @is_unsent() or @retakes.size > 0 }
 // The number of the figure that now stands for a measurement.
 pub fn Sheet.newest(self, measure: Measure) -> Size? {
   claim if result is some(number) {
-    number < @figures.size and @figures[number].may_stand_for(measure)
+    number < @figures.size
+      and @figures[number].measure == measure
+      and not @figures[number].came_outdated
   }
 
   claim every later in 0..@figures.size {
-    if @figures[later].may_stand_for(measure) { result is some(number) and later <= number }
+    if @figures[later].measure == measure and not @figures[later].came_outdated {
+      result is some(number) and later <= number
+    }
   }
 
-  @figures.find_last_where(figure => figure.may_stand_for(measure))
+  @figures.find_last_where(figure => figure.measure == measure and not figure.came_outdated)
 }
 
 // The numbers of all of a line's figures: the one that stands, and then the rest, latest first.
