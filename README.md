@@ -85,7 +85,7 @@ Nothing public lists productions, and a form's address has 72 random bits. But w
 - src/ is the server. Start with sheet.stet, doubts.stet, garment.stet and state.stet. actors.stet has all that an actor can call. merger.stet says what two sheets become, and merging.stet previews and saves that. retake_mail.stet sends every mail to an actor.
 - site/ is the page. form_screen.stet is the public form, actors_copy.stet is what a link opens, and review_screen.stet is the designer's copy.
 
-The page uses Stet's look, data_table, dialog, combobox, toasts, tabs, menus, tooltips, avatar and icons. The sheet's ruled lines aren't a data_table, since they're a form whose fixed order follows the drawing. The form lists its own unsent typing, since `drafts.UnsavedDrafts` would mention a link's too. A garment's figures are checkboxes and not a MultiSelect, so that the cutter sees every figure at once, along with those that can't be used yet. The reminders are two plain lists and not a data_table, since all of them have to be seen before they're sent, with no pages or filter.
+The page uses Stet's look, data_table, dialog, combobox, toasts, tabs, menus, tooltips, avatar and icons. The sheet's ruled lines aren't a data_table, since they're a form whose fixed order follows the drawing. The form lists its own unsent typing, since `drafts.UnsavedDrafts` would mention a link's too. A garment's figures are checkboxes and not a MultiSelect, so that the cutter sees every figure at once, along with those that can't be used yet. The reminders are two plain lists and not a data_table, since a search or a filter would suggest that only the rows that it shows get mailed.
 
 ## Putting it online
 Stet's pages are experimental, and `stet doc KNOWN.pages` lists their known bugs.

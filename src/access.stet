@@ -32,7 +32,7 @@ pub fn productions(db: State, _staff: Staff) -> List<(Text, Production)> {
 
 pub fn sheet(db: State, staff: Staff, id: Str) -> Sheet {
   stored = db.sheets.get(id)
-    else fail calls.not_found("That sheet can't be found. It may have been deleted.")
+    else fail calls.not_found("That sheet can't be found. It may have been deleted or merged.")
   stored.read(reader_for(staff, id)) else panic("a sheet is its own owner")
 }
 
