@@ -27,6 +27,7 @@ h1 { font-size: 2rem; overflow-wrap: anywhere }
 .garments { display: grid; grid-template-columns: repeat(auto-fill, minmax(min(17rem, 100%), 1fr)); gap: 0.75rem; align-items: start; margin: 0; padding: 0; list-style: none }
 main > header > :is(button, .button):not(.primary) { border: 1px solid var(--border); background: var(--card) }
 .short-form { max-width: 30rem }
+.merge-dialog [role=listbox] { max-height: 45dvh; overflow: auto }
 
 .sign-in { width: 100%; max-width: 24rem; margin-inline: auto }
 .signed-out { visibility: hidden }

@@ -53,7 +53,7 @@ view MergeDialog(id: Str, name: Str, production_id: Str, can_mail: Bool, on.clos
   </dialog.Dialog>
 }
 
-// Any sheet that has the same name comes first.
+// Sheets whose names contain this one's come first.
 view Picker(id: Str, name: Str, production_id: Str, on.pick: Text) {
   var typed = ""
   live listed = Server.cast.list(production_id)
