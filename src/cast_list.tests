@@ -18,6 +18,9 @@ pub fn listed_sheet(name: Str) -> Received {
   sheet_named(priya.designer, priya.production_id, name)
 }
 
+const names_and_emails =
+  "Cy Dunn, cy@example.com\nDi Eng\tdi@example.com\nEd Fox, Curio\nFlo King,, flo@example.com"
+
 fn names_in(designer: TestClient, production_id: Str) -> List<Text> {
   designer.send(Server.cast.list(production_id)).rows.map(it => it.name)
 }
@@ -100,6 +103,40 @@ test "one bad line refuses the paste, which is still there to mend" with scenari
       "Line 2 has something other than an email address after the part. Nobody was added."
     )
     expect tab.value(css("textarea")) == typed and names_in(designer, production_id).size == 6
+  })
+}
+
+test "a name and an email list an actor who has no part, and who can be reminded"
+    with scenarios, test_tabs {
+  play(() => {
+    Received { designer, production_id, .. } = sample_sheet("Priya Raman")
+    tab = designer.open_tab("/wardrobe/productions/{production_id}")
+    tab.click("Paste the cast")
+    tab.paste(css("textarea"), names_and_emails)
+    tab.click("Add them")
+    expect tab.is_visible("4 actors added")
+    expect designer.send(Server.cast.list(production_id)).rows[6..].map(it => (it.name, it.part))
+      == [("Cy Dunn", ""), ("Di Eng", ""), ("Ed Fox", "Curio"), ("Flo King", "")]
+
+    tab.click("Done")
+    tab.click("Send reminders")
+    expect tab.texts(css(".mailed :is(b, span)"))
+      == ["Cy Dunn", "cy@example.com", "Di Eng", "di@example.com", "Flo King", "flo@example.com"]
+    expect tab.texts(css(".by-hand b")) == ["Tom Okafor", "Ed Fox"]
+  })
+}
+
+test "an @ in a name or a part refuses the paste, by its line's number" with scenarios {
+  play(() => {
+    Received { designer, production_id, .. } = sample_sheet("Priya Raman")
+    for bad in [
+      "gil@example.com", "Gil Hay <gil@example.com>", "gil@example.com, Gil Hay",
+      "Gil Hay, gil@example.com, Curio", "Gil Hay, gil@example.com,", "Gil Hay, gil@@example.com",
+    ] {
+      pasting = Server.cast_list.paste(production_id, "Ana Silva, Maria\n{bad}")
+      expect designer.send(pasting) fails e and e.message.starts_with("Line 2 ")
+      expect names_in(designer, production_id).size == 6
+    }
   })
 }
 
