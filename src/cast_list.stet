@@ -25,6 +25,13 @@ export mutation paste(
   // It changes no sheet that's there, and adds only blank ones, to this production.
   claim only_lists_actors(old db, db, production_id)
 
+  // However the columns were laid out, no address is saved as a name or a part, or inside one.
+  claim every id: Text {
+    if (old db).sheets.row(id) is none and db.saved_sheet(id) is some(added) {
+      not added.name.has('@') and not added.part.has('@')
+    }
+  }
+
   _ = access.production(db, staff, production_id)
   sheets = access.sheets_in(db, staff, production_id)
   (newcomers, skipped) = sift(read_list(text), sheets.map(((_, sheet)) => sheet.name))

@@ -53,6 +53,40 @@ test "a bad name, part or email, or a fourth field, is refused by its line's num
   expect read_list(" \n\n") fails e and e.message.contains("at least one name")
 }
 
+// It's longer than a part may be.
+const long_address = "{"a".repeat(60)}@{"b".repeat(30)}.com"
+
+table Cell | typed: Str {
+  blank    | " "
+  words    | " Gil Hay"
+  long     | long_address
+  short    | " g@example.com "
+  garbled  | "Gil <g@example.com>"
+}
+
+test "in any layout of columns, an address becomes the email or else the line is refused" {
+  separator = each(",", "\t")
+  cells = List.filled_by(each(1..=4), _ => each(Cell.all))
+  typed = "Eve\n{cells.map(it => it.typed).join(separator)}"
+  expected = match cells {
+    [:words] | [:words, :blank] | [:words, :blank, :blank] => some("2|Gil Hay||")
+    [:words, :words] | [:words, :words, :blank] => some("2|Gil Hay|Gil Hay|")
+    [:words, :long] | [:words, :blank, :long] => some("2|Gil Hay||{long_address}")
+    [:words, :short] | [:words, :blank, :short] => some("2|Gil Hay||g@example.com")
+    [:words, :words, :long] => some("2|Gil Hay|Gil Hay|{long_address}")
+    [:words, :words, :short] => some("2|Gil Hay|Gil Hay|g@example.com")
+    else => none
+  }
+
+  if expected is some(listed) {
+    expect described(typed) == ["1|Eve||", listed]
+  } else if typed.trim() == "Eve" {
+    expect described(typed) == ["1|Eve||"]
+  } else {
+    expect described(typed) fails e and e.message.starts_with("Line 2 ")
+  }
+}
+
 test "a name is skipped if it's taken or came earlier, whatever its case or its accents' spelling" {
   (newcomers, skipped) =
     sift(read_list("HE\u{301}LE\u{300}NE\nBo\nHelene\nbo, Ghost"), ["Ann", " Hélène"])
