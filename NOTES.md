@@ -35,6 +35,7 @@
 21. A reminder holds nothing but its own sheet's link and what that sheet owes.
 22. Only staff see or change the cast list, remind or merge. The public form never reveals who's listed, and never fills in a listed sheet.
 23. Any change of a sheet's email replaces its link.
+24. A paste never saves an email address as a name or a part.
 
 ## Other rules
 - Nobody joins by themselves. Staff invite people, and an admin gives them a role.
@@ -43,8 +44,8 @@
 - A backup holds working links. They're saved as they are, so that staff can copy them again.
 - A half-filled form survives a reload, and ends with its tab, so that the next person on a shared device isn't shown it. If its production closes meanwhile, what was typed is listed at that address alone.
 - A sheet from the form needs a name and one measurement. The rest may be blank.
-- A pasted cast list has one actor to a line: a name, and then an optional part and email. A line is split at tabs if it has any, or else at commas. Blank lines and the spaces around a field are ignored, but blank lines count when a line is named. Each actor gets a blank sheet and a link, even in a closed production, and nobody is mailed.
-- A pasted name that's already in the production or the paste, matched as for "Sent twice?", is skipped and reported. A bad name, part or email, or a fourth field, even an empty one, refuses the whole paste and names its line, even if that line would have been skipped. So does going over 300 sheets, where skipped names don't count.
+- A pasted cast list has one actor to a line: a name, and then an optional part and email. If a line has just two fields and the second is an email address, that's the email, and the part is blank. A trailing comma or tab makes a third field. A line is split at tabs if it has any, or else at commas. Blank lines and the spaces around a field are ignored, but blank lines count when a line is named. Each actor gets a blank sheet and a link, even in a closed production, and nobody is mailed.
+- A pasted name that's already in the production or the paste, matched as for "Sent twice?", is skipped and reported. A bad name, part or email, an @ in a name or a part, or a fourth field, even an empty one, refuses the whole paste and names its line, even if that line would have been skipped. So does going over 300 sheets, where skipped names don't count.
 - A sheet with no figure is "Not sent yet", even if lines on it are sent back, and its production counts those. Its link opens with every line ready to type in, and with the form's instructions and due date.
 - Staff can correct any sheet's name, part and email. They're warned before a change of email, which includes adding or removing one.
 - A due date is only advice. A production takes sheets until it's closed, or has 300 of them. Its links go on working after that.

@@ -7,6 +7,8 @@ Actors send their measurements on a form that needs only its address, or by a li
 
 Sign in at http://127.0.0.1:8081/wardrobe, and press "Load the sample" or add a production. Its "Copy the form's link" gives the address to send to the cast, since the front page names no production. Or press "Paste the cast", which gives each actor a blank sheet, and then "Send reminders", which mails them their links. Invite your crew as staff, under People. `stet run` prints the mail that it would send.
 
+A pasted line is a name, a part and an email, or just a name and either one. **A pasted name or part can't contain an @,** and one that does refuses the whole paste. If it really has one, list the actor without it, and then use "Edit name, part or email".
+
 If an actor has two sheets, open the one that should go, and press "Merge into another sheet". A sheet that has garments, even struck-out ones, can only be the kept one, so **two sheets that both have garments can't be merged.**
 
 That and the tests need Node 22.15 or later. To check everything, run `stet prove --thorough` and `stet test --thorough --scripts`.
@@ -38,7 +40,7 @@ The proofs assume that Stet's store and sign-in work as they say. They say nothi
 - A garment is recorded with just the figures that were ticked.
 - Clearing a garment's flags records the remedy that was sent, who sent it and when, once for each flag that was seen, with that flag's measurement and new length. For staff, it goes through exactly when there are flags and they're still as they were seen. The garment then has none.
 - Striking out or putting back records that, with who sent it and when, and changes nothing else about any garment.
-- Pasting a cast changes no sheet that's there, and adds only blank ones, to that production. Who's added, skipped or refused, and the limit of 300, are only tested.
+- Pasting a cast changes no sheet that's there, and adds only blank ones, to that production. None of those has an @ in its name or its part. Who's added, skipped or refused, which field becomes the email, and the limit of 300, are only tested.
 - Correcting a name, part or email changes nothing else on the sheet, but for its link, which is made afresh just when the email changes.
 - A reminder is only queued for a sheet that was in the list that was seen and that has no figure or owes retakes, and with that sheet's own link. That nobody is missed, and what the mail says, are only tested.
 

@@ -10,7 +10,8 @@ import ./sheet { ActorName, Part, Sheet }
 import ./state { State }
 
 // One line of a paste. Lines are numbered from 1, and blank ones count.
-data Listed { line: Int, name: ActorName, part: Part, email: Email? }
+type Listed { line: Int, name: ActorName, part: Part, email: Email? }
+  claim not @name.has('@') and not @part.has('@')
 
 pub data Skipped { key line: Int, name: Text }
 pub data Pasted { added: Int, skipped: List<Skipped> }
@@ -26,17 +27,15 @@ export mutation paste(
   claim only_lists_actors(old db, db, production_id)
 
   // However the columns were laid out, no address is saved as a name or a part, or inside one.
-  claim every id: Text {
-    if (old db).sheets.row(id) is none and db.saved_sheet(id) is some(added) {
-      not added.name.has('@') and not added.part.has('@')
-    }
-  }
+  claim misplaces_no_address(old db, db)
 
   _ = access.production(db, staff, production_id)
   sheets = access.sheets_in(db, staff, production_id)
   (newcomers, skipped) = sift(read_list(text), sheets.map(((_, sheet)) => sheet.name))
   check_has_room(sheets.size, newcomers.size)
   for actor in newcomers {
+    invariant misplaces_no_address(old db, db)
+
     Listed { name, part, email, .. } = actor
     blank = Sheet { production_id, name, part, email, remarks: "", link: links.new() }
     db.add_sheet(tx.new_id(), blank)
@@ -52,6 +51,14 @@ spec fn only_lists_actors(before: State, after: State, production_id: Text) -> B
         and after.saved_sheet(id) is some(added)
         and added.production_id == production_id
         and added.figures.is_empty())
+  }
+}
+
+spec fn misplaces_no_address(before: State, after: State) -> Bool {
+  every id: Text {
+    if before.sheets.row(id) is none and after.saved_sheet(id) is some(added) {
+      not added.name.has('@') and not added.part.has('@')
+    }
   }
 }
 
@@ -96,11 +103,16 @@ fn read_line(line: Int, typed: Str) -> Listed {
     fail refusal("Line {line} has more than a name, a part and an email.")
   }
 
+  second = fields.get(1) else ""
+  skips_part = fields.size == 2 and Email.read(second) is not none
+  (typed_part, address) = if skips_part { ("", second) } else { (second, fields.get(2) else "") }
+  if fields[0].has('@') or typed_part.has('@') {
+    fail refusal("Line {line} has an @ in a name or a part. Check its email, which goes last.")
+  }
+
   name =
     ActorName.of(fields[0]) else fail refusal("Line {line} needs a name, of up to 80 characters.")
-  part = Part.of(fields.get(1) else "")
-    else fail refusal("Line {line} has a part of over 80 characters.")
-  address = fields.get(2) else ""
+  part = Part.of(typed_part) else fail refusal("Line {line} has a part of over 80 characters.")
   email = Email.read(address)
   if email is none and not address.is_empty() {
     fail refusal("Line {line} has something other than an email address after the part.")

@@ -146,6 +146,7 @@ test "a name and an email list an actor who has no part, and who can be reminded
     Received { designer, production_id, .. } = sample_sheet("Priya Raman")
     tab = designer.open_tab("/wardrobe/productions/{production_id}")
     tab.click("Paste the cast")
+    expect tab.has_text(css("dialog"), "Just a name and an email will do.")
     tab.paste(css("textarea"), names_and_emails)
     tab.click("Add them")
     expect tab.is_visible("4 actors added")

@@ -15,7 +15,7 @@ pub view CastListDialog(production_id: Str, on.close) {
       >
         <h2>"Who's in the cast?"</h2>
         <p class="muted">
-          "Give each actor a line, with their name, and then their part and email if you have them. Put commas between those, or paste from a spreadsheet. Each gets a blank sheet and a link. Nobody is emailed yet."
+          "Give each actor a line, with their name, and then their part and email if you have them. Just a name and an email will do. Put commas between those, or paste from a spreadsheet. Each gets a blank sheet and a link. Nobody is emailed yet."
         </p>
         <div>
           <label>
