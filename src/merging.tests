@@ -1,6 +1,6 @@
 import email { Email }
 import tasks
-import test_tabs { BrowserTab, css, open_tab }
+import test_tabs { BoundingBox, BrowserTab, css, open_tab }
 import server/scenarios { anonymous, checkpoint, kill, last_as_reply, set_peer, start, wait }
 import ../share/lengths { centimeters, inches }
 import ../share/measures { Entry }
@@ -422,5 +422,50 @@ test "a figure that comes in under a preview stops the merge, until it has been 
     expect rows(gus).size == 6
     tab.click("Merge them")
     expect rows(gus).size == 5
+  })
+}
+
+// ## What a preview has on screen
+
+// Lists M. Bell, and opens the search from Marcus Bell's sheet in a window of this size.
+fn search_from_marcus(width: Int = 1280, height: Int = 800) -> (Received, BrowserTab) {
+  marcus = sample_sheet("Marcus Bell")
+  listing = Server.cast_list.paste(marcus.production_id, "M. Bell, Orsino, mb@example.com")
+  _ = marcus.designer.send(listing)
+  tab = open_review(marcus)
+  tab.resize(width, height)
+  tab.click("Merge into another sheet")
+  (marcus, tab)
+}
+
+fn bottom_of(box: BoundingBox) -> F64 { box.y + box.height }
+
+fn is_inside(box: BoundingBox, frame: BoundingBox) -> Bool {
+  frame.y <= box.y
+    and bottom_of(box) <= bottom_of(frame)
+    and frame.x <= box.x
+    and box.x + box.width <= frame.x + frame.width
+}
+
+fn dialog_shows(tab: BrowserTab, target: Str) -> Bool {
+  is_inside(tab.bounding_box(target), tab.bounding_box(css("dialog")))
+}
+
+test "a long preview opens at its top, and still names both sheets at its foot"
+    with scenarios, test_tabs {
+  set_time_limit(120s)
+  play(() => {
+    (width, height) = each((1280, 800), (390, 844))
+    (_, tab) = search_from_marcus(width: width, height: height)
+    kept = each("M. Bell", "Priya Raman")
+    tab.type("The sheet to keep", kept)
+    tab.press("enter")
+    sides = tab.texts(css(".sides"))[0].cut_text("Goes")
+    expect sides.0.starts_with("Kept") and sides.0.contains(kept)
+    expect (sides.1 else "").contains("Marcus Bell")
+    expect dialog_shows(tab, css(".sides")) and dialog_shows(tab, css(".change", showing: "Head,"))
+
+    tab.scroll_by(css("dialog"), 0.0, 5000.0)
+    expect dialog_shows(tab, "Merge them") and dialog_shows(tab, css(".sides"))
   })
 }
