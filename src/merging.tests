@@ -469,3 +469,61 @@ test "a long preview opens at its top, and still names both sheets at its foot"
     expect dialog_shows(tab, "Merge them") and dialog_shows(tab, css(".sides"))
   })
 }
+
+// Scrolls a preview from top to foot, a little at a time.
+fn read_through_preview(tab: BrowserTab, window: BoundingBox) {
+  lines = css(".change, .garment-flag")
+  expect tab.bounding_box(css("dialog h2")).y >= tab.bounding_box(css("dialog")).y
+  var unread = Set.of(List.filled_by(tab.count(lines), i => i))
+  var earlier: BoundingBox? = none
+  loop {
+    (frame, sides) = (tab.bounding_box(css("dialog")), tab.bounding_box(css(".sides")))
+    button = tab.bounding_box("Merge them")
+    expect is_inside(frame, window)
+    if button.overlaps(frame) { expect is_inside(sides, frame) }
+    for i, line in tab.bounding_boxes(lines) {
+      if is_inside(line, frame) and line.y >= bottom_of(sides) { _ = unread.swap_remove(i) }
+    }
+
+    if earlier == button {
+      expect unread.size == 0 and is_inside(button, frame) and not button.overlaps(sides)
+      return
+    }
+
+    earlier = button
+    step = (bottom_of(frame) - max(frame.y, bottom_of(sides))) / 3.0
+    tab.scroll_by(css("dialog section", showing: "Lengths that will change"), 0.0, step)
+  }
+}
+
+test "in any window, and however long the names, a merge can't be confirmed without both in view"
+    with scenarios, test_tabs {
+  set_time_limit(5m)
+  play(() => {
+    (width, height) = each((1280, 800), (390, 844), (360, 640), (844, 390))
+    (marcus, tab) = search_from_marcus(width: width, height: height)
+    kept = beside(marcus, each("M. Bell", "Priya Raman"))
+    if each(false, true) {
+      for sheet in [marcus, kept] {
+        edit_particulars(sheet, it => {
+          it.name = "Wilhelmina ".repeat(8).first_bytes(80)
+          it.part = "W".repeat(80)
+          it.email = Email.read("{"a".repeat(64)}@{"{"b".repeat(60)}.".repeat(3)}com")
+        })
+      }
+    }
+
+    wait(3s)
+    seen = previewed(kept, marcus)
+    tab.type("The sheet to keep", seen.kept.contact.name)
+    tab.press("enter")
+    expect tab.count(css(".change")) == seen.changes.size
+    expect tab.count(css(".garment-flag")) == seen.raised.size + seen.cleared.size
+    read_through_preview(tab, BoundingBox {
+      x: 0.0,
+      y: 0.0,
+      width: F64(width),
+      height: F64(height),
+    })
+  })
+}
