@@ -36,6 +36,7 @@
 22. Only staff see or change the cast list, remind or merge. The public form never reveals who's listed, and never fills in a listed sheet.
 23. Any change of a sheet's email replaces its link.
 24. A paste never saves an email address as a name or a part.
+25. Whenever "Merge them" is on screen, so are both sheets' names, and which one is kept.
 
 ## Other rules
 - Nobody joins by themselves. Staff invite people, and an admin gives them a role.
@@ -70,3 +71,4 @@
 - Staff can merge a sheet into any other of its production, and can't undo that. The kept sheet keeps its name, part, email, remarks, link and acceptances. It gains the other's notes and all of its figures, unaccepted, even past ten on a line. One that an actor took is then shown under the kept sheet's name. A new note, by whoever merged, gives the other sheet's name, email and remarks.
 - After a merge, each line's newest figure is the later of the two sheets' newest, or the kept sheet's in a tie. A retake on either sheet stays owed, with its message, unless the other sheet's figure now stands. If both stay, the kept sheet's message is used.
 - A merge's preview shows whose link is kept, each line whose length will change, and the flags that will be raised or cleared. A flag that will give another new length counts as raised. The merge is refused if either sheet, or its notes or garments, has changed since.
+- A preview opens at its top. Its buttons come after all that will change, and neither has the focus, so pressing Enter twice in the search doesn't merge.

@@ -11,7 +11,7 @@ A pasted line is a name, a part and an email, or just a name and either one. **A
 
 If an actor has two sheets, open the one that should go, and press "Merge into another sheet". A sheet that has garments, even struck-out ones, can only be the kept one, so **two sheets that both have garments can't be merged.**
 
-That and the tests need Node 22.15 or later. To check everything, run `stet prove --thorough` and `stet test --thorough --scripts`.
+Running it and testing it need Node 22.15 or later, and the tests of layout need Chromium. To check everything, run `stet prove --thorough` and `stet test --thorough --scripts`.
 
 ## What's proved
 The proofs assume that Stet's store and sign-in work as they say. They say nothing of a call that panics, which saves nothing, or of how long a reply takes.
@@ -78,6 +78,7 @@ The proofs assume that Stet's store and sign-in work as they say. They say nothi
 - An actor isn't shown that numbers disagree, and a link still works after a year.
 - Out-of-date screens, several people acting at once, lost replies, crashes and restarts.
 - What was typed or sent under a link isn't shown by another link in the same browser, or mentioned on a public page (src/privacy.tests).
+- A merge's preview keeps both names in view, in Chromium, at four sizes from 360 by 640 and 844 by 390 up.
 - Mail, accounts, and all that the page shows.
 
 Nothing public lists productions, and a form's address has 72 random bits. But whoever has the address can still fill that production's 300 sheets in a second, so give it only to the cast. It can't be replaced, and it shows in request logs. If a form draws junk, close the production, delete those sheets and use the cast list, whose links work in a closed production. Links are saved as they are, so that staff can copy them again, and so a backup holds working links.

@@ -312,9 +312,11 @@ test "merging Priya's second sheet flags her doublet, as the preview said"
     tab = open_preview(again, "priya")
     expect tab.texts(css(".sides > *")) == [
       "Kept, with its link",
-      "Priya Raman · Viola · no email · 22 figures",
+      "Priya Raman",
+      "Viola · no email · 22 figures",
       "Goes, with its link",
-      "P. Raman · other@example.com · 2 figures",
+      "P. Raman",
+      "other@example.com · 2 figures",
     ]
     expect tab.texts(css(".change")) == ["Chest, from 34 in to 36 in"]
     expect tab.texts(css("dialog h3, .garment-flag > *")) == [
@@ -451,6 +453,10 @@ fn dialog_shows(tab: BrowserTab, target: Str) -> Bool {
   is_inside(tab.bounding_box(target), tab.bounding_box(css("dialog")))
 }
 
+fn scroll_preview(tab: BrowserTab, pixels: F64) {
+  tab.scroll_by(css("dialog section", showing: "Lengths that will change"), 0.0, pixels)
+}
+
 test "a long preview opens at its top, and still names both sheets at its foot"
     with scenarios, test_tabs {
   set_time_limit(120s)
@@ -465,7 +471,7 @@ test "a long preview opens at its top, and still names both sheets at its foot"
     expect (sides.1 else "").contains("Marcus Bell")
     expect dialog_shows(tab, css(".sides")) and dialog_shows(tab, css(".change", showing: "Head,"))
 
-    tab.scroll_by(css("dialog"), 0.0, 5000.0)
+    scroll_preview(tab, 5000.0)
     expect dialog_shows(tab, "Merge them") and dialog_shows(tab, css(".sides"))
   })
 }
@@ -491,8 +497,7 @@ fn read_through_preview(tab: BrowserTab, window: BoundingBox) {
     }
 
     earlier = button
-    step = (bottom_of(frame) - max(frame.y, bottom_of(sides))) / 3.0
-    tab.scroll_by(css("dialog section", showing: "Lengths that will change"), 0.0, step)
+    scroll_preview(tab, (bottom_of(frame) - max(frame.y, bottom_of(sides))) / 3.0)
   }
 }
 
@@ -525,5 +530,16 @@ test "in any window, and however long the names, a merge can't be confirmed with
       width: F64(width),
       height: F64(height),
     })
+  })
+}
+
+test "pressing Enter twice in the search merges nothing" with scenarios, test_tabs {
+  play(() => {
+    (marcus, tab) = search_from_marcus()
+    tab.type("The sheet to keep", "M. B")
+    tab.press("enter")
+    tab.press("enter")
+    wait(1m)
+    expect tab.is_visible("Merge them") and rows(marcus).size == 7
   })
 }

@@ -40,7 +40,7 @@ view MergeDialog(id: Str, name: Str, production_id: Str, can_mail: Bool, on.clos
   var kept_id: Text? = none
 
   <dialog.Dialog aria-label="Merge this sheet" class="merge-dialog" on.close={on.close()}>
-    <div class="stack">
+    <div class="step stack">
       if @kept_id is some(kept_id) {
         <h2>"Merge these sheets?"</h2>
         <Previewer kept_id={kept_id} other_id={id} can_mail={can_mail} on.close={on.close()}/>
@@ -118,42 +118,46 @@ view Outcome(kept_id: Str, other_id: Str, preview: Preview, can_mail: Bool, on.c
   }
 
   <dl class="sides">
-    <dt>"Kept, with its link"</dt>
-    <dd>{describe(preview.kept)}</dd>
-    <dt>"Goes, with its link"</dt>
-    <dd>{describe(preview.other)}</dd>
+    <Side fate="Kept, with its link" sheet={preview.kept}/>
+    <Side fate="Goes, with its link" sheet={preview.other}/>
   </dl>
-  <section>
-    <h3>"Lengths that will change"</h3>
-    if preview.changes.is_empty() { <p class="muted">"None"</p> }
-    for change in preview.changes { <p class="change">{describe_change(change)}</p> }
-  </section>
-  <Flags title="Flags that will be raised" flags={preview.raised}/>
-  <Flags title="Flags that will be cleared" flags={preview.cleared}/>
-  <p class="muted">
-    "Every figure and note comes across, and those figures will need checking. This can't be undone."
-  </p>
-  if @mailed_to is some(address) {
-    <p class="muted">"The kept link will be emailed to {address}."</p>
-  } else {
-    <p class="alert warning">"No email will go out, so pass on the kept link yourself."</p>
-  }
-  <div class="row">
-    <button class="end" autofocus on.click={on.close()}>"Cancel"</button>
-    <button class="danger" on.click={await merge()}>"Merge them"</button>
+
+  // Only this part scrolls, so the names stay in view. It takes the focus, so that it opens at its
+  // top and a second Enter presses nothing.
+  <div class="effects stack" role="group" aria-label="What the merge will do" tabindex="0" autofocus>
+    <section>
+      <h3>"Lengths that will change"</h3>
+      if preview.changes.is_empty() { <p class="muted">"None"</p> }
+      for change in preview.changes { <p class="change">{describe_change(change)}</p> }
+    </section>
+    <Flags title="Flags that will be raised" flags={preview.raised}/>
+    <Flags title="Flags that will be cleared" flags={preview.cleared}/>
+    <p class="muted">
+      "Every figure and note comes across, and those figures will need checking. This can't be undone."
+    </p>
+    if @mailed_to is some(address) {
+      <p class="muted">"The kept link will be emailed to {address}."</p>
+    } else {
+      <p class="alert warning">"No email will go out, so pass on the kept link yourself."</p>
+    }
+    <div class="row">
+      <button class="end" on.click={on.close()}>"Cancel"</button>
+      <button class="danger" on.click={await merge()}>"Merge them"</button>
+    </div>
   </div>
 }
 
 // The two may well have the same name.
-fn describe(sheet: Version) -> Text {
+view Side(fate: Str, sheet: Version) {
   details: List<Text> = [
-    sheet.contact.name,
     sheet.part,
     sheet.contact.email else "no email",
     sheet.contact.figure_count.with_noun("figure", "figures"),
   ]
 
-  details.filter(it => not it.is_blank()).join(" · ")
+  <dt>{fate}</dt>
+  <dd><b>{sheet.contact.name}</b></dd>
+  <dd class="details muted">{details.filter(it => not it.is_blank()).join(" · ")}</dd>
 }
 
 fn describe_change(change: LineChange) -> Text {
