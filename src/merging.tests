@@ -543,3 +543,21 @@ test "pressing Enter twice in the search merges nothing" with scenarios, test_ta
     expect tab.is_visible("Merge them") and rows(marcus).size == 7
   })
 }
+
+// ## Choosing the sheet to keep
+
+fn warns_of_lost_text(tab: BrowserTab) -> Bool { tab.screen().contains("You had typed") }
+
+test "clicking the sheet that a search found gives no warning of lost text"
+    with scenarios, test_tabs {
+  play(() => {
+    (marcus, tab) = search_from_marcus()
+    tab.type("The sheet to keep", "M. B")
+    tab.click(css("[role=option]", showing: "M. Bell"))
+    wait(5s)
+    expect tab.is_visible("Merge them") and not warns_of_lost_text(tab)
+    tab.click("Merge them")
+    wait(5s)
+    expect rows(marcus).size == 6 and not warns_of_lost_text(tab)
+  })
+}
