@@ -561,3 +561,40 @@ test "clicking the sheet that a search found gives no warning of lost text"
     expect rows(marcus).size == 6 and not warns_of_lost_text(tab)
   })
 }
+
+type Way = enter | arrows | click | tap | escape | cancel
+
+test "however the search ends, and whatever arrives next, nothing is said to be lost"
+    with scenarios, test_tabs {
+  set_time_limit(5m)
+  play(() => {
+    (marcus, tab) = search_from_marcus()
+    (way, found) = (each(Way.all), css("[role=option]", showing: "M. Bell"))
+    tab.type("The sheet to keep", each("M. B", "bell"))
+    match way {
+      :enter => tab.press("enter")
+      :arrows => for key in ["down", "up", "enter"] { tab.press(key) }
+      :click => tab.click(found)
+      :tap => tab.tap(found)
+      :escape => tab.press("escape")
+      :cancel => tab.click("Cancel")
+    }
+
+    expect not warns_of_lost_text(tab)
+    send_corrections(marcus.link, [(:neck, "17")])
+    wait(5s)
+    expect tab.is_visible("Merge them") == (way is not :escape | :cancel)
+    expect not warns_of_lost_text(tab)
+  })
+}
+
+test "a note that's being typed on a sheet that's merged away does get that warning"
+    with scenarios, test_tabs {
+  play(() => {
+    marcus = sample_sheet("Marcus Bell")
+    tab = open_review(marcus)
+    tab.type("New note", "Check his arm")
+    merge_into(beside(marcus, "Gus Lindqvist"), marcus)
+    expect warns_of_lost_text(tab)
+  })
+}
