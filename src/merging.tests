@@ -598,3 +598,13 @@ test "a note that's being typed on a sheet that's merged away does get that warn
     expect warns_of_lost_text(tab)
   })
 }
+
+test "Enter in a search that finds nothing leaves it as it is" with scenarios, test_tabs {
+  play(() => {
+    (_, tab) = search_from_marcus()
+    tab.type("The sheet to keep", "Nobody")
+    tab.press("enter")
+    wait(5s)
+    expect tab.is_visible("No other sheet matches.") and tab.value("The sheet to keep") == "Nobody"
+  })
+}

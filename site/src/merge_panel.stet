@@ -61,18 +61,21 @@ view Picker(id: Str, name: Str, production_id: Str, on.pick: Text) {
     .filter(it => it.id != id and text_search.contains("{it.name} {it.part}", @typed))
     .sorted_by(it => (not text_search.contains(it.name, name.trim()), it.name.lower_ascii()))
 
-  <combobox.Combobox
-    aria-label="The sheet to keep"
-    placeholder="Name or part"
-    mode={:always_open}
-    text={@typed}
-    options={@matches}
-    no_options={if @listed is none { "Looking…" } else { "No other sheet matches." }}
-    on.input={@typed = value}
-    on.pick={on.pick(value.id)}
-  >
-    view row(sheet) { <Choice sheet={sheet}/> }
-  </combobox.Combobox>
+  // In a form that saves nothing, the text counts as a search, so the page never says it's lost.
+  <form role="search" on.submit={}>
+    <combobox.Combobox
+      aria-label="The sheet to keep"
+      placeholder="Name or part"
+      mode={:always_open}
+      text={@typed}
+      options={@matches}
+      no_options={if @listed is none { "Looking…" } else { "No other sheet matches." }}
+      on.input={@typed = value}
+      on.pick={on.pick(value.id)}
+    >
+      view row(sheet) { <Choice sheet={sheet}/> }
+    </combobox.Combobox>
+  </form>
 }
 
 view Choice(sheet: CastRow) {
@@ -124,7 +127,13 @@ view Outcome(kept_id: Str, other_id: Str, preview: Preview, can_mail: Bool, on.c
 
   // Only this part scrolls, so the names stay in view. It takes the focus, so that it opens at its
   // top and a second Enter presses nothing.
-  <div class="effects stack" role="group" aria-label="What the merge will do" tabindex="0" autofocus>
+  <div
+    class="effects stack"
+    role="group"
+    aria-label="What the merge will do"
+    tabindex="0"
+    autofocus
+  >
     <section>
       <h3>"Lengths that will change"</h3>
       if preview.changes.is_empty() { <p class="muted">"None"</p> }
