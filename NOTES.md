@@ -1,13 +1,13 @@
 # Notes
 
 ## Open questions
-1. **Should a listed actor be able to leave remarks?** Only the public form has "Anything else we should know?", and a listed actor's link takes figures alone. For now, they tell the wardrobe, who write a note.
+None.
 
 ## Rules that always hold
 | Who | May |
 |-|-|
 | Whoever has a form's address | See that one production's title and due date, and send in a sheet, while it's open |
-| Whoever has an actor's link | See that one sheet, answer its retakes, fill in its blanks and correct its figures |
+| Whoever has an actor's link | See that one sheet, answer its retakes, fill in its blanks, correct its figures, and give it remarks if it has none |
 | A member, which is an account with no role yet | No more than anyone else, apart from changing their password |
 | Wardrobe staff | See every sheet, accept figures, send them back, enter their own, record garments, strike them out and put them back, write notes, paste a cast list, correct names, parts and emails, send reminders, merge sheets, run productions and invite members |
 | An admin, such as the designer | All that staff may, and give roles, load the sample production, and delete a sheet whose garments are all struck out |
@@ -37,6 +37,7 @@
 23. Any change of a sheet's email replaces its link.
 24. A paste never saves an email address as a name or a part.
 25. Whenever "Merge them" is on screen, so are both sheets' names, and which one is kept.
+26. A link never overwrites a sheet's remarks, and nor does anything else.
 
 ## Other rules
 - Nobody joins by themselves. Staff invite people, and an admin gives them a role.
@@ -48,6 +49,9 @@
 - A pasted cast list has one actor to a line: a name, and then an optional part and email. If a line has just two fields and the second is an email address, that's the email, and the part is blank. A trailing comma or tab makes a third field. A line is split at tabs if it has any, or else at commas. Blank lines and the spaces around a field are ignored, but blank lines count when a line is named. Each actor gets a blank sheet and a link, even in a closed production, and nobody is mailed.
 - A pasted name that's already in the production or the paste, matched as for "Sent twice?", is skipped and reported. A bad name, part or email, an @ in a name or a part, or a fourth field, even an empty one, refuses the whole paste and names its line, even if that line would have been skipped. So does going over 300 sheets, where skipped names don't count.
 - A sheet with no figure is "Not sent yet", even if lines on it are sent back, and its production counts those. Its link opens with every line ready to type in, and with the form's instructions and due date.
+- While a sheet is "Not sent yet", its link also has the form's "Anything else we should know?" box, with the same 500 characters. It's sent with at least one figure, and becomes the sheet's remarks. A box that's empty or has only spaces changes nothing. A link isn't shown remarks once they're sent.
+- If a figure reaches the sheet first, as from staff or a merge, a box that the actor has begun stays until they send it. So the server takes remarks for any sheet that has none. An actor who hadn't begun loses the box, and tells the wardrobe.
+- Remarks for a sheet that already has some are refused along with their figures, even if they're the same words. All that was typed stays on the page.
 - Staff can correct any sheet's name, part and email. They're warned before a change of email, which includes adding or removing one.
 - A due date is only advice. A production takes sheets until it's closed, or has 300 of them. Its links go on working after that.
 - A length is kept exactly, in its own unit, but is written in one way, so 34.5 inches reads 34½ and 5'7" reads 67. In the other unit it's marked ≈, and rounded to ⅛ in or 1 mm. A flag gives both lengths as entered if that would hide or reverse the change.
