@@ -119,18 +119,26 @@ fn OwnSheet.new(sheet: Sheet, production: Production) -> OwnSheet {
   }
 }
 
-// Answers retakes, fills in blanks and makes corrections.
+// Answers retakes, fills in blanks and makes corrections. Any sheet that has no remarks takes them,
+// since staff may have entered its first figure while the actor was typing.
 export mutation add_figures(
   edit db: State,
   edit tx: Tx,
   link: Text,
   entries: List<Entry>,
+  remarks: Remark = "",
 ) by anyone {
   claim if succeeds {
     access.find_by_link(old db, link) is some((own_id, earlier))
       and db.saved_sheet(own_id) is some(later)
       and later.figures == earlier.figures + as_figures(entries, none, tx.now)
-      and identical(later, Sheet { ..earlier, figures: later.figures, retakes: later.retakes })
+      and later.remarks == (if remarks.is_blank() { earlier.remarks } else { remarks })
+      and identical(later, Sheet {
+        ..earlier,
+        figures: later.figures,
+        retakes: later.retakes,
+        remarks: later.remarks,
+      })
       and owes_the_rest(earlier, entries, later)
   }
 
@@ -138,6 +146,7 @@ export mutation add_figures(
   claim succeeds
     == (access.find_by_link(old db, link) is some((_, own))
       and is_fit_to_send(entries)
+      and (remarks.is_blank() or own.remarks.is_blank())
       and every entry in entries {
         own.retakes.has(entry.measure) or own.figures.count(it => it.measure == entry.measure) < 10
       })
@@ -154,10 +163,10 @@ export mutation add_figures(
   // What's saved, and any refusal, comes from that sheet alone.
   claim if access.find_by_link(old db, link) is some((own_id, own)) {
     if succeeds {
-      identical(db.saved_sheet(own_id), some(with_figures(own, entries, tx.now)))
+      identical(db.saved_sheet(own_id), some(with_answers(own, entries, remarks, tx.now)))
     } else {
       fails CallError(refusal)
-        and with_figures(own, entries, tx.now) fails same
+        and with_answers(own, entries, remarks, tx.now) fails same
         and identical(refusal, same)
     }
   } else {
@@ -165,13 +174,20 @@ export mutation add_figures(
   }
 
   (id, found) = access.sheet_by_link(db, link)
-  db.save_sheet(id, with_figures(found, entries, tx.now))
+  db.save_sheet(id, with_answers(found, entries, remarks, tx.now))
 }
 
-fn with_figures(take sheet: Sheet, entries: [Entry], now: Moment) -> Sheet {
+fn with_answers(take sheet: Sheet, entries: [Entry], remarks: Remark, now: Moment) -> Sheet {
   for entry in entries { check_has_room(sheet, entry.measure) }
   write_down(edit sheet, entries, none, now)
-  sheet
+  if remarks.is_blank() { return sheet }
+  if not sheet.remarks.is_blank() {
+    fail calls.invalid(
+      "Your sheet already has remarks, so nothing was saved. Tell the wardrobe these yourself, and empty that box to send your figures."
+    )
+  }
+
+  Sheet { ..sheet, remarks }
 }
 
 // A retake can always be answered, since only staff can ask for one.

@@ -1,12 +1,14 @@
 import tasks
 import test_tabs { css, open_tab }
 import server/scenarios { TestClient, anonymous, checkpoint, wait }
+import ../share/measures { Measure }
 import ./account { joined, signed_in }
-import ./actors { add_production, close_production, own_line, send_corrections, send_in }
+import ./actors { add_production, close_production, in_inches, own_line, send_corrections, send_in }
 import ./cast { Received }
 import ./decisions { send_lines_back }
 import ./main { play }
 import ./sample { sample_sheet, sheet_named }
+import ./review
 
 const four_lines =
   "Ana Silva, Maria, ana@example.com\nBen Cho\tSebastian, her twin\npriya raman, Viola\nDee Ford"
@@ -250,5 +252,75 @@ test "the form answers a listed name as it does any other, and leaves the listed
     tab = ana.designer.open_tab("/wardrobe/productions/{ana.production_id}")
     expect tab.texts(css("tbody tr:has(.badge.warning) .status")) == ["Not sent yet", "To check"]
     expect tab.texts(css("tbody .badge.warning")) == ["Sent twice?", "Sent twice?"]
+  })
+}
+
+// ## A listed actor's remarks
+
+// Loads the sample, lists Cy, Di, Ed and Flo in it, and finds one actor's sheet.
+fn sheet_listed_by_email(name: Str) -> Received {
+  priya = sample_sheet("Priya Raman")
+  _ = priya.designer.send(Server.cast_list.paste(priya.production_id, names_and_emails))
+  sheet_named(priya.designer, priya.production_id, name)
+}
+
+fn remarks_on(sheet: Received) -> Text { sheet.designer.send(Server.review.open(sheet.id)).remarks }
+
+fn send_remarks(sheet: Received, figures: [(Measure, Str)], remarks: Str) {
+  anonymous().send(Server.actors.add_figures(sheet.link, in_inches(figures), remarks: remarks))
+}
+
+test "remarks are refused whole with no figure, over 500 characters, or in place of others"
+    with scenarios {
+  play(() => {
+    ed = sheet_listed_by_email("Ed Fox")
+    marcus = sheet_named(ed.designer, ed.production_id, "Marcus Bell")
+    before = [ed.id, marcus.id].map(id => ed.designer.send(Server.review.open(id)))
+    expect send_remarks(ed, [], "No wool") fails e
+      and e.message == "Enter at least one measurement."
+    too_long = `{"link":"LINK","entries":[{"measure":"waist","length":{"thousandths":32000,"unit":"inches"}}],"remarks":"WORDS"}`.replace(
+      "LINK",
+      ed.link,
+    )
+    refusal =
+      anonymous().post("/_calls/actors/add_figures", too_long.replace("WORDS", "é".repeat(501)))
+    expect refusal.status() == 400 and refusal.contains("500 characters")
+    for remarks in ["None", "Wool makes me itch."] {
+      expect send_remarks(marcus, [(:waist, "36")], remarks) fails e
+        and e.message.contains("already has remarks")
+    }
+
+    expect [ed.id, marcus.id].map(id => ed.designer.send(Server.review.open(id))) == before
+    send_remarks(ed, [(:waist, "32")], "é".repeat(500))
+    expect remarks_on(ed) == "é".repeat(500)
+  })
+}
+
+test "a blank box neither leaves remarks nor removes them" with scenarios {
+  play(() => {
+    (ed, blank) = (sheet_listed_by_email("Ed Fox"), each("", " \n"))
+    for (sent, saved) in [(blank, ""), ("No wool", "No wool"), (blank, "No wool")] {
+      send_remarks(ed, [(:waist, "32")], sent)
+      expect remarks_on(ed) == saved
+    }
+  })
+}
+
+test "of remarks that are sent at once, just one is saved, with just its figure" with scenarios {
+  play(() => {
+    ed = sheet_listed_by_email("Ed Fox")
+    sent = [Measure.chest, :waist, :hips]
+    statuses = tasks.map_index(3, i => {
+      entries = in_inches([(sent[i], "36")])
+      anonymous()
+        .post_call(Server.actors.add_figures(ed.link, entries, remarks: sent[i].label))
+        .status()
+    })
+
+    expect statuses.count(it => it == 200) == 1
+    for i, measure in sent {
+      expect (own_line(ed.link, measure).length is not none) == (statuses[i] == 200)
+      expect (remarks_on(ed) == measure.label) == (statuses[i] == 200)
+    }
   })
 }

@@ -12,7 +12,7 @@ import ./sheet { Sheet }
 import ./state { Note, State }
 
 // All that can change about a sheet, its notes and its garments. A garment's record only grows, so
-// `record_sizes` has just the number of entries in each.
+// `record_sizes` has just the number of entries in each. Remarks only ever come with a figure.
 pub data Version {
   contact: Contact,
   part: Text,

@@ -4,6 +4,7 @@ import error
 import server/backend { Tx }
 import ../share/measures { Entry }
 import ./actors
+import ./sheet { Remark }
 import ./state { State }
 
 // Whatever the notes and garments are replaced by, a link gets the same answer.
@@ -50,12 +51,13 @@ pub fn sending_figures_hides_the_rest(
   edit tx: Tx,
   link: Text,
   entries: List<Entry>,
+  remarks: Remark,
 ) -> ProofOnly<Bool> fails nothing {
   claim result
 
   spec were_alike = look_alike_to(link, one, other)
-  first = outcome_of_sending(edit one, edit tx, link, entries)
-  second = outcome_of_sending(edit other, edit tx, link, entries)
+  first = outcome_of_sending(edit one, edit tx, link, entries, remarks)
+  second = outcome_of_sending(edit other, edit tx, link, entries, remarks)
   proof_only(not were_alike or (identical(first, second) and look_alike_to(link, one, other)))
 }
 
@@ -82,8 +84,14 @@ fn outcome<T, E>(call: fn() -> T fails E) -> Outcome<T, E> {
 type Sending = taken | refused(CallError) | failed(error.Error)
 
 // A proof can't follow an edit through the closure that `outcome` takes.
-fn outcome_of_sending(edit db: State, edit tx: Tx, link: Text, entries: List<Entry>) -> Sending {
-  actors.add_figures(edit db, edit tx, link, entries) catch failure {
+fn outcome_of_sending(
+  edit db: State,
+  edit tx: Tx,
+  link: Text,
+  entries: List<Entry>,
+  remarks: Remark,
+) -> Sending {
+  actors.add_figures(edit db, edit tx, link, entries, remarks: remarks) catch failure {
     return match failure {
       CallError(refusal) => :refused(refusal)
       error.Error(fault) => :failed(fault)

@@ -122,6 +122,16 @@ pub State is saved_state.Stored {
     kept_figures = tx.keeps_rule("a figure is never overwritten", figures_are_kept)
     proved require kept_figures
 
+    remarks_are_kept = sheets.all_changes(before.sheets, (id, old_row, new_row) => {
+      reader = private_rows.read_as(id)
+      earlier = old_row?.read(reader) else return true
+      later = new_row?.read(reader) else return true
+      earlier.remarks.is_blank() or later.remarks == earlier.remarks
+    })
+
+    kept_remarks = tx.keeps_rule("a sheet's remarks are never overwritten", remarks_are_kept)
+    proved require kept_remarks
+
     staff_decide = sheets.all_changes(before.sheets, (id, old_row, new_row) => {
       reader = private_rows.read_as(id)
       is_staff

@@ -42,7 +42,7 @@ fn is_allowed(user_id: Str, role: Int = 0, make_edit: fn(edit State)) -> Bool {
   var before = State {}
   before.productions.insert("hamlet", Production { title: "Hamlet", due: none, is_open: true })
   before.save_sheet("ann", anns_sheet())
-  before.save_sheet("cy", Sheet { ..anns_sheet(), link: "cy's" })
+  before.save_sheet("cy", Sheet { ..anns_sheet(), link: "cy's", remarks: "No wool" })
   before.save_garment("cy", "belt", belt())
   before.save_garment("cy", "altered", belt_after([(:altered, "31")]))
   before.save_sheet("di", Sheet { ..anns_sheet(), link: "di's" })
@@ -77,6 +77,16 @@ test "a figure is never overwritten, even by staff" {
   expect not may_edit_sheet(staff, it => { it.figures[0].length = inches("31") })
   expect not may_edit_sheet(staff, it => it.figures.truncate(1))
   expect not may_edit_sheet(staff, it => it.figures.reverse())
+}
+
+test "a sheet's remarks are never overwritten, even by staff" {
+  role = each(0, staff)
+  expect may_edit_sheet(role, it => { it.remarks = "No latex" })
+  for remarks in ["No wool", "No wool or latex", "None", ""] {
+    edited = Sheet { ..anns_sheet(), link: "cy's", remarks }
+    expect is_allowed("dee", role, current => current.save_sheet("cy", edited))
+      == (remarks == "No wool")
+  }
 }
 
 test "only staff accept, send back or delete" {
