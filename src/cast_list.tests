@@ -1,14 +1,17 @@
 import tasks
 import test_tabs { css, open_tab }
-import server/scenarios { TestClient, anonymous, checkpoint, wait }
+import server/scenarios { TestClient, anonymous, checkpoint, kill, start, wait }
 import ../share/measures { Measure }
 import ./account { joined, signed_in }
-import ./actors { add_production, close_production, in_inches, own_line, send_corrections, send_in }
+import ./actors {
+  add_production, close_production, in_inches, on_line, own_line, send_corrections, send_in,
+}
 import ./cast { Received }
+import ./contact { edit_particulars }
 import ./decisions { send_lines_back }
 import ./main { play }
 import ./sample { sample_sheet, sheet_named }
-import ./review
+import ./review { open_review }
 
 const four_lines =
   "Ana Silva, Maria, ana@example.com\nBen Cho\tSebastian, her twin\npriya raman, Viola\nDee Ford"
@@ -321,6 +324,115 @@ test "of remarks that are sent at once, just one is saved, with just its figure"
     for i, measure in sent {
       expect (own_line(ed.link, measure).length is not none) == (statuses[i] == 200)
       expect (remarks_on(ed) == measure.label) == (statuses[i] == 200)
+    }
+  })
+}
+
+const remarks_box = "Anything else we should know? (optional)"
+
+test "a listed actor's remarks head their sheet, and outlast a correction and a restart"
+    with scenarios, test_tabs {
+  play(() => {
+    cy = sheet_listed_by_email("Cy Dunn")
+    (workroom, phone) = (open_review(cy), open_tab("/sheet#{cy.link}", browser: "phone"))
+    phone.type("Waist", "32")
+    phone.type(remarks_box, "Latex allergy")
+    phone.set_network(each(:ok, :lost_reply(1)))
+    phone.click("Send to the wardrobe")
+    wait(10s)
+    expect workroom.texts(css(".remarks")) == ["“Latex allergy”"]
+    expect workroom.texts(on_line(:waist, ".figure")) == ["32 in"]
+    expect own_line(cy.link, :waist).status is :unchecked
+    expect phone.count(css("textarea")) == 0 and not phone.screen().contains("Latex")
+
+    phone.click("Correct Waist")
+    phone.type("Waist", "33")
+    phone.click("Send to the wardrobe")
+    for _ in 0..2 {
+      workroom.reload()
+      expect workroom.texts(css(".remarks")) == ["“Latex allergy”"]
+      expect workroom.texts(on_line(:waist, ".figure")) == ["33 in"]
+      kill()
+      start([])
+    }
+  })
+}
+
+type Meanwhile = nothing | looked_away | reloaded
+
+test "remarks that are being typed outlast a figure that staff enter" with scenarios, test_tabs {
+  play(() => {
+    di = sheet_listed_by_email("Di Eng")
+    tab = open_tab("/sheet#{di.link}", browser: "phone")
+    tab.type("Chest", "36")
+    tab.type(remarks_box, "No wool")
+    di.designer.send(Server.review.add_figures(di.id, in_inches([(:height, "66")])))
+    wait(3s)
+    meanwhile = each(Meanwhile.all)
+    match meanwhile {
+      :nothing => {}
+      :looked_away => {
+        tab.hide()
+        wait(5m)
+        tab.show()
+        wait(3s)
+      }
+      :reloaded => tab.reload()
+    }
+
+    expect tab.is_visible("Correct Height") == (meanwhile is not :nothing)
+    expect tab.value(remarks_box) == "No wool"
+    tab.type(remarks_box, "")
+    tab.type(remarks_box, "No wool")
+    tab.click("Send to the wardrobe")
+    expect remarks_on(di) == "No wool"
+    expect [Measure.height, :chest].map(it => own_line(di.link, it).length?.written())
+      == [some("66 in"), some("36 in")]
+  })
+}
+
+test "remarks that are refused say why, and stay on the page with their figure"
+    with scenarios, test_tabs {
+  play(() => {
+    ed = sheet_listed_by_email("Ed Fox")
+    tab = open_tab("/sheet#{ed.link}", browser: "phone")
+    tab.type(remarks_box, "No wool")
+    tab.click("Send to the wardrobe")
+    expect tab.is_visible("Enter at least one measurement.")
+    tab.type("Waist", "32")
+    tab.type(remarks_box, "")
+    tab.paste(remarks_box, "é".repeat(501))
+    tab.click("Send to the wardrobe")
+    expect tab.is_visible("Keep this to 500 characters.")
+
+    tab.type(remarks_box, "No wool")
+    send_remarks(ed, [(:hips, "40")], "No latex")
+    tab.click("Send to the wardrobe")
+    wait(3s)
+    expect tab.has_text(css("form"), "Your sheet already has remarks, so nothing was saved.")
+    expect tab.value(remarks_box) == "No wool" and tab.value("Waist") == "32"
+    expect own_line(ed.link, :waist).length is none and not tab.received_text().contains("No latex")
+
+    tab.type(remarks_box, "")
+    tab.click("Send to the wardrobe")
+    expect remarks_on(ed) == "No latex" and own_line(ed.link, :waist).status is :unchecked
+  })
+}
+
+test "unsent remarks are shown by their own link, even once it's replaced, and by no other"
+    with scenarios, test_tabs {
+  play(() => {
+    ed = sheet_listed_by_email("Ed Fox")
+    flo = sheet_named(ed.designer, ed.production_id, "Flo King")
+    (own, form) = ("/sheet#{ed.link}", "/measure/{ed.production_id}")
+    tab = open_tab(own, browser: "phone")
+    tab.type(remarks_box, "No wool")
+    wait(3s)
+    edit_particulars(ed, it => { it.email = Email.read("ed@example.com") })
+    for address in ["/sheet#{flo.link}", form, own] {
+      tab.visit(address)
+      wait(3s)
+      expect tab.screen().contains("No wool") == (address == own)
     }
   })
 }

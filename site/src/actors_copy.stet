@@ -5,21 +5,27 @@ import icons { Icon }
 import widgets/toasts
 import ../../share/measures { Measure, Section }
 import ../../src/actors { OwnLine, OwnSheet }
+import ../../src/sheet { Remark }
 import ./answers { Answer, AnswerField }
-import ./blank_sheet { BlankLine, DueDate, Instructions }
+import ./blank_sheet { BlankLine, DueDate, Instructions, RemarksBox }
 import ./ruled_sheet { Question, RuledSection }
 import ./sharing
 import ./units { Reading, UnitSwitch }
 
+data Reply { answers: List<Answer>, remarks: Remark }
+
 pub view ActorsCopy(link: Str, sheet: OwnSheet) {
-  var draft = Draft<List<Answer>>.blank().preset((edit new) => new.set(answers.all_blank()))
+  var draft = Draft<Reply>.blank().preset((edit new) => new.answers.set(answers.all_blank()))
+  var has_begun_remarks = false
   live retakes = sheet.lines.filter(it => it.status is :sent_back).map(it => it.measure)
   live others = sheet.lines.filter(it => it.status is not :sent_back).map(it => it.measure)
   live messages = Set.of(sheet.lines.map(it => it.message).filter(it => not it.is_blank()))
-  live typed = @draft.count(answer => not answer.text.text().is_blank())
+  live typed = @draft.answers.count(answer => not answer.text.text().is_blank())
+  live has_remarks = not @draft.remarks.text().is_blank()
 
-  fn send(filled: List<Answer>) {
-    await Server.actors.add_figures(link, answers.to_entries(filled, units.chosen))
+  fn send(reply: Reply) {
+    entries = answers.to_entries(reply.answers, units.chosen)
+    await Server.actors.add_figures(link, entries, remarks: reply.remarks)
   }
 
   <form
@@ -29,6 +35,7 @@ pub view ActorsCopy(link: Str, sheet: OwnSheet) {
     on.submit={
       await send(form)
       form.reset()
+      @has_begun_remarks = false
       toasts.show("Thank you. The wardrobe has your new figures.", kind: :success)
     }
   >
@@ -46,9 +53,12 @@ pub view ActorsCopy(link: Str, sheet: OwnSheet) {
         <RuledSection section={section} without={@others}>
           view line(measure) {
             if sheet.is_unsent {
-              <BlankLine measure={measure} answer={edit @draft[Int(measure)]}/>
+              <BlankLine measure={measure} answer={edit @draft.answers[Int(measure)]}/>
             } else {
-              <RetakeLine line={sheet.lines[Int(measure)]} answer={edit @draft[Int(measure)]}/>
+              <RetakeLine
+                line={sheet.lines[Int(measure)]}
+                answer={edit @draft.answers[Int(measure)]}
+              />
             }
           }
         </RuledSection>
@@ -59,12 +69,19 @@ pub view ActorsCopy(link: Str, sheet: OwnSheet) {
       <RuledSection section={section} without={@retakes}>
         view line(measure) {
           if sheet.is_unsent {
-            <BlankLine measure={measure} answer={edit @draft[Int(measure)]}/>
+            <BlankLine measure={measure} answer={edit @draft.answers[Int(measure)]}/>
           } else {
-            <SentLine line={sheet.lines[Int(measure)]} answer={edit @draft[Int(measure)]}/>
+            <SentLine line={sheet.lines[Int(measure)]} answer={edit @draft.answers[Int(measure)]}/>
           }
         }
       </RuledSection>
+    }
+
+    // Once it's begun, the box stays, even if staff enter the sheet's first figure.
+    if sheet.is_unsent or @has_begun_remarks or @has_remarks {
+      <div class="closing">
+        <RemarksBox remarks={edit @draft.remarks} on.focus={@has_begun_remarks = true}/>
+      </div>
     }
     <div class="decision-bar row screen-only">
       <p>
@@ -74,7 +91,9 @@ pub view ActorsCopy(link: Str, sheet: OwnSheet) {
           "{@typed.with_noun("new figure", "new figures")}"
         }
       </p>
-      <button class="primary end" disabled={@typed == 0}>"Send to the wardrobe"</button>
+      <button class="primary end" disabled={@typed == 0 and not @has_remarks}>
+        "Send to the wardrobe"
+      </button>
     </div>
   </form>
 }
@@ -84,15 +103,16 @@ fn draft_name(link: Str) -> Text { "answers {link}" }
 // What was typed under a link that no longer works. `drafts.UnsavedDrafts` would show what was
 // typed under other actors' links too, since they all have the same path.
 pub view UnsentAnswers(link: Str) {
-  var draft = Draft<List<Answer>>.blank().preset((edit new) => new.set(answers.all_blank()))
+  var draft = Draft<Reply>.blank().preset((edit new) => new.answers.set(answers.all_blank()))
 
   <form edits={edit @draft} key={link}>
     <drafts.Autosave name={draft_name(link)}/>
     for measure in Measure.all {
-      answer = @draft[Int(measure)]
+      answer = @draft.answers[Int(measure)]
       unit = answer.unit.value() else continue
       <p>"{measure.label}: {answer.text.text()} {unit.symbol}"</p>
     }
+    if not @draft.remarks.text().is_blank() { <p>"Remarks: {@draft.remarks.text()}"</p> }
   </form>
 }
 

@@ -3,6 +3,7 @@ import editing { Draft }
 import locale
 import time
 import ../../share/measures { Measure }
+import ../../src/sheet { Remark }
 import ./answers { Answer, AnswerField }
 import ./ruled_sheet { Question }
 
@@ -38,4 +39,15 @@ pub view BlankLine(measure: Measure, edit answer: Draft<Answer>) {
     enterkeyhint="next"
     on.keydown.enter.prevent={Window.focus("answer-{measure.number() + 1}")}
   />
+}
+
+pub view RemarksBox(edit remarks: Draft<Remark>, ...textarea) {
+  <label>
+    "Anything else we should know? (optional)"
+    <textarea
+      value={edit @remarks}
+      placeholder="Shoe size, allergies, things you'd rather not wear"
+      ...
+    ></textarea>
+  </label>
 }

@@ -6,7 +6,7 @@ import widgets/toasts
 import ../../share/measures { Section }
 import ../../src/actors { Actor, OpenProduction }
 import ./answers { Answer }
-import ./blank_sheet { BlankLine, DueDate, Instructions }
+import ./blank_sheet { BlankLine, DueDate, Instructions, RemarksBox }
 import ./layout { Field, Tabletop }
 import ./ruled_sheet { RuledSection }
 import ./units { UnitSwitch }
@@ -95,13 +95,7 @@ view SheetForm(production: OpenProduction) {
       </RuledSection>
     }
     <div class="closing stack">
-      <label>
-        "Anything else we should know? (optional)"
-        <textarea
-          value={edit @draft.actor.remarks}
-          placeholder="Shoe size, allergies, things you'd rather not wear"
-        ></textarea>
-      </label>
+      <RemarksBox remarks={edit @draft.actor.remarks}/>
       <div class="row screen-only">
         <button class="primary">"Send to the wardrobe"</button>
         <span class="muted">"You'll get a private link to your sheet."</span>
