@@ -1,5 +1,5 @@
 import tasks
-import test_tabs { css, open_tab }
+import test_tabs { BrowserTab, css, open_tab }
 import server/scenarios { TestClient, anonymous, kill, start, wait }
 import ../share/lengths { centimeters, inches }
 import ./account { signed_in }
@@ -134,6 +134,8 @@ test "strangers can't send a production more than 300 sheets" with scenarios {
 pub fn on_line(measure: Measure, selector: Str) -> Text {
   css("[data-measure={measure.name}] {selector}")
 }
+
+pub fn warns_of_lost_text(tab: BrowserTab) -> Bool { tab.screen().contains("You had typed") }
 
 test "an actor's link shows their figures in either unit, beside what they entered"
     with scenarios, test_tabs {

@@ -5,6 +5,7 @@ import ../share/measures { Measure }
 import ./account { joined, signed_in }
 import ./actors {
   add_production, close_production, in_inches, on_line, own_line, send_corrections, send_in,
+  warns_of_lost_text,
 }
 import ./cast { Received }
 import ./contact { edit_particulars }
@@ -381,7 +382,7 @@ test "remarks that are being typed outlast a figure that staff enter" with scena
     }
 
     expect tab.is_visible("Correct Height") == (meanwhile is not :nothing)
-    expect tab.value(remarks_box) == "No wool"
+    expect tab.value(remarks_box) == "No wool" and not warns_of_lost_text(tab)
     tab.type(remarks_box, "")
     tab.type(remarks_box, "No wool")
     tab.click("Send to the wardrobe")
@@ -411,6 +412,7 @@ test "remarks that are refused say why, and stay on the page with their figure"
     wait(3s)
     expect tab.has_text(css("form"), "Your sheet already has remarks, so nothing was saved.")
     expect tab.value(remarks_box) == "No wool" and tab.value("Waist") == "32"
+    expect not warns_of_lost_text(tab)
     expect own_line(ed.link, :waist).length is none and not tab.received_text().contains("No latex")
 
     tab.type(remarks_box, "")

@@ -5,7 +5,10 @@ import server/scenarios { anonymous, checkpoint, kill, last_as_reply, set_peer, 
 import ../share/lengths { centimeters, inches }
 import ../share/measures { Entry }
 import ./account { joined }
-import ./actors { Actor, add_production, in_inches, on_line, own_line, send_corrections, send_in }
+import ./actors {
+  Actor, add_production, in_inches, on_line, own_line, send_corrections, send_in,
+  warns_of_lost_text,
+}
 import ./cast { Received }
 import ./cast_list { listed_sheet }
 import ./contact { edit_particulars }
@@ -545,8 +548,6 @@ test "pressing Enter twice in the search merges nothing" with scenarios, test_ta
 }
 
 // ## Choosing the sheet to keep
-
-fn warns_of_lost_text(tab: BrowserTab) -> Bool { tab.screen().contains("You had typed") }
 
 test "clicking the sheet that a search found gives no warning of lost text"
     with scenarios, test_tabs {
