@@ -4,8 +4,12 @@ import server/scenarios { wait }
 import ../share/lengths { Length, Unit, centimeters, inches }
 import ../share/measures { Measure }
 import ./account { signed_in }
-import ./actors { add_production, close_production, on_line, own_line, send_corrections }
+import ./actors {
+  add_production, close_production, in_inches, on_line, own_line, send_corrections,
+  warns_of_lost_text,
+}
 import ./cast { receive_anns_sheet }
+import ./cast_list { listed_sheet }
 import ./decisions { accept_lines, seen_lines, send_lines_back }
 import ./main { play }
 import ./productions
@@ -201,6 +205,32 @@ test "an actor is asked only for the retakes, and the designer sees the answer c
     expect workroom.texts(on_line(:whole_arm, ".reading > *")) == ["≈ 23¼ in", "entered as 59 cm"]
     expect workroom.texts(css(".history li"))
       == ["59 cm from Ann, Mar 1, 2027", "26 in from Ann, Mar 1, 2027"]
+  })
+}
+
+test "whatever staff do to a sheet, a figure that's being typed stays, and isn't said to be lost"
+    with scenarios, test_tabs {
+  set_time_limit(5m)
+  play(() => {
+    ana = listed_sheet("Ana Silva")
+    if each(false, true) { send_corrections(ana.link, [(:waist, "30")]) }
+    if each(false, true) { send_lines_back(ana, [:waist]) }
+    tab = open_tab("/sheet#{ana.link}", browser: "phone")
+    if tab.is_visible("Correct Waist") { tab.click("Correct Waist") }
+    tab.type("Waist", "32")
+    tab.hide()
+    measure = each(Measure.waist, :height)
+    news = each("40 in", "Once more.")
+    if news == "40 in" {
+      ana.designer.send(Server.review.add_figures(ana.id, in_inches([(measure, "40")])))
+    } else {
+      ana.designer.send(Server.decisions.send_back(ana.id, seen_lines(ana, [measure]), news))
+    }
+
+    wait(5m)
+    tab.show()
+    wait(3s)
+    expect tab.is_visible(news) and tab.value("Waist") == "32" and not warns_of_lost_text(tab)
   })
 }
 
