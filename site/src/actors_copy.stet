@@ -14,14 +14,24 @@ import ./units { Reading, UnitSwitch }
 
 data Reply { answers: List<Answer>, remarks: Remark }
 
-pub view ActorsCopy(link: Str, sheet: OwnSheet) {
+pub view ActorsCopy(link: Str, saved: OwnSheet) {
+  var sheet = saved
   var draft = Draft<Reply>.blank().preset((edit new) => new.answers.set(answers.all_blank()))
   var has_begun_remarks = false
-  live retakes = sheet.lines.filter(it => it.status is :sent_back).map(it => it.measure)
-  live others = sheet.lines.filter(it => it.status is not :sent_back).map(it => it.measure)
-  live messages = Set.of(sheet.lines.map(it => it.message).filter(it => not it.is_blank()))
+  live retakes = @sheet.lines.filter(it => it.status is :sent_back).map(it => it.measure)
+  live others = @sheet.lines.filter(it => it.status is not :sent_back).map(it => it.measure)
+  live messages = Set.of(@sheet.lines.map(it => it.message).filter(it => not it.is_blank()))
   live typed = @draft.answers.count(answer => not answer.text.text().is_blank())
   live has_remarks = not @draft.remarks.text().is_blank()
+
+  // New data can redraw a line that's being typed in, or move it among the retakes. The draft keeps
+  // its text, but the page would warn that it's lost, unless a timer makes that change.
+  task follow_saved {
+    restart on saved
+
+    await sleep(0s)
+    @sheet = saved
+  }
 
   fn send(reply: Reply) {
     entries = answers.to_entries(reply.answers, units.chosen)
@@ -39,24 +49,24 @@ pub view ActorsCopy(link: Str, sheet: OwnSheet) {
       toasts.show("Thank you. The wardrobe has your new figures.", kind: :success)
     }
   >
-    <Heading link={link} sheet={sheet}/>
+    <Heading link={link} sheet={@sheet}/>
     <div class="autosave"><drafts.Autosave name={draft_name(link)}/></div>
     if not @retakes.is_empty() {
       <h2 class="call-out">
         "Please take {@retakes.size.with_noun("measurement", "measurements")} again"
       </h2>
       for message in @messages {
-        about = sheet.lines.filter(it => it.message == message).map(it => it.measure.label)
+        about = @sheet.lines.filter(it => it.message == message).map(it => it.measure.label)
         <p class="message"><b>"{about.join(", ")}: "</b><span>{message}</span></p>
       }
       for section in Section.all {
         <RuledSection section={section} without={@others}>
           view line(measure) {
-            if sheet.is_unsent {
+            if @sheet.is_unsent {
               <BlankLine measure={measure} answer={edit @draft.answers[Int(measure)]}/>
             } else {
               <RetakeLine
-                line={sheet.lines[Int(measure)]}
+                line={@sheet.lines[Int(measure)]}
                 answer={edit @draft.answers[Int(measure)]}
               />
             }
@@ -68,24 +78,24 @@ pub view ActorsCopy(link: Str, sheet: OwnSheet) {
     for section in Section.all {
       <RuledSection section={section} without={@retakes}>
         view line(measure) {
-          if sheet.is_unsent {
+          if @sheet.is_unsent {
             <BlankLine measure={measure} answer={edit @draft.answers[Int(measure)]}/>
           } else {
-            <SentLine line={sheet.lines[Int(measure)]} answer={edit @draft.answers[Int(measure)]}/>
+            <SentLine line={@sheet.lines[Int(measure)]} answer={edit @draft.answers[Int(measure)]}/>
           }
         }
       </RuledSection>
     }
 
     // Once it's begun, the box stays, even if staff enter the sheet's first figure.
-    if sheet.is_unsent or @has_begun_remarks or @has_remarks {
+    if @sheet.is_unsent or @has_begun_remarks or @has_remarks {
       <div class="closing">
         <RemarksBox remarks={edit @draft.remarks} on.focus={@has_begun_remarks = true}/>
       </div>
     }
     <div class="decision-bar row screen-only">
       <p>
-        if @retakes.is_empty() and @typed == 0 and not sheet.is_unsent {
+        if @retakes.is_empty() and @typed == 0 and not @sheet.is_unsent {
           "Nothing needs retaking."
         } else {
           "{@typed.with_noun("new figure", "new figures")}"

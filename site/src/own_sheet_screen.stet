@@ -27,7 +27,7 @@ view OwnSheetScreen() at "/sheet" in Tabletop {
     <h1>{error.message}</h1>
     <UnsentAnswers link={@link}/>
   } else if @found is some(sheet) {
-    <ActorsCopy link={@link} sheet={sheet}/>
+    <ActorsCopy link={@link} saved={sheet}/>
   } else {
     <p role="status">{@found.failure?.message else "Finding your sheet…"}</p>
   }
