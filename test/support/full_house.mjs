@@ -1,5 +1,6 @@
 // Sends 300 sheets, each with ten figures on all twenty lines, and cuts a garment from each. Then
-// it lists and reminds a cast of 300, and merges full sheets.
+// it lists and reminds a cast of 300, takes the longest remarks from 300 more, and merges
+// full sheets.
 import assert from "node:assert/strict";
 import { spawn } from "node:child_process";
 import { once } from "node:events";
@@ -91,6 +92,23 @@ async function listAndRemind(cookie) {
   assert.equal(seen.filter((it) => it.is_unsent && it.retakes.length === 20).length, 300);
 }
 
+// Lists 300 actors by name and email alone. Each sends all twenty lines, with the longest remarks.
+async function listAndRemark(cookie) {
+  const production_id = await call("productions/add", { details: { title: "Cats", is_open: false } }, cookie);
+  const address = (i) => `${"a".repeat(60)}${i}@${`${"b".repeat(60)}.`.repeat(3)}com`;
+  const text = Array.from({ length: 300 }, (_, i) => `${"𝒜".repeat(77)}${100 + i}, ${address(i)}`).join("\n");
+  await call("cast_list/paste", { production_id, text }, cookie);
+  const listed = await call("reminders/preview", { production_id }, cookie);
+  assert.deepEqual(listed.map((it) => it.email), Array.from({ length: 300 }, (_, i) => address(i)));
+
+  const remarks = "𝒜".repeat(500);
+  for (const { id, link } of listed) {
+    const entries = (await call("actors/own_sheet", { link })).lines.map((line) => entry(line.measure, 1));
+    await call("actors/add_figures", { link, entries, remarks });
+    assert.equal((await call("review/open", { id }, cookie)).remarks, remarks);
+  }
+}
+
 // Merges a full production's sheets in pairs, until one has all 60,000 figures.
 async function mergeAll(cookie) {
   const production_id = await fillProduction("Nabucco", cookie);
@@ -135,6 +153,7 @@ try {
   assert.equal((await call("cast/list", { production_id }, cookie)).rows.length, 299);
 
   await listAndRemind(cookie);
+  await listAndRemark(cookie);
   await mergeAll(cookie);
 } finally {
   server.kill();
