@@ -5,7 +5,7 @@ Actors send their measurements on a form that needs only its address, or by a li
 ## Trying it
     ADMIN_EMAIL=you@example.com ADMIN_PASSWORD=a-long-password stet run --watch
 
-Sign in at http://127.0.0.1:8081/wardrobe, and press "Load the sample" or add a production. Its "Copy the form's link" gives the address to send to the cast, since the front page names no production. Or press "Paste the cast", which gives each actor a blank sheet, and then "Send reminders", which mails them their links. Invite your crew as staff, under People. `stet run` prints the mail that it would send.
+Sign in at http://127.0.0.1:8081/wardrobe, and press "Load the sample" or add a production. Its "Copy the form's link" gives the address to send to the cast, since the front page names no production. Or press "Paste the cast", which gives each actor a blank sheet, and then "Send reminders", which mails them their links. A listed actor can leave remarks with their first figures. Invite your crew as staff, under People. `stet run` prints the mail that it would send.
 
 A pasted line is a name, a part and an email, or just a name and either one. **A pasted name or part can't contain an @,** and one that does refuses the whole paste. If it really has one, list the actor without it, and then use "Edit name, part or email".
 
@@ -20,11 +20,12 @@ The proofs assume that Stet's store and sign-in work as they say. They say nothi
 - Looking inside a saved sheet takes its link, or someone signed in as staff or an admin. Looking inside a garment or a note takes staff or an admin. The compiler checks that there's no other way in, apart from the store's rules and indexes in src/state.stet. This doesn't cover rows' ids and counts, or what's done with a copy once it has been read.
 - A link always opens the sheet whose link it is, and never another.
 - The reply to a new sheet is just a newly made link. That links are random isn't proved.
-- When a link is opened, or figures are sent by it, neither the reply nor a refusal depends on any other sheet or production, or on any note or garment.
+- When a link is opened, or figures and remarks are sent by it, neither the reply nor a refusal depends on any other sheet or production, or on any note or garment.
 - A form's address gets the title and due date of its own production, if that's open, and the reply depends on nothing else. A closed one and an unknown one get the same reply.
 
 **Every change that the server can make** (src/state.stet). These are also checked as each change is saved. They don't vouch for what an earlier release did.
 - No figure on a sheet is ever changed or dropped, and that includes its unit. Only a whole sheet can be deleted, or merged away.
+- Once a sheet has remarks that aren't blank, they're never changed.
 - A garment is only erased once it's struck out, by an admin, along with its sheet. A sheet can't be deleted while it has a garment that isn't struck out.
 - A correction isn't accepted in advance, or by the change that saves it.
 - A garment is recorded only from figures that are on its sheet and have been accepted. It keeps just those, even while it's struck out.
@@ -33,8 +34,8 @@ The proofs assume that Stet's store and sign-in work as they say. They say nothi
 
 **What each request saves** (src/actors.stet, review.stet, decisions.stet, cutting.stet, cast_list.stet, contact.stet and reminders.stet)
 - On the public form, by a link or at a fitting, each figure is saved under its own measurement, with the number and unit that were sent, and no other figure is added.
-- Figures aren't refused if there's at least one and no measurement comes twice, unless the production is closed or has 300 sheets (for a new sheet), or a line has ten figures and wasn't sent back (for a link).
-- A link changes only its own sheet, and there only adds figures and clears the retakes that they answer, leaving the others owed. Sending in a new sheet changes no other, so it never fills in a listed one.
+- Figures aren't refused if there's at least one and no measurement comes twice, unless the production is closed or has 300 sheets (for a new sheet), or a line has ten figures and wasn't sent back, or they come with remarks and the sheet already has some (for a link).
+- A link changes only its own sheet, and there only adds figures, clears the retakes that they answer, leaving the others owed, and saves any remarks just as they were sent. Blank ones change nothing, and a refusal saves nothing. Sending in a new sheet changes no other, so it never fills in a listed one.
 - Accepting takes just the figures that were seen, and only while each is still the newest for its line.
 - Sending back marks just the lines that were ticked, with the message that was written, and changes nothing else on the sheet.
 - A garment is recorded with just the figures that were ticked.
@@ -76,6 +77,8 @@ The proofs assume that Stet's store and sign-in work as they say. They say nothi
 - That accepting, sending back, recording a cut, striking out, putting back, correcting, reminding, merging and deleting aren't wrongly refused, and what Undo takes back.
 - A struck-out garment comes last on its sheet, and is left out of the Garments list and "used for".
 - An actor isn't shown that numbers disagree, and a link still works after a year.
+- Remarks over 500 characters are refused. A link has their box while its sheet is "Not sent yet", and keeps what's typed there if staff enter a figure.
+- Neither the merge's search nor a change to an actor's open sheet gives a false warning of lost text.
 - Out-of-date screens, several people acting at once, lost replies, crashes and restarts.
 - What was typed or sent under a link isn't shown by another link in the same browser, or mentioned on a public page (src/privacy.tests).
 - A merge's preview keeps both names in view, in Chromium, at four sizes from 360 by 640 and 844 by 390 up.
