@@ -1,7 +1,7 @@
 # Notes
 
 ## Open questions
-None.
+- Should a figure that a garment was cut from be removable, once its acceptance is undone? The ticket offers "Remove" for any newest figure that isn't accepted, but rule 4 says that such a figure is never lost. Rule 4 is kept: "Remove" refuses, and names the garments, even struck-out ones. Staff enter the right figure instead, which flags them.
 
 ## Rules that always hold
 | Who | May |
@@ -9,7 +9,7 @@ None.
 | Whoever has a form's address | See that one production's title and due date, and send in a sheet, while it's open |
 | Whoever has an actor's link | See that one sheet, answer its retakes, fill in its blanks, correct its figures, and give it remarks if it has none |
 | A member, which is an account with no role yet | No more than anyone else, apart from changing their password |
-| Wardrobe staff | See every sheet, accept figures, send them back, enter their own, record garments, strike them out and put them back, write notes, paste a cast list, correct names, parts and emails, send reminders, merge sheets, run productions and invite members |
+| Wardrobe staff | See every sheet, accept figures, send them back, enter their own, remove one that isn't accepted, record garments, strike them out and put them back, write notes, paste a cast list, correct names, parts and emails, send reminders, merge sheets, run productions and invite members |
 | An admin, such as the designer | All that staff may, and give roles, load the sample production, and delete a sheet whose garments are all struck out |
 
 1. Only signed-in wardrobe staff can browse the sheets.
@@ -38,6 +38,8 @@ None.
 24. A paste never saves an email address as a name or a part.
 25. Whenever "Merge them" is on screen, so are both sheets' names, and which one is kept.
 26. A link never overwrites a sheet's remarks, and nor does anything else.
+27. Only staff remove a figure, and only the one that they were shown.
+28. Removing a figure alters no other figure, and accepts nothing that staff hadn't accepted.
 
 ## Other rules
 - Nobody joins by themselves. Staff invite people, and an admin gives them a role.
@@ -49,7 +51,7 @@ None.
 - A pasted cast list has one actor to a line: a name, and then an optional part and email. If a line has just two fields and the second is an email address, that's the email, and the part is blank. A trailing comma or tab makes a third field. A line is split at tabs if it has any, or else at commas. Blank lines and the spaces around a field are ignored, but blank lines count when a line is named. Each actor gets a blank sheet and a link, even in a closed production, and nobody is mailed.
 - A pasted name that's already in the production or the paste, matched as for "Sent twice?", is skipped and reported. A bad name, part or email, an @ in a name or a part, or a fourth field, even an empty one, refuses the whole paste and names its line, even if that line would have been skipped. So does going over 300 sheets, where skipped names don't count.
 - A sheet with no figure is "Not sent yet", even if lines on it are sent back, and its production counts those. Its link opens with every line ready to type in, and with the form's instructions and due date.
-- While a sheet is "Not sent yet", its link also has the form's "Anything else we should know?" box, with the same 500 characters. It's sent with at least one figure, and becomes the sheet's remarks. A box that's empty or has only spaces changes nothing. A link isn't shown remarks once they're sent.
+- While a sheet is "Not sent yet" and has no remarks, its link also has the form's "Anything else we should know?" box, with the same 500 characters. It's sent with at least one figure, and becomes the sheet's remarks. A box that's empty or has only spaces changes nothing. A link isn't shown remarks once they're sent.
 - If a figure reaches the sheet first, as from staff or a merge, a box that the actor has begun stays until they send it. So the server takes remarks for any sheet that has none. An actor who hadn't begun loses the box, and tells the wardrobe.
 - Remarks for a sheet that already has some are refused along with their figures, even if they're the same words. All that was typed stays on the page.
 - Staff can correct any sheet's name, part and email. They're warned before a change of email, which includes adding or removing one.
@@ -60,6 +62,10 @@ None.
 - Two sheets with the same name in a production are both kept, and marked "Sent twice?".
 - "Accept the sound figures" takes those that are unchecked, not circled and not ticked. Any line can be sent back, even a blank or an accepted one.
 - Every new figure starts unchecked, even one that staff took, and answers its line's retake. Once a line has ten figures, its actor can only add one when it's sent back.
+- "Remove" is on each line whose newest figure isn't accepted, whoever gave it. An accepted figure on a line that's sent back is still accepted. It asks first, giving that figure and what the line will read, both as they were entered. It's refused if the line has changed since it asked.
+- After a removal, the latest of the line's other figures stands, accepted if it was before, or else the line is blank. That goes by when each was given, even if a merge brought it in. A line that's sent back stays so, a retake that the figure answered doesn't return, and nobody is mailed.
+- A removed figure can't be put back. It stays in the saved data, but is shown and counted nowhere, even toward a line's ten or after a merge. A sheet that's left with none is "Not sent yet", and keeps its remarks.
+- A figure that a garment was recut or altered for can be removed, if it isn't accepted. The garment is still made to that length, and is flagged by rule 5.
 - An actor is only mailed when lines are sent back, when their link is replaced while they owe retakes, when they're reminded, or when another sheet is merged into theirs. If that can't be done, staff are told to pass on the link. A new mail takes the place of one for the same sheet that hasn't gone yet.
 - A mail that fails puts a warning on that sheet, until one gets through, the link is replaced, nothing is owed, or 30 days after it was given up. A merge's mail warns even if nothing is owed. One that bounces after the relay took it isn't noticed.
 - "Send reminders" mails each actor who has no figure, or owes retakes, once for each press. It first shows who'll be mailed, and who can't be, with links to copy. It's refused if that list has changed unseen.
@@ -72,7 +78,7 @@ None.
 - Removing a garment strikes it out. It stays on its sheet, after the others, with no flags, warnings or remedies. It's left out of every count, the production's Garments list and "used for".
 - Striking out and putting back are refused if anything on the garment's card has changed unseen.
 - Staff can delete a sheet that has no garments. If it has only struck-out ones, just an admin is offered that, and is told which will go too. Deleting is stopped if it would erase a figure, a note, a garment or a part of its record that they haven't seen.
-- Staff can merge a sheet into any other of its production, and can't undo that. The kept sheet keeps its name, part, email, remarks, link and acceptances. It gains the other's notes and all of its figures, unaccepted, even past ten on a line. One that an actor took is then shown under the kept sheet's name. A new note, by whoever merged, gives the other sheet's name, email and remarks.
+- Staff can merge a sheet into any other of its production, and can't undo that. The kept sheet keeps its name, part, email, link and acceptances, and its remarks, or takes the other's if it has none. It gains the other's notes and all of its figures, unaccepted, even past ten on a line. One that an actor took is then shown under the kept sheet's name. A new note, by whoever merged, gives the other sheet's name, email and remarks.
 - After a merge, each line's newest figure is the later of the two sheets' newest, or the kept sheet's in a tie. A retake on either sheet stays owed, with its message, unless the other sheet's figure now stands. If both stay, the kept sheet's message is used.
 - A merge's preview shows whose link is kept, each line whose length will change, and the flags that will be raised or cleared. A flag that will give another new length counts as raised. The merge is refused if either sheet, or its notes or garments, has changed since.
-- A preview opens at its top. Its buttons come after all that will change, and neither has the focus, so pressing Enter twice in the search doesn't merge.
+- A preview opens at its top. Its buttons come after all that will change, and neither has the focus, so pressing Enter twice in the search doesn't merge. Until they're in view, its foot says that there's more below.
