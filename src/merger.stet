@@ -6,8 +6,16 @@ import ./sheet { Figure, Remark, Sheet }
 pub fn combine(kept: Sheet, other: Sheet) -> Sheet {
   spec first_new = kept.figures.size
 
-  // The name, part, email, remarks, link and acceptances are the kept sheet's.
-  claim identical(result, Sheet { ..kept, figures: result.figures, retakes: result.retakes })
+  // The name, part, email, link and acceptances are the kept sheet's.
+  claim identical(result, Sheet {
+    ..kept,
+    remarks: result.remarks,
+    figures: result.figures,
+    retakes: result.retakes,
+  })
+
+  // So are the remarks, unless it has none.
+  claim result.remarks == (if kept.remarks.is_blank() { other.remarks } else { kept.remarks })
 
   // It has every figure from both, as it was entered, and no other.
   claim result.figures.starts_with(kept.figures)
@@ -54,7 +62,8 @@ pub fn combine(kept: Sheet, other: Sheet) -> Sheet {
     if retake_left(kept, other, measure) is some(message) { retakes[measure] = message }
   }
 
-  Sheet { ..kept, figures: kept.figures + incoming, retakes }
+  remarks = if kept.remarks.is_blank() { other.remarks } else { kept.remarks }
+  Sheet { ..kept, remarks, figures: kept.figures + incoming, retakes }
 }
 
 spec fn is_same_entry(a: Figure, b: Figure) -> Bool {

@@ -42,6 +42,13 @@ test "a line that's blank and sent back on both sheets has the kept sheet's mess
   expect merged.retakes.get(:waist) == "Ours" and merged.retakes.get(:hips) == "Theirs"
 }
 
+test "the kept sheet takes the other's remarks only if it has none" {
+  other = Sheet { ..sheet_with([]), remarks: "No wool" }
+  expect combine(Sheet { ..sheet_with([]), remarks: each("", " ") }, other).remarks == "No wool"
+  expect combine(Sheet { ..sheet_with([]), remarks: "No latex" }, other).remarks == "No latex"
+  expect combine(other, sheet_with([])).remarks == "No wool"
+}
+
 // ## Against a model of one line, written from the ticket
 
 type Which = Int where 0 <= it <= 2

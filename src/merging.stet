@@ -12,7 +12,8 @@ import ./sheet { Sheet }
 import ./state { Note, State }
 
 // All that can change about a sheet, its notes and its garments. A garment's record only grows, so
-// `record_sizes` has just the number of entries in each. Remarks only ever come with a figure.
+// `record_sizes` has just the number of entries in each. Remarks only ever come with a figure, or
+// with a merge's note.
 pub data Version {
   contact: Contact,
   part: Text,

@@ -386,6 +386,26 @@ test "Priya keeps her own link and no email, and isn't shown the merge's note"
   })
 }
 
+test "Marcus's remarks head M. Bell's sheet after a merge, but don't replace Priya's"
+    with scenarios, test_tabs {
+  play(() => {
+    marcus = sample_sheet("Marcus Bell")
+    _ = marcus.designer.send(Server.cast_list.paste(marcus.production_id, "M. Bell, Orsino"))
+    (kept, remarks) = each(
+      ("M. Bell", "“Wool makes me itch.”"),
+      ("Priya Raman", "“Shoes are a 7. I have a sword fight in Act III, so I'll need to lunge.”"),
+    )
+    tab = open_preview(marcus, kept)
+    tab.click("Merge them")
+    expect tab.texts(css("h1")) == [kept] and tab.texts(css(".remarks")) == [remarks]
+    expect tab.is_visible(
+      "Merged in the sheet of Marcus Bell (no email). Its remarks were “Wool makes me itch.”"
+    )
+    own = anonymous().post_call(Server.actors.own_sheet(beside(marcus, kept).link))
+    expect own.status() == 200 and not own.contains("Wool")
+  })
+}
+
 test "a namesake is offered first, and a merge's mail that fails warns though nothing is owed"
     with scenarios, test_tabs {
   play(() => {
