@@ -499,6 +499,39 @@ test "a long preview opens at its top, and still names both sheets at its foot"
   })
 }
 
+fn says_more_is_below(tab: BrowserTab) -> Bool {
+  sign = css(".more-below", text: "Scroll down for more")
+  is_covered = is_inside(tab.bounding_box(sign), tab.bounding_box(css(".merge-buttons")))
+  dialog_shows(tab, sign) and not is_covered
+}
+
+test "a long preview says that there's more below, until its buttons are in view"
+    with scenarios, test_tabs {
+  set_time_limit(120s)
+  play(() => {
+    (width, height) = each((1280, 800), (390, 844))
+    (_, tab) = search_from_marcus(width: width, height: height)
+    tab.type("The sheet to keep", "M. Bell")
+    tab.press("enter")
+    expect says_more_is_below(tab)
+    scroll_preview(tab, 5000.0)
+    expect dialog_shows(tab, "Merge them") and not says_more_is_below(tab)
+    scroll_preview(tab, -100.0)
+    expect says_more_is_below(tab)
+  })
+}
+
+test "a preview that fits doesn't say that there's more, until its window shrinks"
+    with scenarios, test_tabs {
+  set_time_limit(120s)
+  play(() => {
+    tab = open_preview(listed_sheet("Ben Cho"), "Ana")
+    expect dialog_shows(tab, "Merge them") and not says_more_is_below(tab)
+    tab.resize(844, 390)
+    expect says_more_is_below(tab)
+  })
+}
+
 // Scrolls a preview from top to foot, a little at a time.
 fn read_through_preview(tab: BrowserTab, window: BoundingBox) {
   lines = css(".change, .garment-flag")

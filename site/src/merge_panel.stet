@@ -1,5 +1,6 @@
 // Where staff choose the sheet to merge this one into, and see what that will do.
 import calls
+import icons { Icon }
 import locale
 import router
 import text_search
@@ -149,7 +150,10 @@ view Outcome(kept_id: Str, other_id: Str, preview: Preview, can_mail: Bool, on.c
     } else {
       <p class="alert warning">"No email will go out, so pass on the kept link yourself."</p>
     }
-    <div class="row">
+    <p class="more-below screen-only" aria-hidden="true">
+      <Icon name={icons.arrow_down}/>"Scroll down for more"
+    </p>
+    <div class="row merge-buttons">
       <button class="end" on.click={on.close()}>"Cancel"</button>
       <button class="danger" on.click={await merge()}>"Merge them"</button>
     </div>
