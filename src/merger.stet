@@ -12,12 +12,13 @@ pub fn combine(kept: Sheet, other: Sheet) -> Sheet {
     remarks: result.remarks,
     figures: result.figures,
     retakes: result.retakes,
+    fallbacks: result.fallbacks,
   })
 
   // So are the remarks, unless it has none.
   claim result.remarks == (if kept.remarks.is_blank() { other.remarks } else { kept.remarks })
 
-  // It has every figure from both, as it was entered, and no other.
+  // It has every figure from both, as it was entered, and no other. A removed one stays removed.
   claim result.figures.starts_with(kept.figures)
   claim result.figures.size == first_new + other.figures.size
   claim every i in 0..other.figures.size {
@@ -62,12 +63,21 @@ pub fn combine(kept: Sheet, other: Sheet) -> Sheet {
     if retake_left(kept, other, measure) is some(message) { retakes[measure] = message }
   }
 
+  var fallbacks = Map<Measure, Size>()
+  for measure in Measure.all {
+    if left_standing(kept, other, measure) is some(number) { fallbacks[measure] = number }
+  }
+
   remarks = if kept.remarks.is_blank() { other.remarks } else { kept.remarks }
-  Sheet { ..kept, remarks, figures: kept.figures + incoming, retakes }
+  Sheet { ..kept, remarks, figures: kept.figures + incoming, retakes, fallbacks }
 }
 
 spec fn is_same_entry(a: Figure, b: Figure) -> Bool {
-  a.measure == b.measure and a.length == b.length and a.taken_by == b.taken_by and a.at == b.at
+  a.measure == b.measure
+    and a.length == b.length
+    and a.taken_by == b.taken_by
+    and a.at == b.at
+    and a.is_removed == b.is_removed
 }
 
 // Whether the other sheet's figure was given later. A tie goes to the kept sheet.
@@ -75,6 +85,11 @@ fn overtakes(other: Sheet, kept: Sheet, measure: Measure) -> Bool {
   theirs = other.newest(measure) else return false
   ours = kept.newest(measure) else return true
   other.figures[theirs].at > kept.figures[ours].at
+}
+
+fn left_standing(kept: Sheet, other: Sheet, measure: Measure) -> Size? {
+  if not overtakes(other, kept, measure) { return kept.newest(measure) }
+  kept.figures.size + (try other.newest(measure))
 }
 
 fn retake_left(kept: Sheet, other: Sheet, measure: Measure) -> Remark? {
@@ -96,7 +111,7 @@ pub proof fn no_older_figure_stands(kept: Sheet, other: Sheet, measure: Measure)
 
 spec fn latest_stands(sheet: Sheet, measure: Measure) -> Bool {
   every figure in sheet.figures {
-    if figure.measure == measure {
+    if figure.is_on(measure) {
       sheet.newest(measure) is some(standing) and figure.at <= sheet.figures[standing].at
     }
   }

@@ -1,5 +1,5 @@
 import ../share/lengths { Length, inches }
-import ./sheet { Status, sheet_with }
+import ./sheet { Status, remove_newest, sheet_with }
 
 fn give(edit sheet: Sheet, measure: Measure, length: Length, minute: Int) {
   sheet.add_figure(Figure { measure, length, taken_by: none, at: Moment.epoch() + 1m * minute })
@@ -42,6 +42,26 @@ test "a line that's blank and sent back on both sheets has the kept sheet's mess
   expect merged.retakes.get(:waist) == "Ours" and merged.retakes.get(:hips) == "Theirs"
 }
 
+test "after a merge, removals go back through both sheets' figures in the order they were given" {
+  (one, two) = (with_waists([("27", 1), ("29", 3)]), with_waists([("26", 0), ("28", 2), ("30", 4)]))
+  var merged = each(combine(one, two), combine(two, one))
+  for typed in ["30", "29", "28", "27", "26"] {
+    expect merged.length(:waist) == inches(typed)
+    remove_newest(edit merged, :waist)
+  }
+
+  expect merged.is_unsent()
+}
+
+test "a merge brings back no removed figure, and the one that stood instead can be overtaken" {
+  var mended = with_waists([("27", 1), ("37", 5)])
+  remove_newest(edit mended, :waist)
+  (minute, expected) = each((0, "27 in, 30 in"), (3, "30 in, 27 in"))
+  another = with_waists([("30", minute)])
+  expect waists(combine(mended, another)).join(", ") == expected
+  expect waists(combine(another, mended)).join(", ") == expected
+}
+
 test "the kept sheet takes the other's remarks only if it has none" {
   other = Sheet { ..sheet_with([]), remarks: "No wool" }
   expect combine(Sheet { ..sheet_with([]), remarks: each("", " ") }, other).remarks == "No wool"
@@ -52,7 +72,14 @@ test "the kept sheet takes the other's remarks only if it has none" {
 // ## Against a model of one line, written from the ticket
 
 type Which = Int where 0 <= it <= 2
-type Step = tick | give(Which) | accept(Which) | send_back(Which) | merge(Which, Which)
+
+type Step =
+  | tick
+  | give(Which)
+  | accept(Which)
+  | send_back(Which)
+  | remove(Which)
+  | merge(Which, Which)
 
 data ModelFigure { length: Length, minute: Int, is_accepted: Bool = false }
 
@@ -94,6 +121,14 @@ test "sheets that are merged again and again agree with the model" (steps: List<
       :send_back(on) => {
         sheets[on].retakes[:waist] = "Step {i}"
         models[on].retake = "Step {i}"
+      }
+      :remove(on) => if models[on].figures.first()?.is_accepted == false {
+        next = sheets[on].history(:waist).get(1).map(number => sheets[on].figures[number].length)
+        remove_newest(edit sheets[on], :waist)
+        _ = models[on].figures.remove(0)
+
+        // The ticket leaves a tie open, so that goes to whichever was listed next.
+        models[on].figures.sort_by(it => (-it.minute, it.length != next))
       }
       :merge(kept, other) => if kept != other {
         sheets[kept] = combine(sheets[kept], sheets[other])

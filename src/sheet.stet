@@ -14,9 +14,13 @@ pub data Figure {
   length: Length,
   taken_by: Text?,  // The id of the member of staff who measured, or none if the actor did.
   at: Moment,
-  // A merge brought it to a line that had a later figure, so it's on record but never stands.
+  // A merge brought it to a line that had a later figure, so only a removal can make it stand.
   came_outdated: Bool = false,
+  // Staff took it off its line. It keeps its place, so that no other figure's number changes.
+  is_removed: Bool = false,
 }
+
+pub fn Figure.is_on(self, line: Measure) -> Bool { @measure == line and not @is_removed }
 
 pub data Sheet {
   production_id: Text,
@@ -29,17 +33,38 @@ pub data Sheet {
   figures: List<Figure> = [],
   accepted: Set<Int> = Set(),             // by number, so a correction never inherits an acceptance
   retakes: Map<Measure, Remark> = Map(),  // what the actor was told about each
+  // The number of the figure that stands on a line, if the last to arrive there has been removed.
+  fallbacks: Map<Measure, Size> = Map(),
 }
 
 pub type Status = blank | unchecked | accepted | sent_back
 
-// Only a sheet from the cast list can be without a figure.
-pub fn Sheet.is_unsent(self) -> Bool { @figures.is_empty() }
+// A sheet from the cast list starts with no figure, and any sheet can have them all removed.
+pub fn Sheet.is_unsent(self) -> Bool { @figures.all(figure => figure.is_removed) }
 
 pub fn Sheet.owes_figures(self) -> Bool { @is_unsent() or @retakes.size > 0 }
 
 // The number of the figure that now stands for a measurement.
 pub fn Sheet.newest(self, measure: Measure) -> Size? {
+  claim if result is some(number) {
+    number < @figures.size
+      and @figures[number].measure == measure
+      and not @figures[number].is_removed
+  }
+
+  claim if @last_to_arrive(measure) is some(last) {
+    @figures[last].is_removed or result == last
+  } else {
+    result is none
+  }
+
+  last = try @last_to_arrive(measure)
+  if not @figures[last].is_removed { return last }
+  fallback = try @fallbacks.get(measure)
+  if @figures.get(fallback)?.is_on(measure) == true { fallback } else { none }
+}
+
+fn Sheet.last_to_arrive(self, measure: Measure) -> Size? {
   claim if result is some(number) {
     number < @figures.size
       and @figures[number].measure == measure
@@ -55,16 +80,29 @@ pub fn Sheet.newest(self, measure: Measure) -> Size? {
   @figures.find_last_where(figure => figure.measure == measure and not figure.came_outdated)
 }
 
+// The number of the figure that would stand if this one were removed. After a merge, figures
+// haven't arrived in the order that they were given, so that only breaks a tie.
+pub fn Sheet.next_after(self, number: Size) -> Size? {
+  @numbers_on(@figures[number].measure).filter(it => it != number).max_by(it => @recency(it))
+}
+
 // The numbers of all of a line's figures: the one that stands, and then the rest, latest first.
 pub fn Sheet.history(self, measure: Measure) -> List<Size> {
   standing = @newest(measure)
+  @numbers_on(measure).sorted_by(it => (standing == it, @recency(it))).reversed()
+}
+
+fn Sheet.numbers_on(self, measure: Measure) -> List<Size> {
   var numbers = List<Size>()
   for number, figure in @figures {
-    if figure.measure == measure { numbers.push(number) }
+    if figure.is_on(measure) { numbers.push(number) }
   }
 
-  numbers.sort_by(it => (standing == it, @figures[it].at, not @figures[it].came_outdated))
-  numbers.reversed()
+  numbers
+}
+
+fn Sheet.recency(self, number: Size) -> (Moment, Bool, Size) {
+  (@figures[number].at, not @figures[number].came_outdated, number)
 }
 
 pub fn Sheet.length(self, measure: Measure) -> Length? {
@@ -89,10 +127,16 @@ pub fn Sheet.status(self, measure: Measure) -> Status {
 
 // A new figure answers its measurement's retake, whoever took it.
 pub fn Sheet.add_figure(edit self, figure: Figure) {
-  proved require not figure.came_outdated
+  proved require not figure.came_outdated and not figure.is_removed
   claim @figures == old @figures + [figure]
   claim not @retakes.has(figure.measure)
 
   @figures.push(figure)
   _ = @retakes.swap_remove(figure.measure)
+}
+
+// Takes a line's newest figure off it. The latest of the others then stands.
+pub fn Sheet.remove_figure(edit self, number: Size) {
+  if @next_after(number) is some(next) { @fallbacks[@figures[number].measure] = next }
+  @figures[number].is_removed = true
 }

@@ -27,3 +27,27 @@ test "a correction stands in place of an accepted figure, and has to be checked 
   expect sheet.length(:waist) == inches("31") and sheet.status(:waist) is :unchecked
   expect sheet.figures[0].length == inches("30")
 }
+
+pub fn remove_newest(edit sheet: Sheet, measure: Measure) {
+  sheet.remove_figure(sheet.newest(measure) else panic("the line isn't blank"))
+}
+
+test "each removal leaves the figure before it, as it was, until the line is blank" {
+  var sheet = sheet_with([(:waist, "30"), (:waist, "31"), (:hips, "40"), (:waist, "32")])
+  sheet.accepted.add(0)
+  remove_newest(edit sheet, :waist)
+  expect sheet.length(:waist) == inches("31") and sheet.status(:waist) is :unchecked
+  remove_newest(edit sheet, :waist)
+  expect sheet.length(:waist) == inches("30") and sheet.status(:waist) is :accepted
+  correct(edit sheet, :waist, "33")
+  expect sheet.history(:waist) == [4, 0] and sheet.length(:hips) == inches("40")
+  remove_newest(edit sheet, :hips)
+  expect sheet.status(:hips) is :blank and not sheet.is_unsent()
+}
+
+test "a sheet that's left with no figure is unsent, and what was sent back still is" {
+  var sheet = sheet_with([(:waist, "30")])
+  sheet.retakes[:waist] = "Again"
+  remove_newest(edit sheet, :waist)
+  expect sheet.is_unsent() and sheet.length(:waist) is none and sheet.status(:waist) is :sent_back
+}
