@@ -127,7 +127,7 @@ fn figures_to_cut_from(sheet: Sheet, numbers: [Int]) -> List<UsedFigure> {
   if numbers.is_empty() { fail calls.invalid("Tick at least one figure.") }
   var cut_from = List<UsedFigure>()
   for number in numbers {
-    Figure { measure, length, .. } =
+    Figure { measure, length, is_removed: false, .. } =
       sheet.figures.get(number) else fail calls.invalid("That figure isn't on this sheet.")
     if not sheet.accepted.has(number) {
       fail calls.invalid("{measure.label} has to be accepted before anything is cut from it.")

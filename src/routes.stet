@@ -14,6 +14,7 @@ import ./notes
 import ./people
 import ./productions
 import ./reminders
+import ./removal
 import ./reset
 import ./retake_mail
 import ./review
@@ -40,6 +41,7 @@ pub fn add(edit router: backend.Router) {
   people.add_routes(edit router)
   productions.add_routes(edit router)
   reminders.add_routes(edit router)
+  removal.add_routes(edit router)
   reset.add_routes(edit router)
   review.add_routes(edit router)
   sample.add_routes(edit router)

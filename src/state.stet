@@ -5,6 +5,7 @@ import server/members
 import server/private_rows { Private }
 import server/saved_state
 import server/store
+import ../share/measures { Measure }
 import ./garment { Garment, UsedFigure }
 import ./links
 import ./roles { Role }
@@ -116,11 +117,27 @@ pub State is saved_state.Stored {
       reader = private_rows.read_as(id)
       earlier = old_row?.read(reader) else return true
       row = new_row else return true
-      row.read(reader) is some(later) and later.figures.starts_with(earlier.figures)
+      later = row.read(reader) else return false
+      later.figures.starts_with(earlier.figures) or (is_staff and removes_a_figure(earlier, later))
     })
 
-    kept_figures = tx.keeps_rule("a figure is never overwritten", figures_are_kept)
+    kept_figures =
+      tx.keeps_rule("a figure is never overwritten, and only staff remove one", figures_are_kept)
     proved require kept_figures
+
+    cut_figures_stay = sheets.all_changes(before.sheets, (id, old_row, new_row) => {
+      reader = private_rows.read_as(id)
+      earlier = old_row?.read(reader) else return true
+      later = new_row?.read(reader) else return true
+      later.figures.starts_with(earlier.figures) or garments.all().under(id).keys().all(key => {
+        stored = garments.get(key) else return true
+        cut = stored.read(reader) else return true
+        cut.cut_from.all(used => later.figures.get(used.number) == earlier.figures.get(used.number))
+      })
+    })
+
+    kept_cut_figures = tx.keeps_rule("a figure that was cut from isn't removed", cut_figures_stay)
+    proved require kept_cut_figures
 
     remarks_are_kept = sheets.all_changes(before.sheets, (id, old_row, new_row) => {
       reader = private_rows.read_as(id)
@@ -237,6 +254,19 @@ pub State is saved_state.Stored {
   }
 }
 
+// One line's newest figure, which wasn't accepted, is marked as removed. No other figure changes,
+// and nor does any acceptance or retake.
+fn removes_a_figure(earlier: Sheet, later: Sheet) -> Bool {
+  later.accepted == earlier.accepted
+    and later.retakes == earlier.retakes
+    and Measure.all.any(measure => {
+      number = earlier.newest(measure) else return false
+      var marked = copy earlier.figures
+      marked[number].is_removed = true
+      later.figures == marked and not earlier.accepted.has(number)
+    })
+}
+
 // `old_sheet` is none for a sheet that has just been sent in.
 fn decides_nothing(old_sheet: read Sheet?, later: Sheet) -> Bool {
   earlier = old_sheet else return later.accepted.size == 0 and later.retakes.size == 0
@@ -248,7 +278,7 @@ pub fn may_cut_from(source: Sheet, cut_from: [UsedFigure]) -> Bool {
   cut_from.all(used => {
     source.accepted.has(used.number)
       and source.figures.get(used.number) is some(figure)
-      and figure.measure == used.measure
+      and figure.is_on(used.measure)
       and figure.length == used.length
   })
 }

@@ -4,7 +4,7 @@ import email { Email }
 import ../share/lengths { inches }
 import ../share/measures { Measure }
 import ./garment { Remedy, Settlement, Striking, Stroke }
-import ./sheet { correct, sheet_with }
+import ./sheet { Figure, Remark, correct, sheet_with }
 
 const staff = Role.staff.rank()
 const admin = Role.admin.rank()
@@ -77,6 +77,46 @@ test "a figure is never overwritten, even by staff" {
   expect not may_edit_sheet(staff, it => { it.figures[0].length = inches("31") })
   expect not may_edit_sheet(staff, it => it.figures.truncate(1))
   expect not may_edit_sheet(staff, it => it.figures.reverse())
+}
+
+test "only staff remove a figure, and only a newest one that isn't accepted, with nothing else" {
+  role = each(0, staff)
+  expect may_edit_sheet(role, it => it.remove_figure(1)) == (role == staff)
+  expect not may_edit_sheet(role, it => it.remove_figure(0))
+  removed = removing_hips(anns_sheet())
+  for later in [
+    Sheet { ..removed, accepted: Set.of([0, 1]) },
+    Sheet { ..removed, retakes: Map.of([Measure.hips], it => (it, Remark(""))) },
+    Sheet { ..removed, figures: removed.figures.map(it => Figure { ..it, is_removed: true }) },
+    Sheet { ..removed, figures: removed.figures.map(it => Figure { ..it, length: inches("40") }) },
+  ] {
+    expect not is_allowed("dee", role, current => current.save_sheet("ann", later))
+  }
+}
+
+fn removing_hips(take edited: Sheet) -> Sheet {
+  edited.remove_figure(1)
+  edited
+}
+
+// Whether an admin may change a sheet like this, when this garment has been recorded on it.
+fn may_change(earlier: Sheet, later: Sheet, garment: Garment) -> Bool {
+  var before = State {}
+  before.save_sheet("ann", earlier)
+  before.save_garment("ann", "belt", garment)
+  var after = copy before, tx = saved_state.fake_tx("dee", Moment.epoch(), admin)
+  after.save_sheet("ann", later)
+  saved_state.run_rules(before, after, edit tx)
+  tx.broken_rule is none
+}
+
+test "a figure that was cut from or corrected isn't removed, and a removed one isn't put back" {
+  (ann, bustle) = (anns_sheet(), belt(number: 1, measure: :hips, typed: "40"))
+  expect may_change(ann, removing_hips(ann), belt())
+  expect not may_change(ann, removing_hips(ann), bustle)
+  expect not may_change(removing_hips(ann), ann, belt())
+  corrected = sheet_with([(:waist, "30"), (:hips, "40"), (:hips, "41")])
+  expect not may_change(corrected, removing_hips(corrected), belt())
 }
 
 test "a sheet's remarks are never overwritten, even by staff" {

@@ -1,0 +1,180 @@
+import tasks
+import server/scenarios { anonymous, checkpoint, wait }
+import ../share/lengths { centimeters, inches }
+import ./account { joined }
+import ./actors { in_inches, own_line, send_corrections }
+import ./cast { Received, receive_anns_sheet }
+import ./cutting { cut, garment_named, strike_as_seen }
+import ./decisions { accept_lines, seen_lines, send_lines_back }
+import ./main { play }
+import ./people { invited }
+import ./sample { sample_sheet }
+import ./review
+import ./garment
+
+fn newest(sheet: Received, measure: Measure) -> Int {
+  seen_lines(sheet, [measure]).value[0].figure else panic("the line isn't blank")
+}
+
+fn ask(sheet: Received, measure: Measure) -> Removal {
+  sheet.designer.send(Server.removal.preview(sheet.id, newest(sheet, measure)))
+}
+
+fn go_ahead(sheet: Received, asked: Removal) {
+  sheet.designer.send(Server.removal.remove(sheet.id, Seen.of(asked)))
+}
+
+pub fn remove_newest_on(sheet: Received, measure: Measure) { go_ahead(sheet, ask(sheet, measure)) }
+
+fn enter(sheet: Received, measure: Measure, length: Length) {
+  sheet.designer.send(Server.review.add_figures(sheet.id, [measures.Entry { measure, length }]))
+}
+
+fn undo(sheet: Received, measure: Measure) {
+  sheet.designer.send(Server.decisions.undo(sheet.id, seen_lines(sheet, [measure])))
+}
+
+// What the actor's link has for a line.
+fn reading(sheet: Received, measure: Measure) -> Text {
+  line = own_line(sheet.link, measure)
+  "{line.length?.written() else "blank"}, {line.status.name}"
+}
+
+test "figures are removed in turn, down to one that's accepted, and nobody is mailed"
+    with scenarios {
+  play(() => {
+    (since, ann) = (checkpoint(), receive_anns_sheet())
+    accept_lines(ann, [:hips])
+    before = ann.designer.send(Server.review.open(ann.id))
+    send_corrections(ann.link, [(:hips, "41")])
+    enter(ann, :hips, inches("42"))
+    remove_newest_on(ann, :hips)
+    expect reading(ann, :hips) == "41 in, unchecked"
+    remove_newest_on(ann, :hips)
+    expect ann.designer.send(Server.review.open(ann.id)) == before
+    wait(1m)
+    expect since.outgoing_calls("MAIL").is_empty()
+  })
+}
+
+test "a direct call removes no accepted figure, earlier one or blank" with scenarios {
+  play(() => {
+    ann = receive_anns_sheet()
+    (waist, hips, arm) = (ask(ann, :waist), ask(ann, :hips), ask(ann, :whole_arm))
+    accept_lines(ann, [:waist])
+    if each(false, true) { send_lines_back(ann, [:waist]) }
+    send_corrections(ann.link, [(:hips, "41")])
+    go_ahead(ann, arm)
+    before = ann.designer.send(Server.review.open(ann.id))
+    for (asked, reason) in [
+      (waist, "An accepted figure"),
+      (hips, "just changed"),
+      (arm, "just changed"),
+      (Removal { ..arm, number: 99 }, "isn't on this sheet"),
+      (Removal { ..arm, number: -1 }, "isn't on this sheet"),
+      (Removal { ..arm, number: newest(ann, :hips) }, "just changed"),
+    ] {
+      expect go_ahead(ann, asked) fails e and e.message.contains(reason)
+    }
+
+    expect ann.designer.send(Server.review.open(ann.id)) == before
+  })
+}
+
+type Change = same_figure | figure_removed_again | acceptance | retake
+
+test "a removal is refused after any change to its line, and not for one to another"
+    with scenarios {
+  play(() => {
+    ann = receive_anns_sheet()
+    (waist, hips) = (ask(ann, :waist), ask(ann, :hips))
+    match each(Change.all) {
+      :same_figure => send_corrections(ann.link, [(:waist, "30")])
+      :figure_removed_again => {
+        send_corrections(ann.link, [(:waist, "31")])
+        remove_newest_on(ann, :waist)
+      }
+      :acceptance => accept_lines(ann, [:waist])
+      :retake => send_lines_back(ann, [:waist])
+    }
+
+    expect go_ahead(ann, waist) fails _
+    expect own_line(ann.link, :waist).length == inches("30")
+    go_ahead(ann, hips)
+    expect reading(ann, :hips) == "blank, blank"
+  })
+}
+
+test "a visitor, a member and the actor's own link remove nothing" with scenarios {
+  play(() => {
+    (marcus, member) = (sample_sheet("Marcus Bell"), joined("bo"))
+    (asked, id) = (ask(marcus, :head), each(marcus.id, marcus.link))
+    asking = Server.removal.preview(id, asked.number)
+    removing = Server.removal.remove(id, Seen.of(asked))
+    expect anonymous().send(asking) fails e and e.kind is :signed_out
+    expect anonymous().send(removing) fails e and e.kind is :signed_out
+    expect member.send(asking) fails e and e.kind is :forbidden
+    expect member.send(removing) fails e and e.kind is :forbidden
+    expect reading(marcus, :head) == "23 in, unchecked"
+  })
+}
+
+test "of two removals and an acceptance at once, just one goes through" with scenarios {
+  play(() => {
+    (ann, (cutter, _)) = (receive_anns_sheet(), invited("cutter", :staff))
+    send_corrections(ann.link, [(:waist, "37")])
+    (asked, seen, first) = (Seen.of(ask(ann, :waist)), seen_lines(ann, [:waist]), each(0..3))
+    statuses = tasks.map_index(3, i => match (i + first) % 3 {
+      0 => cutter.post_call(Server.decisions.accept(ann.id, seen)).status()
+      1 => cutter.post_call(Server.removal.remove(ann.id, asked)).status()
+      else => ann.designer.post_call(Server.removal.remove(ann.id, asked)).status()
+    })
+
+    is_accepted = statuses[(3 - first) % 3] == 200
+    expect statuses.count(it => it == 200) == 1
+    expect reading(ann, :waist)
+      == (if is_accepted { "37 in, accepted" } else { "30 in, unchecked" })
+  })
+}
+
+// ## Garments
+
+test "a figure that was cut from stays, even once it's unaccepted and its garment is struck out"
+    with scenarios {
+  play(() => {
+    ann = receive_anns_sheet()
+    asked = ask(ann, :waist)
+    accept_lines(ann, [:waist])
+    cut(ann, "Belt", [:waist])
+    undo(ann, :waist)
+    if each(false, true) { strike_as_seen(ann, garment_named(ann, "Belt"), :struck_out) }
+    expect ask(ann, :waist) fails e and e.message.contains("used for Belt")
+    expect go_ahead(ann, asked) fails e and e.message.contains("used for Belt")
+    expect reading(ann, :waist) == "30 in, unchecked"
+  })
+}
+
+test "a garment that was altered for a figure is flagged when that's removed" with scenarios {
+  play(() => {
+    helene = sample_sheet("Hélène Duval")
+    enter(helene, :waist, inches("37"))
+    (gown, remedy) = (garment_named(helene, "Mourning gown"), each(garment.Remedy.all))
+    helene.designer.send(Server.cutting.settle(helene.id, gown.id, Seen.of(gown.flags), remedy))
+    remove_newest_on(helene, :waist)
+    flags = garment_named(helene, "Mourning gown").flags
+    expect flags.map(it => (it.made_to, it.now))
+      == (if remedy is :left_as_cut { [] } else { [(inches("37"), centimeters("74"))] })
+  })
+}
+
+test "a removed figure can't be accepted or cut from" with scenarios {
+  play(() => {
+    ann = receive_anns_sheet()
+    (number, seen) = (newest(ann, :waist), seen_lines(ann, [:waist]))
+    remove_newest_on(ann, :waist)
+    expect ann.designer.send(Server.decisions.accept(ann.id, seen)) fails e
+      and e.code == "changed_elsewhere"
+    expect ann.designer.send(Server.cutting.record(ann.id, [number], "Belt")) fails e
+      and e.message == "That figure isn't on this sheet."
+  })
+}
