@@ -28,6 +28,7 @@ pub data OwnSheet {
   name: Text,
   part: Text,
   is_unsent: Bool,
+  asks_for_remarks: Bool,
   lines: List<OwnLine>,
 }
 
@@ -110,6 +111,7 @@ fn OwnSheet.new(sheet: Sheet, production: Production) -> OwnSheet {
     name: sheet.name,
     part: sheet.part,
     is_unsent: sheet.is_unsent(),
+    asks_for_remarks: sheet.is_unsent() and sheet.remarks.is_blank(),
     lines: Measure.all.map(measure => OwnLine {
       measure,
       length: sheet.length(measure),
@@ -148,7 +150,7 @@ export mutation add_figures(
       and is_fit_to_send(entries)
       and (remarks.is_blank() or own.remarks.is_blank())
       and every entry in entries {
-        own.retakes.has(entry.measure) or own.figures.count(it => it.measure == entry.measure) < 10
+        own.retakes.has(entry.measure) or own.figures.count(it => it.is_on(entry.measure)) < 10
       })
 
   // Whether or not it's refused, a link changes no sheet but its own, and nothing else.
@@ -192,7 +194,7 @@ fn with_answers(take sheet: Sheet, entries: [Entry], remarks: Remark, now: Momen
 
 // A retake can always be answered, since only staff can ask for one.
 fn check_has_room(sheet: Sheet, measure: Measure) {
-  is_full = sheet.figures.count(figure => figure.measure == measure) >= max_figures_per_line
+  is_full = sheet.figures.count(figure => figure.is_on(measure)) >= max_figures_per_line
   if is_full and sheet.status(measure) is not :sent_back {
     fail calls.invalid(
       "{measure.label} has been corrected too often. Ask the wardrobe to send it back to you."

@@ -52,7 +52,7 @@ pub fn rows(db: State, staff: Staff, production_id: Str) -> List<CastRow> {
     sent_back: count(sheet, :sent_back),
     accepted: count(sheet, :accepted),
     flagged: access.garments_of(db, staff, id).count(((_, it)) => not it.flags(sheet).is_empty()),
-    last_figure_at: sheet.figures.max_by(figure => figure.at)?.at,
+    last_figure_at: sheet.figures.filter(it => not it.is_removed).max_by(it => it.at)?.at,
     has_namesake: name_counts.get(unicode.name_key(sheet.name)) != 1,
   })
 }

@@ -11,12 +11,13 @@ import ./state { State, database }
 // `strikings` counts its strikings out and puttings back. Nothing else can change without those.
 pub data StruckGarment { name: Text, strikings: Int }
 
-// The last three are here so that nobody deletes a figure, a note or a garment unseen.
+// The last four are here so that nobody deletes a figure, a note or a garment unseen.
 pub data Contact {
   name: Text,
   email: Text?,
   link: Text,
   figure_count: Int,
+  removed_count: Int,  // or a removal and a new figure would cancel out
   note_ids: List<Text>,
   struck_out: List<StruckGarment>,
 }
@@ -26,7 +27,8 @@ pub fn Contact.new(db: State, staff: Staff, id: Str, sheet: Sheet) -> Contact {
     name: sheet.name,
     email: sheet.email.map(address => "{address}"),
     link: sheet.link,
-    figure_count: sheet.figures.size,
+    figure_count: sheet.figures.count(it => not it.is_removed),
+    removed_count: sheet.figures.count(it => it.is_removed),
     note_ids: db.notes.all().under(id).keys().map(key => key.1),
     struck_out: access.garments_of(db, staff, id)
       .filter(((_, it)) => it.is_struck_out())

@@ -47,7 +47,7 @@ export mutation send(
     (any shown in seen.value { shown.id == id and shown.link == link })
       and (old db).saved_sheet(id) is some(own)
       and own.link == link
-      and (own.figures.is_empty() or own.retakes.size > 0)
+      and ((every figure in own.figures { figure.is_removed }) or own.retakes.size > 0)
   }
 
   reminders = preview(staff, db, production_id)

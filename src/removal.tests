@@ -1,16 +1,20 @@
 import tasks
+import test_tabs { css, open_tab }
 import server/scenarios { anonymous, checkpoint, wait }
 import ../share/lengths { centimeters, inches }
 import ./account { joined }
-import ./actors { in_inches, own_line, send_corrections }
+import ./actors { in_inches, on_line, own_line, send_corrections, warns_of_lost_text }
 import ./cast { Received, receive_anns_sheet }
+import ./contact
 import ./cutting { cut, garment_named, strike_as_seen }
 import ./decisions { accept_lines, seen_lines, send_lines_back }
 import ./main { play }
+import ./merging
 import ./people { invited }
-import ./sample { sample_sheet }
+import ./sample { sample_sheet, sheet_named }
 import ./review
 import ./garment
+import ./cast_list
 
 fn newest(sheet: Received, measure: Measure) -> Int {
   seen_lines(sheet, [measure]).value[0].figure else panic("the line isn't blank")
@@ -176,5 +180,76 @@ test "a removed figure can't be accepted or cut from" with scenarios {
       and e.code == "changed_elsewhere"
     expect ann.designer.send(Server.cutting.record(ann.id, [number], "Belt")) fails e
       and e.message == "That figure isn't on this sheet."
+  })
+}
+
+// ## What follows a removal
+
+fn listed_cy() -> Received {
+  priya = sample_sheet("Priya Raman")
+  _ = priya.designer.send(Server.cast_list.paste(priya.production_id, "Cy Dunn, cy@example.com"))
+  sheet_named(priya.designer, priya.production_id, "Cy Dunn")
+}
+
+test "a sheet that's left with no figure is listed just as it was before it had one"
+    with scenarios {
+  play(() => {
+    cy = listed_cy()
+    (listing, opening) = (Server.cast.list(cy.production_id), Server.actors.own_sheet(cy.link))
+    (listed, opened) = (cy.designer.send(listing), anonymous().send(opening))
+    enter(cy, :height, inches("70"))
+    remove_newest_on(cy, :height)
+    expect cy.designer.send(listing) == listed and anonymous().send(opening) == opened
+    expect cy.designer.send(Server.contact.details(cy.id)).figure_count == 0
+  })
+}
+
+test "a removed figure doesn't count toward a line's ten" with scenarios {
+  play(() => {
+    ann = receive_anns_sheet()
+    for i in 31..=39 { send_corrections(ann.link, [(:waist, "{i}")]) }
+    remove_newest_on(ann, :waist)
+    send_corrections(ann.link, [(:waist, "40")])
+    expect send_corrections(ann.link, [(:waist, "41")]) fails e and e.message.contains("too often")
+  })
+}
+
+test "a removal and a new figure don't cancel out, for whoever is deleting or merging the sheet"
+    with scenarios {
+  play(() => {
+    marcus = sample_sheet("Marcus Bell")
+    (designer, gus) =
+      (marcus.designer, sheet_named(marcus.designer, marcus.production_id, "Gus Lindqvist"))
+    details = Seen.of(designer.send(Server.contact.details(gus.id)))
+    previewed = Seen.of(designer.send(Server.merging.preview(marcus.id, gus.id)))
+    same = own_line(gus.link, :neck).length else panic("he sent it")
+    remove_newest_on(gus, :neck)
+    enter(gus, :neck, same)
+    expect designer.send(Server.contact.delete_sheet(gus.id, details)) fails e
+      and e.code == "changed_elsewhere"
+    expect designer.send(Server.merging.merge(marcus.id, gus.id, previewed)) fails e
+      and e.code == "changed_elsewhere"
+  })
+}
+
+test "a link that's left with no figure keeps its typing, and asks for remarks only if it has none"
+    with scenarios, test_tabs {
+  play(() => {
+    (cy, remarks) = (listed_cy(), each("", "No wool"))
+    sending = Server.actors.add_figures(cy.link, in_inches([(:height, "70")]), remarks: remarks)
+    anonymous().send(sending)
+    own = open_tab("/sheet#{cy.link}", browser: "phone")
+    own.click("Add Waist")
+    own.type(on_line(:waist, "input"), "30")
+    remove_newest_on(cy, :height)
+    own.hide()
+    wait(1m)
+    own.show()
+    wait(1m)
+    expect own.count(css(".line input")) == 20 and not warns_of_lost_text(own)
+    expect own.count(css("textarea")) == (if remarks.is_empty() { 1 } else { 0 })
+    own.click("Send to the wardrobe")
+    expect reading(cy, :waist) == "30 in, unchecked"
+    expect cy.designer.send(Server.review.open(cy.id)).remarks == remarks
   })
 }

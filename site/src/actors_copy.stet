@@ -88,7 +88,7 @@ pub view ActorsCopy(link: Str, saved: OwnSheet) {
     }
 
     // Once it's begun, the box stays, even if staff enter the sheet's first figure.
-    if @sheet.is_unsent or @has_begun_remarks or @has_remarks {
+    if @sheet.asks_for_remarks or @has_begun_remarks or @has_remarks {
       <div class="closing">
         <RemarksBox remarks={edit @draft.remarks} on.focus={@has_begun_remarks = true}/>
       </div>
