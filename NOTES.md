@@ -62,7 +62,7 @@
 - Two sheets with the same name in a production are both kept, and marked "Sent twice?".
 - "Accept the sound figures" takes those that are unchecked, not circled and not ticked. Any line can be sent back, even a blank or an accepted one.
 - Every new figure starts unchecked, even one that staff took, and answers its line's retake. Once a line has ten figures, its actor can only add one when it's sent back.
-- "Remove" is on each line whose newest figure isn't accepted, whoever gave it. An accepted figure on a line that's sent back is still accepted. It asks first, giving that figure and what the line will read, both as they were entered. It's refused if the line has changed since it asked.
+- "Remove" is on each line whose newest figure isn't accepted, whoever gave it. An accepted figure on a line that's sent back is still accepted. It asks first, giving that figure and what the line will read, both as they were entered. It's refused if the line has changed since it asked. If the line has nothing left to remove, the question closes.
 - After a removal, the latest of the line's other figures stands, accepted if it was before, or else the line is blank. That goes by when each was given, even if a merge brought it in. A line that's sent back stays so, a retake that the figure answered doesn't return, and nobody is mailed.
 - A removed figure can't be put back. It stays in the saved data, but is shown and counted nowhere, even toward a line's ten or after a merge. A sheet that's left with none is "Not sent yet", and keeps its remarks.
 - A figure that a garment was recut or altered for can be removed, if it isn't accepted. The garment is still made to that length, and is flagged by rule 5.

@@ -40,7 +40,8 @@
 small.verdict.accepted { color: light-dark(#1d6b3a, #86d6a0) }
 small.verdict.sent-back { color: var(--pencil); overflow-wrap: anywhere }
 .history { flex-basis: 100%; margin: 0; padding: 0; list-style: none; font-size: 0.8rem; color: var(--muted-foreground) }
-.line-actions { display: flex; align-items: center; justify-content: end; gap: 0.4rem; min-width: 14rem; margin-left: auto }
+.line-actions { display: flex; flex-wrap: wrap; align-items: center; justify-content: end; gap: 0.2rem 0.3rem; min-width: min(14.75rem, 100%); margin-left: auto }
+.line-actions .ghost:not(.icon) { padding-inline: 0.35rem }
 .line-actions label { margin-left: 0.25rem; font-size: 0.85rem; font-weight: 400 }
 .decision-bar { position: sticky; bottom: 0; padding: 0.75rem 1.25rem; border-top: 3px double var(--rule); background: var(--paper) }
 

@@ -168,7 +168,8 @@ fn set_up_users(name: Str) -> Customer {
     staff_only: [
       "/_calls/cast/*", "/_calls/cast_list/*", "/_calls/contact/*", "/_calls/cutting/*",
       "/_calls/decisions/*", "/_calls/merging/*", "/_calls/notes/*", "/_calls/people/*",
-      "/_calls/productions/*", "/_calls/reminders/*", "/_calls/removal/*", "/_calls/review/*", "/_calls/sample/*",
+      "/_calls/productions/*", "/_calls/reminders/*", "/_calls/removal/*", "/_calls/review/*",
+      "/_calls/sample/*",
     ],
     refused: [(signed_out, "/_calls/account/my_name"), (clerk, only_for_admins)],
     leavers: [(leaver, admin.new_call(Server.people.set_disabled(leaver_id, true)))],

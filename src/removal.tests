@@ -1,6 +1,6 @@
 import tasks
-import test_tabs { css, open_tab }
-import server/scenarios { anonymous, checkpoint, wait }
+import test_tabs { BrowserTab, css, open_tab }
+import server/scenarios { anonymous, checkpoint, kill, start, wait }
 import ../share/lengths { centimeters, inches }
 import ./account { joined }
 import ./actors { in_inches, on_line, own_line, send_corrections, warns_of_lost_text }
@@ -12,7 +12,7 @@ import ./main { play }
 import ./merging
 import ./people { invited }
 import ./sample { sample_sheet, sheet_named }
-import ./review
+import ./review { open_review }
 import ./garment
 import ./cast_list
 
@@ -251,5 +251,194 @@ test "a link that's left with no figure keeps its typing, and asks for remarks o
     own.click("Send to the wardrobe")
     expect reading(cy, :waist) == "30 in, unchecked"
     expect cy.designer.send(Server.review.open(cy.id)).remarks == remarks
+  })
+}
+
+// ## Through the page
+
+fn remove_on_page(tab: BrowserTab, measure: Measure) {
+  tab.click("Remove {measure.label}")
+  tab.click("Remove it")
+}
+
+fn question(tab: BrowserTab) -> List<Text> { tab.texts(css("dialog :is(h2, p)")) }
+
+// A line's verdict, its figure and any earlier ones.
+fn shown(tab: BrowserTab, measure: Measure) -> List<Text> {
+  tab.texts(on_line(measure, ":is(.verdict, .figure, .history li)"))
+}
+
+// To check, circled, retakes, flagged and not sent yet.
+fn counts(sheet: Received) -> List<Text> {
+  sheet.designer.open_tab("/wardrobe/productions/{sheet.production_id}").texts(css(".stats dd"))
+}
+
+test "removing Hélène's mistaken waist leaves her accepted one, and clears her gown's flag"
+    with scenarios, test_tabs {
+  play(() => {
+    helene = sample_sheet("Hélène Duval")
+    enter(helene, :waist, inches("37"))
+    tab = open_review(helene)
+    tab.click("Remove Waist")
+    expect question(tab) == [
+      "Remove 37 in from this line?",
+      "Waist will then read 74 cm, which is accepted. This can't be undone.",
+    ]
+    tab.click("Cancel")
+    expect reading(helene, :waist) == "37 in, unchecked" and tab.count(css(".garment.flagged")) == 1
+
+    tab.click("centimeters")
+    tab.click("Remove Waist")
+    tab.set_network(each(:ok, :lost_reply(1)))
+    tab.click("Remove it")
+    wait(1m)
+    for _ in 0..2 {
+      expect shown(tab, :waist) == ["✓ Accepted", "74 cm"]
+        and tab.count(css(".garment.flagged")) == 0
+      expect reading(helene, :waist) == "74 cm, accepted"
+      expect counts(helene) == ["3", "9", "3", "2", "0"]
+      kill()
+      start([])
+      tab.reload()
+    }
+  })
+}
+
+test "June's chest back is made blank again, and nothing is circled" with scenarios, test_tabs {
+  play(() => {
+    june = sample_sheet("June Park")
+    enter(june, :chest_back, centimeters("30"))
+    tab = open_review(june)
+    expect tab.count(on_line(:chest_back, ".circled")) == 1
+    tab.click("Remove Chest back")
+    expect question(tab)[1] == "Chest back will then be blank. This can't be undone."
+    tab.click("Remove it")
+    expect shown(tab, :chest_back) == ["blank"] and tab.count(css(".figure.circled, .doubt")) == 0
+  })
+}
+
+test "Marcus's whole arm is removed, and he adds another" with scenarios, test_tabs {
+  play(() => {
+    marcus = sample_sheet("Marcus Bell")
+    tab = open_review(marcus)
+    remove_on_page(tab, :whole_arm)
+    expect shown(tab, :whole_arm) == ["blank"] and tab.count(css(".figure.circled")) == 0
+    expect counts(marcus)[1] == "6"
+
+    own = open_tab("/sheet#{marcus.link}", browser: "phone")
+    own.click("Add Whole arm")
+    own.type("Whole arm", "25½")
+    own.click("Send to the wardrobe")
+    wait(3s)
+    expect shown(tab, :whole_arm) == ["25½ in"] and tab.count(css(".figure.circled")) == 0
+    expect reading(marcus, :whole_arm) == "25½ in, unchecked"
+  })
+}
+
+test "Remove goes back a figure at a time, and isn't offered for an accepted one or a blank"
+    with scenarios, test_tabs {
+  play(() => {
+    helene = sample_sheet("Hélène Duval")
+    for typed in ["101", "102"] { enter(helene, :hips, centimeters(typed)) }
+    tab = open_review(helene)
+    tab.click("Remove Hips")
+    expect question(tab)[1].starts_with("Hips will then read 101 cm, which is unchecked.")
+    tab.click("Remove it")
+    expect reading(helene, :hips) == "101 cm, unchecked"
+    remove_on_page(tab, :hips)
+    expect reading(helene, :hips) == "100 cm, accepted" and not tab.is_visible("Remove Hips")
+    send_lines_back(helene, [:hips])
+    wait(3s)
+    expect shown(tab, :hips)[0].starts_with("Sent back") and not tab.is_visible("Remove Hips")
+
+    june = open_review(sheet_named(helene.designer, helene.production_id, "June Park"))
+    expect shown(june, :chest_back) == ["blank"] and not june.is_visible("Remove Chest back")
+  })
+}
+
+test "a line that's sent back stays so, and a retake that was answered doesn't return"
+    with scenarios, test_tabs {
+  play(() => {
+    tom = sample_sheet("Tom Okafor")
+    tab = open_review(tom)
+    tab.click("Remove Neck")
+    expect question(tab)[1].starts_with("Neck will then be blank. It stays sent back.")
+    tab.click("Remove it")
+    expect shown(tab, :neck)
+      == ["Sent back: Please use the inch side of the tape, and ask someone to help.", "blank"]
+
+    send_corrections(tom.link, [(:inside_leg, "32")])
+    wait(3s)
+    remove_on_page(tab, :inside_leg)
+    expect shown(tab, :inside_leg) == ["28 in"] and tab.count(on_line(:inside_leg, ".circled")) == 1
+    expect reading(tom, :inside_leg) == "28 in, unchecked"
+  })
+}
+
+test "going ahead is refused if the line changes while the question is open"
+    with scenarios, test_tabs {
+  play(() => {
+    marcus = sample_sheet("Marcus Bell")
+    tab = open_review(marcus)
+    tab.click("Remove Head")
+    send_corrections(marcus.link, [(:head, "23½")])
+    wait(each(0s, 5s))
+    expect question(tab)[0] == "Remove 23 in from this line?"
+    tab.click("Remove it")
+    expect tab.is_visible(changed) and reading(marcus, :head) == "23½ in, unchecked"
+  })
+}
+
+test "a figure that's accepted under the question stays, and the question closes once that shows"
+    with scenarios, test_tabs {
+  play(() => {
+    marcus = sample_sheet("Marcus Bell")
+    tab = open_review(marcus)
+    tab.click("Remove Head")
+    accept_lines(marcus, [:head])
+    if each(false, true) {
+      wait(5s)
+    } else {
+      tab.click("Remove it")
+      expect tab.is_visible("An accepted figure can't be removed.")
+    }
+
+    expect question(tab).is_empty() and reading(marcus, :head) == "23 in, accepted"
+  })
+}
+
+test "Cy is not sent yet once his only figure is removed, and can be reminded"
+    with scenarios, test_tabs {
+  play(() => {
+    cy = listed_cy()
+    enter(cy, :height, inches("70"))
+    tab = open_review(cy)
+    remove_on_page(tab, :height)
+    tab.click("Twelfth Night (sample)")
+    expect tab.texts(css("tbody a"))[0] == "Cy Dunn"
+    expect tab.texts(css("tbody .status"))[0] == "Not sent yet"
+    tab.click("Send reminders")
+    expect tab.has_text(css("dialog"), "Cy Dunn")
+  })
+}
+
+test "Remove says why a figure that was cut from is kept" with scenarios, test_tabs {
+  play(() => {
+    tab = open_review(sample_sheet("Hélène Duval"))
+    tab.click("Undo Waist")
+    tab.click("Remove Waist")
+    expect tab.is_visible(
+      "This figure was used for Mourning gown, so it has to be kept. Enter the right one instead."
+    )
+    expect not tab.is_visible("Remove it")
+  })
+}
+
+test "a line that has every button still fits on a phone" with scenarios, test_tabs {
+  set_time_limit(120s)
+  play(() => {
+    tab = open_review(sample_sheet("Tom Okafor"))
+    tab.resize(each(360, 390), 800)
+    expect tab.is_visible("Remove Neck") and not tab.overflows_horizontally(css(".sheet"))
   })
 }

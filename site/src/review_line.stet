@@ -1,15 +1,18 @@
 // One line of the wardrobe's copy.
-import calls
+import calls { Seen }
 import icons { Icon }
 import locale
+import widgets/dialog
 import ../../share/measures { Measure }
 import ../../src/decisions
+import ../../src/removal { Removal }
 import ../../src/review { Line, Standing }
 import ./fitting_dialog { FittingDialog }
 import ./units { Reading }
 
 pub view ReviewLine(id: Str, line: Line, edit ticked: Set<Measure>) {
   live standing = line.standing
+  live removable = if line.figures.first()?.is_accepted == false { @standing.figure } else { none }
 
   <div class="question">
     <b>{@standing.measure.label}</b>
@@ -21,7 +24,7 @@ pub view ReviewLine(id: Str, line: Line, edit ticked: Set<Measure>) {
     }
   </div>
   <Reading length={line.figures.first()?.length} is_circled={@standing.is_circled}/>
-  <LineActions id={id} standing={@standing} ticked={edit @ticked}/>
+  <LineActions id={id} standing={@standing} removable={@removable} ticked={edit @ticked}/>
   if line.figures.size > 1 {
     <ul class="history" aria-label="Every figure for {@standing.measure.label}">
       for figure in line.figures {
@@ -34,11 +37,32 @@ pub view ReviewLine(id: Str, line: Line, edit ticked: Set<Measure>) {
   }
 }
 
-view LineActions(id: Str, standing: Standing, edit ticked: Set<Measure>) {
+fn what_is_left(asked: Removal) -> Text {
+  verdict = if asked.is_next_accepted { "accepted" } else { "unchecked" }
+  reading = asked.next.map(it => "read {it.written()}, which is {verdict}") else "be blank"
+  retake = if asked.retake is none { "" } else { " It stays sent back." }
+  "{asked.measure.label} will then {reading}.{retake} This can't be undone."
+}
+
+// `removable` is the number of the line's newest figure, unless that's accepted.
+view LineActions(id: Str, standing: Standing, removable: Int?, edit ticked: Set<Measure>) {
   live measure = standing.measure
   live lines: List<Standing> = [standing]
   live decision = calls.deciding_on(@lines)
   var is_entering = false
+
+  fn remove(number: Int) {
+    asked = await Server.removal.preview(id, number)
+    if await dialog.confirm(
+      "Remove {asked.length.written()} from this line?",
+      detail: what_is_left(asked),
+      accept: "Remove it",
+      is_destructive: true,
+    ) {
+      // allow(unchecked-edit): no refresh changes `asked`, so it's just what the question said
+      await Server.removal.remove(id, Seen.of(asked))
+    }
+  }
 
   <div class="line-actions screen-only" tabindex="-1">
     if standing.status is :accepted | :sent_back {
@@ -57,6 +81,15 @@ view LineActions(id: Str, standing: Standing, edit ticked: Set<Measure>) {
         on.click={await Server.decisions.accept(id, @decision.seen)}
       >
         "Accept"
+      </button>
+    }
+    if removable is some(number) {
+      <button
+        class="small ghost"
+        aria-label="Remove {@measure.label}"
+        on.click={await remove(number)}
+      >
+        "Remove"
       </button>
     }
     <label>
