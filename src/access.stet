@@ -57,6 +57,14 @@ pub fn garment(db: State, staff: Staff, sheet_id: Str, id: Str) -> Garment {
 
 // A sheet's garments and their ids, oldest first, including those that are struck out.
 pub fn garments_of(db: State, staff: Staff, sheet_id: Str) -> List<(Text, Garment)> {
+  claim if succeeds {
+    (every (id, cut) in result { db.saved_garment(sheet_id, id) == cut }) and every id: Text {
+      if db.saved_garment(sheet_id, id) is not none {
+        any found in result { found.0 == id }
+      }
+    }
+  }
+
   db.garments.all().under(sheet_id).keys().map(((_, id)) => (id, garment(db, staff, sheet_id, id)))
 }
 

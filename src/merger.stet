@@ -64,12 +64,53 @@ pub fn combine(kept: Sheet, other: Sheet) -> Sheet {
   }
 
   var fallbacks = Map<Measure, Size>()
-  for measure in Measure.all {
+  for done, measure in Measure.all {
+    invariant every line: Measure {
+      fallbacks.get(line) == if Int(line) < done { left_standing(kept, other, line) } else { none }
+    }
+
     if left_standing(kept, other, measure) is some(number) { fallbacks[measure] = number }
   }
 
   remarks = if kept.remarks.is_blank() { other.remarks } else { kept.remarks }
-  Sheet { ..kept, remarks, figures: kept.figures + incoming, retakes, fallbacks }
+  spec added = incoming
+  merged = Sheet { ..kept, remarks, figures: kept.figures + incoming, retakes, fallbacks }
+  prove every line: Measure { merged.newest(line) == left_standing(kept, other, line) } by {
+    prove overtaken.has(line) == overtakes(other, kept, line)
+    the_later_stands(kept, other, added, merged, line)
+  }
+
+  merged
+}
+
+// If the last figure to arrive on a line has been removed, the fallback gives the same answer.
+proof fn the_later_stands(
+  kept: Sheet,
+  other: Sheet,
+  incoming: [Figure],
+  merged: Sheet,
+  measure: Measure,
+) {
+  spec first_new = kept.figures.size
+  spec is_overtaken = overtakes(other, kept, measure)
+
+  require merged.fallbacks.get(measure) == left_standing(kept, other, measure)
+  require merged.figures == kept.figures + incoming and incoming.size == other.figures.size
+  require every i in 0..incoming.size {
+    is_same_entry(incoming[i], other.figures[i])
+      and (if incoming[i].measure == measure {
+        incoming[i].came_outdated == (other.figures[i].came_outdated or not is_overtaken)
+      })
+  }
+
+  claim merged.newest(measure) == left_standing(kept, other, measure)
+
+  if is_overtaken and other.last_to_arrive(measure) is some(last) {
+    prove merged.figures[first_new + last].measure == measure
+    prove merged.last_to_arrive(measure) is some(number) and number == first_new + last
+  } else {
+    prove merged.last_to_arrive(measure) == kept.last_to_arrive(measure)
+  }
 }
 
 spec fn is_same_entry(a: Figure, b: Figure) -> Bool {

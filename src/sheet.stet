@@ -64,7 +64,8 @@ pub fn Sheet.newest(self, measure: Measure) -> Size? {
   if @figures.get(fallback)?.is_on(measure) == true { fallback } else { none }
 }
 
-fn Sheet.last_to_arrive(self, measure: Measure) -> Size? {
+// This may have been removed, and is never one that a merge brought in behind a later one.
+pub fn Sheet.last_to_arrive(self, measure: Measure) -> Size? {
   claim if result is some(number) {
     number < @figures.size
       and @figures[number].measure == measure
@@ -83,6 +84,19 @@ fn Sheet.last_to_arrive(self, measure: Measure) -> Size? {
 // The number of the figure that would stand if this one were removed. After a merge, figures
 // haven't arrived in the order that they were given, so that only breaks a tie.
 pub fn Sheet.next_after(self, number: Size) -> Size? {
+  require number < @figures.size
+
+  spec line = @figures[number].measure
+  claim if result is some(next) {
+    next != number and next < @figures.size and @figures[next].is_on(line)
+  }
+
+  claim every other in 0..@figures.size {
+    if other != number and @figures[other].is_on(line) {
+      result is some(next) and @figures[other].at <= @figures[next].at
+    }
+  }
+
   @numbers_on(@figures[number].measure).filter(it => it != number).max_by(it => @recency(it))
 }
 
@@ -93,6 +107,10 @@ pub fn Sheet.history(self, measure: Measure) -> List<Size> {
 }
 
 fn Sheet.numbers_on(self, measure: Measure) -> List<Size> {
+  claim every number: Size {
+    result.has(number) == (number < @figures.size and @figures[number].is_on(measure))
+  }
+
   var numbers = List<Size>()
   for number, figure in @figures {
     if figure.is_on(measure) { numbers.push(number) }
@@ -137,6 +155,28 @@ pub fn Sheet.add_figure(edit self, figure: Figure) {
 
 // Takes a line's newest figure off it. The latest of the others then stands.
 pub fn Sheet.remove_figure(edit self, number: Size) {
+  require number < @figures.size and @newest(@figures[number].measure) == number
+
+  // That figure is marked, and no other figure, acceptance or retake changes.
+  claim @figures.size == old @figures.size and every i in 0..@figures.size {
+    @figures[i]
+      == if i == number {
+        Figure { ..(old @figures)[i], is_removed: true }
+      } else {
+        (old @figures)[i]
+      }
+  }
+
+  claim identical(self, Sheet { ..old self, figures: @figures, fallbacks: @fallbacks })
+  claim every line: Measure {
+    @newest(line)
+      == if line == @figures[number].measure {
+        (old self).next_after(number)
+      } else {
+        (old self).newest(line)
+      }
+  }
+
   if @next_after(number) is some(next) { @fallbacks[@figures[number].measure] = next }
   @figures[number].is_removed = true
 }

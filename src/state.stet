@@ -5,11 +5,10 @@ import server/members
 import server/private_rows { Private }
 import server/saved_state
 import server/store
-import ../share/measures { Measure }
 import ./garment { Garment, UsedFigure }
 import ./links
 import ./roles { Role }
-import ./sheet { Sheet }
+import ./sheet { Figure, Sheet }
 
 // A form shows the message that follows each `where`.
 pub type UserName = Text
@@ -118,7 +117,7 @@ pub State is saved_state.Stored {
       earlier = old_row?.read(reader) else return true
       row = new_row else return true
       later = row.read(reader) else return false
-      later.figures.starts_with(earlier.figures) or (is_staff and removes_a_figure(earlier, later))
+      later.figures.starts_with(earlier.figures) or (is_staff and only_removes(earlier, later))
     })
 
     kept_figures =
@@ -130,7 +129,7 @@ pub State is saved_state.Stored {
       earlier = old_row?.read(reader) else return true
       later = new_row?.read(reader) else return true
       later.figures.starts_with(earlier.figures) or garments.all().under(id).keys().all(key => {
-        stored = garments.get(key) else return true
+        stored = garments.get((id, key.1)) else return true
         cut = stored.read(reader) else return true
         cut.cut_from.all(used => later.figures.get(used.number) == earlier.figures.get(used.number))
       })
@@ -254,17 +253,18 @@ pub State is saved_state.Stored {
   }
 }
 
-// One line's newest figure, which wasn't accepted, is marked as removed. No other figure changes,
-// and nor does any acceptance or retake.
-fn removes_a_figure(earlier: Sheet, later: Sheet) -> Bool {
-  later.accepted == earlier.accepted
-    and later.retakes == earlier.retakes
-    and Measure.all.any(measure => {
-      number = earlier.newest(measure) else return false
-      var marked = copy earlier.figures
-      marked[number].is_removed = true
-      later.figures == marked and not earlier.accepted.has(number)
-    })
+// No acceptance or retake changes, and nor does any figure, apart from marking as removed one that
+// was its line's newest and wasn't accepted.
+fn only_removes(earlier: Sheet, later: Sheet) -> Bool {
+  if later.figures.size != earlier.figures.size { return false }
+  for number, figure in earlier.figures {
+    is_removal = later.figures[number] == Figure { ..figure, is_removed: true }
+      and earlier.newest(figure.measure) == number
+      and not earlier.accepted.has(number)
+    if later.figures[number] != figure and not is_removal { return false }
+  }
+
+  later.accepted == earlier.accepted and later.retakes == earlier.retakes
 }
 
 // `old_sheet` is none for a sheet that has just been sent in.
