@@ -94,8 +94,9 @@ test "only staff remove a figure, and only a newest one that isn't accepted, wit
   }
 }
 
+// This sets the mark itself, since `remove_figure` only takes a line's newest figure.
 fn removing_hips(take edited: Sheet) -> Sheet {
-  edited.remove_figure(1)
+  edited.figures[1].is_removed = true
   edited
 }
 
