@@ -1,6 +1,6 @@
 // Sends 300 sheets, each with ten figures on all twenty lines, and cuts a garment from each. Then
 // it lists and reminds a cast of 300, takes the longest remarks from 300 more, and merges
-// full sheets.
+// full sheets and removes figures from the result.
 import assert from "node:assert/strict";
 import { spawn } from "node:child_process";
 import { once } from "node:events";
@@ -126,6 +126,20 @@ async function mergeAll(cookie) {
   console.log(`Made the last merge, and opened it, in ${Math.round(performance.now() - started)} ms.`);
   assert.ok(lines.every(({ figures }) => figures.length === 3000 && figures[0].length.thousandths === 10_000));
   assert.equal((await call("notes/list", { sheet_id: ids[0] }, cookie)).length, 299);
+  await removeFromEachLine(ids[0], lines, cookie);
+}
+
+// Removes each line's two newest figures, which leaves the third standing.
+async function removeFromEachLine(id, lines, cookie) {
+  const started = performance.now();
+  for (const { number } of lines.flatMap(({ figures }) => figures.slice(0, 2))) {
+    const seen = await call("removal/preview", { id, number }, cookie);
+    await call("removal/remove", { id, seen }, cookie);
+  }
+
+  console.log(`Removed 40 figures in ${Math.round(performance.now() - started)} ms.`);
+  const left = (await call("review/open", { id }, cookie)).lines;
+  assert.deepEqual(left.map((it) => it.figures), lines.map((it) => it.figures.slice(2)));
 }
 
 try {
