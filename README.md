@@ -9,6 +9,8 @@ Sign in at http://127.0.0.1:8081/wardrobe, and press "Load the sample" or add a 
 
 A pasted line is a name, a part and an email, or just a name and either one. **A pasted name or part can't contain an @,** and one that does refuses the whole paste. If it really has one, list the actor without it, and then use "Edit name, part or email".
 
+If a figure was entered by mistake, press "Remove" on its line, first undoing its acceptance if it has one. **A figure that a garment was cut from can't be removed,** even if the garment is struck out, so enter the right one instead.
+
 If an actor has two sheets, open the one that should go, and press "Merge into another sheet". A sheet that has garments, even struck-out ones, can only be the kept one, so **two sheets that both have garments can't be merged.**
 
 Running it and testing it need Node 22.15 or later, and the tests of layout need Chromium. To check everything, run `stet prove --thorough` and `stet test --thorough --scripts`.
@@ -24,20 +26,22 @@ The proofs assume that Stet's store and sign-in work as they say. They say nothi
 - A form's address gets the title and due date of its own production, if that's open, and the reply depends on nothing else. A closed one and an unknown one get the same reply.
 
 **Every change that the server can make** (src/state.stet). These are also checked as each change is saved. They don't vouch for what an earlier release did.
-- No figure on a sheet is ever changed or dropped, and that includes its unit. Only a whole sheet can be deleted, or merged away.
+- No figure on a sheet is ever changed or dropped, and that includes its unit, apart from being marked as removed. Only a whole sheet can be deleted, or merged away.
+- Only staff remove a figure, and only a line's newest, when it isn't accepted and no garment was cut from it, even a struck-out one. That changes no acceptance or retake, and the figure stays removed.
 - Once a sheet has remarks that aren't blank, they're never changed.
 - A garment is only erased once it's struck out, by an admin, along with its sheet. A sheet can't be deleted while it has a garment that isn't struck out.
 - A correction isn't accepted in advance, or by the change that saves it.
-- A garment is recorded only from figures that are on its sheet and have been accepted. It keeps just those, even while it's struck out.
+- A garment is recorded only from figures that are on its sheet, have been accepted and aren't removed. It keeps just those, even while it's struck out.
 - A garment's record of remedies, strikings out and puttings back starts empty, and is only ever added to.
 - Only staff accept a figure, send a line back, add a sheet that has no figure, change a sheet's name, part, link or email address, delete a sheet, or change a garment, a note or a production.
 
-**What each request saves** (src/actors.stet, review.stet, decisions.stet, cutting.stet, cast_list.stet, contact.stet and reminders.stet)
+**What each request saves** (src/actors.stet, review.stet, decisions.stet, removal.stet, cutting.stet, cast_list.stet, contact.stet and reminders.stet)
 - On the public form, by a link or at a fitting, each figure is saved under its own measurement, with the number and unit that were sent, and no other figure is added.
-- Figures aren't refused if there's at least one and no measurement comes twice, unless the production is closed or has 300 sheets (for a new sheet), or a line has ten figures and wasn't sent back, or they come with remarks and the sheet already has some (for a link).
+- Figures aren't refused if there's at least one and no measurement comes twice, unless the production is closed or has 300 sheets (for a new sheet), or a line has ten figures that aren't removed and wasn't sent back, or they come with remarks and the sheet already has some (for a link).
 - A link changes only its own sheet, and there only adds figures, clears the retakes that they answer, leaving the others owed, and saves any remarks just as they were sent. Blank ones change nothing, and a refusal saves nothing. Sending in a new sheet changes no other, so it never fills in a listed one.
 - Accepting takes just the figures that were seen, and only while each is still the newest for its line.
 - Sending back marks just the lines that were ticked, with the message that was written, and changes nothing else on the sheet.
+- A removal takes just the figure that the question named, and the line then has the length that it gave, accepted just if it said so. No other figure, line, sheet, garment or note changes. For staff, it goes through exactly when that figure can be removed and the server would still ask the same question. That a change to the line changes the question is only tested.
 - A garment is recorded with just the figures that were ticked.
 - Clearing a garment's flags records the remedy that was sent, who sent it and when, once for each flag that was seen, with that flag's measurement and new length. For staff, it goes through exactly when there are flags and they're still as they were seen. The garment then has none.
 - Striking out or putting back records that, with who sent it and when, and changes nothing else about any garment.
@@ -46,7 +50,7 @@ The proofs assume that Stet's store and sign-in work as they say. They say nothi
 - A reminder is only queued for a sheet that was in the list that was seen and that has no figure or owes retakes, and with that sheet's own link. That nobody is missed, and what the mail says, are only tested.
 
 **A merge that goes through** (src/merger.stet, merging.stet)
-- The kept sheet has every figure from both, with its length, its unit, who took it and when, and no other. Its name, part, email, remarks, link and acceptances are unchanged.
+- The kept sheet has every figure from both, with its length, its unit, who took it and when, and no other. A removed one stays removed. Its name, part, email, link and acceptances are unchanged. So are its remarks, unless it had none, when it takes the other's.
 - On each line, the later of the two sheets' figures stands, or the kept sheet's in a tie. If each sheet had its latest figure standing, as it does unless the server's clock was set back, then so does the merged one.
 - No line reads as accepted unless it did before, for that same figure. This takes it that the kept sheet had accepted only figures that it had.
 - A retake stays owed, with its message, unless the other sheet's figure now stands. If both stay, the kept sheet's message is used.
@@ -54,7 +58,7 @@ The proofs assume that Stet's store and sign-in work as they say. They say nothi
 - The preview that was confirmed is the one that the server would have given just then. That a preview shows the right lines and flags, and differs after any change to either sheet, is only tested.
 
 **What's worked out.** Passing these answers to the screen is only tested.
-- A line's length is that of its newest figure, which is the last to arrive, leaving out any that a merge brought in behind a later one. A link is sent that for every line, in order. The line counts as accepted exactly when that very figure has been, and the line isn't sent back (src/sheet.stet).
+- A line's length is that of its newest figure, which is the last to arrive, leaving out any that a merge brought in behind a later one. A removed figure never stands. Removing one leaves the latest of the line's others standing, by when they were given, or a blank just if there are none. A link is sent that for every line, in order. The line counts as accepted exactly when that very figure has been, and the line isn't sent back (src/sheet.stet).
 - For each measurement, a garment is made to the figure that it was cut from, or the one that it was last recut or altered for. It has no flags while it's struck out. Otherwise it's flagged exactly when the newest figure differs from that length, unless the last word on that measurement was "Left as cut" for the newest figure's length. Each flag gives the length that it's made to, and the newest figure (src/garment.stet). Listing and counting the flagged garments are only tested.
 - A garment that has been put back has just the flags that it would have if it had never been struck out.
 - A garment that isn't struck out warns of just the sent-back measurements that it was cut from. One that's struck out warns of none.
@@ -75,20 +79,21 @@ The proofs assume that Stet's store and sign-in work as they say. They say nothi
 - The form answers alike whoever is listed, though listed sheets count toward the 300.
 - The note that a merge writes, the order of a line's earlier figures, and which sheets are "Not sent yet".
 - That accepting, sending back, recording a cut, striking out, putting back, correcting, reminding, merging and deleting aren't wrongly refused, and what Undo takes back.
+- A removed figure is left out of a line's earlier figures, a sheet's count of figures and its "Last figure". A removal mails nobody, and a tie for the latest figure goes to the one that's listed next.
 - A struck-out garment comes last on its sheet, and is left out of the Garments list and "used for".
 - An actor isn't shown that numbers disagree, and a link still works after a year.
-- Remarks over 500 characters are refused. A link has their box while its sheet is "Not sent yet", and keeps what's typed there if staff enter a figure.
+- Remarks over 500 characters are refused. A link has their box while its sheet is "Not sent yet" and has none, and keeps what's typed there if staff enter a figure.
 - Neither the merge's search nor a change to an actor's open sheet gives a false warning of lost text.
 - Out-of-date screens, several people acting at once, lost replies, crashes and restarts.
 - What was typed or sent under a link isn't shown by another link in the same browser, or mentioned on a public page (src/privacy.tests).
-- A merge's preview keeps both names in view, in Chromium, at four sizes from 360 by 640 and 844 by 390 up.
+- A merge's preview keeps both names in view, in Chromium, at four sizes from 360 by 640 and 844 by 390 up. It says that there's more below until its buttons are in view.
 - Mail, accounts, and all that the page shows.
 
 Nothing public lists productions, and a form's address has 72 random bits. But whoever has the address can still fill that production's 300 sheets in a second, so give it only to the cast. It can't be replaced, and it shows in request logs. If a form draws junk, close the production, delete those sheets and use the cast list, whose links work in a closed production. Links are saved as they are, so that staff can copy them again, and so a backup holds working links.
 
 ## Finding your way
 - share/ has lengths and the list of measurements, which both sides use.
-- src/ is the server. Start with sheet.stet, doubts.stet, garment.stet and state.stet. actors.stet has all that an actor can call. merger.stet says what two sheets become, and merging.stet previews and saves that. retake_mail.stet sends every mail to an actor.
+- src/ is the server. Start with sheet.stet, doubts.stet, garment.stet and state.stet. actors.stet has all that an actor can call. merger.stet says what two sheets become, and merging.stet previews and saves that. removal.stet asks about removing a figure, and does it. retake_mail.stet sends every mail to an actor.
 - site/ is the page. form_screen.stet is the public form, actors_copy.stet is what a link opens, and review_screen.stet is the designer's copy.
 
 The page uses Stet's look, data_table, dialog, combobox, toasts, tabs, menus, tooltips, avatar and icons. The sheet's ruled lines aren't a data_table, since they're a form whose fixed order follows the drawing. The form lists its own unsent typing, since `drafts.UnsavedDrafts` would mention a link's too. A garment's figures are checkboxes and not a MultiSelect, so that the cutter sees every figure at once, along with those that can't be used yet. The reminders are two plain lists and not a data_table, since a search or a filter would suggest that only the rows that it shows get mailed.
@@ -102,5 +107,7 @@ For a hosting service, run `stet release --verify --target x86_64-linux-gnu` and
 - DATA is the folder that it saves in, which has to be on a disk that lasts. After the first start, set DATA_THERE=1, so that it won't start empty if that disk is missing. Back it up with `out/backup --from FOLDER --to NEW_FOLDER`, and never with cp.
 - ADMIN_EMAIL and ADMIN_PASSWORD add an admin. Use an address that's yours, since its mail can reset the password. If no admin can sign in, a new address adds another.
 - SMTP is the mail relay's HOST:PORT, and SMTP_LOGIN is user:password@HOST if it needs a login. MAIL_FROM is the sender's address, and SITE_URL is where a mail's links lead.
+
+A release from before figures could be removed refuses data that this one has saved, so back up before upgrading.
 
 An admin can demote or disable any other admin. Without mail, nobody can be invited or reset a password, and staff pass on actors' links by hand.
