@@ -70,6 +70,7 @@ test "no visitor, member or other actor can tell what's on an actor's sheet" wit
     details = admin.send(Server.contact.details(id))
     _ = sender.send(Server.actors.own_sheet(details.link))
     admin.send(Server.contact.replace_link(id, Seen.of(details)))
+    for outsider in [actor, member] { try_pairs_of_ids(outsider, id) }
 
     // A sheet with the same name, address and figure would find any check for duplicates.
     link = actor.send(as_ann)
