@@ -9,14 +9,14 @@ Sign in at http://127.0.0.1:8081/wardrobe, and press "Load the sample" or add a 
 
 A pasted line is a name, a part and an email, or just a name and either one. **A pasted name or part can't contain an @,** and one that does refuses the whole paste. If it really has one, list the actor without it, and then use "Edit name, part or email".
 
-If a figure was entered by mistake, press "Remove" on its line, first undoing its acceptance if it has one. **A figure that a garment was cut from can't be removed,** even if the garment is struck out, so enter the right one instead.
+If a figure was entered by mistake, press "Remove" on its line, first undoing its acceptance if it has one. **A figure that a garment was first cut from can't be removed,** even if the garment is struck out, so enter the right one instead. One that it was only recut or altered for can be.
 
 If an actor has two sheets, open the one that should go, and press "Merge into another sheet". A sheet that has garments, even struck-out ones, can only be the kept one, so **two sheets that both have garments can't be merged.**
 
 Running it and testing it need Node 22.15 or later, and the tests of layout need Chromium. To check everything, run `stet prove --thorough` and `stet test --thorough --scripts`.
 
 ## What's proved
-The proofs assume that Stet's store and sign-in work as they say. They say nothing of a call that panics, which saves nothing, or of how long a reply takes.
+The proofs assume that Stet's store and sign-in work as they say. They say nothing of a call that panics, which saves nothing, or of how long a reply takes. Below, "seen", "ticked" and "sent" mean what the page sent to the server. That this is what the person saw and meant is only tested, and REVIEWS.md has a case where it isn't.
 
 **Who sees a sheet** (src/access.stet, src/privacy.stet)
 - Looking inside a saved sheet takes its link, or someone signed in as staff or an admin. Looking inside a garment or a note takes staff or an admin. The compiler checks that there's no other way in, apart from the store's rules and indexes in src/state.stet. This doesn't cover rows' ids and counts, or what's done with a copy once it has been read.
@@ -26,8 +26,8 @@ The proofs assume that Stet's store and sign-in work as they say. They say nothi
 - A form's address gets the title and due date of its own production, if that's open, and the reply depends on nothing else. A closed one and an unknown one get the same reply.
 
 **Every change that the server can make** (src/state.stet). These are also checked as each change is saved. They don't vouch for what an earlier release did.
-- No figure on a sheet is ever changed or dropped, and that includes its unit, apart from being marked as removed. Only a whole sheet can be deleted, or merged away.
-- Only staff remove a figure, and only a line's newest, when it isn't accepted and no garment was cut from it, even a struck-out one. That changes no acceptance or retake, and the figure stays removed.
+- A saved figure's length and unit never change. It can be marked as removed, but it stays on its sheet until the whole sheet is deleted or merged into another.
+- Only staff remove a figure, and only a line's newest, when it isn't accepted and no garment was first cut from it, even a struck-out one. A recut or an alteration doesn't protect a figure. A removal changes no acceptance or retake, and the figure stays removed.
 - Once a sheet has remarks that aren't blank, they're never changed.
 - A garment is only erased once it's struck out, by an admin, along with its sheet. A sheet can't be deleted while it has a garment that isn't struck out.
 - A correction isn't accepted in advance, or by the change that saves it.
@@ -37,11 +37,12 @@ The proofs assume that Stet's store and sign-in work as they say. They say nothi
 
 **What each request saves** (src/actors.stet, review.stet, decisions.stet, removal.stet, cutting.stet, cast_list.stet, contact.stet and reminders.stet)
 - On the public form, by a link or at a fitting, each figure is saved under its own measurement, with the number and unit that were sent, and no other figure is added.
-- Figures aren't refused if there's at least one and no measurement comes twice, unless the production is closed or has 300 sheets (for a new sheet), or a line has ten figures that aren't removed and wasn't sent back, or they come with remarks and the sheet already has some (for a link).
-- A link changes only its own sheet, and there only adds figures, clears the retakes that they answer, leaving the others owed, and saves any remarks just as they were sent. Blank ones change nothing, and a refusal saves nothing. Sending in a new sheet changes no other, so it never fills in a listed one.
+- Figures are taken if there's at least one and no measurement comes twice, with these exceptions. The form refuses them if its production is closed or has 300 sheets. A link refuses them if one is for a line that already has ten and wasn't sent back, not counting removed ones. It also refuses them if they come with remarks and the sheet already has some.
+- A link changes only its own sheet. It adds figures, clears just the retakes that they answer, and saves any remarks as they were sent. Blank remarks change nothing, and a refusal saves nothing.
+- Sending in a new sheet changes no other, so it never fills in a listed one.
 - Accepting takes just the figures that were seen, and only while each is still the newest for its line.
 - Sending back marks just the lines that were ticked, with the message that was written, and changes nothing else on the sheet.
-- A removal takes just the figure that the question named, and the line then has the length that it gave, accepted just if it said so. No other figure, line, sheet, garment or note changes. For staff, it goes through exactly when that figure can be removed and the server would still ask the same question. That a change to the line changes the question is only tested.
+- A removal takes just the figure that the question named, and leaves the length and the acceptance that the question promised. No other figure, line, sheet, garment or note changes. For staff, it goes through exactly when that figure can be removed and the server would still ask the same question. That a change to the line changes the question is only tested.
 - A garment is recorded with just the figures that were ticked.
 - Clearing a garment's flags records the remedy that was sent, who sent it and when, once for each flag that was seen, with that flag's measurement and new length. For staff, it goes through exactly when there are flags and they're still as they were seen. The garment then has none.
 - Striking out or putting back records that, with who sent it and when, and changes nothing else about any garment.
@@ -49,23 +50,24 @@ The proofs assume that Stet's store and sign-in work as they say. They say nothi
 - Correcting a name, part or email changes nothing else on the sheet, but for its link, which is made afresh just when the email changes.
 - A reminder is only queued for a sheet that was in the list that was seen and that has no figure or owes retakes, and with that sheet's own link. That nobody is missed, and what the mail says, are only tested.
 
-**A merge that goes through** (src/merger.stet, merging.stet)
+**A merge that goes through** (src/merger.stet, merging.stet). One sheet is kept, and "the other" goes.
 - The kept sheet has every figure from both, with its length, its unit, who took it and when, and no other. A removed one stays removed. Its name, part, email, link and acceptances are unchanged. So are its remarks, unless it had none, when it takes the other's.
 - On each line, the later of the two sheets' figures stands, or the kept sheet's in a tie. If each sheet had its latest figure standing, as it does unless the server's clock was set back, then so does the merged one.
-- No line reads as accepted unless it did before, for that same figure. This takes it that the kept sheet had accepted only figures that it had.
-- A retake stays owed, with its message, unless the other sheet's figure now stands. If both stay, the kept sheet's message is used.
+- No line reads as accepted unless it did on the kept sheet, for that same figure. This assumes that each of the kept sheet's acceptances is for one of its own figures.
+- A retake from either sheet stays owed, with its message, if that sheet's own figure stands or the line is blank. Otherwise it's dropped, even if it was asked for after both figures were given. If both stay, the kept sheet's message is used.
 - The other sheet was in the same production and had no garments. It's gone, and no sheet takes on its link. No third sheet and no garment changes, and no note is lost or altered. The other sheet's notes are on the kept one.
 - The preview that was confirmed is the one that the server would have given just then. That a preview shows the right lines and flags, and differs after any change to either sheet, is only tested.
 
 **What's worked out.** Passing these answers to the screen is only tested.
-- A line's length is that of its newest figure, which is the last to arrive, leaving out any that a merge brought in behind a later one. A removed figure never stands. Removing one leaves the latest of the line's others standing, by when they were given, or a blank just if there are none. A link is sent that for every line, in order. The line counts as accepted exactly when that very figure has been, and the line isn't sent back (src/sheet.stet).
+- A line's newest figure, the one that stands, is the last to arrive, unless a merge brought that in behind a later one. An actor's link gets that figure's length for every line. A line counts as accepted exactly when that very figure has been accepted, and the line isn't sent back (src/sheet.stet).
+- A removed figure never stands. A removal leaves the latest of the line's other figures standing, by when they were given, or a blank if there are none. That staff's later changes to the sheet leave it standing isn't proved.
 - For each measurement, a garment is made to the figure that it was cut from, or the one that it was last recut or altered for. It has no flags while it's struck out. Otherwise it's flagged exactly when the newest figure differs from that length, unless the last word on that measurement was "Left as cut" for the newest figure's length. Each flag gives the length that it's made to, and the newest figure (src/garment.stet). Listing and counting the flagged garments are only tested.
 - A garment that has been put back has just the flags that it would have if it had never been struck out.
 - A garment that isn't struck out warns of just the sent-back measurements that it was cut from. One that's struck out warns of none.
-- Of a garment's flags, those that are picked out for a question are just the ones whose lines aren't accepted, and each says truly if it's circled or sent back (src/cutting.stet). That "Recut" and "Altered" then ask is only tested.
-- A figure is circled exactly when it isn't accepted, and is either unusual or one of three that miss adding up by more than their tolerance (src/doubts.stet). Which lines are added up, their tolerances and what counts as unusual are only tested.
+- The question before "Recut" or "Altered" is given just the flags whose lines aren't accepted, and whether each is circled or sent back (src/cutting.stet). That the page then asks it is only tested.
+- A line is circled exactly when it doesn't count as accepted, and its figure is either unusual or one of three that miss adding up by more than their tolerance (src/doubts.stet). Which lines are added up, their tolerances and what counts as unusual are only tested.
 - A converted length is rounded by at most 1/16 in or half a millimeter (share/lengths.stet). Reading and writing numbers as text is only tested.
-- A form's lines become figures under their own measurements, and a line that has a unit keeps it whichever is showing (site/src/answers.stet). That a line gets its unit when typing begins, and keeps it through a switch or a reload, is only tested.
+- A form's lines become figures under their own measurements, and a line that has a unit keeps it whichever is showing (site/src/answers.stet). That a line gets its unit when typing begins, and keeps it through a switch or a reload, is only tested. So is that only "I meant…" changes it, and REVIEWS.md shows how a stray tap can.
 
 ## What's only checked at run time
 - Only staff can set someone else's name.
