@@ -1,5 +1,5 @@
 // Entering figures: on the public form, by a link, and at a fitting.
-import test_tabs { BrowserTab, css, open_tab }
+import test_tabs { BoundingBox, BrowserTab, css, open_tab }
 import server/scenarios { wait }
 import ../share/lengths { Length, Unit, centimeters, inches }
 import ../share/measures { Measure }
@@ -403,5 +403,66 @@ test "a line takes ten figures from its actor, and then only retakes" with scena
     expect send_corrections(ann.link, [(:waist, "32")]) fails e and e.message.contains("too often")
     send_lines_back(ann, [:waist])
     send_corrections(ann.link, [(:waist, "32")])
+  })
+}
+
+// ## "I meant…"
+
+type Place = form | blank_sheet | retake | correction | fitting
+
+// Opens a phone's screen at a place that has a field for Waist.
+fn open_waist_field(place: Place) -> BrowserTab {
+  ana = listed_sheet("Ana Silva")
+  if place is :retake | :correction { send_corrections(ana.link, [(:waist, "30")]) }
+  if place is :retake { send_lines_back(ana, [:waist]) }
+  tab = match place {
+    :form => open_tab("/measure/{ana.production_id}")
+    :fitting => open_review(ana)
+    else => open_tab("/sheet#{ana.link}")
+  }
+
+  tab.resize(390, 844)
+  match place {
+    :form => tab.type("Your name", "Ann")
+    :correction => tab.click("Correct Waist")
+    :fitting => tab.click("Enter Waist")
+    else => {}
+  }
+
+  tab
+}
+
+const waist_field = "[aria-label=Waist]"
+const waist_line = ":has(> .answer > {waist_field})"
+
+fn waist_unit(tab: BrowserTab) -> List<Text> { tab.texts(css("{waist_field} + .unit")) }
+
+type Pointer = finger | mouse
+
+// `x` and `y` are from the top left corner of Waist's line.
+fn press_line_at(tab: BrowserTab, pointer: Pointer, x: F64, y: F64) {
+  if pointer is :finger {
+    tab.finger_down(css(waist_line), x, y)
+    tab.finger_up()
+  } else {
+    tab.point_at(css(waist_line), x, y)
+    tab.pointer_down()
+    tab.pointer_up()
+  }
+}
+
+test "a press on the blank paper where \"I meant 64 cm\" will appear leaves 64 in"
+    with scenarios, test_tabs {
+  set_time_limit(120s)
+  play(() => {
+    place = each(Place.form, :fitting)
+    tab = open_waist_field(place)
+    tab.type("Waist", "64")
+    line = tab.bounding_box(css(waist_line))
+    (x, y) = (line.width - 50.0, line.height - 14.0)
+    press_line_at(tab, each(Pointer.all), x, y)
+    expect waist_unit(tab) == ["in"]
+    pressed = BoundingBox { x: line.x + x, y: line.y + y, width: 1.0, height: 1.0 }
+    expect tab.bounding_box("I meant 64 cm").overlaps(pressed)
   })
 }
