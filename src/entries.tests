@@ -466,3 +466,49 @@ test "a press on the blank paper where \"I meant 64 cm\" will appear leaves 64 i
     expect tab.bounding_box("I meant 64 cm").overlaps(pressed)
   })
 }
+
+// Each press begins with the figure still being typed, when the line offers no other unit.
+test "wherever a figure is typed, neither a press on its line nor Tab reaches a hidden button"
+    with scenarios, test_tabs {
+  set_time_limit(5m)
+  play(() => {
+    tab = open_waist_field(each(Place.all))
+    tab.type("Waist", "64")
+    line = tab.bounding_box(css(waist_line))
+    (width, height) = (line.width.to_int_clamped(0, 390), line.height.to_int_clamped(0, 844))
+    for pointer in Pointer.all {
+      for y in 10..height by 16 {
+        for x in 40..width by 70 {
+          tab.focus("Waist")
+          press_line_at(tab, pointer, F64(x), F64(y))
+          expect waist_unit(tab) == ["in"]
+        }
+      }
+    }
+
+    // Someone who is watching their tape types on, and the space in 40 1/2 would press it.
+    tab.press_in("Waist", "tab")
+    expect not tab.is_focused("I meant 64 cm")
+  })
+}
+
+test "wherever a figure is typed, \"I meant…\" works by finger, mouse or keyboard once it shows"
+    with scenarios, test_tabs {
+  set_time_limit(5m)
+  play(() => {
+    tab = open_waist_field(each(Place.all))
+    for way in ["finger", "mouse", "enter", "space"] {
+      tab.type("Waist", "")
+      tab.type("Waist", "64")
+      tab.press("tab")
+      expect waist_unit(tab) == ["in"] and tab.is_visible("I meant 64 cm")
+      match way {
+        "finger" => tab.tap("I meant 64 cm")
+        "mouse" => tab.click("I meant 64 cm")
+        else => for key in ["shift+tab", way] { tab.press(key) }
+      }
+
+      expect waist_unit(tab) == ["cm"] and tab.value("Waist") == "64"
+    }
+  })
+}
