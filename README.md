@@ -16,7 +16,7 @@ If an actor has two sheets, open the one that should go, and press "Merge into a
 Running it and testing it need Node 22.15 or later, and the tests of layout need Chromium. To check everything, run `stet prove --thorough` and `stet test --thorough --scripts`.
 
 ## What's proved
-The proofs assume that Stet's store and sign-in work as they say. They say nothing of a call that panics, which saves nothing, or of how long a reply takes. Below, "seen", "ticked" and "sent" mean what the page sent to the server. That this is what the person saw and meant is only tested, and REVIEWS.md has a case where it isn't.
+The proofs assume that Stet's store and sign-in work as they say. They say nothing of a call that panics, which saves nothing, or of how long a reply takes. Below, "seen", "ticked" and "sent" mean what the page sent to the server. That this is what the person saw and meant is only tested.
 
 **Who sees a sheet** (src/access.stet, src/privacy.stet)
 - Looking inside a saved sheet takes its link, or someone signed in as staff or an admin. Looking inside a garment or a note takes staff or an admin. The compiler checks that there's no other way in, apart from the store's rules and indexes in src/state.stet. This doesn't cover rows' ids and counts, or what's done with a copy once it has been read.
@@ -67,7 +67,7 @@ The proofs assume that Stet's store and sign-in work as they say. They say nothi
 - The question before "Recut" or "Altered" is given just the flags whose lines aren't accepted, and whether each is circled or sent back (src/cutting.stet). That the page then asks it is only tested.
 - A line is circled exactly when it doesn't count as accepted, and its figure is either unusual or one of three that miss adding up by more than their tolerance (src/doubts.stet). Which lines are added up, their tolerances and what counts as unusual are only tested.
 - A converted length is rounded by at most 1/16 in or half a millimeter (share/lengths.stet). Reading and writing numbers as text is only tested.
-- A form's lines become figures under their own measurements, and a line that has a unit keeps it whichever is showing (site/src/answers.stet). That a line gets its unit when typing begins, and keeps it through a switch or a reload, is only tested. So is that only "I meant…" changes it, and REVIEWS.md shows how a stray tap can.
+- A form's lines become figures under their own measurements, and a line that has a unit keeps it whichever is showing (site/src/answers.stet). That a line gets its unit when typing begins, and keeps it through a switch or a reload, is only tested. So is that only "I meant…" changes it, and only when it was showing before the press, which is tested in Chromium but not on a real phone.
 
 ## What's only checked at run time
 - Only staff can set someone else's name.

@@ -67,8 +67,9 @@ small.verdict.sent-back { color: var(--pencil); overflow-wrap: anywhere }
 .closing { padding: 1.5rem; border-top: 3px double var(--rule) }
 .sheet > .form-error { display: block; margin: 0 1.5rem 1.5rem }
 
-/* A figure that's half typed isn't wrong yet. Its hint keeps its room, so nothing moves under a click. */
-.answer:focus-within + :is(.unreadable, .unusual) { opacity: 0 }
+/* A figure that's half typed isn't wrong yet. Its hint keeps its room, so nothing moves under a click.
+   It's hidden, and not just transparent, so that its "I meant…" can't be pressed unseen. */
+.answer:focus-within + :is(.unreadable, .unusual) { visibility: hidden }
 
 @media screen and (max-width: 44rem) {
   .sheet > header, .preamble, .ruled > h2, .call-out, .message, .doubt { padding-inline: 1rem }

@@ -78,6 +78,7 @@ test "a figure whose unit was spelled out isn't offered a relabeling that can't 
     tab = form_with_name()
     for typed in ["38\"", "38 in", "3'2"] {
       tab.type("Neck", typed)
+      tab.press("tab")
       expect tab.texts(css(".hint")) == ["That's unusual, so please check it."]
     }
   })
