@@ -10,7 +10,7 @@ import ./main { play }
 import ./review { open_review }
 import ./notes
 import ./people { invited }
-import ./sample { sample_sheet }
+import ./sample { sample_sheet, sheet_named }
 
 test "a replaced link stops working, and the new one opens the same sheet"
     with scenarios, test_tabs {
@@ -296,5 +296,46 @@ test "an admin's Delete doesn't erase a garment or a record that they weren't wa
 
     wait(20s)
     expect garments(helene)[0].name == "Mourning gown"
+  })
+}
+
+// ## What's promised of a new link
+
+const no_mail = "No email will go out, so pass it on yourself."
+
+// Loads the sample, and lists Cy in it, who has an email.
+pub fn listed_cy() -> Received {
+  Received { designer, production_id, .. } = sample_sheet("Tom Okafor")
+  _ = designer.send(Server.cast_list.paste(production_id, "Cy Dunn, cy@example.com"))
+  sheet_named(designer, production_id, "Cy Dunn")
+}
+
+test "\"Replace link\" promises a mail only to an actor who has an email and owes a retake"
+    with scenarios, test_tabs {
+  play(() => {
+    (since, cy) = (checkpoint(), listed_cy())
+    tab = open_review(cy)
+    tab.click("Replace link")
+    expect tab.has_text(css("dialog.confirm"), no_mail)
+    tab.click("Replace it")
+    wait(1m)
+    expect since.outgoing_calls("MAIL").is_empty()
+
+    tab.click("Retake Waist")
+    tab.click("Send back 1 ticked")
+    tab.click("Send back")
+    wait(1m)
+    tab.click("Replace link")
+    expect tab.is_visible(
+      "The old one will stop working, so Cy Dunn will need the new one. It's emailed to cy@example.com with their retakes."
+    )
+    tab.click("Replace it")
+    wait(1m)
+    expect since.outgoing_calls("MAIL").size == 2
+    expect last_as_reply(since.outgoing_calls("MAIL cy@example.com")).contains(link_now(cy))
+
+    toms_tab = open_review(sheet_named(cy.designer, cy.production_id, "Tom Okafor"))
+    toms_tab.click("Replace link")
+    expect toms_tab.has_text(css("dialog.confirm"), no_mail)
   })
 }
