@@ -1,12 +1,12 @@
-import test_tabs { css }
+import test_tabs { BrowserTab, css }
 import server/scenarios { TestClient, anonymous, checkpoint, last_as_reply, wait }
 import ./account { joined }
 import ./actors { in_inches, own_line, send_corrections }
 import ./cast { Received, receive_anns_sheet }
 import ./cast_list { listed_sheet }
 import ./cutting { cut, garment_named, garments, strike_as_seen }
-import ./decisions { send_lines_back }
-import ./main { play }
+import ./decisions { seen_lines, send_lines_back }
+import ./main { play, play_without_mail }
 import ./review { open_review }
 import ./notes
 import ./people { invited }
@@ -338,4 +338,70 @@ test "\"Replace link\" promises a mail only to an actor who has an email and owe
     toms_tab.click("Replace link")
     expect toms_tab.has_text(css("dialog.confirm"), no_mail)
   })
+}
+
+type Renewal = replace_link | change_email
+
+// Leaves the question open, and returns the button that goes ahead.
+fn ask_for_new_link(tab: BrowserTab, renewal: Renewal) -> Str {
+  if renewal is :replace_link {
+    tab.click("Replace link")
+    return "Replace it"
+  }
+
+  if not tab.is_visible("Save") { tab.click("Edit name, part or email") }
+  tab.type("Email (optional)", "new@example.com")
+  tab.click("Save")
+  "Save and replace it"
+}
+
+// Another member of staff sends the waist back, or takes that back.
+fn toggle_retake(sheet: Received) {
+  if own_line(link_now(sheet), :waist).status is :sent_back {
+    sheet.designer.send(Server.decisions.undo(sheet.id, seen_lines(sheet, [:waist])))
+  } else {
+    send_lines_back(sheet, [:waist])
+  }
+
+  wait(10s)
+}
+
+fn check_promise(renewal: Renewal, changes_meanwhile: Bool) {
+  sheet = listed_sheet(each("Ana Silva", "Ben Cho"))
+  if each(false, true) { toggle_retake(sheet) }
+  tab = open_review(sheet)
+  var go_ahead = ask_for_new_link(tab, renewal)
+  if changes_meanwhile { toggle_retake(sheet) }
+
+  var question = tab.texts(css("dialog.confirm"))[0]
+  since = checkpoint()
+  tab.click(go_ahead)
+  if changes_meanwhile and link_now(sheet) == sheet.link {
+    expect tab.is_visible("This sheet has just changed. Look it over, and try again.")
+    go_ahead = ask_for_new_link(tab, renewal)
+    question = tab.texts(css("dialog.confirm"))[0]
+    tab.click(go_ahead)
+  }
+
+  wait(1m)
+  saved = sheet.designer.send(Server.contact.details(sheet.id))
+  mails = since.outgoing_calls("MAIL")
+  expect saved.link != sheet.link and mails.size <= 1
+  expect question.contains(no_mail) == mails.is_empty()
+  expect question.contains("emailed") == (mails.size == 1)
+  if saved.email is some(address) and not mails.is_empty() {
+    expect question.contains("emailed to {address} ")
+    expect last_as_reply(since.outgoing_calls("MAIL {address}")).contains(saved.link)
+  }
+}
+
+test "however a link is replaced, it's mailed just when the question said so, even a stale one"
+    with scenarios, test_tabs {
+  set_time_limit(5m)
+  play(() => check_promise(each(Renewal.all), each(false, true)))
+}
+
+test "with no mail, no question promises to send a new link" with scenarios, test_tabs {
+  set_time_limit(120s)
+  play_without_mail(() => check_promise(each(Renewal.all), false))
 }
