@@ -69,6 +69,7 @@
 - A removed figure can't be put back. It stays in the saved data, but is shown and counted nowhere, even toward a line's ten or after a merge. A sheet that's left with none is "Not sent yet", and keeps its remarks.
 - A figure that a garment was recut or altered for can be removed, if it isn't accepted. The garment is still made to that length, and is flagged by rule 5.
 - An actor is only mailed when lines are sent back, when their link is replaced while they owe retakes, when they're reminded, or when another sheet is merged into theirs. If that can't be done, staff are told to pass on the link. A new mail takes the place of one for the same sheet that hasn't gone yet.
+- "Replace link" and a change of email say that the new link is emailed only if mail is set up, and the actor has an email and owes a retake. Otherwise they say "No email will go out, so pass it on yourself." Going ahead is refused if the actor has begun or ceased to owe retakes since it asked.
 - A mail that fails puts a warning on that sheet, until one gets through, the link is replaced, nothing is owed, or 30 days after it was given up. A merge's mail warns even if nothing is owed. One that bounces after the relay took it isn't noticed.
 - "Send reminders" mails each actor who has no figure, or owes retakes, once for each press. It first shows who'll be mailed, and who can't be, with links to copy. It's refused if that list has changed unseen.
 - "Wrong email" removes a sheet's address and replaces its link, which staff then pass on by hand.

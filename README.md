@@ -89,6 +89,7 @@ The proofs assume that Stet's store and sign-in work as they say. They say nothi
 - Out-of-date screens, several people acting at once, lost replies, crashes and restarts.
 - What was typed or sent under a link isn't shown by another link in the same browser, or mentioned on a public page (src/privacy.tests).
 - A merge's preview keeps both names in view, in Chromium, at four sizes from 360 by 640 and 844 by 390 up. It says that there's more below until its buttons are in view.
+- A new link is mailed just when the question before it said so.
 - Mail, accounts, and all that the page shows.
 
 Nothing public lists productions, and a form's address has 72 random bits. But whoever has the address can still fill that production's 300 sheets in a second, so give it only to the cast. It can't be replaced, and it shows in request logs. If a form draws junk, close the production, delete those sheets and use the cast list, whose links work in a closed production. Links are saved as they are, so that staff can copy them again, and so a backup holds working links.

@@ -57,6 +57,7 @@ export mutation correct(
   edit tx: Tx,
   id: Text,
   change: Edit<Particulars>,
+  was_owing: Bool? = none,
 ) -> Particulars {
   // Nothing else on the sheet changes, apart from its link, which is new just when its email is.
   claim if succeeds {
@@ -81,12 +82,21 @@ export mutation correct(
   Particulars { name, part, email } = corrected
   var sheet = Sheet { ..earlier, name, part, email }
   if email != earlier.email {
+    check_owes_as_seen(earlier, was_owing)
     sheet.link = links.new()
     retake_mail.queue(edit tx, id, sheet.link)
   }
 
   db.save_sheet(id, sheet)
   corrected
+}
+
+// Staff are told whether a new link will be mailed, going by whether retakes were owed as they were
+// asked. That's none if the caller asked them nothing.
+fn check_owes_as_seen(sheet: Sheet, was_owing: Bool?) {
+  if was_owing is some(seen) and seen != (sheet.retakes.size > 0) {
+    fail calls.invalid("This sheet has just changed. Look it over, and try again.")
+  }
 }
 
 export query can_mail(_: Staff) -> Bool { retake_mail.is_set_up() }
@@ -103,9 +113,11 @@ export mutation replace_link(
   edit tx: Tx,
   id: Text,
   seen: Seen<Contact>,
+  was_owing: Bool? = none,
 ) {
   var sheet = access.sheet(db, staff, id)
   seen.check_unchanged(Contact(db, staff, id, sheet))
+  check_owes_as_seen(sheet, was_owing)
   sheet.link = links.new()
   db.save_sheet(id, sheet)
   retake_mail.queue(edit tx, id, sheet.link)

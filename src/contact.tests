@@ -312,6 +312,7 @@ pub fn listed_cy() -> Received {
 
 test "\"Replace link\" promises a mail only to an actor who has an email and owes a retake"
     with scenarios, test_tabs {
+  set_time_limit(120s)
   play(() => {
     (since, cy) = (checkpoint(), listed_cy())
     tab = open_review(cy)

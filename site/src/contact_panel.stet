@@ -6,23 +6,31 @@ import widgets/dialog
 import ../../src/contact { Contact }
 import ./sharing
 
+pub fn new_link_warning(name: Str, email: Text?, can_mail: Bool, owes_retakes: Bool) -> Text {
+  way = if can_mail and owes_retakes and email is some(address) {
+    "It's emailed to {address} with their retakes."
+  } else {
+    "No email will go out, so pass it on yourself."
+  }
+
+  "The old one will stop working, so {name} will need the new one. {way}"
+}
+
 pub view ContactPanel(
   id: Str,
   production_id: Str,
   actor: Contact,
   can_mail: Bool,
+  owes_retakes: Bool,
   may_delete: Bool,
 ) {
   live decision = calls.deciding_on(actor)
 
   fn replace_link() {
-    var detail = "The old one will stop working, so {actor.name} will need the new one."
-    if can_mail and actor.email is some(address) {
-      detail.add(" It's emailed to {address} with any retakes.")
-    }
-
+    was_owing = owes_retakes
+    detail = new_link_warning(actor.name, actor.email, can_mail, was_owing)
     if await dialog.confirm("Replace this link?", detail: detail, accept: "Replace it") {
-      await Server.contact.replace_link(id, @decision.seen)
+      await Server.contact.replace_link(id, @decision.seen, was_owing: was_owing)
     }
   }
 

@@ -2,24 +2,20 @@
 import editing { Draft }
 import widgets/dialog
 import ../../src/contact { Particulars }
+import ./contact_panel { new_link_warning }
 import ./layout { Field }
 
-pub view ParticularsDialog(id: Str, saved: Particulars, will_mail: Bool, on.close) {
+pub view ParticularsDialog(id: Str, saved: Particulars, can_mail: Bool, owes_retakes: Bool, on.close) {
   var draft = Draft.of(saved)
 
   // Returns whether to go ahead.
   fn warn_of_new_link() -> Bool {
     typed = copy (@draft.value() else return true)
     if typed.email == saved.email { return true }
-    way = if will_mail and typed.email is some(address) {
-      "It's emailed to {address} with their retakes."
-    } else {
-      "No email will go out, so pass it on yourself."
-    }
-
+    email = typed.email.map(address => "{address}")
     await dialog.confirm(
       "Changing the email replaces the link",
-      detail: "The old one will stop working, so {typed.name} will need the new one. {way}",
+      detail: new_link_warning(typed.name, email, can_mail, owes_retakes),
       accept: "Save and replace it",
     )
   }
@@ -29,8 +25,9 @@ pub view ParticularsDialog(id: Str, saved: Particulars, will_mail: Bool, on.clos
       edits={edit @draft}
       key={id}
       on.submit={
+        was_owing = owes_retakes
         if await warn_of_new_link() {
-          await Server.contact.correct(id, form)
+          await Server.contact.correct(id, form, was_owing: was_owing)
           await on.close()
         }
       }

@@ -101,6 +101,7 @@ view ReviewScreen(id: Text) at "/wardrobe/sheets/{id}" in Workroom {
         production_id={@sheet.production_id}
         actor={@actor}
         can_mail={@can_mail}
+        owes_retakes={@owes_retakes}
         may_delete={@may_delete}
       />
     </aside>
@@ -109,7 +110,8 @@ view ReviewScreen(id: Text) at "/wardrobe/sheets/{id}" in Workroom {
     <ParticularsDialog
       id={id}
       saved={@particulars}
-      will_mail={@can_mail and @owes_retakes}
+      can_mail={@can_mail}
+      owes_retakes={@owes_retakes}
       on.close={@is_editing = false}
     />
   }
