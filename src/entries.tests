@@ -8,12 +8,14 @@ import ./actors {
   add_production, close_production, in_inches, on_line, own_line, send_corrections,
   warns_of_lost_text,
 }
-import ./cast { receive_anns_sheet }
+import ./cast { Received, receive_anns_sheet }
 import ./cast_list { listed_sheet }
 import ./decisions { accept_lines, seen_lines, send_lines_back }
 import ./main { play }
 import ./productions
 import ./review { open_review }
+import ./sample { sample_sheet, sheet_named }
+import ./sheet { Status }
 
 fn form_with_name() -> BrowserTab {
   tab = open_tab("/measure/{add_production(signed_in("admin"))}")
@@ -511,5 +513,105 @@ test "wherever a figure is typed, \"I meant…\" works by finger, mouse or keybo
 
       expect waist_unit(tab) == ["cm"] and tab.value("Waist") == "64"
     }
+  })
+}
+
+// ## The question before an unusual figure is sent
+
+// What the open question says of each figure. It's empty if nothing is being asked.
+fn queried(tab: BrowserTab) -> List<Text> {
+  tab.texts(css("dialog.confirm p")).flat_map(it => it.split_text(", ").map(line => Text(line)))
+}
+
+fn send_by(tab: BrowserTab, field: Str, is_by_enter: Bool) {
+  if is_by_enter { tab.press_in(field, "enter") } else { tab.click("Send to the wardrobe") }
+}
+
+// A line's figures as staff see them, newest first, with its status and whether it's circled.
+fn staff_see(sheet: Received, measure: Measure) -> (List<Text>, Status, Bool) {
+  line = copy sheet.designer.send(Server.review.open(sheet.id)).lines[Int(measure)]
+  (line.figures.map(it => it.length.written()), line.standing.status, line.standing.is_circled)
+}
+
+test "an unusual retake is asked about, and going back sends nothing and keeps it"
+    with scenarios, test_tabs {
+  play(() => {
+    tom = sample_sheet("Tom Okafor")
+    tab = open_tab("/sheet#{tom.link}")
+    tab.type("Neck", "40")
+    tab.press("enter")
+    expect queried(tab) == ["Neck: 40 in"]
+    tab.click("Go back")
+    expect tab.value("Neck") == "40" and staff_see(tom, :neck) == (["39 in"], :sent_back, true)
+    tab.type("Neck", "15½")
+    tab.press("enter")
+    expect staff_see(tom, :neck) == (["15½ in", "39 in"], :unchecked, false)
+  })
+}
+
+test "going ahead with an unusual retake saves it once, unchecked and circled"
+    with scenarios, test_tabs {
+  set_time_limit(120s)
+  play(() => {
+    tom = sample_sheet("Tom Okafor")
+    tab = open_tab("/sheet#{tom.link}")
+    tab.type("Neck", "40")
+    send_by(tab, "Neck", each(true, false))
+    tab.set_network(each(:ok, :lost_reply(1)))
+    tab.click("Send it anyway")
+    wait(10s)
+    expect staff_see(tom, :neck) == (["40 in", "39 in"], :unchecked, true)
+    expect tab.texts(on_line(:neck, ".figure")) == ["40 in"] and not warns_of_lost_text(tab)
+  })
+}
+
+test "an unusual figure that's already on the sheet isn't asked about" with scenarios, test_tabs {
+  play(() => {
+    tom = sample_sheet("Tom Okafor")
+    tab = open_tab("/sheet#{tom.link}")
+    tab.type("Inside leg", "32")
+    tab.press("enter")
+    expect tab.count(css("dialog")) == 0 and own_line(tom.link, :inside_leg).length == inches("32")
+  })
+}
+
+test "the form asks once about its unusual figures, and never about those that disagree"
+    with scenarios, test_tabs {
+  play(() => {
+    Received { designer, production_id, .. } = sample_sheet("Tom Okafor")
+    tab = open_tab("/measure/{production_id}")
+    tab.type("Your name", "Ann")
+    has_unusual = each(true, false)
+    if has_unusual {
+      for (label, typed) in [("Head", "55"), ("Waist", "64")] { tab.type(label, typed) }
+    }
+
+    arm = [(Measure.shoulder_to_elbow, "14"), (:elbow_to_wrist, "11"), (:whole_arm, "22")]
+    for (measure, typed) in arm { tab.type(measure.label, typed) }
+    tab.click("Send to the wardrobe")
+    if has_unusual {
+      expect queried(tab) == ["Head: 55 in", "Waist: 64 in"]
+      tab.click("Send it anyway")
+      expect staff_see(sheet_named(designer, production_id, "Ann"), :waist)
+        == (["64 in"], :unchecked, true)
+    }
+
+    ann = sheet_named(designer, production_id, "Ann")
+    expect link_in(tab) == ann.link
+    for (measure, typed) in arm {
+      expect staff_see(ann, measure) == (["{typed} in"], :unchecked, true)
+    }
+  })
+}
+
+test "staff aren't asked about an unusual figure of their own" with scenarios, test_tabs {
+  play(() => {
+    ann = receive_anns_sheet()
+    tab = open_review(ann)
+    tab.click("Enter Waist")
+    tab.type("Waist", "64")
+    tab.press("enter")
+    expect tab.count(css("dialog")) == 0
+    expect staff_see(ann, :waist) == (["64 in", "30 in"], :unchecked, true)
   })
 }
