@@ -1,6 +1,6 @@
 // Entering figures: on the public form, by a link, and at a fitting.
 import test_tabs { BoundingBox, BrowserTab, css, open_tab }
-import server/scenarios { wait }
+import server/scenarios { anonymous, stored_rows, wait }
 import ../share/lengths { Length, Unit, centimeters, inches }
 import ../share/measures { Measure }
 import ./account { signed_in }
@@ -613,5 +613,75 @@ test "staff aren't asked about an unusual figure of their own" with scenarios, t
     tab.press("enter")
     expect tab.count(css("dialog")) == 0
     expect staff_see(ann, :waist) == (["64 in", "30 in"], :unchecked, true)
+  })
+}
+
+// Each is typed in centimeters, at or just past an end of its line's usual range.
+type Edge = least | most | under | over
+
+fn at_edge(measure: Measure, edge: Edge) -> Text {
+  (least, most) = measure.usual_cm
+  match edge {
+    :least => "{least}"
+    :most => "{most}"
+    :under => "{least - 1}.999"
+    :over => "{most}.001"
+  }
+}
+
+test "wherever an actor types, the question names just the unusual figures, and all go as typed"
+    with scenarios, test_tabs {
+  set_time_limit(5m)
+  play(() => {
+    ana = listed_sheet("Ana Silva")
+    place = each(Place.form, :blank_sheet, :retake, :correction)
+    if place is :retake | :correction { send_corrections(ana.link, [(:waist, "30")]) }
+    if place is :retake { send_lines_back(ana, Measure.all) }
+    tab = open_tab(
+      if place is :form { "/measure/{ana.production_id}" } else { "/sheet#{ana.link}" }
+    )
+    if place is :form { tab.type("Your name", "Ann") }
+    tab.click("centimeters")
+
+    // Each line is usual in one run and unusual in the other.
+    shift = each(0, 2)
+    typed = Measure.all.map(it => (it, Edge.all[(Int(it) + shift) % 4]))
+    for (measure, edge) in typed {
+      if place is :correction {
+        tab.click("{if measure is :waist { "Correct" } else { "Add" }} {measure.label}")
+      }
+
+      tab.type(measure.label, at_edge(measure, edge))
+    }
+
+    tab.click("inches")
+    (before, unusual) = (stored_rows("sheets"), typed.filter(it => it.1 is :under | :over))
+    for way_back in ["Go back", "escape"] {
+      tab.click("Send to the wardrobe")
+      expect queried(tab) == unusual.map(((it, edge)) => "{it.label}: {at_edge(it, edge)} cm")
+      if way_back == "escape" { tab.press("escape") } else { tab.click(way_back) }
+    }
+
+    wait(2s)
+    tab.reload()
+    expect stored_rows("sheets") == before and not tab.screen().contains("saved")
+    tab.click("Send to the wardrobe")
+    tab.click("Send it anyway")
+    lines = anonymous().send(Server.actors.own_sheet(link_in(tab))).lines
+    for (measure, edge) in typed {
+      expect lines[Int(measure)].length == centimeters(at_edge(measure, edge))
+    }
+  })
+}
+
+test "pressing Enter twice doesn't send an unusual figure unseen" with scenarios, test_tabs {
+  play(() => {
+    tom = sample_sheet("Tom Okafor")
+    tab = open_tab("/sheet#{tom.link}")
+    tab.type("Neck", "40")
+    tab.press("enter")
+    wait(each(0s, 2s))
+    tab.press("enter")
+    expect own_line(tom.link, :neck).status is :sent_back and tab.value("Neck") == "40"
   })
 }

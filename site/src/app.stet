@@ -1,6 +1,9 @@
 // The page. Each screen is a view with an address, in one of the files that are imported here.
 import calls { CallError }
 import site
+import widgets/dialog
+import ../../share/measures { Entry }
+import ../../src/actors
 import ./layout { Layout }
 import ./account_screen
 import ./cast_screen
@@ -13,6 +16,19 @@ import ./review_screen
 import ./sign_in { SignInForm }
 
 const config = site.Config {}
+
+// No screen sends an actor's unusual figure until they've been asked, and have gone ahead.
+claim before Server.actors.send_sheet(_, entries, _) {
+  are_usual(entries) or dialog.confirm returned true
+}
+
+claim before Server.actors.add_figures(_, entries, _) {
+  are_usual(entries) or dialog.confirm returned true
+}
+
+spec fn are_usual(entries: [Entry]) -> Bool {
+  every entry in entries { entry.measure.is_usual(entry.length) }
+}
 
 // This takes a screen's place if there's no such address, or if a query that the screen awaits is
 // refused.
