@@ -41,6 +41,7 @@
 27. Only staff remove a figure, and only the one that they were shown.
 28. Removing a figure alters no other figure, and accepts nothing that staff hadn't accepted.
 29. A figure's unit changes only by a press on something that the person could see.
+30. An actor is warned of every unusual figure before it's sent, and can always send it anyway.
 
 ## Other rules
 - Nobody joins by themselves. Staff invite people, and an admin gives them a role.
@@ -60,6 +61,7 @@
 - A length is kept exactly, in its own unit, but is written in one way, so 34.5 inches reads 34½ and 5'7" reads 67. In the other unit it's marked ≈, and rounded to ⅛ in or 1 mm. A flag gives both lengths as entered if that would hide or reverse the change.
 - On the form, a line keeps the unit that was chosen when typing began, until it's cleared. Only the actor's own "I meant…" relabels it. The choice of unit is remembered on the device.
 - A line's warning and its "I meant…" show once its field is left, here and in "Enter a figure". The press that leaves the field doesn't count as a press of "I meant…". Tab passes it by, and Shift+Tab then reaches it.
+- On the form and on a link, sending asks first if any figure that's being sent is outside its usual range. One question names each such line, with its figure as entered. "Go back" has the focus, sends nothing and keeps all that was typed. "Send it anyway" sends it all as typed. Figures that are already on the sheet aren't asked about, and staff's "Enter a figure" asks nothing.
 - A figure is circled, until it's accepted, if it's outside the usual range in share/measures.stet, or is one of three that don't add up. The gaps allowed are ¾ in for the arm, 1 in for the chest and the outside leg, 1¼ in for the back, and 1½ in for rise and inside leg. Three lines aren't compared while one is blank.
 - Two sheets with the same name in a production are both kept, and marked "Sent twice?".
 - "Accept the sound figures" takes those that are unchecked, not circled and not ticked. Any line can be sent back, even a blank or an accepted one.

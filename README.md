@@ -69,6 +69,9 @@ The proofs assume that Stet's store and sign-in work as they say. They say nothi
 - A converted length is rounded by at most 1/16 in or half a millimeter (share/lengths.stet). Reading and writing numbers as text is only tested.
 - A form's lines become figures under their own measurements, and a line that has a unit keeps it whichever is showing (site/src/answers.stet). That a line gets its unit when typing begins, and keeps it through a switch or a reload, is only tested. So is that only "I meant…" changes it, and only when it was showing before the press, which is tested in Chromium but not on a real phone.
 
+**What the page sends** (site/src/app.stet). This rests on Stet's model of a page, which is experimental.
+- Neither the form nor a link sends a figure that's outside its usual range until a question has been asked, and the actor has gone ahead. That the question names just those figures, that going ahead sends them, and that nothing is asked otherwise, are only tested.
+
 ## What's only checked at run time
 - Only staff can set someone else's name.
 - A sheet's link is replaced whenever its email address changes.

@@ -69,6 +69,8 @@ test "a figure in the wrong unit is queried, and only the actor relabels it"
     tab.type("Head", "57")
     tab.click("I meant 38 cm")
     tab.click("Send to the wardrobe")
+    expect queried(tab) == ["Head: 57 in"]
+    tab.click("Send it anyway")
     expect own_line(link_in(tab), :neck).length == centimeters("38")
     expect own_line(link_in(tab), :head).length == inches("57")
   })
@@ -331,6 +333,7 @@ test "an actor's link sends each figure in the unit it was typed in, whichever i
 
     expect tab.attribute(showing.name, "aria-pressed") == "true"
     tab.click("Send to the wardrobe")
+    if typed_in is :centimeters { tab.click("Send it anyway") }
     for (measure, typed) in [(Measure.whole_arm, "23"), (:waist, "31"), (:neck, "14")] {
       expect own_line(ann.link, measure).length?.written() == "{typed} {typed_in.symbol}"
     }
@@ -664,7 +667,8 @@ test "wherever an actor types, the question names just the unusual figures, and 
 
     wait(2s)
     tab.reload()
-    expect stored_rows("sheets") == before and not tab.screen().contains("saved")
+    expect stored_rows("sheets") == before
+    expect tab.is_visible("You typed this earlier, and it hasn't been saved.")
     tab.click("Send to the wardrobe")
     tab.click("Send it anyway")
     lines = anonymous().send(Server.actors.own_sheet(link_in(tab))).lines
@@ -683,5 +687,49 @@ test "pressing Enter twice doesn't send an unusual figure unseen" with scenarios
     wait(each(0s, 2s))
     tab.press("enter")
     expect own_line(tom.link, :neck).status is :sent_back and tab.value("Neck") == "40"
+  })
+}
+
+test "a figure that's relabeled as it was meant is sent with no question"
+    with scenarios, test_tabs {
+  play(() => {
+    tab = form_with_name()
+    tab.type("Waist", "64")
+    tab.press("tab")
+    tab.click("I meant 64 cm")
+    tab.click("Send to the wardrobe")
+    expect own_line(link_in(tab), :waist).length == centimeters("64")
+  })
+}
+
+test "a question about all twenty lines opens at its top, even on a small screen"
+    with scenarios, test_tabs {
+  set_time_limit(120s)
+  play(() => {
+    tab = form_with_name()
+    for measure in Measure.all { tab.type(measure.label, "299 7/8") }
+    (width, height) = each((360, 640), (844, 390))
+    tab.resize(width, height)
+    tab.click("Send to the wardrobe")
+    (frame, title) = (tab.bounding_box(css("dialog")), tab.bounding_box(css("dialog h2")))
+    expect 0.0 <= frame.y <= title.y and queried(tab).size == 20
+    expect not tab.overflows_horizontally(css("dialog"))
+    tab.click("Send it anyway")
+    expect own_line(link_in(tab), :rise).length == inches("299.875")
+  })
+}
+
+test "a reload with the question open sends nothing, and keeps what was typed"
+    with scenarios, test_tabs {
+  play(() => {
+    tom = sample_sheet("Tom Okafor")
+    tab = open_tab("/sheet#{tom.link}")
+    tab.type("Neck", "40")
+    tab.press("enter")
+    wait(2s)
+    tab.reload()
+    expect tab.value("Neck") == "40" and own_line(tom.link, :neck).status is :sent_back
+    tab.press_in("Neck", "enter")
+    expect queried(tab) == ["Neck: 40 in"]
   })
 }

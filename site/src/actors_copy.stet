@@ -33,9 +33,12 @@ pub view ActorsCopy(link: Str, saved: OwnSheet) {
     @sheet = saved
   }
 
-  fn send(reply: Reply) {
+  // Returns false if the actor went back.
+  fn send(reply: Reply) -> Bool {
     entries = answers.to_entries(reply.answers, units.chosen)
+    if not await answers.confirm_unusual(entries) { return false }
     await Server.actors.add_figures(link, entries, remarks: reply.remarks)
+    true
   }
 
   <form
@@ -43,7 +46,7 @@ pub view ActorsCopy(link: Str, saved: OwnSheet) {
     edits={edit @draft}
     key={link}
     on.submit={
-      await send(form)
+      if not await send(form) { return }
       form.reset()
       @has_begun_remarks = false
       toasts.show("Thank you. The wardrobe has your new figures.", kind: :success)

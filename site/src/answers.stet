@@ -1,6 +1,7 @@
 // The blank on a line, where someone types a figure.
 import calls
 import editing { Draft }
+import widgets/dialog
 import ../../share/lengths { Unit }
 import ../../share/measures { Entry, Measure }
 import ./units
@@ -42,6 +43,20 @@ spec fn is_read_from(entry: Entry, answer: Answer, chosen: Unit) -> Bool {
   entry.measure == answer.measure
     and entry.length.unit == (answer.unit else chosen)
     and lengths.parse(answer.text, entry.length.unit) == entry.length
+}
+
+// Asks an actor about any unusual figures, since the last one typed has had no chance to show its
+// hint. Returns whether to send them all.
+pub fn confirm_unusual(entries: [Entry]) -> Bool {
+  unusual = entries.filter(it => not it.measure.is_usual(it.length))
+  if unusual.is_empty() { return true }
+  await dialog.confirm(
+    "Please check {unusual.size.with_noun("unusual figure", "unusual figures")}",
+    detail: unusual.map(it => "{it.measure.label}: {it.length.written()}").join(", "),
+    accept: "Send it anyway",
+    decline: "Go back",
+    is_destructive: true,  // so that "Go back" has the focus, and a second Enter sends nothing
+  )
 }
 
 pub view AnswerField(measure: Measure, edit answer: Draft<Answer>, ...input) {

@@ -57,8 +57,10 @@ data FilledIn { actor: Actor, answers: List<Answer> }
 view SheetForm(production: OpenProduction) {
   var draft = Draft<FilledIn>.blank().preset((edit new) => new.answers.set(answers.all_blank()))
 
-  fn send(filled: FilledIn) -> Text {
+  // Returns the new sheet's link, or none if the actor went back.
+  fn send(filled: FilledIn) -> Text? {
     entries = answers.to_entries(filled.answers, units.chosen)
+    if not await answers.confirm_unusual(entries) { return none }
     await Server.actors.send_sheet(production.id, entries, filled.actor)
   }
 
@@ -68,7 +70,7 @@ view SheetForm(production: OpenProduction) {
     edits={edit @draft}
     key={production.id}
     on.submit={
-      link = await send(form)
+      link = await send(form) else return
       form.reset()
       toasts.show("Thank you. The wardrobe has your sheet.", kind: :success)
       router.push("/sheet#{link}")
