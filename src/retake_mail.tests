@@ -1,8 +1,9 @@
 import calls { Seen }
 import test_tabs
-import server/scenarios { PeerResponse, checkpoint, last_as_reply, set_peer, wait }
+import server/scenarios { PeerResponse, checkpoint, last_as_reply, set_peer, start, wait }
+import ./actors { send_corrections }
 import ./cast { Received, receive_anns_sheet }
-import ./contact
+import ./contact { listed_cy }
 import ./decisions { send_lines_back }
 import ./main { play, play_without_mail }
 import ./review { open_review }
@@ -77,10 +78,52 @@ test "whatever the relay does, a sheet has a warning until its mail is confirmed
 
 fn later_warnings(sheets: [Received]) -> List<Bool> {
   wait(15m)
-  sheets.map(sent => {
-    tab = open_review(sent)
-    is_shown = tab.is_visible(warning)
-    tab.close()
-    is_shown
+  sheets.map(shows_warning)
+}
+
+// ## Mistakes in the settings
+
+// A scene keeps each setting until it's given another, and an empty one counts as missing.
+fn restart_with_working_mail() {
+  start([
+    "SMTP={scenarios.mail_relay_address("smtp")}",
+    "SMTP_LOGIN=",
+    "MAIL_FROM=app@example.com",
+    "SITE_URL=https://app.example",
+  ])
+}
+
+fn shows_warning(sheet: Received) -> Bool {
+  tab = open_review(sheet)
+  is_shown = tab.is_visible(warning)
+  tab.close()
+  is_shown
+}
+
+test "a waiting mail outlasts a start with a wrong setting, unless its retake is answered"
+    with scenarios, test_tabs {
+  set_time_limit(120s)
+  play(() => {
+    cy = listed_cy()
+    set_peer("smtp", :down)
+    send_lines_back(cy, [:waist])
+    wait(2s)
+    expect shows_warning(cy)
+
+    start([each("SMTP_LOGIN=user:password", "SMTP=127.0.0.1", "MAIL_FROM=")])
+    wait(15s)
+    expect shows_warning(cy)
+    is_answered = each(false, true)
+    if is_answered {
+      send_corrections(cy.link, [(:waist, "32")])
+      expect not shows_warning(cy)
+    }
+
+    since = checkpoint()
+    set_peer("smtp", :ok)
+    restart_with_working_mail()
+    wait(15m)
+    expect since.outgoing_calls("MAIL cy@example.com").size == (if is_answered { 0 } else { 1 })
+    expect not shows_warning(cy)
   })
 }
