@@ -41,7 +41,7 @@ fn merge_as_seen(kept: Received, other: Received, seen: Preview) {
   kept.designer.send(Server.merging.merge(kept.id, other.id, Seen.of(seen)))
 }
 
-fn merge_into(kept: Received, other: Received) {
+pub fn merge_into(kept: Received, other: Received) {
   merge_as_seen(kept, other, previewed(kept, other))
   wait(1m)
 }

@@ -17,7 +17,7 @@ fn open_reminders(sheet: Received) -> BrowserTab {
   tab
 }
 
-fn remind(sheet: Received) {
+pub fn remind(sheet: Received) {
   seen = Seen.of(sheet.designer.send(Server.reminders.preview(sheet.production_id)))
   sheet.designer.send(Server.reminders.send(sheet.production_id, seen))
   wait(1m)

@@ -1,5 +1,6 @@
 // Mails an actor their link, and tells them what they owe. Only staff can cause one to be sent, so
 // the public form can't be used to mail strangers.
+import email { Email }
 import error
 import json { Json }
 import smtp
@@ -11,7 +12,7 @@ import ../share/measures { Measure }
 import ./access
 import ./mail_settings
 import ./sheet { Sheet }
-import ./state { database }
+import ./state { State, database }
 
 // Each occasion calls for a mail whenever an earlier one would.
 pub type Occasion = retakes | reminder | merge
@@ -72,10 +73,14 @@ pub fn send_queued() {
 
 // If this fails, it's called again later. By then the sheet or what it owed may have gone.
 fn send(errand: Errand) {
+  // A job only ends once the relay has its mail, or once nobody is left who should get it.
+  claim if succeeds {
+    mail.try_send returned :done(_) or wanted_by(_, errand) returned none
+  }
+
   db = database.state()
-  (_, sheet) = access.find_by_link(db, errand.link) else return
-  recipient = sheet.email else return
-  if not errand.occasion.calls_for_mail(sheet) or not is_set_up() { return }
+  (sheet, recipient) = wanted_by(db, errand) else return
+  if not is_set_up() { return }
 
   address = smtp.Address.parse_international("{recipient}")
     else fail jobs.give_up(error.other("bad address"))
@@ -88,6 +93,18 @@ fn send(errand: Errand) {
   }
 
   with mail.Transport = mailer.relay { jobs.require_sent(mail.try_send("", message)) }
+}
+
+// The sheet that still calls for this mail, and its address.
+fn wanted_by(db: State, errand: Errand) -> (Sheet, Email)? {
+  claim (result is not none)
+    == (access.find_by_link(db, errand.link) is some((_, own))
+      and own.email is not none
+      and errand.occasion.calls_for_mail(own))
+
+  (_, sheet) = try access.find_by_link(db, errand.link)
+  recipient = try sheet.email
+  if errand.occasion.calls_for_mail(sheet) { (sheet, recipient) } else { none }
 }
 
 fn subject(sheet: Sheet) -> Str {

@@ -1,12 +1,15 @@
 import calls { Seen }
 import test_tabs
-import server/scenarios { PeerResponse, checkpoint, last_as_reply, set_peer, start, wait }
+import server/scenarios { PeerResponse, checkpoint, kill, last_as_reply, set_peer, start, wait }
 import ./actors { send_corrections }
 import ./cast { Received, receive_anns_sheet }
 import ./contact { listed_cy }
 import ./decisions { send_lines_back }
 import ./main { play, play_without_mail }
+import ./merging { merge_into }
+import ./reminders { remind }
 import ./review { open_review }
+import ./sample { sheet_named }
 
 test "an actor is mailed once, with their link and just the lines to retake" with scenarios {
   play(() => {
@@ -125,5 +128,106 @@ test "a waiting mail outlasts a start with a wrong setting, unless its retake is
     wait(15m)
     expect since.outgoing_calls("MAIL cy@example.com").size == (if is_answered { 0 } else { 1 })
     expect not shows_warning(cy)
+  })
+}
+
+// With none at all, a release can't send mail, and `stet run` or a scene prints it.
+const mistakes: List<List<Text>> = [
+  ["SMTP_LOGIN=user:password"], ["SMTP=127.0.0.1"], ["SMTP="], ["MAIL_FROM="], ["MAIL_FROM=app"],
+  ["SITE_URL="], ["SITE_URL=app"], ["SMTP=", "MAIL_FROM=", "SITE_URL="],
+]
+
+fn cause_mail(sheet: Received, occasion: Occasion) {
+  match occasion {
+    :retakes => send_lines_back(sheet, [:waist])
+    :reminder => remind(sheet)
+    :merge => merge_into(sheet, sheet_named(sheet.designer, sheet.production_id, "Gus Lindqvist"))
+  }
+}
+
+fn is_stuck_now(sheet: Received) -> Bool {
+  sheet.designer.send(Server.contact.is_mail_stuck(sheet.id))
+}
+
+// Mends the relay and the settings, and returns the mails that then go.
+fn mend_mail() -> List<Text> {
+  since = checkpoint()
+  set_peer("smtp", :ok)
+  restart_with_working_mail()
+  wait(15m)
+  since.outgoing_calls("MAIL").map(it => it.body)
+}
+
+test "whatever is wrong with the settings, and whatever staff do then, a waiting mail warns and goes"
+    with scenarios {
+  set_time_limit(5m)
+  play(() => {
+    cy = listed_cy()
+
+    // A kill cuts a stalled try short, so that mail has never been seen to fail.
+    set_peer("smtp", each(PeerResponse.down, :stall))
+    send_lines_back(cy, [:waist])
+    wait(2s)
+    kill()
+    start(mistakes[each(0..mistakes.size)])
+    wait(15s)
+    expect is_stuck_now(cy)
+
+    adds_hips = each(false, true)
+    if adds_hips { send_lines_back(cy, [:hips]) }
+    wait(1h)
+    expect is_stuck_now(cy)
+    mails = mend_mail()
+    expect mails.size == 1 and not is_stuck_now(cy)
+    expect mails[0].contains("- Waist") and mails[0].contains("- Hips") == adds_hips
+  })
+}
+
+test "a mail of any kind outlasts wrong settings, whichever other staff ask for meanwhile"
+    with scenarios {
+  set_time_limit(5m)
+  play(() => {
+    cy = listed_cy()
+    set_peer("smtp", :down)
+    waiting = each(Occasion.all)
+    cause_mail(cy, waiting)
+    wait(2s)
+    start(mistakes[0])
+    meanwhile = each(Occasion.all)
+    if meanwhile != waiting { cause_mail(cy, meanwhile) }
+    wait(15m)
+    expect is_stuck_now(cy)
+    mails = mend_mail()
+    expect mails.size == 1 and mails[0].contains(cy.link) and not is_stuck_now(cy)
+  })
+}
+
+test "a refused mail's warning outlasts wrong settings too" with scenarios {
+  play(() => {
+    cy = listed_cy()
+    set_peer("smtp", :status(550))
+    send_lines_back(cy, [:waist])
+    wait(2s)
+    start(mistakes[0])
+    send_lines_back(cy, [:hips])
+    wait(15s)
+    expect is_stuck_now(cy)
+  })
+}
+
+test "a site that has never had mail warns of no failure, and sends nothing once it's set up"
+    with scenarios {
+  set_time_limit(120s)
+  play_without_mail(() => {
+    cy = listed_cy()
+    cause_mail(cy, each(Occasion.all))
+    if each(false, true) { kill() }
+    start([])
+    wait(1m)
+    expect not is_stuck_now(cy)
+    since = checkpoint()
+    restart_with_working_mail()
+    wait(15m)
+    expect since.outgoing_calls("MAIL").is_empty()
   })
 }
