@@ -42,6 +42,7 @@
 28. Removing a figure alters no other figure, and accepts nothing that staff hadn't accepted.
 29. A figure's unit changes only by a press on something that the person could see.
 30. An actor is warned of every unusual figure before it's sent, and can always send it anyway.
+31. A waiting mail that's still called for never vanishes without its sheet warning staff.
 
 ## Other rules
 - Nobody joins by themselves. Staff invite people, and an admin gives them a role.
@@ -73,6 +74,8 @@
 - An actor is only mailed when lines are sent back, when their link is replaced while they owe retakes, when they're reminded, or when another sheet is merged into theirs. If that can't be done, staff are told to pass on the link. A new mail takes the place of one for the same sheet that hasn't gone yet.
 - "Replace link" and a change of email say that the new link is emailed only if mail is set up, and the actor has an email and owes a retake. Otherwise they say "No email will go out, so pass it on yourself." Going ahead is refused if the actor has begun or ceased to owe retakes since it asked.
 - A mail that fails puts a warning on that sheet, until one gets through, the link is replaced, nothing is owed, or 30 days after it was given up. A merge's mail warns even if nothing is owed. One that bounces after the relay took it isn't noticed.
+- A waiting mail outlasts wrong or missing settings as it does a relay that's down. Its warning stays, and it's tried at least every ten minutes, for three days, after which it's given up. It says what's owed when it goes. While the settings are wrong, no new mail joins it or takes its place, and staff are told to pass on the link. So a link that's replaced or merged away then ends its mail and its warning.
+- A site that has never had mail set up warns of no failure, and doesn't catch up on mail once it's set up.
 - "Send reminders" mails each actor who has no figure, or owes retakes, once for each press. It first shows who'll be mailed, and who can't be, with links to copy. It's refused if that list has changed unseen.
 - "Wrong email" removes a sheet's address and replaces its link, which staff then pass on by hand.
 - A garment is flagged as soon as a correction arrives, by however little it differs, in either unit. Accepting the correction doesn't clear the flag. It lasts until staff say what they did about it, or the figure goes back to a length that rule 5 doesn't flag. What they say covers just the measurements that are flagged then.

@@ -5,7 +5,7 @@ Actors send their measurements on a form that needs only its address, or by a li
 ## Trying it
     ADMIN_EMAIL=you@example.com ADMIN_PASSWORD=a-long-password stet run --watch
 
-Sign in at http://127.0.0.1:8081/wardrobe, and press "Load the sample" or add a production. Its "Copy the form's link" gives the address to send to the cast, since the front page names no production. Or press "Paste the cast", which gives each actor a blank sheet, and then "Send reminders", which mails them their links. A listed actor can leave remarks with their first figures. Invite your crew as staff, under People. `stet run` prints the mail that it would send.
+Sign in at http://127.0.0.1:8081/wardrobe, and press "Load the sample" or add a production. Its "Copy the form's link" gives the address to send to the cast, since the front page names no production. Or press "Paste the cast", which gives each actor a blank sheet, and then "Send reminders", which mails them their links. A listed actor can leave remarks with their first figures. Invite your crew as staff, under People. With no mail settings, `stet run` prints the mail that it would send.
 
 A pasted line is a name, a part and an email, or just a name and either one. **A pasted name or part can't contain an @,** and one that does refuses the whole paste. If it really has one, list the actor without it, and then use "Edit name, part or email".
 
@@ -69,6 +69,9 @@ The proofs assume that Stet's store and sign-in work as they say. They say nothi
 - A converted length is rounded by at most 1/16 in or half a millimeter (share/lengths.stet). Reading and writing numbers as text is only tested.
 - A form's lines become figures under their own measurements, and a line that has a unit keeps it whichever is showing (site/src/answers.stet). That a line gets its unit when typing begins, and keeps it through a switch or a reload, is only tested. So is that only "I meant…" changes it, and only when it was showing before the press, which is tested in Chromium but not on a real phone.
 
+**Mail to an actor** (src/retake_mail.stet)
+- A try at a waiting mail only counts as done if the relay took it, or if its link, its sheet's address or what it was about has gone. Wrong settings can't end it. That it's queued, kept, tried again and warned of is only tested.
+
 **What the page sends** (site/src/app.stet). This rests on Stet's model of a page, which is experimental.
 - Neither the form nor a link sends a figure that's outside its usual range until a question has been asked, and the actor has gone ahead. That the question names just those figures, that going ahead sends them, and that nothing is asked otherwise, are only tested.
 
@@ -112,7 +115,7 @@ For a hosting service, run `stet release --verify --target x86_64-linux-gnu` and
 - STET_BEHIND_PROXY=https says that a proxy in front of it handles TLS. With no proxy, as on a local network, set it to `none`. Passwords and cookies then travel unencrypted.
 - DATA is the folder that it saves in, which has to be on a disk that lasts. After the first start, set DATA_THERE=1, so that it won't start empty if that disk is missing. Back it up with `out/backup --from FOLDER --to NEW_FOLDER`, and never with cp.
 - ADMIN_EMAIL and ADMIN_PASSWORD add an admin. Use an address that's yours, since its mail can reset the password. If no admin can sign in, a new address adds another.
-- SMTP is the mail relay's HOST:PORT, and SMTP_LOGIN is user:password@HOST if it needs a login. MAIL_FROM is the sender's address, and SITE_URL is where a mail's links lead.
+- SMTP is the mail relay's HOST:PORT, and SMTP_LOGIN is user:password@HOST if it needs a login. MAIL_FROM is the sender's address, and SITE_URL is where a mail's links lead. If one of those is wrong or missing, the log says which. Mail that was waiting keeps its warning, and goes within about ten minutes of a start with settings that work, unless it has been failing for three days.
 
 A release from before figures could be removed refuses data that this one has saved, so back up before upgrading.
 

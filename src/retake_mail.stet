@@ -3,6 +3,7 @@
 import email { Email }
 import error
 import json { Json }
+import settings { Given }
 import smtp
 import system
 import server/backend { Tx }
@@ -43,8 +44,27 @@ pub RetakeMails is jobs.Queue {
   }
 }
 
-// A mail lists all that a sheet owes, so it takes the place of any that hasn't gone.
+// How this run of the server stands for mail. Main gives it, since a change can't read settings.
+// With none at all, `stet run` only prints mail, and `printing_since` is when it began.
+pub type Setup { can_send: Bool, printing_since: Moment? }
+
+pub fn Setup.read() -> Setup {
+  _ = (mail_settings.mailer(), mail_settings.site_url()) catch _ {
+    return Setup { can_send: false, printing_since: none }
+  }
+
+  Setup {
+    can_send: true,
+    printing_since: if mail_settings.has_no_settings() { Clock.now() } else { none },
+  }
+}
+
+pub fn is_set_up() -> Bool { Given<Setup>.get().can_send }
+
+// A mail lists all that a sheet owes, so it takes the place of any that hasn't gone. If mail isn't
+// set up, staff are told to pass on the link, and one that's waiting is left to wait.
 pub fn queue(edit tx: Tx, sheet_id: Str, link: Str, occasion: Occasion = :retakes) {
+  if not is_set_up() { return }
   var errand = Errand { link, occasion }
   if RetakeMails {}.first_for(tx, sheet_id) is some(waiting)
       and waiting.value.link == link
@@ -52,7 +72,8 @@ pub fn queue(edit tx: Tx, sheet_id: Str, link: Str, occasion: Occasion = :retake
     errand.occasion = waiting.value.occasion
   }
 
-  RetakeMails {}.remove_for(edit tx, sheet_id)
+  // One that's only printed can't stand in for one that's waiting for a relay.
+  if Given<Setup>.get().printing_since is none { RetakeMails {}.remove_for(edit tx, sheet_id) }
   RetakeMails {}.add(edit tx, sheet_id, errand)
 }
 
@@ -62,17 +83,13 @@ pub fn is_stuck(queued: jobs.Snapshot, sheet: Sheet) -> Bool {
     .any(job => job.value.link == sheet.link and job.value.occasion.calls_for_mail(sheet))
 }
 
-pub fn is_set_up() -> Bool {
-  _ = (mail_settings.mailer(), mail_settings.site_url()) catch _ { return false }
-  true
-}
-
 pub fn send_queued() {
-  RetakeMails {}.run_calls(database, :one_peer, job => send(job.value))
+  RetakeMails {}.run_calls(database, :one_peer, job => send(job.value, job.added_at))
 }
 
-// If this fails, it's called again later. By then the sheet or what it owed may have gone.
-fn send(errand: Errand) {
+// If this fails, as it does while a setting is wrong, it's called again later. By then the sheet or
+// what it owed may have gone.
+fn send(errand: Errand, queued_at: Moment) {
   // A job only ends once the relay has its mail, or once nobody is left who should get it.
   claim if succeeds {
     mail.try_send returned :done(_) or wanted_by(_, errand) returned none
@@ -80,7 +97,9 @@ fn send(errand: Errand) {
 
   db = database.state()
   (sheet, recipient) = wanted_by(db, errand) else return
-  if not is_set_up() { return }
+  if Given<Setup>.get().printing_since is some(start) and queued_at < start {
+    fail error.other("mail: an earlier run's mail is kept until SMTP is set")
+  }
 
   address = smtp.Address.parse_international("{recipient}")
     else fail jobs.give_up(error.other("bad address"))

@@ -1,5 +1,5 @@
 import calls { Seen }
-import test_tabs
+import test_tabs { css }
 import server/scenarios { PeerResponse, checkpoint, kill, last_as_reply, set_peer, start, wait }
 import ./actors { send_corrections }
 import ./cast { Received, receive_anns_sheet }
@@ -10,6 +10,7 @@ import ./merging { merge_into }
 import ./reminders { remind }
 import ./review { open_review }
 import ./sample { sheet_named }
+import ./cast_list
 
 test "an actor is mailed once, with their link and just the lines to retake" with scenarios {
   play(() => {
@@ -131,17 +132,23 @@ test "a waiting mail outlasts a start with a wrong setting, unless its retake is
   })
 }
 
-// With none at all, a release can't send mail, and `stet run` or a scene prints it.
+// A release then can't send mail, and `stet run` or a scene prints it.
+const no_settings: List<Text> = ["SMTP=", "MAIL_FROM=", "SITE_URL="]
+
 const mistakes: List<List<Text>> = [
   ["SMTP_LOGIN=user:password"], ["SMTP=127.0.0.1"], ["SMTP="], ["MAIL_FROM="], ["MAIL_FROM=app"],
-  ["SITE_URL="], ["SITE_URL=app"], ["SMTP=", "MAIL_FROM=", "SITE_URL="],
+  ["SITE_URL="], ["SITE_URL=app"], no_settings,
 ]
 
 fn cause_mail(sheet: Received, occasion: Occasion) {
   match occasion {
     :retakes => send_lines_back(sheet, [:waist])
     :reminder => remind(sheet)
-    :merge => merge_into(sheet, sheet_named(sheet.designer, sheet.production_id, "Gus Lindqvist"))
+    :merge => {
+      // The other sheet is blank, so that the merge answers nothing that's owed.
+      _ = sheet.designer.send(Server.cast_list.paste(sheet.production_id, "C. Dunn"))
+      merge_into(sheet, sheet_named(sheet.designer, sheet.production_id, "C. Dunn"))
+    }
   }
 }
 
@@ -212,6 +219,34 @@ test "a refused mail's warning outlasts wrong settings too" with scenarios {
     send_lines_back(cy, [:hips])
     wait(15s)
     expect is_stuck_now(cy)
+  })
+}
+
+test "a link that's replaced under wrong settings isn't mailed later, just as staff were told"
+    with scenarios, test_tabs {
+  play(() => {
+    cy = listed_cy()
+    set_peer("smtp", :down)
+    send_lines_back(cy, [:waist])
+    wait(2s)
+    start(mistakes[0])
+    tab = open_review(cy)
+    tab.click("Replace link")
+    expect tab.has_text(css("dialog.confirm"), "No email will go out, so pass it on yourself.")
+    tab.click("Replace it")
+    tab.close()
+    expect mend_mail().is_empty() and not is_stuck_now(cy)
+  })
+}
+
+test "with no settings at all, a new mail is printed, and warns of nothing" with scenarios {
+  play(() => {
+    cy = listed_cy()
+    start(no_settings)
+    since = checkpoint()
+    send_lines_back(cy, [:waist])
+    wait(1m)
+    expect since.was_logged("- Waist") and not is_stuck_now(cy)
   })
 }
 
