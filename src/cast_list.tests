@@ -4,7 +4,7 @@ import server/scenarios { TestClient, anonymous, checkpoint, kill, start, wait }
 import ../share/measures { Measure }
 import ./account { joined, signed_in }
 import ./actors {
-  add_production, close_production, in_inches, on_line, own_line, send_corrections, send_in,
+  Actor, add_production, close_production, in_inches, on_line, own_line, send_corrections, send_in,
   warns_of_lost_text,
 }
 import ./cast { Received }
@@ -29,6 +29,12 @@ const names_and_emails =
 
 fn names_in(designer: TestClient, production_id: Str) -> List<Text> {
   designer.send(Server.cast.list(production_id)).rows.map(it => it.name)
+}
+
+fn sent_twice(designer: TestClient, production_id: Str) -> List<Text> {
+  designer.send(Server.cast.list(production_id)).rows
+    .filter(it => it.has_namesake)
+    .map(it => it.name)
 }
 
 fn described(text: Str) -> List<Text> {
@@ -98,6 +104,23 @@ test "a name is skipped if it's taken or came earlier, whatever its case or its 
     sift(read_list("HE\u{301}LE\u{300}NE\nBo\nHelene\nbo, Ghost"), ["Ann", " Hélène"])
   expect newcomers.map(it => it.name) == ["Bo", "Helene"]
   expect skipped.map(it => it.line) == [1, 4]
+}
+
+test "names that look the same are matched, in a paste and for \"Sent twice?\", and kept as typed"
+    with scenarios {
+  play(() => {
+    Received { designer, production_id, .. } = sample_sheet("Marcus Bell")
+    typed = "Marcus  Bell\nMarcus\u{a0}Bell\nPat O'Neil\nPat O’Neil\nHelene Duval"
+    pasted = designer.send(Server.cast_list.paste(production_id, typed))
+    expect pasted.added == 2 and pasted.skipped.map(it => it.line) == [1, 2, 4]
+    expect names_in(designer, production_id)[6..] == ["Pat O'Neil", "Helene Duval"]
+    expect sent_twice(designer, production_id).is_empty()
+
+    actor = Actor { name: "pat o’neil", part: "", email: none, remarks: "" }
+    _ = anonymous()
+      .send(Server.actors.send_sheet(production_id, in_inches([(:waist, "30")]), actor))
+    expect sent_twice(designer, production_id) == ["Pat O'Neil", "pat o’neil"]
+  })
 }
 
 test "staff paste a cast, and see who hasn't sent a sheet" with scenarios, test_tabs {
