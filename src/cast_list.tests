@@ -37,6 +37,11 @@ fn sent_twice(designer: TestClient, production_id: Str) -> List<Text> {
     .map(it => it.name)
 }
 
+fn send_as(production_id: Str, name: ActorName) {
+  actor = Actor { name, part: "", email: none, remarks: "" }
+  _ = anonymous().send(Server.actors.send_sheet(production_id, in_inches([(:waist, "30")]), actor))
+}
+
 fn described(text: Str) -> List<Text> {
   read_list(text).map(it => "{it.line}|{it.name}|{it.part}|{it.email.map(to => "{to}") else ""}")
 }
@@ -116,10 +121,67 @@ test "names that look the same are matched, in a paste and for \"Sent twice?\", 
     expect names_in(designer, production_id)[6..] == ["Pat O'Neil", "Helene Duval"]
     expect sent_twice(designer, production_id).is_empty()
 
-    actor = Actor { name: "pat o’neil", part: "", email: none, remarks: "" }
-    _ = anonymous()
-      .send(Server.actors.send_sheet(production_id, in_inches([(:waist, "30")]), actor))
+    send_as(production_id, "pat o’neil")
     expect sent_twice(designer, production_id) == ["Pat O'Neil", "pat o’neil"]
+  })
+}
+
+// Unicode's spaces, with the two that have no width.
+const spaces: List<Char> = [
+  ' ', '\t', '\u{a0}', '\u{1680}', '\u{2000}', '\u{2001}', '\u{2002}', '\u{2003}', '\u{2004}',
+  '\u{2005}', '\u{2006}', '\u{2007}', '\u{2008}', '\u{2009}', '\u{200a}', '\u{200b}', '\u{202f}',
+  '\u{205f}', '\u{3000}', '\u{feff}',
+]
+
+// Each is someone else, and none differs from the first by much.
+const people: List<Text> = [
+  "Zoé d'Arc O'Neil", "Zoe d'Arc O'Neil", "Zoé d'ArcO'Neil", "Zoé d'Arc ONeil", "Zoé d' Arc O'Neil",
+  "Zoé d'Arc-O'Neil",
+]
+
+// Types a name in one of many ways that all read alike. Each of `choices` settles one detail.
+fn respelled(name: Str, choices: [u8]) -> ActorName {
+  var typed = "", at = 0
+  for letter in " {name} ".chars {
+    choice = Int(choices[at % choices.size])
+    match letter {
+      ' ' => {
+        count = choice % 3 + (if at == 0 or at > name.char_count() { 0 } else { 1 })
+        for i in 0..count { typed.push_char(spaces[(choice + i * 7) % spaces.size]) }
+      }
+      '\'' => typed.add(["'", "‘", "’"][choice % 3])
+      'é' => typed.add(["é", "É", "e\u{301}"][choice % 3])
+      else => typed.push_char(if choice % 2 == 0 { letter } else { unicode.upper_char(letter) })
+    }
+
+    at += 1
+  }
+
+  ActorName.of(typed) else panic("that's short enough")
+}
+
+test "however two names are typed, a paste skips the second just if they're one person's" (
+  first: List<u8>,
+  second: List<u8>,
+) {
+  saved = respelled(people[0], first + [0])
+  for index, person in people {
+    listed = Listed { line: 1, name: respelled(person, second + [0]), part: "", email: none }
+    expect sift([listed], [saved]).1.size == (if index == 0 { 1 } else { 0 })
+  }
+}
+
+test "however two names are typed, their sheets say \"Sent twice?\" just if they're one person's"
+    with scenarios {
+  set_time_limit(120s)
+  play(() => {
+    designer = signed_in("admin")
+    for choice in 0..spaces.size {
+      production_id = add_production(designer)
+      names = people.map(it => respelled(it, [0])) + [respelled(people[0], [u8(choice)])]
+      for name in names { send_as(production_id, name) }
+      expect sent_twice(designer, production_id) == [names[0], names[people.size]]
+    }
   })
 }
 
