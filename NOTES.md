@@ -64,7 +64,7 @@
 - A line's warning and its "I meant…" show once its field is left, here and in "Enter a figure". The press that leaves the field doesn't count as a press of "I meant…". Tab passes it by, and Shift+Tab then reaches it.
 - On the form and on a link, sending asks first if any figure that's being sent is outside its usual range. One question names each such line, with its figure as entered. "Go back" has the focus, sends nothing and keeps all that was typed. "Send it anyway" sends it all as typed. Figures that are already on the sheet aren't asked about, and staff's "Enter a figure" asks nothing.
 - A figure is circled, until it's accepted, if it's outside the usual range in share/measures.stet, or is one of three that don't add up. The gaps allowed are ¾ in for the arm, 1 in for the chest and the outside leg, 1¼ in for the back, and 1½ in for rise and inside leg. Three lines aren't compared while one is blank.
-- Two sheets with the same name in a production are both kept, and marked "Sent twice?".
+- Two sheets with the same name in a production are both kept, and marked "Sent twice?". README.md says how names are matched. No saved name changes for that.
 - "Accept the sound figures" takes those that are unchecked, not circled and not ticked. Any line can be sent back, even a blank or an accepted one.
 - Every new figure starts unchecked, even one that staff took, and answers its line's retake. Once a line has ten figures, its actor can only add one when it's sent back.
 - "Remove" is on each line whose newest figure isn't accepted, whoever gave it. An accepted figure on a line that's sent back is still accepted. It asks first, giving that figure and what the line will read, both as they were entered. It's refused if the line has changed since it asked. If the line has nothing left to remove, the question closes.

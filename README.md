@@ -9,6 +9,8 @@ Sign in at http://127.0.0.1:8081/wardrobe, and press "Load the sample" or add a 
 
 A pasted line is a name, a part and an email, or just a name and either one. **A pasted name or part can't contain an @,** and one that does refuses the whole paste. If it really has one, list the actor without it, and then use "Edit name, part or email".
 
+A paste skips a name that's already there, and two sheets with one name are marked "Sent twice?". For both, capitals and the spaces at a name's ends are ignored, any run of spaces of any kind counts as one, and ‘ and ’ match '. **Accents still count, and so does every other difference,** so Helene Duval isn't matched with Hélène Duval, or ONeil with O'Neil.
+
 If a figure was entered by mistake, press "Remove" on its line, first undoing its acceptance if it has one. **A figure that a garment was first cut from can't be removed,** even if the garment is struck out, so enter the right one instead. One that it was only recut or altered for can be.
 
 If an actor has two sheets, open the one that should go, and press "Merge into another sheet". A sheet that has garments, even struck-out ones, can only be the kept one, so **two sheets that both have garments can't be merged.**
@@ -95,6 +97,7 @@ The proofs assume that Stet's store and sign-in work as they say. They say nothi
 - Out-of-date screens, several people acting at once, lost replies, crashes and restarts.
 - What was typed or sent under a link isn't shown by another link in the same browser, or mentioned on a public page (src/privacy.tests).
 - A merge's preview keeps both names in view, in Chromium, at four sizes from 360 by 640 and 844 by 390 up. It says that there's more below until its buttons are in view.
+- Which names match, in a paste and for "Sent twice?".
 - A new link is mailed just when the question before it said so.
 - Mail, accounts, and all that the page shows.
 

@@ -10,6 +10,8 @@ limits src/main.stet
   // These would be ways round the proofs of who reads a sheet, and of the store's rules.
   only src/state may use private_rows.Private.read_for_index
   nobody may use saved_state.Tx.skip_proof
+  // Names are matched in one way, by sheet.name_key.
+  only src/sheet may use unicode.name_key
 
 // The sites that the page may load from or send to. It checks each address against this as it runs (stet doc NEEDS, Pages).
 limits site

@@ -1,12 +1,11 @@
 // How far along each of a production's sheets is.
 import fields
-import unicode
 import server/backend { Staff }
 import ../share/measures { Measure }
 import ./access
 import ./doubts
 import ./productions { Details }
-import ./sheet { Sheet, Status }
+import ./sheet { Sheet, Status, name_key }
 import ./state { State }
 
 // Whose move it is. The wardrobe's own work comes first.
@@ -40,7 +39,7 @@ pub fn rows(db: State, staff: Staff, production_id: Str) -> List<CastRow> {
   sheets = access.sheets_in(db, staff, production_id)
   var name_counts = Map<Text, Int>()
   for (_, sheet) in sheets {
-    name_counts.get_or_insert(unicode.name_key(sheet.name), 0) += 1
+    name_counts.get_or_insert(name_key(sheet.name), 0) += 1
   }
 
   sheets.map(((id, sheet)) => CastRow {
@@ -53,7 +52,7 @@ pub fn rows(db: State, staff: Staff, production_id: Str) -> List<CastRow> {
     accepted: count(sheet, :accepted),
     flagged: access.garments_of(db, staff, id).count(((_, it)) => not it.flags(sheet).is_empty()),
     last_figure_at: sheet.figures.filter(it => not it.is_removed).max_by(it => it.at)?.at,
-    has_namesake: name_counts.get(unicode.name_key(sheet.name)) != 1,
+    has_namesake: name_counts.get(name_key(sheet.name)) != 1,
   })
 }
 

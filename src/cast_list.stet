@@ -6,7 +6,7 @@ import server/backend { Staff, Tx }
 import ./access
 import ./actors { max_sheets_per_production }
 import ./links
-import ./sheet { ActorName, Part, Sheet }
+import ./sheet { ActorName, Part, Sheet, name_key }
 import ./state { State }
 
 // One line of a paste. Lines are numbered from 1, and blank ones count.
@@ -73,10 +73,10 @@ fn check_has_room(present: Size, added: Size) {
 
 // Parts those who are new from those whose names are taken, on a sheet or by an earlier line.
 fn sift(listed: [Listed], taken: [ActorName]) -> (List<Listed>, List<Skipped>) {
-  var keys = Set.of(taken.map(name => unicode.name_key(name)))
+  var keys = Set.of(taken.map(name => name_key(name)))
   var newcomers = List<Listed>(), skipped = List<Skipped>()
   for actor in listed {
-    if keys.add(unicode.name_key(actor.name)) {
+    if keys.add(name_key(actor.name)) {
       newcomers.push(actor)
     } else {
       skipped.push(Skipped { line: actor.line, name: actor.name })

@@ -1,10 +1,18 @@
 // One actor's sheet, as it's saved.
 import email { Email }
+import unicode
 import ../share/lengths { Length }
 import ../share/measures { Measure }
 
 pub type ActorName = Text
   where not it.is_blank() and it.char_count() <= 80, "Enter your name, in up to 80 characters."
+
+// Two names are taken for one actor's if their keys are equal. A key is never saved.
+pub fn name_key(name: Str) -> Text {
+  // `words` splits at every kind of space but this one, which has no width.
+  spaced = name.replace("\u{200b}", " ")
+  unicode.name_key(unicode.words(spaced).join(" ")).replace("‘", "'").replace("’", "'")
+}
 
 pub type Part = Text where it.char_count() <= 80, "Keep this to 80 characters."
 pub type Remark = Text where it.char_count() <= 500, "Keep this to 500 characters."
