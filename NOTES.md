@@ -1,7 +1,7 @@
 # Notes
 
 ## Open questions
-- Should a figure that a garment was cut from be removable, once its acceptance is undone? The ticket offers "Remove" for any newest figure that isn't accepted, but rule 4 says that such a figure is never lost. Rule 4 is kept: "Remove" refuses, and names the garments, even struck-out ones. Staff enter the right figure instead, which flags them.
+- Should a waiting mail be tried for more than three days? Wrong settings are to be outlasted as a relay that's down is, so both keep that limit. A mail that's given up is never sent, and its sheet warns for 30 days more. Rule 31 is taken to be met by that warning.
 
 ## Rules that always hold
 | Who | May |
@@ -49,7 +49,8 @@
 - The front page names no production and shows no form. It says to ask the wardrobe for the form's link, and has the staff sign-in.
 - A form's address is never replaced. If it gets out, staff close the production and use the cast list.
 - A backup holds working links. They're saved as they are, so that staff can copy them again.
-- A half-filled form survives a reload, and ends with its tab, so that the next person on a shared device isn't shown it. If its production closes meanwhile, what was typed is listed at that address alone.
+- In a browser where nobody signs in or out, and nobody is signed in, a half-filled form survives a reload, and ends with its tab, so that the next person on a shared device isn't shown it. If its production closes meanwhile, what was typed is listed at that address alone.
+- Staff should sign out before an actor begins in their browser. If they sign in meanwhile, in any tab, what was typed on the form or under a link is lost at the next reload, and signing out doesn't bring it back. What's typed while they're signed in stays with their account. It outlasts its tab, so the next person there is shown it. Signing out empties it at once, until that account signs in there again. Neither gives a warning.
 - A sheet from the form needs a name and one measurement. The rest may be blank.
 - A pasted cast list has one actor to a line: a name, and then an optional part and email. If a line has just two fields and the second is an email address, that's the email, and the part is blank. A trailing comma or tab makes a third field. A line is split at tabs if it has any, or else at commas. Blank lines and the spaces around a field are ignored, but blank lines count when a line is named. Each actor gets a blank sheet and a link, even in a closed production, and nobody is mailed.
 - A pasted name that's already in the production or the paste, matched as for "Sent twice?", is skipped and reported. A bad name, part or email, an @ in a name or a part, or a fourth field, even an empty one, refuses the whole paste and names its line, even if that line would have been skipped. So does going over 300 sheets, where skipped names don't count.
@@ -69,6 +70,7 @@
 - Every new figure starts unchecked, even one that staff took, and answers its line's retake. Once a line has ten figures, its actor can only add one when it's sent back.
 - "Remove" is on each line whose newest figure isn't accepted, whoever gave it. An accepted figure on a line that's sent back is still accepted. It asks first, giving that figure and what the line will read, both as they were entered. It's refused if the line has changed since it asked. If the line has nothing left to remove, the question closes.
 - After a removal, the latest of the line's other figures stands, accepted if it was before, or else the line is blank. That goes by when each was given, even if a merge brought it in. A line that's sent back stays so, a retake that the figure answered doesn't return, and nobody is mailed.
+- A figure that a garment was cut from can't be removed, even once its acceptance is undone. "Remove" refuses, and names the garments, even struck-out ones. Staff enter the right figure instead, which flags them.
 - A removed figure can't be put back. It stays in the saved data, but is shown and counted nowhere, even toward a line's ten or after a merge. A sheet that's left with none is "Not sent yet", and keeps its remarks.
 - A figure that a garment was recut or altered for can be removed, if it isn't accepted. The garment is still made to that length, and is flagged by rule 5.
 - An actor is only mailed when lines are sent back, when their link is replaced while they owe retakes, when they're reminded, or when another sheet is merged into theirs. If that can't be done, staff are told to pass on the link. A new mail takes the place of one for the same sheet that hasn't gone yet.

@@ -15,6 +15,8 @@ If a figure was entered by mistake, press "Remove" on its line, first undoing it
 
 If an actor has two sheets, open the one that should go, and press "Merge into another sheet". A sheet that has garments, even struck-out ones, can only be the kept one, so **two sheets that both have garments can't be merged.**
 
+**Sign out before an actor begins in your browser.** A half-filled form then survives a reload and ends with its tab, and so does typing under a link. If you sign in meanwhile, in any tab, what they typed is lost at the next reload. If they begin while you're signed in, it outlasts its tab and is shown to the next person, and signing out empties it until you sign in there again. Neither gives a warning.
+
 Running it and testing it need Node 22.15 or later, and the tests of layout need Chromium. To check everything, run `stet prove --thorough` and `stet test --thorough --scripts`.
 
 ## What's proved
