@@ -473,6 +473,25 @@ test "a press on the blank paper where \"I meant 64 cm\" will appear leaves 64 i
   })
 }
 
+test "a finger that's already down when \"I meant 64 cm\" appears under it doesn't press it"
+    with scenarios, test_tabs {
+  set_time_limit(120s)
+  play(() => {
+    tab = open_waist_field(each(Place.form, :fitting))
+    tab.type("Waist", "64")
+    line = tab.bounding_box(css(waist_line))
+
+    // An earlier press on the hint's words doesn't count for this one.
+    tab.press("tab")
+    press_line_at(tab, :mouse, line.width - 150.0, line.height - 14.0)
+    tab.focus("Waist")
+    tab.finger_down(css(waist_line), line.width - 50.0, line.height - 14.0)
+    tab.press("tab")
+    tab.finger_up()
+    expect waist_unit(tab) == ["in"]
+  })
+}
+
 // Each press begins with the figure still being typed, when the line offers no other unit.
 test "wherever a figure is typed, neither a press on its line nor Tab reaches a hidden button"
     with scenarios, test_tabs {
