@@ -62,7 +62,7 @@
 - A due date is only advice. A production takes sheets until it's closed, or has 300 of them. Its links go on working after that.
 - A length is kept exactly, in its own unit, but is written in one way, so 34.5 inches reads 34½ and 5'7" reads 67. In the other unit it's marked ≈, and rounded to ⅛ in or 1 mm. A flag gives both lengths as entered if that would hide or reverse the change.
 - On the form, a line keeps the unit that was chosen when typing began, until it's cleared. Only the actor's own "I meant…" relabels it. The choice of unit is remembered on the device.
-- A line's warning and its "I meant…" show once its field is left, here and in "Enter a figure". The press that leaves the field doesn't count as a press of "I meant…". Tab passes it by, and Shift+Tab then reaches it.
+- A line's warning and its "I meant…" show once its field is left, here and in "Enter a figure". A press that began before then doesn't count as a press of "I meant…". Tab passes it by, and Shift+Tab then reaches it.
 - On the form and on a link, sending asks first if any figure that's being sent is outside its usual range. One question names each such line, with its figure as entered. "Go back" has the focus, sends nothing and keeps all that was typed. "Send it anyway" sends it all as typed. Figures that are already on the sheet aren't asked about, and staff's "Enter a figure" asks nothing.
 - A figure is circled, until it's accepted, if it's outside the usual range in share/measures.stet, or is one of three that don't add up. The gaps allowed are ¾ in for the arm, 1 in for the chest and the outside leg, 1¼ in for the back, and 1½ in for rise and inside leg. Three lines aren't compared while one is blank.
 - Two sheets with the same name in a production are both kept, and marked "Sent twice?". README.md says how names are matched. No saved name changes for that.

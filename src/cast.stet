@@ -38,9 +38,7 @@ export query list(staff: Staff, db: State, production_id: Text) -> Cast {
 pub fn rows(db: State, staff: Staff, production_id: Str) -> List<CastRow> {
   sheets = access.sheets_in(db, staff, production_id)
   var name_counts = Map<Text, Int>()
-  for (_, sheet) in sheets {
-    name_counts.get_or_insert(name_key(sheet.name), 0) += 1
-  }
+  for (_, sheet) in sheets { name_counts.get_or_insert(name_key(sheet.name), 0) += 1 }
 
   sheets.map(((id, sheet)) => CastRow {
     id,

@@ -65,7 +65,10 @@ pub view AnswerField(measure: Measure, edit answer: Draft<Answer>, ...input) {
   live length = lengths.parse(@text, @unit)
   live is_unreadable = @length is none and not @text.is_blank()
 
-  <span class="answer">
+  // The hint is hidden while the field has the focus, and may appear under a finger that's down.
+  var press_began_on_hint = false
+
+  <span class="answer" on.focusin={@press_began_on_hint = false}>
     <input
       aria-label={measure.label}
       aria-invalid={@is_unreadable}
@@ -79,7 +82,12 @@ pub view AnswerField(measure: Measure, edit answer: Draft<Answer>, ...input) {
   if @is_unreadable {
     <small class="hint unreadable">"Write a number, such as {example(@unit)}."</small>
   } else if @length is some(length) and not measure.is_usual(length) {
-    <UnusualHint measure={measure} text={@text} on.relabel={@answer.unit.set(value)}/>
+    <UnusualHint
+      measure={measure}
+      text={@text}
+      is_pressed={edit @press_began_on_hint}
+      on.relabel={@answer.unit.set(value)}
+    />
   } else if @length is some(length) and length.unit != units.chosen {
     <small class="hint">"Kept as you entered it, which is {length.shown_in(units.chosen)}."</small>
   }
@@ -91,13 +99,18 @@ table example(unit: Unit) -> Str {
 }
 
 // The commonest cause is reading one side of the tape with the switch set to the other.
-view UnusualHint(measure: Measure, text: Str, on.relabel: Unit) {
-  <small class="hint unusual">
+view UnusualHint(measure: Measure, text: Str, edit is_pressed: Bool, on.relabel: Unit) {
+  <small class="hint unusual" on.pointerdown={@is_pressed = true}>
     "That's unusual, so please check it."
     for unit in Unit.all {
       relabeled = lengths.parse(text, unit) else continue
       if measure.is_usual(relabeled) {
-        <button type="button" class="link" on.click={on.relabel(unit)}>
+        // A key's click has a count of 0.
+        <button
+          type="button"
+          class="link"
+          on.click={if @is_pressed or event.click_count == 0 { on.relabel(unit) }}
+        >
           "I meant {relabeled.written()}"
         </button>
       }

@@ -5,7 +5,13 @@ import ../../src/contact { Particulars }
 import ./contact_panel { new_link_warning }
 import ./layout { Field }
 
-pub view ParticularsDialog(id: Str, saved: Particulars, can_mail: Bool, owes_retakes: Bool, on.close) {
+pub view ParticularsDialog(
+  id: Str,
+  saved: Particulars,
+  can_mail: Bool,
+  owes_retakes: Bool,
+  on.close,
+) {
   var draft = Draft.of(saved)
 
   // Returns whether to go ahead.
