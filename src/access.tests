@@ -163,6 +163,15 @@ fn set_up_users(name: Str) -> Customer {
   _ = user.send(Server.actors.own_sheet(link))
   sheet_id = copy admin.send(Server.cast.list(production_id)).rows[0].id
   admin.send(Server.review.add_figures(sheet_id, in_inches([(:head, "22"), (:neck, "14")])))
+
+  // These replace a link, so they get a sheet of their own.
+  _ = admin.send(Server.cast_list.paste(production_id, "Understudy"))
+  listed_id = copy admin.send(Server.cast.list(production_id)).rows[1].id
+  seen = Seen.of(admin.send(Server.contact.details(listed_id)))
+  admin.send(Server.contact.replace_link(listed_id, seen, was_owing: false))
+  saved = admin.send(Server.contact.particulars(listed_id))
+  typed = contact.Particulars { ..saved, email: actor_named("Understudy").email }
+  _ = admin.send(Server.contact.correct(listed_id, calls.Edit.of(saved, typed), was_owing: false))
   Customer {
     people: [user],
     staff: [copy admin, copy clerk],  // They may see every user's data.
