@@ -49,7 +49,7 @@
 - The front page names no production and shows no form. It says to ask the wardrobe for the form's link, and has the staff sign-in.
 - A form's address is never replaced. If it gets out, staff close the production and use the cast list.
 - A backup holds working links. They're saved as they are, so that staff can copy them again.
-- In a browser where nobody signs in or out, and nobody is signed in, a half-filled form survives a reload, and ends with its tab, so that the next person on a shared device isn't shown it. If its production closes meanwhile, what was typed is listed at that address alone.
+- So long as nobody is signed in on its browser, a half-filled form survives a reload, and ends with its tab, so that the next person on a shared device isn't shown it. If its production closes meanwhile, what was typed is listed at that address alone.
 - Staff should sign out before an actor begins in their browser. If they sign in meanwhile, in any tab, what was typed on the form or under a link is lost at the next reload, and signing out doesn't bring it back. What's typed while they're signed in stays with their account. It outlasts its tab, so the next person there is shown it. Signing out empties it at once, until that account signs in there again. Neither gives a warning.
 - A sheet from the form needs a name and one measurement. The rest may be blank.
 - A pasted cast list has one actor to a line: a name, and then an optional part and email. If a line has just two fields and the second is an email address, that's the email, and the part is blank. A trailing comma or tab makes a third field. A line is split at tabs if it has any, or else at commas. Blank lines and the spaces around a field are ignored, but blank lines count when a line is named. Each actor gets a blank sheet and a link, even in a closed production, and nobody is mailed.
@@ -76,7 +76,7 @@
 - An actor is only mailed when lines are sent back, when their link is replaced while they owe retakes, when they're reminded, or when another sheet is merged into theirs. If that can't be done, staff are told to pass on the link. A new mail takes the place of one for the same sheet that hasn't gone yet.
 - "Replace link" and a change of email say that the new link is emailed only if mail is set up, and the actor has an email and owes a retake. Otherwise they say "No email will go out, so pass it on yourself." Going ahead is refused if the actor has begun or ceased to owe retakes since it asked.
 - A mail that fails puts a warning on that sheet, until one gets through, the link is replaced, nothing is owed, or 30 days after it was given up. A merge's mail warns even if nothing is owed. One that bounces after the relay took it isn't noticed.
-- A waiting mail outlasts wrong or missing settings as it does a relay that's down. Its warning stays, and it's tried at least every ten minutes, for three days, after which it's given up. It says what's owed when it goes. While the settings are wrong, no new mail joins it or takes its place, and staff are told to pass on the link. So a link that's replaced or merged away then ends its mail and its warning.
+- A waiting mail outlasts wrong or missing settings as it does a relay that's down. Its warning stays, and it's tried again, with waits of up to about ten minutes, for three days, after which it's given up. It says what's owed when it goes. While the settings are wrong, no new mail joins it or takes its place, and staff are told to pass on the link. So a link that's replaced or merged away then ends its mail and its warning.
 - A site that has never had mail set up warns of no failure, and doesn't catch up on mail once it's set up.
 - "Send reminders" mails each actor who has no figure, or owes retakes, once for each press. It first shows who'll be mailed, and who can't be, with links to copy. It's refused if that list has changed unseen.
 - "Wrong email" removes a sheet's address and replaces its link, which staff then pass on by hand.

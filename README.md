@@ -74,10 +74,10 @@ The proofs assume that Stet's store and sign-in work as they say. They say nothi
 - A form's lines become figures under their own measurements, and a line that has a unit keeps it whichever is showing (site/src/answers.stet). That a line gets its unit when typing begins, and keeps it through a switch or a reload, is only tested. So is that only "I meant…" changes it, and only when it was showing before the press, which is tested in Chromium but not on a real phone.
 
 **Mail to an actor** (src/retake_mail.stet)
-- A try at a waiting mail only counts as done if the relay took it, or if its link, its sheet's address or what it was about has gone. Wrong settings can't end it. That it's queued, kept, tried again and warned of is only tested.
+- A try at a waiting mail only counts as done if it was sent, or if it's no longer called for, or its sheet has lost that link or its address. So a try under wrong settings fails. When a mail is called for, and that one that fails is kept, tried again and warned of, are only tested. So is that `stet run` doesn't print one that was waiting for a relay, since printing counts as sending.
 
 **What the page sends** (site/src/app.stet). This rests on Stet's model of a page, which is experimental.
-- Neither the form nor a link sends a figure that's outside its usual range until a question has been asked, and the actor has gone ahead. That the question names just those figures, that going ahead sends them, and that nothing is asked otherwise, are only tested.
+- Neither the form nor a link sends a figure that's outside its usual range until a question has been asked, and the actor has gone ahead. What counts as unusual, that the question names just those figures, that going ahead sends them, and that nothing is asked otherwise, are only tested.
 
 ## What's only checked at run time
 - Only staff can set someone else's name.
