@@ -1,6 +1,6 @@
 # Cast Measurement Sheets
 
-Actors send their measurements on a form that needs only its address, or by a link of their own from the cast list. The costume designer sees the doubtful numbers circled, accepts the sound ones, and sends the rest back to each actor's private link. She records what each garment was cut from, and a later correction flags it. NOTES.md has the rules and the open questions.
+Actors send their measurements on a form that needs only its address, or by a link of their own from the cast list. The costume designer sees the doubtful numbers circled, accepts the sound ones, and sends the rest back to each actor's private link. She records what each garment was cut from, and a later correction flags it. NOTES.md has the rules.
 
 ## Trying it
     ADMIN_EMAIL=you@example.com ADMIN_PASSWORD=a-long-password stet run --watch
@@ -120,7 +120,7 @@ For a hosting service, run `stet release --verify --target x86_64-linux-gnu` and
 - STET_BEHIND_PROXY=https says that a proxy in front of it handles TLS. With no proxy, as on a local network, set it to `none`. Passwords and cookies then travel unencrypted.
 - DATA is the folder that it saves in, which has to be on a disk that lasts. After the first start, set DATA_THERE=1, so that it won't start empty if that disk is missing. Back it up with `out/backup --from FOLDER --to NEW_FOLDER`, and never with cp.
 - ADMIN_EMAIL and ADMIN_PASSWORD add an admin. Use an address that's yours, since its mail can reset the password. If no admin can sign in, a new address adds another.
-- SMTP is the mail relay's HOST:PORT, and SMTP_LOGIN is user:password@HOST if it needs a login. MAIL_FROM is the sender's address, and SITE_URL is where a mail's links lead. If one of those is wrong or missing, the log says which. Mail that was waiting keeps its warning, and goes within about ten minutes of a start with settings that work, unless it has been failing for three days.
+- SMTP is the mail relay's HOST:PORT, and SMTP_LOGIN is user:password@HOST if it needs a login. MAIL_FROM is the sender's address, and SITE_URL is where a mail's links lead. If one of those is wrong or missing, the log says which. Mail that was waiting keeps its warning, and goes within about ten minutes of a start with settings that work, unless it has been failing for three days. It's then given up, and its sheet warns for 30 days more. One that bounces after the relay took it isn't noticed.
 
 A release from before figures could be removed refuses data that this one has saved, so back up before upgrading.
 
