@@ -3,17 +3,19 @@ import server/access_test { Customer }
 import server/scenarios { TestClient, anonymous }
 import server/two_worlds
 import ./account { joined, signed_in }
-import ./actors { actor_named, add_production, in_inches }
-import ./main { play }
-import ./people { invited }
+import ./actors
 import ./cast
 import ./cast_list
 import ./contact
 import ./cutting
+import ./decisions
+import ./helpers/actor { actor_named, in_inches }
+import ./helpers/sheets { add_production }
+import ./main { play }
 import ./merging
+import ./people { invited }
 import ./productions
 import ./review
-import ./decisions
 
 // This fails if a user can see or change what's another's, or use what's only for staff. It finds
 // each export by itself. What the app means to share is listed here.

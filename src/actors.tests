@@ -1,45 +1,12 @@
 import tasks
-import test_tabs { BrowserTab, css, open_tab }
-import server/scenarios { TestClient, anonymous, kill, start, wait }
+import test_tabs { css, open_tab }
+import server/scenarios { anonymous, kill, start, wait }
 import ../share/lengths { centimeters, inches }
 import ./account { signed_in }
+import ./helpers/actor { actor_named, in_inches, own_line, send_corrections, send_in }
+import ./helpers/page { on_line }
+import ./helpers/sheets { add_production, close_production }
 import ./main { play }
-import ./productions { Details }
-
-pub fn add_production(staff: TestClient, title: Str = "Hamlet") -> Text {
-  staff.send(Server.productions.add(Details {
-    title,
-    due: time.Date.of(2027, 3, 2),
-    is_open: true,
-  }))
-}
-
-pub fn close_production(staff: TestClient) {
-  listed = copy staff.send(Server.productions.list())[0]
-  closed = Details { ..listed.production, is_open: false }
-  _ = staff.send(Server.productions.update(listed.id, calls.Edit.of(listed.production, closed)))
-}
-
-pub fn in_inches(figures: [(Measure, Str)]) -> List<Entry> {
-  figures.map(((measure, typed)) => Entry { measure, length: inches(typed) })
-}
-
-pub fn actor_named(name: Str) -> Actor {
-  Actor { name, part: "Ghost", email: Email.read("{name.lower_ascii()}@example.com"), remarks: "" }
-}
-
-// Sends in a sheet with these figures, in inches, and returns its link.
-pub fn send_in(production_id: Str, name: Str, figures: [(Measure, Str)]) -> Text {
-  anonymous().send(Server.actors.send_sheet(production_id, in_inches(figures), actor_named(name)))
-}
-
-pub fn send_corrections(link: Str, figures: [(Measure, Str)]) {
-  anonymous().send(Server.actors.add_figures(link, in_inches(figures)))
-}
-
-pub fn own_line(link: Str, measure: Measure) -> OwnLine {
-  copy anonymous().send(Server.actors.own_sheet(link)).lines[Int(measure)]
-}
 
 test "each link opens its own sheet, even after a restart, and nothing else opens one"
     with scenarios {
@@ -129,13 +96,6 @@ test "strangers can't send a production more than 300 sheets" with scenarios {
 }
 
 // ## Through the page
-
-// Something on one measurement's line.
-pub fn on_line(measure: Measure, selector: Str) -> Text {
-  css("[data-measure={measure.name}] {selector}")
-}
-
-pub fn warns_of_lost_text(tab: BrowserTab) -> Bool { tab.screen().contains("You had typed") }
 
 test "an actor's link shows their figures in either unit, beside what they entered"
     with scenarios, test_tabs {

@@ -1,25 +1,9 @@
 import test_tabs { css }
-import server/scenarios { TestClient, anonymous }
-import ./account { joined, signed_in }
-import ./actors { add_production, send_in }
+import server/scenarios { anonymous }
+import ./account { joined }
+import ./helpers/actor { send_in }
+import ./helpers/sheets { Received, add_production, receive_anns_sheet, slipped_tape }
 import ./main { play }
-
-// The whole arm is three inches more than its parts. The waist and hips are sound.
-pub const slipped_tape: [(Measure, Str)] = [
-  (:waist, "30"), (:hips, "40"), (:shoulder_to_elbow, "13"), (:elbow_to_wrist, "10"),
-  (:whole_arm, "26"),
-]
-
-pub data Received { designer: TestClient, production_id: Text, id: Text, link: Text }
-
-// A production in which Ann has sent that sheet.
-pub fn receive_anns_sheet() -> Received {
-  designer = signed_in("admin")
-  production_id = add_production(designer)
-  link = send_in(production_id, "Ann", slipped_tape)
-  id = copy designer.send(Server.cast.list(production_id)).rows[0].id
-  Received { designer, production_id, id, link }
-}
 
 test "a production lists its own sheets, and counts their circles" with scenarios, test_tabs {
   play(() => {

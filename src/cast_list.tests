@@ -3,29 +3,17 @@ import test_tabs { css, open_tab }
 import server/scenarios { TestClient, anonymous, checkpoint, kill, start, wait }
 import ../share/measures { Measure }
 import ./account { joined, signed_in }
-import ./actors {
-  Actor, add_production, close_production, in_inches, on_line, own_line, send_corrections, send_in,
-  warns_of_lost_text,
+import ./actors { Actor }
+import ./cast
+import ./helpers/actor { in_inches, own_line, send_corrections, send_in }
+import ./helpers/page { on_line, open_review, warns_of_lost_text }
+import ./helpers/sheets {
+  Received, add_production, close_production, four_lines, listed_sheet, names_and_emails,
+  sample_sheet, sheet_named,
 }
-import ./cast { Received }
-import ./contact { edit_particulars }
-import ./decisions { send_lines_back }
+import ./helpers/staff { edit_particulars, send_lines_back }
 import ./main { play }
-import ./sample { sample_sheet, sheet_named }
-import ./review { open_review }
-
-const four_lines =
-  "Ana Silva, Maria, ana@example.com\nBen Cho\tSebastian, her twin\npriya raman, Viola\nDee Ford"
-
-// Loads the sample, lists Ana, Ben and Dee in it, and finds one actor's sheet.
-pub fn listed_sheet(name: Str) -> Received {
-  priya = sample_sheet("Priya Raman")
-  _ = priya.designer.send(Server.cast_list.paste(priya.production_id, four_lines))
-  sheet_named(priya.designer, priya.production_id, name)
-}
-
-const names_and_emails =
-  "Cy Dunn, cy@example.com\nDi Eng\tdi@example.com\nEd Fox, Curio\nFlo King,, flo@example.com"
+import ./review
 
 fn names_in(designer: TestClient, production_id: Str) -> List<Text> {
   designer.send(Server.cast.list(production_id)).rows.map(it => it.name)
@@ -346,13 +334,6 @@ test "the form answers a listed name as it does any other, and leaves the listed
 
 // ## A listed actor's remarks
 
-// Loads the sample, lists Cy, Di, Ed and Flo in it, and finds one actor's sheet.
-fn sheet_listed_by_email(name: Str) -> Received {
-  priya = sample_sheet("Priya Raman")
-  _ = priya.designer.send(Server.cast_list.paste(priya.production_id, names_and_emails))
-  sheet_named(priya.designer, priya.production_id, name)
-}
-
 fn remarks_on(sheet: Received) -> Text { sheet.designer.send(Server.review.open(sheet.id)).remarks }
 
 fn send_remarks(sheet: Received, figures: [(Measure, Str)], remarks: Str) {
@@ -362,7 +343,7 @@ fn send_remarks(sheet: Received, figures: [(Measure, Str)], remarks: Str) {
 test "remarks are refused whole with no figure, over 500 characters, or in place of others"
     with scenarios {
   play(() => {
-    ed = sheet_listed_by_email("Ed Fox")
+    ed = listed_sheet("Ed Fox", pasted: names_and_emails)
     marcus = sheet_named(ed.designer, ed.production_id, "Marcus Bell")
     before = [ed.id, marcus.id].map(id => ed.designer.send(Server.review.open(id)))
     expect send_remarks(ed, [], "No wool") fails e
@@ -387,7 +368,7 @@ test "remarks are refused whole with no figure, over 500 characters, or in place
 
 test "a blank box neither leaves remarks nor removes them" with scenarios {
   play(() => {
-    (ed, blank) = (sheet_listed_by_email("Ed Fox"), each("", " \n"))
+    (ed, blank) = (listed_sheet("Ed Fox", pasted: names_and_emails), each("", " \n"))
     for (sent, saved) in [(blank, ""), ("No wool", "No wool"), (blank, "No wool")] {
       send_remarks(ed, [(:waist, "32")], sent)
       expect remarks_on(ed) == saved
@@ -397,7 +378,7 @@ test "a blank box neither leaves remarks nor removes them" with scenarios {
 
 test "of remarks that are sent at once, just one is saved, with just its figure" with scenarios {
   play(() => {
-    ed = sheet_listed_by_email("Ed Fox")
+    ed = listed_sheet("Ed Fox", pasted: names_and_emails)
     sent = [Measure.chest, :waist, :hips]
     statuses = tasks.map_index(3, i => {
       entries = in_inches([(sent[i], "36")])
@@ -419,7 +400,7 @@ const remarks_box = "Anything else we should know? (optional)"
 test "a listed actor's remarks head their sheet, and outlast a correction and a restart"
     with scenarios, test_tabs {
   play(() => {
-    cy = sheet_listed_by_email("Cy Dunn")
+    cy = listed_sheet("Cy Dunn", pasted: names_and_emails)
     (workroom, phone) = (open_review(cy), open_tab("/sheet#{cy.link}", browser: "phone"))
     phone.type("Waist", "32")
     phone.type(remarks_box, "Latex allergy")
@@ -448,7 +429,7 @@ type Meanwhile = nothing | looked_away | reloaded
 
 test "remarks that are being typed outlast a figure that staff enter" with scenarios, test_tabs {
   play(() => {
-    di = sheet_listed_by_email("Di Eng")
+    di = listed_sheet("Di Eng", pasted: names_and_emails)
     tab = open_tab("/sheet#{di.link}", browser: "phone")
     tab.type("Chest", "36")
     tab.type(remarks_box, "No wool")
@@ -480,7 +461,7 @@ test "remarks that are being typed outlast a figure that staff enter" with scena
 test "remarks that are refused say why, and stay on the page with their figure"
     with scenarios, test_tabs {
   play(() => {
-    ed = sheet_listed_by_email("Ed Fox")
+    ed = listed_sheet("Ed Fox", pasted: names_and_emails)
     tab = open_tab("/sheet#{ed.link}", browser: "phone")
     tab.type(remarks_box, "No wool")
     tab.click("Send to the wardrobe")
@@ -509,7 +490,7 @@ test "remarks that are refused say why, and stay on the page with their figure"
 test "unsent remarks are shown by their own link, even once it's replaced, and by no other"
     with scenarios, test_tabs {
   play(() => {
-    ed = sheet_listed_by_email("Ed Fox")
+    ed = listed_sheet("Ed Fox", pasted: names_and_emails)
     flo = sheet_named(ed.designer, ed.production_id, "Flo King")
     (own, form) = ("/sheet#{ed.link}", "/measure/{ed.production_id}")
     tab = open_tab(own, browser: "phone")

@@ -1,16 +1,21 @@
 import test_tabs { BrowserTab, css }
 import server/scenarios { TestClient, anonymous, checkpoint, last_as_reply, wait }
 import ./account { joined }
-import ./actors { in_inches, own_line, send_corrections }
-import ./cast { Received, receive_anns_sheet }
-import ./cast_list { listed_sheet }
-import ./cutting { cut, garment_named, garments, strike_as_seen }
-import ./decisions { seen_lines, send_lines_back }
+import ./cast
+import ./decisions
+import ./helpers/actor { in_inches, own_line, send_corrections }
+import ./helpers/page { open_review }
+import ./helpers/sheets {
+  Received, listed_cy, listed_sheet, receive_anns_sheet, sample_sheet, sheet_named,
+}
+import ./helpers/staff {
+  cut, edit_particulars, garment_named, garments, link_now, seen_lines, send_lines_back,
+  strike_as_seen,
+}
 import ./main { play, play_without_mail }
-import ./review { open_review }
 import ./notes
 import ./people { invited }
-import ./sample { sample_sheet, sheet_named }
+import ./review
 
 test "a replaced link stops working, and the new one opens the same sheet"
     with scenarios, test_tabs {
@@ -131,17 +136,6 @@ test "whatever is added while Delete is on its way stops it, until that has been
 }
 
 // ## Correcting a name, a part or an email
-
-pub fn link_now(sheet: Received) -> Text {
-  sheet.designer.send(Server.contact.details(sheet.id)).link
-}
-
-pub fn edit_particulars(sheet: Received, make_edit: fn(edit Particulars)) {
-  saved = sheet.designer.send(Server.contact.particulars(sheet.id))
-  var typed = copy saved
-  make_edit(edit typed)
-  _ = sheet.designer.send(Server.contact.correct(sheet.id, Edit.of(saved, typed)))
-}
 
 test "a name and a part are corrected with no warning, and the link stays"
     with scenarios, test_tabs {
@@ -302,13 +296,6 @@ test "an admin's Delete doesn't erase a garment or a record that they weren't wa
 // ## What's promised of a new link
 
 const no_mail = "No email will go out, so pass it on yourself."
-
-// Loads the sample, and lists Cy in it, who has an email.
-pub fn listed_cy() -> Received {
-  Received { designer, production_id, .. } = sample_sheet("Tom Okafor")
-  _ = designer.send(Server.cast_list.paste(production_id, "Cy Dunn, cy@example.com"))
-  sheet_named(designer, production_id, "Cy Dunn")
-}
 
 test "\"Replace link\" promises a mail only to an actor who has an email and owes a retake"
     with scenarios, test_tabs {

@@ -3,23 +3,17 @@ import test_tabs { css }
 import server/scenarios { anonymous, kill, start, wait }
 import ../share/lengths { centimeters, inches }
 import ./account { joined }
-import ./actors { in_inches, send_corrections, send_in }
-import ./cast { Received, receive_anns_sheet }
+import ./actors
 import ./contact
-import ./decisions { accept_lines, seen_lines, send_lines_back }
+import ./helpers/actor { in_inches, send_corrections, send_in }
+import ./helpers/page { open_review }
+import ./helpers/sheets { Received, receive_anns_sheet, sample_sheet }
+import ./helpers/staff {
+  accept_lines, cut, garment_named, garments, seen_lines, send_lines_back, strike_as_seen,
+}
 import ./main { play }
 import ./people { invited }
-import ./review { open_review }
-import ./sample { sample_sheet }
-
-pub fn cut(ann: Received, name: Str, measures: [Measure]) {
-  numbers = seen_lines(ann, measures).value.filter_map(line => line.figure)
-  ann.designer.send(Server.cutting.record(ann.id, numbers, name))
-}
-
-pub fn garments(ann: Received) -> List<ShownGarment> {
-  ann.designer.send(Server.cutting.for_sheet(ann.id))
-}
+import ./review
 
 fn flagged(ann: Received) -> List<Text> {
   garments(ann).filter(it => not it.flags.is_empty()).map(it => it.name)
@@ -27,14 +21,6 @@ fn flagged(ann: Received) -> List<Text> {
 
 fn struck_out(ann: Received) -> List<Text> {
   garments(ann).filter(it => it.is_struck_out).map(it => it.name)
-}
-
-pub fn garment_named(ann: Received, name: Str) -> ShownGarment {
-  garments(ann).first_where(it => it.name == name) else panic("it has been cut")
-}
-
-pub fn strike_as_seen(ann: Received, garment: ShownGarment, stroke: Stroke) {
-  ann.designer.send(Server.cutting.strike(ann.id, garment.id, Seen.of(garment), stroke))
 }
 
 // Ann's waist is 30 inches, and her hips are 40.

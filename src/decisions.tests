@@ -3,27 +3,13 @@ import test_tabs { css }
 import server/scenarios { anonymous }
 import ../share/measures { Measure }
 import ./account { joined }
-import ./actors { own_line }
-import ./cast { Received, receive_anns_sheet }
+import ./cast
+import ./helpers/actor { own_line }
+import ./helpers/page { open_review }
+import ./helpers/sheets { receive_anns_sheet }
+import ./helpers/staff { accept_lines, seen_lines, send_lines_back }
 import ./main { play }
 import ./people { invited }
-import ./review { open_review }
-
-// These lines, as the designer would see them now.
-pub fn seen_lines(ann: Received, measures: [Measure]) -> Seen<List<Standing>> {
-  shown = ann.designer.send(Server.review.open(ann.id))
-  Seen.of(measures.map(measure => shown.lines[Int(measure)].standing))
-}
-
-pub fn accept_lines(ann: Received, measures: [Measure]) {
-  ann.designer.send(Server.decisions.accept(ann.id, seen_lines(ann, measures)))
-}
-
-pub fn send_lines_back(ann: Received, measures: [Measure]) {
-  ann.designer.send(
-    Server.decisions.send_back(ann.id, seen_lines(ann, measures), "Bend your elbow.")
-  )
-}
 
 test "the designer accepts the sound figures, and sends back only those she ticks"
     with scenarios, test_tabs {

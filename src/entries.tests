@@ -4,17 +4,18 @@ import server/scenarios { anonymous, stored_rows, wait }
 import ../share/lengths { Length, Unit, centimeters, inches }
 import ../share/measures { Measure }
 import ./account { sign_in_by_form, signed_in }
-import ./actors {
-  add_production, close_production, in_inches, on_line, own_line, send_corrections,
-  warns_of_lost_text,
+import ./actors
+import ./decisions
+import ./helpers/actor { in_inches, own_line, send_corrections }
+import ./helpers/page { on_line, open_review, warns_of_lost_text }
+import ./helpers/sheets {
+  Received, add_production, close_production, listed_sheet, receive_anns_sheet, sample_sheet,
+  sheet_named,
 }
-import ./cast { Received, receive_anns_sheet }
-import ./cast_list { listed_sheet }
-import ./decisions { accept_lines, seen_lines, send_lines_back }
+import ./helpers/staff { accept_lines, seen_lines, send_lines_back }
 import ./main { play }
 import ./productions
-import ./review { open_review }
-import ./sample { sample_sheet, sheet_named }
+import ./review
 import ./sheet { Status }
 
 fn form_with_name() -> BrowserTab {

@@ -4,14 +4,15 @@ import test_tabs { BrowserTab, css }
 import server/scenarios { anonymous, kill, start, wait }
 import ../share/lengths { Unit, centimeters, inches }
 import ../share/measures { Entry }
-import ./cast { Received, receive_anns_sheet }
-import ./cutting { cut, garment_named, garments, strike_as_seen }
-import ./decisions { accept_lines }
-import ./productions
-import ./main { play }
-import ./review { open_review }
-import ./sample { sample_sheet }
 import ./actors
+import ./cast
+import ./cutting
+import ./helpers/page { open_review }
+import ./helpers/sheets { Received, receive_anns_sheet, sample_sheet }
+import ./helpers/staff { accept_lines, cut, garment_named, garments, strike_as_seen }
+import ./main { play }
+import ./productions
+import ./review
 
 // ## Against a plain model of the cloth
 

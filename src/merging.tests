@@ -5,24 +5,25 @@ import server/scenarios { anonymous, checkpoint, kill, last_as_reply, set_peer, 
 import ../share/lengths { centimeters, inches }
 import ../share/measures { Entry }
 import ./account { joined }
-import ./actors {
-  Actor, add_production, in_inches, on_line, own_line, send_corrections, send_in,
-  warns_of_lost_text,
+import ./actors { Actor }
+import ./cast
+import ./cast_list
+import ./contact
+import ./cutting
+import ./decisions
+import ./helpers/actor { in_inches, own_line, send_corrections, send_in }
+import ./helpers/page { on_line, open_review, warns_of_lost_text }
+import ./helpers/sheets {
+  Received, add_production, beside, listed_sheet, sample_sheet, sheet_named,
 }
-import ./cast { Received }
-import ./cast_list { listed_sheet }
-import ./contact { edit_particulars }
-import ./cutting { cut, garments, strike_as_seen }
-import ./decisions { accept_lines, seen_lines, send_lines_back }
+import ./helpers/staff {
+  accept_lines, cut, edit_particulars, garments, merge_into, seen_lines, send_lines_back,
+  strike_as_seen,
+}
 import ./main { play, play_without_mail }
 import ./notes
 import ./people { invited }
-import ./review { open_review }
-import ./sample { sample_sheet, sheet_named }
-
-fn beside(sheet: Received, name: Str) -> Received {
-  sheet_named(sheet.designer, sheet.production_id, name)
-}
+import ./review
 
 // A minute later, a visitor sends the form of this sheet's production.
 fn sent_again(first: Received, actor: Actor, entries: List<Entry>) -> Received {
@@ -39,11 +40,6 @@ fn previewed(kept: Received, other: Received) -> Preview {
 
 fn merge_as_seen(kept: Received, other: Received, seen: Preview) {
   kept.designer.send(Server.merging.merge(kept.id, other.id, Seen.of(seen)))
-}
-
-pub fn merge_into(kept: Received, other: Received) {
-  merge_as_seen(kept, other, previewed(kept, other))
-  wait(1m)
 }
 
 fn rows(sheet: Received) -> List<cast.CastRow> {

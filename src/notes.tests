@@ -3,14 +3,15 @@ import server/scenarios { anonymous, checkpoint, wait }
 import server/two_worlds
 import ./access { try_pairs_of_ids }
 import ./account { mailed_code }
-import ./actors { in_inches }
-import ./cast { receive_anns_sheet }
+import ./actors
 import ./cutting
-import ./decisions { accept_lines }
+import ./helpers/actor { in_inches }
+import ./helpers/page { open_review }
+import ./helpers/sheets { receive_anns_sheet }
+import ./helpers/staff { accept_lines }
 import ./main { play }
 import ./people { invited }
 import ./reset
-import ./review { open_review }
 
 test "staff read each other's notes, and the actor's browser is never sent one"
     with scenarios, test_tabs {

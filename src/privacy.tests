@@ -3,11 +3,11 @@ import calls { Seen }
 import test_server { every_time }
 import test_tabs { BrowserTab, open_tab }
 import server/scenarios { wait }
-import ./actors { on_line, send_in }
-import ./cast { receive_anns_sheet }
 import ./contact
+import ./helpers/actor { send_in }
+import ./helpers/page { on_line }
+import ./helpers/sheets { receive_anns_sheet, sample_sheet }
 import ./main { play }
-import ./sample { sample_sheet }
 
 test "a link doesn't show what another actor left unsent in that tab" with scenarios, test_tabs {
   play(() => {

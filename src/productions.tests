@@ -1,7 +1,9 @@
 import test_tabs { css, open_tab }
 import server/scenarios { anonymous }
 import ./account { joined, signed_in }
-import ./actors { add_production, close_production, own_line, send_in }
+import ./actors
+import ./helpers/actor { own_line, send_in }
+import ./helpers/sheets { add_production, close_production }
 import ./main { play }
 import ./sample
 

@@ -2,25 +2,18 @@ import email
 import test_tabs { BrowserTab, css }
 import server/scenarios { anonymous, checkpoint, last_as_reply, set_peer, wait }
 import ./account { joined }
-import ./actors { add_production, send_corrections }
-import ./cast { Received }
-import ./cast_list { listed_sheet }
-import ./contact { edit_particulars, link_now }
-import ./decisions { send_lines_back }
+import ./cast_list
+import ./decisions
+import ./helpers/actor { send_corrections }
+import ./helpers/page { open_review }
+import ./helpers/sheets { Received, add_production, listed_sheet, sheet_named }
+import ./helpers/staff { edit_particulars, link_now, remind, seen_lines, send_lines_back }
 import ./main { play, play_without_mail }
-import ./review { open_review }
-import ./sample { sheet_named }
 
 fn open_reminders(sheet: Received) -> BrowserTab {
   tab = sheet.designer.open_tab("/wardrobe/productions/{sheet.production_id}")
   tab.click("Send reminders")
   tab
-}
-
-pub fn remind(sheet: Received) {
-  seen = Seen.of(sheet.designer.send(Server.reminders.preview(sheet.production_id)))
-  sheet.designer.send(Server.reminders.send(sheet.production_id, seen))
-  wait(1m)
 }
 
 test "each actor who owes something is mailed just their own link, once, even if the reply is lost"
@@ -122,7 +115,7 @@ test "a retake that's undone before its mail goes neither makes a reminder nor c
     set_peer("smtp", :down)
     if is_reminded { remind(ana) }
     send_lines_back(ana, [:waist])
-    ana.designer.send(Server.decisions.undo(ana.id, decisions.seen_lines(ana, [:waist])))
+    ana.designer.send(Server.decisions.undo(ana.id, seen_lines(ana, [:waist])))
     wait(1m)
     since = checkpoint()
     set_peer("smtp", :ok)

@@ -3,18 +3,22 @@ import test_tabs { BrowserTab, css, open_tab }
 import server/scenarios { anonymous, checkpoint, kill, start, wait }
 import ../share/lengths { centimeters, inches }
 import ./account { joined }
-import ./actors { in_inches, on_line, own_line, send_corrections, warns_of_lost_text }
-import ./cast { Received, receive_anns_sheet }
+import ./actors
+import ./cast
 import ./contact
-import ./cutting { cut, garment_named, strike_as_seen }
-import ./decisions { accept_lines, seen_lines, send_lines_back }
+import ./cutting
+import ./decisions
+import ./garment
+import ./helpers/actor { in_inches, own_line, send_corrections }
+import ./helpers/page { on_line, open_review, warns_of_lost_text }
+import ./helpers/sheets { Received, listed_cy, receive_anns_sheet, sample_sheet, sheet_named }
+import ./helpers/staff {
+  accept_lines, cut, garment_named, seen_lines, send_lines_back, strike_as_seen,
+}
 import ./main { play }
 import ./merging
 import ./people { invited }
-import ./sample { sample_sheet, sheet_named }
-import ./review { open_review }
-import ./garment
-import ./cast_list
+import ./review
 
 fn newest(sheet: Received, measure: Measure) -> Int {
   seen_lines(sheet, [measure]).value[0].figure else panic("the line isn't blank")
@@ -184,12 +188,6 @@ test "a removed figure can't be accepted or cut from" with scenarios {
 }
 
 // ## What follows a removal
-
-fn listed_cy() -> Received {
-  priya = sample_sheet("Priya Raman")
-  _ = priya.designer.send(Server.cast_list.paste(priya.production_id, "Cy Dunn, cy@example.com"))
-  sheet_named(priya.designer, priya.production_id, "Cy Dunn")
-}
 
 test "a sheet that's left with no figure is listed just as it was before it had one"
     with scenarios {

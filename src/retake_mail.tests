@@ -1,16 +1,13 @@
 import calls { Seen }
 import test_tabs { css }
 import server/scenarios { PeerResponse, checkpoint, kill, last_as_reply, set_peer, start, wait }
-import ./actors { send_corrections }
-import ./cast { Received, receive_anns_sheet }
-import ./contact { listed_cy }
-import ./decisions { send_lines_back }
-import ./main { play, play_without_mail }
-import ./merging { merge_into }
-import ./reminders { remind }
-import ./review { open_review }
-import ./sample { sheet_named }
 import ./cast_list
+import ./contact
+import ./helpers/actor { send_corrections }
+import ./helpers/page { open_review }
+import ./helpers/sheets { Received, listed_cy, receive_anns_sheet, sheet_named }
+import ./helpers/staff { merge_into, remind, send_lines_back }
+import ./main { play, play_without_mail }
 
 test "an actor is mailed once, with their link and just the lines to retake" with scenarios {
   play(() => {

@@ -1,14 +1,12 @@
-import test_tabs { BrowserTab, css, open_tab }
+import test_tabs { css, open_tab }
 import server/scenarios { anonymous }
 import ./account { joined }
-import ./actors { on_line, send_corrections }
-import ./cast { Received, receive_anns_sheet }
+import ./cast
+import ./helpers/actor { send_corrections }
+import ./helpers/page { on_line, open_review }
+import ./helpers/sheets { receive_anns_sheet }
 import ./main { play }
 import ./people { invited }
-
-pub fn open_review(ann: Received) -> BrowserTab {
-  ann.designer.open_tab("/wardrobe/sheets/{ann.id}")
-}
 
 test "the designer sees a slipped tape circled, on the lines and on the figure, and is told why"
     with scenarios, test_tabs {

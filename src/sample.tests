@@ -1,23 +1,8 @@
 import test_tabs { css }
-import server/scenarios { TestClient }
+import server/scenarios
 import ./account { signed_in }
-import ./cast { Received }
-import ./contact
 import ./main { play }
 import ./people { invited }
-
-// Loads the sample, and finds one actor's sheet in it.
-pub fn sample_sheet(name: Str) -> Received {
-  designer = signed_in("admin")
-  sheet_named(designer, designer.send(Server.sample.load()), name)
-}
-
-// The newest sheet that has this name.
-pub fn sheet_named(designer: TestClient, production_id: Str, name: Str) -> Received {
-  rows = designer.send(Server.cast.list(production_id)).rows
-  id = rows.last_where(row => row.name == name)?.id else panic("they're in the production")
-  Received { designer, production_id, id, link: designer.send(Server.contact.details(id)).link }
-}
 
 test "an admin loads the sample, which has a sheet at each stage" with scenarios, test_tabs {
   play(() => {
