@@ -2,6 +2,7 @@ import calls { Seen }
 import server/access_test { Customer }
 import server/scenarios { TestClient, anonymous }
 import server/two_worlds
+import ../share/lengths { inches }
 import ./account { joined, signed_in }
 import ./actors
 import ./cast
@@ -10,7 +11,8 @@ import ./contact
 import ./cutting
 import ./decisions
 import ./helpers/actor { actor_named, in_inches }
-import ./helpers/sheets { add_production }
+import ./helpers/sheets { add_production, sheet_named }
+import ./helpers/staff { enter }
 import ./main { play }
 import ./merging
 import ./people { invited }
@@ -163,8 +165,9 @@ fn set_up_users(name: Str) -> Customer {
   )
   user.send(Server.actors.add_figures(link, in_inches([(:hips, "40")])))
   _ = user.send(Server.actors.own_sheet(link))
-  sheet_id = copy admin.send(Server.cast.list(production_id)).rows[0].id
-  admin.send(Server.review.add_figures(sheet_id, in_inches([(:head, "22"), (:neck, "14")])))
+  sheet = sheet_named(admin, production_id, name)
+  enter(sheet, :head, inches("22"))
+  enter(sheet, :neck, inches("14"))
 
   // These replace a link, so they get a sheet of their own.
   _ = admin.send(Server.cast_list.paste(production_id, "Understudy"))

@@ -1,6 +1,7 @@
 import tasks
 import test_tabs { css, open_tab }
 import server/scenarios { TestClient, anonymous, checkpoint, kill, start, wait }
+import ../share/lengths { inches }
 import ../share/measures { Measure }
 import ./account { joined, signed_in }
 import ./actors { Actor }
@@ -8,10 +9,10 @@ import ./cast
 import ./helpers/actor { in_inches, own_line, send_corrections, send_in }
 import ./helpers/page { on_line, open_review, warns_of_lost_text }
 import ./helpers/sheets {
-  Received, add_production, close_production, four_lines, listed_sheet, names_and_emails,
+  Received, add_production, beside, close_production, four_lines, listed_sheet, names_and_emails,
   sample_sheet, sheet_named,
 }
-import ./helpers/staff { edit_particulars, send_lines_back }
+import ./helpers/staff { edit_particulars, enter, send_lines_back }
 import ./main { play }
 import ./review
 
@@ -344,7 +345,7 @@ test "remarks are refused whole with no figure, over 500 characters, or in place
     with scenarios {
   play(() => {
     ed = listed_sheet("Ed Fox", pasted: names_and_emails)
-    marcus = sheet_named(ed.designer, ed.production_id, "Marcus Bell")
+    marcus = beside(ed, "Marcus Bell")
     before = [ed.id, marcus.id].map(id => ed.designer.send(Server.review.open(id)))
     expect send_remarks(ed, [], "No wool") fails e
       and e.message == "Enter at least one measurement."
@@ -433,7 +434,7 @@ test "remarks that are being typed outlast a figure that staff enter" with scena
     tab = open_tab("/sheet#{di.link}", browser: "phone")
     tab.type("Chest", "36")
     tab.type(remarks_box, "No wool")
-    di.designer.send(Server.review.add_figures(di.id, in_inches([(:height, "66")])))
+    enter(di, :height, inches("66"))
     wait(3s)
     meanwhile = each(Meanwhile.all)
     match meanwhile {
@@ -491,7 +492,7 @@ test "unsent remarks are shown by their own link, even once it's replaced, and b
     with scenarios, test_tabs {
   play(() => {
     ed = listed_sheet("Ed Fox", pasted: names_and_emails)
-    flo = sheet_named(ed.designer, ed.production_id, "Flo King")
+    flo = beside(ed, "Flo King")
     (own, form) = ("/sheet#{ed.link}", "/measure/{ed.production_id}")
     tab = open_tab(own, browser: "phone")
     tab.type(remarks_box, "No wool")

@@ -1,21 +1,20 @@
 import test_tabs { BrowserTab, css }
 import server/scenarios { TestClient, anonymous, checkpoint, last_as_reply, wait }
+import ../share/lengths { inches }
 import ./account { joined }
 import ./cast
-import ./decisions
-import ./helpers/actor { in_inches, own_line, send_corrections }
+import ./helpers/actor { own_line, send_corrections }
 import ./helpers/page { open_review }
 import ./helpers/sheets {
-  Received, listed_cy, listed_sheet, receive_anns_sheet, sample_sheet, sheet_named,
+  Received, beside, listed_cy, listed_sheet, receive_anns_sheet, sample_sheet,
 }
 import ./helpers/staff {
-  cut, edit_particulars, garment_named, garments, link_now, seen_lines, send_lines_back,
-  strike_as_seen,
+  cut, edit_particulars, enter, garment_named, garments, link_now, replace_link, send_lines_back,
+  strike_as_seen, undo,
 }
 import ./main { play, play_without_mail }
 import ./notes
 import ./people { invited }
-import ./review
 
 test "a replaced link stops working, and the new one opens the same sheet"
     with scenarios, test_tabs {
@@ -51,11 +50,11 @@ test "an actor who owes a retake is mailed their new link" with scenarios {
     ann = receive_anns_sheet()
     send_lines_back(ann, [:whole_arm])
     wait(1m)
-    (since, asking) = (checkpoint(), Server.contact.details(ann.id))
-    ann.designer.send(Server.contact.replace_link(ann.id, Seen.of(ann.designer.send(asking))))
+    since = checkpoint()
+    replace_link(ann)
     wait(1m)
     mail = last_as_reply(since.outgoing_calls("MAIL ann@example.com"))
-    expect mail.contains(ann.designer.send(asking).link) and not mail.contains(ann.link)
+    expect mail.contains(link_now(ann)) and not mail.contains(ann.link)
   })
 }
 
@@ -116,7 +115,7 @@ test "whatever is added while Delete is on its way stops it, until that has been
     tab.click("Delete it")
     match each(Addition.all) {
       :correction => send_corrections(ann.link, [(:waist, "30")])
-      :fitting => ann.designer.send(Server.review.add_figures(ann.id, in_inches([(:neck, "14")])))
+      :fitting => enter(ann, :neck, inches("14"))
       :note => ann.designer.send(Server.notes.add(ann.id, "No"))
       :note_in_place_of_another => {
         first = copy ann.designer.send(Server.notes.list(ann.id))[0]
@@ -322,7 +321,7 @@ test "\"Replace link\" promises a mail only to an actor who has an email and owe
     expect since.outgoing_calls("MAIL").size == 2
     expect last_as_reply(since.outgoing_calls("MAIL cy@example.com")).contains(link_now(cy))
 
-    toms_tab = open_review(sheet_named(cy.designer, cy.production_id, "Tom Okafor"))
+    toms_tab = open_review(beside(cy, "Tom Okafor"))
     toms_tab.click("Replace link")
     expect toms_tab.has_text(css("dialog.confirm"), no_mail)
   })
@@ -346,7 +345,7 @@ fn ask_for_new_link(tab: BrowserTab, renewal: Renewal) -> Str {
 // Another member of staff sends the waist back, or takes that back.
 fn toggle_retake(sheet: Received) {
   if own_line(link_now(sheet), :waist).status is :sent_back {
-    sheet.designer.send(Server.decisions.undo(sheet.id, seen_lines(sheet, [:waist])))
+    undo(sheet, :waist)
   } else {
     send_lines_back(sheet, [:waist])
   }

@@ -9,7 +9,7 @@ import ./helpers/actor { in_inches, send_corrections, send_in }
 import ./helpers/page { open_review }
 import ./helpers/sheets { Received, receive_anns_sheet, sample_sheet }
 import ./helpers/staff {
-  accept_lines, cut, garment_named, garments, seen_lines, send_lines_back, strike_as_seen,
+  accept_lines, cut, enter, garment_named, garments, seen_lines, send_lines_back, strike_as_seen,
 }
 import ./main { play }
 import ./people { invited }
@@ -45,7 +45,7 @@ test "a correction keeps both figures and flags just the garments that it affect
     if each(true, false) {
       send_corrections(ann.link, [(:waist, "32")])
     } else {
-      ann.designer.send(Server.review.add_figures(ann.id, in_inches([(:waist, "32")])))
+      enter(ann, :waist, inches("32"))
     }
 
     accept_lines(ann, [:waist])
@@ -334,7 +334,7 @@ test "a garment that's put back is flagged by what came in meanwhile, and its ca
   play(() => {
     (priya, (cutter, _)) = (sample_sheet("Priya Raman"), invited("cutter", :staff))
     strike_as_seen(priya, garment_named(priya, "Doublet"), :struck_out)
-    priya.designer.send(Server.review.add_figures(priya.id, in_inches([(:waist, "30")])))
+    enter(priya, :waist, inches("30"))
     wait(24h)
     tab = cutter.open_tab("/wardrobe/sheets/{priya.id}")
     tab.click("Put back Doublet")
@@ -458,7 +458,7 @@ test "Recut asks about a circled figure, canceling saves nothing, and Left as cu
     with scenarios, test_tabs {
   play(() => {
     priya = sample_sheet("Priya Raman")
-    priya.designer.send(Server.review.add_figures(priya.id, in_inches([(:waist, "3")])))
+    enter(priya, :waist, inches("3"))
     (tab, before) = (open_review(priya), garments(priya))
     tab.click("Recut: Doublet")
     expect tab.is_visible("Doublet: recut to a figure that isn't accepted?")

@@ -6,13 +6,13 @@ import ../share/measures { Measure }
 import ./account { sign_in_by_form, signed_in }
 import ./actors
 import ./decisions
-import ./helpers/actor { in_inches, own_line, send_corrections }
+import ./helpers/actor { own_line, send_corrections }
 import ./helpers/page { on_line, open_review, warns_of_lost_text }
 import ./helpers/sheets {
   Received, add_production, close_production, listed_sheet, receive_anns_sheet, sample_sheet,
   sheet_named,
 }
-import ./helpers/staff { accept_lines, seen_lines, send_lines_back }
+import ./helpers/staff { accept_lines, enter, seen_lines, send_lines_back }
 import ./main { play }
 import ./productions
 import ./review
@@ -228,9 +228,9 @@ test "whatever staff do to a sheet, a figure that's being typed stays, and isn't
     measure = each(Measure.waist, :height)
     news = each("40 in", "Once more.")
     if news == "40 in" {
-      ana.designer.send(Server.review.add_figures(ana.id, in_inches([(measure, "40")])))
+      enter(ana, measure, inches("40"))
     } else {
-      ana.designer.send(Server.decisions.send_back(ana.id, seen_lines(ana, [measure]), news))
+      send_lines_back(ana, [measure], message: news)
     }
 
     wait(5m)
@@ -244,7 +244,7 @@ test "an actor can tell which line each message is about" with scenarios, test_t
   play(() => {
     ann = receive_anns_sheet()
     for (measure, message) in [(Measure.waist, "Pull it tighter."), (:neck, "Leave it looser.")] {
-      ann.designer.send(Server.decisions.send_back(ann.id, seen_lines(ann, [measure]), message))
+      send_lines_back(ann, [measure], message: message)
     }
 
     expect open_tab("/sheet#{ann.link}").texts(css(".message"))
@@ -262,9 +262,7 @@ test "a line is named by the message that it was sent back with, and by no other
       (:neck, each("", "Tighter.", "Looser.")),
       (:rise, each("", "Tighter.", "Looser.")),
     ]
-    for (measure, message) in sent {
-      ann.designer.send(Server.decisions.send_back(ann.id, seen_lines(ann, [measure]), message))
-    }
+    for (measure, message) in sent { send_lines_back(ann, [measure], message: message) }
 
     shown = open_tab("/sheet#{ann.link}").texts(css(".message"))
     for (measure, message) in sent {

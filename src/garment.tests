@@ -9,10 +9,9 @@ import ./cast
 import ./cutting
 import ./helpers/page { open_review }
 import ./helpers/sheets { Received, receive_anns_sheet, sample_sheet }
-import ./helpers/staff { accept_lines, cut, garment_named, garments, strike_as_seen }
+import ./helpers/staff { accept_lines, cut, enter, garment_named, garments, strike_as_seen }
 import ./main { play }
 import ./productions
-import ./review
 
 // ## Against a plain model of the cloth
 
@@ -96,7 +95,7 @@ test "every list and count of flags follows the cloth, whatever is measured and 
       }
 
       entry = round.entry()
-      ann.designer.send(Server.review.add_figures(ann.id, [entry]))
+      enter(ann, entry.measure, entry.length)
       for edit seams in model {
         for edit seam in seams {
           if seam.measure == entry.measure { seam.actor = entry.length }
@@ -131,7 +130,7 @@ fn leave_doublet_and_alter_breeches() -> (Received, BrowserTab) {
   (priya, tab)
 }
 
-fn enter(tab: BrowserTab, label: Str, typed: Str) {
+fn enter_on_page(tab: BrowserTab, label: Str, typed: Str) {
   tab.click("Enter {label}")
   tab.type(label, typed)
   tab.click("Add the figure")
@@ -144,7 +143,7 @@ test "a garment that was left as cut isn't flagged by the length that it was cut
     with scenarios, test_tabs {
   play(() => {
     (_, tab) = leave_doublet_and_alter_breeches()
-    enter(tab, "Waist", "27½")
+    enter_on_page(tab, "Waist", "27½")
     expect flags_on(tab) == ["Breeches", "Waist has gone from 29 in to 27½ in."]
     expect tab.is_visible("Cut from a figure that has since been corrected: Breeches")
     tab.visit("/wardrobe")
@@ -160,7 +159,7 @@ test "a flag starts from the length that the garment was made to, even after a r
     with scenarios, test_tabs {
   play(() => {
     (_, tab) = leave_doublet_and_alter_breeches()
-    enter(tab, "Waist", "30")
+    enter_on_page(tab, "Waist", "30")
     if each(false, true) {
       kill()
       start([])
@@ -197,9 +196,9 @@ test "a garment that's left as cut twice is only left for the second length"
     with scenarios, test_tabs {
   play(() => {
     (_, tab) = leave_doublet_and_alter_breeches()
-    enter(tab, "Waist", "30")
+    enter_on_page(tab, "Waist", "30")
     tab.click("Left as cut: Doublet")
-    enter(tab, "Waist", "29")
+    enter_on_page(tab, "Waist", "29")
     expect flags_on(tab) == ["Doublet", "Waist has gone from 27½ in to 29 in."]
   })
 }
@@ -208,15 +207,15 @@ test "an altered garment that's then left as cut keeps its altered length, and i
     with scenarios, test_tabs {
   play(() => {
     (_, tab) = leave_doublet_and_alter_breeches()
-    enter(tab, "Waist", "30")
+    enter_on_page(tab, "Waist", "30")
     tab.click("Left as cut: Breeches")
-    enter(tab, "Waist", "31")
+    enter_on_page(tab, "Waist", "31")
     expect flags_on(tab) == [
       "Doublet", "Waist has gone from 27½ in to 31 in.",
       "Breeches", "Waist has gone from 29 in to 31 in.",
     ]
 
-    enter(tab, "Waist", "29")
+    enter_on_page(tab, "Waist", "29")
     expect flags_on(tab).is_empty()
     expect tab.texts(css(".garment:nth-child(2) .cut-from dd")) == ["27½ in", "37 in", "10½ in"]
     expect tab.texts(css(".garment:nth-child(2) .settlement")) == [
@@ -230,11 +229,11 @@ test "altering a garment for one measurement leaves another as it was cut"
     with scenarios, test_tabs {
   play(() => {
     (_, tab) = leave_doublet_and_alter_breeches()
-    enter(tab, "Chest", "35")
+    enter_on_page(tab, "Chest", "35")
     expect flags_on(tab) == ["Doublet", "Chest has gone from 34 in to 35 in."]
     tab.click("Altered: Doublet")
     tab.click("Record it anyway")
-    enter(tab, "Waist", "30")
+    enter_on_page(tab, "Waist", "30")
     expect flags_on(tab) == [
       "Doublet", "Waist has gone from 27½ in to 30 in.",
       "Breeches", "Waist has gone from 29 in to 30 in.",

@@ -17,8 +17,8 @@ import ./helpers/sheets {
   Received, add_production, beside, listed_sheet, sample_sheet, sheet_named,
 }
 import ./helpers/staff {
-  accept_lines, cut, edit_particulars, garments, merge_into, seen_lines, send_lines_back,
-  strike_as_seen,
+  accept_lines, cut, edit_particulars, enter, garments, merge_into, replace_link, seen_lines,
+  send_lines_back, strike_as_seen,
 }
 import ./main { play, play_without_mail }
 import ./notes
@@ -103,7 +103,7 @@ test "a merge brings every figure, with who took it and when, however many a lin
     gus = sample_sheet("Gus Lindqvist")
     again = sent_again(gus, just_named("Gus"), in_inches([(:waist, "31")]))
     for i in 32..=39 { send_corrections(again.link, [(:waist, "{i}")]) }
-    gus.designer.send(Server.review.add_figures(again.id, in_inches([(:waist, "40")])))
+    enter(again, :waist, inches("40"))
     last_figure_at = rows(gus).last()?.last_figure_at
     merge_into(gus, again)
     merge_into(gus, beside(gus, "June Park"))
@@ -206,10 +206,7 @@ fn make_change(sheet: Received, change: Change) {
     :name => edit_particulars(sheet, it => { it.name = "Al" })
     :part => edit_particulars(sheet, it => { it.part = "Curio" })
     :email => edit_particulars(sheet, it => { it.email = Email.read("al@example.com") })
-    :link => {
-      seen = Seen.of(sheet.designer.send(Server.contact.details(sheet.id)))
-      sheet.designer.send(Server.contact.replace_link(sheet.id, seen))
-    }
+    :link => replace_link(sheet)
     :note => sheet.designer.send(Server.notes.add(sheet.id, "These are two people"))
     :cut => cut(sheet, "Hat", [:head])
   }
@@ -296,7 +293,7 @@ fn priyas_two_sheets() -> (Received, Received) {
   wait(1m)
   accept_lines(again, [:chest])
   wait(1m)
-  priya.designer.send(Server.review.add_figures(priya.id, in_inches([(:waist, "28")])))
+  enter(priya, :waist, inches("28"))
   wait(1m)
   accept_lines(priya, [:waist])
   (priya, again)

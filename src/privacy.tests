@@ -1,12 +1,11 @@
 // What a link shows in a browser that someone else has used. The proofs stop at the server.
-import calls { Seen }
 import test_server { every_time }
 import test_tabs { BrowserTab, open_tab }
 import server/scenarios { wait }
-import ./contact
 import ./helpers/actor { send_in }
 import ./helpers/page { on_line }
 import ./helpers/sheets { receive_anns_sheet, sample_sheet }
+import ./helpers/staff { replace_link }
 import ./main { play }
 
 test "a link doesn't show what another actor left unsent in that tab" with scenarios, test_tabs {
@@ -37,8 +36,7 @@ test "an unsent figure is shown by the link that it was typed under, and at no o
     tab.type("Waist", "31.77")
     wait(3s)
     if each(false, true) {
-      seen = Seen.of(ann.designer.send(Server.contact.details(ann.id)))
-      ann.designer.send(Server.contact.replace_link(ann.id, seen))
+      replace_link(ann)
       tab.click("Send to the wardrobe")
     }
 

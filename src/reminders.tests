@@ -3,11 +3,10 @@ import test_tabs { BrowserTab, css }
 import server/scenarios { anonymous, checkpoint, last_as_reply, set_peer, wait }
 import ./account { joined }
 import ./cast_list
-import ./decisions
 import ./helpers/actor { send_corrections }
 import ./helpers/page { open_review }
 import ./helpers/sheets { Received, add_production, listed_sheet, sheet_named }
-import ./helpers/staff { edit_particulars, link_now, remind, seen_lines, send_lines_back }
+import ./helpers/staff { edit_particulars, link_now, remind, send_lines_back, undo }
 import ./main { play, play_without_mail }
 
 fn open_reminders(sheet: Received) -> BrowserTab {
@@ -115,7 +114,7 @@ test "a retake that's undone before its mail goes neither makes a reminder nor c
     set_peer("smtp", :down)
     if is_reminded { remind(ana) }
     send_lines_back(ana, [:waist])
-    ana.designer.send(Server.decisions.undo(ana.id, seen_lines(ana, [:waist])))
+    undo(ana, :waist)
     wait(1m)
     since = checkpoint()
     set_peer("smtp", :ok)

@@ -11,9 +11,9 @@ import ./decisions
 import ./garment
 import ./helpers/actor { in_inches, own_line, send_corrections }
 import ./helpers/page { on_line, open_review, warns_of_lost_text }
-import ./helpers/sheets { Received, listed_cy, receive_anns_sheet, sample_sheet, sheet_named }
+import ./helpers/sheets { Received, beside, listed_cy, receive_anns_sheet, sample_sheet }
 import ./helpers/staff {
-  accept_lines, cut, garment_named, seen_lines, send_lines_back, strike_as_seen,
+  accept_lines, cut, enter, garment_named, seen_lines, send_lines_back, strike_as_seen, undo,
 }
 import ./main { play }
 import ./merging
@@ -32,15 +32,7 @@ fn go_ahead(sheet: Received, asked: Removal) {
   sheet.designer.send(Server.removal.remove(sheet.id, Seen.of(asked)))
 }
 
-pub fn remove_newest_on(sheet: Received, measure: Measure) { go_ahead(sheet, ask(sheet, measure)) }
-
-fn enter(sheet: Received, measure: Measure, length: Length) {
-  sheet.designer.send(Server.review.add_figures(sheet.id, [measures.Entry { measure, length }]))
-}
-
-fn undo(sheet: Received, measure: Measure) {
-  sheet.designer.send(Server.decisions.undo(sheet.id, seen_lines(sheet, [measure])))
-}
+fn remove_newest_on(sheet: Received, measure: Measure) { go_ahead(sheet, ask(sheet, measure)) }
 
 // What the actor's link has for a line.
 fn reading(sheet: Received, measure: Measure) -> Text {
@@ -216,8 +208,7 @@ test "a removal and a new figure don't cancel out, for whoever is deleting or me
     with scenarios {
   play(() => {
     marcus = sample_sheet("Marcus Bell")
-    (designer, gus) =
-      (marcus.designer, sheet_named(marcus.designer, marcus.production_id, "Gus Lindqvist"))
+    (designer, gus) = (marcus.designer, beside(marcus, "Gus Lindqvist"))
     details = Seen.of(designer.send(Server.contact.details(gus.id)))
     previewed = Seen.of(designer.send(Server.merging.preview(marcus.id, gus.id)))
     same = own_line(gus.link, :neck).length else panic("he sent it")
@@ -349,7 +340,7 @@ test "Remove goes back a figure at a time, and isn't offered for an accepted one
     wait(3s)
     expect shown(tab, :hips)[0].starts_with("Sent back") and not tab.is_visible("Remove Hips")
 
-    june = open_review(sheet_named(helene.designer, helene.production_id, "June Park"))
+    june = open_review(beside(helene, "June Park"))
     expect shown(june, :chest_back) == ["blank"] and not june.is_visible("Remove Chest back")
   })
 }

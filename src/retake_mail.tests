@@ -1,12 +1,11 @@
-import calls { Seen }
 import test_tabs { css }
 import server/scenarios { PeerResponse, checkpoint, kill, last_as_reply, set_peer, start, wait }
 import ./cast_list
 import ./contact
 import ./helpers/actor { send_corrections }
 import ./helpers/page { open_review }
-import ./helpers/sheets { Received, listed_cy, receive_anns_sheet, sheet_named }
-import ./helpers/staff { merge_into, remind, send_lines_back }
+import ./helpers/sheets { Received, beside, listed_cy, receive_anns_sheet }
+import ./helpers/staff { merge_into, remind, replace_link, send_lines_back }
 import ./main { play, play_without_mail }
 
 test "an actor is mailed once, with their link and just the lines to retake" with scenarios {
@@ -64,8 +63,7 @@ test "whatever the relay does, a sheet has a warning until its mail is confirmed
     send_lines_back(second, [:whole_arm])
     expect later_warnings([first, second]) == [false, true]
 
-    asking = Server.contact.details(first.id)
-    first.designer.send(Server.contact.replace_link(first.id, Seen.of(first.designer.send(asking))))
+    replace_link(first)
     expect later_warnings([first, second]) == [true, true]
 
     // Only a mail that was refused outright isn't tried again.
@@ -144,7 +142,7 @@ fn cause_mail(sheet: Received, occasion: Occasion) {
     :merge => {
       // The other sheet is blank, so that the merge answers nothing that's owed.
       _ = sheet.designer.send(Server.cast_list.paste(sheet.production_id, "C. Dunn"))
-      merge_into(sheet, sheet_named(sheet.designer, sheet.production_id, "C. Dunn"))
+      merge_into(sheet, beside(sheet, "C. Dunn"))
     }
   }
 }

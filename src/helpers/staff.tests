@@ -2,7 +2,9 @@
 // she would see just then.
 import calls { Edit, Seen }
 import server/scenarios { wait }
-import ../../share/measures { Measure }
+import ../../share/lengths { Length }
+import ../../share/measures { Entry, Measure }
+import ../sheet { Remark }
 import ../contact { Particulars }
 import ../cutting { ShownGarment }
 import ../decisions
@@ -14,45 +16,57 @@ import ./sheets { Received }
 
 // ## Figures
 
+// Enters a figure that she took herself.
+pub fn enter(sheet: Received, measure: Measure, length: Length) {
+  sheet.designer.send(Server.review.add_figures(sheet.id, [Entry { measure, length }]))
+}
+
 // These lines, as the designer would see them now.
-pub fn seen_lines(ann: Received, measures: [Measure]) -> Seen<List<Standing>> {
-  shown = ann.designer.send(Server.review.open(ann.id))
+pub fn seen_lines(sheet: Received, measures: [Measure]) -> Seen<List<Standing>> {
+  shown = sheet.designer.send(Server.review.open(sheet.id))
   Seen.of(measures.map(measure => shown.lines[Int(measure)].standing))
 }
 
-pub fn accept_lines(ann: Received, measures: [Measure]) {
-  ann.designer.send(Server.decisions.accept(ann.id, seen_lines(ann, measures)))
+pub fn accept_lines(sheet: Received, measures: [Measure]) {
+  sheet.designer.send(Server.decisions.accept(sheet.id, seen_lines(sheet, measures)))
 }
 
-pub fn send_lines_back(ann: Received, measures: [Measure]) {
-  ann.designer.send(
-    Server.decisions.send_back(ann.id, seen_lines(ann, measures), "Bend your elbow.")
-  )
+pub fn send_lines_back(sheet: Received, measures: [Measure], message: Remark = "Bend your elbow.") {
+  sheet.designer.send(Server.decisions.send_back(sheet.id, seen_lines(sheet, measures), message))
+}
+
+pub fn undo(sheet: Received, measure: Measure) {
+  sheet.designer.send(Server.decisions.undo(sheet.id, seen_lines(sheet, [measure])))
 }
 
 // ## Garments
 
-pub fn cut(ann: Received, name: Str, measures: [Measure]) {
-  numbers = seen_lines(ann, measures).value.filter_map(line => line.figure)
-  ann.designer.send(Server.cutting.record(ann.id, numbers, name))
+pub fn cut(sheet: Received, name: Str, measures: [Measure]) {
+  numbers = seen_lines(sheet, measures).value.filter_map(line => line.figure)
+  sheet.designer.send(Server.cutting.record(sheet.id, numbers, name))
 }
 
-pub fn garments(ann: Received) -> List<ShownGarment> {
-  ann.designer.send(Server.cutting.for_sheet(ann.id))
+pub fn garments(sheet: Received) -> List<ShownGarment> {
+  sheet.designer.send(Server.cutting.for_sheet(sheet.id))
 }
 
-pub fn garment_named(ann: Received, name: Str) -> ShownGarment {
-  garments(ann).first_where(it => it.name == name) else panic("it has been cut")
+pub fn garment_named(sheet: Received, name: Str) -> ShownGarment {
+  garments(sheet).first_where(it => it.name == name) else panic("it has been cut")
 }
 
-pub fn strike_as_seen(ann: Received, garment: ShownGarment, stroke: Stroke) {
-  ann.designer.send(Server.cutting.strike(ann.id, garment.id, Seen.of(garment), stroke))
+pub fn strike_as_seen(sheet: Received, garment: ShownGarment, stroke: Stroke) {
+  sheet.designer.send(Server.cutting.strike(sheet.id, garment.id, Seen.of(garment), stroke))
 }
 
 // ## The sheet and its link
 
 pub fn link_now(sheet: Received) -> Text {
   sheet.designer.send(Server.contact.details(sheet.id)).link
+}
+
+pub fn replace_link(sheet: Received) {
+  seen = Seen.of(sheet.designer.send(Server.contact.details(sheet.id)))
+  sheet.designer.send(Server.contact.replace_link(sheet.id, seen))
 }
 
 pub fn edit_particulars(sheet: Received, make_edit: fn(edit Particulars)) {
