@@ -4,7 +4,7 @@ import server/scenarios { anonymous }
 import ../share/measures { Measure }
 import ./account { joined }
 import ./cast
-import ./helpers/actor { own_line }
+import ./helpers/actor { own_line, send_corrections }
 import ./helpers/page { open_review }
 import ./helpers/sheets { receive_anns_sheet }
 import ./helpers/staff { accept_lines, seen_lines, send_lines_back }
@@ -88,5 +88,17 @@ test "a blank can't be accepted, and nobody but staff decides anything" with sce
     }
 
     expect own_line(ann.link, :waist).status is :unchecked
+  })
+}
+
+test "a figure isn't accepted if it has been corrected, or put in doubt, since it was seen"
+    with scenarios {
+  play(() => {
+    ann = receive_anns_sheet()
+    send_corrections(ann.link, [(:whole_arm, "23")])
+    seen = seen_lines(ann, [:whole_arm])
+    send_corrections(ann.link, [each((Measure.whole_arm, "23.5"), (:elbow_to_wrist, "12"))])
+    expect ann.designer.send(Server.decisions.accept(ann.id, seen)) fails e
+      and e.code == "changed_elsewhere"
   })
 }
