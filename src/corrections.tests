@@ -1,11 +1,12 @@
 // Answering retakes, filling in blanks and correcting figures, on the page that a link opens.
 import test_tabs { css, open_tab }
-import server/scenarios { wait }
+import server/scenarios { checkpoint, wait }
 import ../share/lengths { Unit, centimeters, inches }
 import ../share/measures { Measure }
 import ./helpers/actor { own_line, send_corrections }
+import ./helpers/inbox { lines_of }
 import ./helpers/page { on_line, open_review, warns_of_lost_text }
-import ./helpers/sheets { listed_sheet, receive_anns_sheet }
+import ./helpers/sheets { listed_cy, listed_sheet, receive_anns_sheet }
 import ./helpers/staff { accept_lines, enter, send_lines_back }
 import ./main { play }
 
@@ -144,5 +145,33 @@ test "an actor's link sends each figure in the unit it was typed in, whichever i
     }
 
     expect own_line(ann.link, :hips).length?.written() == "60 {showing.symbol}"
+  })
+}
+
+test "a listed actor whose blank waist is sent back is mailed, and answers with every line open"
+    with scenarios, test_tabs {
+  play(() => {
+    (since, cy) = (checkpoint(), listed_cy())
+    send_lines_back(cy, [:waist], message: "")
+    wait(1m)
+    expect since.outgoing_calls("MAIL").map(it => lines_of(it.body)) == [
+      [
+        "The wardrobe doesn't have your measurements for Twelfth Night (sample) yet.",
+        "The wardrobe would like you to take these again:",
+        "- Waist",
+        "Answer by your private link:",
+        "https://app.example/sheet#{cy.link}",
+      ],
+    ]
+
+    tab = open_tab("/sheet#{cy.link}", browser: "phone")
+    expect tab.is_visible("Please take 1 measurement again")
+    expect tab.texts(css(".question b"))[..2] == ["Waist", "Head"]
+    expect tab.count(css(".line input")) == 20 and tab.count(css("textarea")) == 1
+    tab.type("Waist", "32")
+    tab.press("enter")
+    expect tab.is_focused("Hips") and own_line(cy.link, :waist).length is none
+    tab.click("Send to the wardrobe")
+    expect tab.is_visible("Nothing needs retaking.") and tab.count(css("input, textarea")) == 0
   })
 }

@@ -4,6 +4,7 @@ import server/scenarios { anonymous, checkpoint, last_as_reply, set_peer, wait }
 import ./account { joined }
 import ./cast_list
 import ./helpers/actor { send_corrections }
+import ./helpers/inbox { lines_of }
 import ./helpers/page { open_review }
 import ./helpers/sheets { Received, add_production, listed_sheet, sheet_named }
 import ./helpers/staff { edit_particulars, link_now, remind, send_lines_back, undo }
@@ -41,27 +42,21 @@ test "each actor who owes something is mailed just their own link, once, even if
     tab.click("Email 2 actors")
     wait(1m)
     expect since.outgoing_calls("MAIL").size == 2 and tab.count(css("dialog")) == 0
-    expect last_as_reply(since.outgoing_calls("MAIL ana@example.com")).body
-        .lines()
-        .filter(it => not it.is_blank())
-      == [
-        "The wardrobe doesn't have your measurements for Twelfth Night (sample) yet.",
-        "Answer by your private link:",
-        "https://app.example/sheet#{sheet_named(designer, production_id, "Ana Silva").link}",
-      ]
+    expect lines_of(last_as_reply(since.outgoing_calls("MAIL ana@example.com")).body) == [
+      "The wardrobe doesn't have your measurements for Twelfth Night (sample) yet.",
+      "Answer by your private link:",
+      "https://app.example/sheet#{sheet_named(designer, production_id, "Ana Silva").link}",
+    ]
 
     advice = "Please use the inch side of the tape, and ask someone to help."
-    expect last_as_reply(since.outgoing_calls("MAIL tom@example.com")).body
-        .lines()
-        .filter(it => not it.is_blank())
-      == [
-        "The wardrobe would like you to take these again:",
-        "- Neck: {advice}",
-        "- Rise: {advice}",
-        "- Inside leg: {advice}",
-        "Answer by your private link:",
-        "https://app.example/sheet#{link_now(tom)}",
-      ]
+    expect lines_of(last_as_reply(since.outgoing_calls("MAIL tom@example.com")).body) == [
+      "The wardrobe would like you to take these again:",
+      "- Neck: {advice}",
+      "- Rise: {advice}",
+      "- Inside leg: {advice}",
+      "Answer by your private link:",
+      "https://app.example/sheet#{link_now(tom)}",
+    ]
   })
 }
 

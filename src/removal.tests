@@ -13,7 +13,8 @@ import ./helpers/actor { in_inches, own_line, send_corrections }
 import ./helpers/page { on_line, open_review, warns_of_lost_text }
 import ./helpers/sheets { Received, beside, listed_cy, receive_anns_sheet, sample_sheet }
 import ./helpers/staff {
-  accept_lines, cut, enter, garment_named, seen_lines, send_lines_back, strike_as_seen, undo,
+  accept_lines, cut, enter, garment_named, remove_newest_on, seen_lines, send_lines_back,
+  strike_as_seen, undo,
 }
 import ./main { play }
 import ./merging
@@ -31,8 +32,6 @@ fn ask(sheet: Received, measure: Measure) -> Removal {
 fn go_ahead(sheet: Received, asked: Removal) {
   sheet.designer.send(Server.removal.remove(sheet.id, Seen.of(asked)))
 }
-
-fn remove_newest_on(sheet: Received, measure: Measure) { go_ahead(sheet, ask(sheet, measure)) }
 
 // What the actor's link has for a line.
 fn reading(sheet: Received, measure: Measure) -> Text {

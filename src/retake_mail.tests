@@ -1,11 +1,15 @@
 import test_tabs { css }
 import server/scenarios { PeerResponse, checkpoint, kill, last_as_reply, set_peer, start, wait }
+import ../share/lengths { inches }
 import ./cast_list
 import ./contact
-import ./helpers/actor { send_corrections }
+import ./helpers/actor { own_line, send_corrections }
+import ./helpers/inbox { lines_of }
 import ./helpers/page { open_review }
 import ./helpers/sheets { Received, beside, listed_cy, receive_anns_sheet }
-import ./helpers/staff { merge_into, remind, replace_link, send_lines_back }
+import ./helpers/staff {
+  enter, merge_into, remind, remove_newest_on, replace_link, send_lines_back,
+}
 import ./main { play, play_without_mail }
 
 test "an actor is mailed once, with their link and just the lines to retake" with scenarios {
@@ -80,6 +84,94 @@ fn later_warnings(sheets: [Received]) -> List<Bool> {
   sheets.map(shows_warning)
 }
 
+// ## While the relay is down
+
+fn is_stuck_now(sheet: Received) -> Bool {
+  sheet.designer.send(Server.contact.is_mail_stuck(sheet.id))
+}
+
+// Brings the relay back, and returns the lines of each mail that goes in the next hour.
+fn mend_relay() -> List<List<Text>> {
+  since = checkpoint()
+  set_peer("smtp", :ok)
+  wait(1h)
+  since.outgoing_calls("MAIL").map(it => lines_of(it.body))
+}
+
+test "a merge and a retake make one mail, which tells of both" with scenarios {
+  play(() => {
+    cy = listed_cy()
+    set_peer("smtp", :down)
+    merge_into(cy, beside(cy, "Gus Lindqvist"))
+    send_lines_back(cy, [:waist], message: "")
+    wait(1m)
+    expect mend_relay() == [
+      [
+        "The wardrobe has made one sheet of your two for Twelfth Night (sample). Only this link opens it.",
+        "The wardrobe would like you to take these again:",
+        "- Waist",
+        "Answer by your private link:",
+        "https://app.example/sheet#{cy.link}",
+      ],
+    ]
+  })
+}
+
+test "a merge's mail and its warning end with the link that it was for" with scenarios {
+  play(() => {
+    cy = listed_cy()
+    set_peer("smtp", :down)
+    merge_into(cy, beside(cy, "Gus Lindqvist"))
+    expect is_stuck_now(cy)
+    replace_link(cy)
+    wait(1m)
+    expect mend_relay().is_empty() and not is_stuck_now(cy)
+  })
+}
+
+test "a mail that has failed for four days isn't sent, and warns until a reminder gets through"
+    with scenarios {
+  set_time_limit(120s)
+  play(() => {
+    cy = listed_cy()
+    set_peer("smtp", :down)
+    send_lines_back(cy, [:waist])
+    wait(96h)
+    expect mend_relay().is_empty() and is_stuck_now(cy)
+    since = checkpoint()
+    remind(cy)
+    expect since.outgoing_calls("MAIL cy@example.com").size == 1 and not is_stuck_now(cy)
+  })
+}
+
+test "a waiting mail outlasts a restart, as does the order of a merged line's figures"
+    with scenarios {
+  play(() => {
+    cy = listed_cy()
+    set_peer("smtp", :down)
+    _ = cy.designer.send(Server.cast_list.paste(cy.production_id, "C. Dunn"))
+    twin = beside(cy, "C. Dunn")
+    for waist in 30..=34 {
+      enter(if waist % 2 == 0 { cy } else { twin }, :waist, inches("{waist}"))
+      wait(1s)
+    }
+
+    merge_into(cy, twin)
+    remove_newest_on(cy, :waist)
+    send_lines_back(cy, [:neck], message: "")
+    wait(2s)
+    start([])
+    mails = mend_relay()
+    expect mails.size == 1 and mails[0].has("- Neck") and not is_stuck_now(cy)
+    for waist in reverse 30..=33 {
+      expect own_line(cy.link, :waist).length == inches("{waist}")
+      remove_newest_on(cy, :waist)
+    }
+
+    expect own_line(cy.link, :waist).length is none
+  })
+}
+
 // ## Mistakes in the settings
 
 // A scene keeps each setting until it's given another, and an empty one counts as missing.
@@ -145,10 +237,6 @@ fn cause_mail(sheet: Received, occasion: Occasion) {
       merge_into(sheet, beside(sheet, "C. Dunn"))
     }
   }
-}
-
-fn is_stuck_now(sheet: Received) -> Bool {
-  sheet.designer.send(Server.contact.is_mail_stuck(sheet.id))
 }
 
 // Mends the relay and the settings, and returns the mails that then go.

@@ -4,14 +4,15 @@ import calls { Edit, Seen }
 import server/scenarios { wait }
 import ../../share/lengths { Length }
 import ../../share/measures { Entry, Measure }
-import ../sheet { Remark }
 import ../contact { Particulars }
 import ../cutting { ShownGarment }
 import ../decisions
 import ../garment { Stroke }
 import ../merging
 import ../reminders
+import ../removal
 import ../review { Standing }
+import ../sheet { Remark }
 import ./sheets { Received }
 
 // ## Figures
@@ -37,6 +38,12 @@ pub fn send_lines_back(sheet: Received, measures: [Measure], message: Remark = "
 
 pub fn undo(sheet: Received, measure: Measure) {
   sheet.designer.send(Server.decisions.undo(sheet.id, seen_lines(sheet, [measure])))
+}
+
+pub fn remove_newest_on(sheet: Received, measure: Measure) {
+  number = seen_lines(sheet, [measure]).value[0].figure else panic("the line isn't blank")
+  asked = sheet.designer.send(Server.removal.preview(sheet.id, number))
+  sheet.designer.send(Server.removal.remove(sheet.id, Seen.of(asked)))
 }
 
 // ## Garments
