@@ -199,8 +199,7 @@ pub fn a_correction_flags(
   used: UsedFigure,
   correction: Figure,
 ) -> Bool {
-  proved require not correction.came_outdated  // Only a merge brings one that is.
-  proved require not correction.is_removed
+  proved require correction.is_fresh()
   claim result or garment.was_last_left_for(used.measure, correction.length)
 
   is_affected = not garment.is_struck_out()

@@ -7,12 +7,10 @@ pub fn combine(kept: Sheet, other: Sheet) -> Sheet {
   spec first_new = kept.figures.size
 
   // The name, part, email, link and acceptances are the kept sheet's.
-  claim identical(result, Sheet {
+  claim result.differs_only_in_figures(Sheet {
     ..kept,
     remarks: result.remarks,
-    figures: result.figures,
     retakes: result.retakes,
-    fallbacks: result.fallbacks,
   })
 
   // So are the remarks, unless it has none.
@@ -48,12 +46,6 @@ pub fn combine(kept: Sheet, other: Sheet) -> Sheet {
     }
   }
 
-  overtaken = Measure.all.filter(measure => overtakes(other, kept, measure))
-  incoming = other.figures.map(figure => Figure {
-    ..figure,
-    came_outdated: figure.came_outdated or not overtaken.has(figure.measure),
-  })
-
   var retakes = Map<Measure, Remark>()
   for done, measure in Measure.all {
     invariant every line: Measure {
@@ -63,54 +55,8 @@ pub fn combine(kept: Sheet, other: Sheet) -> Sheet {
     if retake_left(kept, other, measure) is some(message) { retakes[measure] = message }
   }
 
-  var fallbacks = Map<Measure, Size>()
-  for done, measure in Measure.all {
-    invariant every line: Measure {
-      fallbacks.get(line) == if Int(line) < done { left_standing(kept, other, line) } else { none }
-    }
-
-    if left_standing(kept, other, measure) is some(number) { fallbacks[measure] = number }
-  }
-
   remarks = if kept.remarks.is_blank() { other.remarks } else { kept.remarks }
-  spec added = incoming
-  merged = Sheet { ..kept, remarks, figures: kept.figures + incoming, retakes, fallbacks }
-  prove every line: Measure { merged.newest(line) == left_standing(kept, other, line) } by {
-    prove overtaken.has(line) == overtakes(other, kept, line)
-    the_later_stands(kept, other, added, merged, line)
-  }
-
-  merged
-}
-
-// If the last figure to arrive on a line has been removed, the fallback gives the same answer.
-proof fn the_later_stands(
-  kept: Sheet,
-  other: Sheet,
-  incoming: [Figure],
-  merged: Sheet,
-  measure: Measure,
-) {
-  spec first_new = kept.figures.size
-  spec is_overtaken = overtakes(other, kept, measure)
-
-  require merged.fallbacks.get(measure) == left_standing(kept, other, measure)
-  require merged.figures == kept.figures + incoming and incoming.size == other.figures.size
-  require every i in 0..incoming.size {
-    is_same_entry(incoming[i], other.figures[i])
-      and (if incoming[i].measure == measure {
-        incoming[i].came_outdated == (other.figures[i].came_outdated or not is_overtaken)
-      })
-  }
-
-  claim merged.newest(measure) == left_standing(kept, other, measure)
-
-  if is_overtaken and other.last_to_arrive(measure) is some(last) {
-    prove merged.figures[first_new + last].measure == measure
-    prove merged.last_to_arrive(measure) is some(number) and number == first_new + last
-  } else {
-    prove merged.last_to_arrive(measure) == kept.last_to_arrive(measure)
-  }
+  Sheet { ..kept.with_figures_of(other), remarks, retakes }
 }
 
 spec fn is_same_entry(a: Figure, b: Figure) -> Bool {
@@ -121,20 +67,8 @@ spec fn is_same_entry(a: Figure, b: Figure) -> Bool {
     and a.is_removed == b.is_removed
 }
 
-// Whether the other sheet's figure was given later. A tie goes to the kept sheet.
-fn overtakes(other: Sheet, kept: Sheet, measure: Measure) -> Bool {
-  theirs = other.newest(measure) else return false
-  ours = kept.newest(measure) else return true
-  other.figures[theirs].at > kept.figures[ours].at
-}
-
-fn left_standing(kept: Sheet, other: Sheet, measure: Measure) -> Size? {
-  if not overtakes(other, kept, measure) { return kept.newest(measure) }
-  kept.figures.size + (try other.newest(measure))
-}
-
 fn retake_left(kept: Sheet, other: Sheet, measure: Measure) -> Remark? {
-  if overtakes(other, kept, measure) { return other.retakes.get(measure) }
+  if other.overtakes(kept, measure) { return other.retakes.get(measure) }
   if kept.retakes.has(measure) or kept.newest(measure) is not none {
     return kept.retakes.get(measure)
   }

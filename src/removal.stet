@@ -105,7 +105,7 @@ export mutation remove(staff: Staff, edit db: State, id: Text, seen: Seen<Remova
   claim if succeeds {
     (old db).saved_sheet(id) is some(earlier)
       and db.saved_sheet(id) is some(later)
-      and identical(later, Sheet { ..earlier, figures: later.figures, fallbacks: later.fallbacks })
+      and later.differs_only_in_figures(earlier)
       and later.figures.size == earlier.figures.size
       and (every i in 0..later.figures.size {
         i == shown.number or later.figures[i] == earlier.figures[i]
