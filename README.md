@@ -23,13 +23,13 @@ Running it and testing it need Node 22.15 or later, and the tests of layout need
 The proofs assume that Stet's store and sign-in work as they say. They say nothing of a call that panics, which saves nothing, or of how long a reply takes. Below, "seen", "ticked" and "sent" mean what the page sent to the server. That this is what the person saw and meant is only tested.
 
 **Who sees a sheet** (src/access.stet, src/privacy.stet)
-- Looking inside a saved sheet takes its link, or someone signed in as staff or an admin. Looking inside a garment or a note takes staff or an admin. The compiler checks that there's no other way in, apart from the store's rules and indexes in src/state.stet. This doesn't cover rows' ids and counts, or what's done with a copy once it has been read.
+- Looking inside a saved sheet takes its link, or someone signed in as staff or an admin. Looking inside a garment or a note takes staff or an admin. The compiler checks that there's no other way in, apart from the store's rules and indexes in src/rules.stet and state.stet. This doesn't cover rows' ids and counts, or what's done with a copy once it has been read.
 - A link always opens the sheet whose link it is, and never another.
 - The reply to a new sheet is just a newly made link. That links are random isn't proved.
 - When a link is opened, or figures and remarks are sent by it, neither the reply nor a refusal depends on any other sheet or production, or on any note or garment.
 - A form's address gets the title and due date of its own production, if that's open, and the reply depends on nothing else. A closed one and an unknown one get the same reply.
 
-**Every change that the server can make** (src/state.stet). These are also checked as each change is saved. They don't vouch for what an earlier release did.
+**Every change that the server can make** (src/rules.stet). These are also checked as each change is saved. They don't vouch for what an earlier release did.
 - A saved figure's length and unit never change. It can be marked as removed, but it stays on its sheet until the whole sheet is deleted or merged into another.
 - Only staff remove a figure, and only a line's newest, when it isn't accepted and no garment was first cut from it, even a struck-out one. A recut or an alteration doesn't protect a figure. A removal changes no acceptance or retake, and the figure stays removed.
 - Once a sheet has remarks that aren't blank, they're never changed.

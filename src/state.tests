@@ -232,3 +232,13 @@ test "only staff change a note" {
   (role, note) = (each(0, staff), Note { text: "Hello", author_id: "dee", at: Moment.epoch() })
   expect is_allowed("dee", role, current => current.add_note("ann", "1", note)) == (role == staff)
 }
+
+test "a sheet or a garment can't be hidden from the rules by giving it another owner" {
+  for owner in ["cy", "bo"] {
+    edited = Private(owner, Sheet { ..anns_sheet(), link: "cy's", remarks: "No wool" })
+    expect is_allowed("dee", admin, current => current.sheets.put("cy", edited)) == (owner == "cy")
+    cut = Private(owner, belt())
+    expect is_allowed("dee", admin, current => current.garments.put(("cy", "belt"), cut))
+      == (owner == "cy")
+  }
+}
