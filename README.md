@@ -73,7 +73,7 @@ The proofs assume that Stet's store and sign-in work as they say. They say nothi
 - A converted length is rounded by at most 1/16 in or half a millimeter (share/lengths.stet). Reading and writing numbers as text is only tested.
 - A form's lines become figures under their own measurements, and a line that has a unit keeps it whichever is showing (site/src/answers.stet). That a line gets its unit when typing begins, and keeps it through a switch or a reload, is only tested. So is that only "I meant…" changes it, and only when it was showing before the press, which is tested in Chromium but not on a real phone.
 
-**Mail to an actor** (src/retake_mail.stet)
+**Mail to an actor** (src/actor_mail.stet)
 - A try at a waiting mail only counts as done if it was sent, or if it's no longer called for, or its sheet has lost that link or its address. So a try under wrong settings fails. When a mail is called for, and that one that fails is kept, tried again and warned of, are only tested. So is that `stet run` doesn't print one that was waiting for a relay, since printing counts as sending.
 
 **What the page sends** (site/src/app.stet). This rests on Stet's model of a page, which is experimental.
@@ -107,7 +107,7 @@ Nothing public lists productions, and a form's address has 72 random bits. But w
 
 ## Finding your way
 - share/ has lengths and the list of measurements, which both sides use.
-- src/ is the server. Start with sheet.stet, doubts.stet, garment.stet and state.stet. actors.stet has all that an actor can call. merger.stet says what two sheets become, and merging.stet previews and saves that. removal.stet asks about removing a figure, and does it. retake_mail.stet sends every mail to an actor.
+- src/ is the server. Start with sheet.stet, doubts.stet, garment.stet and state.stet. actors.stet has all that an actor can call. merger.stet says what two sheets become, and merging.stet previews and saves that. removal.stet asks about removing a figure, and does it. actor_mail.stet sends every mail to an actor.
 - site/ is the page. form_screen.stet is the public form, actors_copy.stet is what a link opens, and review_screen.stet is the designer's copy.
 
 The page uses Stet's look, data_table, dialog, combobox, toasts, tabs, menus, tooltips, avatar and icons. The sheet's ruled lines aren't a data_table, since they're a form whose fixed order follows the drawing. The form lists its own unsent typing, since `drafts.UnsavedDrafts` would mention a link's too. A garment's figures are checkboxes and not a MultiSelect, so that the cutter sees every figure at once, along with those that can't be used yet. The reminders are two plain lists and not a data_table, since a search or a filter would suggest that only the rows that it shows get mailed.

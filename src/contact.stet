@@ -3,8 +3,9 @@ import calls { Edit, Seen }
 import email { Email }
 import server/backend { Request, Staff, Tx }
 import ./access
+import ./actor_mail
+import ./delivery
 import ./links
-import ./retake_mail
 import ./sheet { ActorName, Part, Sheet }
 import ./state { State, database }
 
@@ -84,7 +85,7 @@ export mutation correct(
   if email != earlier.email {
     check_owes_as_seen(earlier, was_owing)
     sheet.link = links.new()
-    retake_mail.queue(edit tx, id, sheet.link)
+    actor_mail.queue(edit tx, id, sheet.link, :retakes)
   }
 
   db.save_sheet(id, sheet)
@@ -99,11 +100,11 @@ fn check_owes_as_seen(sheet: Sheet, was_owing: Bool?) {
   }
 }
 
-export query can_mail(_: Staff) -> Bool { retake_mail.is_set_up() }
+export query can_mail(_: Staff) -> Bool { delivery.is_set_up() }
 
 export query is_mail_stuck(request: Request, staff: Staff, id: Text) -> Bool {
   queued = database.jobs()
-  database.read(request, db => retake_mail.is_stuck(queued, access.sheet(db, staff, id)))
+  database.read(request, db => actor_mail.is_stuck(queued, access.sheet(db, staff, id)))
 }
 
 // For a link that has reached the wrong hands. An actor who owes retakes is mailed the new one.
@@ -120,7 +121,7 @@ export mutation replace_link(
   check_owes_as_seen(sheet, was_owing)
   sheet.link = links.new()
   db.save_sheet(id, sheet)
-  retake_mail.queue(edit tx, id, sheet.link)
+  actor_mail.queue(edit tx, id, sheet.link, :retakes)
 }
 
 // For an address that isn't the actor's. It may have been mailed the link, so that's replaced too.

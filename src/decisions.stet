@@ -4,7 +4,7 @@ import calls { Seen }
 import server/backend { Staff, Tx }
 import ../share/measures { Measure }
 import ./access
-import ./retake_mail
+import ./actor_mail
 import ./review { Standing }
 import ./sheet { Remark, Sheet }
 import ./state { State }
@@ -73,7 +73,7 @@ export mutation send_back(
   }
 
   db.save_sheet(id, sheet)
-  retake_mail.queue(edit tx, id, sheet.link)
+  actor_mail.queue(edit tx, id, sheet.link, :retakes)
 }
 
 // Takes back the last decision about each line.

@@ -13,9 +13,9 @@ import server/http
 import server/private_rows
 import server/saved_state
 import ./access
+import ./delivery { Delivery }
 import ./people
 import ./privacy  // so that it's proved
-import ./retake_mail
 import ./routes
 import ./state { database }
 
@@ -33,8 +33,8 @@ fn main() {
   port = settings.port("PORT") else 8080
   routes.config().validate(host)  // so that a bad setting stops it before it upgrades the data
   var page = built_page.load()
-  mail_setup = settings.give(retake_mail.Setup.read())
-  with settings.Given = mail_setup, saved_state.Store = database.open(state.store_options) {
+  mail_delivery = settings.give(Delivery.read())
+  with settings.Given = mail_delivery, saved_state.Store = database.open(state.store_options) {
     // After a deploy, a returning visitor then downloads only what has changed in the scripts.
     earlier_pages.remember(edit page, database.upload_folder().path)
     people.add_first_admin()

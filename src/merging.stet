@@ -4,10 +4,10 @@ import server/backend { Staff, Tx }
 import ../share/lengths { Length }
 import ../share/measures { Measure }
 import ./access
+import ./actor_mail
 import ./contact { Contact }
 import ./garment { Flag, Garment }
 import ./merger { combine }
-import ./retake_mail
 import ./sheet { Sheet }
 import ./state { Note, State }
 
@@ -154,7 +154,7 @@ export mutation merge(
     at: tx.now,
   })
 
-  retake_mail.queue(edit tx, kept_id, kept.link, :merge)
+  actor_mail.queue(edit tx, kept_id, kept.link, :merge)
 }
 
 // A note keeps its id, and so its place among the others.

@@ -3,7 +3,7 @@ import calls { Seen }
 import server/backend { Staff, Tx }
 import ../share/measures { Measure }
 import ./access
-import ./retake_mail
+import ./actor_mail
 import ./state { State }
 
 pub data Reminder {
@@ -43,7 +43,7 @@ export mutation send(
   production_id: Text,
   seen: Seen<List<Reminder>>,
 ) {
-  claim before retake_mail.queue(_, id, link, _) {
+  claim before actor_mail.queue(_, id, link, _) {
     (any shown in seen.value { shown.id == id and shown.link == link })
       and (old db).saved_sheet(id) is some(own)
       and own.link == link
@@ -57,7 +57,7 @@ export mutation send(
   )
   for reminder in reminders {
     if reminder.email is not none {
-      retake_mail.queue(edit tx, reminder.id, reminder.link, :reminder)
+      actor_mail.queue(edit tx, reminder.id, reminder.link, :reminder)
     }
   }
 }

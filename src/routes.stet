@@ -3,6 +3,7 @@ import server/backend
 import server/http
 import ./account
 import ./account_mail
+import ./actor_mail
 import ./actors
 import ./cast
 import ./cast_list
@@ -16,7 +17,6 @@ import ./productions
 import ./reminders
 import ./removal
 import ./reset
-import ./retake_mail
 import ./review
 import ./sample
 import ./state { database }
@@ -48,7 +48,7 @@ pub fn add(edit router: backend.Router) {
   backend.add_sign_out(edit router, database)
   router.background(() => account_mail.send_codes(database))
   router.background(() => account_mail.send_links(database))
-  router.background(() => retake_mail.send_queued())
+  router.background(() => actor_mail.send_queued())
 }
 
 // Says who sent each request.

@@ -349,3 +349,7 @@ test "a site that has never had mail warns of no failure, and sends nothing once
     expect since.outgoing_calls("MAIL").is_empty()
   })
 }
+
+test "the queue keeps the name that earlier releases saved their waiting mail under" {
+  expect ActorMails.name == "retake_mails"
+}

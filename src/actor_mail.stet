@@ -1,9 +1,8 @@
-// Mails an actor their link, and tells them what they owe. Only staff can cause one to be sent, so
-// the public form can't be used to mail strangers.
+// Every mail to an actor, which has their link and tells them what they owe. Only staff can cause
+// one to be sent, so the public form can't be used to mail strangers.
 import email { Email }
 import error
 import json { Json }
-import settings { Given }
 import smtp
 import system
 import server/backend { Tx }
@@ -11,11 +10,12 @@ import server/jobs { Queue }
 import server/mail
 import ../share/measures { Measure }
 import ./access
+import ./delivery
 import ./mail_settings
 import ./sheet { Sheet }
 import ./state { State, database }
 
-// Each occasion calls for a mail whenever an earlier one would.
+// `retakes` is for lines that were sent back, and for a new link while some are owed.
 pub type Occasion = retakes | reminder | merge
 
 fn Occasion.calls_for_mail(self, sheet: Sheet) -> Bool {
@@ -26,15 +26,29 @@ fn Occasion.calls_for_mail(self, sheet: Sheet) -> Bool {
   }
 }
 
+// The occasion of one mail that goes in place of two.
+table covering(one: Occasion, other: Occasion) -> Occasion {
+  :merge    | _         => :merge
+  _         | :merge    => :merge
+  :reminder | _         => :reminder
+  _         | :reminder => :reminder
+  :retakes  | :retakes  => :retakes
+}
+
+pub proof fn covering_drops_no_mail(one: Occasion, other: Occasion, sheet: Sheet) {
+  claim covering(one, other).calls_for_mail(sheet)
+    == (one.calls_for_mail(sheet) or other.calls_for_mail(sheet))
+}
+
 // The link opens the sheet as it would for the actor.
 pub data Errand { link: Text, occasion: Occasion }
 
 pub Errand is Json { is_saved = true }
 
-pub data RetakeMails {}
+pub data ActorMails {}
 
-pub RetakeMails is jobs.Queue {
-  name = "retake_mails"
+pub ActorMails is jobs.Queue {
+  name = "retake_mails"  // Waiting mail is saved under this name, so it has to stay.
   Value = Errand
 
   // Earlier releases saved just the link.
@@ -44,47 +58,27 @@ pub RetakeMails is jobs.Queue {
   }
 }
 
-// How this run of the server stands for mail. Main gives it, since a change can't read settings.
-// With none at all, `stet run` only prints mail, and `printing_since` is when it began.
-pub type Setup { can_send: Bool, printing_since: Moment? }
-
-pub fn Setup.read() -> Setup {
-  _ = (mail_settings.mailer(), mail_settings.site_url()) catch _ {
-    return Setup { can_send: false, printing_since: none }
-  }
-
-  Setup {
-    can_send: true,
-    printing_since: if mail_settings.has_no_settings() { Clock.now() } else { none },
-  }
-}
-
-pub fn is_set_up() -> Bool { Given<Setup>.get().can_send }
-
 // A mail lists all that a sheet owes, so it takes the place of any that hasn't gone. If mail isn't
 // set up, staff are told to pass on the link, and one that's waiting is left to wait.
-pub fn queue(edit tx: Tx, sheet_id: Str, link: Str, occasion: Occasion = :retakes) {
-  if not is_set_up() { return }
+pub fn queue(edit tx: Tx, sheet_id: Str, link: Str, occasion: Occasion) {
+  if not delivery.is_set_up() { return }
   var errand = Errand { link, occasion }
-  if RetakeMails {}.first_for(tx, sheet_id) is some(waiting)
-      and waiting.value.link == link
-      and Int(waiting.value.occasion) > Int(occasion) {
-    errand.occasion = waiting.value.occasion
+  if ActorMails {}.first_for(tx, sheet_id) is some(waiting) and waiting.value.link == link {
+    errand.occasion = covering(waiting.value.occasion, occasion)
   }
 
-  // One that's only printed can't stand in for one that's waiting for a relay.
-  if Given<Setup>.get().printing_since is none { RetakeMails {}.remove_for(edit tx, sheet_id) }
-  RetakeMails {}.add(edit tx, sheet_id, errand)
+  if delivery.may_replace_waiting_mail() { ActorMails {}.remove_for(edit tx, sheet_id) }
+  ActorMails {}.add(edit tx, sheet_id, errand)
 }
 
 // Whether a mail that's still called for has failed, for now or for good.
 pub fn is_stuck(queued: jobs.Snapshot, sheet: Sheet) -> Bool {
-  queued.stuck(RetakeMails {}, most: system.no_limit)
+  queued.stuck(ActorMails {}, most: system.no_limit)
     .any(job => job.value.link == sheet.link and job.value.occasion.calls_for_mail(sheet))
 }
 
 pub fn send_queued() {
-  RetakeMails {}.run_calls(database, :one_peer, job => send(job.value, job.added_at))
+  ActorMails {}.run_calls(database, :one_peer, job => send(job.value, job.added_at))
 }
 
 // If this fails, as it does while a setting is wrong, it's called again later. By then the sheet or
@@ -97,10 +91,7 @@ fn send(errand: Errand, queued_at: Moment) {
 
   db = database.state()
   (sheet, recipient) = wanted_by(db, errand) else return
-  if Given<Setup>.get().printing_since is some(start) and queued_at < start {
-    fail error.other("mail: an earlier run's mail is kept until SMTP is set")
-  }
-
+  delivery.check_may_send(queued_at)
   address = smtp.Address.parse_international("{recipient}")
     else fail jobs.give_up(error.other("bad address"))
   mailer = mail_settings.mailer()
