@@ -32,6 +32,9 @@ test "with no mail, a line is still sent back, and staff are told to pass on the
     with scenarios, test_tabs {
   play_without_mail(() => {
     tab = open_review(receive_anns_sheet())
+    expect tab.is_visible(
+      "This site can't send email, so send the link to ann@example.com yourself."
+    )
     tab.click("Retake Whole arm")
     tab.click("Send back 1 ticked")
     expect tab.is_visible("No email will go out, so copy their link and send it yourself.")

@@ -4,17 +4,8 @@ import icons { Icon }
 import router
 import widgets/dialog
 import ../../src/contact { Contact }
+import ./mail_promises { mailed_to, new_link_warning }
 import ./sharing
-
-pub fn new_link_warning(name: Str, email: Text?, can_mail: Bool, owes_retakes: Bool) -> Text {
-  way = if can_mail and owes_retakes and email is some(address) {
-    "It's emailed to {address} with their retakes."
-  } else {
-    "No email will go out, so pass it on yourself."
-  }
-
-  "The old one will stop working, so {name} will need the new one. {way}"
-}
 
 pub view ContactPanel(
   id: Str,
@@ -67,10 +58,12 @@ pub view ContactPanel(
   <section class="card stack screen-only">
     <h2>"The actor's link"</h2>
     <p class="muted">
-      match actor.email {
-        some(address) if can_mail => "Retakes are emailed to {address}."
-        some(address) => "This site can't send email, so send the link to {address} yourself."
-        none => "{actor.name} gave no email, so pass on the link yourself."
+      if mailed_to(actor.email, can_mail) is some(address) {
+        "Retakes are emailed to {address}."
+      } else if actor.email is some(address) {
+        "This site can't send email, so send the link to {address} yourself."
+      } else {
+        "{actor.name} gave no email, so pass on the link yourself."
       }
     </p>
     <div class="row">

@@ -11,6 +11,7 @@ import ../../share/lengths
 import ../../src/cast { CastRow }
 import ../../src/merging { GarmentFlag, LineChange, Preview, Version }
 import ./garment_card { FlagNote }
+import ./mail_promises { mailed_to }
 import ./units
 
 pub view MergePanel(id: Str, name: Str, production_id: Str, has_garments: Bool, can_mail: Bool) {
@@ -108,10 +109,10 @@ view Previewer(kept_id: Str, other_id: Str, can_mail: Bool, on.close) {
 
 view Outcome(kept_id: Str, other_id: Str, preview: Preview, can_mail: Bool, on.close) {
   live decision = calls.deciding_on(preview)
-  live mailed_to = if can_mail { preview.kept.contact.email } else { none }
+  live recipient = mailed_to(preview.kept.contact.email, can_mail)
 
   fn merge() {
-    is_mailed = @mailed_to is not none
+    is_mailed = @recipient is not none
     await Server.merging.merge(kept_id, other_id, @decision.seen)
     router.replace("/wardrobe/sheets/{kept_id}")
     if is_mailed {
@@ -145,7 +146,7 @@ view Outcome(kept_id: Str, other_id: Str, preview: Preview, can_mail: Bool, on.c
     <p class="muted">
       "Every figure and note comes across, and those figures will need checking. This can't be undone."
     </p>
-    if @mailed_to is some(address) {
+    if @recipient is some(address) {
       <p class="muted">"The kept link will be emailed to {address}."</p>
     } else {
       <p class="alert warning">"No email will go out, so pass on the kept link yourself."</p>

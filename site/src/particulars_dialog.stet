@@ -2,8 +2,8 @@
 import editing { Draft }
 import widgets/dialog
 import ../../src/contact { Particulars }
-import ./contact_panel { new_link_warning }
 import ./layout { Field }
+import ./mail_promises { new_link_warning }
 
 pub view ParticularsDialog(
   id: Str,

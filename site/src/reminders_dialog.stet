@@ -5,6 +5,7 @@ import widgets/dialog
 import widgets/toasts
 import ../../src/contact
 import ../../src/reminders { Reminder }
+import ./mail_promises { mailed_to }
 import ./sharing
 
 pub view RemindersDialog(production_id: Str, on.close) {
@@ -30,8 +31,8 @@ pub view RemindersDialog(production_id: Str, on.close) {
 
 view Preview(production_id: Str, owing: List<Reminder>, can_mail: Bool, on.close) {
   live decision = calls.deciding_on(owing)
-  live mailed = owing.filter(it => can_mail and it.email is not none)
-  live by_hand = owing.filter(it => not can_mail or it.email is none)
+  live mailed = owing.filter(it => mailed_to(it.email, can_mail) is not none)
+  live by_hand = owing.filter(it => mailed_to(it.email, can_mail) is none)
 
   fn send() {
     count = @mailed.size.with_noun("reminder is", "reminders are")

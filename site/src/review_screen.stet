@@ -10,6 +10,7 @@ import ./decision_bar { DecisionBar }
 import ./doubt_notes { DoubtNotes }
 import ./garments_panel { GarmentsPanel }
 import ./layout { Workroom }
+import ./mail_promises { mailed_to }
 import ./merge_panel { MergePanel }
 import ./notes_panel { NotesPanel }
 import ./particulars_dialog { ParticularsDialog }
@@ -81,7 +82,7 @@ view ReviewScreen(id: Text) at "/wardrobe/sheets/{id}" in Workroom {
       <DecisionBar
         id={id}
         name={@sheet.name}
-        will_mail={@can_mail and @actor.email is not none}
+        will_mail={mailed_to(@actor.email, @can_mail) is not none}
         standings={@standings}
         ticked={edit @ticked}
       />
