@@ -5,6 +5,7 @@ import server/two_worlds
 import ../share/lengths { inches }
 import ./account { joined, signed_in }
 import ./actors
+import ./as_seen
 import ./cast
 import ./cast_list
 import ./contact
@@ -71,9 +72,9 @@ test "no visitor, member or other actor can tell what's on an actor's sheet" wit
     // Outsiders try every word of the scene, which includes that sheet's link, so it's replaced.
     // They'd be handed the new one too if the secret's owner could read it, as staff can.
     id = copy admin.send(Server.cast.list(hamlet)).rows[0].id
-    details = admin.send(Server.contact.details(id))
-    _ = sender.send(Server.actors.own_sheet(details.link))
-    admin.send(Server.contact.replace_link(id, Seen.of(details)))
+    outline = admin.send(Server.as_seen.outline(id))
+    _ = sender.send(Server.actors.own_sheet(outline.contact.link))
+    admin.send(Server.contact.replace_link(id, Seen.of(outline), false))
     for outsider in [actor, member] { try_pairs_of_ids(outsider, id) }
 
     // A sheet with the same name, address and figure would find any check for duplicates.
@@ -99,7 +100,8 @@ test "no visitor or member can tell who's listed, even by sending the form in th
     // As above, outsiders would be handed any link that the secret's owner could read.
     id = copy cutter.send(Server.cast.list(hamlet)).rows[0].id
     admin.send(Server.people.set_role(cutter_id, :member))
-    admin.send(Server.contact.replace_link(id, Seen.of(admin.send(Server.contact.details(id)))))
+    seen = Seen.of(admin.send(Server.as_seen.outline(id)))
+    admin.send(Server.contact.replace_link(id, seen, false))
     for outsider in [actor, member] { try_pairs_of_ids(outsider, id) }
 
     _ = actor.send(Server.actors.open_production(hamlet))
@@ -136,7 +138,7 @@ test "no visitor, member or actor can tell a closed production from none at all"
 // The tests above can't make up these arguments by themselves.
 fn try_renaming(outsider: TestClient, id: Str) {
   ann = contact.Particulars { name: "Ann", part: "", email: none }
-  _ = outsider.post_call(Server.contact.correct(id, calls.Edit.of(ann, ann)))
+  _ = outsider.post_call(Server.contact.correct(id, calls.Edit.of(ann, ann), false))
 }
 
 // A test can't try every pair of the scene's words by itself.
@@ -172,19 +174,19 @@ fn set_up_users(name: Str) -> Customer {
   // These replace a link, so they get a sheet of their own.
   _ = admin.send(Server.cast_list.paste(production_id, "Understudy"))
   listed_id = copy admin.send(Server.cast.list(production_id)).rows[1].id
-  seen = Seen.of(admin.send(Server.contact.details(listed_id)))
-  admin.send(Server.contact.replace_link(listed_id, seen, was_owing: false))
+  seen = Seen.of(admin.send(Server.as_seen.outline(listed_id)))
+  admin.send(Server.contact.replace_link(listed_id, seen, false))
   saved = admin.send(Server.contact.particulars(listed_id))
   typed = contact.Particulars { ..saved, email: actor_named("Understudy").email }
-  _ = admin.send(Server.contact.correct(listed_id, calls.Edit.of(saved, typed), was_owing: false))
+  _ = admin.send(Server.contact.correct(listed_id, calls.Edit.of(saved, typed), false))
   Customer {
     people: [user],
     staff: [copy admin, copy clerk],  // They may see every user's data.
     staff_only: [
-      "/_calls/cast/*", "/_calls/cast_list/*", "/_calls/contact/*", "/_calls/cutting/*",
-      "/_calls/decisions/*", "/_calls/merging/*", "/_calls/notes/*", "/_calls/people/*",
-      "/_calls/productions/*", "/_calls/reminders/*", "/_calls/removal/*", "/_calls/review/*",
-      "/_calls/sample/*",
+      "/_calls/as_seen/*", "/_calls/cast/*", "/_calls/cast_list/*", "/_calls/contact/*",
+      "/_calls/cutting/*", "/_calls/decisions/*", "/_calls/deletion/*", "/_calls/merging/*",
+      "/_calls/notes/*", "/_calls/people/*", "/_calls/productions/*", "/_calls/reminders/*",
+      "/_calls/removal/*", "/_calls/review/*", "/_calls/sample/*",
     ],
     refused: [(signed_out, "/_calls/account/my_name"), (clerk, only_for_admins)],
     leavers: [(leaver, admin.new_call(Server.people.set_disabled(leaver_id, true)))],

@@ -5,12 +5,13 @@ import test_tabs { BrowserTab }
 import server/scenarios { wait }
 import ../share/lengths { inches }
 import ./contact { Particulars }
+import ./deletion
 import ./helpers/actor { own_line, send_in }
 import ./helpers/page { open_review }
 import ./helpers/sheets { Received, beside, receive_anns_sheet, sample_sheet }
 import ./helpers/staff {
-  accept_lines, cut, edit_particulars, enter, garment_named, garments, link_now, remove_newest_on,
-  replace_link, send_lines_back, strike_as_seen,
+  accept_lines, cut, edit_particulars, enter, garment_named, garments, link_now, outline_of,
+  remove_newest_on, replace_link, send_lines_back, strike_as_seen,
 }
 import ./main { play }
 import ./merging
@@ -65,16 +66,16 @@ fn make_change(ann: Received, change: Change) {
 fn act_across(ann: Received, action: Action, change: Change) {
   Received { designer, id, .. } = ann
   other_id = beside(ann, "Bo").id
-  seen = Seen.of(designer.send(Server.contact.details(id)))
+  seen = Seen.of(outline_of(ann))
   saved = designer.send(Server.contact.particulars(id))
   readdressing = Edit.of(saved, Particulars { ..saved, email: none })
   previewed = Seen.of(designer.send(Server.merging.preview(id, other_id)))
   make_change(ann, change)
   match action {
-    :replace_link => designer.send(Server.contact.replace_link(id, seen, was_owing: false))
+    :replace_link => designer.send(Server.contact.replace_link(id, seen, false))
     :wrong_email => designer.send(Server.contact.remove_email(id, seen))
-    :change_email => _ = designer.send(Server.contact.correct(id, readdressing, was_owing: false))
-    :delete => designer.send(Server.contact.delete_sheet(id, seen))
+    :change_email => _ = designer.send(Server.contact.correct(id, readdressing, false))
+    :delete => designer.send(Server.deletion.delete_sheet(id, seen))
     :merge => designer.send(Server.merging.merge(id, other_id, previewed))
   }
 }

@@ -1,44 +1,19 @@
-// How the wardrobe reaches an actor, and how it ends that.
+// How the wardrobe reaches an actor. as_seen.stet says which changes refuse each action here.
 import calls { Edit, Seen }
 import email { Email }
 import server/backend { Request, Staff, Tx }
 import ./access
 import ./actor_mail
+import ./as_seen { Outline }
 import ./delivery
 import ./links
 import ./sheet { ActorName, Part, Sheet }
 import ./state { State, database }
 
-// `strikings` counts its strikings out and puttings back. Nothing else can change without those.
-pub data StruckGarment { name: Text, strikings: Int }
+pub data Contact { name: Text, email: Text?, link: Text }
 
-// The last four are here so that nobody deletes a figure, a note or a garment unseen.
-pub data Contact {
-  name: Text,
-  email: Text?,
-  link: Text,
-  figure_count: Int,
-  removed_count: Int,  // or a removal and a new figure would cancel out
-  note_ids: List<Text>,
-  struck_out: List<StruckGarment>,
-}
-
-pub fn Contact.new(db: State, staff: Staff, id: Str, sheet: Sheet) -> Contact {
-  Contact {
-    name: sheet.name,
-    email: sheet.email.map(address => "{address}"),
-    link: sheet.link,
-    figure_count: sheet.figures.count(it => not it.is_removed),
-    removed_count: sheet.figures.count(it => it.is_removed),
-    note_ids: db.notes.all().under(id).keys().map(key => key.1),
-    struck_out: access.garments_of(db, staff, id)
-      .filter(((_, it)) => it.is_struck_out())
-      .map(((_, it)) => StruckGarment { name: it.name, strikings: it.strikings.size }),
-  }
-}
-
-export query details(staff: Staff, db: State, id: Text) -> Contact {
-  Contact(db, staff, id, access.sheet(db, staff, id))
+pub fn Contact.new(sheet: Sheet) -> Contact {
+  Contact { name: sheet.name, email: sheet.email.map(address => "{address}"), link: sheet.link }
 }
 
 pub data Particulars { name: ActorName, part: Part, email: Email? }
@@ -58,7 +33,7 @@ export mutation correct(
   edit tx: Tx,
   id: Text,
   change: Edit<Particulars>,
-  was_owing: Bool? = none,
+  owed_retakes: Bool,
 ) -> Particulars {
   // Nothing else on the sheet changes, apart from its link, which is new just when its email is.
   claim if succeeds {
@@ -83,21 +58,13 @@ export mutation correct(
   Particulars { name, part, email } = corrected
   var sheet = Sheet { ..earlier, name, part, email }
   if email != earlier.email {
-    check_owes_as_seen(earlier, was_owing)
+    as_seen.check_owing(earlier, owed_retakes)
     sheet.link = links.new()
     actor_mail.queue(edit tx, id, sheet.link, :retakes)
   }
 
   db.save_sheet(id, sheet)
   corrected
-}
-
-// Staff are told whether a new link will be mailed, going by whether retakes were owed as they were
-// asked. That's none if the caller asked them nothing.
-fn check_owes_as_seen(sheet: Sheet, was_owing: Bool?) {
-  if was_owing is some(seen) and seen != (sheet.retakes.size > 0) {
-    fail calls.invalid("This sheet has just changed. Look it over, and try again.")
-  }
 }
 
 export query can_mail(_: Staff) -> Bool { delivery.is_set_up() }
@@ -113,35 +80,22 @@ export mutation replace_link(
   edit db: State,
   edit tx: Tx,
   id: Text,
-  seen: Seen<Contact>,
-  was_owing: Bool? = none,
+  seen: Seen<Outline>,
+  owed_retakes: Bool,
 ) {
   var sheet = access.sheet(db, staff, id)
-  seen.check_unchanged(Contact(db, staff, id, sheet))
-  check_owes_as_seen(sheet, was_owing)
+  seen.check_unchanged(Outline(db, staff, id, sheet))
+  as_seen.check_owing(sheet, owed_retakes)
   sheet.link = links.new()
   db.save_sheet(id, sheet)
   actor_mail.queue(edit tx, id, sheet.link, :retakes)
 }
 
 // For an address that isn't the actor's. It may have been mailed the link, so that's replaced too.
-export mutation remove_email(staff: Staff, edit db: State, id: Text, seen: Seen<Contact>) {
+export mutation remove_email(staff: Staff, edit db: State, id: Text, seen: Seen<Outline>) {
   var sheet = access.sheet(db, staff, id)
-  seen.check_unchanged(Contact(db, staff, id, sheet))
+  seen.check_unchanged(Outline(db, staff, id, sheet))
   sheet.email = none
   sheet.link = links.new()
   db.save_sheet(id, sheet)
-}
-
-export query may_delete(staff: Staff, db: State, id: Text) -> Bool {
-  access.refusal_to_delete(db, staff, id) is none
-}
-
-// For junk, or a sheet that was sent twice.
-export mutation delete_sheet(staff: Staff, edit db: State, id: Text, seen: Seen<Contact>) {
-  seen.check_unchanged(Contact(db, staff, id, access.sheet(db, staff, id)))
-  if access.refusal_to_delete(db, staff, id) is some(refusal) { fail refusal }
-  _ = db.garments.remove_range(:under(id))
-  for key in db.notes.all().under(id).keys() { db.notes.remove(key) }
-  db.sheets.remove(id)
 }

@@ -4,12 +4,13 @@ import server/scenarios { anonymous, kill, start, wait }
 import ../share/lengths { centimeters, inches }
 import ./account { joined }
 import ./actors
-import ./contact
+import ./deletion
 import ./helpers/actor { in_inches, send_corrections, send_in }
 import ./helpers/page { open_review }
 import ./helpers/sheets { Received, receive_anns_sheet, sample_sheet }
 import ./helpers/staff {
-  accept_lines, cut, enter, garment_named, garments, seen_lines, send_lines_back, strike_as_seen,
+  accept_lines, cut, enter, garment_named, garments, outline_of, seen_lines, send_lines_back,
+  strike_as_seen,
 }
 import ./main { play }
 import ./people { invited }
@@ -168,8 +169,8 @@ test "only staff cut, and only from accepted figures" with scenarios {
 test "a sheet that cloth was cut from can't be deleted" with scenarios {
   play(() => {
     ann = with_three_garments()
-    seen = Seen.of(ann.designer.send(Server.contact.details(ann.id)))
-    expect ann.designer.send(Server.contact.delete_sheet(ann.id, seen)) fails e
+    seen = Seen.of(outline_of(ann))
+    expect ann.designer.send(Server.deletion.delete_sheet(ann.id, seen)) fails e
       and e.message == "Garments were cut from this sheet, so it has to be kept."
   })
 }

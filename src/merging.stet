@@ -5,33 +5,11 @@ import ../share/lengths { Length }
 import ../share/measures { Measure }
 import ./access
 import ./actor_mail
-import ./contact { Contact }
+import ./as_seen { Version }
 import ./garment { Flag, Garment }
 import ./merger { combine }
 import ./sheet { Sheet }
 import ./state { Note, State }
-
-// All that can change about a sheet, its notes and its garments. A garment's record only grows, so
-// `record_sizes` has just the number of entries in each. Remarks only ever come with a figure, or
-// with a merge's note.
-pub data Version {
-  contact: Contact,
-  part: Text,
-  accepted: List<Int>,
-  retakes: List<Text?>,
-  record_sizes: List<Int>,
-}
-
-fn Version.new(db: State, staff: Staff, id: Str, sheet: Sheet) -> Version {
-  Version {
-    contact: Contact(db, staff, id, sheet),
-    part: sheet.part,
-    accepted: sheet.accepted.keys().sorted(),
-    retakes: Measure.all.map(measure => sheet.retakes.get(measure)),
-    record_sizes: access.garments_of(db, staff, id)
-      .map(((_, it)) => it.settlements.size + it.strikings.size),
-  }
-}
 
 pub data LineChange { key measure: Measure, was: Length?, now: Length }
 pub data GarmentFlag { garment: Text, flag: Flag }

@@ -8,7 +8,6 @@ import ./account { joined }
 import ./actors { Actor }
 import ./cast
 import ./cast_list
-import ./contact
 import ./cutting
 import ./decisions
 import ./helpers/actor { in_inches, own_line, send_corrections, send_in }
@@ -264,7 +263,8 @@ test "two merges that cross, and a figure that's sent meanwhile, lose nothing" w
 
     is_figure_taken = statuses[(5 - first) % 3] == 200
     left = rows(marcus).filter(it => it.id == marcus.id or it.id == gus.id)
-    figure_count = left.sum(it => marcus.designer.send(Server.contact.details(it.id)).figure_count)
+    figure_count =
+      left.sum(it => marcus.designer.send(Server.as_seen.outline(it.id)).contents.figure_count)
     expect statuses.has(200) and figure_count == (if is_figure_taken { 41 } else { 40 })
   })
 }

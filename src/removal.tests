@@ -5,16 +5,16 @@ import ../share/lengths { centimeters, inches }
 import ./account { joined }
 import ./actors
 import ./cast
-import ./contact
 import ./cutting
 import ./decisions
+import ./deletion
 import ./garment
 import ./helpers/actor { in_inches, own_line, send_corrections }
 import ./helpers/page { on_line, open_review, warns_of_lost_text }
 import ./helpers/sheets { Received, beside, listed_cy, receive_anns_sheet, sample_sheet }
 import ./helpers/staff {
-  accept_lines, cut, enter, garment_named, remove_newest_on, seen_lines, send_lines_back,
-  strike_as_seen, undo,
+  accept_lines, cut, enter, garment_named, outline_of, remove_newest_on, seen_lines,
+  send_lines_back, strike_as_seen, undo,
 }
 import ./main { play }
 import ./merging
@@ -189,7 +189,7 @@ test "a sheet that's left with no figure is listed just as it was before it had 
     enter(cy, :height, inches("70"))
     remove_newest_on(cy, :height)
     expect cy.designer.send(listing) == listed and anonymous().send(opening) == opened
-    expect cy.designer.send(Server.contact.details(cy.id)).figure_count == 0
+    expect outline_of(cy).contents.figure_count == 0
   })
 }
 
@@ -208,12 +208,12 @@ test "a removal and a new figure don't cancel out, for whoever is deleting or me
   play(() => {
     marcus = sample_sheet("Marcus Bell")
     (designer, gus) = (marcus.designer, beside(marcus, "Gus Lindqvist"))
-    details = Seen.of(designer.send(Server.contact.details(gus.id)))
+    outline = Seen.of(outline_of(gus))
     previewed = Seen.of(designer.send(Server.merging.preview(marcus.id, gus.id)))
     same = own_line(gus.link, :neck).length else panic("he sent it")
     remove_newest_on(gus, :neck)
     enter(gus, :neck, same)
-    expect designer.send(Server.contact.delete_sheet(gus.id, details)) fails e
+    expect designer.send(Server.deletion.delete_sheet(gus.id, outline)) fails e
       and e.code == "changed_elsewhere"
     expect designer.send(Server.merging.merge(marcus.id, gus.id, previewed)) fails e
       and e.code == "changed_elsewhere"

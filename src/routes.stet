@@ -5,11 +5,13 @@ import ./account
 import ./account_mail
 import ./actor_mail
 import ./actors
+import ./as_seen
 import ./cast
 import ./cast_list
 import ./contact
 import ./cutting
 import ./decisions
+import ./deletion
 import ./merging
 import ./notes
 import ./people
@@ -31,11 +33,13 @@ pub fn config() -> http.Config {
 pub fn add(edit router: backend.Router) {
   account.add_routes(edit router)
   actors.add_routes(edit router)
+  as_seen.add_routes(edit router)
   cast.add_routes(edit router)
   cast_list.add_routes(edit router)
   contact.add_routes(edit router)
   cutting.add_routes(edit router)
   decisions.add_routes(edit router)
+  deletion.add_routes(edit router)
   merging.add_routes(edit router)
   notes.add_routes(edit router)
   people.add_routes(edit router)

@@ -1,27 +1,24 @@
 // The actor's link, beside their sheet.
-import calls
+import calls { Seen }
 import icons { Icon }
-import router
 import widgets/dialog
+import ../../src/as_seen { Outline }
 import ../../src/contact { Contact }
 import ./mail_promises { mailed_to, new_link_warning }
 import ./sharing
 
 pub view ContactPanel(
   id: Str,
-  production_id: Str,
   actor: Contact,
+  seen: Seen<Outline>,
   can_mail: Bool,
   owes_retakes: Bool,
-  may_delete: Bool,
 ) {
-  live decision = calls.deciding_on(actor)
-
   fn replace_link() {
-    was_owing = owes_retakes
-    detail = new_link_warning(actor.name, actor.email, can_mail, was_owing)
+    owed_retakes = owes_retakes
+    detail = new_link_warning(actor.name, actor.email, can_mail, owed_retakes)
     if await dialog.confirm("Replace this link?", detail: detail, accept: "Replace it") {
-      await Server.contact.replace_link(id, @decision.seen, was_owing: was_owing)
+      await Server.contact.replace_link(id, seen, owed_retakes)
     }
   }
 
@@ -33,25 +30,7 @@ pub view ContactPanel(
       accept: "Remove the address",
       is_destructive: true,
     ) {
-      await Server.contact.remove_email(id, @decision.seen)
-    }
-  }
-
-  fn delete_sheet() {
-    var detail = "This can't be undone."
-    if not actor.struck_out.is_empty() {
-      names = actor.struck_out.map(it => it.name).join(", ")
-      detail.add(" Its struck-out garments will go too, with their records: {names}.")
-    }
-
-    if await dialog.confirm(
-      "Delete {actor.name}'s sheet?",
-      detail: detail,
-      accept: "Delete it",
-      is_destructive: true,
-    ) {
-      await Server.contact.delete_sheet(id, @decision.seen)
-      router.replace("/wardrobe/productions/{production_id}")
+      await Server.contact.remove_email(id, seen)
     }
   }
 
@@ -76,9 +55,4 @@ pub view ContactPanel(
       }
     </div>
   </section>
-  if may_delete {
-    <button class="small ghost screen-only" on.click={await delete_sheet()}>
-      "Delete this sheet"
-    </button>
-  }
 }

@@ -8,8 +8,9 @@ import widgets/combobox
 import widgets/dialog
 import widgets/toasts
 import ../../share/lengths
+import ../../src/as_seen { Version }
 import ../../src/cast { CastRow }
-import ../../src/merging { GarmentFlag, LineChange, Preview, Version }
+import ../../src/merging { GarmentFlag, LineChange, Preview }
 import ./garment_card { FlagNote }
 import ./mail_promises { mailed_to }
 import ./units
@@ -166,7 +167,7 @@ view Side(fate: Str, sheet: Version) {
   details: List<Text> = [
     sheet.part,
     sheet.contact.email else "no email",
-    sheet.contact.figure_count.with_noun("figure", "figures"),
+    sheet.contents.figure_count.with_noun("figure", "figures"),
   ]
 
   <dt>{fate}</dt>

@@ -31,9 +31,9 @@ pub view ParticularsDialog(
       edits={edit @draft}
       key={id}
       on.submit={
-        was_owing = owes_retakes
+        owed_retakes = owes_retakes
         if await warn_of_new_link() {
-          await Server.contact.correct(id, form, was_owing: was_owing)
+          await Server.contact.correct(id, form, owed_retakes)
           await on.close()
         }
       }

@@ -1,12 +1,16 @@
 // The wardrobe's copy of one actor's sheet.
+import calls
 import icons { Icon }
 import ../../share/measures { Measure, Section }
+import ../../src/as_seen
 import ../../src/contact
 import ../../src/cutting
+import ../../src/deletion
 import ../../src/notes
 import ../../src/review
 import ./contact_panel { ContactPanel }
 import ./decision_bar { DecisionBar }
+import ./delete_button { DeleteButton }
 import ./doubt_notes { DoubtNotes }
 import ./garments_panel { GarmentsPanel }
 import ./layout { Workroom }
@@ -22,15 +26,18 @@ view ReviewScreen(id: Text) at "/wardrobe/sheets/{id}" in Workroom {
   live sheet = await Server.review.open(id)
   live garments = await Server.cutting.for_sheet(id)
   live written = await Server.notes.list(id)
-  live actor = await Server.contact.details(id)
+  live outline = await Server.as_seen.outline(id)
   live particulars = await Server.contact.particulars(id)
-  live may_delete = await Server.contact.may_delete(id)
+  live may_delete = await Server.deletion.may_delete(id)
   live can_mail = await Server.contact.can_mail()
   live is_mail_stuck = await Server.contact.is_mail_stuck(id)
   live standings = @sheet.lines.map(line => line.standing)
   live circled = @standings.filter(it => it.is_circled).map(it => it.measure)
   live flagged = @garments.filter(it => not it.flags.is_empty()).map(it => it.name)
   live owes_retakes = @standings.any(it => it.status is :sent_back)
+
+  // The link's buttons and Delete share this, so a change that arrives stops just one press.
+  live decision = calls.deciding_on(@outline)
   var ticked = Set<Measure>()
   var is_editing = false
 
@@ -82,7 +89,7 @@ view ReviewScreen(id: Text) at "/wardrobe/sheets/{id}" in Workroom {
       <DecisionBar
         id={id}
         name={@sheet.name}
-        will_mail={mailed_to(@actor.email, @can_mail) is not none}
+        will_mail={mailed_to(@outline.contact.email, @can_mail) is not none}
         standings={@standings}
         ticked={edit @ticked}
       />
@@ -99,12 +106,19 @@ view ReviewScreen(id: Text) at "/wardrobe/sheets/{id}" in Workroom {
       />
       <ContactPanel
         id={id}
-        production_id={@sheet.production_id}
-        actor={@actor}
+        actor={@outline.contact}
+        seen={@decision.seen}
         can_mail={@can_mail}
         owes_retakes={@owes_retakes}
-        may_delete={@may_delete}
       />
+      if @may_delete {
+        <DeleteButton
+          id={id}
+          production_id={@sheet.production_id}
+          outline={@outline}
+          seen={@decision.seen}
+        />
+      }
     </aside>
   </div>
   if @is_editing {

@@ -4,9 +4,9 @@ import time
 import server/scenarios { TestClient }
 import ../../share/measures { Measure }
 import ../account { signed_in }
+import ../as_seen
 import ../cast
 import ../cast_list
-import ../contact
 import ../productions { Details }
 import ../sample
 import ./actor { send_in }
@@ -53,7 +53,8 @@ pub fn sample_sheet(name: Str) -> Received {
 pub fn sheet_named(designer: TestClient, production_id: Str, name: Str) -> Received {
   rows = designer.send(Server.cast.list(production_id)).rows
   id = rows.last_where(row => row.name == name)?.id else panic("they're in the production")
-  Received { designer, production_id, id, link: designer.send(Server.contact.details(id)).link }
+  link = designer.send(Server.as_seen.outline(id)).contact.link
+  Received { designer, production_id, id, link }
 }
 
 pub fn beside(sheet: Received, name: Str) -> Received {

@@ -4,6 +4,7 @@ import calls { Edit, Seen }
 import server/scenarios { wait }
 import ../../share/lengths { Length }
 import ../../share/measures { Entry, Measure }
+import ../as_seen { Outline }
 import ../contact { Particulars }
 import ../cutting { ShownGarment }
 import ../decisions
@@ -67,20 +68,28 @@ pub fn strike_as_seen(sheet: Received, garment: ShownGarment, stroke: Stroke) {
 
 // ## The sheet and its link
 
-pub fn link_now(sheet: Received) -> Text {
-  sheet.designer.send(Server.contact.details(sheet.id)).link
+pub fn outline_of(sheet: Received) -> Outline {
+  sheet.designer.send(Server.as_seen.outline(sheet.id))
+}
+
+pub fn link_now(sheet: Received) -> Text { outline_of(sheet).contact.link }
+
+fn owes_retakes(sheet: Received) -> Bool {
+  seen_lines(sheet, Measure.all).value.any(line => line.status is :sent_back)
 }
 
 pub fn replace_link(sheet: Received) {
-  seen = Seen.of(sheet.designer.send(Server.contact.details(sheet.id)))
-  sheet.designer.send(Server.contact.replace_link(sheet.id, seen))
+  seen = Seen.of(outline_of(sheet))
+  sheet.designer.send(Server.contact.replace_link(sheet.id, seen, owes_retakes(sheet)))
 }
 
 pub fn edit_particulars(sheet: Received, make_edit: fn(edit Particulars)) {
   saved = sheet.designer.send(Server.contact.particulars(sheet.id))
   var typed = copy saved
   make_edit(edit typed)
-  _ = sheet.designer.send(Server.contact.correct(sheet.id, Edit.of(saved, typed)))
+  _ = sheet.designer.send(
+    Server.contact.correct(sheet.id, Edit.of(saved, typed), owes_retakes(sheet))
+  )
 }
 
 pub fn remind(sheet: Received) {

@@ -162,8 +162,8 @@ try {
   const { sheet_id, id } = garments[0];
   assert.equal((await call("cutting/doubtful_flags", { sheet_id, id }, cookie)).length, 20);
   await strike(sheet_id, "struck_out", cookie);
-  const seen = await call("contact/details", { id: sheet_id }, cookie);
-  await call("contact/delete_sheet", { id: sheet_id, seen }, cookie);
+  const seen = await call("as_seen/outline", { id: sheet_id }, cookie);
+  await call("deletion/delete_sheet", { id: sheet_id, seen }, cookie);
   assert.equal((await call("cast/list", { production_id }, cookie)).rows.length, 299);
 
   await listAndRemind(cookie);
