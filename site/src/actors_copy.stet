@@ -14,9 +14,12 @@ import ./units { Reading, UnitSwitch }
 
 data Reply { answers: List<Answer>, remarks: Remark }
 
+// A form has to declare its own draft, so the two below share just how it starts.
+fn add_lines(edit draft: Draft<Reply>) { draft.answers.set(answers.all_blank()) }
+
 pub view ActorsCopy(link: Str, saved: OwnSheet) {
   var sheet = saved
-  var draft = Draft<Reply>.blank().preset((edit new) => new.answers.set(answers.all_blank()))
+  var draft = Draft<Reply>.blank().preset(add_lines)
   var has_begun_remarks = false
   live retakes = @sheet.lines.filter(it => it.status is :sent_back).map(it => it.measure)
   live others = @sheet.lines.filter(it => it.status is not :sent_back).map(it => it.measure)
@@ -35,8 +38,7 @@ pub view ActorsCopy(link: Str, saved: OwnSheet) {
 
   // Returns false if the actor went back.
   fn send(reply: Reply) -> Bool {
-    entries = answers.to_entries(reply.answers, units.chosen)
-    if not await answers.confirm_unusual(entries) { return false }
+    entries = await answers.confirmed_entries(reply.answers) else return false
     await Server.actors.add_figures(link, entries, remarks: reply.remarks)
     true
   }
@@ -62,33 +64,10 @@ pub view ActorsCopy(link: Str, saved: OwnSheet) {
         about = @sheet.lines.filter(it => it.message == message).map(it => it.measure.label)
         <p class="message"><b>"{about.join(", ")}: "</b><span>{message}</span></p>
       }
-      for section in Section.all {
-        <RuledSection section={section} without={@others}>
-          view line(measure) {
-            if @sheet.is_unsent {
-              <BlankLine measure={measure} answer={edit @draft.answers[Int(measure)]}/>
-            } else {
-              <RetakeLine
-                line={@sheet.lines[Int(measure)]}
-                answer={edit @draft.answers[Int(measure)]}
-              />
-            }
-          }
-        </RuledSection>
-      }
+      <Lines sheet={@sheet} without={@others} reply={edit @draft}/>
       <h2 class="call-out quiet">"The rest of your sheet"</h2>
     }
-    for section in Section.all {
-      <RuledSection section={section} without={@retakes}>
-        view line(measure) {
-          if @sheet.is_unsent {
-            <BlankLine measure={measure} answer={edit @draft.answers[Int(measure)]}/>
-          } else {
-            <SentLine line={@sheet.lines[Int(measure)]} answer={edit @draft.answers[Int(measure)]}/>
-          }
-        }
-      </RuledSection>
-    }
+    <Lines sheet={@sheet} without={@retakes} reply={edit @draft}/>
 
     // Once it's begun, the box stays, even if staff enter the sheet's first figure.
     if @sheet.asks_for_remarks or @has_begun_remarks or @has_remarks {
@@ -116,7 +95,7 @@ fn draft_name(link: Str) -> Text { "answers {link}" }
 // What was typed under a link that no longer works. `drafts.UnsavedDrafts` would show what was
 // typed under other actors' links too, since they all have the same path.
 pub view UnsentAnswers(link: Str) {
-  var draft = Draft<Reply>.blank().preset((edit new) => new.answers.set(answers.all_blank()))
+  var draft = Draft<Reply>.blank().preset(add_lines)
 
   <form edits={edit @draft} key={link}>
     <drafts.Autosave name={draft_name(link)}/>
@@ -148,6 +127,31 @@ view Heading(link: Str, sheet: OwnSheet) {
       <Icon name={icons.link}/>"Copy my link"
     </button>
   </div>
+}
+
+view Lines(sheet: OwnSheet, without: [Measure], edit reply: Draft<Reply>) {
+  for section in Section.all {
+    <RuledSection section={section} without={without}>
+      view line(measure) {
+        <Line
+          line={sheet.lines[Int(measure)]}
+          is_unsent={sheet.is_unsent}
+          answer={edit @reply.answers[Int(measure)]}
+        />
+      }
+    </RuledSection>
+  }
+}
+
+// Until a sheet has a figure, every line is as it is on the form, even one that's sent back.
+view Line(line: OwnLine, is_unsent: Bool, edit answer: Draft<Answer>) {
+  if is_unsent {
+    <BlankLine measure={line.measure} answer={edit @answer}/>
+  } else if line.status is :sent_back {
+    <RetakeLine line={line} answer={edit @answer}/>
+  } else {
+    <SentLine line={line} answer={edit @answer}/>
+  }
 }
 
 // The old figure isn't shown, so that it can't sway the new one.

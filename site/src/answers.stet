@@ -45,9 +45,15 @@ spec fn is_read_from(entry: Entry, answer: Answer, chosen: Unit) -> Bool {
     and lengths.parse(answer.text, entry.length.unit) == entry.length
 }
 
+// What an actor is to send, or none if they were asked about it and went back.
+pub fn confirmed_entries(answers: [Answer]) -> List<Entry>? {
+  entries = to_entries(answers, units.chosen)
+  if await confirm_unusual(entries) { entries } else { none }
+}
+
 // Asks an actor about any unusual figures, since the last one typed has had no chance to show its
 // hint. Returns whether to send them all.
-pub fn confirm_unusual(entries: [Entry]) -> Bool {
+fn confirm_unusual(entries: [Entry]) -> Bool {
   unusual = entries.filter(it => not it.measure.is_usual(it.length))
   if unusual.is_empty() { return true }
   await dialog.confirm(

@@ -59,8 +59,7 @@ view SheetForm(production: OpenProduction) {
 
   // Returns the new sheet's link, or none if the actor went back.
   fn send(filled: FilledIn) -> Text? {
-    entries = answers.to_entries(filled.answers, units.chosen)
-    if not await answers.confirm_unusual(entries) { return none }
+    entries = try await answers.confirmed_entries(filled.answers)
     await Server.actors.send_sheet(production.id, entries, filled.actor)
   }
 
