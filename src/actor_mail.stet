@@ -8,6 +8,7 @@ import system
 import server/backend { Tx }
 import server/jobs { Queue }
 import server/mail
+import ../share/addresses
 import ../share/measures { Measure }
 import ./access
 import ./delivery
@@ -136,7 +137,7 @@ fn letter(occasion: Occasion, sheet: Sheet, title: Str, site_url: Href) -> Text 
   }
 
   if sheet.retakes.size > 0 { text.add("{retake_list(sheet)}\n") }
-  link: Href = "{site_url}/sheet#{sheet.link}"
+  link = addresses.own_sheet(sheet.link, site: site_url)
   lead = if sheet.owes_figures() { "Answer by your private link" } else { "Your private link" }
   "{text}{lead}:\n{link}\n"
 }

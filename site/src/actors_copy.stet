@@ -3,6 +3,7 @@ import drafts
 import editing { Draft }
 import icons { Icon }
 import widgets/toasts
+import ../../share/addresses
 import ../../share/measures { Measure, Section }
 import ../../src/actors { OwnLine, OwnSheet }
 import ../../src/sheet { Remark }
@@ -123,7 +124,7 @@ view Heading(link: Str, sheet: OwnSheet) {
     <p>
       "Bookmark this page. Its address is your private link, and anyone who has it can open your sheet."
     </p>
-    <button type="button" class="small" on.click={await sharing.copy_address("/sheet#{link}")}>
+    <button type="button" class="small" on.click={await sharing.copy_address(addresses.own_sheet(link))}>
       <Icon name={icons.link}/>"Copy my link"
     </button>
   </div>

@@ -2,6 +2,7 @@
 import calls { Seen }
 import icons { Icon }
 import widgets/dialog
+import ../../share/addresses
 import ../../src/as_seen { Outline }
 import ../../src/contact { Contact }
 import ./mail_promises { mailed_to, new_link_warning }
@@ -46,7 +47,7 @@ pub view ContactPanel(
       }
     </p>
     <div class="row">
-      <button class="small" on.click={await sharing.copy_address("/sheet#{actor.link}")}>
+      <button class="small" on.click={await sharing.copy_address(addresses.own_sheet(actor.link))}>
         <Icon name={icons.link}/>"Copy link"
       </button>
       <button class="small ghost" on.click={await replace_link()}>"Replace link"</button>

@@ -3,6 +3,7 @@ import drafts
 import editing { Draft }
 import router
 import widgets/toasts
+import ../../share/addresses
 import ../../share/measures { Section }
 import ../../src/actors { Actor, OpenProduction }
 import ./answers { Answer }
@@ -72,7 +73,7 @@ view SheetForm(production: OpenProduction) {
       link = await send(form) else return
       form.reset()
       toasts.show("Thank you. The wardrobe has your sheet.", kind: :success)
-      router.push("/sheet#{link}")
+      router.push(addresses.own_sheet(link))
     }
   >
     <Heading production={production}/>

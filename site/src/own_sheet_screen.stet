@@ -1,5 +1,4 @@
-// What an actor's link opens. The link is /sheet#SECRET, since a browser doesn't send what follows
-// the # with a request for a page, and so the secret stays out of access logs.
+// What an actor's link opens. share/addresses.stet makes that address.
 import router
 import ../../src/actors
 import ./actors_copy { ActorsCopy, UnsentAnswers }

@@ -3,6 +3,7 @@ import calls
 import icons { Icon }
 import widgets/dialog
 import widgets/toasts
+import ../../share/addresses
 import ../../src/contact
 import ../../src/reminders { Reminder }
 import ./mail_promises { mailed_to }
@@ -62,7 +63,7 @@ view Preview(production_id: Str, owing: List<Reminder>, can_mail: Bool, on.close
           <button
             class="small"
             aria-label="Copy {reminder.name}'s link"
-            on.click={await sharing.copy_address("/sheet#{reminder.link}")}
+            on.click={await sharing.copy_address(addresses.own_sheet(reminder.link))}
           >
             <Icon name={icons.link}/>"Copy link"
           </button>
