@@ -35,4 +35,3 @@ main > header > :is(button, .button):not(.primary) { border: 1px solid var(--bor
 .sign-in-again[open] { display: grid; gap: 1rem }
 .sign-in-again > .row { order: -1 }
 .sign-in-again::backdrop { background: var(--background) }
-fieldset[name=code] { display: contents }

@@ -50,7 +50,6 @@ pub fn add(edit router: backend.Router) {
   review.add_routes(edit router)
   sample.add_routes(edit router)
   backend.add_sign_out(edit router, database)
-  router.background(() => account_mail.send_codes(database))
   router.background(() => account_mail.send_links(database))
   router.background(() => actor_mail.send_queued())
 }
