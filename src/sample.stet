@@ -57,6 +57,7 @@ fn add_cast(edit db: State, edit tx: Tx, production_id: Str) -> (Text, Text) {
 
 fn add_garments(staff: Staff, edit db: State, edit tx: Tx, olivia_id: Text, viola_id: Text) {
   claim if succeeds { db.only_adds_true_cuts(old db) }
+  claim identical(db, State { ..old db, garments: db.garments })
 
   for cut in sample_cast.cuts {
     sheet_id = if cut.part == viola.part { viola_id } else { olivia_id }
