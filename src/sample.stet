@@ -42,6 +42,13 @@ export mutation load(staff: Staff, edit db: State, edit tx: Tx) -> Text {
 
 // Returns the ids of Olivia's sheet and Viola's.
 fn add_cast(edit db: State, edit tx: Tx, production_id: Str) -> (Text, Text) {
+  // It only adds sheets, which is all that the store's rules need to know.
+  claim identical(db, State { ..old db, sheets: db.sheets })
+  claim every id: Text {
+    identical(db.sheets.row(id), (old db).sheets.row(id))
+      or ((old db).sheets.row(id) is none and db.saved_sheet(id) is not none)
+  }
+
   (olivia_id, viola_id) = (tx.new_id(), tx.new_id())
   db.add_sheet(olivia_id, checked(sent_in(olivia, production_id, tx.now - 120h), []))
   db.add_sheet(viola_id, violas_sheet(production_id, tx.now))

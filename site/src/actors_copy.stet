@@ -124,7 +124,11 @@ view Heading(link: Str, sheet: OwnSheet) {
     <p>
       "Bookmark this page. Its address is your private link, and anyone who has it can open your sheet."
     </p>
-    <button type="button" class="small" on.click={await sharing.copy_address(addresses.own_sheet(link))}>
+    <button
+      type="button"
+      class="small"
+      on.click={await sharing.copy_address(addresses.own_sheet(link))}
+    >
       <Icon name={icons.link}/>"Copy my link"
     </button>
   </div>
